@@ -1,0 +1,43 @@
+# Notes
+
+## Open questions about the spec
+Each has the answer that the app gives today.
+
+- **Who names the price?** Whoever sends the invitation proposes it, and the other accepts or declines that.
+- **Does an invitation count as a settlement?** No, or anyone could tie up a stranger's books. A holding joins a settlement when the invitation is accepted.
+- **Can someone back out?** Either can until the price is named. After that neither can, since backing out would be a way to change the price.
+- **What if someone goes silent?** Once a price has gone unanswered for 14 days, whoever named it may close the settlement. Either party may also ask a librarian, who can cancel it.
+- **When do the volumes change hands?** The choice is binding at once. The shelves change when the buyer has confirmed the volumes and the seller has confirmed the payment. The app moves no money, and leaves postage to the two of them.
+- **Is someone with a complete set a match?** No. They'd have nothing to buy, so the namer would know their side.
+
+## Rules that must always hold
+Who may see and do what:
+
+- A visitor sees only the welcome page. Anyone may join, as a scholar.
+- A scholar sees the catalog, and everyone's names and holdings, including whether a holding is in a settlement.
+- Only I and my partner see our settlement and its price. Librarians see it too once one of us asks for their help.
+- Only I and my partner read our messages. No librarian or admin does.
+- Only librarians change the catalog. They may also own and settle volumes like anyone else.
+- Only admins give out roles, and an admin is a librarian too. Only librarians see email addresses.
+
+Holdings:
+
+- Only I list or change my volumes, apart from a sale that I've taken part in.
+- A holding has at least one volume, and only volumes that the cataloged work has.
+- My holding is in one settlement at a time, and can't be changed while it's in one.
+
+Settlements:
+
+- A settlement is between two people whose holdings are both incomplete, and make a complete set together.
+- It starts only when the person who was invited accepts, on the holdings that the invitation showed.
+- Only the agreed person names the price, after both have agreed and before the direction is known.
+- The price never changes once it's named.
+- Only the other person chooses whether to buy or sell, and only once.
+- Only the volumes that the buyer lacks change hands, and the total is their count times the price.
+- The buyer ends with a complete set, and the seller keeps the rest. No volume is made or lost.
+- Only the buyer says that the volumes came, and only the seller that the payment did.
+- Once there's a price, neither of us can walk away, except from a price that's gone unanswered for 14 days.
+- A librarian cancels a settlement only when asked for help, and never their own.
+- A settlement that has ended is never changed or deleted.
+
+## Other rules that a user would notice
