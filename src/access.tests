@@ -2,8 +2,10 @@ import server/access_test { Customer }
 import server/scenarios { anonymous }
 import server/two_worlds
 import ./account { joined, signed_in }
+import ./catalog { Details, cataloged, dialect_dictionary }
 import ./main { play }
 import ./people { invited }
+import ./shelves { shelve }
 
 // This fails if a user can see or change what's another's, or use what's only for staff. It finds
 // each export by itself. What the board is meant to share is listed here.
@@ -13,6 +15,8 @@ test "each route keeps users apart" with scenarios {
     :shared("/_calls/account/join"),
     :shared("/_calls/reset/*"),
     :shared("/_calls/catalog/list"),
+    :shared("/_calls/catalog/one"),
+    :shared_input("POST /_calls/shelves/*", "work_id"),
   ])
 }
 
@@ -44,6 +48,10 @@ fn set_up_users(name: Str) -> Customer {
   expect signed_out.post("/_calls/sign_out", "").status() == 204
   ((clerk, _), (leaver, leaver_id)) =
     (invited("clerk-{name}", :librarian), invited("left-{name}", :librarian))
+
+  // The catalog is everyone's, so its entries don't have the name that marks a text as one user's.
+  work = cataloged(Details { ..dialect_dictionary(), edition: "Printing {name.size}" })
+  shelve(user, work, [1, 2, 3])
   Customer {
     people: [user],
     staff: [copy admin, copy clerk],  // They may see every user's data.

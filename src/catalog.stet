@@ -3,6 +3,7 @@ import calls
 import fields
 import unicode
 import server/backend { Staff, Tx, User }
+import ./access
 import ./state { State }
 import ./work { Edition, Language, Title, VolumeCount, Work }
 
@@ -21,6 +22,22 @@ fn work_from(details: Details) -> Work {
   Details { title, edition, language, volume_count, contents } = details
   headwords = contents.lines().filter(line => not line.is_blank()).map(line => Text(line.trim()))
   Work { title, edition, language, volume_count, headwords }
+}
+
+pub data ShownWork {
+  id: Text,
+  title: Text,
+  edition: Text,
+  language: Text,
+  volume_count: Int,
+  headwords: List<Text>,
+}
+
+export query one(_: User, db: State, id: Text) -> ShownWork { shown(db, id) }
+
+pub fn shown(db: State, id: Str) -> ShownWork {
+  Work { title, edition, language, volume_count, headwords } = access.work(db, id)
+  ShownWork { id, title, edition, language, volume_count, headwords }
 }
 
 pub data Entry { key id: Text, title: Text, edition: Text, language: Text, volume_count: Int }

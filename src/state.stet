@@ -3,6 +3,7 @@
 import server/members
 import server/saved_state
 import server/store
+import ./holding { Holding, HoldingKey }
 import ./roles { Role }
 import ./work { Work }
 
@@ -10,10 +11,17 @@ import ./work { Work }
 pub type UserName = Text
   where not it.is_blank() and it.char_count() <= 100, "Enter a name of up to 100 characters."
 
+pub data HoldingIndexes { owner: store.Index<Text> }
+
+pub HoldingIndexes is store.Indexes<HoldingKey, Holding> {
+  fn add_keys(edit self, key: HoldingKey, _holding: Holding) { @owner.add(key.1) }
+}
+
 pub type State {
   // By user id. Show these to others, and not email addresses.
   pub names: store.Table<Text, UserName> = store.Table(),
   pub works: store.Table<Text, Work> = store.Table(),  // by id
+  pub holdings: store.Table<HoldingKey, Holding, store.InMemory, HoldingIndexes> = store.Table(),
 }
 
 pub State is store.Tables
@@ -39,7 +47,7 @@ pub State is saved_state.Stored {
   // This runs after every change, whichever mutation, job or sign-up made it. If a rule is broken,
   // nothing is saved. Each `proved require` has `stet prove` show that no mutation breaks one.
   fn rules(before: State, after: State, edit tx: saved_state.Tx) {
-    State { names, works } = after
+    State { names, works, holdings } = after
     is_librarian = tx.role >= Role.librarian.rank()
 
     only_own_name = names.all_changes(before.names, (member_id, _, _) => member_id == tx.user_id)
@@ -50,5 +58,22 @@ pub State is saved_state.Stored {
       works.all_changes(before.works, (_, _, _) => is_librarian),
     )
     proved require kept_catalog
+
+    kept_owners = tx.keeps_rule(
+      "only its owner changes a holding",
+      holdings.all_changes(before.holdings, (key, _, _) => key.1 == tx.user_id),
+    )
+    proved require kept_owners
+  }
+
+  // These are checked at every change too, and a new release tests them on all the saved rows.
+  fn invariants(before: State, after: State, edit checks: saved_state.Checks) {
+    holdings_fit = after.holdings.all_changes(before.holdings, (key, _, changed) => {
+      holding = changed else return true
+      after.works.get(key.0) is some(work) and holding.fits(work.volume_count)
+    })
+
+    kept_fit = checks.keeps_rule("a holding has volumes of a cataloged work", holdings_fit)
+    proved require kept_fit
   }
 }

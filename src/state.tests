@@ -7,10 +7,17 @@ fn work_of(volume_count: Int) -> Work {
   Work { title: "Glossary", language: "Latin", volume_count }
 }
 
+// Ann and Bo have a complete set of the work "w" between them.
 fn cataloged() -> State {
   var sample = State {}
   sample.works.insert("w", work_of(4))
+  shelve(edit sample, "ann", [1, 2])
+  shelve(edit sample, "bo", [2, 3, 4])
   sample
+}
+
+fn shelve(edit db: State, owner: Str, volumes: List<Int>, work_id: Str = "w") {
+  db.holdings.put((work_id, owner), Holding { listing: holding.Listing { volumes } })
 }
 
 // Returns the name of the first rule that stops `user_id` from making this edit, or none.
@@ -33,4 +40,18 @@ test "only librarians change the catalog" {
   expect broken_rule(cataloged(), "lib", librarian, db => db.works.put("w", work_of(5))) is none
   expect broken_rule(cataloged(), "ann", db => db.works.put(each("w", "x"), work_of(5))) == rule
   expect broken_rule(cataloged(), "ann", db => db.works.remove("w")) == rule
+}
+
+test "only its owner changes a holding" {
+  rule = "only its owner changes a holding"
+  expect broken_rule(cataloged(), "ann", db => shelve(edit db, "ann", [1])) is none
+  expect broken_rule(cataloged(), "bo", db => shelve(edit db, each("ann", "cy"), [1])) == rule
+  expect broken_rule(cataloged(), "lib", librarian, db => db.holdings.remove(("w", "ann"))) == rule
+}
+
+test "a holding has volumes of a cataloged work" {
+  rule = "a holding has volumes of a cataloged work"
+  expect broken_rule(cataloged(), "ann", db => shelve(edit db, "ann", [])) == rule
+  expect broken_rule(cataloged(), "ann", db => shelve(edit db, "ann", [1, each(0, 5)])) == rule
+  expect broken_rule(cataloged(), "ann", db => shelve(edit db, "ann", [1], work_id: "x")) == rule
 }

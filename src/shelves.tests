@@ -1,0 +1,59 @@
+import server/scenarios { TestClient }
+import ./account { joined }
+import ./catalog { cataloged }
+import ./main { play }
+
+with scenarios
+
+pub fn listing_of(owner: TestClient, work_id: Str) -> Listing {
+  owner.send(Server.shelves.listing_for(work_id))
+}
+
+pub fn shelve(owner: TestClient, work_id: Str, owned: List<Int>) {
+  was = listing_of(owner, work_id)
+  _ = owner.send(Server.shelves.save(work_id, Edit.of(was, Listing { ..was, volumes: owned })))
+}
+
+// Has someone join, and list these volumes.
+pub fn owner_of(name: Str, work_id: Str, owned: List<Int>) -> TestClient {
+  owner = joined(name)
+  shelve(owner, work_id, owned)
+  owner
+}
+
+test "volumes are saved in order and once each, and only on their owner's shelf" {
+  play(() => {
+    work = cataloged()
+    (ann, bo) = (owner_of("ann", work, [5, 1, 5, 2]), joined("bo"))
+    expect ann.send(Server.shelves.mine()).map(shelf => copy shelf.listing.volumes) == [[1, 2, 5]]
+    expect bo.send(Server.shelves.mine()).is_empty()
+    bo.send(Server.shelves.remove(work, Seen.of(Listing {})))
+    expect listing_of(ann, work).volumes == [1, 2, 5]
+  })
+}
+
+test "a holding needs a cataloged work, and volumes that it has" {
+  play(() => {
+    (work, ann) = (cataloged(), joined("ann"))
+    expect shelve(ann, work, []) fails e and e.message == "Pick at least one volume."
+    expect shelve(ann, work, [1, each(0, 7, -1)]) fails e
+      and e.message == "This work's volumes are numbered from 1 to 6."
+    first_volume = Edit.of(Listing {}, Listing { volumes: [1] })
+    expect ann.send(Server.shelves.save("unknown", first_volume)) fails e and e.kind is :not_found
+  })
+}
+
+test "a page that's behind can't overwrite or remove a newer listing" {
+  play(() => {
+    work = cataloged()
+    ann = owner_of("ann", work, [1])
+    was = listing_of(ann, work)
+    shelve(ann, work, [1, 2])
+    expect ann.send(Server.shelves.save(work, Edit.of(was, Listing { volumes: [3] }))) fails e
+      and e.code == "changed_elsewhere"
+    expect ann.send(Server.shelves.remove(work, Seen.of(was))) fails e
+      and e.code == "changed_elsewhere"
+    ann.send(Server.shelves.remove(work, Seen.of(listing_of(ann, work))))
+    expect ann.send(Server.shelves.mine()).is_empty()
+  })
+}
