@@ -8,17 +8,28 @@
   --font-size: 15px;
   --radius: 6px;
   --background: light-dark(#fbf8f2, #191513);
+  --my-cloth: light-dark(#7d2629, #8f3034);
+  --their-cloth: light-dark(#1f4e5a, #29616f);
 }
 
 h1 { font-size: 2.1rem; letter-spacing: -0.01em }
-h2 { font-size: 1.4rem }
+h2 { font: 700 1.4rem / 1.25 var(--font-heading) }
 h1, h2, h3, cite { overflow-wrap: anywhere }
 cite { font: 600 1.15em / 1.3 var(--font-heading) }
 
 .brand { font: 700 1.15rem var(--font-heading); color: var(--primary-text) }
 .account-link { display: flex; align-items: center; gap: 0.5rem; color: inherit; text-decoration: none }
-.eyebrow { font-size: 0.75rem; font-weight: 600; letter-spacing: 0.1em; text-transform: uppercase; color: var(--primary-text) }
+.eyebrow, hgroup > .eyebrow { font-size: 0.75rem; font-weight: 600; letter-spacing: 0.1em; text-transform: uppercase; color: var(--primary-text) }
 .form-card { max-width: 42rem }
+.remarks { overflow-wrap: anywhere }
+.cards { display: grid; grid-template-columns: repeat(auto-fill, minmax(min(26rem, 100%), 1fr)); gap: 1.25rem }
+.cards > .card { position: relative; align-content: start }
+
+/* A link that makes the whole of its card or row clickable. */
+.covering { color: inherit; text-decoration: none }
+.covering::after { content: ""; position: absolute; z-index: 1; inset: 0 }
+.card:has(.covering:hover) { border-color: var(--primary-text) }
+
 .two-lines { display: grid; gap: 0.1rem; padding-block: 0.35rem }
 .two-lines small { color: var(--muted-foreground) }
 

@@ -1,3 +1,4 @@
+import test_tabs { css }
 import server/scenarios { TestClient }
 import ./account { joined }
 import ./catalog { cataloged }
@@ -55,5 +56,43 @@ test "a page that's behind can't overwrite or remove a newer listing" {
       and e.code == "changed_elsewhere"
     ann.send(Server.shelves.remove(work, Seen.of(listing_of(ann, work))))
     expect ann.send(Server.shelves.mine()).is_empty()
+  })
+}
+
+// ## Through the page
+
+test "a scholar picks their volumes, changes them and unlists them" with test_tabs {
+  play(() => {
+    _ = cataloged()
+    tab = joined("ann").open_tab("/")
+    tab.click("Browse the catalog")
+    tab.click("English Dialect Dictionary")
+    expect tab.texts(css(".headwords")) == ["A–C", "D–G", "H–L", "M–Q", "R–S", "T–Z"]
+    tab.click("Save my shelf")
+    expect tab.is_visible("Pick at least one volume.")
+
+    for volume in [5, 1, 2] { tab.click("Volume {volume}") }
+    expect tab.is_visible("3 of 6 picked")
+    tab.type("Where they are", "Leeds")
+    tab.type("Condition", "Rebacked")
+    tab.click("Save my shelf")
+    expect tab.texts(css(".owned .numeral")) == ["1", "2", "5"]
+    expect tab.is_visible("You have 3 of 6, and lack volumes 3–4, 6.")
+    expect tab.is_visible("Leeds · Rebacked")
+
+    tab.click("Edit")
+    tab.click("Pick all")
+    tab.click("Volume 4")
+    tab.click("Save my shelf")
+    tab.click("Shelves")
+    expect tab.texts(css(".owned .numeral")) == ["1", "2", "3", "5", "6"]
+    expect tab.is_visible("You have 5 of 6, and lack volume 4.")
+
+    tab.click("English Dialect Dictionary")
+    tab.click("Unlist")
+    tab.click("Take them off")
+    expect tab.is_visible("0 of 6 picked")
+    tab.click("Shelves")
+    expect tab.is_visible("Your shelves are bare")
   })
 }

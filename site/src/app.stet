@@ -4,10 +4,12 @@ import site
 import ./layout { Layout }
 import ./account_screen
 import ./catalog_screen
+import ./home_screen
 import ./people_screen
 import ./reset_screens
 import ./welcome { Welcome }
 import ./work_forms
+import ./work_screen
 
 // The page's settings, which an ordinary app leaves as they are.
 const config = site.Config {}
@@ -21,7 +23,7 @@ view ErrorPage(error: CallError) at else in Layout {
   } else {
     <main class="flow narrow">
       <h1>{error.message}</h1>
-      <a href="/">"Go to the first page"</a>
+      <a href="/">"Go to your shelves"</a>
     </main>
   }
 }

@@ -48,9 +48,7 @@ view CatalogTable(entries: List<Entry>) {
 
 view TitleCell(entry: Entry) {
   <div class="two-lines">
-    <cite>{entry.title}</cite>
+    <a class="row-link" href="/works/{entry.id}"><cite>{entry.title}</cite></a>
     <small>{entry.edition}</small>
   </div>
 }
-
-view Home() at "/" in Shell { <h1>"Your shelves"</h1> }

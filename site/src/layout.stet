@@ -35,6 +35,7 @@ pub view Shell(children: view()) in Layout {
     <header>
       <a class="brand" href="/"><Icon name={icons.library_big}/>"Buy Mine or Sell Yours"</a>
       <nav>
+        <a href="/" aria-current={current_if([""])}><Icon name={icons.library}/>"Shelves"</a>
         <a href="/catalog" aria-current={current_if(["catalog", "works"])}>
           <Icon name={icons.book_open}/>"Catalog"
         </a>

@@ -1,4 +1,5 @@
 // What a visitor sees: how the board works, and the form to sign in or join.
+import ./shelf { Shelf }
 import ./sign_in { SignInForm }
 
 pub view Welcome() {
@@ -9,6 +10,10 @@ pub view Welcome() {
       <p class="lead">
         "Two incomplete dictionaries can make one whole. This board finds the colleague who has your missing volumes, and settles who keeps the set, with no haggling."
       </p>
+      <div>
+        <Shelf count={12} owned={[1, 2, 3, 4, 5, 7, 10]}/>
+        <Shelf count={12} owned={[4, 6, 8, 9, 10, 11, 12]} cloth={:theirs}/>
+      </div>
       <ol>
         <li>
           <strong>"List your volumes."</strong>

@@ -14,8 +14,8 @@ view NewWorkScreen() at "/catalog/new" in Shell {
     edits={edit @draft}
     key={1}
     on.submit={
-      _ = await Server.catalog.add(form)
-      router.push("/catalog")
+      id = await Server.catalog.add(form)
+      router.push("/works/{id}")
     }
   >
     <WorkFields work={edit @draft}/>

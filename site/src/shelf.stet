@@ -1,0 +1,50 @@
+// Draws a set of volumes as books on a shelf, with a gap for each that's missing.
+import editing { Draft }
+import ../../share/volumes
+import ../../src/catalog { ShownWork }
+
+// Each side of a pair has its own color of cloth.
+pub type Cloth = mine | theirs
+
+pub type Scale = small | medium | large
+
+// `marked` volumes have a slip of paper in them, to show that they would change hands.
+pub view Shelf(
+  count: Int,
+  owned: List<Int>,
+  cloth: Cloth = :mine,
+  scale: Scale = :medium,
+  marked: List<Int> = [],
+  headwords: List<Text> = [],
+) {
+  <div
+    class="shelf {scale.name} {cloth.name}"
+    role="img"
+    aria-label="{volumes.describe(owned)} of {count}"
+  >
+    for volume in 1..=count {
+      <span class="slot" class.owned={owned.has(volume)} class.marked={marked.has(volume)}>
+        <Spine volume={volume} headwords={headwords}/>
+      </span>
+    }
+  </div>
+}
+
+// A shelf on which each spine is a checkbox.
+pub view ShelfPicker(work: ShownWork, edit owned: Draft<List<Int>>) {
+  <div class="shelf large mine picker" role="group" aria-label="Your volumes">
+    for volume in 1..=work.volume_count {
+      <label class="slot">
+        <input type="checkbox" aria-label="Volume {volume}" value="{volume}" checked={edit @owned}/>
+        <Spine volume={volume} headwords={work.headwords}/>
+      </label>
+    }
+  </div>
+}
+
+view Spine(volume: Int, headwords: List<Text>) {
+  <span class="spine" title={headwords.get(volume - 1)}>
+    if headwords.get(volume - 1) is some(covered) { <span class="headwords">{covered}</span> }
+    <span class="numeral">"{volume}"</span>
+  </span>
+}
