@@ -8,6 +8,7 @@
   --font-size: 15px;
   --radius: 6px;
   --background: light-dark(#fbf8f2, #191513);
+  --plank: light-dark(#b99a72, #5d4933);
   --my-cloth: light-dark(#7d2629, #8f3034);
   --their-cloth: light-dark(#1f4e5a, #29616f);
 }
@@ -21,6 +22,7 @@ cite { font: 600 1.15em / 1.3 var(--font-heading) }
 .account-link { display: flex; align-items: center; gap: 0.5rem; color: inherit; text-decoration: none }
 .eyebrow, hgroup > .eyebrow { font-size: 0.75rem; font-weight: 600; letter-spacing: 0.1em; text-transform: uppercase; color: var(--primary-text) }
 .form-card { max-width: 42rem }
+.card > form { max-width: none }
 .remarks { overflow-wrap: anywhere }
 .cards { display: grid; grid-template-columns: repeat(auto-fill, minmax(min(26rem, 100%), 1fr)); gap: 1.25rem }
 .cards > .card { position: relative; align-content: start }

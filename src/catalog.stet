@@ -40,16 +40,35 @@ pub fn shown(db: State, id: Str) -> ShownWork {
   ShownWork { id, title, edition, language, volume_count, headwords }
 }
 
-pub data Entry { key id: Text, title: Text, edition: Text, language: Text, volume_count: Int }
-pub Entry is fields.Fields
-
-export query list(_: User, db: State) -> List<Entry> {
-  db.works.all().map(row => entry(row.key(), row.value()))
+// `owned` is how many of the volumes the user has.
+pub data Entry {
+  key id: Text,
+  title: Text,
+  edition: Text,
+  language: Text,
+  volume_count: Int,
+  owner_count: Int,
+  owned: Int,
 }
 
-fn entry(id: Str, work: Work) -> Entry {
+pub Entry is fields.Fields
+
+export query list(user: User, db: State) -> List<Entry> {
+  db.works.all().map(row => entry(db, user, row.key(), row.value()))
+}
+
+fn entry(db: State, user: User, id: Str, work: Work) -> Entry {
   Work { title, edition, language, volume_count, .. } = work
-  Entry { id, title, edition, language, volume_count }
+  owned = db.holdings.get((id, user.id))?.listing.volumes.size else 0
+  Entry {
+    id,
+    title,
+    edition,
+    language,
+    volume_count,
+    owner_count: db.holdings.count_under(id),
+    owned,
+  }
 }
 
 export mutation add(_: Staff, edit db: State, edit tx: Tx, details: Details) -> Text {

@@ -34,7 +34,7 @@ test "a librarian catalogs a work, and is told if its contents don't fit" with t
     tab.type(css("textarea"), "A–B\nC–D\nE")
     tab.click("Add to the catalog")
     tab.visit("/catalog")
-    expect tab.texts(css("tbody td")) == ["Altfranzösisches Wörterbuch", "French", "3"]
+    expect tab.texts(css("tbody td")) == ["Altfranzösisches Wörterbuch", "French", "3", "0", ""]
   })
 }
 

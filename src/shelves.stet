@@ -3,11 +3,12 @@ import calls { Edit, Seen }
 import server/backend { Tx, User }
 import ../share/volumes
 import ./access
+import ./board
 import ./catalog { ShownWork }
 import ./holding { Holding, Listing }
 import ./state { State }
 
-pub data OwnShelf { work: ShownWork, listing: Listing }
+pub data OwnShelf { work: ShownWork, listing: Listing, match_count: Int }
 
 export query mine(user: User, db: State) -> List<OwnShelf> {
   work_ids = db.holdings.all_with_key(it => it.owner, user.id).keys().map(key => copy key.0)
@@ -15,7 +16,11 @@ export query mine(user: User, db: State) -> List<OwnShelf> {
 }
 
 fn own_shelf(db: State, user: User, work_id: Str) -> OwnShelf {
-  OwnShelf { work: catalog.shown(db, work_id), listing: listing_for(user, db, work_id) }
+  OwnShelf {
+    work: catalog.shown(db, work_id),
+    listing: listing_for(user, db, work_id),
+    match_count: board.other_owners(user, db, work_id).count(owner => owner.is_match),
+  }
 }
 
 // It's blank if the user has none of this work.

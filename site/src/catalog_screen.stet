@@ -33,6 +33,8 @@ view CatalogTable(entries: List<Entry>) {
     data_table.column("title", "Work", cell_class: "wrap", also_shows: ["edition"]),
     data_table.column("language", "Language", filter: true),
     data_table.column("volume_count", "Volumes"),
+    data_table.column("owner_count", "Owners"),
+    data_table.column("owned", "Yours"),
   ]
   live table = data_table.table(entries, entry => entry.id, @columns, default_sort: "title")
 
@@ -40,6 +42,9 @@ view CatalogTable(entries: List<Entry>) {
     view cell(entry, field) {
       match field {
         "title" => <TitleCell entry={entry}/>
+        "owned" => if entry.owned > 0 {
+          <span class="badge primary">"{entry.owned} of {entry.volume_count}"</span>
+        }
         else => "{@table.cell_text(entry, field)}"
       }
     }

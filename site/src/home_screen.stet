@@ -38,5 +38,12 @@ view ShelfCard(own: OwnShelf) {
     </div>
     <Shelf count={@work.volume_count} owned={own.listing.volumes}/>
     <p class="summary">{summary(@work.volume_count, own.listing.volumes)}</p>
+    if own.match_count > 0 {
+      <p>
+        <span class="badge success">
+          "{own.match_count.with_noun("person", "people")} can complete it"
+        </span>
+      </p>
+    }
   </article>
 }

@@ -1,6 +1,5 @@
 .shelf {
   --gilt: #e9cf8f;
-  --plank: light-dark(#b99a72, #5d4933);
   display: flex;
   flex-wrap: wrap;
   row-gap: 0.5rem;
@@ -76,3 +75,12 @@
 .picker .spine { transition: translate 0.12s }
 .picker input:hover + .spine { translate: 0 -0.25rem }
 .picker input:focus-visible + .spine { outline: 2px solid var(--ring); outline-offset: 1px }
+
+.pair { display: grid; grid-template-columns: fit-content(7rem) minmax(0, 1fr); gap: 0.25rem 1rem; align-items: center }
+.pair dt { color: var(--muted-foreground); overflow-wrap: anywhere }
+.pair dd { margin: 0 }
+
+@media (width < 40rem) {
+  .medium { --width: 1.35rem; --height: 3.25rem; font-size: 0.72rem }
+  .pair { grid-template-columns: minmax(0, 1fr) }
+}

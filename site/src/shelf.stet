@@ -30,6 +30,16 @@ pub view Shelf(
   </div>
 }
 
+// Two shelves, one above the other, so that the eye can see how they fit together.
+pub view ShelfPair(count: Int, mine: List<Int>, theirs: List<Int>, their_name: Str) {
+  <dl class="pair">
+    <dt>"You"</dt>
+    <dd><Shelf count={count} owned={mine}/></dd>
+    <dt>{their_name}</dt>
+    <dd><Shelf count={count} owned={theirs} cloth={:theirs}/></dd>
+  </dl>
+}
+
 // A shelf on which each spine is a checkbox.
 pub view ShelfPicker(work: ShownWork, edit owned: Draft<List<Int>>) {
   <div class="shelf large mine picker" role="group" aria-label="Your volumes">

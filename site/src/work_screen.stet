@@ -1,12 +1,15 @@
-// One work, with the user's volumes of it.
-import ../../src/catalog { ShownWork }
+// One work, with the user's volumes of it and everyone else's.
+import ../../src/board
+import ../../src/catalog
 import ../../src/shelves
 import ./layout { Shell }
 import ./own_shelf { OwnShelf }
+import ./owners { Owners }
 
 view WorkScreen(id: Text) at "/works/{id}" in Shell {
   live work = await Server.catalog.one(id)
   live listing = await Server.shelves.listing_for(id)
+  live owners = await Server.board.other_owners(id)
 
   <title>{@work.title}</title>
   <header>
@@ -17,4 +20,5 @@ view WorkScreen(id: Text) at "/works/{id}" in Shell {
     </hgroup>
   </header>
   <OwnShelf work={@work} listing={@listing}/>
+  <Owners work={@work} own={@listing} owners={@owners}/>
 }

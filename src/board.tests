@@ -1,0 +1,61 @@
+import test_tabs { css }
+import server/scenarios
+import ./account { joined }
+import ./catalog { Details, cataloged, dialect_dictionary }
+import ./main { play }
+import ./shelves { owner_of, shelve }
+
+with scenarios, test_tabs
+
+test "a scholar sees whose shelf completes theirs, and how near the others come" {
+  play(() => {
+    work = cataloged()
+    ann = owner_of("ann", work, [1, 2, 3, 4])
+    _ = (owner_of("far", work, [1]), owner_of("near", work, [2, 5]))
+    _ = (owner_of("cy", work, [2, 3, 4, 5, 6]), owner_of("bo", work, [5, 6]))
+    _ = owner_of("whole", work, [1, 2, 3, 4, 5, 6])
+    _ = owner_of("reprint", cataloged(Details { ..dialect_dictionary(), edition: "1961" }), [5, 6])
+
+    tab = ann.open_tab("/")
+    expect tab.texts(css(".badge")) == ["2 people can complete it"]
+    tab.click("English Dialect Dictionary")
+    expect tab.texts(css(".match h3")) == ["bo", "cy"]
+    expect tab.texts(css(".match .stakes")) == [
+      "You would buy volumes 5–6, or sell volumes 1–4.",
+      "You would buy volumes 5–6, or sell volume 1.",
+    ]
+    expect tab.texts(css(".match .theirs .owned")) == ["5", "6", "2", "3", "4", "5", "6"]
+    expect tab.texts(css(".others strong")) == ["whole", "near", "far"]
+    expect tab.texts(css(".others .verdict")) == [
+      "Has a complete set",
+      "Together you'd still lack volume 6",
+      "Together you'd still lack volumes 5–6",
+    ]
+
+    tab.click("Catalog")
+    expect tab.texts(css("tbody td")).chunks(5).map(row => row[2..].join(" | ")).list()
+      == ["6 | 6 | 4 of 6", "6 | 1 | "]
+  })
+}
+
+test "a match appears on an open page when someone lists the missing volumes" {
+  play(() => {
+    work = cataloged()
+    tab = owner_of("ann", work, [1, 2, 3]).open_tab("/works/{work}")
+    bo = owner_of("bo", work, [4, 5])
+    expect tab.is_visible("No match yet")
+    shelve(bo, work, [4, 5, 6])
+    expect scenarios.becomes_true(2s, () => tab.texts(css(".match h3")) == ["bo"])
+  })
+}
+
+test "someone with no volumes, or with all of them, has no matches" {
+  play(() => {
+    work = cataloged()
+    (_, whole) = (owner_of("ann", work, [1, 2]), owner_of("bo", work, [1, 2, 3, 4, 5, 6]))
+    for member in [whole, joined("cy")] {
+      expect not member.send(Server.board.other_owners(work)).any(owner => owner.is_match)
+      expect member.open_tab("/works/{work}").has_text(css(".others"), "Has 2 of 6")
+    }
+  })
+}
