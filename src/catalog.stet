@@ -1,9 +1,10 @@
 // The catalog of works, which every member reads and librarians keep.
-import calls
+import calls { Edit, Seen }
 import fields
 import unicode
 import server/backend { Staff, Tx, User }
 import ./access
+import ./standard_works
 import ./state { State }
 import ./work { Edition, Language, Title, VolumeCount, Work }
 
@@ -18,10 +19,16 @@ pub data Details {
   contents: Contents = "",
 }
 
-fn work_from(details: Details) -> Work {
-  Details { title, edition, language, volume_count, contents } = details
+fn work_from(typed: Details) -> Work {
+  Details { title, edition, language, volume_count, contents } = typed
   headwords = contents.lines().filter(line => not line.is_blank()).map(line => Text(line.trim()))
   Work { title, edition, language, volume_count, headwords }
+}
+
+fn details_of(work: Work) -> Details {
+  Work { title, edition, language, volume_count, headwords } = work
+  contents = Contents.of(headwords.join("\n")) else panic("they came from a text that fit")
+  Details { title, edition, language, volume_count, contents }
 }
 
 pub data ShownWork {
@@ -71,11 +78,42 @@ fn entry(db: State, user: User, id: Str, work: Work) -> Entry {
   }
 }
 
-export mutation add(_: Staff, edit db: State, edit tx: Tx, details: Details) -> Text {
-  (id, work) = (tx.new_id(), work_from(details))
+// ## For librarians
+
+export query details(_: Staff, db: State, id: Text) -> Details { details_of(access.work(db, id)) }
+
+export mutation add(_: Staff, edit db: State, edit tx: Tx, typed: Details) -> Text {
+  (id, work) = (tx.new_id(), work_from(typed))
   check_entry(db, id, work)
   db.works.insert(id, work)
   id
+}
+
+export mutation add_standard_works(_: Staff, edit db: State, edit tx: Tx) {
+  for work in standard_works.all() {
+    if not has_twin(db, "", work) { db.works.insert(tx.new_id(), work) }
+  }
+}
+
+// The number of volumes can change, since some dictionaries are still being published.
+export mutation update(_: Staff, edit db: State, id: Text, change: Edit<Details>) -> Details {
+  work = work_from(change.over(details_of(access.work(db, id))))
+  check_entry(db, id, work)
+  if not db.holdings_fit(id, work.volume_count) {
+    fail calls.invalid("Someone has listed a volume with a higher number.", field: "volume_count")
+  }
+
+  db.works.put(id, work)
+  details_of(work)
+}
+
+export mutation remove(_: Staff, edit db: State, id: Text, seen: Seen<Details>) {
+  seen.check_unchanged(details_of(access.work(db, id)))
+  if not db.holdings_fit(id, 0) {
+    fail calls.invalid("Someone has listed volumes of this work, so it has to stay.")
+  }
+
+  db.works.remove(id)
 }
 
 fn check_entry(db: State, id: Str, work: Work) {
@@ -87,12 +125,18 @@ fn check_entry(db: State, id: Str, work: Work) {
     )
   }
 
-  // Owners of one edition would never be matched if they could list it under two entries.
-  for row in db.works.all() {
-    if row.key() != id and is_same_edition(row.value(), work) {
-      fail calls.invalid("That edition is already in the catalog.", field: "title")
-    }
+  if has_twin(db, id, work) {
+    fail calls.invalid("That edition is already in the catalog.", field: "title")
   }
+}
+
+// Owners of one edition would never be matched if they could list it under two entries.
+fn has_twin(db: State, id: Str, work: Work) -> Bool {
+  for row in db.works.all() {
+    if row.key() != id and is_same_edition(row.value(), work) { return true }
+  }
+
+  false
 }
 
 fn is_same_edition(a: Work, b: Work) -> Bool {

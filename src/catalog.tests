@@ -2,6 +2,7 @@ import test_tabs { css }
 import server/scenarios { anonymous }
 import ./account { joined, signed_in }
 import ./main { play }
+import ./shelves { owner_of }
 
 with scenarios
 
@@ -55,5 +56,57 @@ test "a scholar reads the catalog but can't add to it, and a visitor can do neit
     expect tab.is_visible("Nothing is cataloged yet") and not tab.is_visible("Catalog a work")
     expect ann.send(Server.catalog.add(dialect_dictionary())) fails e and e.kind is :forbidden
     expect anonymous().send(Server.catalog.list()) fails e and e.kind is :signed_out
+  })
+}
+
+test "a librarian starts with the standard works, corrects one and removes it" with test_tabs {
+  play(() => {
+    admin = signed_in("admin")
+    tab = admin.open_tab("/catalog")
+    tab.click("Start with some standard dictionaries")
+    admin.send(Server.catalog.add_standard_works())
+    expect tab.count(css("tbody cite")) == 6
+
+    tab.click("Deutsches Wörterbuch")
+    tab.click("Edit this entry")
+    tab.type("Number of volumes", "32")
+    tab.click("Save")
+    expect tab.count(css(".picker .slot")) == 32
+
+    tab.click("Edit this entry")
+    tab.click("Remove from the catalog")
+    tab.click("Remove")
+    expect tab.address() == "/catalog" and tab.count(css("tbody cite")) == 5
+  })
+}
+
+expect standard_works
+  .all()
+  .all(work => work.headwords.size is 0 or work.headwords.size == work.volume_count)
+
+// Has the admin change how many volumes a work has.
+pub fn recount(id: Str, volume_count: Int) {
+  admin = signed_in("admin")
+  was = admin.send(Server.catalog.details(id))
+  _ = admin.send(Server.catalog.update(id, Edit.of(was, Details {
+    ..was,
+    volume_count,
+    contents: "",
+  })))
+}
+
+test "a work can grow, but can't lose a volume that someone has listed" {
+  play(() => {
+    work = cataloged()
+    _ = owner_of("ann", work, [2, 5])
+    recount(work, 7)
+    recount(work, 5)
+    expect recount(work, 4) fails e
+      and e.message == "Someone has listed a volume with a higher number."
+
+    admin = signed_in("admin")
+    seen = Seen.of(admin.send(Server.catalog.details(work)))
+    expect admin.send(Server.catalog.remove(work, seen)) fails e
+      and e.message == "Someone has listed volumes of this work, so it has to stay."
   })
 }

@@ -26,6 +26,11 @@ pub type State {
 
 pub State is store.Tables
 
+// Whether every holding of this work would fit if it had that many volumes.
+pub fn State.holdings_fit(self, work_id: Str, volume_count: Int) -> Bool {
+  @holdings.all().under(work_id).values().all(holding => holding.fits(volume_count))
+}
+
 pub const database = saved_state.Database<State>.new()
 
 // Users sign in with an email address that they've shown is theirs. Their session is in a cookie.
@@ -75,5 +80,12 @@ pub State is saved_state.Stored {
 
     kept_fit = checks.keeps_rule("a holding has volumes of a cataloged work", holdings_fit)
     proved require kept_fit
+
+    works_fit = after.works.all_changes(before.works, (id, old_work, new_work) => {
+      old_work is none or after.holdings_fit(id, new_work?.volume_count else 0)
+    })
+
+    kept_listed = checks.keeps_rule("a listed volume stays in the catalog", works_fit)
+    proved require kept_listed
   }
 }

@@ -55,3 +55,9 @@ test "a holding has volumes of a cataloged work" {
   expect broken_rule(cataloged(), "ann", db => shelve(edit db, "ann", [1, each(0, 5)])) == rule
   expect broken_rule(cataloged(), "ann", db => shelve(edit db, "ann", [1], work_id: "x")) == rule
 }
+
+test "a listed volume stays in the catalog" {
+  rule = "a listed volume stays in the catalog"
+  expect broken_rule(cataloged(), "lib", librarian, db => db.works.put("w", work_of(3))) == rule
+  expect broken_rule(cataloged(), "lib", librarian, db => db.works.remove("w")) == rule
+}

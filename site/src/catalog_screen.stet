@@ -22,6 +22,11 @@ view CatalogScreen() at "/catalog" in Shell {
   if @entries.is_empty() {
     <Empty title="Nothing is cataloged yet">
       <p>"Scholars can list their volumes once a librarian has cataloged the work."</p>
+      if @is_librarian {
+        <button on.click={await Server.catalog.add_standard_works()}>
+          "Start with some standard dictionaries"
+        </button>
+      }
     </Empty>
   } else {
     <CatalogTable entries={@entries}/>

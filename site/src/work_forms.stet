@@ -1,6 +1,8 @@
 // The librarians' forms for a catalog entry.
+import calls
 import editing { Draft }
 import router
+import widgets/dialog
 import ../../src/catalog { Details }
 import ./layout { Field, Shell }
 
@@ -22,6 +24,43 @@ view NewWorkScreen() at "/catalog/new" in Shell {
     <footer>
       <button class="primary">"Add to the catalog"</button>
       <button type="button" on.click={router.push("/catalog")}>"Cancel"</button>
+    </footer>
+  </form>
+}
+
+view EditWorkScreen(id: Text) at "/works/{id}/edit" in Shell {
+  live saved = await Server.catalog.details(id)
+  live decision = calls.deciding_on(@saved)
+  var draft = Draft.of(@saved)
+
+  <title>"Edit {@saved.title}"</title>
+  <header>
+    <h1>"Edit this entry"</h1>
+    <button
+      class="ghost"
+      on.click={
+        if await dialog.confirm("Remove {@saved.title}?", accept: "Remove", is_destructive: true) {
+          await Server.catalog.remove(id, @decision.seen)
+          router.replace("/catalog")
+        }
+      }
+    >
+      "Remove from the catalog"
+    </button>
+  </header>
+  <form
+    class="card form-card"
+    edits={edit @draft}
+    key={id}
+    on.submit={
+      await Server.catalog.update(id, form)
+      router.push("/works/{id}")
+    }
+  >
+    <WorkFields work={edit @draft}/>
+    <footer>
+      <button class="primary">"Save"</button>
+      <button type="button" on.click={router.push("/works/{id}")}>"Cancel"</button>
     </footer>
   </form>
 }

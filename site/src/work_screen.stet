@@ -1,4 +1,5 @@
 // One work, with the user's volumes of it and everyone else's.
+import ../../src/account
 import ../../src/board
 import ../../src/catalog
 import ../../src/shelves
@@ -10,6 +11,7 @@ view WorkScreen(id: Text) at "/works/{id}" in Shell {
   live work = await Server.catalog.one(id)
   live listing = await Server.shelves.listing_for(id)
   live owners = await Server.board.other_owners(id)
+  live is_librarian = await Server.account.is_librarian()
 
   <title>{@work.title}</title>
   <header>
@@ -18,6 +20,9 @@ view WorkScreen(id: Text) at "/works/{id}" in Shell {
       <h1>{@work.title}</h1>
       <p>{@work.edition}</p>
     </hgroup>
+    if @is_librarian {
+      <a class="button" href="/works/{id}/edit">"Edit this entry"</a>
+    }
   </header>
   <OwnShelf work={@work} listing={@listing}/>
   <Owners work={@work} own={@listing} owners={@owners}/>
