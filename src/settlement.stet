@@ -1,0 +1,96 @@
+// A settlement as it's saved. It starts as an invitation, and each later step fills in one field.
+import ../share/sale { Currency, Price, Sale }
+import ./holding { HoldingKey, Listing }
+import ./work { VolumeCount }
+
+// The namer names the price, and the chooser then buys or sells at it.
+pub type Seat = namer | chooser
+
+pub fn Seat.other(self) -> Seat {
+  if self is :namer { :chooser } else { :namer }
+}
+
+// `listing` is their holding as it was when the invitation was sent.
+pub data Party { id: Text, listing: Listing }
+
+// All that the two agree to.
+pub data Terms {
+  work_id: Text,
+  volume_count: VolumeCount,
+  currency: Currency,
+  namer: Party,
+  chooser: Party,
+  inviter: Seat,
+} where namer.id != chooser.id
+
+pub fn Terms.party(self, seat: Seat) -> read Party {
+  if seat is :namer { @namer } else { @chooser }
+}
+
+pub fn Terms.holding_key(self, seat: Seat) -> HoldingKey { (@work_id, @party(seat).id) }
+
+pub fn Terms.seat_of(self, user_id: Str) -> Seat? {
+  claim (result == :namer) == (user_id == @namer.id)
+  claim (result == :chooser) == (user_id == @chooser.id)
+
+  if user_id == @namer.id { :namer } else if user_id == @chooser.id { :chooser } else { none }
+}
+
+// What the chooser does.
+pub type Direction = buy | sell
+
+pub data Offer { price: Price, at: Moment }
+pub data Deal { buyer: Seat, sale: Sale, at: Moment }
+
+// An invitation lapses when one of its holdings changes, or joins another settlement.
+pub type Outcome = completed | declined | withdrawn | lapsed | called_off(by: Seat) | unanswered
+pub data Ending { outcome: Outcome, at: Moment }
+
+pub data Settlement {
+  terms: Terms,
+  invited_at: Moment,
+  agreed_at: Moment? = none,
+  offer: Offer? = none,
+  deal: Deal? = none,
+  volumes_came_at: Moment? = none,
+  payment_came_at: Moment? = none,
+  ending: Ending? = none,
+}
+  // The steps come in order.
+  where (offer is none or agreed_at is not none)
+    and (deal is none or offer is not none)
+    and (deal is not none or (volumes_came_at is none and payment_came_at is none))
+
+pub type Stage = invited | pricing | choosing | handover | ended
+
+pub fn Settlement.stage(self) -> Stage {
+  if @ending is not none { return :ended }
+  if @deal is not none { return :handover }
+  if @offer is not none { return :choosing }
+  if @agreed_at is not none { :pricing } else { :invited }
+}
+
+// Whether it has the two holdings to itself.
+pub fn Settlement.is_under_way(self) -> Bool { @agreed_at is not none and @ending is none }
+
+pub const days_to_choose = 14
+
+// From this time on, the namer needn't wait for an answer.
+pub fn Offer.answer_by(self) -> Moment { @at + 24h * days_to_choose }
+
+pub fn Terms.deal(self, price: Price, direction: Direction, at: Moment) -> Deal {
+  claim (result.buyer == :chooser) == (direction == :buy)
+
+  buyer: Seat = if direction is :buy { :chooser } else { :namer }
+  Deal { buyer, sale: Sale(@volume_count, @party(buyer).listing.volumes, price), at }
+}
+
+// The volumes that this party has once the sale is complete.
+pub fn Terms.volumes_after(self, deal: Deal, seat: Seat) -> List<Int> {
+  owned = @party(seat).listing.volumes
+  if seat == deal.buyer {
+    deal.sale.buyer_ends_with(@volume_count, owned)
+  } else {
+    deal.sale.seller_ends_with(owned)
+  }
+}

@@ -1,0 +1,78 @@
+// What each party to a settlement may do at each stage, and why not. The page is sent these
+// answers, so it offers just what the server would allow.
+import ./settlement { Seat, Settlement, Stage }
+
+pub type Move =
+  | accept
+  | decline
+  | withdraw
+  | call_off
+  | name_price
+  | choose
+  | close_unanswered
+  | confirm_volumes
+  | confirm_payment
+
+// Returns why the party in `seat` may not make this move, or none if they may.
+pub fn refusal(saved: Settlement, seat: Seat, move: Move, now: Moment) -> Str? {
+  // The rules in state.stet would all hold if every move were refused. These say when one isn't.
+  spec is_open = saved.ending is none
+  claim if move is :accept {
+    (result is none) == (is_open and saved.agreed_at is none and seat != saved.terms.inviter)
+  }
+
+  claim if move is :name_price {
+    (result is none) == (saved.is_under_way() and saved.offer is none and seat is :namer)
+  }
+
+  claim if move is :choose {
+    (result is none)
+      == (is_open and saved.offer is not none and saved.deal is none and seat is :chooser)
+  }
+
+  stage_refusal(move, saved.stage()) else seat_refusal(saved, seat, move, now)
+}
+
+// The first row that matches wins.
+table stage_refusal(move: Move, stage: Stage) -> Str? {
+  _                                | :ended    => "This has ended, so there's nothing more to do."
+  :accept or :decline or :withdraw | :invited  => none
+  :accept or :decline or :withdraw | _         => "The invitation has already been accepted."
+  _                                | :invited  => "The invitation hasn't been accepted yet."
+  :name_price or :call_off         | :pricing  => none
+  :name_price                      | _         => "The price has been named, and can't be changed."
+  :call_off                        | _         => "The price has been named, so it's too late to call this off."
+  _                                | :pricing  => "No price has been named yet."
+  :choose or :close_unanswered     | :choosing => none
+  :choose or :close_unanswered     | _         => "The choice has been made, and can't be changed."
+  _                                | :choosing => "Nobody is the buyer until the choice has been made."
+  _                                | :handover => none
+}
+
+fn seat_refusal(saved: Settlement, seat: Seat, move: Move, now: Moment) -> Str? {
+  is_inviter = seat == saved.terms.inviter
+  is_buyer = saved.deal?.buyer == seat
+  is_overdue = saved.offer is some(offer) and now >= offer.answer_by()
+  match move {
+    :accept | :decline if is_inviter => "Only the person you invited can answer."
+    :withdraw if not is_inviter => "Only the person who sent an invitation can withdraw it."
+    :name_price if seat is :chooser => "You agreed that your partner would name the price."
+    :choose if seat is :namer => "You named the price, so your partner chooses."
+    :close_unanswered if seat is :chooser => "It's your turn to buy or sell."
+    :close_unanswered if not is_overdue => "Your partner still has time to choose."
+    :confirm_volumes if not is_buyer => "Only the buyer can say that the volumes have come."
+    :confirm_payment if is_buyer => "Only the seller can say that the payment has come."
+    :confirm_volumes if saved.volumes_came_at is not none => "You've already confirmed that."
+    :confirm_payment if saved.payment_came_at is not none => "You've already confirmed that."
+    else => none
+  }
+}
+
+pub fn allowed(saved: Settlement, seat: Seat, now: Moment) -> List<Move> {
+  Move.all.filter(move => refusal(saved, seat, move, now) is none)
+}
+
+// Whether the settlement is waiting for this party.
+pub fn is_turn_of(saved: Settlement, seat: Seat, now: Moment) -> Bool {
+  allowed(saved, seat, now).any(move => move is not (:withdraw | :call_off))
+}

@@ -1,0 +1,57 @@
+import ./holding { Listing }
+import ./settlement { Ending, Offer, Party, Terms }
+
+const start = Moment.epoch()
+
+// Ann has invited Bo to settle the four volumes of "w", and will name the price. Once Bo has
+// chosen, he's the buyer.
+pub fn settlement_at(stage: Stage) -> Settlement {
+  terms = Terms {
+    work_id: "w",
+    volume_count: 4,
+    currency: :eur,
+    namer: Party { id: "ann", listing: Listing { volumes: [1, 2] } },
+    chooser: Party { id: "bo", listing: Listing { volumes: [2, 3, 4] } },
+    inviter: :namer,
+  }
+
+  var saved = Settlement { terms, invited_at: start }
+  if stage is :ended { saved.ending = Ending { outcome: :declined, at: start } }
+  if stage is :pricing | :choosing | :handover { saved.agreed_at = start }
+  if stage is :choosing | :handover { saved.offer = Offer { price: 30, at: start } }
+  if stage is :handover { saved.deal = terms.deal(30, :buy, start) }
+  saved
+}
+
+fn moves_at(stage: Stage, now: Moment = start) -> (List<Move>, List<Move>) {
+  saved = settlement_at(stage)
+  (allowed(saved, :namer, now), allowed(saved, :chooser, now))
+}
+
+test "each stage offers each party their own moves" {
+  expect moves_at(:invited) == ([:withdraw], [:accept, :decline])
+  expect moves_at(:pricing) == ([:call_off, :name_price], [:call_off])
+  expect moves_at(:choosing) == ([], [:choose])
+  expect moves_at(:handover) == ([:confirm_payment], [:confirm_volumes])
+  expect moves_at(:ended) == ([], [])
+}
+
+test "the namer may close after 14 days, and until they do the chooser may still answer" {
+  expect moves_at(:choosing, now: start + 336h - 1ms) == ([], [:choose])
+  expect moves_at(:choosing, now: start + 336h) == ([:close_unanswered], [:choose])
+  expect moves_at(:handover, now: start + 9_000h) == ([:confirm_payment], [:confirm_volumes])
+}
+
+test "a party who has confirmed waits for the other" {
+  saved = Settlement { ..settlement_at(:handover), volumes_came_at: start }
+  expect is_turn_of(saved, :namer, start) and not is_turn_of(saved, :chooser, start)
+}
+
+test "the chooser buys what they lack, or sells what the namer lacks" {
+  terms = settlement_at(:choosing).terms
+  (bought, sold) = (terms.deal(30, :buy, start), terms.deal(30, :sell, start))
+  expect bought.sale.volumes == [1] and bought.sale.total == 30
+  expect sold.sale.volumes == [3, 4] and sold.sale.total == 60
+  expect terms.volumes_after(sold, :namer) == [1, 2, 3, 4]
+  expect terms.volumes_after(sold, :chooser) == [2]
+}
