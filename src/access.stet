@@ -14,5 +14,10 @@ pub fn work(db: State, id: Str) -> Work {
 // Every member may read a holding, but only its owner may change it. The listing is blank if they
 // have none yet.
 pub fn listing_to_change(db: State, user_id: Str, work_id: Str) -> Listing {
-  db.holdings.get((work_id, user_id))?.listing else Listing {}
+  saved = db.holdings.get((work_id, user_id)) else return Listing {}
+  if saved.settlement_id is not none {
+    fail calls.forbidden("These volumes are in a settlement, and can't be changed until it ends.")
+  }
+
+  saved.listing
 }

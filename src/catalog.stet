@@ -97,8 +97,13 @@ export mutation add_standard_works(_: Staff, edit db: State, edit tx: Tx) {
 
 // The number of volumes can change, since some dictionaries are still being published.
 export mutation update(_: Staff, edit db: State, id: Text, change: Edit<Details>) -> Details {
-  work = work_from(change.over(details_of(access.work(db, id))))
+  saved = access.work(db, id)
+  work = work_from(change.over(details_of(saved)))
   check_entry(db, id, work)
+  if work.volume_count != saved.volume_count and db.is_being_settled(id) {
+    fail calls.invalid("This can't change while a settlement is under way.", field: "volume_count")
+  }
+
   if not db.holdings_fit(id, work.volume_count) {
     fail calls.invalid("Someone has listed a volume with a higher number.", field: "volume_count")
   }
@@ -109,7 +114,7 @@ export mutation update(_: Staff, edit db: State, id: Text, change: Edit<Details>
 
 export mutation remove(_: Staff, edit db: State, id: Text, seen: Seen<Details>) {
   seen.check_unchanged(details_of(access.work(db, id)))
-  if not db.holdings_fit(id, 0) {
+  if not db.holdings_fit(id, 0) or db.settlements.count_by(it => it.work, id) > 0 {
     fail calls.invalid("Someone has listed volumes of this work, so it has to stay.")
   }
 

@@ -6,7 +6,8 @@ pub type Condition = Text where it.char_count() <= 500, "Keep this to 500 charac
 // What an owner says of their volumes. Every member may read all of it.
 pub data Listing { volumes: List<Int> = [], place: Place = "", condition: Condition = "" }
 
-pub data Holding { listing: Listing }
+// A holding has room for just one settlement, and names the one that it's in.
+pub data Holding { listing: Listing, settlement_id: Text? = none }
 
 pub fn Holding.fits(self, volume_count: Int) -> Bool {
   claim result

@@ -1,6 +1,6 @@
 // A settlement as it's saved. It starts as an invitation, and each later step fills in one field.
 import ../share/sale { Currency, Price, Sale }
-import ./holding { HoldingKey, Listing }
+import ./holding { Holding, HoldingKey, Listing }
 import ./work { VolumeCount }
 
 // The namer names the price, and the chooser then buys or sells at it.
@@ -93,4 +93,19 @@ pub fn Terms.volumes_after(self, deal: Deal, seat: Seat) -> List<Int> {
   } else {
     deal.sale.seller_ends_with(owned)
   }
+}
+
+// What this party's holding becomes when the settlement ends. It's none if they've sold all of it.
+pub fn Settlement.holding_after(self, seat: Seat) -> Holding? {
+  listing = @terms.party(seat).listing
+  if @deal is some(deal) and @ending?.outcome == :completed {
+    volumes = @terms.volumes_after(deal, seat)
+    return if volumes.is_empty() {
+      none
+    } else {
+      Holding { listing: Listing { ..listing, volumes } }
+    }
+  }
+
+  Holding { listing }
 }

@@ -1,10 +1,17 @@
-// What the server saves, and the rules that it follows. Rows are held in memory, and each change is
-// synced to a log on disk before the reply is sent.
+// What the server saves, and the rules that it follows, which are in rules.stet. Rows are held in
+// memory, and each change is synced to a log on disk before the reply is sent.
+part rules
+part invariants
+
 import server/members
+import server/private_rows { Private }
 import server/saved_state
 import server/store
+import ../share/volumes
 import ./holding { Holding, HoldingKey }
 import ./roles { Role }
+import ./settlement { Seat, Settlement, Terms }
+import ./step { Step }
 import ./work { Work }
 
 // A form shows the message that follows each `where`.
@@ -17,11 +24,32 @@ pub HoldingIndexes is store.Indexes<HoldingKey, Holding> {
   fn add_keys(edit self, key: HoldingKey, _holding: Holding) { @owner.add(key.1) }
 }
 
+// `invitations` has those that are waiting for an answer, by work.
+pub data SettlementIndexes {
+  party: store.Index<Text>,
+  work: store.Index<Text>,
+  invitations: store.Index<Text>,
+}
+
+pub SettlementIndexes is store.Indexes<Text, Private<Settlement>> {
+  fn add_keys(edit self, _id: Text, stored: Private<Settlement>) {
+    saved = stored.read_for_index(@party)
+    @party.add(saved.terms.namer.id)
+    @party.add(saved.terms.chooser.id)
+    @work.add(saved.terms.work_id)
+    if saved.stage() is :invited { @invitations.add(saved.terms.work_id) }
+  }
+}
+
 pub type State {
   // By user id. Show these to others, and not email addresses.
   pub names: store.Table<Text, UserName> = store.Table(),
   pub works: store.Table<Text, Work> = store.Table(),  // by id
   pub holdings: store.Table<HoldingKey, Holding, store.InMemory, HoldingIndexes> = store.Table(),
+
+  // By id, which is also the row's owner, since two people share it. access.stet opens these.
+  pub settlements: store.Table<Text, Private<Settlement>, store.InMemory, SettlementIndexes> =
+    store.Table(),
 }
 
 pub State is store.Tables
@@ -29,6 +57,23 @@ pub State is store.Tables
 // Whether every holding of this work would fit if it had that many volumes.
 pub fn State.holdings_fit(self, work_id: Str, volume_count: Int) -> Bool {
   @holdings.all().under(work_id).values().all(holding => holding.fits(volume_count))
+}
+
+pub fn State.is_being_settled(self, work_id: Str) -> Bool {
+  @holdings.all().under(work_id).values().any(holding => holding.settlement_id is not none)
+}
+
+// Whether both holdings are as these terms say, and are in that settlement, or else in none.
+pub fn State.has_holdings(self, terms: Terms, settlement_id: Text?) -> Bool {
+  @holdings.get(terms.holding_key(:namer))
+      == Holding { listing: terms.namer.listing, settlement_id }
+    and @holdings.get(terms.holding_key(:chooser))
+      == Holding { listing: terms.chooser.listing, settlement_id }
+}
+
+// Whether an invitation on these terms could be accepted now.
+pub fn State.can_begin(self, terms: Terms) -> Bool {
+  @has_holdings(terms, none) and @works.get(terms.work_id)?.volume_count == terms.volume_count
 }
 
 pub const database = saved_state.Database<State>.new()
@@ -42,50 +87,4 @@ pub const store_options: saved_state.Options = saved_state.Options {
     // the rest, so say that in your README.
     top_role: Role.admin.rank(),
   },
-}
-
-pub State is saved_state.Stored {
-  keeps_members = true
-  keeps_jobs = true
-  staff_role = Role.librarian.rank()  // The lowest rank for an export that takes `Staff`.
-
-  // This runs after every change, whichever mutation, job or sign-up made it. If a rule is broken,
-  // nothing is saved. Each `proved require` has `stet prove` show that no mutation breaks one.
-  fn rules(before: State, after: State, edit tx: saved_state.Tx) {
-    State { names, works, holdings } = after
-    is_librarian = tx.role >= Role.librarian.rank()
-
-    only_own_name = names.all_changes(before.names, (member_id, _, _) => member_id == tx.user_id)
-    tx.guard_rule("only a librarian can set someone else's name", only_own_name or is_librarian)
-
-    kept_catalog = tx.keeps_rule(
-      "only librarians change the catalog",
-      works.all_changes(before.works, (_, _, _) => is_librarian),
-    )
-    proved require kept_catalog
-
-    kept_owners = tx.keeps_rule(
-      "only its owner changes a holding",
-      holdings.all_changes(before.holdings, (key, _, _) => key.1 == tx.user_id),
-    )
-    proved require kept_owners
-  }
-
-  // These are checked at every change too, and a new release tests them on all the saved rows.
-  fn invariants(before: State, after: State, edit checks: saved_state.Checks) {
-    holdings_fit = after.holdings.all_changes(before.holdings, (key, _, changed) => {
-      holding = changed else return true
-      after.works.get(key.0) is some(work) and holding.fits(work.volume_count)
-    })
-
-    kept_fit = checks.keeps_rule("a holding has volumes of a cataloged work", holdings_fit)
-    proved require kept_fit
-
-    works_fit = after.works.all_changes(before.works, (id, old_work, new_work) => {
-      old_work is none or after.holdings_fit(id, new_work?.volume_count else 0)
-    })
-
-    kept_listed = checks.keeps_rule("a listed volume stays in the catalog", works_fit)
-    proved require kept_listed
-  }
 }

@@ -1,6 +1,11 @@
 // These tests break each rule in `State.rules` on purpose. The mutations never do, so nothing else
 // would notice if a rule were weakened or removed.
 
+import ../share/sale { Sale }
+import ./settlement { Deal, Ending, Offer, Outcome, Stage }
+import ./turns { settlement_at }
+
+const start = Moment.epoch()
 const librarian = Role.librarian.rank()
 
 fn work_of(volume_count: Int) -> Work {
@@ -21,8 +26,14 @@ fn shelve(edit db: State, owner: Str, volumes: List<Int>, work_id: Str = "w") {
 }
 
 // Returns the name of the first rule that stops `user_id` from making this edit, or none.
-fn broken_rule(before: State, user_id: Str, role: Int = 0, make_edit: fn(edit State)) -> Text? {
-  var after = copy before, tx = saved_state.fake_tx(user_id, Moment.epoch(), role)
+fn broken_rule(
+  before: State,
+  user_id: Str,
+  role: Int = 0,
+  now: Moment = start,
+  make_edit: fn(edit State),
+) -> Text? {
+  var after = copy before, tx = saved_state.fake_tx(user_id, now, role)
   make_edit(edit after)
   saved_state.run_rules(before, after, edit tx)
   tx.broken_rule.map(rule => "{rule}")
@@ -42,8 +53,8 @@ test "only librarians change the catalog" {
   expect broken_rule(cataloged(), "ann", db => db.works.remove("w")) == rule
 }
 
-test "only its owner changes a holding" {
-  rule = "only its owner changes a holding"
+test "only its owner or its settlement changes a holding" {
+  rule = "only its owner or its settlement changes a holding"
   expect broken_rule(cataloged(), "ann", db => shelve(edit db, "ann", [1])) is none
   expect broken_rule(cataloged(), "bo", db => shelve(edit db, each("ann", "cy"), [1])) == rule
   expect broken_rule(cataloged(), "lib", librarian, db => db.holdings.remove(("w", "ann"))) == rule
@@ -60,4 +71,160 @@ test "a listed volume stays in the catalog" {
   rule = "a listed volume stays in the catalog"
   expect broken_rule(cataloged(), "lib", librarian, db => db.works.put("w", work_of(3))) == rule
   expect broken_rule(cataloged(), "lib", librarian, db => db.works.remove("w")) == rule
+}
+
+// ## Settlements
+
+// Ann and Bo's settlement "s" has reached this stage.
+fn settling(stage: Stage) -> State {
+  var sample = cataloged()
+  put(edit sample, "s", settlement_at(stage))
+  if settlement_at(stage).is_under_way() { bind_holdings(edit sample, "s") }
+  sample
+}
+
+fn put(edit db: State, id: Str, saved: Settlement) { db.settlements.put(id, Private(id, saved)) }
+
+fn bind_holdings(edit db: State, settlement_id: Text?) {
+  for owner in ["ann", "bo"] {
+    _ = db.holdings.update(("w", owner), holding => { holding.settlement_id = settlement_id })
+  }
+}
+
+// Returns the rule that stops this edit to "s". Its holdings are taken or freed to go with it.
+fn broken_by(
+  user_id: Str,
+  stage: Stage,
+  now: Moment = start,
+  make_edit: fn(edit Settlement),
+) -> Text? {
+  var saved = settlement_at(stage)
+  make_edit(edit saved)
+  broken_rule(settling(stage), user_id, now: now, db => {
+    put(edit db, "s", saved)
+    bind_holdings(edit db, if saved.is_under_way() { "s" } else { none })
+  })
+}
+
+fn offer_of(price: sale.Price) -> Offer { Offer { price, at: start } }
+fn ending_of(outcome: Outcome) -> Ending { Ending { outcome, at: start } }
+
+test "a settlement begins as an invitation to a match" {
+  rule = "a settlement begins as an invitation to a match"
+  invitation = settlement_at(:invited)
+  expect broken_rule(cataloged(), "ann", db => put(edit db, "s", invitation)) is none
+  expect broken_rule(cataloged(), each("bo", "cy"), db => put(edit db, "s", invitation)) == rule
+  expect broken_rule(cataloged(), "ann", db => put(edit db, "s", settlement_at(:pricing))) == rule
+  expect broken_rule(settling(:pricing), "ann", db => put(edit db, "t", invitation)) == rule
+
+  var with_gap = cataloged(), hopeful = copy invitation
+  shelve(edit with_gap, "bo", [2, 3])
+  hopeful.terms.chooser.listing.volumes = [2, 3]
+  expect broken_rule(with_gap, "ann", db => put(edit db, "s", hopeful)) == rule
+}
+
+test "a price never changes" {
+  rule = "a price never changes"
+  expect broken_by(each("ann", "bo"), :choosing, it => { it.offer = offer_of(31) }) == rule
+  expect broken_by("ann", :choosing, it => { it.offer = none }) == rule
+}
+
+test "what has happened stays on record" {
+  rule = "what has happened stays on record"
+  expect broken_by("ann", :pricing, it => { it.terms.currency = :usd }) == rule
+  expect broken_by("bo", :handover, it => { it.deal = it.terms.deal(30, :sell, start) }) == rule
+  expect broken_by("bo", :ended, it => { it.ending = none }) == rule
+  expect broken_rule(settling(:ended), "ann", db => db.settlements.remove("s")) is not none
+}
+
+test "only the invited person accepts" {
+  expect broken_by("bo", :invited, it => { it.agreed_at = start }) is none
+  expect broken_by(each("ann", "cy"), :invited, it => { it.agreed_at = start })
+    == "only the invited person accepts"
+}
+
+test "only the namer names the price, once both agree" {
+  expect broken_by("ann", :pricing, it => { it.offer = offer_of(30) }) is none
+  expect broken_by(each("bo", "cy"), :pricing, it => { it.offer = offer_of(30) })
+    == "only the namer names the price, once both agree"
+}
+
+test "only the chooser chooses, once there's a price" {
+  deal = settlement_at(:handover).deal
+  expect broken_by("bo", :choosing, it => { it.deal = deal }) is none
+  expect broken_by(each("ann", "cy"), :choosing, it => { it.deal = deal })
+    == "only the chooser chooses, once there's a price"
+}
+
+test "the buyer pays the price for each volume they lack" {
+  wrong = each(
+    Sale { volumes: [1], total: 29.99 },
+    Sale { volumes: [1, 2], total: 60 },
+    Sale { volumes: [3, 4], total: 60 },
+  )
+  expect broken_by("bo", :choosing, it => {
+    it.deal = Deal { buyer: :chooser, sale: wrong, at: start }
+  }) == "the buyer pays the price for each volume they lack"
+}
+
+test "each confirms only what they receive" {
+  rule = "each confirms only what they receive"
+  expect broken_by("bo", :handover, it => { it.volumes_came_at = start }) is none
+  expect broken_by("ann", :handover, it => { it.volumes_came_at = start }) == rule
+  expect broken_by("bo", :handover, it => { it.payment_came_at = start }) == rule
+}
+
+test "nobody walks away from a price" {
+  (rule, stage) = ("nobody walks away from a price", each(Stage.choosing, :handover))
+  ending = ending_of(
+    each(
+      :completed,
+      :declined,
+      :withdrawn,
+      :lapsed,
+      :called_off(:namer),
+      :called_off(:chooser),
+      :unanswered,
+    )
+  )
+  expect broken_by(each("ann", "bo"), stage, it => { it.ending = ending }) == rule
+}
+
+test "only the namer closes an unanswered price" {
+  (late, ending) = (start + 336h, ending_of(:unanswered))
+  expect broken_by("ann", :choosing, now: late, it => { it.ending = ending }) is none
+  expect broken_by("bo", :choosing, now: late, it => { it.ending = ending }) is not none
+  expect broken_by("ann", :handover, now: late, it => { it.ending = ending }) is not none
+}
+
+test "a holding is in one settlement at a time, and stays as it is" {
+  var busy = settling(:pricing)
+  put(edit busy, "t", settlement_at(:invited))
+  expect broken_rule(busy, "bo", db => put(edit db, "t", settlement_at(:pricing))) is not none
+  expect broken_rule(busy, "ann", db => shelve(edit db, "ann", [1])) is not none
+  expect broken_rule(busy, "ann", db => bind_holdings(edit db, none)) is not none
+  expect broken_rule(settling(:invited), "bo", db => put(edit db, "s", settlement_at(:pricing)))
+    == "a holding is in one settlement at a time, and stays as it is"
+}
+
+test "just what was sold changes hands" {
+  var completed = settlement_at(:handover), paid = settling(:handover)
+  completed.payment_came_at = start
+  put(edit paid, "s", completed)
+  completed.volumes_came_at = start
+  completed.ending = ending_of(:completed)
+
+  ann_keeps: List<Int> = each([2], [1, 2], [1])
+  rule = broken_rule(paid, "bo", db => {
+    put(edit db, "s", completed)
+    shelve(edit db, "bo", [1, 2, 3, 4])
+    shelve(edit db, "ann", ann_keeps)
+  })
+
+  expect (rule is none) == (ann_keeps == [2])
+}
+
+test "a work keeps its number of volumes while it's being settled" {
+  expect broken_rule(settling(:pricing), "lib", librarian, db => db.works.put("w", work_of(5)))
+    == "a work keeps its number of volumes while it's being settled"
 }

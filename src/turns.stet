@@ -15,7 +15,7 @@ pub type Move =
 
 // Returns why the party in `seat` may not make this move, or none if they may.
 pub fn refusal(saved: Settlement, seat: Seat, move: Move, now: Moment) -> Str? {
-  // The rules in state.stet would all hold if every move were refused. These say when one isn't.
+  // The rules in rules.stet would all hold if every move were refused. These say when one isn't.
   spec is_open = saved.ending is none
   claim if move is :accept {
     (result is none) == (is_open and saved.agreed_at is none and seat != saved.terms.inviter)

@@ -1,0 +1,141 @@
+// The rules that every change has to keep, whichever mutation, job or sign-up makes it. If one is
+// broken, nothing is saved. Each `proved require` has `stet prove` show that nothing can break it.
+part of state
+
+pub State is saved_state.Stored {
+  keeps_members = true
+  keeps_jobs = true
+  staff_role = Role.librarian.rank()  // The lowest rank for an export that takes `Staff`.
+
+  fn rules(before: State, after: State, edit tx: saved_state.Tx) {
+    // A new table won't compile until it's listed here, as a reminder to give it a rule.
+    State { names, works, holdings, settlements } = after
+    is_librarian = tx.role >= Role.librarian.rank()
+
+    only_own_name = names.all_changes(before.names, (id, _, _) => id == tx.user_id)
+    tx.guard_rule("only a librarian can set someone else's name", only_own_name or is_librarian)
+
+    catalog = works.all_changes(before.works, (_, _, _) => is_librarian)
+    kept_catalog = tx.keeps_rule("only librarians change the catalog", catalog)
+    proved require kept_catalog
+
+    counts = works.all_changes(before.works, (id, was, is_now) => {
+      was is none or is_now?.volume_count == was?.volume_count or not after.is_being_settled(id)
+    })
+
+    kept_counts =
+      tx.keeps_rule("a work keeps its number of volumes while it's being settled", counts)
+    proved require kept_counts
+
+    matches = settlements.all_changes(before.settlements, (_, old_row, new_row) => {
+      old_row is not none or (new_row is some(row) and is_fair_invitation(before, opened(row), tx))
+    })
+
+    kept_matches = tx.keeps_rule("a settlement begins as an invitation to a match", matches)
+    proved require kept_matches
+
+    history = all_steps(before, after, tx, step => step.keeps_history())
+    kept_history = tx.keeps_rule("what has happened stays on record", history)
+    proved require kept_history
+
+    consent = all_steps(before, after, tx, step => step.accepts_fairly())
+    kept_consent = tx.keeps_rule("only the invited person accepts", consent)
+    proved require kept_consent
+
+    namer = all_steps(before, after, tx, step => step.prices_fairly())
+    kept_namer = tx.keeps_rule("only the namer names the price, once both agree", namer)
+    proved require kept_namer
+
+    price = all_steps(before, after, tx, step => step.keeps_price())
+    kept_price = tx.keeps_rule("a price never changes", price)
+    proved require kept_price
+
+    chooser = all_steps(before, after, tx, step => step.chooses_fairly())
+    kept_chooser = tx.keeps_rule("only the chooser chooses, once there's a price", chooser)
+    proved require kept_chooser
+
+    total = all_steps(before, after, tx, step => step.charges_rightly())
+    kept_total = tx.keeps_rule("the buyer pays the price for each volume they lack", total)
+    proved require kept_total
+
+    receipts = all_steps(before, after, tx, step => step.confirms_fairly())
+    kept_receipts = tx.keeps_rule("each confirms only what they receive", receipts)
+    proved require kept_receipts
+
+    endings = all_steps(before, after, tx, step => step.ends_fairly())
+    kept_endings = tx.keeps_rule("nobody walks away from a price", endings)
+    proved require kept_endings
+
+    free = all_steps(before, after, tx, step => {
+      not step.is_accepting() or before.can_begin(step.was.terms)
+    })
+
+    kept_free = tx.keeps_rule("a settlement begins only on free holdings", free)
+    proved require kept_free
+
+    handover = all_steps(before, after, tx, step => {
+      not step.was.is_under_way() or step.is_now.is_under_way() or after.has_released(step.is_now)
+    })
+
+    kept_handover = tx.keeps_rule("just what was sold changes hands", handover)
+    proved require kept_handover
+
+    owners = holdings.all_changes(before.holdings, (key, was, is_now) => {
+      settlement_id =
+        (was?.settlement_id else is_now?.settlement_id) else return key.1 == tx.user_id
+      moves_holding(before, after, settlement_id, key)
+    })
+
+    tx.guard_rule("only its owner or its settlement changes a holding", owners)
+  }
+
+  // These are checked at every change too, and a new release tests them on all the saved rows.
+  fn invariants(before: State, after: State, edit checks: saved_state.Checks) {
+    guard_catalog_invariants(before, after, edit checks)
+    guard_settlement_invariants(before, after, edit checks)
+  }
+}
+
+// main.stet has a claim that only the rules use this.
+fn opened(stored: Private<Settlement>) -> Settlement {
+  stored.read(private_rows.read_as(stored.owner)) else panic("that's its owner's reader")
+}
+
+fn State.settlement(self, id: Str) -> Settlement? { opened(try @settlements.get(id)) }
+
+// Whether `rule` is true of each settlement that was there before this change, and is edited by it.
+inline fn all_steps(
+  before: State,
+  after: State,
+  tx: saved_state.Tx,
+  rule: fn(Step) -> Bool,
+) -> Bool {
+  after.settlements.all_changes(before.settlements, (_, old_row, new_row) => {
+    was = opened(old_row else return true)
+    is_now = opened(new_row else return false)
+    rule(Step { was, is_now, user_id: tx.user_id, at: tx.now })
+  })
+}
+
+fn is_fair_invitation(before: State, saved: Settlement, tx: saved_state.Tx) -> Bool {
+  terms = saved.terms
+  saved == Settlement { terms, invited_at: tx.now }
+    and terms.party(terms.inviter).id == tx.user_id
+    and before.can_begin(terms)
+    and volumes.is_match(
+      terms.volume_count, terms.namer.listing.volumes, terms.chooser.listing.volumes,
+    )
+}
+
+// Whether this change begins or ends that settlement, and the holding is one of its two.
+fn moves_holding(before: State, after: State, id: Str, key: HoldingKey) -> Bool {
+  was = before.settlement(id) else return false
+  is_now = after.settlement(id) else return false
+  was.is_under_way() != is_now.is_under_way()
+    and (key == was.terms.holding_key(:namer) or key == was.terms.holding_key(:chooser))
+}
+
+fn State.has_released(self, ended: Settlement) -> Bool {
+  @holdings.get(ended.terms.holding_key(:namer)) == ended.holding_after(:namer)
+    and @holdings.get(ended.terms.holding_key(:chooser)) == ended.holding_after(:chooser)
+}

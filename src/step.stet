@@ -1,0 +1,71 @@
+// What has to be true of any change to a settlement, whichever code makes it. rules.stet applies
+// each of these. They don't call turns.stet, so that one slip can't be in both.
+import ../share/sale { Sale }
+import ./settlement { Settlement }
+
+// One settlement before and after a change, with who made that change and when.
+pub data Step { was: Settlement, is_now: Settlement, user_id: Text, at: Moment }
+
+// What's been recorded stays as it is.
+fn is_kept<T: Equal>(was: T?, is_now: T?) -> Bool { was is none or is_now == was }
+
+pub fn Step.keeps_price(self) -> Bool { is_kept(@was.offer, @is_now.offer) }
+
+pub fn Step.keeps_history(self) -> Bool {
+  if @was.ending is not none { return @is_now == @was }
+  @is_now.terms == @was.terms
+    and @is_now.invited_at == @was.invited_at
+    and is_kept(@was.agreed_at, @is_now.agreed_at)
+    and is_kept(@was.deal, @is_now.deal)
+    and is_kept(@was.volumes_came_at, @is_now.volumes_came_at)
+    and is_kept(@was.payment_came_at, @is_now.payment_came_at)
+}
+
+fn Step.is_by_invitee(self) -> Bool { @user_id == @was.terms.party(@was.terms.inviter.other()).id }
+
+pub fn Step.is_accepting(self) -> Bool { @was.agreed_at is none and @is_now.agreed_at is not none }
+
+pub fn Step.accepts_fairly(self) -> Bool { not @is_accepting() or @is_by_invitee() }
+
+pub fn Step.prices_fairly(self) -> Bool {
+  if @was.offer is not none { return true }
+  offer = @is_now.offer else return true
+  @user_id == @was.terms.namer.id and @was.agreed_at is not none and offer.at == @at
+}
+
+pub fn Step.chooses_fairly(self) -> Bool {
+  if @was.deal is not none or @is_now.deal is none { return true }
+  @user_id == @was.terms.chooser.id and @was.offer is not none
+}
+
+pub fn Step.charges_rightly(self) -> Bool {
+  if @was.deal is not none { return true }
+  deal = @is_now.deal else return true
+  offer = @is_now.offer else return false
+  terms = @was.terms
+  deal.sale == Sale(terms.volume_count, terms.party(deal.buyer).listing.volumes, offer.price)
+}
+
+pub fn Step.confirms_fairly(self) -> Bool {
+  deal = @is_now.deal else return true
+  (buyer, seller) = (@was.terms.party(deal.buyer), @was.terms.party(deal.buyer.other()))
+  (@is_now.volumes_came_at == @was.volumes_came_at or @user_id == buyer.id)
+    and (@is_now.payment_came_at == @was.payment_came_at or @user_id == seller.id)
+}
+
+pub fn Step.ends_fairly(self) -> Bool {
+  if @was.ending is not none { return true }
+  ending = @is_now.ending else return true
+  (terms, is_invitation) = (@was.terms, @is_now.agreed_at is none)
+  match ending.outcome {
+    :completed => @is_now.volumes_came_at is not none and @is_now.payment_came_at is not none
+    :declined => is_invitation and @is_by_invitee()
+    :withdrawn => is_invitation and @user_id == terms.party(terms.inviter).id
+    :lapsed => is_invitation
+    :called_off(by) => @is_now.offer is none and @user_id == terms.party(by).id
+    :unanswered => @is_now.deal is none
+      and @user_id == terms.namer.id
+      and @was.offer is some(offer)
+      and @at >= offer.answer_by()
+  }
+}
