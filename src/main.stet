@@ -12,12 +12,19 @@ import server/earlier_pages
 import server/http
 import server/private_rows
 import server/saved_state
+import ./access
 import ./people
 import ./routes
+import ./settling
 import ./state { database }
 
 // Nothing else can look inside a saved settlement.
-claim never uses private_rows.read_as except [state.State.rules, state.State.invariants]
+claim never uses private_rows.read_as except [
+  access.visible_settlement,
+  settling.lapse_invitations,
+  state.State.rules,
+  state.State.invariants,
+]
 
 fn main() {
   system.private_file_modes()  // so that this machine's other users can't read what it saves

@@ -5,8 +5,10 @@ import ./account
 import ./account_mail
 import ./board
 import ./catalog
+import ./invitations
 import ./people
 import ./reset
+import ./settlements
 import ./shelves
 import ./state { database }
 
@@ -22,8 +24,10 @@ pub fn add(edit router: backend.Router) {
   account.add_routes(edit router)
   board.add_routes(edit router)
   catalog.add_routes(edit router)
+  invitations.add_routes(edit router)
   people.add_routes(edit router)
   reset.add_routes(edit router)
+  settlements.add_routes(edit router)
   shelves.add_routes(edit router)
   backend.add_sign_out(edit router, database)
   router.background(() => account_mail.send_codes(database))

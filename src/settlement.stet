@@ -1,14 +1,8 @@
 // A settlement as it's saved. It starts as an invitation, and each later step fills in one field.
 import ../share/sale { Currency, Price, Sale }
+import ../share/seat { Seat }
 import ./holding { Holding, HoldingKey, Listing }
 import ./work { VolumeCount }
-
-// The namer names the price, and the chooser then buys or sells at it.
-pub type Seat = namer | chooser
-
-pub fn Seat.other(self) -> Seat {
-  if self is :namer { :chooser } else { :namer }
-}
 
 // `listing` is their holding as it was when the invitation was sent.
 pub data Party { id: Text, listing: Listing }
@@ -72,6 +66,10 @@ pub fn Settlement.stage(self) -> Stage {
 
 // Whether it has the two holdings to itself.
 pub fn Settlement.is_under_way(self) -> Bool { @agreed_at is not none and @ending is none }
+
+pub fn Settlement.ended(self, outcome: Outcome, at: Moment) -> Settlement {
+  Settlement { ..self, ending: Ending { outcome, at } }
+}
 
 pub const days_to_choose = 14
 

@@ -10,7 +10,7 @@ import server/store
 import ../share/volumes
 import ./holding { Holding, HoldingKey }
 import ./roles { Role }
-import ./settlement { Seat, Settlement, Terms }
+import ./settlement { Settlement, Terms }
 import ./step { Step }
 import ./work { Work }
 

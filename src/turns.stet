@@ -1,6 +1,7 @@
 // What each party to a settlement may do at each stage, and why not. The page is sent these
 // answers, so it offers just what the server would allow.
-import ./settlement { Seat, Settlement, Stage }
+import ../share/seat { Seat }
+import ./settlement { Settlement, Stage }
 
 pub type Move =
   | accept

@@ -1,0 +1,106 @@
+// How two people agree to settle a work: one invites, and the other answers.
+import calls { Seen }
+import server/backend { Tx }
+import ../share/sale { Currency }
+import ../share/seat { Seat }
+import ../share/volumes
+import ./access
+import ./holding { Listing }
+import ./settlement { Party, Settlement, Terms }
+import ./settling
+import ./state { State }
+
+// The two holdings that the inviter was looking at.
+pub data Pairing {
+  work_id: Text,
+  volume_count: Int,
+  own: Listing,
+  partner_id: Text,
+  theirs: Listing,
+}
+
+// Each invitation is mailed, so this keeps one person from flooding another.
+const max_daily_invitations = 20
+
+// `seat` is the one that the inviter proposes to take. Returns the settlement's id.
+export mutation send(
+  edit db: State,
+  edit tx: Tx,
+  seen: Seen<Pairing>,
+  seat: Seat,
+  currency: Currency,
+) -> Text {
+  (work_id, partner_id) = (seen.value.work_id, seen.value.partner_id)
+  if partner_id == tx.user_id { fail calls.invalid("You can't settle with yourself.") }
+  volume_count = access.work(db, work_id).volume_count
+  own = free_party(db, work_id, tx.user_id, whose: "Your")
+  partner = free_party(db, work_id, partner_id, whose: "Their")
+  seen.check_unchanged(Pairing {
+    work_id,
+    volume_count,
+    own: own.listing,
+    partner_id,
+    theirs: partner.listing,
+  })
+
+  (namer, chooser) = if seat is :namer { (own, partner) } else { (partner, own) }
+  if not volumes.is_match(volume_count, namer.listing.volumes, chooser.listing.volumes) {
+    fail calls.invalid("A settlement needs two incomplete holdings that make one complete set.")
+  }
+
+  check_not_repeated(db, tx, work_id, partner_id)
+  id = tx.new_id()
+  if db.settlements.has(id) { panic("a new id isn't in use") }
+  terms = Terms { work_id, volume_count, currency, namer, chooser, inviter: seat }
+  settling.save(edit db, id, Settlement { terms, invited_at: tx.now })
+  id
+}
+
+fn free_party(db: State, work_id: Str, id: Str, whose: Str) -> Party {
+  holding = db.holdings.get((work_id, id)) else fail calls.invalid("{whose} volumes aren't listed.")
+  if holding.settlement_id is not none {
+    fail calls.invalid("{whose} volumes are already in a settlement.")
+  }
+
+  Party { id, listing: holding.listing }
+}
+
+fn check_not_repeated(db: State, tx: Tx, work_id: Str, partner_id: Str) {
+  var sent_today = 0
+  for (_, saved) in access.own_settlements(db, tx.user_id) {
+    terms = saved.terms
+    if saved.ending is none and terms.work_id == work_id and terms.seat_of(partner_id) is not none {
+      fail calls.invalid("There's already an invitation between the two of you for this work.")
+    }
+
+    if terms.party(terms.inviter).id == tx.user_id and saved.invited_at > tx.now - 24h {
+      sent_today += 1
+    }
+  }
+
+  if sent_today >= max_daily_invitations {
+    fail calls.invalid(
+      "You've sent {max_daily_invitations} invitations in a day. Try again tomorrow."
+    )
+  }
+}
+
+// An invitation's terms never change, so its id is enough to say what's being accepted.
+export mutation accept(edit db: State, edit tx: Tx, id: Text) {
+  (invitation, _) = access.settlement_to(db, tx, id, :accept)
+  if not db.can_begin(invitation.terms) {
+    fail calls.invalid("One of the holdings has changed since this invitation was sent.")
+  }
+
+  settling.begin(edit db, tx, id, invitation)
+}
+
+export mutation decline(edit db: State, edit tx: Tx, id: Text) {
+  (invitation, _) = access.settlement_to(db, tx, id, :decline)
+  settling.end(edit db, tx, id, invitation, :declined)
+}
+
+export mutation withdraw(edit db: State, edit tx: Tx, id: Text) {
+  (invitation, _) = access.settlement_to(db, tx, id, :withdraw)
+  settling.end(edit db, tx, id, invitation, :withdrawn)
+}

@@ -1,0 +1,153 @@
+import tasks
+import server/scenarios { TestClient, wait }
+import ./account { joined, signed_in }
+import ./catalog { cataloged, recount }
+import ./main { play }
+import ./settlement { Outcome }
+import ./shelves { listing_of, owner_of, shelve }
+import ./board
+import ./settlements
+
+with scenarios
+
+// Ann lacks volumes 5 and 6, and Bo lacks 1, 2 and 3. Both have volume 4.
+pub data Pair { work: Text, ann: TestClient, bo: TestClient }
+
+pub fn matched_pair() -> Pair {
+  work = cataloged()
+  Pair { work, ann: owner_of("ann", work, [1, 2, 3, 4]), bo: owner_of("bo", work, [4, 5, 6]) }
+}
+
+pub fn pairing(inviter: TestClient, work_id: Str, partner: Str) -> Pairing {
+  owners = inviter.send(Server.board.other_owners(work_id))
+  owner = owners.first_where(it => it.name == partner) else panic("they have none of it")
+  Pairing {
+    work_id,
+    volume_count: inviter.send(Server.catalog.one(work_id)).volume_count,
+    own: listing_of(inviter, work_id),
+    partner_id: owner.id,
+    theirs: owner.listing,
+  }
+}
+
+pub fn invite(inviter: TestClient, work_id: Str, partner: Str, seat: Seat = :namer) -> Text {
+  inviter.send(Server.invitations.send(Seen.of(pairing(inviter, work_id, partner)), seat, :eur))
+}
+
+// Ann invites Bo and will name the price, and he accepts. Returns the settlement's id.
+pub fn Pair.agree(self) -> Text {
+  id = invite(@ann, @work, "bo")
+  @bo.send(Server.invitations.accept(id))
+  id
+}
+
+pub fn outcome_of(party: TestClient, id: Str) -> Outcome? {
+  party.send(Server.settlements.one(id)).ending?.outcome
+}
+
+test "only the invited person accepts, and nobody else can tell that they were asked" {
+  play(() => {
+    Pair { work, ann, bo } = matched_pair()
+    id = invite(ann, work, "bo", seat: :chooser)
+    expect ann.send(Server.invitations.accept(id)) fails e
+      and e.message == "Only the person you invited can answer."
+    expect bo.send(Server.invitations.withdraw(id)) fails e and e.kind is :forbidden
+    for stranger in [joined("cy"), signed_in("admin")] {
+      expect stranger.send(Server.invitations.accept(id)) fails e and e.kind is :not_found
+      expect stranger.send(Server.settlements.one(id)) fails e and e.kind is :not_found
+    }
+
+    bo.send(Server.invitations.accept(id))
+    expect bo.send(Server.settlements.one(id)).moves == [:call_off, :name_price]
+    expect ann.send(Server.invitations.withdraw(id)) fails e
+      and e.message == "The invitation has already been accepted."
+  })
+}
+
+test "an invitation is refused if it's no match, a repeat, out of date or to oneself" {
+  play(() => {
+    Pair { work, ann, bo } = matched_pair()
+    _ = (owner_of("gap", work, [5]), owner_of("whole", work, [1, 2, 3, 4, 5, 6]))
+    expect invite(ann, work, each("gap", "whole")) fails e and e.message.contains("two incomplete")
+
+    to_herself = Seen.of(pairing(bo, work, "ann"))
+    expect ann.send(Server.invitations.send(to_herself, :namer, :eur)) fails e
+      and e.message == "You can't settle with yourself."
+
+    stale = Seen.of(pairing(ann, work, "bo"))
+    shelve(bo, work, [5, 6])
+    expect ann.send(Server.invitations.send(stale, :namer, :eur)) fails e
+      and e.code == "changed_elsewhere"
+
+    _ = invite(ann, work, "bo")
+    expect invite(bo, work, "ann") fails e and e.message.contains("already an invitation")
+  })
+}
+
+test "an invitation lapses if a holding or the work changes, but not if it's saved as it was" {
+  play(() => {
+    Pair { work, ann, bo } = matched_pair()
+    id = invite(ann, work, "bo")
+    shelve(bo, work, [4, 5, 6])
+    expect outcome_of(ann, id) is none
+
+    match each(1, 2, 3) {
+      1 => shelve(ann, work, [1, 2, 3])
+      2 => ann.send(Server.shelves.remove(work, Seen.of(listing_of(ann, work))))
+      else => recount(work, 7)
+    }
+
+    expect outcome_of(bo, id) == :lapsed
+    expect bo.send(Server.invitations.accept(id)) fails e and e.message.contains("has ended")
+  })
+}
+
+test "a holding in a settlement can't be changed, unlisted or put in another" {
+  play(() => {
+    pair = matched_pair()
+    Pair { work, ann, bo } = pair
+    cy = owner_of("cy", work, [5, 6])
+    earlier = invite(cy, work, "ann")
+    _ = pair.agree()
+
+    expect outcome_of(cy, earlier) == :lapsed
+    expect invite(cy, work, "ann") fails e
+      and e.message == "Their volumes are already in a settlement."
+    expect invite(ann, work, "cy") fails e
+      and e.message == "Your volumes are already in a settlement."
+    expect shelve(bo, work, [5, 6]) fails e and e.message.contains("are in a settlement")
+    expect ann.send(Server.shelves.remove(work, Seen.of(listing_of(ann, work)))) fails e
+      and e.message.contains("are in a settlement")
+    expect recount(work, 7) fails e and e.message.contains("a settlement is under way")
+  })
+}
+
+test "of three people who accept Ann's invitations at once, exactly one gets the settlement" {
+  play(() => {
+    simulate(only: [], () => {
+      work = cataloged()
+      ann = owner_of("ann", work, [1, 2, 3])
+      names = ["bo", "cy", "di"]
+      partners = names.map(name => owner_of(name, work, [4, 5, 6]))
+      ids = names.map(name => invite(ann, work, name))
+      replies = tasks.map_index(3, i => partners[i].post_call(Server.invitations.accept(ids[i])))
+      expect replies.count(reply => reply.status() == 200) == 1
+      expect ids.count(id => outcome_of(ann, id) == :lapsed) == 2
+    })
+  })
+}
+
+test "someone can be invited again after a refusal, but only 20 times in a day" {
+  play(() => {
+    Pair { work, ann, bo } = matched_pair()
+    bo.send(Server.invitations.decline(invite(ann, work, "bo")))
+    for _ in 2..=20 {
+      ann.send(Server.invitations.withdraw(invite(ann, work, "bo")))
+    }
+
+    expect invite(ann, work, "bo") fails e and e.message.contains("Try again tomorrow")
+    ann.send(Server.invitations.decline(invite(bo, work, "ann")))
+    wait(24h)
+    _ = invite(ann, work, "bo")
+  })
+}
