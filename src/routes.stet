@@ -6,6 +6,7 @@ import ./account_mail
 import ./board
 import ./catalog
 import ./invitations
+import ./moves
 import ./people
 import ./reset
 import ./settlements
@@ -25,6 +26,7 @@ pub fn add(edit router: backend.Router) {
   board.add_routes(edit router)
   catalog.add_routes(edit router)
   invitations.add_routes(edit router)
+  moves.add_routes(edit router)
   people.add_routes(edit router)
   reset.add_routes(edit router)
   settlements.add_routes(edit router)

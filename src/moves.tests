@@ -1,0 +1,178 @@
+import tasks
+import server/scenarios { kill, start, wait }
+import ./account { joined, signed_in }
+import ./invitations { Pair, invite, matched_pair, outcome_of }
+import ./main { play }
+import ./shelves { listing_of, owner_of, shelve }
+import ./settlements
+
+with scenarios
+
+// Ann names 12.50 a volume. Returns the settlement's id.
+pub fn priced(pair: Pair) -> Text {
+  id = pair.agree()
+  pair.ann.send(Server.moves.name_price(id, 12.50))
+  id
+}
+
+test "a chooser who buys pays for the three they lack, and the seller keeps the spare" {
+  play(() => {
+    pair = matched_pair()
+    (Pair { work, ann, bo }, id) = (pair, priced(pair))
+    bo.send(Server.moves.choose(id, :buy))
+    sale = (ann.send(Server.settlements.one(id)).deal else panic("he has chosen")).sale
+    expect sale.volumes == [1, 2, 3] and sale.total == 37.50
+
+    expect ann.send(Server.moves.confirm_volumes(id)) fails e
+      and e.message.contains("Only the buyer")
+    expect bo.send(Server.moves.confirm_payment(id)) fails e
+      and e.message.contains("Only the seller")
+    bo.send(Server.moves.confirm_volumes(id))
+    expect listing_of(bo, work).volumes == [4, 5, 6] and outcome_of(bo, id) is none
+
+    ann.send(Server.moves.confirm_payment(id))
+    expect outcome_of(bo, id) == :completed
+    expect listing_of(bo, work).volumes == [1, 2, 3, 4, 5, 6]
+    expect listing_of(ann, work).volumes == [4]
+
+    // Her spare volume is free for another settlement.
+    _ = invite(owner_of("cy", work, [1, 2, 3, 5, 6]), work, "ann")
+  })
+}
+
+test "a chooser who sells all that they have is left with no holding" {
+  play(() => {
+    pair = matched_pair()
+    shelve(pair.bo, pair.work, [5, 6])
+    (Pair { work, ann, bo }, id) = (pair, priced(pair))
+    bo.send(Server.moves.choose(id, :sell))
+    expect bo.send(Server.settlements.one(id)).deal?.sale.total == 25
+
+    replies = tasks.map_index(2, i => {
+      if i == 0 {
+        ann.post_call(Server.moves.confirm_volumes(id))
+      } else {
+        bo.post_call(Server.moves.confirm_payment(id))
+      }
+    })
+
+    expect replies.all(reply => reply.status() < 300)
+    expect listing_of(ann, work).volumes == [1, 2, 3, 4, 5, 6]
+    expect bo.send(Server.shelves.mine()).is_empty()
+  })
+}
+
+test "only the namer names a price, only once, and only the other chooses" {
+  play(() => {
+    Pair { work, ann, bo } = matched_pair()
+    id = invite(ann, work, "bo")
+    expect ann.send(Server.moves.name_price(id, 10)) fails e
+      and e.message.contains("hasn't been accepted")
+    bo.send(Server.invitations.accept(id))
+    expect bo.send(Server.moves.name_price(id, 10)) fails e
+      and e.message.contains("partner would name")
+    expect bo.send(Server.moves.choose(id, :buy)) fails e
+      and e.message.contains("No price has been")
+
+    ann.send(Server.moves.name_price(id, 10))
+    expect ann.send(Server.moves.name_price(id, 11)) fails e
+      and e.message == "The price has been named, and can't be changed."
+    expect ann.send(Server.moves.choose(id, :buy)) fails e and e.message.contains("partner chooses")
+    for stranger in [joined("cy"), signed_in("admin")] {
+      expect stranger.send(Server.moves.choose(id, :buy)) fails e and e.kind is :not_found
+    }
+
+    bo.send(Server.moves.choose(id, :buy))
+    expect bo.send(Server.moves.choose(id, :sell)) fails e
+      and e.message.contains("choice has been made")
+    expect bo.send(Server.settlements.one(id)).offer?.price == 10
+  })
+}
+
+test "a price that's nothing, negative, too fine or too large is refused" {
+  play(() => {
+    pair = matched_pair()
+    id = pair.agree()
+    for price in ["0", "-5", "1.005", "100000.01"] {
+      body = "\{\"id\": \"{id}\", \"price\": {price}}"
+      expect pair.ann.post("/_calls/moves/name_price", body).status() == 400
+    }
+
+    expect pair.ann.post("/_calls/moves/name_price", "\{\"id\": \"{id}\", \"price\": 0.01}")
+        .status()
+      == 200
+  })
+}
+
+test "either can call it off before the price, which frees both, and neither can after" {
+  play(() => {
+    pair = matched_pair()
+    Pair { work, ann, bo } = pair
+    first = pair.agree()
+    bo.send(Server.moves.call_off(first))
+    expect outcome_of(ann, first) == :called_off(:chooser)
+    expect listing_of(ann, work).volumes == [1, 2, 3, 4]
+
+    second = priced(pair)
+    for party in [ann, bo] {
+      expect party.send(Server.moves.call_off(second)) fails e and e.message.contains("too late")
+    }
+  })
+}
+
+test "a price can be closed once it has gone unanswered for 14 days, and not before" {
+  play(() => {
+    pair = matched_pair()
+    (Pair { work, ann, bo }, id) = (pair, priced(pair))
+    wait(335h)
+    expect ann.send(Server.moves.close_unanswered(id)) fails e
+      and e.message.contains("still has time")
+    wait(1h)
+    expect bo.send(Server.moves.close_unanswered(id)) fails e and e.kind is :forbidden
+    ann.send(Server.moves.close_unanswered(id))
+    expect bo.send(Server.moves.choose(id, :buy)) fails e and e.message.contains("has ended")
+    shelve(ann, work, [1])
+  })
+}
+
+test "of a price and a call-off, or two choices, that arrive together, just one counts" {
+  play(() => {
+    simulate(only: [], () => {
+      pair = matched_pair()
+      first = pair.agree()
+      replies = tasks.map_index(2, i => {
+        if i == 0 {
+          pair.bo.post_call(Server.moves.call_off(first))
+        } else {
+          pair.ann.post_call(Server.moves.name_price(first, 9))
+        }
+      })
+
+      expect replies.count(reply => reply.status() == 200) == 1
+
+      id = if outcome_of(pair.ann, first) is none { first } else { priced(pair) }
+      choices =
+        tasks.map_index(2, i => pair.bo.post_call(Server.moves.choose(id, Direction.all[i])))
+      expect choices.count(reply => reply.status() == 200) == 1
+      expect (pair.bo.send(Server.settlements.one(id)).deal?.buyer == :chooser)
+        == (choices[0].status() == 200)
+    })
+  })
+}
+
+test "a sale is completed once and in full, even if the server crashes or its disk fails" {
+  play(() => {
+    pair = matched_pair()
+    (Pair { work, ann, bo }, id) = (pair, priced(pair))
+    bo.send(Server.moves.choose(id, :sell))
+    ann.send(Server.moves.confirm_volumes(id))
+    kill()
+    start([])
+
+    same_call = bo.with_header("idempotency-key", "paid")
+    _ = simulate(() => same_call.post_call(Server.moves.confirm_payment(id)))
+    same_call.send(Server.moves.confirm_payment(id))
+    expect listing_of(ann, work).volumes == [1, 2, 3, 4, 5, 6]
+      and listing_of(bo, work).volumes == [4]
+  })
+}
