@@ -4,7 +4,6 @@ import fields
 import unicode
 import server/backend { Staff, Tx, User }
 import ./access
-import ./settling
 import ./standard_works
 import ./state { State }
 import ./work { Edition, Language, Title, VolumeCount, Work }
@@ -97,13 +96,7 @@ export mutation add_standard_works(_: Staff, edit db: State, edit tx: Tx) {
 }
 
 // The number of volumes can change, since some dictionaries are still being published.
-export mutation update(
-  _: Staff,
-  edit db: State,
-  edit tx: Tx,
-  id: Text,
-  change: Edit<Details>,
-) -> Details {
+export mutation update(_: Staff, edit db: State, id: Text, change: Edit<Details>) -> Details {
   saved = access.work(db, id)
   work = work_from(change.over(details_of(saved)))
   check_entry(db, id, work)
@@ -116,7 +109,6 @@ export mutation update(
   }
 
   db.works.put(id, work)
-  settling.lapse_invitations(edit db, id, tx.now)
   details_of(work)
 }
 

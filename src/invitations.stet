@@ -9,6 +9,7 @@ import ./holding { Listing }
 import ./settlement { Party, Settlement, Terms }
 import ./settling
 import ./state { State }
+import ./turns { Obstacle }
 
 // The two holdings that the inviter was looking at.
 pub data Pairing {
@@ -69,7 +70,8 @@ fn check_not_repeated(db: State, tx: Tx, work_id: Str, partner_id: Str) {
   var sent_today = 0
   for (_, saved) in access.own_settlements(db, tx.user_id) {
     terms = saved.terms
-    if saved.ending is none and terms.work_id == work_id and terms.seat_of(partner_id) is not none {
+    is_open = saved.stage() is :invited and db.can_begin(terms)
+    if is_open and terms.work_id == work_id and terms.seat_of(partner_id) is not none {
       fail calls.invalid("There's already an invitation between the two of you for this work.")
     }
 
@@ -85,14 +87,22 @@ fn check_not_repeated(db: State, tx: Tx, work_id: Str, partner_id: Str) {
   }
 }
 
+pub fn obstacle(db: State, saved: Settlement) -> Obstacle? {
+  if saved.stage() is not :invited or db.can_begin(saved.terms) { return none }
+  is_busy =
+    Seat.all.any(seat => db.holdings.get(saved.terms.holding_key(seat))?.settlement_id is not none)
+  if is_busy { :in_another_settlement } else { :holding_changed }
+}
+
 // An invitation's terms never change, so its id is enough to say what's being accepted.
 export mutation accept(edit db: State, edit tx: Tx, id: Text) {
   (invitation, _) = access.settlement_to(db, tx, id, :accept)
-  if not db.can_begin(invitation.terms) {
-    fail calls.invalid("One of the holdings has changed since this invitation was sent.")
+  match obstacle(db, invitation) {
+    some(:in_another_settlement) =>
+      fail calls.invalid("One of you is in another settlement for this work.")
+    some(:holding_changed) => fail calls.invalid("The volumes have changed since this was sent.")
+    none => settling.begin(edit db, tx, id, invitation)
   }
-
-  settling.begin(edit db, tx, id, invitation)
 }
 
 export mutation decline(edit db: State, edit tx: Tx, id: Text) {

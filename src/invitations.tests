@@ -7,6 +7,7 @@ import ./settlement { Outcome }
 import ./shelves { listing_of, owner_of, shelve }
 import ./board
 import ./settlements
+import ./moves
 
 with scenarios
 
@@ -43,6 +44,10 @@ pub fn Pair.agree(self) -> Text {
 
 pub fn outcome_of(party: TestClient, id: Str) -> Outcome? {
   party.send(Server.settlements.one(id)).ending?.outcome
+}
+
+fn obstacle_to(party: TestClient, id: Str) -> Obstacle? {
+  party.send(Server.settlements.one(id)).obstacle
 }
 
 test "only the invited person accepts, and nobody else can tell that they were asked" {
@@ -84,12 +89,12 @@ test "an invitation is refused if it's no match, a repeat, out of date or to one
   })
 }
 
-test "an invitation lapses if a holding or the work changes, but not if it's saved as it was" {
+test "an invitation can't be accepted once a holding or the work has changed" {
   play(() => {
     Pair { work, ann, bo } = matched_pair()
     id = invite(ann, work, "bo")
     shelve(bo, work, [4, 5, 6])
-    expect outcome_of(ann, id) is none
+    expect obstacle_to(ann, id) is none
 
     match each(1, 2, 3) {
       1 => shelve(ann, work, [1, 2, 3])
@@ -97,8 +102,9 @@ test "an invitation lapses if a holding or the work changes, but not if it's sav
       else => recount(work, 7)
     }
 
-    expect outcome_of(bo, id) == :lapsed
-    expect bo.send(Server.invitations.accept(id)) fails e and e.message.contains("has ended")
+    expect obstacle_to(bo, id) == :holding_changed
+    expect bo.send(Server.settlements.one(id)).moves == [:decline]
+    expect bo.send(Server.invitations.accept(id)) fails e and e.message.contains("have changed")
   })
 }
 
@@ -108,9 +114,10 @@ test "a holding in a settlement can't be changed, unlisted or put in another" {
     Pair { work, ann, bo } = pair
     cy = owner_of("cy", work, [5, 6])
     earlier = invite(cy, work, "ann")
-    _ = pair.agree()
+    current = pair.agree()
 
-    expect outcome_of(cy, earlier) == :lapsed
+    expect ann.send(Server.invitations.accept(earlier)) fails e
+      and e.message == "One of you is in another settlement for this work."
     expect invite(cy, work, "ann") fails e
       and e.message == "Their volumes are already in a settlement."
     expect invite(ann, work, "cy") fails e
@@ -119,6 +126,9 @@ test "a holding in a settlement can't be changed, unlisted or put in another" {
     expect ann.send(Server.shelves.remove(work, Seen.of(listing_of(ann, work)))) fails e
       and e.message.contains("are in a settlement")
     expect recount(work, 7) fails e and e.message.contains("a settlement is under way")
+
+    bo.send(Server.moves.call_off(current))
+    ann.send(Server.invitations.accept(earlier))
   })
 }
 
@@ -132,7 +142,7 @@ test "of three people who accept Ann's invitations at once, exactly one gets the
       ids = names.map(name => invite(ann, work, name))
       replies = tasks.map_index(3, i => partners[i].post_call(Server.invitations.accept(ids[i])))
       expect replies.count(reply => reply.status() == 200) == 1
-      expect ids.count(id => outcome_of(ann, id) == :lapsed) == 2
+      expect ids.count(id => obstacle_to(ann, id) == :in_another_settlement) == 2
     })
   })
 }

@@ -15,13 +15,11 @@ import server/saved_state
 import ./access
 import ./people
 import ./routes
-import ./settling
 import ./state { database }
 
 // Nothing else can look inside a saved settlement.
 claim never uses private_rows.read_as except [
   access.visible_settlement,
-  settling.lapse_invitations,
   state.State.rules,
   state.State.invariants,
 ]

@@ -36,8 +36,7 @@ pub type Direction = buy | sell
 pub data Offer { price: Price, at: Moment }
 pub data Deal { buyer: Seat, sale: Sale, at: Moment }
 
-// An invitation lapses when one of its holdings changes, or joins another settlement.
-pub type Outcome = completed | declined | withdrawn | lapsed | called_off(by: Seat) | unanswered
+pub type Outcome = completed | declined | withdrawn | called_off(by: Seat) | unanswered
 pub data Ending { outcome: Outcome, at: Moment }
 
 pub data Settlement {

@@ -6,9 +6,10 @@ import ./access
 import ./account
 import ./catalog { ShownWork }
 import ./holding { Listing }
+import ./invitations
 import ./settlement { Deal, Ending, Offer, Party, Stage }
 import ./state { State }
-import ./turns { Move }
+import ./turns { Move, Obstacle }
 
 pub data ShownParty { name: Text, listing: Listing }
 
@@ -23,6 +24,7 @@ pub data ShownSettlement {
   inviter: Seat,
   seat: Seat?,
   stage: Stage,
+  obstacle: Obstacle?,
   moves: List<Move>,
   invited_at: Moment,
   agreed_at: Moment?,
@@ -37,6 +39,7 @@ pub data ShownSettlement {
 export query one(user: User, db: State, now: Now, id: Text) -> ShownSettlement {
   saved = access.settlement(db, user, id)
   (terms, seat) = (saved.terms, saved.terms.seat_of(user.id))
+  obstacle = invitations.obstacle(db, saved)
   ShownSettlement {
     id,
     work: catalog.shown(db, terms.work_id),
@@ -47,7 +50,8 @@ export query one(user: User, db: State, now: Now, id: Text) -> ShownSettlement {
     inviter: terms.inviter,
     seat,
     stage: saved.stage(),
-    moves: seat.map(own => turns.allowed(saved, own, now)) else [],
+    obstacle,
+    moves: seat.map(own => turns.allowed(saved, own, now, obstacle)) else [],
     invited_at: saved.invited_at,
     agreed_at: saved.agreed_at,
     offer: saved.offer,

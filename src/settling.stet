@@ -22,10 +22,6 @@ pub fn begin(edit db: State, tx: Tx, id: Str, invitation: Settlement) {
     listing: terms.chooser.listing,
     settlement_id: id,
   })
-
-  spec agreed = db.settlements.row(id)
-  lapse_invitations(edit db, terms.work_id, tx.now)
-  prove identical(db.settlements.row(id), agreed)
 }
 
 pub fn end(edit db: State, tx: Tx, id: Str, saved: Settlement, outcome: Outcome) {
@@ -43,35 +39,4 @@ fn release(edit db: State, ended: Settlement, seat: Seat) {
     some(holding) => db.holdings.put(key, holding)
     none => db.holdings.remove(key)
   }
-}
-
-// Ends each invitation for this work that can no longer be accepted. It looks at other people's, so
-// it mustn't return anything.
-pub fn lapse_invitations(edit db: State, work_id: Str, now: Moment) {
-  spec original = db.settlements
-  for id in db.settlements.all_with_key(it => it.invitations, work_id).keys() {
-    invariant every key: Text {
-      identical(db.settlements.row(key), original.row(key))
-        or (original.row(key) is some(was)
-          and is_invitation(was)
-          and identical(db.settlements.row(key), some(lapsed(was, now))))
-    }
-
-    stored = db.settlements.get(id) else continue
-    if is_invitation(stored) and not db.can_begin(opened(stored).terms) {
-      db.settlements.put(id, lapsed(stored, now))
-    }
-  }
-}
-
-fn is_invitation(stored: Private<Settlement>) -> Bool { opened(stored).stage() is :invited }
-
-fn lapsed(stored: Private<Settlement>, now: Moment) -> Private<Settlement> {
-  claim not is_invitation(result)
-
-  Private(stored.owner, opened(stored).ended(:lapsed, now))
-}
-
-fn opened(stored: Private<Settlement>) -> Settlement {
-  stored.read(private_rows.read_as(stored.owner)) else panic("that's its owner's reader")
 }

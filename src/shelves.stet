@@ -6,7 +6,6 @@ import ./access
 import ./board
 import ./catalog { ShownWork }
 import ./holding { Holding, Listing }
-import ./settling
 import ./state { State }
 
 pub data OwnShelf { work: ShownWork, listing: Listing, match_count: Int }
@@ -40,12 +39,10 @@ export mutation save(edit db: State, edit tx: Tx, work_id: Text, change: Edit<Li
 
   listing = Listing { ..typed, volumes: volumes.present(count, typed.volumes) }
   db.holdings.put((work_id, tx.user_id), Holding { listing })
-  settling.lapse_invitations(edit db, work_id, tx.now)
   listing
 }
 
 export mutation remove(edit db: State, edit tx: Tx, work_id: Text, seen: Seen<Listing>) {
   seen.check_unchanged(access.listing_to_change(db, tx.user_id, work_id))
   db.holdings.remove((work_id, tx.user_id))
-  settling.lapse_invitations(edit db, work_id, tx.now)
 }

@@ -24,12 +24,7 @@ pub HoldingIndexes is store.Indexes<HoldingKey, Holding> {
   fn add_keys(edit self, key: HoldingKey, _holding: Holding) { @owner.add(key.1) }
 }
 
-// `invitations` has those that are waiting for an answer, by work.
-pub data SettlementIndexes {
-  party: store.Index<Text>,
-  work: store.Index<Text>,
-  invitations: store.Index<Text>,
-}
+pub data SettlementIndexes { party: store.Index<Text>, work: store.Index<Text> }
 
 pub SettlementIndexes is store.Indexes<Text, Private<Settlement>> {
   fn add_keys(edit self, _id: Text, stored: Private<Settlement>) {
@@ -37,7 +32,6 @@ pub SettlementIndexes is store.Indexes<Text, Private<Settlement>> {
     @party.add(saved.terms.namer.id)
     @party.add(saved.terms.chooser.id)
     @work.add(saved.terms.work_id)
-    if saved.stage() is :invited { @invitations.add(saved.terms.work_id) }
   }
 }
 

@@ -177,15 +177,7 @@ test "each confirms only what they receive" {
 test "nobody walks away from a price" {
   (rule, stage) = ("nobody walks away from a price", each(Stage.choosing, :handover))
   ending = ending_of(
-    each(
-      :completed,
-      :declined,
-      :withdrawn,
-      :lapsed,
-      :called_off(:namer),
-      :called_off(:chooser),
-      :unanswered,
-    )
+    each(:completed, :declined, :withdrawn, :called_off(:namer), :called_off(:chooser), :unanswered)
   )
   expect broken_by(each("ann", "bo"), stage, it => { it.ending = ending }) == rule
 }

@@ -61,7 +61,6 @@ pub fn Step.ends_fairly(self) -> Bool {
     :completed => @is_now.volumes_came_at is not none and @is_now.payment_came_at is not none
     :declined => is_invitation and @is_by_invitee()
     :withdrawn => is_invitation and @user_id == terms.party(terms.inviter).id
-    :lapsed => is_invitation
     :called_off(by) => @is_now.offer is none and @user_id == terms.party(by).id
     :unanswered => @is_now.deal is none
       and @user_id == terms.namer.id

@@ -69,11 +69,21 @@ fn seat_refusal(saved: Settlement, seat: Seat, move: Move, now: Moment) -> Str? 
   }
 }
 
-pub fn allowed(saved: Settlement, seat: Seat, now: Moment) -> List<Move> {
-  Move.all.filter(move => refusal(saved, seat, move, now) is none)
+// Why an invitation can't be accepted as things stand. It can be again once that's over.
+pub type Obstacle = in_another_settlement | holding_changed
+
+pub fn allowed(
+  saved: Settlement,
+  seat: Seat,
+  now: Moment,
+  obstacle: Obstacle? = none,
+) -> List<Move> {
+  Move.all.filter(
+    move => refusal(saved, seat, move, now) is none and (move is not :accept or obstacle is none)
+  )
 }
 
-// Whether the settlement is waiting for this party.
-pub fn is_turn_of(saved: Settlement, seat: Seat, now: Moment) -> Bool {
-  allowed(saved, seat, now).any(move => move is not (:withdraw | :call_off))
+// Whether a settlement is waiting for the party who has these moves.
+pub fn is_turn(moves: [Move]) -> Bool {
+  moves.any(move => move is not (:decline | :withdraw | :call_off))
 }

@@ -44,7 +44,7 @@ test "the namer may close after 14 days, and until they do the chooser may still
 
 test "a party who has confirmed waits for the other" {
   saved = Settlement { ..settlement_at(:handover), volumes_came_at: start }
-  expect is_turn_of(saved, :namer, start) and not is_turn_of(saved, :chooser, start)
+  expect is_turn(allowed(saved, :namer, start)) and not is_turn(allowed(saved, :chooser, start))
 }
 
 test "the chooser buys what they lack, or sells what the namer lacks" {
