@@ -114,7 +114,11 @@ export mutation update(_: Staff, edit db: State, id: Text, change: Edit<Details>
 
 export mutation remove(_: Staff, edit db: State, id: Text, seen: Seen<Details>) {
   seen.check_unchanged(details_of(access.work(db, id)))
-  if not db.holdings_fit(id, 0) or db.settlements.count_by(it => it.work, id) > 0 {
+  if db.is_being_settled(id) {
+    fail calls.invalid("A settlement of this work is under way.")
+  }
+
+  if db.holdings.count_under(id) > 0 or db.settlements.count_by(it => it.work, id) > 0 {
     fail calls.invalid("Someone has listed volumes of this work, so it has to stay.")
   }
 

@@ -87,12 +87,25 @@ pub State is saved_state.Stored {
     })
 
     tx.guard_rule("only its owner or its settlement changes a holding", owners)
+
+    // These two rest on all the saved rows being valid, which every change keeps true.
+    if not tx.skips_proof {
+      proved require if before.is_valid() { owners }
+      proved require if before.is_valid() { after.is_valid() }
+    }
   }
 
   // These are checked at every change too, and a new release tests them on all the saved rows.
   fn invariants(before: State, after: State, edit checks: saved_state.Checks) {
-    guard_catalog_invariants(before, after, edit checks)
-    guard_settlement_invariants(before, after, edit checks)
+    checks.guard_rule(
+      "a holding has volumes of a cataloged work",
+      holdings_fit_works(before, after),
+    )
+    checks.guard_rule("a listed volume stays in the catalog", works_fit_holdings(before, after))
+    checks.guard_rule(
+      "a holding is in one settlement at a time, and stays as it is",
+      settlements_keep_holdings(before, after),
+    )
   }
 }
 

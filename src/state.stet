@@ -7,6 +7,7 @@ import server/members
 import server/private_rows { Private }
 import server/saved_state
 import server/store
+import ../share/seat { Seat }
 import ../share/volumes
 import ./holding { Holding, HoldingKey }
 import ./roles { Role }
