@@ -70,6 +70,12 @@ pub fn Settlement.ended(self, outcome: Outcome, at: Moment) -> Settlement {
   Settlement { ..self, ending: Ending { outcome, at } }
 }
 
+// When its latest step was taken.
+pub fn Settlement.moved_at(self) -> Moment {
+  times = [@agreed_at, @offer?.at, @deal?.at, @volumes_came_at, @payment_came_at, @ending?.at]
+  times.filter_map(at => at).max() else @invited_at
+}
+
 pub const days_to_choose = 14
 
 // From this time on, the namer needn't wait for an answer.

@@ -1,15 +1,63 @@
 // What the page shows of settlements.
+import fields
 import server/backend { Now, User }
-import ../share/sale { Currency }
+import ../share/sale { Currency, Money }
 import ../share/seat { Seat }
 import ./access
 import ./account
 import ./catalog { ShownWork }
 import ./holding { Listing }
 import ./invitations
-import ./settlement { Deal, Ending, Offer, Party, Stage }
+import ./settlement { Deal, Ending, Offer, Party, Settlement, Stage }
 import ./state { State }
+import ./status
 import ./turns { Move, Obstacle }
+
+// `is_live` is false once it has ended, and while it's an invitation that can't be accepted.
+pub data Summary {
+  key id: Text,
+  work_id: Text,
+  title: Text,
+  partner_id: Text,
+  partner: Text,
+  status: Text,
+  is_turn: Bool,
+  is_live: Bool,
+  is_under_way: Bool,
+  is_completed: Bool,
+  currency: Currency,
+  total: Money?,
+  moved_at: Moment,
+}
+
+pub Summary is fields.Fields
+
+export query mine(user: User, db: State, now: Now) -> List<Summary> {
+  access.own_settlements(db, user.id).map(((id, saved)) => {
+    summary(db, id, saved, saved.terms.seat_of(user.id) else panic("it's their own"), now)
+  })
+}
+
+fn summary(db: State, id: Str, saved: Settlement, seat: Seat, now: Moment) -> Summary {
+  (terms, obstacle) = (saved.terms, invitations.obstacle(db, saved))
+  partner_id = terms.party(seat.other()).id
+  moves = turns.allowed(saved, seat, now, obstacle)
+  Summary {
+    id,
+    work_id: terms.work_id,
+    title: access.work(db, terms.work_id).title,
+    partner_id,
+    partner: account.name_of(db, partner_id),
+    status: status.describe(saved, seat, moves, obstacle),
+    is_turn: turns.is_turn(moves),
+    is_live: saved.ending is none and obstacle is none,
+    is_under_way: saved.is_under_way(),
+    is_completed: saved.ending?.outcome == :completed,
+    currency: terms.currency,
+    total: saved.deal?.sale.total,
+    moved_at: saved.moved_at(),
+  }
+}
 
 pub data ShownParty { name: Text, listing: Listing }
 

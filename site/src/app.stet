@@ -7,6 +7,7 @@ import ./catalog_screen
 import ./home_screen
 import ./people_screen
 import ./reset_screens
+import ./settlements_screen
 import ./welcome { Welcome }
 import ./work_forms
 import ./work_screen

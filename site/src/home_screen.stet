@@ -1,18 +1,23 @@
-// The first screen, which has the user's own shelves.
+// The first screen, which has the user's own shelves, below whatever is waiting for them.
 import icons { Icon }
+import ../../src/settlements { Summary }
 import ../../src/shelves { OwnShelf }
 import ./layout { Empty, Shell }
 import ./own_shelf { summary }
+import ./settlements_screen { StatusBadge }
 import ./shelf { Shelf }
 
 view HomeScreen() at "/" in Shell {
   live own_shelves = await Server.shelves.mine()
+  live summaries = await Server.settlements.mine()
+  live waiting = @summaries.filter(summary => summary.is_turn)
 
   <title>"Your shelves"</title>
   <header>
     <h1>"Your shelves"</h1>
     <a class="button" href="/catalog"><Icon name={icons.plus}/>"List volumes"</a>
   </header>
+  if not @waiting.is_empty() { <YourMove waiting={@waiting}/> }
   if @own_shelves.is_empty() {
     <Empty title="Your shelves are bare">
       <p>
@@ -23,12 +28,32 @@ view HomeScreen() at "/" in Shell {
   }
   <div class="cards">
     for own in @own_shelves.sorted_by(it => it.work.title[..]) key own.work.id {
-      <ShelfCard own={own}/>
+      <ShelfCard
+        own={own}
+        settling={@summaries.first_where(it => it.is_under_way and it.work_id == own.work.id)}
+      />
     }
   </div>
 }
 
-view ShelfCard(own: OwnShelf) {
+view YourMove(waiting: List<Summary>) {
+  <aside class="card your-move" aria-label="Your move">
+    <p class="eyebrow">"Your move"</p>
+    <ul class="list">
+      for summary in waiting {
+        <li>
+          <div>
+            <a class="covering" href="/settlements/{summary.id}"><cite>{summary.title}</cite></a>
+            <small>"With {summary.partner}"</small>
+          </div>
+          <StatusBadge summary={summary}/>
+        </li>
+      }
+    </ul>
+  </aside>
+}
+
+view ShelfCard(own: OwnShelf, settling: Summary?) {
   live work = own.work
 
   <article class="card stack">
@@ -38,7 +63,9 @@ view ShelfCard(own: OwnShelf) {
     </div>
     <Shelf count={@work.volume_count} owned={own.listing.volumes}/>
     <p class="summary">{summary(@work.volume_count, own.listing.volumes)}</p>
-    if own.match_count > 0 {
+    if settling is some(summary) {
+      <p><span class="badge">"In a settlement with {summary.partner}"</span></p>
+    } else if own.match_count > 0 {
       <p>
         <span class="badge success">
           "{own.match_count.with_noun("person", "people")} can complete it"

@@ -5,6 +5,7 @@ import router
 import widgets/dialog
 import widgets/toasts
 import ../../src/account
+import ../../src/settlements
 import ./sign_in { SignInAgain }
 
 // Goes around every screen.
@@ -28,6 +29,8 @@ pub view PlainPage(children: view()) in Layout { <main class="flow narrow">child
 pub view Shell(children: view()) in Layout {
   live name = await Server.account.my_name()
   live is_librarian = await Server.account.is_librarian()
+  live summaries = await Server.settlements.mine()
+  live turn_count = @summaries.count(summary => summary.is_turn)
 
   task live { await Server.follow_changes() }
 
@@ -38,6 +41,12 @@ pub view Shell(children: view()) in Layout {
         <a href="/" aria-current={current_if([""])}><Icon name={icons.library}/>"Shelves"</a>
         <a href="/catalog" aria-current={current_if(["catalog", "works"])}>
           <Icon name={icons.book_open}/>"Catalog"
+        </a>
+        <a href="/settlements" aria-current={current_if(["settlements"])}>
+          <Icon name={icons.scale}/>"Settlements"
+          if @turn_count > 0 {
+            <span class="badge warning" title="Waiting for you">"{@turn_count}"</span>
+          }
         </a>
         if @is_librarian {
           <a href="/people" aria-current={current_if(["people"])}>
