@@ -7,7 +7,14 @@ import ./holding { Listing }
 import ./state { State }
 
 // `gaps` are the volumes that would still be missing if their shelf and the user's were one.
-pub data Owner { key id: Text, name: Text, listing: Listing, is_match: Bool, gaps: List<Int> }
+pub data Owner {
+  key id: Text,
+  name: Text,
+  listing: Listing,
+  is_match: Bool,
+  is_settling: Bool,
+  gaps: List<Int>,
+}
 
 // Those who come nearest to completing the user's set are first.
 export query other_owners(user: User, db: State, work_id: Text) -> List<Owner> {
@@ -23,6 +30,7 @@ export query other_owners(user: User, db: State, work_id: Text) -> List<Owner> {
       name: account.name_of(db, id),
       listing,
       is_match: volumes.is_match(count, own, listing.volumes),
+      is_settling: row.value().settlement_id is not none,
       gaps: lacked.filter(volume => not listing.volumes.has(volume)),
     })
   }

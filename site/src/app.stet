@@ -7,6 +7,7 @@ import ./catalog_screen
 import ./home_screen
 import ./people_screen
 import ./reset_screens
+import ./settlement_screen
 import ./settlements_screen
 import ./welcome { Welcome }
 import ./work_forms

@@ -5,31 +5,35 @@ import widgets/dialog
 import ../../share/volumes
 import ../../src/catalog { ShownWork }
 import ../../src/holding { Listing }
+import ../../src/settlements { Summary }
 import ../../src/shelves
 import ./layout { Field }
 import ./shelf { Shelf, ShelfPicker }
 
-pub view OwnShelf(work: ShownWork, listing: Listing) {
+// `settling` is the settlement that these volumes are in, if any.
+pub view OwnShelf(work: ShownWork, listing: Listing, settling: Summary?) {
   var is_editing = false
   live decision = calls.deciding_on(listing)
 
   <section class="card stack" aria-label="Your shelf">
-    if @is_editing or listing.volumes.is_empty() {
+    if (@is_editing and settling is none) or listing.volumes.is_empty() {
       <ListingForm work={work} listing={listing} on.close={@is_editing = false}/>
     } else {
       <header class="row">
         <h2>"Your shelf"</h2>
-        <button class="end" on.click={@is_editing = true}>"Edit"</button>
-        <button
-          class="ghost"
-          on.click={
-            if await dialog.confirm("Take your volumes off the board?", accept: "Take them off") {
-              await Server.shelves.remove(work.id, @decision.seen)
+        if settling is none {
+          <button class="end" on.click={@is_editing = true}>"Edit"</button>
+          <button
+            class="ghost"
+            on.click={
+              if await dialog.confirm("Take your volumes off the board?", accept: "Take them off") {
+                await Server.shelves.remove(work.id, @decision.seen)
+              }
             }
-          }
-        >
-          "Unlist"
-        </button>
+          >
+            "Unlist"
+          </button>
+        }
       </header>
       <Shelf
         count={work.volume_count}
@@ -39,6 +43,15 @@ pub view OwnShelf(work: ShownWork, listing: Listing) {
       />
       <p class="summary">{summary(work.volume_count, listing.volumes)}</p>
       <Remarks listing={listing}/>
+      if settling is some(it) {
+        <p class="alert">
+          <span>
+            "These volumes are reserved for "
+            <a href="/settlements/{it.id}">"your settlement with {it.partner}"</a>
+            ", and can't be changed until it ends."
+          </span>
+        </p>
+      }
     }
   </section>
 }

@@ -4,11 +4,15 @@ import ../../share/volumes
 import ../../src/board { Owner }
 import ../../src/catalog { ShownWork }
 import ../../src/holding { Listing }
+import ../../src/invitations { Pairing }
+import ../../src/settlements { Summary }
+import ./invite_dialog { InviteDialog }
 import ./layout { Empty }
 import ./own_shelf { Remarks }
 import ./shelf { Shelf, ShelfPair }
 
-pub view Owners(work: ShownWork, own: Listing, owners: List<Owner>) {
+// `current` has the user's live invitations and settlement for this work.
+pub view Owners(work: ShownWork, own: Listing, owners: List<Owner>, current: List<Summary>) {
   live is_seeking = 0 < own.volumes.size < work.volume_count
   live matches = owners.filter(owner => owner.is_match)
   live others = owners.filter(owner => not owner.is_match)
@@ -16,7 +20,9 @@ pub view Owners(work: ShownWork, own: Listing, owners: List<Owner>) {
   if @is_seeking {
     <section class="stack">
       <h2>"Who would complete your set"</h2>
-      for owner in @matches { <Match work={work} own={own} owner={owner}/> }
+      for owner in @matches {
+        <Match work={work} own={own} owner={owner} current={current}/>
+      }
       if @matches.is_empty() {
         <Empty title="No match yet">
           <p>"Anyone with a broken set that has all of your missing volumes will appear here."</p>
@@ -36,7 +42,16 @@ pub view Owners(work: ShownWork, own: Listing, owners: List<Owner>) {
   }
 }
 
-view Match(work: ShownWork, own: Listing, owner: Owner) {
+view Match(work: ShownWork, own: Listing, owner: Owner, current: List<Summary>) {
+  var is_inviting = false
+  live pairing = Pairing {
+    work_id: work.id,
+    volume_count: work.volume_count,
+    own,
+    partner_id: owner.id,
+    theirs: owner.listing,
+  }
+
   live to_buy = volumes.describe(volumes.missing(work.volume_count, own.volumes))
   live to_sell = volumes.describe(volumes.missing(work.volume_count, owner.listing.volumes))
 
@@ -44,6 +59,15 @@ view Match(work: ShownWork, own: Listing, owner: Owner) {
     <header class="row">
       <Avatar name={owner.name}/>
       <div><h3>{owner.name}</h3><Remarks listing={owner.listing}/></div>
+      <div class="end">
+        if current.first_where(summary => summary.partner_id == owner.id) is some(summary) {
+          <a class="button" href="/settlements/{summary.id}">{summary.status}</a>
+        } else if owner.is_settling {
+          <span class="badge">"In another settlement"</span>
+        } else if not current.any(summary => summary.is_under_way) {
+          <button class="primary" on.click={@is_inviting = true}>"Invite {owner.name}"</button>
+        }
+      </div>
     </header>
     <ShelfPair
       count={work.volume_count}
@@ -52,6 +76,9 @@ view Match(work: ShownWork, own: Listing, owner: Owner) {
       their_name={owner.name}
     />
     <p class="stakes">"You would buy {@to_buy}, or sell {@to_sell}."</p>
+    if @is_inviting {
+      <InviteDialog pairing={@pairing} name={owner.name} on.close={@is_inviting = false}/>
+    }
   </article>
 }
 

@@ -2,6 +2,7 @@
 import ../../src/account
 import ../../src/board
 import ../../src/catalog
+import ../../src/settlements
 import ../../src/shelves
 import ./layout { Shell }
 import ./own_shelf { OwnShelf }
@@ -11,6 +12,8 @@ view WorkScreen(id: Text) at "/works/{id}" in Shell {
   live work = await Server.catalog.one(id)
   live listing = await Server.shelves.listing_for(id)
   live owners = await Server.board.other_owners(id)
+  live summaries = await Server.settlements.mine()
+  live current = @summaries.filter(summary => summary.work_id == id and summary.is_live)
   live is_librarian = await Server.account.is_librarian()
 
   <title>{@work.title}</title>
@@ -24,6 +27,10 @@ view WorkScreen(id: Text) at "/works/{id}" in Shell {
       <a class="button" href="/works/{id}/edit">"Edit this entry"</a>
     }
   </header>
-  <OwnShelf work={@work} listing={@listing}/>
-  <Owners work={@work} own={@listing} owners={@owners}/>
+  <OwnShelf
+    work={@work}
+    listing={@listing}
+    settling={@current.first_where(summary => summary.is_under_way)}
+  />
+  <Owners work={@work} own={@listing} owners={@owners} current={@current}/>
 }

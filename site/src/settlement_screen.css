@@ -1,0 +1,24 @@
+h1 a { color: inherit; text-decoration: none }
+h1 a:hover { text-decoration: underline }
+
+.steps { display: flex; gap: 0.75rem; padding: 0; list-style: none; color: var(--muted-foreground) }
+.steps li { display: flex; flex: 1 1 auto; align-items: center; gap: 0.5rem; margin: 0 }
+.steps li:last-child { flex: none }
+.steps li:not(:last-child)::after { content: ""; flex: 1; border-top: 1px solid var(--border) }
+.marker { display: grid; flex: none; place-items: center; width: 1.75rem; height: 1.75rem; border: 1px solid var(--input); border-radius: 50% }
+.done .marker { border-color: transparent; background: var(--selected); color: var(--primary-text) }
+[aria-current] { color: var(--foreground); font-weight: 600 }
+[aria-current] .marker { border-color: transparent; background: var(--primary); color: var(--primary-foreground) }
+
+.panel { padding: clamp(1rem, 3vw, 1.75rem) }
+.panel > :global(p) { max-width: 46rem }
+
+.party { display: flex; flex-wrap: wrap; align-items: center; gap: 0.25rem 1.5rem }
+.party > div:first-child { flex: 0 1 16rem }
+
+@media (width < 40rem) {
+  .steps li { flex-direction: column; flex: 1 1 0; gap: 0.25rem; font-size: 0.8rem; text-align: center }
+  .steps li:last-child { flex: 1 1 0 }
+  .steps li:not(:last-child)::after { content: none }
+  .party > div:first-child { flex-basis: 100% }
+}

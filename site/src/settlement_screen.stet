@@ -1,0 +1,79 @@
+// One settlement: how far it has come, what's to be done next, and the two shelves.
+import icons { Icon }
+import ../../share/seat { Seat }
+import ../../share/volumes
+import ../../src/settlements { ShownSettlement }
+import ./history { History }
+import ./invitation_panel { InvitationPanel }
+import ./layout { Shell }
+import ./own_shelf { Remarks }
+import ./shelf { Shelf }
+import ./wording { cloth_of, near_seat, party, partner_name, subject }
+
+view SettlementScreen(id: Text) at "/settlements/{id}" in Shell {
+  live shown = await Server.settlements.one(id)
+
+  <title>"Settling {@shown.work.title}"</title>
+  <header>
+    <hgroup>
+      <p class="eyebrow">"Settlement with {partner_name(@shown)}"</p>
+      <h1><a href="/works/{@shown.work.id}">{@shown.work.title}</a></h1>
+      <p>{@shown.work.edition}</p>
+    </hgroup>
+  </header>
+  <Progress shown={@shown}/>
+  <article class="card stack panel" key={@shown.stage}>
+    match @shown.stage {
+      :invited => <InvitationPanel shown={@shown}/>
+      else => <h2>{@shown.stage.name}</h2>
+    }
+  </article>
+  <section class="stack">
+    <h2>"The shelves, as they were at the invitation"</h2>
+    for seat in [near_seat(@shown), near_seat(@shown).other()] key seat {
+      <PartyShelf shown={@shown} seat={seat}/>
+    }
+  </section>
+  <History shown={@shown}/>
+}
+
+view Progress(shown: ShownSettlement) {
+  live steps: List<(Text, Bool)> = [
+    ("Agree", shown.agreed_at is not none),
+    ("Name a price", shown.offer is not none),
+    ("Buy or sell", shown.deal is not none),
+    ("Hand over", shown.ending?.outcome == :completed),
+  ]
+  live current = if shown.ending is none { @steps.find_where(step => not step.1) } else { none }
+
+  <ol class="steps" aria-label="Progress">
+    for i, (label, is_done) in @steps key i {
+      <li class.done={is_done} aria-current={if @current == i { "step" }}>
+        <span class="marker">
+          if is_done { <Icon name={icons.check}/> } else { "{i + 1}" }
+        </span>
+        <span class="label">{label}</span>
+      </li>
+    }
+  </ol>
+}
+
+view PartyShelf(shown: ShownSettlement, seat: Seat) {
+  live listing = party(shown, seat).listing
+  live lacked = volumes.missing(shown.volume_count, @listing.volumes)
+
+  <div class="party">
+    <div>
+      <p>
+        <strong>{subject(shown, seat)}</strong>
+        " "
+        <span class="badge">
+          if seat is :namer { "Naming the price" } else { "Choosing" }
+        </span>
+      </p>
+      <p class="lacks">"Lacking {volumes.describe(@lacked)}"</p>
+      <Remarks listing={@listing}/>
+    </div>
+    <Shelf count={shown.volume_count} owned={@listing.volumes} cloth={cloth_of(shown, seat)}/>
+  </div>
+}
