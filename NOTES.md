@@ -43,7 +43,7 @@ Settlements:
 ## Other rules that a user would notice
 - An invitation can't be accepted while either holding is in another settlement, or differs from what it showed. It stays until it's declined or withdrawn, and can be accepted once that's over.
 - Nobody sends more than 20 invitations in 24 hours.
-- The invitation names the currency: euros, pounds, US dollars or Swiss francs. A price is from 0.01 to 100,000.
+- The invitation names the currency: euros, pounds, US dollars or Swiss francs. A price is from 0.01 to 100,000, and may be typed with a decimal comma, but with no mark for thousands.
 - An overdue price can still be answered until its namer closes the settlement.
 - A seller who has no volumes left is taken off that work's list of owners.
 - A work has 2 to 200 volumes, and each edition is cataloged once. Its number of volumes can change, but not below one that's listed, or during a settlement. It can't be removed once it has an owner or has had an invitation.

@@ -5,6 +5,14 @@ pub type Money = Decimal(2)
 
 pub type Price = Money where 0.01 <= it <= 100_000, "Enter a price from 0.01 to 100,000."
 
+// Takes a decimal comma as well as a point. "1,200" could mean either of two prices, so it's
+// neither.
+pub fn read_price(typed: Str) -> Price? {
+  number = typed.trim().replace(",", ".")
+  if number.cut('.').1 is some(decimals) and decimals.size > 2 { return none }
+  Price.of(try Money.read(number))
+}
+
 pub table Currency | code: Str | label: Str {
   eur              | "EUR"     | "Euros"
   gbp              | "GBP"     | "Pounds sterling"
@@ -69,3 +77,5 @@ test "a buyer pays for what they lack, and the seller keeps what both had" {
 
 expect Sale(200, [200], 100_000).total == 19_900_000
 expect Price.of(0) is none and Price.of(-5) is none and Price.of(100_000.01) is none
+expect read_price(each("12.5", " 12,50 ")) == 12.50
+expect read_price(each("", "0", "1,200", "1.200", "1,200.50", "cheap")) is none

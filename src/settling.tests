@@ -3,6 +3,7 @@ import test_tabs { BrowserTab, css }
 import server/scenarios { becomes_true, wait }
 import ./invitations { invite, matched_pair }
 import ./main { play }
+import ./moves { priced }
 import ./shelves { owner_of, shelve }
 import ./settlements
 
@@ -71,5 +72,87 @@ test "someone who accepts just as the volumes change is told so, and can decline
       and not tab.is_visible("Accept")
     tab.click("Decline")
     expect record(tab) == ["ann sent the invitation.", "You declined the invitation."]
+  })
+}
+
+// What the user is told of the side on which they'd be "buying" or "selling".
+fn prospect(tab: BrowserTab, side: Str) -> Text {
+  tab.texts(css(".{side} > :is(h3, p)")).join(" | ")
+}
+
+test "the namer sees both sides of a price before naming it" {
+  play(() => {
+    pair = matched_pair()
+    id = pair.agree()
+    (ann, bo) = (pair.ann.open_tab("/settlements/{id}"), pair.bo.open_tab("/settlements/{id}"))
+    expect bo.is_visible("Waiting for ann to name a price") and not bo.is_visible("Buy theirs")
+
+    ann.type("Price per volume", each("", "0", "cheap", "1,200"))
+    ann.click("Name this price")
+    expect ann.has_text(css("form"), "Enter a") and not ann.is_visible("Name it")
+
+    ann.type("Price per volume", "1200,5")
+    expect prospect(ann, "selling")
+      == "If bo buys | You receive €3,601.50 | 3 volumes × €1,200.50 | You send volumes 1–3 to bo, and keep volume 4."
+    expect prospect(ann, "buying")
+      == "If bo sells | You pay €2,401.00 | 2 volumes × €1,200.50 | You get volumes 5–6 from bo, which completes your set."
+    expect ann.texts(css(".selling .owned")) == ["4"]
+      and ann.texts(css(".buying .bought")) == ["5", "6"]
+
+    ann.click("Name this price")
+    expect ann.has_text(css("dialog"), "You'll either receive €3,601.50 or pay €2,401.00.")
+    ann.click("Name it")
+    expect record(ann)[2] == "You named €1,200.50 a volume."
+    expect not ann.is_visible("Price per volume") and not ann.is_visible("Call it off")
+    expect becomes_true(5s, () => bo.is_visible("Buy theirs"))
+  })
+}
+
+test "the chooser sees both sides, and gets the one that they pick" {
+  play(() => {
+    pair = matched_pair()
+    bo = pair.bo.open_tab("/settlements/{priced(pair)}")
+    expect prospect(bo, "buying")
+      == "If you buy | You pay €37.50 | 3 volumes × €12.50 | You get volumes 1–3 from ann, which completes your set."
+    expect prospect(bo, "selling")
+      == "If you sell | You receive €25.00 | 2 volumes × €12.50 | You send volumes 5–6 to ann, and keep volume 4."
+    expect bo.has_text(css(".deadline"), "Mar 15, 2027")
+
+    (button, verb, deal) = each(
+      ("Buy theirs", "Buy", "volumes 1–3 for €37.50"),
+      ("Sell mine", "Sell", "volumes 5–6 for €25.00"),
+    )
+    bo.click(button)
+    expect bo.has_text(css("dialog"), "{verb} {deal}?")
+    bo.click(verb)
+    expect record(bo)[3] == "You chose to {verb.lower_ascii()} {deal}."
+  })
+}
+
+test "a call-off that's overtaken by the price is refused, and says why" {
+  play(() => {
+    pair = matched_pair()
+    id = pair.agree()
+    bo = pair.bo.open_tab("/settlements/{id}")
+    bo.click("Call it off")
+    bo.set_network(:late_request(2s))
+    bo.click("Yes, call it off")
+    pair.ann.send(Server.moves.name_price(id, 10))
+    expect becomes_true(5s, () => bo.has_text(css("body"), "it's too late to call this off"))
+  })
+}
+
+test "the namer is offered to close a price only once it's overdue" {
+  play(() => {
+    pair = matched_pair()
+    address = "/settlements/{priced(pair)}"
+    early = pair.ann.open_tab(address)
+    expect not early.is_visible("Close it unanswered")
+    early.close()
+
+    wait(336h)
+    late = pair.ann.open_tab(address)
+    late.click("Close it unanswered")
+    expect record(late)[3] == "You closed it, since the price went unanswered."
   })
 }

@@ -7,6 +7,7 @@ import ./history { History }
 import ./invitation_panel { InvitationPanel }
 import ./layout { Shell }
 import ./own_shelf { Remarks }
+import ./price_panels { ChoosingPanel, PricingPanel }
 import ./shelf { Shelf }
 import ./wording { cloth_of, near_seat, party, partner_name, subject }
 
@@ -25,6 +26,8 @@ view SettlementScreen(id: Text) at "/settlements/{id}" in Shell {
   <article class="card stack panel" key={@shown.stage}>
     match @shown.stage {
       :invited => <InvitationPanel shown={@shown}/>
+      :pricing => <PricingPanel shown={@shown}/>
+      :choosing => <ChoosingPanel shown={@shown}/>
       else => <h2>{@shown.stage.name}</h2>
     }
   </article>

@@ -4,8 +4,8 @@
   flex-wrap: wrap;
   row-gap: 0.5rem;
 }
-.mine { --cloth: var(--my-cloth) }
-.theirs { --cloth: var(--their-cloth) }
+.mine, .theirs .bought { --cloth: var(--my-cloth) }
+.theirs, .mine .bought { --cloth: var(--their-cloth) }
 .small { --width: 1.2rem; --height: 2.4rem; font-size: 0.65rem }
 .medium { --width: 1.7rem; --height: 4.25rem; font-size: 0.8rem }
 .large { --width: 2rem; --height: 6rem; font-size: 0.9rem }
@@ -38,7 +38,7 @@
   color: var(--muted-foreground);
   font: 400 1em / 1 var(--font-heading);
 }
-.owned .spine, input:checked + .spine {
+.owned .spine, .bought .spine, input:checked + .spine {
   border-color: transparent;
   color: #fbeec9;
   background:
@@ -60,15 +60,6 @@
   text-align: center;
   font-size: 0.8rem;
   line-height: 1.4;
-}
-
-.marked::before {
-  content: "";
-  position: absolute;
-  inset: -0.1rem 32% auto;
-  height: 0.8rem;
-  background: #e3b341;
-  print-color-adjust: exact;
 }
 
 .picker input { position: absolute; z-index: 1; inset: 0; width: 100%; height: 100%; margin: 0; opacity: 0; cursor: pointer }

@@ -8,22 +8,22 @@ pub type Cloth = mine | theirs
 
 pub type Scale = small | medium | large
 
-// `marked` volumes have a slip of paper in them, to show that they would change hands.
+// `bought` volumes are drawn among the owner's, in the other side's cloth.
 pub view Shelf(
   count: Int,
   owned: List<Int>,
   cloth: Cloth = :mine,
   scale: Scale = :medium,
-  marked: List<Int> = [],
+  bought: List<Int> = [],
   headwords: List<Text> = [],
 ) {
   <div
     class="shelf {scale.name} {cloth.name}"
     role="img"
-    aria-label="{volumes.describe(owned)} of {count}"
+    aria-label="{volumes.describe(volumes.present(count, owned + bought))} of {count}"
   >
     for volume in 1..=count {
-      <span class="slot" class.owned={owned.has(volume)} class.marked={marked.has(volume)}>
+      <span class="slot" class.owned={owned.has(volume)} class.bought={bought.has(volume)}>
         <Spine volume={volume} headwords={headwords}/>
       </span>
     }
