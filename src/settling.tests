@@ -156,3 +156,33 @@ test "the namer is offered to close a price only once it's overdue" {
     expect record(late)[3] == "You closed it, since the price went unanswered."
   })
 }
+
+test "each confirms what they receive, and their shelves then show the sale" {
+  play(() => {
+    pair = matched_pair()
+    id = priced(pair)
+    pair.bo.send(Server.moves.choose(id, :buy))
+    (ann, bo) = (pair.ann.open_tab("/settlements/{id}"), pair.bo.open_tab("/settlements/{id}"))
+    expect ann.is_visible("You sold 3 volumes to bo for €37.50")
+    expect bo.is_visible("You bought 3 volumes from ann for €37.50")
+    expect bo.texts(css(".exchange strong")) == ["The books: volumes 1–3", "The payment: €37.50"]
+    expect bo.texts(css(".exchange small")) == ["From ann to you", "From you to ann"]
+    expect bo.texts(css(".panel .bought .numeral")) == ["1", "2", "3"]
+    expect not ann.is_visible("The volumes have come") and not bo.is_visible("The payment has come")
+
+    ann.click("The payment has come")
+    ann.click("Yes")
+    expect ann.texts(css(".exchange .badge")) == ["Not received yet", "Received"]
+    wait(4s)
+    bo.click("The volumes have come")
+    bo.click("Yes")
+    expect bo.count(css(".steps .done")) == 4
+    expect record(bo)[4..]
+      == ["ann received the payment.", "You received the volumes.", "The volumes changed hands."]
+
+    bo.click("Shelves")
+    ann.click("Shelves")
+    expect bo.is_visible("Your set of 6 is complete.")
+    expect ann.is_visible("You have 1 of 6, and lack volumes 1–3, 5–6.")
+  })
+}

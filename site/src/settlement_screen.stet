@@ -3,6 +3,7 @@ import icons { Icon }
 import ../../share/seat { Seat }
 import ../../share/volumes
 import ../../src/settlements { ShownSettlement }
+import ./handover_panels { EndedPanel, HandoverPanel }
 import ./history { History }
 import ./invitation_panel { InvitationPanel }
 import ./layout { Shell }
@@ -28,7 +29,8 @@ view SettlementScreen(id: Text) at "/settlements/{id}" in Shell {
       :invited => <InvitationPanel shown={@shown}/>
       :pricing => <PricingPanel shown={@shown}/>
       :choosing => <ChoosingPanel shown={@shown}/>
-      else => <h2>{@shown.stage.name}</h2>
+      :handover => <HandoverPanel shown={@shown}/>
+      :ended => <EndedPanel shown={@shown}/>
     }
   </article>
   <section class="stack">

@@ -1,0 +1,2 @@
+.exchange li { flex-wrap: wrap }
+.exchange li > div { flex: 1 1 12rem }

@@ -1,0 +1,109 @@
+// A settlement after the choice: the exchange of books and money, and how it all ended.
+import icons { Icon }
+import widgets/dialog
+import ../../share/volumes
+import ../../src/moves
+import ../../src/settlement { Deal }
+import ../../src/settlements { ShownSettlement }
+import ./history { how_it_ended }
+import ./shelf { Shelf }
+import ./wording { cloth_of, money, object, party, subject }
+
+pub view HandoverPanel(shown: ShownSettlement) {
+  deal = shown.deal else return
+  seller = deal.buyer.other()
+
+  <h2>{headline(shown, deal)}</h2>
+  <CompleteSet shown={shown} deal={deal}/>
+  <ul class="list exchange">
+    <li>
+      <Icon name={icons.package}/>
+      <div>
+        <strong>"The books: {volumes.describe(deal.sale.volumes)}"</strong>
+        <small>"From {object(shown, seller)} to {object(shown, deal.buyer)}"</small>
+      </div>
+      if shown.moves.has(:confirm_volumes) {
+        <button
+          class="primary"
+          on.click={
+            if await is_sure("Have all the volumes come?") {
+              await Server.moves.confirm_volumes(shown.id)
+            }
+          }
+        >
+          "The volumes have come"
+        </button>
+      } else {
+        <Receipt has_come={shown.volumes_came_at is not none}/>
+      }
+    </li>
+    <li>
+      <Icon name={icons.banknote}/>
+      <div>
+        <strong>"The payment: {money(deal.sale.total, shown.currency)}"</strong>
+        <small>"From {object(shown, deal.buyer)} to {object(shown, seller)}"</small>
+      </div>
+      if shown.moves.has(:confirm_payment) {
+        <button
+          class="primary"
+          on.click={
+            if await is_sure("Has the whole payment come?") {
+              await Server.moves.confirm_payment(shown.id)
+            }
+          }
+        >
+          "The payment has come"
+        </button>
+      } else {
+        <Receipt has_come={shown.payment_came_at is not none}/>
+      }
+    </li>
+  </ul>
+  <p class="muted">
+    "Postage and payment are arranged between the two owners. Both shelves are brought up to date once each has confirmed."
+  </p>
+}
+
+fn is_sure(question: Str) -> Bool {
+  await dialog.confirm(question, "You can't take this back.", accept: "Yes", decline: "Not yet")
+}
+
+view Receipt(has_come: Bool) {
+  <span class="badge" class.success={has_come}>
+    if has_come { "Received" } else { "Not received yet" }
+  </span>
+}
+
+pub view EndedPanel(shown: ShownSettlement) {
+  ending = shown.ending else return
+
+  if ending.outcome is :completed and shown.deal is some(deal) {
+    <p class="eyebrow">"One more complete set"</p>
+    <h2>{headline(shown, deal)}</h2>
+    <CompleteSet shown={shown} deal={deal}/>
+  } else {
+    <h2>{how_it_ended(shown, ending.outcome)}</h2>
+    <p class="muted">"Both shelves were left as they were listed."</p>
+  }
+}
+
+fn headline(shown: ShownSettlement, deal: Deal) -> Text {
+  (count, total) =
+    (deal.sale.volumes.size.with_noun("volume", "volumes"), money(deal.sale.total, shown.currency))
+  if shown.seat == deal.buyer.other() {
+    return "You sold {count} to {object(shown, deal.buyer)} for {total}"
+  }
+
+  "{subject(shown, deal.buyer)} bought {count} from {object(shown, deal.buyer.other())} for {total}"
+}
+
+view CompleteSet(shown: ShownSettlement, deal: Deal) {
+  <Shelf
+    count={shown.volume_count}
+    owned={party(shown, deal.buyer).listing.volumes}
+    bought={deal.sale.volumes}
+    cloth={cloth_of(shown, deal.buyer)}
+    scale={:large}
+    headwords={shown.work.headwords}
+  />
+}
