@@ -23,6 +23,8 @@ cite { font: 600 1.15em / 1.3 var(--font-heading) }
 .eyebrow, hgroup > .eyebrow { font-size: 0.75rem; font-weight: 600; letter-spacing: 0.1em; text-transform: uppercase; color: var(--primary-text) }
 .form-card { max-width: 42rem }
 .card > form { max-width: none }
+.card :is(p, dl, h3) { margin-block: 0 }
+nav .badge { background: var(--primary); color: var(--primary-foreground); border-radius: 1rem }
 .remarks { overflow-wrap: anywhere }
 .cards { display: grid; grid-template-columns: repeat(auto-fill, minmax(min(26rem, 100%), 1fr)); gap: 1.25rem }
 .cards > .card { position: relative; align-content: start }

@@ -27,7 +27,7 @@ test "one invites the other to name the price, and both shelves are then reserve
       "You would name a price per volume, in GBP, and ann would choose whether to buy or sell at it.",
     ]
     expect bo.texts(css(".party strong")) == ["You", "ann"]
-    expect bo.texts(css(".party .lacks")) == ["Lacking volumes 1–3", "Lacking volumes 5–6"]
+    expect bo.texts(css(".party .lacks")) == [", lacking volumes 1–3", ", lacking volumes 5–6"]
     expect bo.texts(css(".party .mine .owned")) == ["4", "5", "6"]
     expect bo.texts(css(".party .theirs .owned")) == ["1", "2", "3", "4"]
     bo.click("Accept")
@@ -103,6 +103,8 @@ test "the namer sees both sides of a price before naming it" {
     expect ann.has_text(css("dialog"), "You'll either receive €3,601.50 or pay €2,401.00.")
     ann.click("Name it")
     expect record(ann)[2] == "You named €1,200.50 a volume."
+    wait(5s)
+    expect not ann.has_text(css("body"), "may not have been saved")
     expect not ann.is_visible("Price per volume") and not ann.is_visible("Call it off")
     expect becomes_true(5s, () => bo.is_visible("Buy theirs"))
   })

@@ -1,2 +1,3 @@
-.exchange li { flex-wrap: wrap }
+.exchange li { flex-wrap: wrap; align-items: center; gap: 0.75rem }
+.exchange li > * { align-self: center; margin-block: 0 }
 .exchange li > div { flex: 1 1 12rem }

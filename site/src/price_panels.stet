@@ -19,7 +19,7 @@ pub view PricingPanel(shown: ShownSettlement) {
     <p>"They won't know whether you'll buy or sell. You'll choose once you've seen it."</p>
     <ChooserProspects shown={shown} price={none}/>
   }
-  <div><button class="ghost" on.click={await call_off(shown.id)}>"Call it off"</button></div>
+  <div><button class="link" on.click={await call_off(shown.id)}>"Call it off"</button></div>
 }
 
 fn call_off(id: Str) {

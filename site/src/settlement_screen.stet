@@ -68,17 +68,11 @@ view PartyShelf(shown: ShownSettlement, seat: Seat) {
   live lacked = volumes.missing(shown.volume_count, @listing.volumes)
 
   <div class="party">
-    <div>
-      <p>
-        <strong>{subject(shown, seat)}</strong>
-        " "
-        <span class="badge">
-          if seat is :namer { "Naming the price" } else { "Choosing" }
-        </span>
-      </p>
-      <p class="lacks">"Lacking {volumes.describe(@lacked)}"</p>
-      <Remarks listing={@listing}/>
-    </div>
+    <p>
+      <strong>{subject(shown, seat)}</strong>
+      <span class="lacks">", lacking {volumes.describe(@lacked)}"</span>
+    </p>
+    <Remarks listing={@listing}/>
     <Shelf count={shown.volume_count} owned={@listing.volumes} cloth={cloth_of(shown, seat)}/>
   </div>
 }

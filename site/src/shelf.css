@@ -8,7 +8,7 @@
 .theirs, .mine .bought { --cloth: var(--their-cloth) }
 .small { --width: 1.2rem; --height: 2.4rem; font-size: 0.65rem }
 .medium { --width: 1.7rem; --height: 4.25rem; font-size: 0.8rem }
-.large { --width: 2rem; --height: 6rem; font-size: 0.9rem }
+.large { --width: 1.85rem; --height: 6rem; font-size: 0.9rem }
 .large:has(.headwords) { --width: 2.6rem; --height: 10.5rem }
 
 /* Each slot carries its own piece of the plank, so a long set can wrap onto another shelf. */
@@ -55,11 +55,10 @@
   min-height: 0;
   overflow: hidden;
   writing-mode: vertical-rl;
-  white-space: nowrap;
-  text-overflow: ellipsis;
+  max-width: 100%;
   text-align: center;
   font-size: 0.8rem;
-  line-height: 1.4;
+  line-height: 1.1;
 }
 
 .picker input { position: absolute; z-index: 1; inset: 0; width: 100%; height: 100%; margin: 0; opacity: 0; cursor: pointer }
