@@ -47,3 +47,4 @@ Settlements:
 - An overdue price can still be answered until its namer closes the settlement.
 - A seller who has no volumes left is taken off that work's list of owners.
 - A work has 2 to 200 volumes, and each edition is cataloged once. Its number of volumes can change, but not below one that's listed, or during a settlement. It can't be removed once it has an owner or has had an invitation.
+- Help can be asked for once in a settlement, after the price is named. A cancellation leaves both shelves as they were listed, so owners correct their own if books have moved.

@@ -25,6 +25,7 @@ cite { font: 600 1.15em / 1.3 var(--font-heading) }
 .card > form { max-width: none }
 .card :is(p, dl, h3) { margin-block: 0 }
 nav .badge { background: var(--primary); color: var(--primary-foreground); border-radius: 1rem }
+.written { padding-inline-start: 0.9rem; border-inline-start: 3px solid var(--border); white-space: pre-wrap; overflow-wrap: anywhere }
 .remarks { overflow-wrap: anywhere }
 .cards { display: grid; grid-template-columns: repeat(auto-fill, minmax(min(26rem, 100%), 1fr)); gap: 1.25rem }
 .cards > .card { position: relative; align-content: start }

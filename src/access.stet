@@ -2,10 +2,11 @@
 // test the user themselves.
 
 import calls
-import server/backend { Tx, User }
+import server/backend { Staff, Tx, User }
 import server/private_rows
 import ../share/seat { Seat }
 import ./holding { Listing }
+import ./roles { Role }
 import ./settlement { Settlement }
 import ./state { State }
 import ./turns { Move }
@@ -27,19 +28,25 @@ pub fn listing_to_change(db: State, user_id: Str, work_id: Str) -> Listing {
   saved.listing
 }
 
-// Returns none unless this user may see the settlement.
-pub fn visible_settlement(db: State, user_id: Str, id: Str) -> Settlement? {
+fn is_librarian(rank: Int) -> Bool { rank >= Role.librarian.rank() }
+
+// Returns none unless this user may see the settlement. `rank` is their role's, and is left out
+// where they're acting just as a party.
+pub fn visible_settlement(db: State, user_id: Str, id: Str, rank: Int = 0) -> Settlement? {
   claim if result is some(saved) {
-    user_id == saved.terms.namer.id or user_id == saved.terms.chooser.id
+    user_id == saved.terms.namer.id
+      or user_id == saved.terms.chooser.id
+      or (rank >= Role.librarian.rank() and saved.referral is not none)
   }
 
   stored = try db.settlements.get(id)
   saved = try stored.read(private_rows.read_as(stored.owner))
-  if saved.terms.seat_of(user_id) is none { none } else { saved }
+  is_party = saved.terms.seat_of(user_id) is not none
+  if is_party or (is_librarian(rank) and saved.referral is not none) { saved } else { none }
 }
 
 pub fn settlement(db: State, user: User, id: Str) -> Settlement {
-  visible_settlement(db, user.id, id) else fail calls.not_found()
+  visible_settlement(db, user.id, id, rank: user.role) else fail calls.not_found()
 }
 
 // Those that this user is a party to, with their ids, oldest first.
@@ -54,4 +61,25 @@ pub fn settlement_to(db: State, tx: Tx, id: Str, move: Move) -> (Settlement, Sea
   seat = saved.terms.seat_of(tx.user_id) else fail calls.not_found()
   if turns.refusal(saved, seat, move, tx.now) is some(reason) { fail calls.forbidden(reason) }
   (saved, seat)
+}
+
+// Those that are waiting for a librarian, apart from this one's own.
+pub fn referred_settlements(db: State, staff: Staff) -> List<(Text, Settlement)> {
+  db.settlements.all_by(it => it.referred).keys().filter_map(id => {
+    saved = try visible_settlement(db, staff.id, id, rank: staff.role)
+    if saved.terms.seat_of(staff.id) is none { (copy id, saved) } else { none }
+  })
+}
+
+pub fn settlement_to_cancel(db: State, tx: Tx, id: Str) -> Settlement {
+  saved = visible_settlement(db, tx.user_id, id, rank: tx.role) else fail calls.not_found()
+  if saved.terms.seat_of(tx.user_id) is not none {
+    fail calls.forbidden("This is your own settlement, so another librarian has to decide.")
+  }
+
+  if saved.ending is not none {
+    fail calls.forbidden("This has ended, so there's nothing to cancel.")
+  }
+
+  saved
 }

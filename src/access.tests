@@ -58,6 +58,7 @@ fn set_up_users(name: Str) -> Customer {
     staff: [copy admin, copy clerk],  // They may see every user's data.
     staff_only: [
       "/_calls/people/*",
+      "/_calls/referrals/* except /_calls/referrals/ask",
       "/_calls/catalog/* except /_calls/catalog/list /_calls/catalog/one",
     ],
     refused: [(signed_out, "/_calls/account/my_name"), (clerk, only_for_admins)],

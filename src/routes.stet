@@ -8,6 +8,7 @@ import ./catalog
 import ./invitations
 import ./moves
 import ./people
+import ./referrals
 import ./reset
 import ./settlements
 import ./shelves
@@ -28,6 +29,7 @@ pub fn add(edit router: backend.Router) {
   invitations.add_routes(edit router)
   moves.add_routes(edit router)
   people.add_routes(edit router)
+  referrals.add_routes(edit router)
   reset.add_routes(edit router)
   settlements.add_routes(edit router)
   shelves.add_routes(edit router)

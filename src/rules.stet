@@ -62,6 +62,10 @@ pub State is saved_state.Stored {
     kept_receipts = tx.keeps_rule("each confirms only what they receive", receipts)
     proved require kept_receipts
 
+    referrals = all_steps(before, after, tx, step => step.refers_fairly())
+    kept_referrals = tx.keeps_rule("only a party opens a settlement to librarians", referrals)
+    proved require kept_referrals
+
     endings = all_steps(before, after, tx, step => step.ends_fairly())
     kept_endings = tx.keeps_rule("nobody walks away from a price", endings)
     proved require kept_endings
@@ -126,7 +130,13 @@ inline fn all_steps(
   after.settlements.all_changes(before.settlements, (_, old_row, new_row) => {
     was = opened(old_row else return true)
     is_now = opened(new_row else return false)
-    rule(Step { was, is_now, user_id: tx.user_id, at: tx.now })
+    rule(Step {
+      was,
+      is_now,
+      user_id: tx.user_id,
+      is_librarian: tx.role >= Role.librarian.rank(),
+      at: tx.now,
+    })
   })
 }
 

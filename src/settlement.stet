@@ -36,7 +36,20 @@ pub type Direction = buy | sell
 pub data Offer { price: Price, at: Moment }
 pub data Deal { buyer: Seat, sale: Sale, at: Moment }
 
-pub type Outcome = completed | declined | withdrawn | called_off(by: Seat) | unanswered
+pub type Reason = Text
+  where not it.is_blank() and it.char_count() <= 1_000, "Say why, in up to 1,000 characters."
+
+// A party's request for a librarian's help.
+pub data Referral { by: Seat, reason: Reason, at: Moment }
+
+pub type Outcome =
+  | completed
+  | declined
+  | withdrawn
+  | called_off(by: Seat)
+  | unanswered
+  | canceled(reason: Reason)
+
 pub data Ending { outcome: Outcome, at: Moment }
 
 pub data Settlement {
@@ -47,6 +60,7 @@ pub data Settlement {
   deal: Deal? = none,
   volumes_came_at: Moment? = none,
   payment_came_at: Moment? = none,
+  referral: Referral? = none,
   ending: Ending? = none,
 }
   // The steps come in order.
@@ -72,7 +86,15 @@ pub fn Settlement.ended(self, outcome: Outcome, at: Moment) -> Settlement {
 
 // When its latest step was taken.
 pub fn Settlement.moved_at(self) -> Moment {
-  times = [@agreed_at, @offer?.at, @deal?.at, @volumes_came_at, @payment_came_at, @ending?.at]
+  times = [
+    @agreed_at,
+    @offer?.at,
+    @deal?.at,
+    @volumes_came_at,
+    @payment_came_at,
+    @referral?.at,
+    @ending?.at,
+  ]
   times.filter_map(at => at).max() else @invited_at
 }
 

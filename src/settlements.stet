@@ -8,7 +8,7 @@ import ./account
 import ./catalog { ShownWork }
 import ./holding { Listing }
 import ./invitations
-import ./settlement { Deal, Ending, Offer, Party, Settlement, Stage }
+import ./settlement { Deal, Ending, Offer, Party, Referral, Settlement, Stage }
 import ./state { State }
 import ./status
 import ./turns { Move, Obstacle }
@@ -61,7 +61,8 @@ fn summary(db: State, id: Str, saved: Settlement, seat: Seat, now: Moment) -> Su
 
 pub data ShownParty { name: Text, listing: Listing }
 
-// `volume_count` is what the work had at the time, and `seat` is the user's own.
+// `volume_count` is what the work had at the time, and `seat` is the user's own. A librarian who
+// was asked for help has none.
 pub data ShownSettlement {
   id: Text,
   work: ShownWork,
@@ -81,7 +82,9 @@ pub data ShownSettlement {
   deal: Deal?,
   volumes_came_at: Moment?,
   payment_came_at: Moment?,
+  referral: Referral?,
   ending: Ending?,
+  moved_at: Moment,
 }
 
 export query one(user: User, db: State, now: Now, id: Text) -> ShownSettlement {
@@ -107,7 +110,9 @@ export query one(user: User, db: State, now: Now, id: Text) -> ShownSettlement {
     deal: saved.deal,
     volumes_came_at: saved.volumes_came_at,
     payment_came_at: saved.payment_came_at,
+    referral: saved.referral,
     ending: saved.ending,
+    moved_at: saved.moved_at(),
   }
 }
 

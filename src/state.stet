@@ -25,7 +25,12 @@ pub HoldingIndexes is store.Indexes<HoldingKey, Holding> {
   fn add_keys(edit self, key: HoldingKey, _holding: Holding) { @owner.add(key.1) }
 }
 
-pub data SettlementIndexes { party: store.Index<Text>, work: store.Index<Text> }
+// `referred` has those that are waiting for a librarian, by when one was asked.
+pub data SettlementIndexes {
+  party: store.Index<Text>,
+  work: store.Index<Text>,
+  referred: store.Index<Moment>,
+}
 
 pub SettlementIndexes is store.Indexes<Text, Private<Settlement>> {
   fn add_keys(edit self, _id: Text, stored: Private<Settlement>) {
@@ -33,6 +38,7 @@ pub SettlementIndexes is store.Indexes<Text, Private<Settlement>> {
     @party.add(saved.terms.namer.id)
     @party.add(saved.terms.chooser.id)
     @work.add(saved.terms.work_id)
+    if saved.ending is none and saved.referral is some(referral) { @referred.add(referral.at) }
   }
 }
 

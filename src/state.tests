@@ -2,7 +2,7 @@
 // would notice if a rule were weakened or removed.
 
 import ../share/sale { Sale }
-import ./settlement { Deal, Ending, Offer, Outcome, Stage }
+import ./settlement { Deal, Ending, Offer, Outcome, Referral, Stage }
 import ./turns { settlement_at }
 
 const start = Moment.epoch()
@@ -219,4 +219,26 @@ test "just what was sold changes hands" {
 test "a work keeps its number of volumes while it's being settled" {
   expect broken_rule(settling(:pricing), "lib", librarian, db => db.works.put("w", work_of(5)))
     == "a work keeps its number of volumes while it's being settled"
+}
+
+const anns_referral = Referral { by: :namer, reason: "No answer", at: start }
+
+test "only a party opens a settlement to librarians" {
+  expect broken_by("ann", :choosing, it => { it.referral = anns_referral }) is none
+  expect broken_by(each("bo", "lib"), :choosing, it => { it.referral = anns_referral })
+    == "only a party opens a settlement to librarians"
+}
+
+test "a settlement is canceled only by a librarian who was asked, and isn't a party" {
+  (user_id, role, is_asked) = (each("lib", "ann"), each(0, librarian), each(true, false))
+  var saved = settlement_at(:choosing), before = settling(:choosing)
+  if is_asked { saved.referral = anns_referral }
+  put(edit before, "s", saved)
+
+  rule = broken_rule(before, user_id, role, db => {
+    put(edit db, "s", saved.ended(:canceled("Stuck"), start))
+    bind_holdings(edit db, none)
+  })
+
+  expect (rule is none) == (user_id == "lib" and role == librarian and is_asked)
 }

@@ -18,6 +18,7 @@ table outcome_words(outcome: Outcome, is_buyer: Bool) -> Text {
   :declined      | _     => "Declined"
   :withdrawn     | _     => "Withdrawn"
   :called_off(_) | _     => "Called off"
+  :canceled(_)   | _     => "Canceled by a librarian"
   :unanswered    | _     => "Closed unanswered"
 }
 
@@ -27,13 +28,13 @@ table obstacle_words(obstacle: Obstacle) -> Text {
 }
 
 table prompt(move: Move) -> Text? {
-  :accept                            => "Answer the invitation"
-  :name_price                        => "Name the price"
-  :choose                            => "Buy or sell"
-  :close_unanswered                  => "Their answer is overdue"
-  :confirm_volumes                   => "Pay, and confirm the volumes"
-  :confirm_payment                   => "Send, and confirm the payment"
-  :decline or :withdraw or :call_off => none
+  :accept           => "Answer the invitation"
+  :name_price       => "Name the price"
+  :choose           => "Buy or sell"
+  :close_unanswered => "Their answer is overdue"
+  :confirm_volumes  => "Pay, and confirm the volumes"
+  :confirm_payment  => "Send, and confirm the payment"
+  :decline or :withdraw or :call_off or :ask_for_help => none
 }
 
 fn awaited(saved: Settlement) -> Text {

@@ -4,7 +4,7 @@ import ../share/sale { Sale }
 import ./settlement { Settlement }
 
 // One settlement before and after a change, with who made that change and when.
-pub data Step { was: Settlement, is_now: Settlement, user_id: Text, at: Moment }
+pub data Step { was: Settlement, is_now: Settlement, user_id: Text, is_librarian: Bool, at: Moment }
 
 // What's been recorded stays as it is.
 fn is_kept<T: Equal>(was: T?, is_now: T?) -> Bool { was is none or is_now == was }
@@ -19,6 +19,7 @@ pub fn Step.keeps_history(self) -> Bool {
     and is_kept(@was.deal, @is_now.deal)
     and is_kept(@was.volumes_came_at, @is_now.volumes_came_at)
     and is_kept(@was.payment_came_at, @is_now.payment_came_at)
+    and is_kept(@was.referral, @is_now.referral)
 }
 
 fn Step.is_by_invitee(self) -> Bool { @user_id == @was.terms.party(@was.terms.inviter.other()).id }
@@ -53,6 +54,12 @@ pub fn Step.confirms_fairly(self) -> Bool {
     and (@is_now.payment_came_at == @was.payment_came_at or @user_id == seller.id)
 }
 
+pub fn Step.refers_fairly(self) -> Bool {
+  if @was.referral is not none { return true }
+  referral = @is_now.referral else return true
+  @user_id == @was.terms.party(referral.by).id
+}
+
 pub fn Step.ends_fairly(self) -> Bool {
   if @was.ending is not none { return true }
   ending = @is_now.ending else return true
@@ -62,6 +69,7 @@ pub fn Step.ends_fairly(self) -> Bool {
     :declined => is_invitation and @is_by_invitee()
     :withdrawn => is_invitation and @user_id == terms.party(terms.inviter).id
     :called_off(by) => @is_now.offer is none and @user_id == terms.party(by).id
+    :canceled(_) => @is_librarian and @was.referral is not none and terms.seat_of(@user_id) is none
     :unanswered => @is_now.deal is none
       and @user_id == terms.namer.id
       and @was.offer is some(offer)

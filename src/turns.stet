@@ -13,6 +13,7 @@ pub type Move =
   | close_unanswered
   | confirm_volumes
   | confirm_payment
+  | ask_for_help
 
 // Returns why the party in `seat` may not make this move, or none if they may.
 pub fn refusal(saved: Settlement, seat: Seat, move: Move, now: Moment) -> Str? {
@@ -44,6 +45,7 @@ table stage_refusal(move: Move, stage: Stage) -> Str? {
   :name_price                      | _         => "The price has been named, and can't be changed."
   :call_off                        | _         => "The price has been named, so it's too late to call this off."
   _                                | :pricing  => "No price has been named yet."
+  :ask_for_help                    | _         => none
   :choose or :close_unanswered     | :choosing => none
   :choose or :close_unanswered     | _         => "The choice has been made, and can't be changed."
   _                                | :choosing => "Nobody is the buyer until the choice has been made."
@@ -65,6 +67,7 @@ fn seat_refusal(saved: Settlement, seat: Seat, move: Move, now: Moment) -> Str? 
     :confirm_payment if is_buyer => "Only the seller can say that the payment has come."
     :confirm_volumes if saved.volumes_came_at is not none => "You've already confirmed that."
     :confirm_payment if saved.payment_came_at is not none => "You've already confirmed that."
+    :ask_for_help if saved.referral is not none => "A librarian has already been asked."
     else => none
   }
 }
@@ -85,5 +88,5 @@ pub fn allowed(
 
 // Whether a settlement is waiting for the party who has these moves.
 pub fn is_turn(moves: [Move]) -> Bool {
-  moves.any(move => move is not (:decline | :withdraw | :call_off))
+  moves.any(move => move is not (:decline | :withdraw | :call_off | :ask_for_help))
 }

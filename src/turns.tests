@@ -31,15 +31,18 @@ fn moves_at(stage: Stage, now: Moment = start) -> (List<Move>, List<Move>) {
 test "each stage offers each party their own moves" {
   expect moves_at(:invited) == ([:withdraw], [:accept, :decline])
   expect moves_at(:pricing) == ([:call_off, :name_price], [:call_off])
-  expect moves_at(:choosing) == ([], [:choose])
-  expect moves_at(:handover) == ([:confirm_payment], [:confirm_volumes])
+  expect moves_at(:choosing) == ([:ask_for_help], [:choose, :ask_for_help])
+  expect moves_at(:handover)
+    == ([:confirm_payment, :ask_for_help], [:confirm_volumes, :ask_for_help])
   expect moves_at(:ended) == ([], [])
 }
 
 test "the namer may close after 14 days, and until they do the chooser may still answer" {
-  expect moves_at(:choosing, now: start + 336h - 1ms) == ([], [:choose])
-  expect moves_at(:choosing, now: start + 336h) == ([:close_unanswered], [:choose])
-  expect moves_at(:handover, now: start + 9_000h) == ([:confirm_payment], [:confirm_volumes])
+  expect moves_at(:choosing, now: start + 336h - 1ms) == ([:ask_for_help], [:choose, :ask_for_help])
+  expect moves_at(:choosing, now: start + 336h)
+    == ([:close_unanswered, :ask_for_help], [:choose, :ask_for_help])
+  expect moves_at(:handover, now: start + 9_000h)
+    == ([:confirm_payment, :ask_for_help], [:confirm_volumes, :ask_for_help])
 }
 
 test "a party who has confirmed waits for the other" {

@@ -6,6 +6,7 @@ import ./account_screen
 import ./catalog_screen
 import ./home_screen
 import ./people_screen
+import ./requests_screen
 import ./reset_screens
 import ./settlement_screen
 import ./settlements_screen

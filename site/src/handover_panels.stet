@@ -83,6 +83,7 @@ pub view EndedPanel(shown: ShownSettlement) {
     <CompleteSet shown={shown} deal={deal}/>
   } else {
     <h2>{how_it_ended(shown, ending.outcome)}</h2>
+    if ending.outcome is :canceled(reason) { <p class="written">{reason}</p> }
     <p class="muted">"Both shelves were left as they were listed."</p>
   }
 }

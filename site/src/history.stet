@@ -39,6 +39,10 @@ fn events(shown: ShownSettlement) -> List<Event> {
     )
   }
 
+  if shown.referral is some(referral) {
+    add(edit found, referral.at, "{subject(shown, referral.by)} asked for a librarian's help.")
+  }
+
   if shown.ending is some(ending) {
     add(edit found, ending.at, how_it_ended(shown, ending.outcome))
   }
@@ -56,6 +60,7 @@ pub fn how_it_ended(shown: ShownSettlement, outcome: Outcome) -> Text {
     :declined => "{subject(shown, shown.inviter.other())} declined the invitation."
     :withdrawn => "{subject(shown, shown.inviter)} withdrew the invitation."
     :called_off(by) => "{subject(shown, by)} called it off."
+    :canceled(_) => "A librarian canceled it."
     :unanswered => "{subject(shown, :namer)} closed it, since the price went unanswered."
   }
 }

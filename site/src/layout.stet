@@ -4,6 +4,7 @@ import icons { Icon }
 import router
 import widgets/dialog
 import ../../src/account
+import ../../src/referrals
 import ../../src/settlements
 import ./sign_in { SignInAgain }
 
@@ -42,11 +43,10 @@ pub view Shell(children: view()) in Layout {
         </a>
         <a href="/settlements" aria-current={current_if(["settlements"])}>
           <Icon name={icons.scale}/>"Settlements"
-          if @turn_count > 0 {
-            <span class="badge warning" title="Waiting for you">"{@turn_count}"</span>
-          }
+          <WaitingCount count={@turn_count}/>
         </a>
         if @is_librarian {
+          <RequestsLink/>
           <a href="/people" aria-current={current_if(["people"])}>
             <Icon name={icons.users}/>"People"
           </a>
@@ -68,6 +68,19 @@ pub view Shell(children: view()) in Layout {
     </header>
     <main class="flow">children()</main>
   </div>
+}
+
+view RequestsLink() {
+  live requests = Server.referrals.waiting()
+
+  <a href="/requests" aria-current={current_if(["requests"])}>
+    <Icon name={icons.life_buoy}/>"Requests"
+    <WaitingCount count={@requests?.size else 0}/>
+  </a>
+}
+
+view WaitingCount(count: Int) {
+  if count > 0 { <span class="badge" title="Waiting for you">"{count}"</span> }
 }
 
 // Marks a link as the current one while the address begins with one of these segments.

@@ -82,7 +82,12 @@ pub view ChoosingPanel(shown: ShownSettlement) {
   price = money(offer.price, shown.currency)
   deadline = locale.date_time(shown.answer_by else return)
 
-  if shown.moves.has(:choose) {
+  if shown.seat is none {
+    <h2>
+      "{shown.namer.name} has named {price} a volume, and {shown.chooser.name} has yet to choose"
+    </h2>
+    <p class="muted deadline">"{shown.namer.name} may close the settlement from {deadline}."</p>
+  } else if shown.moves.has(:choose) {
     <h2>"{partner_name(shown)} has named {price} a volume. Will you buy or sell?"</h2>
     <ChooserProspects shown={shown} price={offer.price}/>
     <p class="muted deadline">

@@ -9,6 +9,7 @@ import ./invitation_panel { InvitationPanel }
 import ./layout { Shell }
 import ./own_shelf { Remarks }
 import ./price_panels { ChoosingPanel, PricingPanel }
+import ./referral_panel { ReferralPanel }
 import ./shelf { Shelf }
 import ./wording { cloth_of, near_seat, party, partner_name, subject }
 
@@ -18,7 +19,10 @@ view SettlementScreen(id: Text) at "/settlements/{id}" in Shell {
   <title>"Settling {@shown.work.title}"</title>
   <header>
     <hgroup>
-      <p class="eyebrow">"Settlement with {partner_name(@shown)}"</p>
+      <p class="eyebrow">
+        if @shown.seat is none { "{@shown.namer.name}'s settlement" } else { "Settlement" }
+        " with {partner_name(@shown)}"
+      </p>
       <h1><a href="/works/{@shown.work.id}">{@shown.work.title}</a></h1>
       <p>{@shown.work.edition}</p>
     </hgroup>
@@ -33,6 +37,7 @@ view SettlementScreen(id: Text) at "/settlements/{id}" in Shell {
       :ended => <EndedPanel shown={@shown}/>
     }
   </article>
+  <ReferralPanel shown={@shown}/>
   <section class="stack">
     <h2>"The shelves, as they were at the invitation"</h2>
     for seat in [near_seat(@shown), near_seat(@shown).other()] key seat {

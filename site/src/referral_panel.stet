@@ -1,0 +1,48 @@
+// Asking a librarian for help with a settlement, and the librarian's answer.
+import calls
+import ../../src/referrals
+import ../../src/settlements { ShownSettlement }
+import ./wording { subject }
+
+pub view ReferralPanel(shown: ShownSettlement) {
+  if shown.referral is some(referral) and shown.ending is none {
+    <aside class="card stack referral">
+      <h2>"{subject(shown, referral.by)} asked a librarian for help"</h2>
+      <p class="written">{referral.reason}</p>
+      if shown.seat is none {
+        <CancelForm shown={shown}/>
+      } else {
+        <p class="muted">"The settlement goes on unless a librarian cancels it."</p>
+      }
+    </aside>
+  } else if shown.moves.has(:ask_for_help) {
+    <details>
+      <summary>"Is something stuck? Ask a librarian"</summary>
+      <form on.submit={await Server.referrals.ask(shown.id, form)}>
+        <ReasonField label="What has gone wrong?"/>
+        <p class="muted">
+          "Your partner will see this. Librarians will see it too, with the price and the record, but not your messages."
+        </p>
+        <button>"Ask for help"</button>
+      </form>
+    </details>
+  }
+}
+
+view CancelForm(shown: ShownSettlement) {
+  live decision = calls.deciding_on(shown.moved_at)
+
+  <form on.submit={await Server.referrals.cancel(shown.id, @decision.seen, form)}>
+    <ReasonField label="Why are you canceling it?"/>
+    <p class="muted">
+      "Both will see this. Canceling frees both shelves as they were listed, and can't be undone. To write to them first, see "
+      <a href="/people">"People"</a>
+      "."
+    </p>
+    <button class="danger">"Cancel the settlement"</button>
+  </form>
+}
+
+view ReasonField(label: Str) {
+  <div><label>{label} <textarea name="reason" rows="2" required></textarea></label></div>
+}

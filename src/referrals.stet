@@ -1,0 +1,47 @@
+// The way out of a settlement that's stuck: a party asks for help, and a librarian may cancel it.
+import calls { Seen }
+import server/backend { Staff, Tx }
+import ./access
+import ./account
+import ./settlement { Reason, Referral, Settlement }
+import ./settling
+import ./state { State }
+
+// This opens the settlement to librarians, though not its messages.
+export mutation ask(edit db: State, edit tx: Tx, id: Text, reason: Reason) {
+  (saved, seat) = access.settlement_to(db, tx, id, :ask_for_help)
+  referral = Referral { by: seat, reason, at: tx.now }
+  settling.save(edit db, id, Settlement { ..saved, referral })
+}
+
+pub data Request { key id: Text, title: Text, asker: Text, other: Text, reason: Text, at: Moment }
+
+// The requests that this librarian may decide, oldest first.
+export query waiting(staff: Staff, db: State) -> List<Request> {
+  access.referred_settlements(db, staff).filter_map(((id, saved)) => {
+    Referral { by, reason, at } = try saved.referral
+    Request {
+      id,
+      title: access.work(db, saved.terms.work_id).title,
+      asker: account.name_of(db, saved.terms.party(by).id),
+      other: account.name_of(db, saved.terms.party(by.other()).id),
+      reason,
+      at,
+    }
+  })
+}
+
+// `seen` is the time of the last move that the librarian saw, since a later one may have mended
+// whatever they were asked about.
+export mutation cancel(
+  _: Staff,
+  edit db: State,
+  edit tx: Tx,
+  id: Text,
+  seen: Seen<Moment>,
+  reason: Reason,
+) {
+  saved = access.settlement_to_cancel(db, tx, id)
+  seen.check_unchanged(saved.moved_at())
+  settling.end(edit db, tx, id, saved, :canceled(reason))
+}

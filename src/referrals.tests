@@ -1,0 +1,88 @@
+import test_tabs { css }
+import server/scenarios { TestClient, wait }
+import ./account { joined, signed_in }
+import ./invitations { invite, matched_pair }
+import ./main { play }
+import ./moves { priced }
+import ./people { invited }
+import ./settling { record }
+import ./shelves { listing_of, shelve }
+import ./settlements
+
+with scenarios
+
+fn last_move(member: TestClient, id: Str) -> Seen<Moment> {
+  Seen.of(member.send(Server.settlements.one(id)).moved_at)
+}
+
+test "a party asks for help, and a librarian cancels the settlement" with test_tabs {
+  play(() => {
+    (pair, (librarian, _)) = (matched_pair(), invited("lib", :librarian))
+    id = priced(pair)
+    if each(true, false) { pair.bo.send(Server.moves.choose(id, :buy)) }
+    ann = pair.ann.open_tab("/settlements/{id}")
+    ann.click("Is something stuck? Ask a librarian")
+    ann.type("What has gone wrong?", "He has stopped answering.")
+    ann.click("Ask for help")
+    expect ann.is_visible("You asked a librarian for help")
+      and not ann.is_visible("Cancel the settlement")
+
+    desk = librarian.open_tab("/requests")
+    expect desk.texts(css(".parties")) == ["From ann, who is settling with bo"]
+    desk.click("English Dialect Dictionary")
+    expect desk.is_visible("He has stopped answering.")
+      and record(desk)[2] == "ann named €12.50 a volume."
+    expect desk.count(css(".panel button")) == 0 and not desk.has_text(css(".panel"), "You")
+    desk.type("Why are you canceling it?", "He has moved away.")
+    desk.click("Cancel the settlement")
+    desk.visit("/requests")
+    expect desk.is_visible("Nobody needs help")
+
+    wait(4s)
+    expect ann.texts(css(".panel h2")) == ["A librarian canceled it."]
+      and ann.is_visible("He has moved away.")
+    expect listing_of(pair.bo, pair.work).volumes == [4, 5, 6]
+    shelve(pair.ann, pair.work, [1])
+  })
+}
+
+test "only a librarian cancels, only when asked, and only on what they saw" {
+  play(() => {
+    (pair, admin, cy) = (matched_pair(), signed_in("admin"), joined("cy"))
+    id = priced(pair)
+    seen = last_move(pair.ann, id)
+    expect admin.send(Server.referrals.cancel(id, seen, "Why not")) fails e and e.kind is :not_found
+    expect cy.send(Server.referrals.ask(id, "Nosy")) fails e and e.kind is :not_found
+
+    pair.ann.send(Server.referrals.ask(id, "No answer"))
+    expect pair.bo.send(Server.referrals.ask(id, "Again")) fails e
+      and e.message.contains("already been asked")
+    expect pair.ann.send(Server.referrals.cancel(id, seen, "Mine")) fails e and e.kind is :forbidden
+    expect cy.send(Server.settlements.one(id)) fails e and e.kind is :not_found
+    expect admin.send(Server.moves.choose(id, :buy)) fails e and e.kind is :not_found
+
+    before_his_answer = last_move(admin, id)
+    wait(1m)
+    pair.bo.send(Server.moves.choose(id, :buy))
+    expect admin.send(Server.referrals.cancel(id, before_his_answer, "No answer")) fails e
+      and e.code == "changed_elsewhere"
+    admin.send(Server.referrals.cancel(id, last_move(admin, id), "Both asked me to"))
+    expect admin.send(Server.referrals.cancel(id, last_move(admin, id), "Twice")) fails e
+      and e.message.contains("has ended")
+  })
+}
+
+test "a librarian can't cancel their own settlement" {
+  play(() => {
+    (pair, (librarian, _)) = (matched_pair(), invited("lib", :librarian))
+    shelve(librarian, pair.work, [5, 6])
+    id = invite(librarian, pair.work, "ann")
+    pair.ann.send(Server.invitations.accept(id))
+    librarian.send(Server.moves.name_price(id, 5))
+    librarian.send(Server.referrals.ask(id, "I regret my price"))
+
+    expect librarian.send(Server.referrals.waiting()).is_empty()
+    expect librarian.send(Server.referrals.cancel(id, last_move(librarian, id), "Regret")) fails e
+      and e.message == "This is your own settlement, so another librarian has to decide."
+  })
+}
