@@ -16,7 +16,7 @@ Who may see and do what:
 - A visitor sees only the welcome page. Anyone may join, as a scholar.
 - A scholar sees the catalog, and everyone's names and holdings, including whether a holding is in a settlement.
 - Only I and my partner see our settlement and its price. Librarians see it too once one of us asks for their help.
-- Only I and my partner read our messages. No librarian or admin does.
+- Only I and my partner read our messages. No librarian or admin does, and nobody edits or deletes one.
 - Only librarians change the catalog. They may also own and settle volumes like anyone else.
 - Only admins give out roles, and an admin is a librarian too. Only librarians see email addresses.
 
@@ -48,3 +48,4 @@ Settlements:
 - A seller who has no volumes left is taken off that work's list of owners.
 - A work has 2 to 200 volumes, and each edition is cataloged once. Its number of volumes can change, but not below one that's listed, or during a settlement. It can't be removed once it has an owner or has had an invitation.
 - Help can be asked for once in a settlement, after the price is named. A cancellation leaves both shelves as they were listed, so owners correct their own if books have moved.
+- Each party may send 200 messages in a settlement, from the invitation on. They stop if it ends without a sale.

@@ -8,7 +8,7 @@ import ../share/seat { Seat }
 import ./holding { Listing }
 import ./roles { Role }
 import ./settlement { Settlement }
-import ./state { State }
+import ./state { Message, State }
 import ./turns { Move }
 import ./work { Work }
 
@@ -82,4 +82,16 @@ pub fn settlement_to_cancel(db: State, tx: Tx, id: Str) -> Settlement {
   }
 
   saved
+}
+
+// A settlement's messages are for its two parties alone, whoever else may see the settlement.
+pub fn messages(db: State, user_id: Str, id: Str) -> List<Message> {
+  claim if succeeds {
+    visible_settlement(db, user_id, id) is some(saved)
+      and (user_id == saved.terms.namer.id or user_id == saved.terms.chooser.id)
+  }
+
+  if visible_settlement(db, user_id, id) is none { fail calls.not_found() }
+  reader = private_rows.read_as(id)
+  db.messages.all().under(id).values().filter_map(stored => copy try stored.read(reader))
 }

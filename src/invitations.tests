@@ -63,7 +63,7 @@ test "only the invited person accepts, and nobody else can tell that they were a
     }
 
     bo.send(Server.invitations.accept(id))
-    expect bo.send(Server.settlements.one(id)).moves == [:call_off, :name_price]
+    expect bo.send(Server.settlements.one(id)).moves == [:call_off, :name_price, :write]
     expect ann.send(Server.invitations.withdraw(id)) fails e
       and e.message == "The invitation has already been accepted."
   })
@@ -103,7 +103,7 @@ test "an invitation can't be accepted once a holding or the work has changed" {
     }
 
     expect obstacle_to(bo, id) == :holding_changed
-    expect bo.send(Server.settlements.one(id)).moves == [:decline]
+    expect bo.send(Server.settlements.one(id)).moves == [:decline, :write]
     expect bo.send(Server.invitations.accept(id)) fails e and e.message.contains("have changed")
   })
 }

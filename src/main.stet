@@ -17,8 +17,9 @@ import ./people
 import ./routes
 import ./state { database }
 
-// Nothing else can look inside a saved settlement.
+// Nothing else can look inside a saved settlement or message.
 claim never uses private_rows.read_as except [
+  access.messages,
   access.visible_settlement,
   state.State.rules,
   state.State.invariants,

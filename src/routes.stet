@@ -6,6 +6,7 @@ import ./account_mail
 import ./board
 import ./catalog
 import ./invitations
+import ./messages
 import ./moves
 import ./people
 import ./referrals
@@ -27,6 +28,7 @@ pub fn add(edit router: backend.Router) {
   board.add_routes(edit router)
   catalog.add_routes(edit router)
   invitations.add_routes(edit router)
+  messages.add_routes(edit router)
   moves.add_routes(edit router)
   people.add_routes(edit router)
   referrals.add_routes(edit router)

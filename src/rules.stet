@@ -9,7 +9,7 @@ pub State is saved_state.Stored {
 
   fn rules(before: State, after: State, edit tx: saved_state.Tx) {
     // A new table won't compile until it's listed here, as a reminder to give it a rule.
-    State { names, works, holdings, settlements } = after
+    State { names, works, holdings, settlements, messages } = after
     is_librarian = tx.role >= Role.librarian.rank()
 
     only_own_name = names.all_changes(before.names, (id, _, _) => id == tx.user_id)
@@ -84,6 +84,17 @@ pub State is saved_state.Stored {
     kept_handover = tx.keeps_rule("just what was sold changes hands", handover)
     proved require kept_handover
 
+    authors = messages.all_changes(before.messages, (key, old_row, new_row) => {
+      old_row is none
+        and new_row is some(row)
+        and opened(row).author_id == tx.user_id
+        and before.settlement(key.0) is some(saved)
+        and saved.terms.seat_of(tx.user_id) is not none
+    })
+
+    kept_authors = tx.keeps_rule("only a party adds a message, and nobody changes one", authors)
+    proved require kept_authors
+
     owners = holdings.all_changes(before.holdings, (key, was, is_now) => {
       settlement_id =
         (was?.settlement_id else is_now?.settlement_id) else return key.1 == tx.user_id
@@ -114,7 +125,7 @@ pub State is saved_state.Stored {
 }
 
 // main.stet has a claim that only the rules use this.
-fn opened(stored: Private<Settlement>) -> Settlement {
+fn opened<T: Copy + Owned>(stored: Private<T>) -> T {
   stored.read(private_rows.read_as(stored.owner)) else panic("that's its owner's reader")
 }
 

@@ -19,6 +19,11 @@ import ./work { Work }
 pub type UserName = Text
   where not it.is_blank() and it.char_count() <= 100, "Enter a name of up to 100 characters."
 
+pub type MessageText = Text
+  where not it.is_blank() and it.char_count() <= 2_000, "Write a message of up to 2,000 characters."
+
+pub data Message { author_id: Text, text: MessageText, at: Moment }
+
 pub data HoldingIndexes { owner: store.Index<Text> }
 
 pub HoldingIndexes is store.Indexes<HoldingKey, Holding> {
@@ -51,6 +56,9 @@ pub type State {
   // By id, which is also the row's owner, since two people share it. access.stet opens these.
   pub settlements: store.Table<Text, Private<Settlement>, store.InMemory, SettlementIndexes> =
     store.Table(),
+
+  // By their settlement's id, which is their owner too, and then their own.
+  pub messages: store.Table<(Text, Text), Private<Message>> = store.Table(),
 }
 
 pub State is store.Tables

@@ -242,3 +242,19 @@ test "a settlement is canceled only by a librarian who was asked, and isn't a pa
 
   expect (rule is none) == (user_id == "lib" and role == librarian and is_asked)
 }
+
+fn write(edit db: State, author_id: Str, text: Str) {
+  db.messages.put(("s", "1"), Private("s", Message { author_id, text, at: start }))
+}
+
+test "only a party adds a message, and nobody changes one" {
+  rule = "only a party adds a message, and nobody changes one"
+  var before = settling(:pricing)
+  expect broken_rule(before, "ann", db => write(edit db, "ann", "Hello")) is none
+  expect broken_rule(before, "ann", db => write(edit db, "bo", "Hello")) == rule
+  expect broken_rule(before, "cy", db => write(edit db, "cy", "Hello")) == rule
+
+  write(edit before, "ann", "Hello")
+  expect broken_rule(before, "ann", db => write(edit db, "ann", "Goodbye")) == rule
+  expect broken_rule(before, "ann", db => db.messages.remove(("s", "1"))) == rule
+}

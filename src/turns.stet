@@ -14,6 +14,7 @@ pub type Move =
   | confirm_volumes
   | confirm_payment
   | ask_for_help
+  | write
 
 // Returns why the party in `seat` may not make this move, or none if they may.
 pub fn refusal(saved: Settlement, seat: Seat, move: Move, now: Moment) -> Str? {
@@ -32,12 +33,14 @@ pub fn refusal(saved: Settlement, seat: Seat, move: Move, now: Moment) -> Str? {
       == (is_open and saved.offer is not none and saved.deal is none and seat is :chooser)
   }
 
+  if move is :write and saved.ending?.outcome == :completed { return none }
   stage_refusal(move, saved.stage()) else seat_refusal(saved, seat, move, now)
 }
 
 // The first row that matches wins.
 table stage_refusal(move: Move, stage: Stage) -> Str? {
   _                                | :ended    => "This has ended, so there's nothing more to do."
+  :write                           | _         => none
   :accept or :decline or :withdraw | :invited  => none
   :accept or :decline or :withdraw | _         => "The invitation has already been accepted."
   _                                | :invited  => "The invitation hasn't been accepted yet."
@@ -88,5 +91,5 @@ pub fn allowed(
 
 // Whether a settlement is waiting for the party who has these moves.
 pub fn is_turn(moves: [Move]) -> Bool {
-  moves.any(move => move is not (:decline | :withdraw | :call_off | :ask_for_help))
+  moves.any(move => move is not (:decline | :withdraw | :call_off | :ask_for_help | :write))
 }

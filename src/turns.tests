@@ -23,9 +23,12 @@ pub fn settlement_at(stage: Stage) -> Settlement {
   saved
 }
 
+// Returns the namer's moves and the chooser's, apart from writing, which both may do until the end.
 fn moves_at(stage: Stage, now: Moment = start) -> (List<Move>, List<Move>) {
   saved = settlement_at(stage)
-  (allowed(saved, :namer, now), allowed(saved, :chooser, now))
+  (namer, chooser) = (allowed(saved, :namer, now), allowed(saved, :chooser, now))
+  expect namer.has(:write) == (stage is not :ended) and chooser.has(:write) == (stage is not :ended)
+  (namer.filter(move => move is not :write), chooser.filter(move => move is not :write))
 }
 
 test "each stage offers each party their own moves" {

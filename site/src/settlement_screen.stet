@@ -3,6 +3,7 @@ import icons { Icon }
 import ../../share/seat { Seat }
 import ../../share/volumes
 import ../../src/settlements { ShownSettlement }
+import ./correspondence { Correspondence }
 import ./handover_panels { EndedPanel, HandoverPanel }
 import ./history { History }
 import ./invitation_panel { InvitationPanel }
@@ -44,7 +45,10 @@ view SettlementScreen(id: Text) at "/settlements/{id}" in Shell {
       <PartyShelf shown={@shown} seat={seat}/>
     }
   </section>
-  <History shown={@shown}/>
+  <div class="columns">
+    if @shown.seat is not none { <Correspondence shown={@shown}/> }
+    <History shown={@shown}/>
+  </div>
 }
 
 view Progress(shown: ShownSettlement) {

@@ -1,0 +1,34 @@
+// What the two parties write to each other, as to exchange addresses and bank details.
+import calls
+import server/backend { Tx, User }
+import server/private_rows { Private }
+import ./access
+import ./state { Message, MessageText, State }
+
+pub data ShownMessage { is_own: Bool, text: Text, at: Moment }
+
+// Each has their own allowance, so that neither can use up the other's.
+const max_messages_each = 200
+
+// Gives the oldest first.
+export query list(user: User, db: State, id: Text) -> List<ShownMessage> {
+  access.messages(db, user.id, id).map(message => ShownMessage {
+    is_own: message.author_id == user.id,
+    text: message.text,
+    at: message.at,
+  })
+}
+
+export mutation send(edit db: State, edit tx: Tx, id: Text, text: MessageText) {
+  _ = access.settlement_to(db, tx, id, :write)
+  earlier = access.messages(db, tx.user_id, id)
+  if earlier.count(message => message.author_id == tx.user_id) >= max_messages_each {
+    fail calls.invalid("You've sent the {max_messages_each} messages that one settlement allows.")
+  }
+
+  db.messages.insert((id, tx.new_id()), Private(id, Message {
+    author_id: tx.user_id,
+    text,
+    at: tx.now,
+  }))
+}

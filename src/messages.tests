@@ -1,0 +1,71 @@
+import test_tabs { css }
+import server/scenarios { becomes_true }
+import ./account { joined, signed_in }
+import ./invitations { invite, matched_pair }
+import ./main { play }
+import ./moves { priced }
+import ./referrals
+
+with scenarios
+
+test "two parties write to each other, and see just this settlement's messages" with test_tabs {
+  play(() => {
+    pair = matched_pair()
+    earlier = pair.agree()
+    pair.ann.send(Server.messages.send(earlier, "Not this month."))
+    pair.ann.send(Server.moves.call_off(earlier))
+
+    id = pair.agree()
+    (ann, bo) = (pair.ann.open_tab("/settlements/{id}"), pair.bo.open_tab("/settlements/{id}"))
+    ann.type("Message to bo", "Is volume 5 foxed?")
+    ann.click("Send")
+    expect ann.value("Message to bo") == ""
+    pair.bo.send(Server.messages.send(id, "A little."))
+    expect becomes_true(
+      5s,
+      () => bo.texts(css(".message p")) == ["Is volume 5 foxed?", "A little."],
+    )
+    expect bo.texts(css(".message strong")) == ["ann", "You"]
+  })
+}
+
+test "nobody else reads or writes messages, not even a librarian who was asked for help" {
+  play(() => {
+    pair = matched_pair()
+    id = priced(pair)
+    pair.ann.send(Server.messages.send(id, "My account is 12345678."))
+    pair.ann.send(Server.referrals.ask(id, "No answer"))
+    for outsider in [joined("cy"), signed_in("admin")] {
+      expect outsider.send(Server.messages.list(id)) fails e and e.kind is :not_found
+      expect outsider.send(Server.messages.send(id, "Pay me")) fails e and e.kind is :not_found
+    }
+  })
+}
+
+test "a refusal ends the correspondence, and a completed sale doesn't" {
+  play(() => {
+    pair = matched_pair()
+    declined = invite(pair.ann, pair.work, "bo")
+    pair.bo.send(Server.invitations.decline(declined))
+    expect pair.ann.send(Server.messages.send(declined, "Why?")) fails e
+      and e.message.contains("has ended")
+
+    id = priced(pair)
+    pair.bo.send(Server.moves.choose(id, :buy))
+    pair.bo.send(Server.moves.confirm_volumes(id))
+    pair.ann.send(Server.moves.confirm_payment(id))
+    pair.bo.send(Server.messages.send(id, "You left a letter in volume 2."))
+  })
+}
+
+test "one who has used up their messages doesn't silence the other" {
+  set_time_limit(2m)
+  play(() => {
+    pair = matched_pair()
+    id = pair.agree()
+    for number in 1..=200 { pair.ann.send(Server.messages.send(id, "{number}")) }
+    expect pair.ann.send(Server.messages.send(id, "More")) fails e
+      and e.message.contains("200 messages")
+    pair.bo.send(Server.messages.send(id, "Enough."))
+  })
+}
