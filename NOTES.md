@@ -49,3 +49,4 @@ Settlements:
 - A work has 2 to 200 volumes, and each edition is cataloged once. Its number of volumes can change, but not below one that's listed, or during a settlement. It can't be removed once it has an owner or has had an invitation.
 - Help can be asked for once in a settlement, after the price is named. A cancellation leaves both shelves as they were listed, so owners correct their own if books have moved.
 - Each party may send 200 messages in a settlement, from the invitation on. They stop if it ends without a sale.
+- A party is mailed at each move that someone else makes, and at the first of a run of messages in a day. No mail has the price or a message in it. Nobody is mailed about a new match, and librarians aren't mailed about requests.

@@ -53,7 +53,7 @@ export mutation send(
   id = tx.new_id()
   if db.settlements.has(id) { panic("a new id isn't in use") }
   terms = Terms { work_id, volume_count, currency, namer, chooser, inviter: seat }
-  settling.save(edit db, id, Settlement { terms, invited_at: tx.now })
+  settling.save(edit db, edit tx, id, Settlement { terms, invited_at: tx.now })
   id
 }
 
@@ -101,16 +101,16 @@ export mutation accept(edit db: State, edit tx: Tx, id: Text) {
     some(:in_another_settlement) =>
       fail calls.invalid("One of you is in another settlement for this work.")
     some(:holding_changed) => fail calls.invalid("The volumes have changed since this was sent.")
-    none => settling.begin(edit db, tx, id, invitation)
+    none => settling.begin(edit db, edit tx, id, invitation)
   }
 }
 
 export mutation decline(edit db: State, edit tx: Tx, id: Text) {
   (invitation, _) = access.settlement_to(db, tx, id, :decline)
-  settling.end(edit db, tx, id, invitation, :declined)
+  settling.end(edit db, edit tx, id, invitation, :declined)
 }
 
 export mutation withdraw(edit db: State, edit tx: Tx, id: Text) {
   (invitation, _) = access.settlement_to(db, tx, id, :withdraw)
-  settling.end(edit db, tx, id, invitation, :withdrawn)
+  settling.end(edit db, edit tx, id, invitation, :withdrawn)
 }

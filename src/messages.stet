@@ -3,6 +3,7 @@ import calls
 import server/backend { Tx, User }
 import server/private_rows { Private }
 import ./access
+import ./notices
 import ./state { Message, MessageText, State }
 
 pub data ShownMessage { is_own: Bool, text: Text, at: Moment }
@@ -20,7 +21,7 @@ export query list(user: User, db: State, id: Text) -> List<ShownMessage> {
 }
 
 export mutation send(edit db: State, edit tx: Tx, id: Text, text: MessageText) {
-  _ = access.settlement_to(db, tx, id, :write)
+  (saved, _) = access.settlement_to(db, tx, id, :write)
   earlier = access.messages(db, tx.user_id, id)
   if earlier.count(message => message.author_id == tx.user_id) >= max_messages_each {
     fail calls.invalid("You've sent the {max_messages_each} messages that one settlement allows.")
@@ -31,4 +32,9 @@ export mutation send(edit db: State, edit tx: Tx, id: Text, text: MessageText) {
     text,
     at: tx.now,
   }))
+
+  // One mail does for a run of messages.
+  is_follow_up =
+    earlier.last() is some(last) and last.author_id == tx.user_id and last.at > tx.now - 24h
+  if not is_follow_up { notices.tell_of_message(edit tx, id, saved.terms) }
 }

@@ -11,7 +11,7 @@ import ./state { State }
 export mutation ask(edit db: State, edit tx: Tx, id: Text, reason: Reason) {
   (saved, seat) = access.settlement_to(db, tx, id, :ask_for_help)
   referral = Referral { by: seat, reason, at: tx.now }
-  settling.save(edit db, id, Settlement { ..saved, referral })
+  settling.save(edit db, edit tx, id, Settlement { ..saved, referral })
 }
 
 pub data Request { key id: Text, title: Text, asker: Text, other: Text, reason: Text, at: Moment }
@@ -43,5 +43,5 @@ export mutation cancel(
 ) {
   saved = access.settlement_to_cancel(db, tx, id)
   seen.check_unchanged(saved.moved_at())
-  settling.end(edit db, tx, id, saved, :canceled(reason))
+  settling.end(edit db, edit tx, id, saved, :canceled(reason))
 }

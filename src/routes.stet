@@ -8,6 +8,7 @@ import ./catalog
 import ./invitations
 import ./messages
 import ./moves
+import ./notices
 import ./people
 import ./referrals
 import ./reset
@@ -38,6 +39,7 @@ pub fn add(edit router: backend.Router) {
   backend.add_sign_out(edit router, database)
   router.background(() => account_mail.send_codes(database))
   router.background(() => account_mail.send_links(database))
+  router.background(() => notices.send_all())
 }
 
 // Says who sent each request.

@@ -33,9 +33,15 @@ pub data Summary {
 pub Summary is fields.Fields
 
 export query mine(user: User, db: State, now: Now) -> List<Summary> {
-  access.own_settlements(db, user.id).map(((id, saved)) => {
-    summary(db, id, saved, saved.terms.seat_of(user.id) else panic("it's their own"), now)
+  access.own_settlements(db, user.id).filter_map(((id, saved)) => {
+    summary(db, id, saved, try saved.terms.seat_of(user.id), now)
   })
+}
+
+// Returns none unless they're a party to it.
+pub fn summary_for(db: State, user_id: Str, id: Str, now: Moment) -> Summary? {
+  saved = try access.visible_settlement(db, user_id, id)
+  summary(db, id, saved, try saved.terms.seat_of(user_id), now)
 }
 
 fn summary(db: State, id: Str, saved: Settlement, seat: Seat, now: Moment) -> Summary {
@@ -45,7 +51,7 @@ fn summary(db: State, id: Str, saved: Settlement, seat: Seat, now: Moment) -> Su
   Summary {
     id,
     work_id: terms.work_id,
-    title: access.work(db, terms.work_id).title,
+    title: db.works.get(terms.work_id)?.title else panic("a work that has settlements stays"),
     partner_id,
     partner: account.name_of(db, partner_id),
     status: status.describe(saved, seat, moves, obstacle),

@@ -3,16 +3,18 @@ import server/backend { Tx }
 import server/private_rows { Private }
 import ../share/seat { Seat }
 import ./holding { Holding }
+import ./notices
 import ./settlement { Outcome, Settlement }
 import ./state { State }
 
-pub fn save(edit db: State, id: Str, saved: Settlement) {
+pub fn save(edit db: State, edit tx: Tx, id: Str, saved: Settlement) {
   db.settlements.put(id, Private(id, saved))
+  notices.tell_of_move(edit tx, id, saved.terms)
 }
 
-pub fn begin(edit db: State, tx: Tx, id: Str, invitation: Settlement) {
+pub fn begin(edit db: State, edit tx: Tx, id: Str, invitation: Settlement) {
   terms = invitation.terms
-  save(edit db, id, Settlement { ..invitation, agreed_at: tx.now })
+  save(edit db, edit tx, id, Settlement { ..invitation, agreed_at: tx.now })
   db.holdings.put(terms.holding_key(:namer), Holding {
     listing: terms.namer.listing,
     settlement_id: id,
@@ -24,9 +26,9 @@ pub fn begin(edit db: State, tx: Tx, id: Str, invitation: Settlement) {
   })
 }
 
-pub fn end(edit db: State, tx: Tx, id: Str, saved: Settlement, outcome: Outcome) {
+pub fn end(edit db: State, edit tx: Tx, id: Str, saved: Settlement, outcome: Outcome) {
   ended = saved.ended(outcome, tx.now)
-  save(edit db, id, ended)
+  save(edit db, edit tx, id, ended)
   if saved.is_under_way() {
     release(edit db, ended, :namer)
     release(edit db, ended, :chooser)

@@ -1,0 +1,64 @@
+// Mails a party when there's news in their settlement, since weeks can pass between moves. A mail
+// has no price and no message in it, just where things stand and a link.
+import error
+import json { Json }
+import smtp
+import server/backend { Tx }
+import server/jobs
+import server/mail
+import ./mail_settings { Mailer }
+import ./settlement { Terms }
+import ./settlements
+import ./state { database }
+
+type News = move | message
+News is Json
+
+data Notice { recipient_id: Text, settlement_id: Text, news: News }
+Notice is Json { is_saved = true }
+
+data Notices {}
+
+Notices is jobs.Queue {
+  name = "notices"
+  Value = Notice
+}
+
+pub fn tell_of_move(edit tx: Tx, id: Str, terms: Terms) { tell(edit tx, id, terms, :move) }
+pub fn tell_of_message(edit tx: Tx, id: Str, terms: Terms) { tell(edit tx, id, terms, :message) }
+
+// Whoever is making the change knows of it already.
+fn tell(edit tx: Tx, settlement_id: Str, terms: Terms, news: News) {
+  tell_party(edit tx, Notice { recipient_id: terms.namer.id, settlement_id, news })
+  tell_party(edit tx, Notice { recipient_id: terms.chooser.id, settlement_id, news })
+}
+
+fn tell_party(edit tx: Tx, notice: Notice) {
+  if notice.recipient_id != tx.user_id { Notices {}.add(edit tx, notice.recipient_id, notice) }
+}
+
+// Runs until the server stops. account_mail.stet logs what's wrong with the settings.
+pub fn send_all() {
+  (mailer, site_url) = (mail_settings.mailer(), mail_settings.site_url()) catch _ { return }
+  Notices {}.run_calls(database, :one_peer, job => send(mailer, site_url, job.value))
+}
+
+fn send(mailer: Mailer, site_url: Href, notice: Notice) {
+  member = database.members().get(notice.recipient_id) else return
+  if member.disabled { return }
+  address =
+    smtp.Address.parse_international(member.name) else fail jobs.give_up(error.other("bad address"))
+  summary = settlements.summary_for(database.state(), member.id, notice.settlement_id, Clock.now())
+    else return
+
+  link: Href = "{site_url}/settlements/{summary.id}"
+  headline = if notice.news is :message { "You have a message" } else { summary.status }
+  message = smtp.Mail {
+    sender: smtp.Mailbox { name: "Buy Mine or Sell Yours", address: mailer.sender },
+    to: [smtp.Mailbox { name: "", address }],
+    subject: "Your settlement: {headline}",
+    text: "{summary.title}, with {summary.partner}\n{headline}.\n\n{link}\n",
+  }
+
+  with mail.Transport = mailer.relay { jobs.require_sent(mail.try_send("", message)) }
+}

@@ -1,0 +1,55 @@
+import server/scenarios { Checkpoint, checkpoint, last_as_reply, wait }
+import ./invitations { invite, matched_pair }
+import ./main { play }
+import ./moves
+import ./messages
+
+with scenarios
+
+// Returns the text of each mail that they've been sent.
+fn mail_to(name: Str, since: Checkpoint) -> List<Text> {
+  wait(10s)
+  sent = since.outgoing_calls("MAIL {name}@example.com")
+  List.filled_by(sent.size, i => copy last_as_reply(sent[..i + 1]).body)
+}
+
+fn headlines(name: Str, since: Checkpoint) -> List<Text> {
+  mail_to(name, since).map(text => copy text.lines()[1])
+}
+
+test "each is mailed when the other moves, with a link and without the price" {
+  play(() => {
+    (pair, since) = (matched_pair(), checkpoint())
+    id = invite(pair.ann, pair.work, "bo")
+    expect mail_to("bo", since)[0].lines() == [
+      "English Dialect Dictionary, with ann",
+      "Answer the invitation.",
+      "",
+      "https://app.example/settlements/{id}",
+    ]
+    pair.bo.send(Server.invitations.accept(id))
+    expect headlines("ann", since) == ["Name the price."]
+    pair.ann.send(Server.moves.name_price(id, 77.25))
+    expect headlines("bo", since) == ["Answer the invitation.", "Buy or sell."]
+    pair.bo.send(Server.moves.choose(id, :buy))
+    expect headlines("ann", since) == ["Name the price.", "Send, and confirm the payment."]
+    expect not mail_to("bo", since).any(text => text.contains("77.25"))
+  })
+}
+
+test "a run of messages in one day brings one mail" {
+  play(() => {
+    pair = matched_pair()
+    id = pair.agree()
+    wait(10s)
+    since = checkpoint()
+    for text in ["Hello", "Are you there?"] { pair.ann.send(Server.messages.send(id, text)) }
+    expect headlines("bo", since) == ["You have a message."] and mail_to("ann", since).is_empty()
+
+    wait(24h)
+    pair.ann.send(Server.messages.send(id, "Still there?"))
+    pair.bo.send(Server.messages.send(id, "Yes"))
+    pair.ann.send(Server.messages.send(id, "Good"))
+    expect mail_to("bo", since).size == 3 and mail_to("ann", since).size == 1
+  })
+}
