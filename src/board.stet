@@ -24,7 +24,7 @@ export query other_owners(user: User, db: State, work_id: Text) -> List<Owner> {
   var owners = List<Owner>()
   for row in db.holdings.all().under(work_id) {
     (id, listing) = (row.key().1, row.value().listing)
-    if id == user.id { continue }
+    if id == user.id or db.departures.has(id) { continue }
     owners.push(Owner {
       id,
       name: account.name_of(db, id),

@@ -1,9 +1,12 @@
+import calls { Seen }
 import test_tabs { css }
 import server/scenarios
-import ./account { joined }
+import ./account { joined, signed_in }
 import ./catalog { Details, cataloged, dialect_dictionary }
+import ./invitations { invite, matched_pair, pairing }
 import ./main { play }
 import ./shelves { owner_of, shelve }
+import ./people
 
 with scenarios, test_tabs
 
@@ -57,5 +60,23 @@ test "someone with no volumes, or with all of them, has no matches" {
       expect not member.send(Server.board.other_owners(work)).any(owner => owner.is_match)
       expect member.open_tab("/works/{work}").has_text(css(".others"), "Has 2 of 6")
     }
+  })
+}
+
+test "someone whose account is disabled is off the board until it's enabled" {
+  play(() => {
+    (pair, admin) = (matched_pair(), signed_in("admin"))
+    (id, with_bo) = (invite(pair.bo, pair.work, "ann"), pairing(pair.ann, pair.work, "bo"))
+    admin.send(Server.people.set_disabled(with_bo.partner_id, true))
+
+    expect pair.ann.send(Server.board.other_owners(pair.work)).is_empty()
+    expect pair.ann.send(Server.catalog.list())[0].owner_count == 1
+    expect pair.ann.send(Server.invitations.send(Seen.of(with_bo), :namer, :eur)) fails e
+      and e.message == "They have left the board."
+    expect pair.ann.send(Server.invitations.accept(id)) fails e
+      and e.message == "They have left the board."
+
+    admin.send(Server.people.set_disabled(with_bo.partner_id, false))
+    pair.ann.send(Server.invitations.accept(id))
   })
 }

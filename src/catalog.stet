@@ -73,7 +73,7 @@ fn entry(db: State, user: User, id: Str, work: Work) -> Entry {
     edition,
     language,
     volume_count,
-    owner_count: db.holdings.count_under(id),
+    owner_count: db.holdings.all().under(id).keys().count(key => not db.departures.has(key.1)),
     owned,
   }
 }

@@ -33,6 +33,7 @@ export mutation send(
 ) -> Text {
   (work_id, partner_id) = (seen.value.work_id, seen.value.partner_id)
   if partner_id == tx.user_id { fail calls.invalid("You can't settle with yourself.") }
+  if db.departures.has(partner_id) { fail calls.invalid("They have left the board.") }
   volume_count = access.work(db, work_id).volume_count
   own = free_party(db, work_id, tx.user_id, whose: "Your")
   partner = free_party(db, work_id, partner_id, whose: "Their")
@@ -88,7 +89,9 @@ fn check_not_repeated(db: State, tx: Tx, work_id: Str, partner_id: Str) {
 }
 
 pub fn obstacle(db: State, saved: Settlement) -> Obstacle? {
-  if saved.stage() is not :invited or db.can_begin(saved.terms) { return none }
+  if saved.stage() is not :invited { return none }
+  if Seat.all.any(seat => db.departures.has(saved.terms.party(seat).id)) { return :partner_left }
+  if db.can_begin(saved.terms) { return none }
   is_busy =
     Seat.all.any(seat => db.holdings.get(saved.terms.holding_key(seat))?.settlement_id is not none)
   if is_busy { :in_another_settlement } else { :holding_changed }
@@ -101,6 +104,7 @@ export mutation accept(edit db: State, edit tx: Tx, id: Text) {
     some(:in_another_settlement) =>
       fail calls.invalid("One of you is in another settlement for this work.")
     some(:holding_changed) => fail calls.invalid("The volumes have changed since this was sent.")
+    some(:partner_left) => fail calls.invalid("They have left the board.")
     none => settling.begin(edit db, edit tx, id, invitation)
   }
 }

@@ -9,11 +9,14 @@ pub State is saved_state.Stored {
 
   fn rules(before: State, after: State, edit tx: saved_state.Tx) {
     // A new table won't compile until it's listed here, as a reminder to give it a rule.
-    State { names, works, holdings, settlements, messages } = after
+    State { names, departures, works, holdings, settlements, messages } = after
     is_librarian = tx.role >= Role.librarian.rank()
 
     only_own_name = names.all_changes(before.names, (id, _, _) => id == tx.user_id)
     tx.guard_rule("only a librarian can set someone else's name", only_own_name or is_librarian)
+
+    only_librarians = departures.all_changes(before.departures, (_, _, _) => is_librarian)
+    tx.guard_rule("only a librarian takes someone off the board", only_librarians)
 
     catalog = works.all_changes(before.works, (_, _, _) => is_librarian)
     kept_catalog = tx.keeps_rule("only librarians change the catalog", catalog)

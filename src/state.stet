@@ -50,6 +50,10 @@ pub SettlementIndexes is store.Indexes<Text, Private<Settlement>> {
 pub type State {
   // By user id. Show these to others, and not email addresses.
   pub names: store.Table<Text, UserName> = store.Table(),
+
+  // When each disabled account was disabled, by user id. Its holdings are off the board meanwhile.
+  pub departures: store.Table<Text, Moment> = store.Table(),
+
   pub works: store.Table<Text, Work> = store.Table(),  // by id
   pub holdings: store.Table<HoldingKey, Holding, store.InMemory, HoldingIndexes> = store.Table(),
 

@@ -46,6 +46,12 @@ test "only a librarian can set someone else's name" {
     == "only a librarian can set someone else's name"
 }
 
+test "only a librarian takes someone off the board" {
+  expect broken_rule(State {}, "lib", librarian, db => db.departures.put("ann", start)) is none
+  expect broken_rule(State {}, "bo", db => db.departures.put("ann", start))
+    == "only a librarian takes someone off the board"
+}
+
 test "only librarians change the catalog" {
   rule = "only librarians change the catalog"
   expect broken_rule(cataloged(), "lib", librarian, db => db.works.put("w", work_of(5))) is none

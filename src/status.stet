@@ -24,6 +24,7 @@ table outcome_words(outcome: Outcome, is_buyer: Bool) -> Text {
 
 table obstacle_words(obstacle: Obstacle) -> Text {
   :in_another_settlement => "On hold"
+  :partner_left          => "They have left"
   :holding_changed       => "Out of date"
 }
 
