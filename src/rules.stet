@@ -98,17 +98,25 @@ pub State is saved_state.Stored {
     kept_authors = tx.keeps_rule("only a party adds a message, and nobody changes one", authors)
     proved require kept_authors
 
-    owners = holdings.all_changes(before.holdings, (key, was, is_now) => {
-      settlement_id =
-        (was?.settlement_id else is_now?.settlement_id) else return key.1 == tx.user_id
-      moves_holding(before, after, settlement_id, key)
+    free_holdings = holdings.all_changes(before.holdings, (key, was, is_now) => {
+      if was?.settlement_id is not none { return true }
+      id = is_now?.settlement_id else return key.1 == tx.user_id
+      moves_holding(before, after, id, key)
     })
 
-    tx.guard_rule("only its owner or its settlement changes a holding", owners)
+    tx.guard_rule("only its owner or its settlement changes a holding", free_holdings)
+
+    bound_holdings = holdings.all_changes(before.holdings, (_, was, _) => {
+      id = was?.settlement_id else return true
+      after.settlement(id) is some(saved) and saved.ending is not none
+    })
+
+    tx.guard_rule("a holding is freed only when its settlement ends", bound_holdings)
 
     // These two rest on all the saved rows being valid, which every change keeps true.
     if not tx.skips_proof {
-      proved require if before.is_valid() { owners }
+      proved require if before.is_valid() { free_holdings }
+      proved require if before.is_valid() { bound_holdings }
       proved require if before.is_valid() { after.is_valid() }
     }
   }
