@@ -1,11 +1,16 @@
+import calls { Seen }
 import server/access_test { Customer }
-import server/scenarios { anonymous }
+import server/scenarios { TestClient, anonymous, wait }
 import server/two_worlds
 import ./account { joined, signed_in }
 import ./catalog { Details, cataloged, dialect_dictionary }
+import ./invitations { invite, matched_pair, pairing }
 import ./main { play }
+import ./moves { priced }
 import ./people { invited }
-import ./shelves { shelve }
+import ./shelves { owner_of, shelve }
+import ./referrals
+import ./messages
 
 // This fails if a user can see or change what's another's, or use what's only for staff. It finds
 // each export by itself. What the board is meant to share is listed here.
@@ -36,6 +41,35 @@ test "only staff can tell what a member's email address is" with scenarios {
   })
 }
 
+test "nobody else can tell what price was named, even an admin" with scenarios {
+  set_time_limit(5m)
+  two_worlds.run(play, worlds => {
+    pair = matched_pair()
+    (id, cy) = (pair.agree(), owner_of("cy", pair.work, [5, 6]))
+    _ = worlds.secretly_either(
+      owner: pair.ann,
+      outsiders: [cy, signed_in("admin"), anonymous()],
+      () => pair.ann.post_call(Server.moves.name_price(id, 10)),
+      () => pair.ann.post_call(Server.moves.name_price(id, 99)),
+    )
+    _ = cy.post_call(Server.invitations.send(Seen.of(pairing(cy, pair.work, "ann")), :namer, :eur))
+  })
+}
+
+test "a librarian who was asked for help can't tell that a message was sent" with scenarios {
+  set_time_limit(5m)
+  two_worlds.run(play, worlds => {
+    pair = matched_pair()
+    id = priced(pair)
+    pair.ann.send(Server.referrals.ask(id, "No answer"))
+    _ = worlds.secretly(
+      owner: pair.ann,
+      outsiders: [signed_in("admin"), joined("cy")],
+      () => pair.ann.post_call(Server.messages.send(id, "My account is 12345678.")),
+    )
+  })
+}
+
 // List what a lower role may use after `except`, so that a route that's added later is refused too.
 const only_for_admins = """
   /_calls/people/* except /_calls/people/list /_calls/people/invite /_calls/people/withdraw
@@ -45,16 +79,16 @@ const only_for_admins = """
 // This is called for each of two users, on one server. If the test can't make an export work, it
 // prints a line to add here, and a release waits for that.
 fn set_up_users(name: Str) -> Customer {
-  (user, signed_out, admin) = (joined(name), joined("old-{name}"), signed_in("admin"))
+  (user, partner) = (joined(name), joined("partner-{name}"))
+  settle_every_way(name, user, partner)
+  (signed_out, admin) = (joined("old-{name}"), signed_in("admin"))
   expect signed_out.post("/_calls/sign_out", "").status() == 204
   ((clerk, _), (leaver, leaver_id)) =
     (invited("clerk-{name}", :librarian), invited("left-{name}", :librarian))
 
-  // The catalog is everyone's, so its entries don't have the name that marks a text as one user's.
-  work = cataloged(Details { ..dialect_dictionary(), edition: "Printing {name.size}" })
-  shelve(user, work, [1, 2, 3])
+  admin.send(Server.people.invite("Invited {name}", "invited-{name}@example.com", :scholar))
   Customer {
-    people: [user],
+    people: [user, partner],
     staff: [copy admin, copy clerk],  // They may see every user's data.
     staff_only: [
       "/_calls/people/*",
@@ -64,4 +98,31 @@ fn set_up_users(name: Str) -> Customer {
     refused: [(signed_out, "/_calls/account/my_name"), (clerk, only_for_admins)],
     leavers: [(leaver, admin.new_call(Server.people.set_disabled(leaver_id, true)))],
   }
+}
+
+// Leaves two people with a settlement at each stage, so that every move has one that it works on.
+fn settle_every_way(name: Str, user: TestClient, partner: TestClient) {
+  for steps in 0..=3 {
+    // The catalog is everyone's, so its entries don't have the name that marks a text as one
+    // user's.
+    work = cataloged(Details {
+      ..dialect_dictionary(),
+      edition: "Printing {name.size}.{steps}",
+      contents: "",
+    })
+
+    shelve(user, work, [1, 2, 3])
+    shelve(partner, work, [4, 5, 6])
+    id = invite(user, work, "partner-{name}")
+    user.send(Server.messages.send(id, "{name}'s address"))
+    if steps >= 1 { partner.send(Server.invitations.accept(id)) }
+    if steps >= 2 { user.send(Server.moves.name_price(id, 10)) }
+    if steps >= 3 {
+      partner.send(Server.moves.choose(id, :buy))
+      user.send(Server.referrals.ask(id, "{name}'s complaint"))
+    }
+  }
+
+  // This makes the price overdue.
+  wait(336h)
 }
