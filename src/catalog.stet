@@ -118,8 +118,12 @@ export mutation remove(_: Staff, edit db: State, id: Text, seen: Seen<Details>) 
     fail calls.invalid("A settlement of this work is under way.")
   }
 
-  if db.holdings.count_under(id) > 0 or db.settlements.count_by(it => it.work, id) > 0 {
+  if db.holdings.count_under(id) > 0 {
     fail calls.invalid("Someone has listed volumes of this work, so it has to stay.")
+  }
+
+  if db.settlements.count_by(it => it.work, id) > 0 {
+    fail calls.invalid("This work is in people's records, so it has to stay.")
   }
 
   db.works.remove(id)

@@ -1,8 +1,9 @@
 import test_tabs { css }
 import server/scenarios { anonymous }
 import ./account { joined, signed_in }
+import ./invitations { invite, matched_pair }
 import ./main { play }
-import ./shelves { owner_of }
+import ./shelves { listing_of, owner_of }
 
 with scenarios
 
@@ -54,6 +55,8 @@ test "a scholar reads the catalog but can't add to it, and a visitor can do neit
     ann = joined("ann")
     tab = ann.open_tab("/catalog")
     expect tab.is_visible("Nothing is cataloged yet") and not tab.is_visible("Catalog a work")
+    tab.visit("/catalog/new")
+    expect tab.is_visible("Only librarians can catalog a work.") and not tab.is_visible("Title")
     expect ann.send(Server.catalog.add(dialect_dictionary())) fails e and e.kind is :forbidden
     expect anonymous().send(Server.catalog.list()) fails e and e.kind is :signed_out
   })
@@ -108,5 +111,19 @@ test "a work can grow, but can't lose a volume that someone has listed" {
     seen = Seen.of(admin.send(Server.catalog.details(work)))
     expect admin.send(Server.catalog.remove(work, seen)) fails e
       and e.message == "Someone has listed volumes of this work, so it has to stay."
+  })
+}
+
+test "a work that's in someone's records stays, even when nobody owns it" {
+  play(() => {
+    (pair, admin) = (matched_pair(), signed_in("admin"))
+    _ = invite(pair.ann, pair.work, "bo")
+    for owner in [copy pair.ann, copy pair.bo] {
+      owner.send(Server.shelves.remove(pair.work, Seen.of(listing_of(owner, pair.work))))
+    }
+
+    seen = Seen.of(admin.send(Server.catalog.details(pair.work)))
+    expect admin.send(Server.catalog.remove(pair.work, seen)) fails e
+      and e.message == "This work is in people's records, so it has to stay."
   })
 }

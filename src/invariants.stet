@@ -10,6 +10,7 @@ fn holdings_fit_works(before: State, after: State) -> Bool {
 
 fn works_fit_holdings(before: State, after: State) -> Bool {
   after.works.all_changes(before.works, (id, old_work, new_work) => {
+    if new_work is none and after.settlements.count_by(it => it.work, id) > 0 { return false }
     old_work is none or after.holdings_fit(id, new_work?.volume_count else 0)
   })
 }

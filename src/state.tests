@@ -222,6 +222,13 @@ test "just what was sold changes hands" {
   expect (rule is none) == (ann_keeps == [2])
 }
 
+test "a work that a settlement refers to stays in the catalog, though nobody owns it" {
+  var unowned = settling(:ended)
+  for owner in ["ann", "bo"] { unowned.holdings.remove(("w", owner)) }
+  expect broken_rule(unowned, "lib", librarian, db => db.works.remove("w"))
+    == "a listed volume stays in the catalog"
+}
+
 test "a work keeps its number of volumes while it's being settled" {
   expect broken_rule(settling(:pricing), "lib", librarian, db => db.works.put("w", work_of(5)))
     == "a work keeps its number of volumes while it's being settled"

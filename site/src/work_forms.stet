@@ -3,14 +3,21 @@ import calls
 import editing { Draft }
 import router
 import widgets/dialog
+import ../../src/account
 import ../../src/catalog { Details }
 import ./layout { Field, Shell }
 
 view NewWorkScreen() at "/catalog/new" in Shell {
-  var draft = Draft<Details>.blank()
+  live is_librarian = await Server.account.is_librarian()
 
   <title>"Catalog a work"</title>
   <h1>"Catalog a work"</h1>
+  if @is_librarian { <NewWorkForm/> } else { <p>"Only librarians can catalog a work."</p> }
+}
+
+view NewWorkForm() {
+  var draft = Draft<Details>.blank()
+
   <form
     class="card form-card"
     edits={edit @draft}
