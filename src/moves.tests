@@ -1,10 +1,13 @@
 import tasks
-import server/scenarios { kill, start, wait }
+import server/scenarios { TestClient, kill, start, wait }
 import ./account { joined, signed_in }
 import ./invitations { Pair, invite, matched_pair, outcome_of }
 import ./main { play }
 import ./shelves { listing_of, owner_of, shelve }
+import ./turns { Move }
 import ./settlements
+import ./referrals
+import ./messages
 
 with scenarios
 
@@ -174,5 +177,58 @@ test "a sale is completed once and in full, even if the server crashes or its di
     same_call.send(Server.moves.confirm_payment(id))
     expect listing_of(ann, work).volumes == [1, 2, 3, 4, 5, 6]
       and listing_of(bo, work).volumes == [4]
+  })
+}
+
+// ## Whatever people do
+
+// Someone tries a move, whether or not it's theirs to make, on one of the three invitations.
+data Attempt { person: u8, invitation: u8, move: Move, direction: Direction }
+
+fn make(party: TestClient, id: Str, move: Move, direction: Direction) {
+  match move {
+    :accept => party.send(Server.invitations.accept(id))
+    :decline => party.send(Server.invitations.decline(id))
+    :withdraw => party.send(Server.invitations.withdraw(id))
+    :call_off => party.send(Server.moves.call_off(id))
+    :name_price => party.send(Server.moves.name_price(id, 7))
+    :choose => party.send(Server.moves.choose(id, direction))
+    :close_unanswered => party.send(Server.moves.close_unanswered(id))
+    :confirm_volumes => party.send(Server.moves.confirm_volumes(id))
+    :confirm_payment => party.send(Server.moves.confirm_payment(id))
+    :ask_for_help => party.send(Server.referrals.ask(id, "Stuck"))
+    :write => party.send(Server.messages.send(id, "Hello"))
+  }
+}
+
+fn offered(party: TestClient, id: Str) -> List<Move> {
+  (party.send(Server.settlements.one(id)) catch _ { return [] }).moves
+}
+
+test "the server allows just the moves that it offers, and no volume is made or lost" (
+  attempts: List<Attempt>,
+) {
+  set_time_limit(5m)
+  play(() => {
+    Pair { work, ann, bo } = matched_pair()
+    cy = owner_of("cy", work, [1, 2, 3, 5, 6])
+    ids = [invite(ann, work, "bo"), invite(bo, work, "cy"), invite(cy, work, "ann", seat: :chooser)]
+    people = [ann, bo, cy]
+    for attempt in attempts[..min(attempts.size, 20)] {
+      (party, id) = (people[attempt.person % 3], ids[attempt.invitation % 3])
+      is_offered = offered(party, id).has(attempt.move)
+      expect is_offered != (make(party, id, attempt.move, attempt.direction) fails _)
+
+      // Few attempts succeed, so this takes the settlement a step further.
+      for person in people {
+        if offered(person, id).first_where(move => turns.is_turn([move])) is some(move) {
+          make(person, id, move, attempt.direction)
+          break
+        }
+      }
+    }
+
+    owned = people.flat_map(person => listing_of(person, work).volumes)
+    expect owned.sorted() == [1, 1, 2, 2, 3, 3, 4, 4, 5, 5, 6, 6]
   })
 }
