@@ -28,7 +28,7 @@ nav .badge { background: var(--primary); color: var(--primary-foreground); borde
 .written { padding-inline-start: 0.9rem; border-inline-start: 3px solid var(--border); white-space: pre-wrap; overflow-wrap: anywhere }
 .remarks { overflow-wrap: anywhere }
 .cards { display: grid; grid-template-columns: repeat(auto-fill, minmax(min(26rem, 100%), 1fr)); gap: 1.25rem }
-.cards > .card { position: relative; align-content: start }
+.cards > .card { position: relative; isolation: isolate; align-content: start }
 
 /* A link that makes the whole of its card or row clickable. */
 .covering { color: inherit; text-decoration: none }

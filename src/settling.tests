@@ -1,7 +1,8 @@
 // Two people settle through the page, each in a tab of their own.
 import test_tabs { BrowserTab, css }
 import server/scenarios { becomes_true, wait }
-import ./invitations { invite, matched_pair }
+import ./catalog { Details, cataloged }
+import ./invitations { Pair, invite, matched_pair }
 import ./main { play }
 import ./moves { priced }
 import ./shelves { owner_of, shelve }
@@ -186,5 +187,24 @@ test "each confirms what they receive, and their shelves then show the sale" {
     ann.click("Shelves")
     expect bo.is_visible("Your set of 6 is complete.")
     expect ann.is_visible("You have 1 of 6, and lack volumes 1–3, 5–6.")
+  })
+}
+
+test "the longest work fits a phone, and its dearest sale adds up" {
+  play(() => {
+    work = cataloged(Details { title: "Thesaurus", language: "Latin", volume_count: 200 })
+    pair = Pair {
+      work,
+      ann: owner_of("ann", work, List.filled_by(199, i => i + 1)),
+      bo: owner_of("bo", work, [200]),
+    }
+
+    id = pair.agree()
+    pair.ann.send(Server.moves.name_price(id, 100_000))
+    bo = pair.bo.open_tab("/settlements/{id}")
+    bo.resize(390, 800)
+    expect bo.texts(css(".total")) == ["You pay €19,900,000.00", "You receive €100,000.00"]
+    expect bo.has_text(css(".selling"), "You send volume 200 to ann, and keep no volumes.")
+    expect not bo.overflows_horizontally(css("main"))
   })
 }

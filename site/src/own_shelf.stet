@@ -83,7 +83,7 @@ view ListingForm(work: ShownWork, listing: Listing, on.close) {
   >
     <hgroup>
       <h2>"Which volumes do you own?"</h2>
-      <p>"Click each spine that's on your shelf."</p>
+      <p>"Click each spine that's on your shelf. Every member can see what you list here."</p>
     </hgroup>
     <ShelfPicker work={work} owned={edit @draft.volumes}/>
     <div class="row">

@@ -3,6 +3,7 @@
   display: flex;
   flex-wrap: wrap;
   row-gap: 0.5rem;
+  isolation: isolate;
 }
 .mine, .theirs .bought { --cloth: var(--my-cloth) }
 .theirs, .mine .bought { --cloth: var(--their-cloth) }
