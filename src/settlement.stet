@@ -18,6 +18,8 @@ pub data Terms {
 } where namer.id != chooser.id
 
 pub fn Terms.party(self, seat: Seat) -> read Party {
+  claim (result.id == @namer.id) == (seat is :namer)
+
   if seat is :namer { @namer } else { @chooser }
 }
 
@@ -98,7 +100,7 @@ pub fn Settlement.moved_at(self) -> Moment {
   times.filter_map(at => at).max() else @invited_at
 }
 
-pub const days_to_choose = 14
+const days_to_choose = 14
 
 // From this time on, the namer needn't wait for an answer.
 pub fn Offer.answer_by(self) -> Moment { @at + 24h * days_to_choose }
@@ -122,6 +124,17 @@ pub fn Terms.volumes_after(self, deal: Deal, seat: Seat) -> List<Int> {
 
 // What this party's holding becomes when the settlement ends. It's none if they've sold all of it.
 pub fn Settlement.holding_after(self, seat: Seat) -> Holding? {
+  spec had = @terms.party(seat).listing.volumes
+  spec has = result?.listing.volumes else []
+  claim result?.settlement_id is none
+  claim every volume in 1..=@terms.volume_count {
+    if @deal is some(deal) and @ending?.outcome == :completed and deal.sale.volumes.has(volume) {
+      has.has(volume) == (seat == deal.buyer)
+    } else {
+      has.has(volume) == had.has(volume)
+    }
+  }
+
   listing = @terms.party(seat).listing
   if @deal is some(deal) and @ending?.outcome == :completed {
     volumes = @terms.volumes_after(deal, seat)
