@@ -28,6 +28,8 @@ test "a scholar sees whose shelf completes theirs, and how near the others come"
       "You would buy volumes 5–6, or sell volume 1.",
     ]
     expect tab.texts(css(".match .theirs .owned")) == ["5", "6", "2", "3", "4", "5", "6"]
+    expect tab.texts(css(".match .mine .owned")) == ["1", "2", "3", "4", "1", "2", "3", "4"]
+    expect tab.texts(css(".others .owned")) == ["1", "2", "3", "4", "5", "6", "2", "5", "1"]
     expect tab.texts(css(".others strong")) == ["whole", "near", "far"]
     expect tab.texts(css(".others .verdict")) == [
       "Has a complete set",
@@ -78,5 +80,24 @@ test "someone whose account is disabled is off the board until it's enabled" {
 
     admin.send(Server.people.set_disabled(with_bo.partner_id, false))
     pair.ann.send(Server.invitations.accept(id))
+  })
+}
+
+test "a settlement of one work leaves the same people's other shelves free" {
+  play(() => {
+    pair = matched_pair()
+    other = cataloged(Details { ..dialect_dictionary(), title: "Glossary" })
+    shelve(pair.ann, other, [1])
+    shelve(pair.bo, other, [2, 3, 4, 5, 6])
+    _ = pair.agree()
+
+    tab = pair.ann.open_tab("/")
+    expect tab.texts(css(".cards .badge"))
+      == ["In a settlement with bo", "1 person can complete it"]
+    tab.click("Glossary")
+    expect tab.is_visible("Edit")
+    tab.click("Invite bo")
+    tab.click("Send the invitation")
+    expect tab.is_visible("Waiting for bo to answer")
   })
 }

@@ -29,6 +29,7 @@ test "a party asks for help, and a librarian cancels the settlement" with test_t
 
     desk = librarian.open_tab("/requests")
     expect desk.texts(css(".parties")) == ["From ann, who is settling with bo"]
+    expect desk.texts(css("nav .badge")) == ["1"]
     desk.click("English Dialect Dictionary")
     expect desk.is_visible("He has stopped answering.")
       and record(desk)[2] == "ann named €12.50 a volume."
