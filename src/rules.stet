@@ -113,7 +113,7 @@ pub State is saved_state.Stored {
 
     tx.guard_rule("a holding is freed only when its settlement ends", bound_holdings)
 
-    // These two rest on all the saved rows being valid, which every change keeps true.
+    // The last two rules rest on all the saved rows being valid, which every change keeps true.
     if not tx.skips_proof {
       proved require if before.is_valid() { free_holdings }
       proved require if before.is_valid() { bound_holdings }
@@ -135,7 +135,7 @@ pub State is saved_state.Stored {
   }
 }
 
-// main.stet has a claim that only the rules use this.
+// This opens anyone's row, so the claim in main.stet keeps it to the rules and invariants.
 fn opened<T: Copy + Owned>(stored: Private<T>) -> T {
   stored.read(private_rows.read_as(stored.owner)) else panic("that's its owner's reader")
 }
