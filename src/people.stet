@@ -87,6 +87,9 @@ export mutation set_disabled(
   id: Text,
   is_disabled: Bool,
 ) {
+  // The rules can't see accounts, and go by `departures`.
+  claim if succeeds { db.departures.has(id) == is_disabled }
+
   if is_disabled {
     members.disable(edit tx, id, members.as_staff(staff), database)
     db.departures.put(id, tx.now)

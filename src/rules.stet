@@ -16,7 +16,8 @@ pub State is saved_state.Stored {
     tx.guard_rule("only a librarian can set someone else's name", only_own_name or is_librarian)
 
     only_librarians = departures.all_changes(before.departures, (_, _, _) => is_librarian)
-    tx.guard_rule("only a librarian takes someone off the board", only_librarians)
+    kept_board = tx.keeps_rule("only a librarian takes someone off the board", only_librarians)
+    proved require kept_board
 
     catalog = works.all_changes(before.works, (_, _, _) => is_librarian)
     kept_catalog = tx.keeps_rule("only librarians change the catalog", catalog)
@@ -69,6 +70,14 @@ pub State is saved_state.Stored {
     kept_referrals = tx.keeps_rule("only a party opens a settlement to librarians", referrals)
     proved require kept_referrals
 
+    help = all_steps(before, after, tx, step => step.refers_after_price())
+    kept_help = tx.keeps_rule("help is asked for only once there's a price", help)
+    proved require kept_help
+
+    completion = all_steps(before, after, tx, step => step.completes_on_receipts())
+    kept_completion = tx.keeps_rule("the second receipt completes the sale", completion)
+    proved require kept_completion
+
     endings = all_steps(before, after, tx, step => step.ends_fairly())
     kept_endings = tx.keeps_rule("nobody walks away from a price", endings)
     proved require kept_endings
@@ -79,6 +88,15 @@ pub State is saved_state.Stored {
 
     kept_free = tx.keeps_rule("a settlement begins only on free holdings", free)
     proved require kept_free
+
+    present = all_steps(before, after, tx, step => {
+      terms = step.was.terms
+      not step.is_accepting()
+        or not (before.departures.has(terms.namer.id) or before.departures.has(terms.chooser.id))
+    })
+
+    kept_present = tx.keeps_rule("no settlement begins while a party is disabled", present)
+    proved require kept_present
 
     handover = all_steps(before, after, tx, step => {
       not step.was.is_under_way() or step.is_now.is_under_way() or after.has_released(step.is_now)
@@ -97,6 +115,14 @@ pub State is saved_state.Stored {
 
     kept_authors = tx.keeps_rule("only a party adds a message, and nobody changes one", authors)
     proved require kept_authors
+
+    in_time = messages.all_changes(before.messages, (key, _, _) => {
+      ending = before.settlement(key.0)?.ending else return true
+      ending.outcome is :completed
+    })
+
+    kept_in_time = tx.keeps_rule("messages stop if it ends without a sale", in_time)
+    proved require kept_in_time
 
     free_holdings = holdings.all_changes(before.holdings, (key, was, is_now) => {
       if was?.settlement_id is not none { return true }

@@ -149,6 +149,19 @@ test "only the invited person accepts" {
     == "only the invited person accepts"
 }
 
+test "no settlement begins while a party is disabled" {
+  var before = settling(:invited)
+  disabled = each("ann", "bo", "cy")
+  before.departures.put(disabled, start)
+  rule = broken_rule(before, "bo", db => {
+    put(edit db, "s", settlement_at(:pricing))
+    bind_holdings(edit db, "s")
+  })
+
+  expect rule
+    == if disabled == "cy" { none } else { some("no settlement begins while a party is disabled") }
+}
+
 test "only the namer names the price, once both agree" {
   expect broken_by("ann", :pricing, it => { it.offer = offer_of(30) }) is none
   expect broken_by(each("bo", "cy"), :pricing, it => { it.offer = offer_of(30) })
@@ -188,9 +201,10 @@ test "nobody walks away from a price" {
   expect broken_by(each("ann", "bo"), stage, it => { it.ending = ending }) == rule
 }
 
-test "only the namer closes an unanswered price" {
+test "only the namer closes an unanswered price, and only after 14 days" {
   (late, ending) = (start + 336h, ending_of(:unanswered))
   expect broken_by("ann", :choosing, now: late, it => { it.ending = ending }) is none
+  expect broken_by("ann", :choosing, now: late - 1ms, it => { it.ending = ending }) is not none
   expect broken_by("bo", :choosing, now: late, it => { it.ending = ending }) is not none
   expect broken_by("ann", :handover, now: late, it => { it.ending = ending }) is not none
 }
@@ -203,6 +217,15 @@ test "a holding is in one settlement at a time, and stays as it is" {
   expect broken_rule(busy, "ann", db => bind_holdings(edit db, none)) is not none
   expect broken_rule(settling(:invited), "bo", db => put(edit db, "s", settlement_at(:pricing)))
     == "a holding is in one settlement at a time, and stays as it is"
+}
+
+test "the second receipt completes the sale" {
+  var saved = Settlement { ..settlement_at(:handover), payment_came_at: start }
+  var paid = settling(:handover)
+  put(edit paid, "s", saved)
+  saved.volumes_came_at = start
+  expect broken_rule(paid, "bo", db => put(edit db, "s", saved))
+    == "the second receipt completes the sale"
 }
 
 test "just what was sold changes hands" {
@@ -242,6 +265,12 @@ test "only a party opens a settlement to librarians" {
     == "only a party opens a settlement to librarians"
 }
 
+test "help is asked for only once there's a price" {
+  expect broken_by("ann", :handover, it => { it.referral = anns_referral }) is none
+  expect broken_by("ann", each(:invited, :pricing), it => { it.referral = anns_referral })
+    == "help is asked for only once there's a price"
+}
+
 test "a settlement is canceled only by a librarian who was asked, and isn't a party" {
   (user_id, role, is_asked) = (each("lib", "ann"), each(0, librarian), each(true, false))
   var saved = settlement_at(:choosing), before = settling(:choosing)
@@ -270,4 +299,9 @@ test "only a party adds a message, and nobody changes one" {
   write(edit before, "ann", "Hello")
   expect broken_rule(before, "ann", db => write(edit db, "ann", "Goodbye")) == rule
   expect broken_rule(before, "ann", db => db.messages.remove(("s", "1"))) == rule
+}
+
+test "messages stop if it ends without a sale" {
+  expect broken_rule(settling(:ended), "ann", db => write(edit db, "ann", "Why?"))
+    == "messages stop if it ends without a sale"
 }

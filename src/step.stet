@@ -60,6 +60,21 @@ pub fn Step.refers_fairly(self) -> Bool {
   @user_id == @was.terms.party(referral.by).id
 }
 
+// Until there's a price either of them can leave, so no librarian has any need to see it.
+pub fn Step.refers_after_price(self) -> Bool {
+  @was.referral is not none or @is_now.referral is none or @was.offer is not none
+}
+
+// Neither has a move left once both have confirmed, so their holdings would be stuck.
+pub fn Step.completes_on_receipts(self) -> Bool {
+  if @is_now.volumes_came_at is none or @is_now.payment_came_at is none { return true }
+  is_last_receipt = @was.volumes_came_at is none or @was.payment_came_at is none
+  not is_last_receipt or @is_now.ending?.outcome == :completed
+}
+
+// The code goes by `Offer.answer_by`, so this mustn't.
+const fourteen_days = 336h
+
 pub fn Step.ends_fairly(self) -> Bool {
   if @was.ending is not none { return true }
   ending = @is_now.ending else return true
@@ -73,6 +88,6 @@ pub fn Step.ends_fairly(self) -> Bool {
     :unanswered => @is_now.deal is none
       and @user_id == terms.namer.id
       and @was.offer is some(offer)
-      and @at >= offer.answer_by()
+      and @at >= offer.at + fourteen_days
   }
 }
