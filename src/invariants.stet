@@ -1,4 +1,7 @@
 // What has to be true of all the saved rows, and not just of how they change.
+//
+// These open each settlement themselves, since the proof about a start doesn't go through if they
+// call `opened`.
 part of state
 
 fn holdings_fit_works(before: State, after: State) -> Bool {
@@ -15,11 +18,26 @@ fn works_fit_holdings(before: State, after: State) -> Bool {
   })
 }
 
+fn settlements_keep_works(before: State, after: State) -> Bool {
+  after.settlements.all_changes(before.settlements, (_, _, changed) => {
+    stored = changed else return true
+    after.has_its_work(stored)
+  })
+}
+
+// A sale is worked out for the number of volumes in its terms, so that has to be the work's.
+fn State.has_its_work(self, stored: Private<Settlement>) -> Bool {
+  saved = stored.read(private_rows.read_as(stored.owner)) else return false
+  work = @works.get(saved.terms.work_id) else return false
+  not saved.is_under_way() or work.volume_count == saved.terms.volume_count
+}
+
 // A holding names just one settlement, so if each one that's under way is named by both of its
 // holdings, no two of them can share one. That can be broken from either side.
 fn settlements_keep_holdings(before: State, after: State) -> Bool {
   after.settlements.all_changes(before.settlements, (id, _, changed) => {
-    after.has_its_holdings(id, changed else return true)
+    stored = changed else return true
+    after.has_its_holdings(id, stored)
   })
     and after.holdings.all_changes(before.holdings, (_, was, _) => {
       id = was?.settlement_id else return true
@@ -28,11 +46,31 @@ fn settlements_keep_holdings(before: State, after: State) -> Bool {
 }
 
 fn State.has_its_holdings(self, id: Text, stored: Private<Settlement>) -> Bool {
-  saved = opened(stored)
+  saved = stored.read(private_rows.read_as(stored.owner)) else return false
   not saved.is_under_way() or @has_holdings(saved.terms, id)
 }
 
+// ## What every saved row is proved to keep
+
 spec fn State.is_valid(self) -> Bool {
+  @has_cataloged_holdings() and @has_cataloged_settlements() and @has_reserved_holdings()
+}
+
+spec fn State.has_cataloged_holdings(self) -> Bool {
+  every key: HoldingKey {
+    if @holdings.row(key) is some(holding) {
+      @works.row(key.0) is some(work) and holding.fits(work.volume_count)
+    }
+  }
+}
+
+spec fn State.has_cataloged_settlements(self) -> Bool {
+  every id: Text {
+    if @settlements.row(id) is some(stored) { @has_its_work(stored) }
+  }
+}
+
+spec fn State.has_reserved_holdings(self) -> Bool {
   every id: Text {
     if @settlements.row(id) is some(stored) { @has_its_holdings(id, stored) }
   }

@@ -143,7 +143,9 @@ pub State is saved_state.Stored {
     if not tx.skips_proof {
       proved require if before.is_valid() { free_holdings }
       proved require if before.is_valid() { bound_holdings }
-      proved require if before.is_valid() { after.is_valid() }
+      proved require if before.is_valid() { after.has_cataloged_holdings() }
+      proved require if before.is_valid() { after.has_cataloged_settlements() }
+      proved require if before.is_valid() { after.has_reserved_holdings() }
     }
   }
 
@@ -158,6 +160,13 @@ pub State is saved_state.Stored {
       "a holding is in one settlement at a time, and stays as it is",
       settlements_keep_holdings(before, after),
     )
+    checks.guard_rule("a settlement is of a cataloged work", settlements_keep_works(before, after))
+
+    // So a server doesn't start on rows that aren't valid, whichever release saved them.
+    spec is_checked = before.is_valid() and checks.have_passed()
+    proved require if is_checked { after.has_cataloged_holdings() }
+    proved require if is_checked { after.has_cataloged_settlements() }
+    proved require if is_checked { after.has_reserved_holdings() }
   }
 }
 

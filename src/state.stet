@@ -73,6 +73,10 @@ pub fn State.holdings_fit(self, work_id: Str, volume_count: Int) -> Bool {
 }
 
 pub fn State.is_being_settled(self, work_id: Str) -> Bool {
+  claim result == any key: HoldingKey {
+    key.0 == work_id and @holdings.row(key)?.settlement_id is not none
+  }
+
   @holdings.all().under(work_id).values().any(holding => holding.settlement_id is not none)
 }
 

@@ -257,6 +257,14 @@ test "a work keeps its number of volumes while it's being settled" {
     == "a work keeps its number of volumes while it's being settled"
 }
 
+// Only another release could have saved such rows.
+test "a settlement is of a cataloged work" {
+  var before = settling(:pricing)
+  if each(true, false) { before.works.remove("w") } else { before.works.put("w", work_of(5)) }
+  expect broken_rule(before, "ann", db => put(edit db, "s", settlement_at(:choosing)))
+    == "a settlement is of a cataloged work"
+}
+
 const anns_referral = Referral { by: :namer, reason: "No answer", at: start }
 
 test "only a party opens a settlement to librarians" {
