@@ -1,7 +1,7 @@
 // What has to be true of all the saved rows, and not just of how they change.
 //
-// These open each settlement themselves, since the proof about a start doesn't go through if they
-// call `opened`.
+// Two of these open a settlement themselves, since the proof about a start doesn't go through if
+// they call `opened`.
 part of state
 
 fn holdings_fit_works(before: State, after: State) -> Bool {
@@ -50,6 +50,32 @@ fn State.has_its_holdings(self, id: Text, stored: Private<Settlement>) -> Bool {
   not saved.is_under_way() or @has_holdings(saved.terms, id)
 }
 
+fn settlements_are_sound(before: State, after: State) -> Bool {
+  // The proof about a start can only follow these loops in a walk of the whole table.
+  if before.settlements.size() == 0 { return after.are_all_sound() }
+  after.settlements.all_changes(before.settlements, (_, _, changed) => {
+    is_sound(opened(changed else return true))
+  })
+}
+
+fn State.are_all_sound(self) -> Bool {
+  claim if result { @has_sound_settlements() }
+
+  @settlements.all().values().all(stored => is_sound(opened(stored)))
+}
+
+// Whether its two shelves match, and any sale is the one that its price and its buyer come to.
+fn is_sound(saved: Settlement) -> Bool {
+  Terms { volume_count, namer, chooser, .. } = saved.terms
+  if not volumes.is_match(volume_count, namer.listing.volumes, chooser.listing.volumes) {
+    return false
+  }
+
+  deal = saved.deal else return true
+  offer = saved.offer else return false
+  deal.sale == Sale(volume_count, saved.terms.party(deal.buyer).listing.volumes, offer.price)
+}
+
 // ## What every saved row is proved to keep
 
 spec fn State.is_valid(self) -> Bool {
@@ -76,7 +102,16 @@ spec fn State.has_reserved_holdings(self) -> Bool {
   }
 }
 
-pub proof fn new_state_is_valid() { claim State {}.is_valid() }
+// This is kept out of `is_valid`, since it would slow the proofs that don't need it.
+spec fn State.has_sound_settlements(self) -> Bool {
+  every id: Text {
+    if @settlements.row(id) is some(stored) { is_sound(opened(stored)) }
+  }
+}
+
+pub proof fn new_state_is_valid() {
+  claim State {}.is_valid() and State {}.has_sound_settlements()
+}
 
 // The rule as the brief has it: no two settlements that are under way have a holding in common.
 pub proof fn one_settlement_at_a_time(

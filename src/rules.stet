@@ -139,13 +139,25 @@ pub State is saved_state.Stored {
 
     tx.guard_rule("a holding is freed only when its settlement ends", bound_holdings)
 
-    // The last two rules rest on all the saved rows being valid, which every change keeps true.
+    harmless = all_steps(before, after, tx, step => {
+      not step.was.is_under_way()
+        or step.is_now.is_under_way()
+        or harms_nobody(before, after, step.is_now)
+    })
+
+    tx.guard_rule("a buyer ends with a complete set, and no volume is made or lost", harmless)
+
+    // The last three rules rest on all the saved rows being valid, which every change keeps true.
     if not tx.skips_proof {
       proved require if before.is_valid() { free_holdings }
       proved require if before.is_valid() { bound_holdings }
       proved require if before.is_valid() { after.has_cataloged_holdings() }
       proved require if before.is_valid() { after.has_cataloged_settlements() }
       proved require if before.is_valid() { after.has_reserved_holdings() }
+      proved require if before.has_sound_settlements() { after.has_sound_settlements() }
+
+      // With the lines above, this is all that `no_ending_harms_anyone` needs to show `harmless`.
+      proved require releases_as_agreed(before, after)
     }
   }
 
@@ -161,12 +173,19 @@ pub State is saved_state.Stored {
       settlements_keep_holdings(before, after),
     )
     checks.guard_rule("a settlement is of a cataloged work", settlements_keep_works(before, after))
+    checks.guard_rule(
+      "a settlement's shelves match, and its sale adds up",
+      settlements_are_sound(before, after),
+    )
 
     // So a server doesn't start on rows that aren't valid, whichever release saved them.
     spec is_checked = before.is_valid() and checks.have_passed()
     proved require if is_checked { after.has_cataloged_holdings() }
     proved require if is_checked { after.has_cataloged_settlements() }
     proved require if is_checked { after.has_reserved_holdings() }
+    proved require if before.has_sound_settlements() and checks.have_passed() {
+      after.has_sound_settlements()
+    }
   }
 }
 

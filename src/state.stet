@@ -2,11 +2,13 @@
 // memory, and each change is synced to a log on disk before the reply is sent.
 part rules
 part invariants
+part handover
 
 import server/members
 import server/private_rows { Private }
 import server/saved_state
 import server/store
+import ../share/sale { Sale }
 import ../share/seat { Seat }
 import ../share/volumes
 import ./holding { Holding, HoldingKey }

@@ -1,7 +1,6 @@
 // These tests break each rule in `State.rules` on purpose. The mutations never do, so nothing else
 // would notice if a rule were weakened or removed.
 
-import ../share/sale { Sale }
 import ./settlement { Deal, Ending, Offer, Outcome, Referral, Stage }
 import ./turns { settlement_at }
 
@@ -263,6 +262,49 @@ test "a settlement is of a cataloged work" {
   if each(true, false) { before.works.remove("w") } else { before.works.put("w", work_of(5)) }
   expect broken_rule(before, "ann", db => put(edit db, "s", settlement_at(:choosing)))
     == "a settlement is of a cataloged work"
+}
+
+// Bo is about to buy volume 1, but another release has saved rows that this one couldn't have.
+fn damaged(damage: fn(edit Settlement)) -> (State, Settlement) {
+  var sample = cataloged(), saved = settlement_at(:handover)
+  damage(edit saved)
+  shelve(edit sample, "ann", saved.terms.namer.listing.volumes)
+  bind_holdings(edit sample, "s")
+  put(edit sample, "s", saved)
+  (sample, saved)
+}
+
+test "a settlement's shelves match, and its sale adds up" {
+  (before, saved) = damaged(it => match each(1, 2) {
+    1 => it.terms.namer.listing.volumes = [2]
+    else => it.offer = offer_of(31)
+  })
+
+  paid = Settlement { ..saved, payment_came_at: start }
+  expect broken_rule(before, "ann", db => put(edit db, "s", paid))
+    == "a settlement's shelves match, and its sale adds up"
+}
+
+test "a buyer ends with a complete set, and no volume is made or lost" {
+  (ann_has, sold): (List<Int>, List<Int>) = each(([1, 2], []), ([2], [1]), ([1, 2], [1, 2]))
+  (before, saved) = damaged(it => {
+    it.terms.namer.listing.volumes = ann_has
+    it.deal = Deal { buyer: :chooser, sale: Sale { volumes: sold, total: 30 }, at: start }
+    it.payment_came_at = start
+  })
+
+  completed = Settlement { ..saved, volumes_came_at: start }.ended(:completed, start)
+  rule = broken_rule(before, "bo", db => {
+    put(edit db, "s", completed)
+    for seat in Seat.all {
+      match completed.holding_after(seat) {
+        some(holding) => db.holdings.put(completed.terms.holding_key(seat), holding)
+        none => db.holdings.remove(completed.terms.holding_key(seat))
+      }
+    }
+  })
+
+  expect rule == "a buyer ends with a complete set, and no volume is made or lost"
 }
 
 const anns_referral = Referral { by: :namer, reason: "No answer", at: start }

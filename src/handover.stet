@@ -1,0 +1,53 @@
+// What must never happen to two people's saved holdings when their settlement ends, and the proof
+// that it doesn't.
+part of state
+
+// This goes by the catalog and the saved holdings, and not by the shelves in the terms or the
+// volumes in the sale, which the code goes by.
+fn harms_nobody(before: State, after: State, ended: Settlement) -> Bool {
+  buyer = ended.deal?.buyer else :namer  // With no sale, either will do.
+  (buyer_key, seller_key) = (ended.terms.holding_key(buyer), ended.terms.holding_key(buyer.other()))
+  (buyer_had, seller_had) = (before.shelf(buyer_key), before.shelf(seller_key))
+  (buyer_has, seller_has) = (after.shelf(buyer_key), after.shelf(seller_key))
+  if ended.ending?.outcome != :completed {
+    return buyer_has == buyer_had and seller_has == seller_had
+  }
+
+  work = before.works.get(ended.terms.work_id) else return false
+  every volume in 1..=work.volume_count {
+    // The buyer has a copy that one of them had, and the seller has one just if there were two.
+    buyer_has.has(volume)
+      and (buyer_had.has(volume) or seller_had.has(volume))
+      and seller_has.has(volume) == (buyer_had.has(volume) and seller_had.has(volume))
+  }
+}
+
+fn State.shelf(self, key: HoldingKey) -> List<Int> { @holdings.get(key)?.listing.volumes else [] }
+
+// Each settlement that this change ends gives back its holdings, by the terms and the deal that it
+// already had.
+spec fn releases_as_agreed(before: State, after: State) -> Bool {
+  every id: Text {
+    if before.settlement(id) is some(was)
+        and after.settlement(id) is some(ended)
+        and was.is_under_way()
+        and not ended.is_under_way() {
+      ended.terms == was.terms
+        and ended.deal == was.deal
+        and (ended.ending?.outcome != :completed or ended.deal is not none)
+        and after.has_released(ended)
+    }
+  }
+}
+
+// `State.rules` has each of these requirements proved of every change.
+pub proof fn no_ending_harms_anyone(before: State, after: State, id: Text) {
+  require before.is_valid() and before.has_sound_settlements()
+  require releases_as_agreed(before, after)
+  claim if before.settlement(id) is some(was)
+      and after.settlement(id) is some(ended)
+      and was.is_under_way()
+      and not ended.is_under_way() {
+    harms_nobody(before, after, ended)
+  }
+}
