@@ -69,6 +69,9 @@ pub type State {
 
 pub State is store.Tables
 
+// A settlement as it's saved, for claims. Code gets one from access.stet.
+pub spec fn State.on_record(self, id: Str) -> Settlement? { @settlement(id) }
+
 // Whether every holding of this work would fit if it had that many volumes.
 pub fn State.holdings_fit(self, work_id: Str, volume_count: Int) -> Bool {
   @holdings.all().under(work_id).values().all(holding => holding.fits(volume_count))
