@@ -28,36 +28,57 @@ pub fn listing_to_change(db: State, user_id: Str, work_id: Str) -> Listing {
   saved.listing
 }
 
-fn is_librarian(rank: Int) -> Bool { rank >= Role.librarian.rank() }
+// Who is looking at a settlement, and their role's rank. Only this file can make one, and only from
+// what the server knows of the caller, so an export can't look as someone else.
+pub check Viewer { pub readonly id: Text, rank: Int }
 
-// Returns none unless this user may see the settlement. `rank` is their role's, and is left out
-// where they're acting just as a party.
-pub fn visible_settlement(db: State, user_id: Str, id: Str, rank: Int = 0) -> Settlement? {
+pub fn viewer(user: User) -> Viewer {
+  claim result.id == user.id and result.rank == user.role
+
+  Viewer { id: user.id, rank: user.role }
+}
+
+pub fn actor(tx: Tx) -> Viewer {
+  claim result.id == tx.user_id and result.rank == tx.role
+
+  Viewer { id: tx.user_id, rank: tx.role }
+}
+
+// A mail has no caller. This takes anyone's id, so main.stet keeps it to the job that sends mail.
+pub fn recipient(member_id: Str) -> Viewer {
+  claim result.id == member_id and result.rank == Role.scholar.rank()
+
+  Viewer { id: member_id, rank: Role.scholar.rank() }
+}
+
+// Returns none unless this viewer may see the settlement.
+pub fn visible_settlement(db: State, who: Viewer, id: Str) -> Settlement? {
   claim if result is some(saved) {
-    user_id == saved.terms.namer.id
-      or user_id == saved.terms.chooser.id
-      or (rank >= Role.librarian.rank() and saved.referral is not none)
+    who.id == saved.terms.namer.id
+      or who.id == saved.terms.chooser.id
+      or (who.rank > Role.scholar.rank() and saved.referral is not none)
   }
 
   stored = try db.settlements.get(id)
   saved = try stored.read(private_rows.read_as(stored.owner))
-  is_party = saved.terms.seat_of(user_id) is not none
-  if is_party or (is_librarian(rank) and saved.referral is not none) { saved } else { none }
+  is_party = saved.terms.seat_of(who.id) is not none
+  is_asked = who.rank >= Role.librarian.rank() and saved.referral is not none
+  if is_party or is_asked { saved } else { none }
 }
 
 pub fn settlement(db: State, user: User, id: Str) -> Settlement {
-  visible_settlement(db, user.id, id, rank: user.role) else fail calls.not_found()
+  visible_settlement(db, viewer(user), id) else fail calls.not_found()
 }
 
-// Those that this user is a party to, with their ids, oldest first.
-pub fn own_settlements(db: State, user_id: Str) -> List<(Text, Settlement)> {
-  ids = db.settlements.all_with_key(it => it.party, user_id).keys()
-  ids.filter_map(id => (copy id, try visible_settlement(db, user_id, id)))
+// Those that this viewer is a party to, with their ids, oldest first.
+pub fn own_settlements(db: State, who: Viewer) -> List<(Text, Settlement)> {
+  ids = db.settlements.all_with_key(it => it.party, who.id).keys()
+  ids.filter_map(id => (copy id, try visible_settlement(db, who, id)))
 }
 
 // Returns the settlement and the caller's seat, if they may make this move now.
 pub fn settlement_to(db: State, tx: Tx, id: Str, move: Move) -> (Settlement, Seat) {
-  saved = visible_settlement(db, tx.user_id, id) else fail calls.not_found()
+  saved = visible_settlement(db, actor(tx), id) else fail calls.not_found()
   seat = saved.terms.seat_of(tx.user_id) else fail calls.not_found()
   if turns.refusal(saved, seat, move, tx.now) is some(reason) { fail calls.forbidden(reason) }
   (saved, seat)
@@ -65,14 +86,15 @@ pub fn settlement_to(db: State, tx: Tx, id: Str, move: Move) -> (Settlement, Sea
 
 // Those that are waiting for a librarian, apart from this one's own.
 pub fn referred_settlements(db: State, staff: Staff) -> List<(Text, Settlement)> {
+  who = viewer(User.of_staff(staff))
   db.settlements.all_by(it => it.referred).keys().filter_map(id => {
-    saved = try visible_settlement(db, staff.id, id, rank: staff.role)
-    if saved.terms.seat_of(staff.id) is none { (copy id, saved) } else { none }
+    saved = try visible_settlement(db, who, id)
+    if saved.terms.seat_of(who.id) is none { (copy id, saved) } else { none }
   })
 }
 
 pub fn settlement_to_cancel(db: State, tx: Tx, id: Str) -> Settlement {
-  saved = visible_settlement(db, tx.user_id, id, rank: tx.role) else fail calls.not_found()
+  saved = visible_settlement(db, actor(tx), id) else fail calls.not_found()
   if saved.terms.seat_of(tx.user_id) is not none {
     fail calls.forbidden("This is your own settlement, so another librarian has to decide.")
   }
@@ -85,13 +107,13 @@ pub fn settlement_to_cancel(db: State, tx: Tx, id: Str) -> Settlement {
 }
 
 // A settlement's messages are for its two parties alone, whoever else may see the settlement.
-pub fn messages(db: State, user_id: Str, id: Str) -> List<Message> {
-  claim if succeeds {
-    visible_settlement(db, user_id, id) is some(saved)
-      and (user_id == saved.terms.namer.id or user_id == saved.terms.chooser.id)
-  }
+pub fn messages(db: State, who: Viewer, id: Str) -> List<Message> {
+  claim succeeds
+    == (db.on_record(id) is some(saved)
+      and (who.id == saved.terms.namer.id or who.id == saved.terms.chooser.id))
 
-  if visible_settlement(db, user_id, id) is none { fail calls.not_found() }
+  seat = visible_settlement(db, who, id)?.terms.seat_of(who.id)
+  if seat is none { fail calls.not_found() }
   reader = private_rows.read_as(id)
   db.messages.all().under(id).values().filter_map(stored => copy try stored.read(reader))
 }

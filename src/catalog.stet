@@ -122,7 +122,7 @@ export mutation remove(_: Staff, edit db: State, id: Text, seen: Seen<Details>) 
     fail calls.invalid("Someone has listed volumes of this work, so it has to stay.")
   }
 
-  if db.settlements.count_by(it => it.work, id) > 0 {
+  if db.has_settlements(id) {
     fail calls.invalid("This work is in people's records, so it has to stay.")
   }
 

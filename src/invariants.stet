@@ -64,22 +64,28 @@ fn State.are_all_sound(self) -> Bool {
   @settlements.all().values().all(stored => is_sound(opened(stored)))
 }
 
-// Whether its two shelves match, and any sale is the one that its price and its buyer come to.
-fn is_sound(saved: Settlement) -> Bool {
-  Terms { volume_count, namer, chooser, .. } = saved.terms
-  if not volumes.is_match(volume_count, namer.listing.volumes, chooser.listing.volumes) {
-    return false
-  }
+fn is_sound(saved: Settlement) -> Bool { shelves_match(saved.terms) and adds_up(saved) }
 
+fn shelves_match(terms: Terms) -> Bool {
+  volumes.is_match(terms.volume_count, terms.namer.listing.volumes, terms.chooser.listing.volumes)
+}
+
+// Whether any sale is the one that its price and its buyer come to.
+fn adds_up(saved: Settlement) -> Bool {
   deal = saved.deal else return true
   offer = saved.offer else return false
-  deal.sale == Sale(volume_count, saved.terms.party(deal.buyer).listing.volumes, offer.price)
+  terms = saved.terms
+  deal.sale == Sale(terms.volume_count, terms.party(deal.buyer).listing.volumes, offer.price)
 }
 
 // ## What every saved row is proved to keep
 
-spec fn State.is_valid(self) -> Bool {
-  @has_cataloged_holdings() and @has_cataloged_settlements() and @has_reserved_holdings()
+pub spec fn State.is_valid(self) -> Bool {
+  opaque
+  @has_cataloged_holdings()
+    and @has_cataloged_settlements()
+    and @has_reserved_holdings()
+    and @has_sound_settlements()
 }
 
 spec fn State.has_cataloged_holdings(self) -> Bool {
@@ -102,16 +108,13 @@ spec fn State.has_reserved_holdings(self) -> Bool {
   }
 }
 
-// This is kept out of `is_valid`, since it would slow the proofs that don't need it.
 spec fn State.has_sound_settlements(self) -> Bool {
   every id: Text {
     if @settlements.row(id) is some(stored) { is_sound(opened(stored)) }
   }
 }
 
-pub proof fn new_state_is_valid() {
-  claim State {}.is_valid() and State {}.has_sound_settlements()
-}
+pub proof fn new_state_is_valid() { claim State {}.is_valid() }
 
 // The rule as the brief has it: no two settlements that are under way have a holding in common.
 pub proof fn one_settlement_at_a_time(

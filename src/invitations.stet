@@ -31,16 +31,6 @@ export mutation send(
   seat: Seat,
   currency: Currency,
 ) -> Text {
-  // The terms are the ones that were sent, on the holdings that the inviter saw.
-  claim if succeeds {
-    db.on_record(result)?.terms is some(saved)
-      and saved.work_id == seen.value.work_id
-      and saved.currency == currency
-      and saved.party(seat) == Party { id: tx.user_id, listing: seen.value.own }
-      and saved.party(seat.other())
-        == Party { id: seen.value.partner_id, listing: seen.value.theirs }
-  }
-
   (work_id, partner_id) = (seen.value.work_id, seen.value.partner_id)
   if partner_id == tx.user_id { fail calls.invalid("You can't settle with yourself.") }
   if db.departures.has(partner_id) { fail calls.invalid("They have left the board.") }
@@ -79,7 +69,7 @@ fn free_party(db: State, work_id: Str, id: Str, whose: Str) -> Party {
 
 fn check_not_repeated(db: State, tx: Tx, work_id: Str, partner_id: Str) {
   var sent_today = 0
-  for (_, saved) in access.own_settlements(db, tx.user_id) {
+  for (_, saved) in access.own_settlements(db, access.actor(tx)) {
     terms = saved.terms
     is_open = saved.stage() is :invited and db.can_begin(terms)
     if is_open and terms.work_id == work_id and terms.seat_of(partner_id) is not none {
@@ -109,16 +99,6 @@ pub fn obstacle(db: State, saved: Settlement) -> Obstacle? {
 
 // An invitation's terms never change, so its id is enough to say what's being accepted.
 export mutation accept(edit db: State, edit tx: Tx, id: Text) {
-  claim succeeds
-    == (old db.on_record(id) is some(was)
-      and was.ending is none
-      and was.agreed_at is none
-      and tx.user_id == was.terms.party(was.terms.inviter.other()).id
-      and (old db).can_begin(was.terms)
-      and not (old db).departures.has(was.terms.namer.id)
-      and not (old db).departures.has(was.terms.chooser.id))
-  claim if succeeds { db.on_record(id) is some(saved) and saved.is_under_way() }
-
   (invitation, _) = access.settlement_to(db, tx, id, :accept)
   match obstacle(db, invitation) {
     some(:in_another_settlement) =>

@@ -14,7 +14,9 @@ import server/members
 import server/private_rows
 import server/saved_state
 import ./access
+import ./notices
 import ./people
+import ./promises  // so that it's proved
 import ./routes
 import ./state { database }
 
@@ -25,6 +27,9 @@ claim never uses private_rows.read_as except [
   state.State.rules,
   state.State.invariants,
 ]
+
+// So every other look at one is made as the caller.
+claim never uses access.recipient except [notices.send_all]
 
 // Nothing else can disable or enable an account, and so leave its holdings as they were.
 claim never uses members.disable except [people.set_disabled]

@@ -13,7 +13,7 @@ const max_messages_each = 200
 
 // Gives the oldest first.
 export query list(user: User, db: State, id: Text) -> List<ShownMessage> {
-  access.messages(db, user.id, id).map(message => ShownMessage {
+  access.messages(db, access.viewer(user), id).map(message => ShownMessage {
     is_own: message.author_id == user.id,
     text: message.text,
     at: message.at,
@@ -22,7 +22,7 @@ export query list(user: User, db: State, id: Text) -> List<ShownMessage> {
 
 export mutation send(edit db: State, edit tx: Tx, id: Text, text: MessageText) {
   (saved, _) = access.settlement_to(db, tx, id, :write)
-  earlier = access.messages(db, tx.user_id, id)
+  earlier = access.messages(db, access.actor(tx), id)
   if earlier.count(message => message.author_id == tx.user_id) >= max_messages_each {
     fail calls.invalid("You've sent the {max_messages_each} messages that one settlement allows.")
   }

@@ -6,6 +6,7 @@ import smtp
 import server/backend { Tx }
 import server/jobs
 import server/mail
+import ./access
 import ./mail_settings { Mailer }
 import ./settlement { Terms }
 import ./settlements
@@ -44,12 +45,15 @@ pub fn send_all() {
 }
 
 fn send(mailer: Mailer, site_url: Href, notice: Notice) {
+  claim never uses access.messages
+
   member = database.members().get(notice.recipient_id) else return
   if member.disabled { return }
   address =
     smtp.Address.parse_international(member.name) else fail jobs.give_up(error.other("bad address"))
-  summary = settlements.summary_for(database.state(), member.id, notice.settlement_id, Clock.now())
-    else return
+  who = access.recipient(member.id)
+  summary =
+    settlements.summary_for(database.state(), who, notice.settlement_id, Clock.now()) else return
 
   link: Href = "{site_url}/settlements/{summary.id}"
   headline = if notice.news is :message { "You have a message" } else { summary.status }

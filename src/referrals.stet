@@ -9,14 +9,6 @@ import ./state { State }
 
 // This opens the settlement to librarians, though not its messages.
 export mutation ask(edit db: State, edit tx: Tx, id: Text, reason: Reason) {
-  claim succeeds
-    == (old db.on_record(id) is some(was)
-      and was.ending is none
-      and was.offer is not none
-      and was.referral is none
-      and was.terms.seat_of(tx.user_id) is not none)
-  claim if succeeds { db.on_record(id)?.referral?.reason == reason }
-
   (saved, seat) = access.settlement_to(db, tx, id, :ask_for_help)
   referral = Referral { by: seat, reason, at: tx.now }
   settling.save(edit db, edit tx, id, Settlement { ..saved, referral })

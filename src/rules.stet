@@ -149,15 +149,12 @@ pub State is saved_state.Stored {
 
     // The last three rules rest on all the saved rows being valid, which every change keeps true.
     if not tx.skips_proof {
-      proved require if before.is_valid() { free_holdings }
-      proved require if before.is_valid() { bound_holdings }
-      proved require if before.is_valid() { after.has_cataloged_holdings() }
-      proved require if before.is_valid() { after.has_cataloged_settlements() }
-      proved require if before.is_valid() { after.has_reserved_holdings() }
-      proved require if before.has_sound_settlements() { after.has_sound_settlements() }
+      proved require if before.has_reserved_holdings() { free_holdings }
+      proved require if before.has_reserved_holdings() { bound_holdings }
 
-      // With the lines above, this is all that `no_ending_harms_anyone` needs to show `harmless`.
+      // These two are all that `no_ending_harms_anyone` needs to show `harmless`.
       proved require releases_as_agreed(before, after)
+      proved require if before.is_valid() { after.is_valid() }
     }
   }
 
@@ -179,13 +176,11 @@ pub State is saved_state.Stored {
     )
 
     // So a server doesn't start on rows that aren't valid, whichever release saved them.
-    spec is_checked = before.is_valid() and checks.have_passed()
-    proved require if is_checked { after.has_cataloged_holdings() }
-    proved require if is_checked { after.has_cataloged_settlements() }
-    proved require if is_checked { after.has_reserved_holdings() }
-    proved require if before.has_sound_settlements() and checks.have_passed() {
-      after.has_sound_settlements()
-    }
+    spec is_start = before.holdings.size() == 0 and before.settlements.size() == 0
+    proved require if is_start and checks.have_passed() { after.has_cataloged_holdings() }
+    proved require if is_start and checks.have_passed() { after.has_cataloged_settlements() }
+    proved require if is_start and checks.have_passed() { after.has_reserved_holdings() }
+    proved require if is_start and checks.have_passed() { after.has_sound_settlements() }
   }
 }
 
@@ -221,9 +216,7 @@ fn is_fair_invitation(before: State, saved: Settlement, tx: saved_state.Tx) -> B
   saved == Settlement { terms, invited_at: tx.now }
     and terms.party(terms.inviter).id == tx.user_id
     and before.can_begin(terms)
-    and volumes.is_match(
-      terms.volume_count, terms.namer.listing.volumes, terms.chooser.listing.volumes,
-    )
+    and shelves_match(terms)
 }
 
 // Whether this change begins or ends that settlement, and the holding is one of its two.

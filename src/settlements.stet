@@ -3,7 +3,7 @@ import fields
 import server/backend { Now, User }
 import ../share/sale { Currency, Money }
 import ../share/seat { Seat }
-import ./access
+import ./access { Viewer }
 import ./account
 import ./catalog { ShownWork }
 import ./holding { Listing }
@@ -33,15 +33,15 @@ pub data Summary {
 pub Summary is fields.Fields
 
 export query mine(user: User, db: State, now: Now) -> List<Summary> {
-  access.own_settlements(db, user.id).filter_map(((id, saved)) => {
+  access.own_settlements(db, access.viewer(user)).filter_map(((id, saved)) => {
     summary(db, id, saved, try saved.terms.seat_of(user.id), now)
   })
 }
 
 // Returns none unless they're a party to it.
-pub fn summary_for(db: State, user_id: Str, id: Str, now: Moment) -> Summary? {
-  saved = try access.visible_settlement(db, user_id, id)
-  summary(db, id, saved, try saved.terms.seat_of(user_id), now)
+pub fn summary_for(db: State, who: Viewer, id: Str, now: Moment) -> Summary? {
+  saved = try access.visible_settlement(db, who, id)
+  summary(db, id, saved, try saved.terms.seat_of(who.id), now)
 }
 
 fn summary(db: State, id: Str, saved: Settlement, seat: Seat, now: Moment) -> Summary {

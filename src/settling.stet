@@ -8,13 +8,27 @@ import ./settlement { Outcome, Settlement }
 import ./state { State }
 
 pub fn save(edit db: State, edit tx: Tx, id: Str, saved: Settlement) {
+  spec is_step = (old db).leads_to(id, saved) and (old db).is_under_way(id) == saved.is_under_way()
+  claim if (old db).is_valid() and (is_step or (old db).may_invite(id, saved)) { db.is_valid() }
+
+  put(edit db, edit tx, id, saved)
+  proof state.saving_keeps_valid(old db, db, id, saved)
+}
+
+fn put(edit db: State, edit tx: Tx, id: Str, saved: Settlement) {
   db.settlements.put(id, Private(id, saved))
   notices.tell_of_move(edit tx, id, saved.terms)
 }
 
 pub fn begin(edit db: State, edit tx: Tx, id: Str, invitation: Settlement) {
-  terms = invitation.terms
-  save(edit db, edit tx, id, Settlement { ..invitation, agreed_at: tx.now })
+  claim if (old db).is_valid()
+      and (old db).leads_to(id, invitation)
+      and (old db).can_begin(invitation.terms) {
+    db.is_valid()
+  }
+
+  (terms, agreed) = (invitation.terms, Settlement { ..invitation, agreed_at: tx.now })
+  put(edit db, edit tx, id, agreed)
   db.holdings.put(terms.holding_key(:namer), Holding {
     listing: terms.namer.listing,
     settlement_id: id,
@@ -24,14 +38,22 @@ pub fn begin(edit db: State, edit tx: Tx, id: Str, invitation: Settlement) {
     listing: terms.chooser.listing,
     settlement_id: id,
   })
+
+  proof state.beginning_keeps_valid(old db, db, id, agreed)
 }
 
 pub fn end(edit db: State, edit tx: Tx, id: Str, saved: Settlement, outcome: Outcome) {
+  spec is_step = (old db).leads_to(id, saved) and (old db).is_under_way(id) == saved.is_under_way()
+  claim if (old db).is_valid() and is_step { db.is_valid() }
+
   ended = saved.ended(outcome, tx.now)
-  save(edit db, edit tx, id, ended)
+  put(edit db, edit tx, id, ended)
   if saved.is_under_way() {
     release(edit db, ended, :namer)
     release(edit db, ended, :chooser)
+    proof state.releasing_keeps_valid(old db, db, id, ended)
+  } else {
+    proof state.saving_keeps_valid(old db, db, id, ended)
   }
 }
 

@@ -3,6 +3,7 @@
 part rules
 part invariants
 part handover
+part validity
 
 import server/members
 import server/private_rows { Private }
@@ -83,6 +84,17 @@ pub fn State.is_being_settled(self, work_id: Str) -> Bool {
   }
 
   @holdings.all().under(work_id).values().any(holding => holding.settlement_id is not none)
+}
+
+// Whether anyone has ever been invited to settle this work.
+pub fn State.has_settlements(self, work_id: Str) -> Bool {
+  claim if not result {
+    every id: Text {
+      if @settlements.row(id) is some(stored) { opened(stored).terms.work_id != work_id }
+    }
+  }
+
+  @settlements.count_by(it => it.work, work_id) > 0
 }
 
 // Whether both holdings are as these terms say, and are in that settlement, or else in none.

@@ -1,0 +1,154 @@
+// Proves that each move saves what was sent, and goes through exactly when it should. The store's
+// rules can't see a request, and would all hold if every move were refused.
+//
+// Nothing calls this code. Each function makes a move as the page would, and claims to return true.
+// The claims are here so that the search for the rules' proof doesn't have to read them.
+import calls { Seen }
+import server/backend { Tx }
+import ../share/sale { Currency, Price }
+import ../share/seat { Seat }
+import ./invitations { Pairing }
+import ./moves
+import ./referrals
+import ./settlement { Direction, Party, Reason }
+import ./state { State }
+
+// This doesn't say when one is refused, which is only tested.
+pub fn invites(
+  edit db: State,
+  edit tx: Tx,
+  seen: Seen<Pairing>,
+  seat: Seat,
+  currency: Currency,
+) -> ProofOnly<Bool> fails nothing {
+  claim result
+
+  id = invitations.send(edit db, edit tx, seen, seat, currency) catch _ { return proof_only(true) }
+  proof_only(
+    db.on_record(id)?.terms is some(terms)
+      and terms.work_id == seen.value.work_id
+      and terms.currency == currency
+      and terms.party(seat) == Party { id: tx.user_id, listing: seen.value.own }
+      and terms.party(seat.other())
+        == Party { id: seen.value.partner_id, listing: seen.value.theirs }
+  )
+}
+
+pub fn accepts(edit db: State, edit tx: Tx, id: Text) -> ProofOnly<Bool> fails nothing {
+  claim result
+
+  spec may = db.on_record(id) is some(was)
+    and was.ending is none
+    and was.agreed_at is none
+    and tx.user_id == was.terms.party(was.terms.inviter.other()).id
+    and db.can_begin(was.terms)
+    and not db.departures.has(was.terms.namer.id)
+    and not db.departures.has(was.terms.chooser.id)
+  invitations.accept(edit db, edit tx, id) catch _ { return proof_only(not may) }
+  prove db.on_record(id) is some(saved) and saved.agreed_at is not none  // to shorten the search
+  proof_only(may and db.on_record(id) is some(saved) and saved.is_under_way())
+}
+
+pub fn declines(edit db: State, edit tx: Tx, id: Text) -> ProofOnly<Bool> fails nothing {
+  claim result
+
+  spec may = db.on_record(id) is some(was) and was.ending is none and was.agreed_at is none and tx.user_id == was.terms.party(was.terms.inviter.other()).id
+  invitations.decline(edit db, edit tx, id) catch _ { return proof_only(not may) }
+  proof_only(may and db.on_record(id)?.ending?.outcome == :declined)
+}
+
+pub fn withdraws(edit db: State, edit tx: Tx, id: Text) -> ProofOnly<Bool> fails nothing {
+  claim result
+
+  spec may = db.on_record(id) is some(was) and was.ending is none and was.agreed_at is none and tx.user_id == was.terms.party(was.terms.inviter).id
+  invitations.withdraw(edit db, edit tx, id) catch _ { return proof_only(not may) }
+  proof_only(may and db.on_record(id)?.ending?.outcome == :withdrawn)
+}
+
+pub fn calls_off(edit db: State, edit tx: Tx, id: Text) -> ProofOnly<Bool> fails nothing {
+  claim result
+
+  spec may = db.on_record(id) is some(was)
+    and was.is_under_way()
+    and was.offer is none
+    and was.terms.seat_of(tx.user_id) is not none
+  moves.call_off(edit db, edit tx, id) catch _ { return proof_only(not may) }
+  proof_only(may and db.on_record(id)?.ending?.outcome is some(:called_off(_)))
+}
+
+pub fn names_price(edit db: State, edit tx: Tx, id: Text, price: Price) -> ProofOnly<Bool>
+    fails nothing {
+  claim result
+
+  spec may = db.on_record(id) is some(was)
+    and was.is_under_way()
+    and was.offer is none
+    and tx.user_id == was.terms.namer.id
+  moves.name_price(edit db, edit tx, id, price) catch _ { return proof_only(not may) }
+  proof_only(may and db.on_record(id)?.offer?.price == price)
+}
+
+pub fn chooses(edit db: State, edit tx: Tx, id: Text, direction: Direction) -> ProofOnly<Bool>
+    fails nothing {
+  claim result
+
+  spec may = db.on_record(id) is some(was)
+    and was.ending is none
+    and was.offer is not none
+    and was.deal is none
+    and tx.user_id == was.terms.chooser.id
+  moves.choose(edit db, edit tx, id, direction) catch _ { return proof_only(not may) }
+  proof_only(
+    may and db.on_record(id)?.deal is some(deal) and (deal.buyer is :chooser) == (direction is :buy)
+  )
+}
+
+pub fn closes_unanswered(edit db: State, edit tx: Tx, id: Text) -> ProofOnly<Bool> fails nothing {
+  claim result
+
+  spec may = db.on_record(id) is some(was)
+    and was.ending is none
+    and was.deal is none
+    and was.offer is some(offer)
+    and tx.now >= offer.at + 336h
+    and tx.user_id == was.terms.namer.id
+  moves.close_unanswered(edit db, edit tx, id) catch _ { return proof_only(not may) }
+  proof_only(may and db.on_record(id)?.ending?.outcome == :unanswered)
+}
+
+pub fn confirms_volumes(edit db: State, edit tx: Tx, id: Text) -> ProofOnly<Bool> fails nothing {
+  claim result
+
+  spec may = db.on_record(id) is some(was)
+    and was.ending is none
+    and was.volumes_came_at is none
+    and was.deal is some(deal)
+    and tx.user_id == was.terms.party(deal.buyer).id
+  moves.confirm_volumes(edit db, edit tx, id) catch _ { return proof_only(not may) }
+  proof_only(may and db.on_record(id)?.volumes_came_at == tx.now)
+}
+
+pub fn confirms_payment(edit db: State, edit tx: Tx, id: Text) -> ProofOnly<Bool> fails nothing {
+  claim result
+
+  spec may = db.on_record(id) is some(was)
+    and was.ending is none
+    and was.payment_came_at is none
+    and was.deal is some(deal)
+    and tx.user_id == was.terms.party(deal.buyer.other()).id
+  moves.confirm_payment(edit db, edit tx, id) catch _ { return proof_only(not may) }
+  proof_only(may and db.on_record(id)?.payment_came_at == tx.now)
+}
+
+pub fn asks_for_help(edit db: State, edit tx: Tx, id: Text, reason: Reason) -> ProofOnly<Bool>
+    fails nothing {
+  claim result
+
+  spec may = db.on_record(id) is some(was)
+    and was.ending is none
+    and was.offer is not none
+    and was.referral is none
+    and was.terms.seat_of(tx.user_id) is not none
+  referrals.ask(edit db, edit tx, id, reason) catch _ { return proof_only(not may) }
+  proof_only(may and db.on_record(id)?.referral?.reason == reason)
+}
