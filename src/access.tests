@@ -52,7 +52,66 @@ test "nobody else can tell what price was named, even an admin" with scenarios {
       () => pair.ann.post_call(Server.moves.name_price(id, 10)),
       () => pair.ann.post_call(Server.moves.name_price(id, 99)),
     )
-    _ = cy.post_call(Server.invitations.send(Seen.of(pairing(cy, pair.work, "ann")), :namer, :eur))
+    try_to_invite(cy, pair.work, "ann")
+  })
+}
+
+// two_worlds can't make up the arguments of an invitation, so each scene's outsiders send one.
+fn try_to_invite(outsider: TestClient, work_id: Str, partner: Str) {
+  seen = Seen.of(pairing(outsider, work_id, partner))
+  _ = outsider.post_call(Server.invitations.send(seen, :namer, :eur))
+}
+
+// Returns a scholar and an admin who aren't in the settlement. One matches Ann, and the other Bo.
+fn rivals(work_id: Str) -> (TestClient, TestClient) {
+  admin = signed_in("admin")
+  shelve(admin, work_id, [1, 2, 3])
+  (owner_of("cy", work_id, [5, 6]), admin)
+}
+
+test "nobody else can tell that an invitation was sent, even an admin" with scenarios {
+  set_time_limit(5m)
+  two_worlds.run(play, worlds => {
+    pair = matched_pair()
+    ((cy, admin), seen) = (rivals(pair.work), Seen.of(pairing(pair.ann, pair.work, "bo")))
+    _ = worlds.secretly(
+      owner: pair.ann,
+      outsiders: [cy, admin, anonymous()],
+      () => pair.ann.post_call(Server.invitations.send(seen, :namer, :eur)),
+    )
+    try_to_invite(cy, pair.work, "ann")
+    try_to_invite(admin, pair.work, "bo")
+  })
+}
+
+// Once the sale is complete, anyone can tell from the two shelves.
+test "nobody else can tell who is buying during the handover, even an admin" with scenarios {
+  set_time_limit(5m)
+  two_worlds.run(play, worlds => {
+    pair = matched_pair()
+    (id, (cy, admin)) = (priced(pair), rivals(pair.work))
+    _ = worlds.secretly_either(
+      owner: pair.bo,
+      outsiders: [cy, admin, anonymous()],
+      () => pair.bo.post_call(Server.moves.choose(id, :buy)),
+      () => pair.bo.post_call(Server.moves.choose(id, :sell)),
+    )
+    try_to_invite(cy, pair.work, "ann")
+    try_to_invite(admin, pair.work, "bo")
+  })
+}
+
+test "another scholar can't tell that help was asked for, or why" with scenarios {
+  set_time_limit(5m)
+  two_worlds.run(play, worlds => {
+    pair = matched_pair()
+    (id, cy) = (priced(pair), owner_of("cy", pair.work, [5, 6]))
+    _ = worlds.secretly(
+      owner: pair.ann,
+      outsiders: [cy, anonymous()],
+      () => pair.ann.post_call(Server.referrals.ask(id, "He has stopped answering.")),
+    )
+    try_to_invite(cy, pair.work, "ann")
   })
 }
 
