@@ -16,6 +16,7 @@ import server/saved_state
 import ./access
 import ./notices
 import ./people
+import ./privacy   // so that it's proved
 import ./promises  // so that it's proved
 import ./routes
 import ./state { database }

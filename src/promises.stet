@@ -52,7 +52,10 @@ pub fn accepts(edit db: State, edit tx: Tx, id: Text) -> ProofOnly<Bool> fails n
 pub fn declines(edit db: State, edit tx: Tx, id: Text) -> ProofOnly<Bool> fails nothing {
   claim result
 
-  spec may = db.on_record(id) is some(was) and was.ending is none and was.agreed_at is none and tx.user_id == was.terms.party(was.terms.inviter.other()).id
+  spec may = db.on_record(id) is some(was)
+    and was.ending is none
+    and was.agreed_at is none
+    and tx.user_id == was.terms.party(was.terms.inviter.other()).id
   invitations.decline(edit db, edit tx, id) catch _ { return proof_only(not may) }
   proof_only(may and db.on_record(id)?.ending?.outcome == :declined)
 }
@@ -60,7 +63,10 @@ pub fn declines(edit db: State, edit tx: Tx, id: Text) -> ProofOnly<Bool> fails 
 pub fn withdraws(edit db: State, edit tx: Tx, id: Text) -> ProofOnly<Bool> fails nothing {
   claim result
 
-  spec may = db.on_record(id) is some(was) and was.ending is none and was.agreed_at is none and tx.user_id == was.terms.party(was.terms.inviter).id
+  spec may = db.on_record(id) is some(was)
+    and was.ending is none
+    and was.agreed_at is none
+    and tx.user_id == was.terms.party(was.terms.inviter).id
   invitations.withdraw(edit db, edit tx, id) catch _ { return proof_only(not may) }
   proof_only(may and db.on_record(id)?.ending?.outcome == :withdrawn)
 }

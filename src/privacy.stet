@@ -1,0 +1,76 @@
+// Proves that the queries show a settlement and its messages only to those who may see them.
+// Nothing calls this code. Each function calls an export as the page would, and claims to return
+// true. None asks access.stet who may see what, so that one slip can't be in both.
+import server/backend { Now, Staff, User }
+import ./messages
+import ./referrals
+import ./settlement { Settlement }
+import ./settlements
+import ./state { State }
+
+type Outcome<T, E> = replied(T) | refused(E)
+
+fn outcome<T, E>(query: fn() -> T fails E) -> Outcome<T, E> {
+  :replied(query() catch refusal { return :refused(refusal) })
+}
+
+spec fn is_party(user_id: Str, saved: Settlement?) -> Bool {
+  saved is some(it) and (user_id == it.terms.namer.id or user_id == it.terms.chooser.id)
+}
+
+// A scholar's rank is 0, and a librarian's or an admin's is higher.
+spec fn may_see(user: User, saved: Settlement?) -> Bool {
+  is_party(user.id, saved) or (user.role > 0 and saved?.referral is not none)
+}
+
+// Anyone else gets just the refusal that they would from a server that had no rows at all.
+pub fn hides_settlement(db: State, user: User, now: Now, id: Text) -> ProofOnly<Bool>
+    fails nothing {
+  claim result
+
+  reply = outcome(() => settlements.one(user, db, now, id))
+  for_nothing = outcome(() => settlements.one(user, State {}, now, id))
+  proof_only(may_see(user, db.on_record(id)) or identical(reply, for_nothing))
+}
+
+// Those who may see it are shown the price and the deal that are on record.
+pub fn shows_settlement(db: State, user: User, now: Now, id: Text) -> ProofOnly<Bool>
+    fails nothing {
+  claim result
+
+  spec saved = db.on_record(id)
+  shown = settlements.one(user, db, now, id) catch _ {
+    return proof_only(not (db.is_valid() and may_see(user, saved)))
+  }
+
+  proof_only(shown.offer == saved?.offer and shown.deal == saved?.deal)
+}
+
+// The same refusal goes to anyone but a party, whatever their role.
+pub fn hides_messages(db: State, user: User, id: Text) -> ProofOnly<Bool> fails nothing {
+  claim result
+
+  reply = outcome(() => messages.list(user, db, id))
+  for_nothing = outcome(() => messages.list(user, State {}, id))
+  proof_only(
+    if is_party(user.id, db.on_record(id)) {
+      reply is :replied(_)
+    } else {
+      identical(reply, for_nothing)
+    }
+  )
+}
+
+pub fn lists_only_own(db: State, user: User, now: Now) -> ProofOnly<Bool> fails nothing {
+  claim result
+
+  listed = settlements.mine(user, db, now) catch _ { return proof_only(true) }
+  proof_only(every summary in listed { is_party(user.id, db.on_record(summary.id)) })
+}
+
+pub fn lists_only_referred(db: State, staff: Staff) -> ProofOnly<Bool> fails nothing {
+  claim result
+
+  listed = referrals.waiting(staff, db) catch _ { return proof_only(true) }
+  proof_only(every request in listed { db.on_record(request.id)?.referral is not none })
+}
