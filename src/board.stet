@@ -18,11 +18,36 @@ pub data Owner {
 
 // Those who come nearest to completing the user's set are first.
 export query other_owners(user: User, db: State, work_id: Text) -> List<Owner> {
+  // It has just the other owners who aren't disabled, and calls just the right ones a match.
+  claim if succeeds {
+    every owner in result { is_listed(db, user.id, work_id, owner) }
+  }
+
+  claim if succeeds {
+    every id: Text {
+      if db.holdings.row((work_id, id)) is not none
+          and id != user.id
+          and not db.departures.has(id) {
+        any owner in result { owner.id == id }
+      }
+    }
+  }
+
   count = access.work(db, work_id).volume_count
   own = db.holdings.get((work_id, user.id))?.listing.volumes else []
   lacked = volumes.missing(count, own)
   var owners = List<Owner>()
   for row in db.holdings.all().under(work_id) {
+    invariant every owner in owners { is_listed(db, user.id, work_id, owner) }
+    invariant every other: Text {
+      if db.holdings.row((work_id, other)) is not none
+          and not _rest.rows_left().has((work_id, other))
+          and other != user.id
+          and not db.departures.has(other) {
+        any owner in owners { owner.id == other }
+      }
+    }
+
     (id, listing) = (row.key().1, row.value().listing)
     if id == user.id or db.departures.has(id) { continue }
     owners.push(Owner {
@@ -37,4 +62,14 @@ export query other_owners(user: User, db: State, work_id: Text) -> List<Owner> {
 
   owners.sort_by(owner => (owner.gaps.size, owner.name[..]))
   owners
+}
+
+spec fn is_listed(db: State, user_id: Str, work_id: Str, owner: Owner) -> Bool {
+  opaque
+  own = db.holdings.row((work_id, user_id))?.listing.volumes else []
+  owner.id != user_id
+    and not db.departures.has(owner.id)
+    and db.holdings.row((work_id, owner.id))?.listing == owner.listing
+    and db.works.row(work_id) is some(work)
+    and owner.is_match == volumes.is_match(work.volume_count, own, owner.listing.volumes)
 }

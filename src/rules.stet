@@ -13,7 +13,9 @@ pub State is saved_state.Stored {
     is_librarian = tx.role >= Role.librarian.rank()
 
     only_own_name = names.all_changes(before.names, (id, _, _) => id == tx.user_id)
-    tx.guard_rule("only a librarian can set someone else's name", only_own_name or is_librarian)
+    kept_names =
+      tx.keeps_rule("only a librarian can set someone else's name", only_own_name or is_librarian)
+    proved require kept_names
 
     only_librarians = departures.all_changes(before.departures, (_, _, _) => is_librarian)
     kept_board = tx.keeps_rule("only a librarian takes someone off the board", only_librarians)
