@@ -1,8 +1,10 @@
 import server/scenarios { Checkpoint, checkpoint, last_as_reply, wait }
+import ./account { joined }
 import ./invitations { invite, matched_pair }
 import ./main { play }
 import ./moves
 import ./messages
+import ./referrals
 
 with scenarios
 
@@ -51,5 +53,35 @@ test "a run of messages in one day brings one mail" {
     pair.bo.send(Server.messages.send(id, "Yes"))
     pair.ann.send(Server.messages.send(id, "Good"))
     expect mail_to("bo", since).size == 3 and mail_to("ann", since).size == 1
+  })
+}
+
+test "no mail has the price, the total, a message or a reason, and none goes to an outsider" {
+  play(() => {
+    (pair, _) = (matched_pair(), joined("cy"))
+    wait(10s)
+    since = checkpoint()
+    id = pair.agree()
+    pair.ann.send(Server.moves.name_price(id, 77.25))
+
+    // A mail is written when it's sent, so each has to go before the next move.
+    wait(10s)
+    pair.bo.send(Server.messages.send(id, "Quemadero"))
+    wait(10s)
+    pair.bo.send(Server.moves.choose(id, :buy))
+    wait(10s)
+    pair.ann.send(Server.referrals.ask(id, "Thrivingly"))
+    wait(10s)
+    pair.bo.send(Server.moves.confirm_volumes(id))
+    wait(10s)
+    pair.ann.send(Server.moves.confirm_payment(id))
+
+    mails = mail_to("ann", since) + mail_to("bo", since)
+    expect mails.size == 8
+    for secret in ["77.25", "231.75", "Quemadero", "Thrivingly"] {
+      expect not mails.any(text => text.contains(secret))
+    }
+
+    expect mail_to("cy", since).is_empty() and mail_to("admin", since).is_empty()
   })
 }
