@@ -9,6 +9,7 @@ Each has the answer that the app gives today.
 - **What if someone goes silent?** Once a price has gone unanswered for 14 days, whoever named it may close the settlement. Either party may also ask a librarian, who can cancel it.
 - **When do the volumes change hands?** The choice is binding at once. The shelves change when the buyer has confirmed the volumes and the seller has confirmed the payment. The app moves no money, and leaves postage to the two of them.
 - **Is someone with a complete set a match?** No. They'd have nothing to buy, so the namer would know their side.
+- **How much of a settlement may others work out?** Anyone sees that a holding is in one, and the shelves show who bought once a sale is complete. A librarian who tries to remove a work that nobody owns is told if it has ever had an invitation, though not whose.
 
 ## Rules that must always hold
 Who may see and do what:
@@ -35,7 +36,7 @@ Settlements:
 - Only the other person chooses whether to buy or sell, and only once.
 - Only the volumes that the buyer lacks change hands, and the total is their count times the price.
 - The buyer ends with a complete set, and the seller keeps the rest. No volume is made or lost.
-- Only the buyer says that the volumes came, and only the seller that the payment did.
+- Only the buyer says that the volumes came, and only the seller that the payment did. The second of those completes the sale.
 - Once there's a price, neither of us can walk away, except from a price that's gone unanswered for 14 days.
 - A librarian cancels a settlement only when asked for help, and never their own.
 - A settlement that has ended is never changed or deleted.

@@ -10,25 +10,37 @@ These need Node 22.15 or later, and the tests need Chromium. The server also sta
 
 ## What's proved, and what's tested
 Proved of every change that the server can make, and checked again as each is saved:
-- A settlement starts only when the invited person accepts, and only between two incomplete holdings that make a complete set.
+- A settlement starts only when the invited person accepts, and only between two incomplete holdings that make a complete set. It doesn't start while either of them is marked as disabled.
 - Only the agreed person names the price, and it never changes. Only the other chooses, once, and after the price.
 - The volumes sold are just those that the buyer lacks, and the total is their count times the price.
-- Only the buyer confirms the volumes, and only the seller the payment. The shelves change only once both have, and by just what was sold.
-- A settlement that has a price ends only in the sale, by its namer once an answer is overdue, or by a librarian who was asked and isn't a party. That "overdue" means 14 days is only tested.
+- Only the buyer confirms the volumes, and only the seller the payment. The second of those completes the sale.
+- After a sale, the buyer's saved holding has every volume, and the two have as many copies of each as before. Any other ending leaves both shelves as they were.
+- A settlement that has a price ends only in the sale, by its namer after 14 days with no answer, or by a librarian who was asked and isn't a party. Only a party asks, and only after the price. Once it has ended, it's never changed or deleted.
 - A holding is in one settlement at a time, and doesn't change meanwhile. Otherwise only its owner changes it.
-- Only librarians change the catalog. Only a party adds a message, and nobody changes one.
+- A holding has at least one volume, and only volumes that its work has. A work stays in the catalog while a holding or a settlement refers to it.
+- Only librarians change the catalog, set someone else's name or take them off the board.
+- Only a party adds a message, and not after an ending with no sale. Nobody changes one.
 
-Proved of the functions that work things out:
-- After a sale between matching shelves, the buyer has every volume, and no volume is made or lost.
-- One function gives a query a settlement, and only for a party, or for a librarian who was asked. Another gives its messages, and only for a party. The compiler checks that no other query code can open either. That queries pass the real caller is only tested.
+Some of those rest on the saved rows being valid. It's proved that every change keeps them so, and that the checks at a new release's start pass only valid rows.
 
-Checked on every change, but not proved: a holding has only volumes that its work has, a work stays while anything refers to it, and only librarians set others' names or take them off the board.
+Proved of the calls that the page makes:
+- What's saved is the price, the direction, the invitation's terms and the reason for asking a librarian that were sent.
+- Accepting, declining, withdrawing, calling off, naming the price, choosing, closing, confirming and asking for help each go through exactly when NOTES.md says that they may, unless the server itself fails.
+- Someone who asks for a settlement gets it just if they're a party, or a librarian once help was asked for, and sees the price and the deal that are on record. Only a party gets its messages. Anyone else gets the same refusal as if it didn't exist.
+- Someone's list of settlements has only their own, and a librarian's list of requests only those where help was asked for. That neither leaves one out is only tested.
+- A work's list of owners has every other owner who isn't marked as disabled, and calls just those a match whose shelf and the user's are both incomplete and make a complete set.
 
-Only tested: that what's saved is the price and the direction that were sent, that every allowed move goes through, the list of matches, the limits on invitations and messages, the mail, the accounts, and everything that the page shows. The tests include races, lost replies, crashes and failing disks. The proofs take Stet's store on trust, and whoever runs the server can read all of its data.
+Checked by the compiler, for code that's added later too: apart from the store's rules and indexes, only two functions open a settlement or a message, and only as the caller or as a mail's recipient. The code that sends mail can't read a message.
+
+The proofs about privacy don't cover what a count, or another route's reply, might give away. For that, tests play a scene twice and compare all that outsiders are sent, for an invitation, a price, a direction, a request for help, a message and an email address. Neither covers timing. NOTES.md lists what others can tell.
+
+Only tested: that a valid invitation, message, listing, catalog entry or cancellation goes through, that the last four are saved as they were sent, the moves that the page is offered, the limits on invitations and messages, the mail, the accounts and their roles, that disabling an account and marking it go together, and everything that the page shows. The tests include races, lost replies, crashes and failing disks. The proofs take Stet's store and its sign-in on trust, and whoever runs the server can read all of its data.
 
 ## Reading the code
 - src/settlement.stet is the record, src/turns.stet says whose move it is, and share/ has the sums that the page uses too.
 - src/state.stet has the tables, and src/rules.stet what every change has to keep. src/access.stet says who may see what.
+- src/invariants.stet says which rows are valid, src/validity.stet proves that a settlement's steps keep them so, and src/handover.stet that its ending harms nobody.
+- src/promises.stet has the proofs about each move, and src/privacy.stet those about who is shown what.
 - The other files in src/ export what the screens in site/src/ call. Each .tests file is beside what it tests.
 
 The two tables are Stet's data_table, and the dialogs, icons and look are Stet's too. Its toasts, tabs and menus aren't used, since each move shows its result in place and no screen has that many choices. Nor are its combobox and tooltips: volumes are picked by their spines, so that the gaps show, and a large spine has its headwords written on it.

@@ -40,7 +40,7 @@ spec fn releases_as_agreed(before: State, after: State) -> Bool {
   }
 }
 
-// `State.rules` has each of these requirements proved of every change.
+// `State.rules` has both of these requirements proved of every change.
 pub proof fn no_ending_harms_anyone(before: State, after: State, id: Text) {
   require before.is_valid()
   require releases_as_agreed(before, after)

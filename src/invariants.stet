@@ -80,6 +80,7 @@ fn adds_up(saved: Settlement) -> Bool {
 
 // ## What every saved row is proved to keep
 
+// It's opaque so that the rules' proof uses the claims in settling.stet, and doesn't look inside.
 pub spec fn State.is_valid(self) -> Bool {
   opaque
   @has_cataloged_holdings()

@@ -1,4 +1,5 @@
-// Saves the steps of a settlement, together with what they do to its two holdings.
+// Saves the steps of a settlement, together with what they do to its two holdings. Each function
+// claims when it keeps the rows valid, which the rules' proof rests on.
 import server/backend { Tx }
 import server/private_rows { Private }
 import ../share/seat { Seat }
