@@ -1,7 +1,9 @@
+import calls { Edit }
 import test_tabs { css }
 import server/scenarios { TestClient, wait }
 import ./account { joined, signed_in }
-import ./invitations { invite, matched_pair }
+import ./catalog { Details }
+import ./invitations { Pair, invite, matched_pair, pairing }
 import ./main { play }
 import ./moves { priced }
 import ./people { invited }
@@ -73,17 +75,60 @@ test "only a librarian cancels, only when asked, and only on what they saw" {
   })
 }
 
+// Ann has agreed to settle with a librarian, who will name the price. Returns them and its id.
+fn librarian_partner(pair: Pair) -> (TestClient, Text) {
+  (librarian, _) = invited("lib", :librarian)
+  shelve(librarian, pair.work, [5, 6])
+  id = invite(librarian, pair.work, "ann")
+  pair.ann.send(Server.invitations.accept(id))
+  (librarian, id)
+}
+
 test "a librarian can't cancel their own settlement" {
   play(() => {
-    (pair, (librarian, _)) = (matched_pair(), invited("lib", :librarian))
-    shelve(librarian, pair.work, [5, 6])
-    id = invite(librarian, pair.work, "ann")
-    pair.ann.send(Server.invitations.accept(id))
+    (librarian, id) = librarian_partner(matched_pair())
     librarian.send(Server.moves.name_price(id, 5))
     librarian.send(Server.referrals.ask(id, "I regret my price"))
 
     expect librarian.send(Server.referrals.waiting()).is_empty()
     expect librarian.send(Server.referrals.cancel(id, last_move(librarian, id), "Regret")) fails e
       and e.message == "This is your own settlement, so another librarian has to decide."
+  })
+}
+
+test "a librarian can't lock their partner out of a settlement, but can disable anyone else" {
+  play(() => {
+    pair = matched_pair()
+    (librarian, id) = librarian_partner(pair)
+    is_priced = each(true, false)
+    if is_priced { librarian.send(Server.moves.name_price(id, 5)) }
+
+    ann_id = pairing(librarian, pair.work, "ann").partner_id
+    expect librarian.send(Server.people.set_disabled(ann_id, true)) fails e
+      and e.message == "You're in a settlement with them, so another librarian has to decide."
+    expect pair.ann.send(Server.settlements.one(id)).moves.has(:choose) == is_priced
+    librarian.send(Server.people.set_disabled(pairing(librarian, pair.work, "bo").partner_id, true))
+
+    signed_in("admin").send(Server.people.set_disabled(ann_id, true))
+    librarian.send(Server.people.set_disabled(ann_id, false))
+    if is_priced { return }
+    librarian.send(Server.moves.call_off(id))
+    librarian.send(Server.people.set_disabled(ann_id, true))
+  })
+}
+
+test "a librarian can't change which edition they're buying or selling, but another can" {
+  play(() => {
+    pair = matched_pair()
+    (librarian, id) = librarian_partner(pair)
+    librarian.send(Server.moves.name_price(id, 500))
+    pair.ann.send(Server.moves.choose(id, :buy))
+
+    was = librarian.send(Server.catalog.details(pair.work))
+    reprint = Edit.of(was, Details { ..was, edition: "Paperback reprint" })
+    expect librarian.send(Server.catalog.update(pair.work, reprint)) fails e
+      and e.message == "You're settling this work, so another librarian has to change it."
+    expect pair.ann.send(Server.settlements.one(id)).work.edition == "Wright, 1898–1905"
+    _ = signed_in("admin").send(Server.catalog.update(pair.work, reprint))
   })
 }
