@@ -133,3 +133,12 @@ pub proof fn one_settlement_at_a_time(
     first.terms.holding_key(a) != second.terms.holding_key(b)
   }
 }
+
+// The rules on a librarian's own settlement go by the holdings. This says that they miss no party.
+pub proof fn parties_are_known_by_holdings(db: State, id: Text, seat: Seat) {
+  require db.is_valid()
+  claim if db.settlement(id) is some(saved) and saved.is_under_way() {
+    db.is_settling(saved.terms.party(seat).id, saved.terms.work_id)
+      and db.are_partners(saved.terms.party(seat).id, saved.terms.party(seat.other()).id)
+  }
+}

@@ -25,6 +25,21 @@ pub State is saved_state.Stored {
     kept_catalog = tx.keeps_rule("only librarians change the catalog", catalog)
     proved require kept_catalog
 
+    // A librarian's powers stop at their own settlement. `Step.ends_fairly` says so of canceling.
+    partners = departures.all_changes(before.departures, (id, _, is_now) => {
+      is_now is none or not before.are_partners(tx.user_id, id)
+    })
+
+    kept_partners = tx.keeps_rule("nobody disables their own partner", partners)
+    proved require kept_partners
+
+    entries = works.all_changes(before.works, (id, was, _) => {
+      was is none or not before.is_settling(tx.user_id, id)
+    })
+
+    kept_entries = tx.keeps_rule("nobody changes a work that they're settling", entries)
+    proved require kept_entries
+
     counts = works.all_changes(before.works, (id, was, is_now) => {
       was is none or is_now?.volume_count == was?.volume_count or not after.is_being_settled(id)
     })

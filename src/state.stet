@@ -86,6 +86,23 @@ pub fn State.is_being_settled(self, work_id: Str) -> Bool {
   @holdings.all().under(work_id).values().any(holding => holding.settlement_id is not none)
 }
 
+pub fn State.is_settling(self, user_id: Str, work_id: Str) -> Bool {
+  @holdings.get((work_id, user_id))?.settlement_id is not none
+}
+
+// Whether these two have a settlement under way with each other.
+pub fn State.are_partners(self, user_id: Str, other_id: Str) -> Bool {
+  claim result == any work_id: Text { @share_settlement(work_id, user_id, other_id) }
+
+  keys = @holdings.all_with_key(it => it.owner, user_id).keys()
+  keys.any(key => @share_settlement(key.0, user_id, other_id))
+}
+
+fn State.share_settlement(self, work_id: Str, user_id: Str, other_id: Str) -> Bool {
+  id = @holdings.get((work_id, user_id))?.settlement_id else return false
+  user_id != other_id and @holdings.get((work_id, other_id))?.settlement_id == id
+}
+
 // Whether anyone has ever been invited to settle this work.
 pub fn State.has_settlements(self, work_id: Str) -> Bool {
   claim if not result {

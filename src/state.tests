@@ -256,6 +256,21 @@ test "a work keeps its number of volumes while it's being settled" {
     == "a work keeps its number of volumes while it's being settled"
 }
 
+test "nobody disables their own partner" {
+  (user_id, stage) = (each("ann", "lib"), each(Stage.all))
+  rule = broken_rule(settling(stage), user_id, librarian, db => db.departures.put("bo", start))
+  is_partner = user_id == "ann" and stage is not (:invited | :ended)
+  expect rule == if is_partner { some("nobody disables their own partner") } else { none }
+}
+
+test "nobody changes a work that they're settling" {
+  (user_id, stage) = (each("ann", "bo", "lib"), each(Stage.all))
+  reprint = Work { ..work_of(4), edition: "Reprint" }
+  rule = broken_rule(settling(stage), user_id, librarian, db => db.works.put("w", reprint))
+  is_party = user_id != "lib" and stage is not (:invited | :ended)
+  expect rule == if is_party { some("nobody changes a work that they're settling") } else { none }
+}
+
 // Only another release could have saved such rows.
 test "a settlement is of a cataloged work" {
   var before = settling(:pricing)
