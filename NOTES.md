@@ -39,6 +39,7 @@ Settlements:
 - Only the buyer says that the volumes came, and only the seller that the payment did. The second of those completes the sale.
 - Once there's a price, neither of us can walk away, except from a price that's gone unanswered for 14 days.
 - A librarian cancels a settlement only when asked for help, and never their own.
+- While a librarian's own settlement is under way, they can't disable their partner or change that work's entry. Another librarian can.
 - A settlement that has ended is never changed or deleted.
 
 ## Other rules that a user would notice

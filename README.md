@@ -18,7 +18,7 @@ Proved of every change that the server can make, and checked again as each is sa
 - A settlement that has a price ends only in the sale, by its namer after 14 days with no answer, or by a librarian who was asked and isn't a party. Only a party asks, and only after the price. Once it has ended, it's never changed or deleted.
 - A holding is in one settlement at a time, and doesn't change meanwhile. Otherwise only its owner changes it.
 - A holding has at least one volume, and only volumes that its work has. A work stays in the catalog while a holding or a settlement refers to it.
-- Only librarians change the catalog, set someone else's name or take them off the board.
+- Only librarians change the catalog, set someone else's name or take them off the board. While their own settlement is under way, they can't change its work or take their partner off the board.
 - Only a party adds a message, and not after an ending with no sale. Nobody changes one.
 
 Some of those rest on the saved rows being valid. It's proved that every change keeps them so, and that the checks at a new release's start pass only valid rows.

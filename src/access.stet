@@ -17,6 +17,15 @@ pub fn work(db: State, id: Str) -> Work {
   db.works.get(id) else fail calls.not_found("That work isn't in the catalog.")
 }
 
+// The entry says what's being bought and sold, so neither party may change it.
+pub fn work_to_change(db: State, tx: Tx, id: Str) -> Work {
+  if db.is_settling(tx.user_id, id) {
+    fail calls.forbidden("You're settling this work, so another librarian has to change it.")
+  }
+
+  work(db, id)
+}
+
 // Every member may read a holding, but only its owner may change it. The listing is blank if they
 // have none yet.
 pub fn listing_to_change(db: State, user_id: Str, work_id: Str) -> Listing {
@@ -104,6 +113,13 @@ pub fn settlement_to_cancel(db: State, tx: Tx, id: Str) -> Settlement {
   }
 
   saved
+}
+
+// A librarian could otherwise keep their partner from answering, or from asking for help.
+pub fn check_may_disable(db: State, tx: Tx, member_id: Str) {
+  if db.are_partners(tx.user_id, member_id) {
+    fail calls.forbidden("You're in a settlement with them, so another librarian has to decide.")
+  }
 }
 
 // A settlement's messages are for its two parties alone, whoever else may see the settlement.

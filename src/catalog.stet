@@ -96,8 +96,14 @@ export mutation add_standard_works(_: Staff, edit db: State, edit tx: Tx) {
 }
 
 // The number of volumes can change, since some dictionaries are still being published.
-export mutation update(_: Staff, edit db: State, id: Text, change: Edit<Details>) -> Details {
-  saved = access.work(db, id)
+export mutation update(
+  _: Staff,
+  edit db: State,
+  edit tx: Tx,
+  id: Text,
+  change: Edit<Details>,
+) -> Details {
+  saved = access.work_to_change(db, tx, id)
   work = work_from(change.over(details_of(saved)))
   check_entry(db, id, work)
   if work.volume_count != saved.volume_count and db.is_being_settled(id) {

@@ -7,6 +7,7 @@
 import server/backend { After, Staff, Tx }
 import server/members
 import server/password_reset
+import ./access
 import ./account
 import ./account { UserName }
 import ./account_mail
@@ -91,6 +92,7 @@ export mutation set_disabled(
   claim if succeeds { db.departures.has(id) == is_disabled }
 
   if is_disabled {
+    access.check_may_disable(db, tx, id)
     members.disable(edit tx, id, members.as_staff(staff), database)
     db.departures.put(id, tx.now)
   } else {
