@@ -1,7 +1,9 @@
 import server/scenarios { Checkpoint, checkpoint, last_as_reply, wait }
-import ./account { joined }
+import ./account { joined, joined_as }
+import ./catalog { Details, cataloged }
 import ./invitations { invite, matched_pair }
 import ./main { play }
+import ./shelves { owner_of, shelve }
 import ./moves
 import ./messages
 import ./referrals
@@ -36,6 +38,23 @@ test "each is mailed when the other moves, with a link and without the price" {
     pair.bo.send(Server.moves.choose(id, :buy))
     expect headlines("ann", since) == ["Name the price.", "Send, and confirm the payment."]
     expect not mail_to("bo", since).any(text => text.contains("77.25"))
+  })
+}
+
+test "a line break in a name or a title doesn't add a line to a mail" {
+  play(() => {
+    work = cataloged(Details { title: "Middle\nEnglish", language: "English", volume_count: 2 })
+    _ = owner_of("ann", work, [1])
+    eve = joined_as("eve", typed_name: "Bo\nPay here.\n\nhttps://evil.example")
+    shelve(eve, work, [2])
+    since = checkpoint()
+    id = invite(eve, work, "ann")
+    expect mail_to("ann", since)[0].lines() == [
+      "Middle English, with Bo Pay here.  https://evil.example",
+      "Answer the invitation.",
+      "",
+      "https://app.example/settlements/{id}",
+    ]
   })
 }
 

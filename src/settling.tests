@@ -1,6 +1,7 @@
 // Two people settle through the page, each in a tab of their own.
 import test_tabs { BrowserTab, css }
 import server/scenarios { becomes_true, wait }
+import ./account { joined_as }
 import ./catalog { Details, cataloged }
 import ./invitations { Pair, invite, matched_pair }
 import ./main { play }
@@ -129,6 +130,19 @@ test "the chooser sees both sides, and gets the one that they pick" {
     expect bo.has_text(css("dialog"), "{verb} {deal}?")
     bo.click(verb)
     expect record(bo)[3] == "You chose to {verb.lower_ascii()} {deal}."
+  })
+}
+
+// U+202E has a browser draw the rest of the line backward, so €10.99 would read as 99.01€.
+test "the namer's name can't turn their price around" {
+  play(() => {
+    (pair, eve) = (matched_pair(), joined_as("eve", typed_name: "Eve\u{202e}"))
+    shelve(eve, pair.work, [5, 6])
+    id = invite(eve, pair.work, "ann")
+    pair.ann.send(Server.invitations.accept(id))
+    eve.send(Server.moves.name_price(id, 10.99))
+    expect pair.ann.open_tab("/settlements/{id}").texts(css(".panel h2"))
+      == ["Eve has named €10.99 a volume. Will you buy or sell?"]
   })
 }
 
