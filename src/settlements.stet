@@ -1,6 +1,7 @@
 // What the page shows of settlements.
 import fields
 import server/backend { Now, User }
+import ../share/line { Line }
 import ../share/sale { Currency, Money }
 import ../share/seat { Seat }
 import ./access { Viewer }
@@ -17,9 +18,9 @@ import ./turns { Move, Obstacle }
 pub data Summary {
   key id: Text,
   work_id: Text,
-  title: Text,
+  title: Line,
   partner_id: Text,
-  partner: Text,
+  partner: Line,
   status: Text,
   is_turn: Bool,
   is_live: Bool,
@@ -65,7 +66,7 @@ fn summary(db: State, id: Str, saved: Settlement, seat: Seat, now: Moment) -> Su
   }
 }
 
-pub data ShownParty { name: Text, listing: Listing }
+pub data ShownParty { name: Line, listing: Listing }
 
 // `volume_count` is what the work had at the time, and `seat` is the user's own. A librarian who
 // was asked for help has none.
