@@ -7,3 +7,15 @@ fn is_control(c: Char) -> Bool { Int(c) is 0..=0x1f | 0x7f..=0x9f | 0x2028 | 0x2
 
 // One of these can have all that follows it drawn backward, digits included.
 fn sets_direction(c: Char) -> Bool { Int(c) is 0x202a..=0x202e | 0x2066..=0x2069 }
+
+// Puts a space for each control character, and leaves out each change of direction.
+pub fn flatten(typed: Str) -> Line {
+  var flat = ""
+  for c in typed.chars {
+    if not sets_direction(c) {
+      flat.push_char(if is_control(c) { ' ' } else { c })
+    }
+  }
+
+  Line.of(flat) else panic("each character that it refuses was taken out")
+}

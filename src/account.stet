@@ -9,7 +9,8 @@ import ./state { database, State }
 
 pub type UserName = state.UserName
 
-pub fn name_of(db: State, user_id: Str) -> Line { db.names.get(user_id) else "" }
+// A name is saved as it was typed, so get it from here to show it.
+pub fn name_of(db: State, user_id: Str) -> Line { line.flatten(db.names.get(user_id) else "") }
 
 export query my_name(user: User, db: State) -> Text { name_of(db, user.id) }
 

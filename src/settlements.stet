@@ -47,12 +47,13 @@ pub fn summary_for(db: State, who: Viewer, id: Str, now: Moment) -> Summary? {
 
 fn summary(db: State, id: Str, saved: Settlement, seat: Seat, now: Moment) -> Summary {
   (terms, obstacle) = (saved.terms, invitations.obstacle(db, saved))
+  work = db.works.get(terms.work_id) else panic("a work that has settlements stays")
   partner_id = terms.party(seat.other()).id
   moves = turns.allowed(saved, seat, now, obstacle)
   Summary {
     id,
     work_id: terms.work_id,
-    title: db.works.get(terms.work_id)?.title else panic("a work that has settlements stays"),
+    title: line.flatten(work.title),
     partner_id,
     partner: account.name_of(db, partner_id),
     status: status.describe(saved, seat, moves, obstacle),
