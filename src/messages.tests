@@ -1,7 +1,7 @@
 import test_tabs { css }
-import server/scenarios { becomes_true }
+import server/scenarios { becomes_true, wait }
 import ./account { joined, signed_in }
-import ./invitations { invite, matched_pair }
+import ./invitations { Pair, invite, matched_pair }
 import ./main { play }
 import ./moves { priced }
 import ./referrals
@@ -67,5 +67,24 @@ test "one who has used up their messages doesn't silence the other" {
     expect pair.ann.send(Server.messages.send(id, "More")) fails e
       and e.message.contains("200 messages")
     pair.bo.send(Server.messages.send(id, "Enough."))
+  })
+}
+
+test "200 messages are a day's allowance, however many invitations they're spread over" {
+  set_time_limit(2m)
+  play(() => {
+    Pair { work, ann, bo } = matched_pair()
+    for _ in 1..=2 {
+      id = invite(ann, work, "bo")
+      for number in 1..=100 { ann.send(Server.messages.send(id, "{number}")) }
+      ann.send(Server.invitations.withdraw(id))
+    }
+
+    id = invite(ann, work, "bo")
+    expect ann.send(Server.messages.send(id, "More")) fails e
+      and e.message == "You've sent 200 messages today. Try again tomorrow."
+    bo.send(Server.messages.send(id, "Enough."))
+    wait(24h)
+    ann.send(Server.messages.send(id, "Sorry."))
   })
 }
