@@ -141,6 +141,14 @@ pub State is saved_state.Stored {
     kept_in_time = tx.keeps_rule("messages stop if it ends without a sale", in_time)
     proved require kept_in_time
 
+    allowance = messages.all_changes(before.messages, (_, _, new_row) => {
+      opened(new_row else return true).at == tx.now
+        and after.daily_messages(tx.user_id, tx.now) <= max_daily_messages
+    })
+
+    kept_allowance = tx.keeps_rule("nobody sends more than a day's messages", allowance)
+    proved require kept_allowance
+
     free_holdings = holdings.all_changes(before.holdings, (key, was, is_now) => {
       if was?.settlement_id is not none { return true }
       id = is_now?.settlement_id else return key.1 == tx.user_id

@@ -5,6 +5,7 @@ part invariants
 part handover
 part validity
 
+import time
 import server/members
 import server/private_rows { Private }
 import server/saved_state
@@ -26,6 +27,19 @@ pub type MessageText = Text
   where not it.is_blank() and it.char_count() <= 2_000, "Write a message of up to 2,000 characters."
 
 pub data Message { author_id: Text, text: MessageText, at: Moment }
+
+// Messages are kept for good, so this bounds how much memory one account can take up in a day.
+pub const max_daily_messages = 200
+
+// By their author, and their date in UTC.
+pub data MessageIndexes { sent: store.Index<(Text, time.Date)> }
+
+pub MessageIndexes is store.Indexes<(Text, Text), Private<Message>> {
+  fn add_keys(edit self, _key: (Text, Text), stored: Private<Message>) {
+    message = stored.read_for_index(@sent)
+    @sent.add((message.author_id, time.date(message.at)))
+  }
+}
 
 pub data HoldingIndexes { owner: store.Index<Text> }
 
@@ -65,7 +79,8 @@ pub type State {
     store.Table(),
 
   // By their settlement's id, which is their owner too, and then their own.
-  pub messages: store.Table<(Text, Text), Private<Message>> = store.Table(),
+  pub messages: store.Table<(Text, Text), Private<Message>, store.InMemory, MessageIndexes> =
+    store.Table(),
 }
 
 pub State is store.Tables
@@ -112,6 +127,11 @@ pub fn State.has_settlements(self, work_id: Str) -> Bool {
   }
 
   @settlements.count_by(it => it.work, work_id) > 0
+}
+
+// How many messages they've sent on that day, in all of their settlements.
+pub fn State.daily_messages(self, author_id: Str, at: Moment) -> Int {
+  @messages.count_by(it => it.sent, (author_id, time.date(at)))
 }
 
 // Whether both holdings are as these terms say, and are in that settlement, or else in none.

@@ -370,3 +370,22 @@ test "messages stop if it ends without a sale" {
   expect broken_rule(settling(:ended), "ann", db => write(edit db, "ann", "Why?"))
     == "messages stop if it ends without a sale"
 }
+
+test "nobody sends more than a day's messages" {
+  (rule, earlier) = ("nobody sends more than a day's messages", each(199, 200))
+  var before = settling(:pricing)
+  for i in 0..earlier {
+    before.messages.put(("t", "{i}"), Private("t", Message {
+      author_id: "ann",
+      text: "Hi",
+      at: start,
+    }))
+  }
+
+  expect broken_rule(before, "ann", db => write(edit db, "ann", "Hello"))
+    == if earlier == 200 { some(rule) } else { none }
+  expect broken_rule(before, "bo", db => write(edit db, "bo", "Hello")) is none
+
+  // Nor can a message be put down to another day.
+  expect broken_rule(before, "bo", now: start + 24h, db => write(edit db, "bo", "Hello")) == rule
+}
