@@ -19,7 +19,7 @@ Proved of every change that the server can make, and checked again as each is sa
 - A holding is in one settlement at a time, and doesn't change meanwhile. Otherwise only its owner changes it.
 - A holding has at least one volume, and only volumes that its work has. A work stays in the catalog while a holding or a settlement refers to it.
 - Only librarians change the catalog, set someone else's name or take them off the board. While their own settlement is under way, they can't change its work or take their partner off the board.
-- Only a party adds a message, and not after an ending with no sale. Nobody changes one.
+- Only a party adds a message, and not after an ending with no sale. Nobody changes one, or adds more than 200 in a day.
 
 Some of those rest on the saved rows being valid. It's proved that every change keeps them so, and that the checks at a new release's start pass only valid rows.
 
@@ -34,7 +34,7 @@ Checked by the compiler, for code that's added later too: apart from the store's
 
 The proofs about privacy don't cover what a count, or another route's reply, might give away. For that, tests play a scene twice and compare all that outsiders are sent, for an invitation, a price, a direction, a request for help, a message and an email address. Neither covers timing. NOTES.md lists what others can tell.
 
-Only tested: that a valid invitation, message, listing, catalog entry or cancellation goes through, that the last four are saved as they were sent, the moves that the page is offered, the limits on invitations and messages, the mail, the accounts and their roles, that disabling an account and marking it go together, and everything that the page shows. The tests include races, lost replies, crashes and failing disks. The proofs take Stet's store and its sign-in on trust, and whoever runs the server can read all of its data.
+Only tested: that a valid invitation, message, listing, catalog entry or cancellation goes through, that the last four are saved as they were sent, the moves that the page is offered, the limits on invitations and on one settlement's messages, the mail, the accounts and their roles, that disabling an account and marking it go together, and everything that the page shows. The tests include races, lost replies, crashes and failing disks. The proofs take Stet's store and its sign-in on trust, and whoever runs the server can read all of its data.
 
 ## Reading the code
 - src/settlement.stet is the record, src/turns.stet says whose move it is, and share/ has the sums that the page uses too.

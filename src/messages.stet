@@ -4,7 +4,7 @@ import server/backend { Tx, User }
 import server/private_rows { Private }
 import ./access
 import ./notices
-import ./state { Message, MessageText, State }
+import ./state { Message, MessageText, State, max_daily_messages }
 
 pub data ShownMessage { is_own: Bool, text: Text, at: Moment }
 
@@ -25,6 +25,10 @@ export mutation send(edit db: State, edit tx: Tx, id: Text, text: MessageText) {
   earlier = access.messages(db, access.actor(tx), id)
   if earlier.count(message => message.author_id == tx.user_id) >= max_messages_each {
     fail calls.invalid("You've sent the {max_messages_each} messages that one settlement allows.")
+  }
+
+  if db.daily_messages(tx.user_id, tx.now) >= max_daily_messages {
+    fail calls.invalid("You've sent {max_daily_messages} messages today. Try again tomorrow.")
   }
 
   db.messages.insert((id, tx.new_id()), Private(id, Message {

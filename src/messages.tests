@@ -64,8 +64,9 @@ test "one who has used up their messages doesn't silence the other" {
     pair = matched_pair()
     id = pair.agree()
     for number in 1..=200 { pair.ann.send(Server.messages.send(id, "{number}")) }
+    wait(24h)
     expect pair.ann.send(Server.messages.send(id, "More")) fails e
-      and e.message.contains("200 messages")
+      and e.message == "You've sent the 200 messages that one settlement allows."
     pair.bo.send(Server.messages.send(id, "Enough."))
   })
 }
