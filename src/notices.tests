@@ -75,6 +75,21 @@ test "a run of messages in one day brings one mail" {
   })
 }
 
+test "someone who is written to every day is mailed every day" {
+  play(() => {
+    pair = matched_pair()
+    id = pair.agree()
+    wait(10s)
+    since = checkpoint()
+    for _ in 1..=7 {
+      pair.ann.send(Server.messages.send(id, "Are you there?"))
+      wait(23h)
+    }
+
+    expect mail_to("bo", since).size == 7
+  })
+}
+
 test "no mail has the price, the total, a message or a reason, and none goes to an outsider" {
   play(() => {
     (pair, _) = (matched_pair(), joined("cy"))
