@@ -90,6 +90,27 @@ test "someone who is written to every day is mailed every day" {
   })
 }
 
+type Hours = Int where 0 <= it <= 30
+
+test "however messages are spaced, none comes a day or more after the last mail" (
+  gaps: List<Hours>,
+) {
+  set_time_limit(2m)
+  play(() => {
+    pair = matched_pair()
+    id = pair.agree()
+    wait(10s)
+    var hours_since_mail = 24
+    for gap in gaps[..min(gaps.size, 8)] {
+      wait(1h * gap)
+      since = checkpoint()
+      pair.ann.send(Server.messages.send(id, "Hello"))
+      hours_since_mail = if mail_to("bo", since).is_empty() { hours_since_mail + gap } else { 0 }
+      expect hours_since_mail < 24
+    }
+  })
+}
+
 test "no mail has the price, the total, a message or a reason, and none goes to an outsider" {
   play(() => {
     (pair, _) = (matched_pair(), joined("cy"))
