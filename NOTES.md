@@ -51,6 +51,6 @@ Settlements:
 - A work has 2 to 200 volumes, and each edition is cataloged once. Its number of volumes can change, but not below one that's listed, or during a settlement. It can't be removed once it has an owner or has had an invitation.
 - Help can be asked for once in a settlement, after the price is named. A cancellation leaves both shelves as they were listed, so owners correct their own if books have moved.
 - Each party may send 200 messages in a settlement, from the invitation on. They stop if it ends without a sale. Nobody sends more than 200 in all on one day, by the date in UTC.
-- A party is mailed at each move that someone else makes, and at the first of a run of messages in a day. No mail has the price or a message in it. Nobody is mailed about a new match, and librarians aren't mailed about requests.
+- A party is mailed at each move that someone else makes, and at the first of a run of messages on each day, by the date in UTC. No mail has the price or a message in it. Nobody is mailed about a new match, and librarians aren't mailed about requests.
 - A name is shown on one line, and without any character that would turn the text after it around. So is a work's title in a mail.
 - While an account is disabled, its holdings are hidden, and its invitations can't be accepted. A settlement that's under way goes on, so its other party may need a librarian.

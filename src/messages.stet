@@ -1,5 +1,6 @@
 // What the two parties write to each other, as to exchange addresses and bank details.
 import calls
+import time
 import server/backend { Tx, User }
 import server/private_rows { Private }
 import ./access
@@ -37,8 +38,9 @@ export mutation send(edit db: State, edit tx: Tx, id: Text, text: MessageText) {
     at: tx.now,
   }))
 
-  // One mail does for a run of messages.
-  is_follow_up =
-    earlier.last() is some(last) and last.author_id == tx.user_id and last.at > tx.now - 24h
+  // One mail does for a day's run of messages.
+  is_follow_up = earlier.last() is some(last)
+    and last.author_id == tx.user_id
+    and time.date(last.at) == time.date(tx.now)
   if not is_follow_up { notices.tell_of_message(edit tx, id, saved.terms) }
 }
