@@ -43,7 +43,12 @@ test "a librarian catalogs a work, and is told if its contents don't fit" with t
 test "an edition is cataloged once, however it's typed" {
   play(() => {
     _ = cataloged()
-    retyped = Details { ..dialect_dictionary(), title: " english dialect  DICTIONARY" }
+    title = each(
+      " english dialect  DICTIONARY",
+      "English\u{a0}Dialect\u{202f}Dictionary",
+      "English\tDialect Dictionary",
+    )
+    retyped = Details { ..dialect_dictionary(), title }
     expect cataloged(retyped) fails e and e.message == "That edition is already in the catalog."
     _ = cataloged(Details { ..retyped, edition: "Reprint, 1961" })
   })
