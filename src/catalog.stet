@@ -163,4 +163,4 @@ fn is_same_edition(a: Work, b: Work) -> Bool {
 }
 
 // Leaves out differences of case and spacing.
-fn comparable(text: Str) -> Text { unicode.name_key(text).replace(" ", "") }
+fn comparable(text: Str) -> Text { unicode.words(unicode.name_key(text)).join("") }
