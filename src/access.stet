@@ -128,8 +128,22 @@ pub fn messages(db: State, who: Viewer, id: Str) -> List<Message> {
     == (db.on_record(id) is some(saved)
       and (who.id == saved.terms.namer.id or who.id == saved.terms.chooser.id))
 
+  claim if succeeds {
+    every message in result {
+      any key: (Text, Text) { key.0 == id and db.message_on_record(key) == message }
+    }
+  }
+
+  claim if succeeds {
+    every message_id: Text {
+      if db.message_on_record((id, message_id)) is some(message) { result.has(message) }
+    }
+  }
+
   seat = visible_settlement(db, who, id)?.terms.seat_of(who.id)
   if seat is none { fail calls.not_found() }
   reader = private_rows.read_as(id)
-  db.messages.all().under(id).values().filter_map(stored => copy try stored.read(reader))
+  db.messages.all().under(id).values().map(stored => {
+    copy (stored.read(reader) else panic("a message's owner is its settlement"))
+  })
 }

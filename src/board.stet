@@ -18,6 +18,8 @@ pub data Owner {
 
 // Those who come nearest to completing the user's set are first.
 export query other_owners(user: User, db: State, work_id: Text) -> List<Owner> {
+  claim succeeds == db.works.has(work_id)
+
   // It has just the other owners who aren't disabled, and calls just the right ones a match.
   claim if succeeds {
     every owner in result { is_listed(db, user.id, work_id, owner) }

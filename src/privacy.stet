@@ -2,11 +2,11 @@
 // Nothing calls this code. Each function calls an export as the page would, and claims to return
 // true. None asks access.stet who may see what, so that one slip can't be in both.
 import server/backend { Now, Staff, User }
-import ./messages
+import ./messages { ShownMessage }
 import ./referrals
 import ./settlement { Settlement }
 import ./settlements
-import ./state { State }
+import ./state { Message, State }
 
 type Outcome<T, E> = replied(T) | refused(E)
 
@@ -33,7 +33,8 @@ pub fn hides_settlement(db: State, user: User, now: Now, id: Text) -> ProofOnly<
   proof_only(may_see(user, db.on_record(id)) or identical(reply, for_nothing))
 }
 
-// Those who may see it are shown the price and the deal that are on record.
+// Those who may see it are shown the price and the deal that are on record, and all else that the
+// page works out a total from.
 pub fn shows_settlement(db: State, user: User, now: Now, id: Text) -> ProofOnly<Bool>
     fails nothing {
   claim result
@@ -43,7 +44,17 @@ pub fn shows_settlement(db: State, user: User, now: Now, id: Text) -> ProofOnly<
     return proof_only(not (db.is_valid() and may_see(user, saved)))
   }
 
-  proof_only(shown.offer == saved?.offer and shown.deal == saved?.deal)
+  proof_only(
+    saved is some(it)
+      and shown.offer == it.offer
+      and shown.deal == it.deal
+      and shown.currency == it.terms.currency
+      and shown.volume_count == it.terms.volume_count
+      and shown.namer.listing == it.terms.namer.listing
+      and shown.chooser.listing == it.terms.chooser.listing
+      and (shown.seat == :namer) == (user.id == it.terms.namer.id)
+      and (shown.seat == :chooser) == (user.id == it.terms.chooser.id)
+  )
 }
 
 // The same refusal goes to anyone but a party, whatever their role.
@@ -59,6 +70,30 @@ pub fn hides_messages(db: State, user: User, id: Text) -> ProofOnly<Bool> fails 
       identical(reply, for_nothing)
     }
   )
+}
+
+// A party is shown all of that settlement's messages, and none from any other.
+pub fn shows_messages(db: State, user: User, id: Text) -> ProofOnly<Bool> fails nothing {
+  claim result
+
+  listed = messages.list(user, db, id) catch _ { return proof_only(true) }
+  proof_only(
+    (every shown in listed {
+      any message_id: Text {
+        is_shown_as(db.message_on_record((id, message_id)), user, shown)
+      }
+    })
+      and every message_id: Text {
+        saved = db.message_on_record((id, message_id))
+        saved is none or any shown in listed { is_shown_as(saved, user, shown) }
+      }
+  )
+}
+
+spec fn is_shown_as(saved: Message?, user: User, shown: ShownMessage) -> Bool {
+  saved is some(message)
+    and shown.text == message.text
+    and shown.is_own == (message.author_id == user.id)
 }
 
 pub fn lists_only_own(db: State, user: User, now: Now) -> ProofOnly<Bool> fails nothing {

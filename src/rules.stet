@@ -125,6 +125,7 @@ pub State is saved_state.Stored {
     authors = messages.all_changes(before.messages, (key, old_row, new_row) => {
       old_row is none
         and new_row is some(row)
+        and row.owner == key.0
         and opened(row).author_id == tx.user_id
         and before.settlement(key.0) is some(saved)
         and saved.terms.seat_of(tx.user_id) is not none

@@ -88,6 +88,11 @@ pub State is store.Tables
 // A settlement as it's saved, for claims. Code gets one from access.stet.
 pub spec fn State.on_record(self, id: Str) -> Settlement? { @settlement(id) }
 
+// The same for a message, by its settlement's id and its own.
+pub spec fn State.message_on_record(self, key: (Text, Text)) -> Message? {
+  opened(try @messages.row(key))
+}
+
 // Whether every holding of this work would fit if it had that many volumes.
 pub fn State.holdings_fit(self, work_id: Str, volume_count: Int) -> Bool {
   @holdings.all().under(work_id).values().all(holding => holding.fits(volume_count))

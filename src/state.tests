@@ -361,6 +361,9 @@ test "only a party adds a message, and nobody changes one" {
   expect broken_rule(before, "ann", db => write(edit db, "bo", "Hello")) == rule
   expect broken_rule(before, "cy", db => write(edit db, "cy", "Hello")) == rule
 
+  misfiled = Private("t", Message { author_id: "ann", text: "Hello", at: start })
+  expect broken_rule(before, "ann", db => db.messages.put(("s", "1"), misfiled)) == rule
+
   write(edit before, "ann", "Hello")
   expect broken_rule(before, "ann", db => write(edit db, "ann", "Goodbye")) == rule
   expect broken_rule(before, "ann", db => db.messages.remove(("s", "1"))) == rule
