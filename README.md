@@ -24,7 +24,7 @@ Proved of every change that the server can make, and checked again as each is sa
 Some of those rest on the saved rows being valid. It's proved that every change keeps them so, and that the checks at a new release's start pass only valid rows.
 
 Proved of the calls that the page makes:
-- What's saved is the price, the direction, the invitation's terms and the reason for asking a librarian that were sent.
+- A price, a direction, an invitation's terms, a listing, a message and a reason for asking or canceling are each saved as they were sent.
 - Accepting, declining, withdrawing, calling off, naming the price, choosing, closing, confirming and asking for help each go through exactly when NOTES.md says that they may, unless the server itself fails.
 - Someone who asks for a settlement gets it just if they're a party, or a librarian once help was asked for, and sees the price, the currency, the shelves and the deal that are on record, and which seat is theirs. Only a party gets its messages, and they get all of those and no others. Anyone else gets the same refusal as if it didn't exist.
 - Someone's list of settlements has only their own, and a librarian's list of requests only those where help was asked for. That neither leaves one out is only tested.
@@ -34,7 +34,7 @@ Checked by the compiler, for code that's added later too: apart from the store's
 
 The proofs about privacy don't cover what a count, or another route's reply, might give away. For that, tests play a scene twice and compare all that outsiders are sent, for an invitation, a price, a direction, a request for help, a message and an email address. Neither covers timing. NOTES.md lists what others can tell.
 
-Only tested: that a valid invitation, message, listing, catalog entry or cancellation goes through, that the last four are saved as they were sent, the moves that the page is offered, the limits on invitations and on one settlement's messages, the mail, the accounts and their roles, that disabling an account and marking it go together, and everything that the page shows. The tests include races, lost replies, crashes and failing disks. The proofs take Stet's store and its sign-in on trust, and whoever runs the server can read all of its data.
+Only tested: that a valid invitation, message, listing, catalog entry or cancellation goes through, that a catalog entry is saved as it was sent, the moves that the page is offered, the limits on invitations and on one settlement's messages, the mail, the accounts and their roles, that disabling an account and marking it go together, and everything that the page shows. The tests include races, lost replies, crashes and failing disks. The proofs take Stet's store and its sign-in on trust, and whoever runs the server can read all of its data.
 
 ## Reading the code
 - src/settlement.stet is the record, src/turns.stet says whose move it is, and share/ has the sums that the page uses too.

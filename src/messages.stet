@@ -22,6 +22,12 @@ export query list(user: User, db: State, id: Text) -> List<ShownMessage> {
 }
 
 export mutation send(edit db: State, edit tx: Tx, id: Text, text: MessageText) {
+  claim if succeeds {
+    any key: (Text, Text) {
+      key.0 == id and (old db).messages.row(key) is none and db.message_on_record(key)?.text == text
+    }
+  }
+
   (saved, _) = access.settlement_to(db, tx, id, :write)
   earlier = access.messages(db, access.actor(tx), id)
   if earlier.count(message => message.author_id == tx.user_id) >= max_messages_each {

@@ -3,14 +3,16 @@
 //
 // Nothing calls this code. Each function makes a move as the page would, and claims to return true.
 // The claims are here so that the search for the rules' proof doesn't have to read them.
-import calls { Seen }
-import server/backend { Tx }
+import calls { Edit, Seen }
+import server/backend { Staff, Tx }
 import ../share/sale { Currency, Price }
 import ../share/seat { Seat }
+import ./holding { Listing }
 import ./invitations { Pairing }
 import ./moves
 import ./referrals
 import ./settlement { Direction, Party, Reason }
+import ./shelves
 import ./state { State }
 
 // This doesn't say when one is refused, which is only tested.
@@ -157,4 +159,42 @@ pub fn asks_for_help(edit db: State, edit tx: Tx, id: Text, reason: Reason) -> P
     and was.terms.seat_of(tx.user_id) is not none
   referrals.ask(edit db, edit tx, id, reason) catch _ { return proof_only(not may) }
   proof_only(may and db.on_record(id)?.referral?.reason == reason)
+}
+
+// The rest don't say when they're refused, which is only tested.
+
+pub fn cancels(
+  staff: Staff,
+  edit db: State,
+  edit tx: Tx,
+  id: Text,
+  seen: Seen<Moment>,
+  reason: Reason,
+) -> ProofOnly<Bool> fails nothing {
+  claim result
+
+  referrals.cancel(staff, edit db, edit tx, id, seen, reason) catch _ { return proof_only(true) }
+  proof_only(db.on_record(id)?.ending?.outcome == :canceled(reason))
+}
+
+// A sale is worked out from these volumes, so none may be added or dropped.
+pub fn lists(
+  edit db: State,
+  edit tx: Tx,
+  work_id: Text,
+  was: Listing,
+  typed: Listing,
+) -> ProofOnly<Bool> fails nothing {
+  claim result
+
+  _ = shelves.save(edit db, edit tx, work_id, Edit.of(was, typed)) catch _ {
+    return proof_only(true)
+  }
+
+  proof_only(
+    db.holdings.row((work_id, tx.user_id))?.listing is some(saved)
+      and saved.place == typed.place
+      and saved.condition == typed.condition
+      and every volume: Int { saved.volumes.has(volume) == typed.volumes.has(volume) }
+  )
 }
