@@ -27,7 +27,7 @@ Proved of the calls that the page makes:
 - A price, a direction, an invitation's terms, a listing, a message and a reason for asking or canceling are each saved as they were sent.
 - Accepting, declining, withdrawing, calling off, naming the price, choosing, closing, confirming and asking for help each go through exactly when NOTES.md says that they may, unless the server itself fails.
 - Someone who asks for a settlement gets it just if they're a party, or a librarian once help was asked for, and sees the price, the currency, the shelves and the deal that are on record, and which seat is theirs. Only a party gets its messages, and they get all of those and no others. Anyone else gets the same refusal as if it didn't exist.
-- Someone's list of settlements has only their own, and a librarian's list of requests only those where help was asked for. That neither leaves one out is only tested.
+- Someone's list of settlements has all of their own and no others. A librarian's list of requests has only those where help was asked for, and all of those that they could decide.
 - Each cataloged work has a list of owners, which has every other owner who isn't marked as disabled, and calls just those a match whose shelf and the user's are both incomplete and make a complete set.
 
 Checked by the compiler, for code that's added later too: apart from the store's rules and indexes, only two functions open a settlement or a message, and only as the caller or as a mail's recipient. The code that sends mail can't read a message.

@@ -81,8 +81,14 @@ pub fn settlement(db: State, user: User, id: Str) -> Settlement {
 
 // Those that this viewer is a party to, with their ids, oldest first.
 pub fn own_settlements(db: State, who: Viewer) -> List<(Text, Settlement)> {
+  claim every id: Text {
+    if db.on_record(id)?.terms.seat_of(who.id) is not none {
+      any own in result { own.0 == id }
+    }
+  }
+
   ids = db.settlements.all_with_key(it => it.party, who.id).keys()
-  ids.filter_map(id => (copy id, try visible_settlement(db, who, id)))
+  ids.map(id => (copy id, visible_settlement(db, who, id) else panic("a party may see it")))
 }
 
 // Returns the settlement and the caller's seat, if they may make this move now.
@@ -95,9 +101,18 @@ pub fn settlement_to(db: State, tx: Tx, id: Str, move: Move) -> (Settlement, Sea
 
 // Those that are waiting for a librarian, apart from this one's own.
 pub fn referred_settlements(db: State, staff: Staff) -> List<(Text, Settlement)> {
+  claim every id: Text {
+    if db.on_record(id) is some(saved)
+        and saved.referral is not none
+        and saved.ending is none
+        and saved.terms.seat_of(User.of_staff(staff).id) is none {
+      any referred in result { referred.0 == id }
+    }
+  }
+
   who = viewer(User.of_staff(staff))
   db.settlements.all_by(it => it.referred).keys().filter_map(id => {
-    saved = try visible_settlement(db, who, id)
+    saved = visible_settlement(db, who, id) else panic("a librarian may see it once they're asked")
     if saved.terms.seat_of(who.id) is none { (copy id, saved) } else { none }
   })
 }

@@ -103,9 +103,29 @@ pub fn lists_only_own(db: State, user: User, now: Now) -> ProofOnly<Bool> fails 
   proof_only(every summary in listed { is_party(user.id, db.on_record(summary.id)) })
 }
 
+// Nobody misses their turn because a settlement isn't in their list.
+pub fn lists_all_own(db: State, user: User, now: Now, id: Text) -> ProofOnly<Bool> fails nothing {
+  claim result
+
+  listed = settlements.mine(user, db, now) catch _ { return proof_only(false) }
+  proof_only(not is_party(user.id, db.on_record(id)) or any summary in listed { summary.id == id })
+}
+
 pub fn lists_only_referred(db: State, staff: Staff) -> ProofOnly<Bool> fails nothing {
   claim result
 
   listed = referrals.waiting(staff, db) catch _ { return proof_only(true) }
   proof_only(every request in listed { db.on_record(request.id)?.referral is not none })
+}
+
+// Each request is shown to every librarian who could decide it.
+pub fn lists_all_referred(db: State, staff: Staff, id: Text) -> ProofOnly<Bool> fails nothing {
+  claim result
+
+  spec is_waiting = db.on_record(id) is some(saved)
+    and saved.referral is not none
+    and saved.ending is none
+    and not is_party(User.of_staff(staff).id, saved)
+  listed = referrals.waiting(staff, db) catch _ { return proof_only(not db.is_valid()) }
+  proof_only(not is_waiting or any request in listed { request.id == id })
 }

@@ -18,8 +18,8 @@ pub data Request { key id: Text, title: Text, asker: Text, other: Text, reason: 
 
 // The requests that this librarian may decide, oldest first.
 export query waiting(staff: Staff, db: State) -> List<Request> {
-  access.referred_settlements(db, staff).filter_map(((id, saved)) => {
-    Referral { by, reason, at } = try saved.referral
+  access.referred_settlements(db, staff).map(((id, saved)) => {
+    Referral { by, reason, at } = saved.referral else panic("help was asked for")
     Request {
       id,
       title: access.work(db, saved.terms.work_id).title,

@@ -34,8 +34,8 @@ pub data Summary {
 pub Summary is fields.Fields
 
 export query mine(user: User, db: State, now: Now) -> List<Summary> {
-  access.own_settlements(db, access.viewer(user)).filter_map(((id, saved)) => {
-    summary(db, id, saved, try saved.terms.seat_of(user.id), now)
+  access.own_settlements(db, access.viewer(user)).map(((id, saved)) => {
+    summary(db, id, saved, saved.terms.seat_of(user.id) else panic("it's their own"), now)
   })
 }
 
