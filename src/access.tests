@@ -139,13 +139,13 @@ const only_for_admins = """
 // prints a line to add here, and a release waits for that.
 fn set_up_users(name: Str) -> Customer {
   (user, partner) = (joined(name), joined("partner-{name}"))
-  settle_every_way(name, user, partner)
   (signed_out, admin) = (joined("old-{name}"), signed_in("admin"))
   expect signed_out.post("/_calls/sign_out", "").status() == 204
   ((clerk, _), (leaver, leaver_id)) =
     (invited("clerk-{name}", :librarian), invited("left-{name}", :librarian))
 
   admin.send(Server.people.invite("Invited {name}", "invited-{name}@example.com", :scholar))
+  settle_every_way(name, user, partner)
   Customer {
     people: [user, partner],
     staff: [copy admin, copy clerk],  // They may see every user's data.
