@@ -10,6 +10,11 @@ Each has the answer that the app gives today.
 - **When do the volumes change hands?** The choice is binding at once. The shelves change when the buyer has confirmed the volumes and the seller has confirmed the payment. The app moves no money, and leaves postage to the two of them.
 - **Is someone with a complete set a match?** No. They'd have nothing to buy, so the namer would know their side.
 - **How much of a settlement may others work out?** Anyone sees that a holding is in one, and the shelves show who bought once a sale is complete. A librarian who tries to remove a work that nobody owns is told if it has ever had an invitation, though not whose.
+- **Should a canceled sale move the shelves if the buyer has already confirmed the volumes?** Today it doesn't, so the seller is still listed with books that they've sent, and the two can no longer write to each other about returning them. The alternative is to refuse such a cancellation, or to keep their messages open.
+- **Should a settlement keep the title and edition that were agreed?** Today it shows the catalog's current entry. So another librarian's correction changes what a settlement says was sold, and so does a party's own before it's accepted or after it has ended. The alternative is to save the entry with the invitation.
+- **May two people have the same name?** Yes, even "Admin", and a scholar sees nothing else of a partner before paying them. The alternative is unique names, or showing partners each other's address.
+- **Should anyone be able to join?** Today they can, so every limit can be multiplied by more accounts. Each account can add about 2 MB of messages a day, which are kept in memory for good, and can cause about 60 mails a day to one match, who can't block it. A librarian could also use a second account to get round the rules on their own settlements, and an admin can demote every other librarian. The alternative is to invite everyone, by `anyone_may_join` in share/joining.stet.
+- **Should a settlement that has no price ever lapse?** Today only its parties can end it. If both go silent or are disabled, that work's number of volumes can never be corrected. The alternative is a deadline, or letting a librarian cancel it.
 
 ## Rules that must always hold
 Who may see and do what:
