@@ -24,7 +24,10 @@ export query list(user: User, db: State, id: Text) -> List<ShownMessage> {
 export mutation send(edit db: State, edit tx: Tx, id: Text, text: MessageText) {
   claim if succeeds {
     any key: (Text, Text) {
-      key.0 == id and (old db).messages.row(key) is none and db.message_on_record(key)?.text == text
+      key.0 == id
+        and (old db).messages.row(key) is none
+        and db.messages.differs_only_at((old db).messages, key)
+        and db.message_on_record(key) == Message { author_id: tx.user_id, text, at: tx.now }
     }
   }
 

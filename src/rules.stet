@@ -142,9 +142,15 @@ pub State is saved_state.Stored {
     kept_in_time = tx.keeps_rule("messages stop if it ends without a sale", in_time)
     proved require kept_in_time
 
-    allowance = messages.all_changes(before.messages, (_, _, new_row) => {
+    dates = messages.all_changes(before.messages, (_, _, new_row) => {
       opened(new_row else return true).at == tx.now
-        and after.daily_messages(tx.user_id, tx.now) <= max_daily_messages
+    })
+
+    kept_dates = tx.keeps_rule("a message is dated when it's sent", dates)
+    proved require kept_dates
+
+    allowance = messages.all_changes(before.messages, (_, _, _) => {
+      after.daily_messages(tx.user_id, tx.now) <= max_daily_messages
     })
 
     kept_allowance = tx.keeps_rule("nobody sends more than a day's messages", allowance)

@@ -388,7 +388,9 @@ test "nobody sends more than a day's messages" {
   expect broken_rule(before, "ann", db => write(edit db, "ann", "Hello"))
     == if earlier == 200 { some(rule) } else { none }
   expect broken_rule(before, "bo", db => write(edit db, "bo", "Hello")) is none
+}
 
-  // Nor can a message be put down to another day.
-  expect broken_rule(before, "bo", now: start + 24h, db => write(edit db, "bo", "Hello")) == rule
+test "a message is dated when it's sent, so it can't be put down to another day" {
+  expect broken_rule(settling(:pricing), "bo", now: start + 24h, db => write(edit db, "bo", "Hi"))
+    == "a message is dated when it's sent"
 }
