@@ -19,7 +19,7 @@ Proved of every change that the server can make, and checked again as each is sa
 - A holding is in one settlement at a time, and doesn't change meanwhile. Otherwise only its owner changes it.
 - A holding has at least one volume, and only volumes that its work has. A work stays in the catalog while a holding or a settlement refers to it.
 - Only librarians change the catalog, set someone else's name or take them off the board. While their own settlement is under way, they can't change its work or take their partner off the board.
-- Only a party adds a message, and not after an ending with no sale. Nobody changes one, or adds more than 200 in a day.
+- Only a party adds a message, and not after an ending with no sale. Nobody changes one, or adds one past their day's allowance. That the allowance is 200, and that a day's messages are counted rightly, is only tested.
 
 Some of those rest on the saved rows being valid. It's proved that every change keeps them so, and that the checks at a new release's start pass only valid rows.
 
