@@ -1,0 +1,54 @@
+// Starts the server on the files in old_store/, which a scene saved with the types in saved/0002.
+//
+// They have four works of 6 volumes, each in the edition "2nd, 1989". Ann has 1–4 of each and Bo
+// has 4–6, and she has invited him to settle each. A work's title says how far that got:
+// - Invited: he hasn't answered.
+// - Priced: he accepted, and she named €40.
+// - Delivered: he then sold, she confirmed the volumes, and he asked for help.
+// - Canceled: the admin then canceled it.
+import test_tabs { css }
+import server/scenarios { wait }
+import ./account { signed_in }
+import ./invitations { Pair, outcome_of }
+import ./main { play_on }
+import ./shelves { listing_of }
+import ./moves
+import ./settlements
+
+with scenarios
+
+const first_file: [u8] = embed "old_store/state.0"
+const second_file: [u8] = embed "old_store/state.1"
+
+// Gives the scene the pair who are settling the work with this title, and their settlement's id.
+fn play_upgraded(title: Str, scene: fn(Pair, Str)) {
+  play_on([("data/state.0", first_file), ("data/state.1", second_file)], () => {
+    wait(120h)  // until after the files were saved
+    (ann, bo) = (signed_in("ann"), signed_in("bo"))
+    listed = ann.send(Server.settlements.mine())
+    found = listed.first_where(it => it.title == title) else panic("no work has that title")
+    scene(Pair { work: found.work_id, ann, bo }, found.id)
+  })
+}
+
+test "an old settlement that has a price goes on to its sale" {
+  play_upgraded("Priced", (pair, id) => {
+    Pair { work, ann, bo } = pair
+    expect bo.send(Server.settlements.one(id)).offer?.price == 40
+    bo.send(Server.moves.choose(id, :sell))
+    ann.send(Server.moves.confirm_volumes(id))
+    bo.send(Server.moves.confirm_payment(id))
+    expect outcome_of(ann, id) == :completed
+    expect listing_of(ann, work).volumes == [1, 2, 3, 4, 5, 6]
+    expect listing_of(bo, work).volumes == [4]
+  })
+}
+
+test "an old cancellation moves no shelf, though the buyer had confirmed" with test_tabs {
+  play_upgraded("Canceled", (pair, id) => {
+    expect listing_of(pair.ann, pair.work).volumes == [1, 2, 3, 4]
+    expect listing_of(pair.bo, pair.work).volumes == [4, 5, 6]
+    expect pair.bo.open_tab("/settlements/{id}")
+      .has_text(css(".panel"), "Both shelves were left as they were listed.")
+  })
+}
