@@ -11,10 +11,10 @@ import ./messages
 
 with scenarios
 
-// Ann names 12.50 a volume. Returns the settlement's id.
-pub fn priced(pair: Pair) -> Text {
+// Ann names the price. Returns the settlement's id.
+pub fn priced(pair: Pair, price: Price = 12.50) -> Text {
   id = pair.agree()
-  pair.ann.send(Server.moves.name_price(id, 12.50))
+  pair.ann.send(Server.moves.name_price(id, price))
   id
 }
 

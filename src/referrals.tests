@@ -3,12 +3,14 @@ import test_tabs { css }
 import server/scenarios { TestClient, wait }
 import ./account { joined, signed_in }
 import ./catalog { Details }
-import ./invitations { Pair, invite, matched_pair, pairing }
+import ./invitations { Pair, invite, matched_pair, outcome_of, pairing }
 import ./main { play }
 import ./moves { priced }
 import ./people { invited }
 import ./settling { record }
-import ./shelves { listing_of, shelve }
+import ./shelves { listing_of, owner_of, shelve }
+import ./board
+import ./messages
 import ./settlements
 
 with scenarios
@@ -72,6 +74,71 @@ test "only a librarian cancels, only when asked, and only on what they saw" {
     admin.send(Server.referrals.cancel(id, last_move(admin, id), "Both asked me to"))
     expect admin.send(Server.referrals.cancel(id, last_move(admin, id), "Twice")) fails e
       and e.message.contains("has ended")
+  })
+}
+
+// Has the admin cancel a settlement in which help was asked for.
+pub fn cancel_as_admin(id: Str) {
+  admin = signed_in("admin")
+  admin.send(Server.referrals.cancel(id, last_move(admin, id), "Stuck"))
+}
+
+// Bo sells volumes 5 and 6 for €80, and asks for help. Returns the settlement's id.
+pub fn disputed(pair: Pair) -> Text {
+  id = priced(pair, price: 40)
+  pair.bo.send(Server.moves.choose(id, :sell))
+  pair.bo.send(Server.referrals.ask(id, "She hasn't paid."))
+  id
+}
+
+test "a cancellation after the buyer has confirmed the volumes moves both shelves" {
+  play(() => {
+    pair = matched_pair()
+    Pair { work, ann, bo } = pair
+    (cy, has_spare) = (owner_of("cy", work, [1, 2, 3, 4]), each(true, false))
+    if not has_spare { shelve(bo, work, [5, 6]) }
+    id = disputed(pair)
+    ann.send(Server.moves.confirm_volumes(id))
+    cancel_as_admin(id)
+
+    expect outcome_of(ann, id) is some(:canceled(_))
+    summary = copy bo.send(Server.settlements.mine())[0]
+    expect summary.status == "Canceled by a librarian" and not summary.is_completed
+    expect summary.total == 80
+    expect listing_of(ann, work).volumes == [1, 2, 3, 4, 5, 6]
+    expect listing_of(bo, work).volumes == if has_spare { [4] } else { [] }
+    owners = cy.send(Server.board.other_owners(work))
+    expect not owners.any(owner => owner.is_match)
+    expect owners.any(owner => owner.name == "bo") == has_spare
+  })
+}
+
+test "a cancellation after the payment alone leaves both shelves as they were" {
+  play(() => {
+    pair = matched_pair()
+    id = disputed(pair)
+    pair.bo.send(Server.moves.confirm_payment(id))
+    cancel_as_admin(id)
+    expect listing_of(pair.ann, pair.work).volumes == [1, 2, 3, 4]
+    expect listing_of(pair.bo, pair.work).volumes == [4, 5, 6]
+  })
+}
+
+test "the two go on writing after any cancellation, and the librarian can't read it" {
+  play(() => {
+    pair = matched_pair()
+    id = disputed(pair)
+    if each(true, false) {
+      pair.ann.send(Server.moves.confirm_volumes(id))
+    } else {
+      pair.bo.send(Server.moves.confirm_payment(id))
+    }
+
+    cancel_as_admin(id)
+    pair.bo.send(Server.messages.send(id, "Please send them back."))
+    pair.ann.send(Server.messages.send(id, "I will."))
+    expect pair.bo.send(Server.messages.list(id)).size == 2
+    expect signed_in("admin").send(Server.messages.list(id)) fails e and e.kind is :not_found
   })
 }
 
