@@ -3,15 +3,14 @@
 part of state
 
 // This goes by the catalog and the saved holdings, and not by the shelves in the terms or the
-// volumes in the sale, which the code goes by.
+// volumes in the sale, which the code goes by. However it ends, the shelves follow the buyer's word
+// on whether the volumes came.
 fn harms_nobody(before: State, after: State, ended: Settlement) -> Bool {
   buyer = ended.deal?.buyer else :namer  // With no sale, either will do.
   (buyer_key, seller_key) = (ended.terms.holding_key(buyer), ended.terms.holding_key(buyer.other()))
   (buyer_had, seller_had) = (before.shelf(buyer_key), before.shelf(seller_key))
   (buyer_has, seller_has) = (after.shelf(buyer_key), after.shelf(seller_key))
-  if ended.ending?.outcome != :completed {
-    return buyer_has == buyer_had and seller_has == seller_had
-  }
+  if ended.volumes_came_at is none { return buyer_has == buyer_had and seller_has == seller_had }
 
   work = before.works.get(ended.terms.work_id) else return false
   every volume in 1..=work.volume_count {

@@ -33,6 +33,10 @@ pub fn refusal(saved: Settlement, seat: Seat, move: Move, now: Moment) -> Str? {
       == (is_open and saved.offer is not none and saved.deal is none and seat is :chooser)
   }
 
+  claim if move is :write {
+    (result is none) == (is_open or saved.ending?.outcome is some(:completed | :canceled(..)))
+  }
+
   if move is :write and saved.ending?.outcome == :completed { return none }
   stage_refusal(move, saved.stage()) else seat_refusal(saved, seat, move, now)
 }
