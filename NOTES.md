@@ -10,7 +10,6 @@ Each has the answer that the app gives today.
 - **When do the volumes change hands?** The choice is binding at once. The shelves change when the buyer has confirmed the volumes and the seller has confirmed the payment. The app moves no money, and leaves postage to the two of them.
 - **Is someone with a complete set a match?** No. They'd have nothing to buy, so the namer would know their side.
 - **How much of a settlement may others work out?** Anyone sees that a holding is in one, and the shelves show who bought once a sale is complete. A librarian who tries to remove a work that nobody owns is told if it has ever had an invitation, though not whose.
-- **Should a canceled sale move the shelves if the buyer has already confirmed the volumes?** Today it doesn't, so the seller is still listed with books that they've sent, and the two can no longer write to each other about returning them. The alternative is to refuse such a cancellation, or to keep their messages open.
 - **Should a settlement keep the title and edition that were agreed?** Today it shows the catalog's current entry. So another librarian's correction changes what a settlement says was sold, and so does a party's own before it's accepted or after it has ended. The alternative is to save the entry with the invitation.
 - **May two people have the same name?** Yes, even "Admin", and a scholar sees nothing else of a partner before paying them. The alternative is unique names, or showing partners each other's address.
 - **Should anyone be able to join?** Today they can, so every limit can be multiplied by more accounts. Each account can add about 2 MB of messages a day, which are kept in memory for good, and can cause about 60 mails a day to one match, who can't block it. A librarian could also use a second account to get round the rules on their own settlements, and an admin can demote every other librarian. The alternative is to invite everyone, by `anyone_may_join` in share/joining.stet.
@@ -40,10 +39,11 @@ Settlements:
 - The price never changes once it's named.
 - Only the other person chooses whether to buy or sell, and only once.
 - Only the volumes that the buyer lacks change hands, and the total is their count times the price.
-- The buyer ends with a complete set, and the seller keeps the rest. No volume is made or lost.
+- The buyer ends with a complete set, and the seller keeps the rest.
+- However a settlement ends, no volume is made or lost, and none moves unless the buyer has confirmed it.
 - Only the buyer says that the volumes came, and only the seller that the payment did. The second of those completes the sale.
 - Once there's a price, neither of us can walk away, except from a price that's gone unanswered for 14 days.
-- A librarian cancels a settlement only when asked for help, and never their own.
+- A librarian cancels a settlement only when asked for help, and never their own. If the buyer had confirmed the volumes, that moves both shelves as the sale would have, and it still shows as canceled. Otherwise it leaves them.
 - While a librarian's own settlement is under way, they can't disable their partner or change that work's entry. Another librarian can.
 - A settlement that has ended is never changed or deleted.
 
@@ -54,8 +54,9 @@ Settlements:
 - An overdue price can still be answered until its namer closes the settlement.
 - A seller who has no volumes left is taken off that work's list of owners.
 - A work has 2 to 200 volumes, and each edition is cataloged once. Its number of volumes can change, but not below one that's listed, or during a settlement. It can't be removed once it has an owner or has had an invitation.
-- Help can be asked for once in a settlement, after the price is named. A cancellation leaves both shelves as they were listed, so owners correct their own if books have moved.
-- Each party may send 200 messages in a settlement, from the invitation on. They stop if it ends without a sale. Nobody sends more than 200 in all on one day, by the date in UTC.
+- Help can be asked for once in a settlement, after the price is named.
+- A librarian is told beforehand whether canceling will move the shelves. Both parties are told which it did, on the settlement's screen and by mail, and to correct their own shelves if the books are elsewhere. Cancellations by earlier releases moved no shelf, and say so.
+- Each party may send 200 messages in a settlement, from the invitation on. They go on after a sale or a librarian's cancellation, and stop at any other ending. Nobody sends more than 200 in all on one day, by the date in UTC.
 - A party is mailed at each move that someone else makes, and at the first of a run of messages on each day, by the date in UTC. No mail has the price or a message in it. Nobody is mailed about a new match, and librarians aren't mailed about requests.
 - A name is shown on one line, and without any character that would turn the text after it around. So is a work's title in a mail.
 - While an account is disabled, its holdings are hidden, and its invitations can't be accepted. A settlement that's under way goes on, so its other party may need a librarian.

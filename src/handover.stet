@@ -24,7 +24,7 @@ fn harms_nobody(before: State, after: State, ended: Settlement) -> Bool {
 fn State.shelf(self, key: HoldingKey) -> List<Int> { @holdings.get(key)?.listing.volumes else [] }
 
 // Each settlement that this change ends gives back its holdings, by the terms and the deal that it
-// already had.
+// already had, and moves the volumes just if the buyer has confirmed them.
 spec fn releases_as_agreed(before: State, after: State) -> Bool {
   every id: Text {
     if before.settlement(id) is some(was)
@@ -33,7 +33,7 @@ spec fn releases_as_agreed(before: State, after: State) -> Bool {
         and not ended.is_under_way() {
       ended.terms == was.terms
         and ended.deal == was.deal
-        and (ended.ending?.outcome != :completed or ended.deal is not none)
+        and ended.has_moved_shelves() == (ended.volumes_came_at is not none)
         and after.has_released(ended)
     }
   }

@@ -58,6 +58,24 @@ test "a refusal ends the correspondence, and a completed sale doesn't" {
   })
 }
 
+test "neither can write once it's called off, or closed as unanswered" {
+  play(() => {
+    (pair, is_priced) = (matched_pair(), each(true, false))
+    id = if is_priced { priced(pair) } else { pair.agree() }
+    if is_priced {
+      wait(336h)
+      pair.ann.send(Server.moves.close_unanswered(id))
+    } else {
+      pair.bo.send(Server.moves.call_off(id))
+    }
+
+    for party in [copy pair.ann, copy pair.bo] {
+      expect party.send(Server.messages.send(id, "Why?")) fails e
+        and e.message.contains("has ended")
+    }
+  })
+}
+
 test "one who has used up their messages doesn't silence the other" {
   set_time_limit(2m)
   play(() => {

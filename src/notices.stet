@@ -57,11 +57,12 @@ fn send(mailer: Mailer, site_url: Href, notice: Notice) {
 
   link: Href = "{site_url}/settlements/{summary.id}"
   headline = if notice.news is :message { "You have a message" } else { summary.status }
+  advice = if notice.news is :move and summary.advice is some(words) { "{words}\n" } else { "" }
   message = smtp.Mail {
     sender: smtp.Mailbox { name: "Buy Mine or Sell Yours", address: mailer.sender },
     to: [smtp.Mailbox { name: "", address }],
     subject: "Your settlement: {headline}",
-    text: "{summary.title}, with {summary.partner}\n{headline}.\n\n{link}\n",
+    text: "{summary.title}, with {summary.partner}\n{headline}.\n{advice}\n{link}\n",
   }
 
   with mail.Transport = mailer.relay { jobs.require_sent(mail.try_send("", message)) }

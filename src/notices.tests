@@ -6,7 +6,7 @@ import ./main { play }
 import ./shelves { owner_of, shelve }
 import ./moves
 import ./messages
-import ./referrals
+import ./referrals { cancel_as_admin, disputed }
 
 with scenarios
 
@@ -38,6 +38,30 @@ test "each is mailed when the other moves, with a link and without the price" {
     pair.bo.send(Server.moves.choose(id, :buy))
     expect headlines("ann", since) == ["Name the price.", "Send, and confirm the payment."]
     expect not mail_to("bo", since).any(text => text.contains("77.25"))
+  })
+}
+
+test "both are mailed what a cancellation did to the shelves, and then of messages as usual" {
+  play(() => {
+    pair = matched_pair()
+    (id, has_come) = (disputed(pair), each(true, false))
+    if has_come { pair.ann.send(Server.moves.confirm_volumes(id)) }
+    wait(10s)
+    since = checkpoint()
+    cancel_as_admin(id)
+    done = if has_come {
+      "The buyer had confirmed the volumes, so both shelves were changed as in the sale."
+    } else {
+      "Both shelves were left as they were listed."
+    }
+
+    expect mail_to(each("ann", "bo"), since)[0].lines()[1..4] == [
+      "Canceled by a librarian.",
+      "{done} If the books are elsewhere, correct your own shelf.",
+      "",
+    ]
+    pair.bo.send(Server.messages.send(id, "Please send them back."))
+    expect mail_to("ann", since)[1].lines()[1..3] == ["You have a message.", ""]
   })
 }
 

@@ -10,7 +10,7 @@ import ../share/seat { Seat }
 import ./holding { Listing }
 import ./invitations { Pairing }
 import ./moves
-import ./referrals
+import ./referrals { Standing }
 import ./settlement { Direction, Party, Reason }
 import ./shelves
 import ./state { State }
@@ -163,18 +163,26 @@ pub fn asks_for_help(edit db: State, edit tx: Tx, id: Text, reason: Reason) -> P
 
 // The rest don't say when they're refused, which is only tested.
 
+// It moves the shelves just if the librarian was told that it would.
 pub fn cancels(
   staff: Staff,
   edit db: State,
   edit tx: Tx,
   id: Text,
-  seen: Seen<Moment>,
+  seen: Seen<Standing>,
   reason: Reason,
 ) -> ProofOnly<Bool> fails nothing {
   claim result
 
   referrals.cancel(staff, edit db, edit tx, id, seen, reason) catch _ { return proof_only(true) }
-  proof_only(db.on_record(id)?.ending?.outcome == :canceled(reason))
+  spec outcome = db.on_record(id)?.ending?.outcome
+  proof_only(
+    if seen.value.have_volumes_come {
+      outcome == :canceled_delivered(reason)
+    } else {
+      outcome == :canceled(reason)
+    }
+  )
 }
 
 // A sale is worked out from these volumes, so none may be added or dropped.

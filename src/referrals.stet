@@ -3,7 +3,7 @@ import calls { Seen }
 import server/backend { Staff, Tx }
 import ./access
 import ./account
-import ./settlement { Reason, Referral, Settlement }
+import ./settlement { Outcome, Reason, Referral, Settlement }
 import ./settling
 import ./state { State }
 
@@ -31,17 +31,21 @@ export query waiting(staff: Staff, db: State) -> List<Request> {
   })
 }
 
-// `seen` is the time of the last move that the librarian saw, since a later one may have mended
-// whatever they were asked about.
+// What a librarian decides on. A later move may have mended whatever they were asked about, and
+// the buyer's receipt changes what canceling does.
+pub data Standing { moved_at: Moment, have_volumes_come: Bool }
+
 export mutation cancel(
   _: Staff,
   edit db: State,
   edit tx: Tx,
   id: Text,
-  seen: Seen<Moment>,
+  seen: Seen<Standing>,
   reason: Reason,
 ) {
   saved = access.settlement_to_cancel(db, tx, id)
-  seen.check_unchanged(saved.moved_at())
-  settling.end(edit db, edit tx, id, saved, :canceled(reason))
+  have_volumes_come = saved.volumes_came_at is not none
+  seen.check_unchanged(Standing { moved_at: saved.moved_at(), have_volumes_come })
+  outcome: Outcome = if have_volumes_come { :canceled_delivered(reason) } else { :canceled(reason) }
+  settling.end(edit db, edit tx, id, saved, outcome)
 }

@@ -1,6 +1,7 @@
 import calls { Edit }
+import tasks
 import test_tabs { css }
-import server/scenarios { TestClient, wait }
+import server/scenarios { TestClient, move_clock, wait }
 import ./account { joined, signed_in }
 import ./catalog { Details }
 import ./invitations { Pair, invite, matched_pair, outcome_of, pairing }
@@ -15,8 +16,12 @@ import ./settlements
 
 with scenarios
 
-fn last_move(member: TestClient, id: Str) -> Seen<Moment> {
-  Seen.of(member.send(Server.settlements.one(id)).moved_at)
+fn last_move(member: TestClient, id: Str) -> Seen<Standing> {
+  shown = member.send(Server.settlements.one(id))
+  Seen.of(Standing {
+    moved_at: shown.moved_at,
+    have_volumes_come: shown.volumes_came_at is not none,
+  })
 }
 
 test "a party asks for help, and a librarian cancels the settlement" with test_tabs {
@@ -101,7 +106,7 @@ test "a cancellation after the buyer has confirmed the volumes moves both shelve
     ann.send(Server.moves.confirm_volumes(id))
     cancel_as_admin(id)
 
-    expect outcome_of(ann, id) is some(:canceled(_))
+    expect outcome_of(ann, id) == :canceled_delivered("Stuck")
     summary = copy bo.send(Server.settlements.mine())[0]
     expect summary.status == "Canceled by a librarian" and not summary.is_completed
     expect summary.total == 80
@@ -121,6 +126,67 @@ test "a cancellation after the payment alone leaves both shelves as they were" {
     cancel_as_admin(id)
     expect listing_of(pair.ann, pair.work).volumes == [1, 2, 3, 4]
     expect listing_of(pair.bo, pair.work).volumes == [4, 5, 6]
+  })
+}
+
+test "the librarian is told what canceling will do, and both parties what it did" with test_tabs {
+  play(() => {
+    pair = matched_pair()
+    (id, has_come) = (disputed(pair), each(true, false))
+    if has_come { pair.ann.send(Server.moves.confirm_volumes(id)) }
+    desk = signed_in("admin").open_tab("/settlements/{id}")
+    expect desk.texts(css(".consequence"))[0]
+      == if has_come {
+        "ann has received volumes 5–6, so canceling will change both shelves as in the sale."
+      } else {
+        "Nobody has confirmed receiving any volumes, so canceling will leave both shelves as they were listed."
+      }
+
+    desk.type("Why are you canceling it?", "Stuck")
+    desk.click("Cancel the settlement")
+    for (party, buyer, partner) in [(copy pair.ann, "You", "bo"), (copy pair.bo, "ann", "ann")] {
+      tab = party.open_tab("/settlements/{id}")
+      done = if has_come {
+        "{buyer} had received volumes 5–6, so both shelves were changed as in the sale."
+      } else {
+        "Both shelves were left as they were listed."
+      }
+
+      expect tab.texts(css(".panel h2")) == ["A librarian canceled it."]
+      expect tab.texts(css(".aftermath"))
+        == ["{done} If the books are elsewhere, correct your own shelf."]
+      expect tab.count(css(".steps .done")) == 3 and tab.is_visible("Message to {partner}")
+    }
+  })
+}
+
+test "a cancellation is stopped by a receipt that the librarian hasn't seen, whatever its time" {
+  play(() => {
+    (pair, admin) = (matched_pair(), signed_in("admin"))
+    id = disputed(pair)
+    seen = last_move(admin, id)
+    move_clock(each(1s, -1s))
+    pair.ann.send(Server.moves.confirm_volumes(id))
+    expect admin.send(Server.referrals.cancel(id, seen, "Never sent")) fails e
+      and e.code == "changed_elsewhere"
+  })
+}
+
+test "of a receipt and a cancellation that arrive together, just one counts" {
+  play(() => {
+    (pair, admin) = (matched_pair(), signed_in("admin"))
+    id = disputed(pair)
+    seen = last_move(admin, id)
+    replies = simulate(only: [], () => tasks.map_index(2, i => {
+      if i == 0 {
+        pair.ann.post_call(Server.moves.confirm_volumes(id))
+      } else {
+        admin.post_call(Server.referrals.cancel(id, seen, "Never sent"))
+      }
+    }))
+
+    expect replies.count(reply => reply.status() == 200) == 1
+    expect listing_of(pair.ann, pair.work).volumes == [1, 2, 3, 4]
   })
 }
 

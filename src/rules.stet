@@ -136,10 +136,10 @@ pub State is saved_state.Stored {
 
     in_time = messages.all_changes(before.messages, (key, _, _) => {
       ending = before.settlement(key.0)?.ending else return true
-      ending.outcome is :completed
+      ending.outcome is :completed | :canceled(_) | :canceled_delivered(_)
     })
 
-    kept_in_time = tx.keeps_rule("messages stop if it ends without a sale", in_time)
+    kept_in_time = tx.keeps_rule("only a sale or a cancellation has messages after it", in_time)
     proved require kept_in_time
 
     dates = messages.all_changes(before.messages, (_, _, new_row) => {

@@ -44,6 +44,8 @@ pub type Reason = Text
 // A party's request for a librarian's help.
 pub data Referral { by: Seat, reason: Reason, at: Moment }
 
+// A librarian's cancellation is `canceled_delivered` if it moved the shelves. The receipts can't
+// tell that, since older releases left the shelves whatever the buyer had confirmed.
 pub type Outcome =
   | completed
   | declined
@@ -51,6 +53,7 @@ pub type Outcome =
   | called_off(by: Seat)
   | unanswered
   | canceled(reason: Reason)
+  | canceled_delivered(reason: Reason)
 
 pub data Ending { outcome: Outcome, at: Moment }
 
@@ -84,6 +87,11 @@ pub fn Settlement.is_under_way(self) -> Bool { @agreed_at is not none and @endin
 
 pub fn Settlement.ended(self, outcome: Outcome, at: Moment) -> Settlement {
   Settlement { ..self, ending: Ending { outcome, at } }
+}
+
+// Whether it ended with the volumes that were sold on the buyer's shelf.
+pub fn Settlement.has_moved_shelves(self) -> Bool {
+  @ending?.outcome is some(:completed | :canceled_delivered(_))
 }
 
 // When its latest step was taken.
@@ -128,7 +136,7 @@ pub fn Settlement.holding_after(self, seat: Seat) -> Holding? {
   spec has = result?.listing.volumes else []
   claim result?.settlement_id is none
   claim every volume in 1..=@terms.volume_count {
-    if @deal is some(deal) and @ending?.outcome == :completed and deal.sale.volumes.has(volume) {
+    if @deal is some(deal) and @has_moved_shelves() and deal.sale.volumes.has(volume) {
       has.has(volume) == (seat == deal.buyer)
     } else {
       has.has(volume) == had.has(volume)
@@ -136,7 +144,7 @@ pub fn Settlement.holding_after(self, seat: Seat) -> Holding? {
   }
 
   listing = @terms.party(seat).listing
-  if @deal is some(deal) and @ending?.outcome == :completed {
+  if @deal is some(deal) and @has_moved_shelves() {
     volumes = @terms.volumes_after(deal, seat)
     return if volumes.is_empty() {
       none

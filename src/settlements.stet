@@ -22,6 +22,7 @@ pub data Summary {
   partner_id: Text,
   partner: Line,
   status: Text,
+  advice: Text?,
   is_turn: Bool,
   is_live: Bool,
   is_under_way: Bool,
@@ -57,6 +58,7 @@ fn summary(db: State, id: Str, saved: Settlement, seat: Seat, now: Moment) -> Su
     partner_id,
     partner: account.name_of(db, partner_id),
     status: status.describe(saved, seat, moves, obstacle),
+    advice: status.advice(saved),
     is_turn: turns.is_turn(moves),
     is_live: saved.ending is none and obstacle is none,
     is_under_way: saved.is_under_way(),

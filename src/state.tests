@@ -350,6 +350,23 @@ test "a settlement is canceled only by a librarian who was asked, and isn't a pa
   expect (rule is none) == (user_id == "lib" and role == librarian and is_asked)
 }
 
+test "a cancellation moves the volumes just if the buyer has confirmed them, and says which" {
+  (has_come, says_moved, does_move) = (each(true, false), each(true, false), each(true, false))
+  var saved = Settlement { ..settlement_at(:handover), referral: anns_referral }
+  if has_come { saved.volumes_came_at = start }
+  var before = settling(:handover)
+  put(edit before, "s", saved)
+
+  rule = broken_rule(before, "lib", librarian, db => {
+    outcome: Outcome = if says_moved { :canceled_delivered("Stuck") } else { :canceled("Stuck") }
+    put(edit db, "s", saved.ended(outcome, start))
+    shelve(edit db, "ann", if does_move { [2] } else { [1, 2] })
+    shelve(edit db, "bo", if does_move { [1, 2, 3, 4] } else { [2, 3, 4] })
+  })
+
+  expect (rule is none) == (says_moved == has_come and does_move == has_come)
+}
+
 fn write(edit db: State, author_id: Str, text: Str) {
   db.messages.put(("s", "1"), Private("s", Message { author_id, text, at: start }))
 }
@@ -369,9 +386,12 @@ test "only a party adds a message, and nobody changes one" {
   expect broken_rule(before, "ann", db => db.messages.remove(("s", "1"))) == rule
 }
 
-test "messages stop if it ends without a sale" {
-  expect broken_rule(settling(:ended), "ann", db => write(edit db, "ann", "Why?"))
-    == "messages stop if it ends without a sale"
+test "only a sale or a cancellation has messages after it" {
+  outcome: Outcome = each(:declined, :withdrawn, :called_off(:namer), :unanswered)
+  var before = cataloged()
+  put(edit before, "s", settlement_at(:invited).ended(outcome, start))
+  expect broken_rule(before, "ann", db => write(edit db, "ann", "Why?"))
+    == "only a sale or a cancellation has messages after it"
 }
 
 test "nobody sends more than a day's messages" {

@@ -12,14 +12,26 @@ pub fn describe(saved: Settlement, seat: Seat, moves: [Move], obstacle: Obstacle
   moves.filter_map(move => prompt(move)).first() else awaited(saved)
 }
 
+// What a party has to know after a cancellation.
+pub fn advice(saved: Settlement) -> Text? {
+  shelves = match try saved.ending?.outcome {
+    :canceled(_) => "Both shelves were left as they were listed."
+    :canceled_delivered(_) =>
+      "The buyer had confirmed the volumes, so both shelves were changed as in the sale."
+    else => return none
+  }
+
+  "{shelves} If the books are elsewhere, correct your own shelf."
+}
+
 table outcome_words(outcome: Outcome, is_buyer: Bool) -> Text {
-  :completed     | true  => "Bought"
-  :completed     | false => "Sold"
-  :declined      | _     => "Declined"
-  :withdrawn     | _     => "Withdrawn"
-  :called_off(_) | _     => "Called off"
-  :canceled(_)   | _     => "Canceled by a librarian"
-  :unanswered    | _     => "Closed unanswered"
+  :completed                             | true  => "Bought"
+  :completed                             | false => "Sold"
+  :declined                              | _     => "Declined"
+  :withdrawn                             | _     => "Withdrawn"
+  :called_off(_)                         | _     => "Called off"
+  :unanswered                            | _     => "Closed unanswered"
+  :canceled(_) or :canceled_delivered(_) | _     => "Canceled by a librarian"
 }
 
 table obstacle_words(obstacle: Obstacle) -> Text {

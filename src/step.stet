@@ -79,12 +79,14 @@ pub fn Step.ends_fairly(self) -> Bool {
   if @was.ending is not none { return true }
   ending = @is_now.ending else return true
   (terms, is_invitation) = (@was.terms, @is_now.agreed_at is none)
+  may_cancel = @is_librarian and @was.referral is not none and terms.seat_of(@user_id) is none
   match ending.outcome {
     :completed => @is_now.volumes_came_at is not none and @is_now.payment_came_at is not none
     :declined => is_invitation and @is_by_invitee()
     :withdrawn => is_invitation and @user_id == terms.party(terms.inviter).id
     :called_off(by) => @is_now.offer is none and @user_id == terms.party(by).id
-    :canceled(_) => @is_librarian and @was.referral is not none and terms.seat_of(@user_id) is none
+    :canceled(_) => may_cancel and @is_now.volumes_came_at is none
+    :canceled_delivered(_) => may_cancel and @is_now.volumes_came_at is not none
     :unanswered => @is_now.deal is none
       and @user_id == terms.namer.id
       and @was.offer is some(offer)

@@ -1,7 +1,7 @@
 // What each party to a settlement may do at each stage, and why not. The page is sent these
 // answers, so it offers just what the server would allow.
 import ../share/seat { Seat }
-import ./settlement { Settlement, Stage }
+import ./settlement { Outcome, Settlement, Stage }
 
 pub type Move =
   | accept
@@ -34,11 +34,21 @@ pub fn refusal(saved: Settlement, seat: Seat, move: Move, now: Moment) -> Str? {
   }
 
   claim if move is :write {
-    (result is none) == (is_open or saved.ending?.outcome is some(:completed | :canceled(..)))
+    (result is none)
+      == (is_open
+        or saved.ending?.outcome is some(:completed | :canceled(_) | :canceled_delivered(_)))
   }
 
-  if move is :write and saved.ending?.outcome == :completed { return none }
+  if move is :write and saved.ending is some(ending) and keeps_messages_open(ending.outcome) {
+    return none
+  }
+
   stage_refusal(move, saved.stage()) else seat_refusal(saved, seat, move, now)
+}
+
+// After these, books or money may still have to be sent on or back.
+fn keeps_messages_open(outcome: Outcome) -> Bool {
+  outcome is :completed | :canceled(_) | :canceled_delivered(_)
 }
 
 // The first row that matches wins.

@@ -12,6 +12,8 @@ import ./account { signed_in }
 import ./invitations { Pair, outcome_of }
 import ./main { play_on }
 import ./shelves { listing_of }
+import ./referrals { cancel_as_admin }
+import ./messages
 import ./moves
 import ./settlements
 
@@ -50,5 +52,14 @@ test "an old cancellation moves no shelf, though the buyer had confirmed" with t
     expect listing_of(pair.bo, pair.work).volumes == [4, 5, 6]
     expect pair.bo.open_tab("/settlements/{id}")
       .has_text(css(".panel"), "Both shelves were left as they were listed.")
+    pair.bo.send(Server.messages.send(id, "Please send them back."))
+  })
+}
+
+test "an old settlement that's canceled now moves the shelves, as a new one does" {
+  play_upgraded("Delivered", (pair, id) => {
+    cancel_as_admin(id)
+    expect listing_of(pair.ann, pair.work).volumes == [1, 2, 3, 4, 5, 6]
+    expect listing_of(pair.bo, pair.work).volumes == [4]
   })
 }

@@ -83,9 +83,29 @@ pub view EndedPanel(shown: ShownSettlement) {
     <CompleteSet shown={shown} deal={deal}/>
   } else {
     <h2>{how_it_ended(shown, ending.outcome)}</h2>
-    if ending.outcome is :canceled(reason) { <p class="written">{reason}</p> }
-    <p class="muted">"Both shelves were left as they were listed."</p>
+    if ending.outcome is :canceled(reason) | :canceled_delivered(reason) {
+      <p class="written">{reason}</p>
+      <Aftermath shown={shown} moved_shelves={ending.outcome is :canceled_delivered(_)}/>
+    } else {
+      <p class="muted">"Both shelves were left as they were listed."</p>
+    }
   }
+}
+
+// What a cancellation did to the shelves.
+view Aftermath(shown: ShownSettlement, moved_shelves: Bool) {
+  <p class="aftermath">
+    if moved_shelves and shown.deal is some(deal) {
+      "{subject(shown, deal.buyer)} had received {volumes.describe(deal.sale.volumes)}, so both shelves were changed as in the sale."
+    } else {
+      "Both shelves were left as they were listed."
+    }
+    if shown.seat is not none {
+      " If the books are elsewhere, "
+      <a href="/works/{shown.work.id}">"correct your own shelf"</a>
+      "."
+    }
+  </p>
 }
 
 fn headline(shown: ShownSettlement, deal: Deal) -> Text {

@@ -60,7 +60,7 @@ pub fn how_it_ended(shown: ShownSettlement, outcome: Outcome) -> Text {
     :declined => "{subject(shown, shown.inviter.other())} declined the invitation."
     :withdrawn => "{subject(shown, shown.inviter)} withdrew the invitation."
     :called_off(by) => "{subject(shown, by)} called it off."
-    :canceled(_) => "A librarian canceled it."
+    :canceled(_) | :canceled_delivered(_) => "A librarian canceled it."
     :unanswered => "{subject(shown, :namer)} closed it, since the price went unanswered."
   }
 }

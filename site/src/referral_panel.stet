@@ -1,6 +1,7 @@
 // Asking a librarian for help with a settlement, and the librarian's answer.
 import calls
-import ../../src/referrals
+import ../../share/volumes
+import ../../src/referrals { Standing }
 import ../../src/settlements { ShownSettlement }
 import ./wording { subject }
 
@@ -30,12 +31,21 @@ pub view ReferralPanel(shown: ShownSettlement) {
 }
 
 view CancelForm(shown: ShownSettlement) {
-  live decision = calls.deciding_on(shown.moved_at)
+  live have_volumes_come = shown.volumes_came_at is not none
+  live standing = Standing { moved_at: shown.moved_at, have_volumes_come: @have_volumes_come }
+  live decision = calls.deciding_on(@standing)
 
   <form on.submit={await Server.referrals.cancel(shown.id, @decision.seen, form)}>
     <ReasonField label="Why are you canceling it?"/>
+    <p class="consequence">
+      if @have_volumes_come and shown.deal is some(deal) {
+        "{subject(shown, deal.buyer)} has received {volumes.describe(deal.sale.volumes)}, so canceling will change both shelves as in the sale."
+      } else {
+        "Nobody has confirmed receiving any volumes, so canceling will leave both shelves as they were listed."
+      }
+    </p>
     <p class="muted">
-      "Both will see this. Canceling frees both shelves as they were listed, and can't be undone. To write to them first, see "
+      "Both will see your reason. Canceling frees both shelves, and can't be undone. To write to them first, see "
       <a href="/people">"People"</a>
       "."
     </p>
