@@ -92,15 +92,15 @@ expect standard_works
   .all()
   .all(work => work.headwords.size is 0 or work.headwords.size == work.volume_count)
 
-// Has the admin change how many volumes a work has.
-pub fn recount(id: Str, volume_count: Int) {
+// Has the admin change a work's entry.
+pub fn revise(id: Str, revised: fn(Details) -> Details) {
   admin = signed_in("admin")
   was = admin.send(Server.catalog.details(id))
-  _ = admin.send(Server.catalog.update(id, Edit.of(was, Details {
-    ..was,
-    volume_count,
-    contents: "",
-  })))
+  _ = admin.send(Server.catalog.update(id, Edit.of(was, revised(was))))
+}
+
+pub fn recount(id: Str, volume_count: Int) {
+  revise(id, was => Details { ..was, volume_count, contents: "" })
 }
 
 test "a work can grow, but can't lose a volume that someone has listed" {

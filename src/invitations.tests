@@ -1,10 +1,11 @@
 import tasks
 import server/scenarios { TestClient, wait }
 import ./account { joined, signed_in }
-import ./catalog { cataloged, recount }
+import ./catalog { Details, cataloged, recount, revise }
 import ./main { play }
 import ./settlement { Outcome }
 import ./shelves { listing_of, owner_of, shelve }
+import ./work { Edition, Title }
 import ./board
 import ./settlements
 import ./moves
@@ -105,6 +106,29 @@ test "an invitation can't be accepted once a holding or the work has changed" {
     expect obstacle_to(bo, id) == :holding_changed
     expect bo.send(Server.settlements.one(id)).moves == [:decline, :write]
     expect bo.send(Server.invitations.accept(id)) fails e and e.message.contains("have changed")
+  })
+}
+
+test "an invitation can't be accepted while its title or edition differs, but its language may" {
+  play(() => {
+    Pair { work, ann, bo } = matched_pair()
+    revise(work, was => Details { ..was, edition: "2nd, 1989" })
+    id = invite(ann, work, "bo")
+    (title, edition): (Title, Edition) =
+      each(("English Dialect Dictionary", "Reprint, 1961"), ("Dialect Words", "2nd, 1989"))
+    revise(work, was => Details { ..was, title, edition })
+    expect bo.send(Server.invitations.accept(id)) fails e
+      and e.message == "The catalog's entry has changed since this was sent."
+    expect bo.send(Server.settlements.one(id)).moves == [:decline, :write]
+
+    revise(work, was => Details {
+      ..was,
+      title: "English Dialect Dictionary",
+      edition: "2nd, 1989",
+    })
+
+    revise(work, was => Details { ..was, language: "Scots" })
+    bo.send(Server.invitations.accept(id))
   })
 }
 

@@ -11,7 +11,7 @@ import ./referrals { cancel_as_admin, disputed }
 with scenarios
 
 // Returns the text of each mail that they've been sent.
-fn mail_to(name: Str, since: Checkpoint) -> List<Text> {
+pub fn mail_to(name: Str, since: Checkpoint) -> List<Text> {
   wait(10s)
   sent = since.outgoing_calls("MAIL {name}@example.com")
   List.filled_by(sent.size, i => copy last_as_reply(sent[..i + 1]).body)

@@ -1,10 +1,13 @@
 import test_tabs { css }
-import server/scenarios { TestClient, becomes_true, wait }
-import ./account { joined }
+import server/scenarios { TestClient, becomes_true, checkpoint, kill, start, wait }
+import ./account { joined, signed_in }
+import ./catalog { Details, revise }
 import ./invitations { invite, matched_pair }
 import ./main { play }
 import ./moves { priced }
+import ./notices { mail_to }
 import ./shelves { owner_of }
+import ./referrals
 
 with scenarios
 
@@ -56,5 +59,37 @@ test "the list has each settlement's total, and the first screen those that wait
     expect tab.texts(css("tbody td")).chunks(5).map(row => row[1..4].join(" | ")).list()
       == ["bo | Send, and confirm the payment | €37.50", "bo | Declined | "]
     expect joined("cy").open_tab("/settlements").is_visible("No settlements yet")
+  })
+}
+
+test "a settlement keeps its title and edition for good, wherever it's shown" with test_tabs {
+  play(() => {
+    (pair, agreed) = (matched_pair(), "English Dialect Dictionary")
+    revise(pair.work, was => Details { ..was, edition: "2nd, 1989" })
+    id = priced(pair, price: 40)
+    tab = pair.ann.open_tab("/settlements/{id}")
+    expect tab.count(css(".revised")) == 0
+
+    revise(pair.work, was => Details { ..was, title: "Dialect Words", edition: "Reprint, 1961" })
+    wait(10s)
+    expect tab.texts(css("h1, h1 + p")) == [agreed, "2nd, 1989"]
+    expect tab.texts(css(".revised"))
+      == ["The catalog now lists this work as Dialect Words (Reprint, 1961)."]
+    tab.close()
+
+    since = checkpoint()
+    pair.bo.send(Server.moves.choose(id, :sell))
+    expect mail_to("ann", since)[0].lines()[0] == "{agreed}, with bo"
+    pair.bo.send(Server.referrals.ask(id, "Which edition?"))
+    expect signed_in("admin").send(Server.referrals.waiting())[0].title == agreed
+
+    pair.ann.send(Server.moves.confirm_volumes(id))
+    pair.bo.send(Server.moves.confirm_payment(id))
+    kill()
+    start([])
+    for party in [copy pair.ann, copy pair.bo] {
+      expect party.send(Server.settlements.mine())[0].title == agreed
+      expect party.open_tab("/settlements/{id}").texts(css("h1, h1 + p")) == [agreed, "2nd, 1989"]
+    }
   })
 }
