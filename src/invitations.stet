@@ -34,7 +34,8 @@ export mutation send(
   (work_id, partner_id) = (seen.value.work_id, seen.value.partner_id)
   if partner_id == tx.user_id { fail calls.invalid("You can't settle with yourself.") }
   if db.departures.has(partner_id) { fail calls.invalid("They have left the board.") }
-  volume_count = access.work(db, work_id).volume_count
+  work = access.work(db, work_id)
+  (citation, volume_count) = (work.citation(), work.volume_count)
   own = free_party(db, work_id, tx.user_id, whose: "Your")
   partner = free_party(db, work_id, partner_id, whose: "Their")
   seen.check_unchanged(Pairing {
@@ -53,7 +54,7 @@ export mutation send(
   check_not_repeated(db, tx, work_id, partner_id)
   id = tx.new_id()
   if db.settlements.has(id) { panic("a new id isn't in use") }
-  terms = Terms { work_id, volume_count, currency, namer, chooser, inviter: seat }
+  terms = Terms { work_id, volume_count, currency, namer, chooser, inviter: seat, citation }
   settling.save(edit db, edit tx, id, Settlement { terms, invited_at: tx.now })
   id
 }

@@ -2,11 +2,14 @@
 // Nothing calls this code. Each function calls an export as the page would, and claims to return
 // true. None asks access.stet who may see what, so that one slip can't be in both.
 import server/backend { Now, Staff, User }
+import ../share/line
+import ./access { Viewer }
 import ./messages { ShownMessage }
 import ./referrals
 import ./settlement { Settlement }
 import ./settlements
 import ./state { Message, State }
+import ./work { Citation }
 
 type Outcome<T, E> = replied(T) | refused(E)
 
@@ -128,4 +131,51 @@ pub fn lists_all_referred(db: State, staff: Staff, id: Text) -> ProofOnly<Bool> 
     and not is_party(User.of_staff(staff).id, saved)
   listed = referrals.waiting(staff, db) catch _ { return proof_only(not db.is_valid()) }
   proof_only(not is_waiting or any request in listed { request.id == id })
+}
+
+// ## The title and edition that were agreed
+
+// They're the catalog's only if the invitation saved none.
+spec fn agreed_citation(db: State, id: Str) -> Citation? {
+  terms = try db.on_record(id)?.terms
+  if terms.citation is not none { terms.citation } else { db.works.row(terms.work_id)?.citation() }
+}
+
+pub fn shows_agreed_citation(db: State, user: User, now: Now, id: Text) -> ProofOnly<Bool>
+    fails nothing {
+  claim result
+
+  shown = settlements.one(user, db, now, id) catch _ { return proof_only(true) }
+  proof_only(
+    agreed_citation(db, id) is some(agreed)
+      and shown.work.title == agreed.title
+      and shown.work.edition == agreed.edition
+  )
+}
+
+spec fn is_agreed_title(db: State, id: Str, title: Str) -> Bool {
+  agreed_citation(db, id) is some(agreed) and title == line.flatten(agreed.title)
+}
+
+pub fn lists_agreed_titles(db: State, user: User, now: Now) -> ProofOnly<Bool> fails nothing {
+  claim result
+
+  listed = settlements.mine(user, db, now) catch _ { return proof_only(true) }
+  proof_only(every summary in listed { is_agreed_title(db, summary.id, summary.title) })
+}
+
+// A mail is written from this summary.
+pub fn mails_agreed_title(db: State, who: Viewer, id: Text, now: Moment) -> ProofOnly<Bool>
+    fails nothing {
+  claim result
+
+  summary = settlements.summary_for(db, who, id, now) else return proof_only(true)
+  proof_only(is_agreed_title(db, id, summary.title))
+}
+
+pub fn refers_agreed_titles(db: State, staff: Staff) -> ProofOnly<Bool> fails nothing {
+  claim result
+
+  listed = referrals.waiting(staff, db) catch _ { return proof_only(true) }
+  proof_only(every request in listed { agreed_citation(db, request.id)?.title == request.title })
 }

@@ -106,6 +106,14 @@ pub State is saved_state.Stored {
     kept_free = tx.keeps_rule("a settlement begins only on free holdings", free)
     proved require kept_free
 
+    cited = all_steps(before, after, tx, step => {
+      terms = step.was.terms
+      not step.is_accepting() or terms.citation is none or cites_catalog(before, terms)
+    })
+
+    kept_cited = tx.keeps_rule("a settlement begins only on the edition that it showed", cited)
+    proved require kept_cited
+
     present = all_steps(before, after, tx, step => {
       terms = step.was.terms
       not step.is_accepting()
@@ -248,7 +256,13 @@ fn is_fair_invitation(before: State, saved: Settlement, tx: saved_state.Tx) -> B
   saved == Settlement { terms, invited_at: tx.now }
     and terms.party(terms.inviter).id == tx.user_id
     and before.can_begin(terms)
+    and cites_catalog(before, terms)
     and shelves_match(terms)
+}
+
+fn cites_catalog(db: State, terms: Terms) -> Bool {
+  work = db.works.get(terms.work_id) else return false
+  terms.citation is some(cited) and cited.title == work.title and cited.edition == work.edition
 }
 
 // Whether this change begins or ends that settlement, and the holding is one of its two.

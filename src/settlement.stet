@@ -2,12 +2,13 @@
 import ../share/sale { Currency, Price, Sale }
 import ../share/seat { Seat }
 import ./holding { Holding, HoldingKey, Listing }
-import ./work { VolumeCount }
+import ./work { Citation, VolumeCount }
 
 // `listing` is their holding as it was when the invitation was sent.
 pub data Party { id: Text, listing: Listing }
 
-// All that the two agree to.
+// All that the two agree to. `citation` is the work's when the invitation was sent, or none if an
+// older release sent it.
 pub data Terms {
   work_id: Text,
   volume_count: VolumeCount,
@@ -15,6 +16,7 @@ pub data Terms {
   namer: Party,
   chooser: Party,
   inviter: Seat,
+  citation: Citation? = none,
 } where namer.id != chooser.id
 
 pub fn Terms.party(self, seat: Seat) -> read Party {

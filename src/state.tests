@@ -3,6 +3,7 @@
 
 import ./settlement { Deal, Ending, Offer, Outcome, Referral, Stage }
 import ./turns { settlement_at }
+import ./work { Citation }
 
 const start = Moment.epoch()
 const librarian = Role.librarian.rank()
@@ -128,6 +129,25 @@ test "a settlement begins as an invitation to a match" {
   expect broken_rule(with_gap, "ann", db => put(edit db, "s", hopeful)) == rule
 }
 
+test "an invitation has the title and edition that the work then has" {
+  var invitation = settlement_at(:invited)
+  invitation.terms.citation = each(none, some(Citation { title: "Glossary", edition: "Reprint" }))
+  expect broken_rule(cataloged(), "ann", db => put(edit db, "s", invitation))
+    == "a settlement begins as an invitation to a match"
+}
+
+test "a settlement begins only on the edition that it showed" {
+  var before = settling(:invited)
+  before.works.put(
+    "w",
+    each(Work { ..work_of(4), title: "Words" }, Work { ..work_of(4), edition: "2nd" }),
+  )
+  expect broken_rule(before, "bo", db => {
+    put(edit db, "s", settlement_at(:pricing))
+    bind_holdings(edit db, "s")
+  }) == "a settlement begins only on the edition that it showed"
+}
+
 test "a price never changes" {
   rule = "a price never changes"
   expect broken_by(each("ann", "bo"), :choosing, it => { it.offer = offer_of(31) }) == rule
@@ -137,6 +157,8 @@ test "a price never changes" {
 test "what has happened stays on record" {
   rule = "what has happened stays on record"
   expect broken_by("ann", :pricing, it => { it.terms.currency = :usd }) == rule
+  expect broken_by("ann", :pricing, it => { it.terms.citation = none }) == rule
+  expect broken_by("ann", :pricing, it => { it.terms.volume_count = 5 }) == rule
   expect broken_by("bo", :handover, it => { it.deal = it.terms.deal(30, :sell, start) }) == rule
   expect broken_by("bo", :ended, it => { it.ending = none }) == rule
   expect broken_rule(settling(:ended), "ann", db => db.settlements.remove("s")) is not none

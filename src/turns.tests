@@ -1,5 +1,6 @@
 import ./holding { Listing }
 import ./settlement { Ending, Offer, Party, Terms }
+import ./work { Citation }
 
 const start = Moment.epoch()
 
@@ -13,6 +14,7 @@ pub fn settlement_at(stage: Stage) -> Settlement {
     namer: Party { id: "ann", listing: Listing { volumes: [1, 2] } },
     chooser: Party { id: "bo", listing: Listing { volumes: [2, 3, 4] } },
     inviter: :namer,
+    citation: Citation { title: "Glossary", edition: "" },
   }
 
   var saved = Settlement { terms, invited_at: start }

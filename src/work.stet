@@ -20,3 +20,12 @@ pub data Work {
   volume_count: VolumeCount,
   headwords: List<Text> = [],
 }
+
+// What tells a reader which books are meant.
+pub data Citation { title: Title, edition: Edition }
+
+pub fn Work.citation(self) -> Citation {
+  claim result.title == @title and result.edition == @edition
+
+  Citation { title: @title, edition: @edition }
+}
