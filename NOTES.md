@@ -10,7 +10,6 @@ Each has the answer that the app gives today.
 - **When do the volumes change hands?** The choice is binding at once. The shelves change when the buyer has confirmed the volumes and the seller has confirmed the payment. The app moves no money, and leaves postage to the two of them.
 - **Is someone with a complete set a match?** No. They'd have nothing to buy, so the namer would know their side.
 - **How much of a settlement may others work out?** Anyone sees that a holding is in one, and the shelves show who bought once a sale is complete. A librarian who tries to remove a work that nobody owns is told if it has ever had an invitation, though not whose.
-- **Should a settlement keep the title and edition that were agreed?** Today it shows the catalog's current entry. So another librarian's correction changes what a settlement says was sold, and so does a party's own before it's accepted or after it has ended. The alternative is to save the entry with the invitation.
 - **May two people have the same name?** Yes, even "Admin", and a scholar sees nothing else of a partner before paying them. The alternative is unique names, or showing partners each other's address.
 - **Should anyone be able to join?** Today they can, so every limit can be multiplied by more accounts. Each account can add about 2 MB of messages a day, which are kept in memory for good, and can cause about 60 mails a day to one match, who can't block it. A librarian could also use a second account to get round the rules on their own settlements, and an admin can demote every other librarian. The alternative is to invite everyone, by `anyone_may_join` in share/joining.stet.
 - **Should a settlement that has no price ever lapse?** Today only its parties can end it. If both go silent or are disabled, that work's number of volumes can never be corrected. The alternative is a deadline, or letting a librarian cancel it.
@@ -34,7 +33,8 @@ Holdings:
 Settlements:
 
 - A settlement is between two people whose holdings are both incomplete, and make a complete set together.
-- It starts only when the person who was invited accepts, on the holdings that the invitation showed.
+- It starts only when the person who was invited accepts, on the title, edition and holdings that the invitation showed.
+- The title, edition and number of volumes that we agreed on never change in our settlement, wherever it's shown or mailed. One whose invitation was sent before titles were saved shows the catalog's title and edition.
 - Only the agreed person names the price, after both have agreed and before the direction is known.
 - The price never changes once it's named.
 - Only the other person chooses whether to buy or sell, and only once.
@@ -48,7 +48,8 @@ Settlements:
 - A settlement that has ended is never changed or deleted.
 
 ## Other rules that a user would notice
-- An invitation can't be accepted while either holding is in another settlement, or differs from what it showed. It stays until it's declined or withdrawn, and can be accepted once that's over.
+- An invitation can't be accepted while either holding is in another settlement, or while a holding or the work's title, edition or number of volumes differs from what it showed. Any difference counts, even of case or spacing. It says why, stays until it's declined or withdrawn, and can be accepted once that's over.
+- A settlement's screen also gives the catalog's title and edition where they now differ. The headwords on its spines are always the catalog's.
 - Nobody sends more than 20 invitations in 24 hours.
 - The invitation names the currency: euros, pounds, US dollars or Swiss francs. A price is from 0.01 to 100,000, and may be typed with a decimal comma, but with no mark for thousands.
 - An overdue price can still be answered until its namer closes the settlement.

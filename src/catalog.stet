@@ -33,8 +33,8 @@ fn details_of(work: Work) -> Details {
 
 pub data ShownWork {
   id: Text,
-  title: Text,
-  edition: Text,
+  title: Title,
+  edition: Edition,
   language: Text,
   volume_count: Int,
   headwords: List<Text>,

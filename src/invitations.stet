@@ -10,10 +10,12 @@ import ./settlement { Party, Settlement, Terms }
 import ./settling
 import ./state { State }
 import ./turns { Obstacle }
+import ./work { Citation }
 
-// The two holdings that the inviter was looking at.
+// The work and the two holdings that the inviter was looking at.
 pub data Pairing {
   work_id: Text,
+  citation: Citation,
   volume_count: Int,
   own: Listing,
   partner_id: Text,
@@ -40,6 +42,7 @@ export mutation send(
   partner = free_party(db, work_id, partner_id, whose: "Their")
   seen.check_unchanged(Pairing {
     work_id,
+    citation,
     volume_count,
     own: own.listing,
     partner_id,
@@ -95,7 +98,8 @@ pub fn obstacle(db: State, saved: Settlement) -> Obstacle? {
   if db.can_begin(saved.terms) { return none }
   is_busy =
     Seat.all.any(seat => db.holdings.get(saved.terms.holding_key(seat))?.settlement_id is not none)
-  if is_busy { :in_another_settlement } else { :holding_changed }
+  if is_busy { return :in_another_settlement }
+  if db.is_revised(saved.terms) { :entry_changed } else { :holding_changed }
 }
 
 // An invitation's terms never change, so its id is enough to say what's being accepted.
@@ -105,6 +109,8 @@ export mutation accept(edit db: State, edit tx: Tx, id: Text) {
     some(:in_another_settlement) =>
       fail calls.invalid("One of you is in another settlement for this work.")
     some(:holding_changed) => fail calls.invalid("The volumes have changed since this was sent.")
+    some(:entry_changed) =>
+      fail calls.invalid("The catalog's entry has changed since this was sent.")
     some(:partner_left) => fail calls.invalid("They have left the board.")
     none => settling.begin(edit db, edit tx, id, invitation)
   }

@@ -23,9 +23,11 @@ pub fn matched_pair() -> Pair {
 pub fn pairing(inviter: TestClient, work_id: Str, partner: Str) -> Pairing {
   owners = inviter.send(Server.board.other_owners(work_id))
   owner = owners.first_where(it => it.name == partner) else panic("they have none of it")
+  work = inviter.send(Server.catalog.one(work_id))
   Pairing {
     work_id,
-    volume_count: inviter.send(Server.catalog.one(work_id)).volume_count,
+    citation: Citation { title: work.title, edition: work.edition },
+    volume_count: work.volume_count,
     own: listing_of(inviter, work_id),
     partner_id: owner.id,
     theirs: owner.listing,
@@ -129,6 +131,20 @@ test "an invitation can't be accepted while its title or edition differs, but it
 
     revise(work, was => Details { ..was, language: "Scots" })
     bo.send(Server.invitations.accept(id))
+  })
+}
+
+test "nobody invites on an edition that they haven't seen, but they may invite afresh on it" {
+  play(() => {
+    Pair { work, ann, bo } = matched_pair()
+    (_, stale) = (invite(ann, work, "bo"), Seen.of(pairing(ann, work, "bo")))
+    revise(work, was => Details { ..was, edition: "Reprint, 1961" })
+    expect ann.send(Server.invitations.send(stale, :namer, :eur)) fails e
+      and e.code == "changed_elsewhere"
+
+    id = invite(ann, work, "bo")
+    bo.send(Server.invitations.accept(id))
+    expect bo.send(Server.settlements.one(id)).citation.edition == "Reprint, 1961"
   })
 }
 

@@ -136,7 +136,7 @@ pub fn lists_all_referred(db: State, staff: Staff, id: Text) -> ProofOnly<Bool> 
 // ## The title and edition that were agreed
 
 // They're the catalog's only if the invitation saved none.
-spec fn agreed_citation(db: State, id: Str) -> Citation? {
+spec fn agreed_citation(db: State, id: Text) -> Citation? {
   terms = try db.on_record(id)?.terms
   if terms.citation is not none { terms.citation } else { db.works.row(terms.work_id)?.citation() }
 }
@@ -146,14 +146,10 @@ pub fn shows_agreed_citation(db: State, user: User, now: Now, id: Text) -> Proof
   claim result
 
   shown = settlements.one(user, db, now, id) catch _ { return proof_only(true) }
-  proof_only(
-    agreed_citation(db, id) is some(agreed)
-      and shown.work.title == agreed.title
-      and shown.work.edition == agreed.edition
-  )
+  proof_only(agreed_citation(db, id) == shown.citation)
 }
 
-spec fn is_agreed_title(db: State, id: Str, title: Str) -> Bool {
+spec fn is_agreed_title(db: State, id: Text, title: Str) -> Bool {
   agreed_citation(db, id) is some(agreed) and title == line.flatten(agreed.title)
 }
 

@@ -29,6 +29,8 @@ pub fn invites(
   proof_only(
     db.on_record(id)?.terms is some(terms)
       and terms.work_id == seen.value.work_id
+      and terms.citation == seen.value.citation
+      and terms.volume_count == seen.value.volume_count
       and terms.currency == currency
       and terms.party(seat) == Party { id: tx.user_id, listing: seen.value.own }
       and terms.party(seat.other())

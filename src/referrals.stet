@@ -22,7 +22,7 @@ export query waiting(staff: Staff, db: State) -> List<Request> {
     Referral { by, reason, at } = saved.referral else panic("help was asked for")
     Request {
       id,
-      title: access.work(db, saved.terms.work_id).title,
+      title: db.citation(saved.terms).title,
       asker: account.name_of(db, saved.terms.party(by).id),
       other: account.name_of(db, saved.terms.party(by.other()).id),
       reason,

@@ -261,7 +261,7 @@ test "a librarian can't change which edition they're buying or selling, but anot
     reprint = Edit.of(was, Details { ..was, edition: "Paperback reprint" })
     expect librarian.send(Server.catalog.update(pair.work, reprint)) fails e
       and e.message == "You're settling this work, so another librarian has to change it."
-    expect pair.ann.send(Server.settlements.one(id)).work.edition == "Wright, 1898–1905"
+    expect pair.ann.send(Server.settlements.one(id)).cataloged.edition == "Wright, 1898–1905"
     _ = signed_in("admin").send(Server.catalog.update(pair.work, reprint))
   })
 }

@@ -99,13 +99,6 @@ pub State is saved_state.Stored {
     kept_endings = tx.keeps_rule("nobody walks away from a price", endings)
     proved require kept_endings
 
-    free = all_steps(before, after, tx, step => {
-      not step.is_accepting() or before.can_begin(step.was.terms)
-    })
-
-    kept_free = tx.keeps_rule("a settlement begins only on free holdings", free)
-    proved require kept_free
-
     cited = all_steps(before, after, tx, step => {
       terms = step.was.terms
       not step.is_accepting() or terms.citation is none or cites_catalog(before, terms)
@@ -113,6 +106,13 @@ pub State is saved_state.Stored {
 
     kept_cited = tx.keeps_rule("a settlement begins only on the edition that it showed", cited)
     proved require kept_cited
+
+    free = all_steps(before, after, tx, step => {
+      not step.is_accepting() or before.can_begin(step.was.terms)
+    })
+
+    kept_free = tx.keeps_rule("a settlement begins only on free holdings", free)
+    proved require kept_free
 
     present = all_steps(before, after, tx, step => {
       terms = step.was.terms

@@ -13,6 +13,7 @@ import ./settlement { Deal, Ending, Offer, Party, Referral, Settlement, Stage }
 import ./state { State }
 import ./status
 import ./turns { Move, Obstacle }
+import ./work { Citation }
 
 // `is_live` is false once it has ended, and while it's an invitation that can't be accepted.
 pub data Summary {
@@ -48,13 +49,12 @@ pub fn summary_for(db: State, who: Viewer, id: Str, now: Moment) -> Summary? {
 
 fn summary(db: State, id: Str, saved: Settlement, seat: Seat, now: Moment) -> Summary {
   (terms, obstacle) = (saved.terms, invitations.obstacle(db, saved))
-  work = db.works.get(terms.work_id) else panic("a work that has settlements stays")
   partner_id = terms.party(seat.other()).id
   moves = turns.allowed(saved, seat, now, obstacle)
   Summary {
     id,
     work_id: terms.work_id,
-    title: line.flatten(work.title),
+    title: line.flatten(db.citation(terms).title),
     partner_id,
     partner: account.name_of(db, partner_id),
     status: status.describe(saved, seat, moves, obstacle),
@@ -71,11 +71,12 @@ fn summary(db: State, id: Str, saved: Settlement, seat: Seat, now: Moment) -> Su
 
 pub data ShownParty { name: Line, listing: Listing }
 
-// `volume_count` is what the work had at the time, and `seat` is the user's own. A librarian who
-// was asked for help has none.
+// `citation` and `volume_count` are what was agreed, and `cataloged` is the work as it is now.
+// `seat` is the user's own. A librarian who was asked for help has none.
 pub data ShownSettlement {
   id: Text,
-  work: ShownWork,
+  cataloged: ShownWork,
+  citation: Citation,
   volume_count: Int,
   currency: Currency,
   namer: ShownParty,
@@ -103,7 +104,8 @@ export query one(user: User, db: State, now: Now, id: Text) -> ShownSettlement {
   obstacle = invitations.obstacle(db, saved)
   ShownSettlement {
     id,
-    work: catalog.shown(db, terms.work_id),
+    cataloged: catalog.shown(db, terms.work_id),
+    citation: db.citation(terms),
     volume_count: terms.volume_count,
     currency: terms.currency,
     namer: shown_party(db, terms.namer),

@@ -2,7 +2,7 @@
 import test_tabs { BrowserTab, css }
 import server/scenarios { becomes_true, wait }
 import ./account { joined_as }
-import ./catalog { Details, cataloged }
+import ./catalog { Details, cataloged, revise }
 import ./invitations { Pair, invite, matched_pair }
 import ./main { play }
 import ./moves { priced }
@@ -74,6 +74,19 @@ test "someone who accepts just as the volumes change is told so, and can decline
       and not tab.is_visible("Accept")
     tab.click("Decline")
     expect record(tab) == ["ann sent the invitation.", "You declined the invitation."]
+  })
+}
+
+test "someone who is invited is told when the catalog's entry has changed" {
+  play(() => {
+    pair = matched_pair()
+    id = invite(pair.ann, pair.work, "bo")
+    revise(pair.work, was => Details { ..was, edition: "" })
+    tab = pair.bo.open_tab("/settlements/{id}")
+    expect tab.has_text(css(".panel .alert"), "the catalog's entry has changed")
+      and not tab.is_visible("Accept")
+    expect tab.texts(css(".revised"))
+      == ["The catalog now lists this work as English Dialect Dictionary, with no edition."]
   })
 }
 

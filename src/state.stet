@@ -17,7 +17,7 @@ import ./holding { Holding, HoldingKey }
 import ./roles { Role }
 import ./settlement { Settlement, Terms }
 import ./step { Step }
-import ./work { Work }
+import ./work { Citation, Work }
 
 // A form shows the message that follows each `where`.
 pub type UserName = Text
@@ -147,9 +147,22 @@ pub fn State.has_holdings(self, terms: Terms, settlement_id: Text?) -> Bool {
       == Holding { listing: terms.chooser.listing, settlement_id }
 }
 
+// The title and edition to show for a settlement. They're the catalog's only if it saved none.
+pub fn State.citation(self, terms: Terms) -> Citation {
+  if terms.citation is some(agreed) { return agreed }
+  @works.get(terms.work_id)?.citation() else panic("a work that has settlements stays")
+}
+
+// Whether the catalog's title or edition differs from the one that these terms saved.
+pub fn State.is_revised(self, terms: Terms) -> Bool {
+  terms.citation is not none and @works.get(terms.work_id)?.citation() != terms.citation
+}
+
 // Whether an invitation on these terms could be accepted now.
 pub fn State.can_begin(self, terms: Terms) -> Bool {
-  @has_holdings(terms, none) and @works.get(terms.work_id)?.volume_count == terms.volume_count
+  @has_holdings(terms, none)
+    and @works.get(terms.work_id)?.volume_count == terms.volume_count
+    and not @is_revised(terms)
 }
 
 pub const database = saved_state.Database<State>.new()

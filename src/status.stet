@@ -38,6 +38,7 @@ table obstacle_words(obstacle: Obstacle) -> Text {
   :in_another_settlement => "On hold"
   :partner_left          => "They have left"
   :holding_changed       => "Out of date"
+  :entry_changed         => "Out of date"
 }
 
 table prompt(move: Move) -> Text? {

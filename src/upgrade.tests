@@ -9,6 +9,7 @@
 import test_tabs { css }
 import server/scenarios { wait }
 import ./account { signed_in }
+import ./catalog { Details, revise }
 import ./invitations { Pair, outcome_of }
 import ./main { play_on }
 import ./shelves { listing_of }
@@ -43,6 +44,20 @@ test "an old settlement that has a price goes on to its sale" {
     expect outcome_of(ann, id) == :completed
     expect listing_of(ann, work).volumes == [1, 2, 3, 4, 5, 6]
     expect listing_of(bo, work).volumes == [4]
+  })
+}
+
+test "an old settlement or invitation goes on showing the catalog's entry" with test_tabs {
+  title = each("Invited", "Priced", "Canceled")
+  play_upgraded(title, (pair, id) => {
+    tab = pair.bo.open_tab("/settlements/{id}")
+    expect tab.texts(css("h1, h1 + p")) == [title, "2nd, 1989"]
+    revise(pair.work, was => Details { ..was, title: "Dialect Words", edition: "Reprint, 1961" })
+    if title == "Invited" { pair.bo.send(Server.invitations.accept(id)) }
+    tab.reload()
+    expect tab.texts(css("h1, h1 + p")) == ["Dialect Words", "Reprint, 1961"]
+    expect tab.count(css(".revised")) == 0
+    expect pair.ann.send(Server.settlements.mine()).any(it => it.title == "Dialect Words")
   })
 }
 

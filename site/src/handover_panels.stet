@@ -102,7 +102,7 @@ view Aftermath(shown: ShownSettlement, moved_shelves: Bool) {
     }
     if shown.seat is not none {
       " If the books are elsewhere, "
-      <a href="/works/{shown.work.id}">"correct your own shelf"</a>
+      <a href="/works/{shown.cataloged.id}">"correct your own shelf"</a>
       "."
     }
   </p>
@@ -125,6 +125,6 @@ view CompleteSet(shown: ShownSettlement, deal: Deal) {
     bought={deal.sale.volumes}
     cloth={cloth_of(shown, deal.buyer)}
     scale={:large}
-    headwords={shown.work.headwords}
+    headwords={shown.cataloged.headwords}
   />
 }

@@ -23,6 +23,9 @@ pub view InvitationPanel(shown: ShownSettlement) {
     some(:holding_changed) => <p class="alert warning">
       "This is out of date, because the volumes have changed since it was sent. If you still match, send a new invitation."
     </p>
+    some(:entry_changed) => <p class="alert warning">
+      "This is out of date, because the catalog's entry has changed since it was sent. If it still describes your books, send a new invitation."
+    </p>
     some(:partner_left) => <p class="alert warning">"{@partner} has left the board."</p>
     none => <p class="muted">
       "Accepting reserves both shelves for this settlement. Either of you can call it off until the price is named."

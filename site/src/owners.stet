@@ -6,6 +6,7 @@ import ../../src/catalog { ShownWork }
 import ../../src/holding { Listing }
 import ../../src/invitations { Pairing }
 import ../../src/settlements { Summary }
+import ../../src/work { Citation }
 import ./invite_dialog { InviteDialog }
 import ./layout { Empty }
 import ./own_shelf { Remarks }
@@ -46,6 +47,7 @@ view Match(work: ShownWork, own: Listing, owner: Owner, current: List<Summary>) 
   var is_inviting = false
   live pairing = Pairing {
     work_id: work.id,
+    citation: Citation { title: work.title, edition: work.edition },
     volume_count: work.volume_count,
     own,
     partner_id: owner.id,

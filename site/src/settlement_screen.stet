@@ -1,5 +1,6 @@
 // One settlement: how far it has come, what's to be done next, and the two shelves.
 import icons { Icon }
+import ../../share/line
 import ../../share/seat { Seat }
 import ../../share/volumes
 import ../../src/settlements { ShownSettlement }
@@ -17,17 +18,18 @@ import ./wording { cloth_of, near_seat, party, partner_name, subject }
 view SettlementScreen(id: Text) at "/settlements/{id}" in Shell {
   live shown = await Server.settlements.one(id)
 
-  <title>"Settling {@shown.work.title}"</title>
+  <title>"Settling {@shown.citation.title}"</title>
   <header>
     <hgroup>
       <p class="eyebrow">
         if @shown.seat is none { "{@shown.namer.name}'s settlement" } else { "Settlement" }
         " with {partner_name(@shown)}"
       </p>
-      <h1><a href="/works/{@shown.work.id}">{@shown.work.title}</a></h1>
-      <p>{@shown.work.edition}</p>
+      <h1><a href="/works/{@shown.cataloged.id}">{@shown.citation.title}</a></h1>
+      <p>{@shown.citation.edition}</p>
     </hgroup>
   </header>
+  <CatalogChanges shown={@shown}/>
   <Progress shown={@shown}/>
   <article class="card stack panel" key={@shown.stage}>
     match @shown.stage {
@@ -49,6 +51,21 @@ view SettlementScreen(id: Text) at "/settlements/{id}" in Shell {
     if @shown.seat is not none { <Correspondence shown={@shown}/> }
     <History shown={@shown}/>
   </div>
+}
+
+// How the catalog now differs from what was agreed.
+view CatalogChanges(shown: ShownSettlement) {
+  (title, edition) = (shown.cataloged.title, shown.cataloged.edition)
+
+  if title != shown.citation.title or edition != shown.citation.edition {
+    <p class="alert revised">
+      <span>
+        "The catalog now lists this work as "
+        <strong>{line.flatten(title)}</strong>
+        if edition.is_blank() { ", with no edition." } else { " ({line.flatten(edition)})." }
+      </span>
+    </p>
+  }
 }
 
 view Progress(shown: ShownSettlement) {
