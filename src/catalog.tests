@@ -1,9 +1,11 @@
 import test_tabs { css }
 import server/scenarios { anonymous }
 import ./account { joined, signed_in }
-import ./invitations { invite, matched_pair }
+import ./invitations { Pair, invite, matched_pair }
 import ./main { play }
+import ./moves { priced }
 import ./shelves { listing_of, owner_of }
+import ./settlements
 
 with scenarios
 
@@ -116,6 +118,35 @@ test "a work can grow, but can't lose a volume that someone has listed" {
     seen = Seen.of(admin.send(Server.catalog.details(work)))
     expect admin.send(Server.catalog.remove(work, seen)) fails e
       and e.message == "Someone has listed volumes of this work, so it has to stay."
+  })
+}
+
+test "a work can grow during a settlement, which goes on with the number that was agreed"
+    with test_tabs {
+  play(() => {
+    pair = matched_pair()
+    (Pair { work, ann, bo }, id) = (pair, priced(pair, price: 40))
+    recount(work, 7)
+    expect recount(work, 5) fails e
+      and e.message == "Someone has listed a volume with a higher number."
+
+    tab = bo.open_tab("/settlements/{id}")
+    expect tab.texts(css(".buying .result"))
+      == ["You get volumes 1–3 from ann, which gives you all 6 that you agreed on."]
+    tab.click("Buy theirs")
+    tab.click("Buy")
+    expect tab.texts(css(".exchange strong")) == ["The books: volumes 1–3", "The payment: €120.00"]
+    bo.send(Server.moves.confirm_volumes(id))
+    ann.send(Server.moves.confirm_payment(id))
+    expect listing_of(bo, work).volumes == [1, 2, 3, 4, 5, 6]
+    expect listing_of(ann, work).volumes == [4]
+
+    tab.reload()
+    expect tab.texts(css(".recounted"))
+      == ["This settlement is for 6 volumes. The catalog now has 7."]
+    expect not tab.is_visible("One more complete set")
+    tab.click("Shelves")
+    expect tab.is_visible("You have 6 of 7, and lack volume 7.")
   })
 }
 
