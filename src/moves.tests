@@ -1,12 +1,13 @@
 import tasks
 import server/scenarios { TestClient, kill, start, wait }
 import ./account { joined, signed_in }
+import ./catalog { recount }
+import ./referrals { cancel_as_admin }
 import ./invitations { Pair, invite, matched_pair, outcome_of }
 import ./main { play }
 import ./shelves { listing_of, owner_of, shelve }
 import ./turns { Move }
 import ./settlements
-import ./referrals
 import ./messages
 
 with scenarios
@@ -230,5 +231,38 @@ test "the server allows just the moves that it offers, and no volume is made or 
 
     owned = people.flat_map(person => listing_of(person, work).volumes)
     expect owned.sorted() == [1, 1, 2, 2, 3, 3, 4, 4, 5, 5, 6, 6]
+  })
+}
+
+type Count = Int where 4 <= it <= 9
+
+// Before each step, a librarian tries to give the work another number of volumes.
+test "any number that fits the shelves can be cataloged at any stage, and the sale is the same" (
+  counts: [Count; 5],
+  direction: Direction,
+  is_canceled: Bool,
+) {
+  set_time_limit(5m)
+  play(() => {
+    pair = matched_pair()
+    (Pair { work, ann, bo }, id) = (pair, pair.agree())
+    (buyer, seller) = if direction is :buy { (bo, ann) } else { (ann, bo) }
+    for step, count in counts {
+      expect (recount(work, count) fails _) == (count < 6)
+      match step {
+        0 => ann.send(Server.moves.name_price(id, 40))
+        1 => bo.send(Server.moves.choose(id, direction))
+        2 => buyer.send(Server.moves.confirm_volumes(id))
+        3 => seller.send(Server.referrals.ask(id, "Not paid yet"))
+        4 if is_canceled => cancel_as_admin(id)
+        else => seller.send(Server.moves.confirm_payment(id))
+      }
+    }
+
+    shown = ann.send(Server.settlements.one(id))
+    expect shown.volume_count == 6
+    expect shown.deal?.sale.total == if direction is :buy { 120 } else { 80 }
+    expect listing_of(buyer, work).volumes == [1, 2, 3, 4, 5, 6]
+    expect listing_of(seller, work).volumes == [4]
   })
 }
