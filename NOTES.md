@@ -12,7 +12,6 @@ Each has the answer that the app gives today.
 - **How much of a settlement may others work out?** Anyone sees that a holding is in one, and the shelves show who bought once a sale is complete. A librarian who tries to remove a work that nobody owns is told if it has ever had an invitation, though not whose.
 - **May two people have the same name?** Yes, even "Admin", and a scholar sees nothing else of a partner before paying them. The alternative is unique names, or showing partners each other's address.
 - **Should anyone be able to join?** Today they can, so every limit can be multiplied by more accounts. Each account can add about 2 MB of messages a day, which are kept in memory for good, and can cause about 60 mails a day to one match, who can't block it. A librarian could also use a second account to get round the rules on their own settlements, and an admin can demote every other librarian. The alternative is to invite everyone, by `anyone_may_join` in share/joining.stet.
-- **Should a settlement that has no price ever lapse?** Today only its parties can end it. If both go silent or are disabled, that work's number of volumes can never be corrected. The alternative is a deadline, or letting a librarian cancel it.
 
 ## Rules that must always hold
 Who may see and do what:
@@ -39,7 +38,7 @@ Settlements:
 - The price never changes once it's named.
 - Only the other person chooses whether to buy or sell, and only once.
 - Only the volumes that the buyer lacks change hands, and the total is their count times the price.
-- The buyer ends with a complete set, and the seller keeps the rest.
+- The buyer ends with every volume of the set that was agreed on, and the seller keeps the rest.
 - However a settlement ends, no volume is made or lost, and none moves unless the buyer has confirmed it.
 - Only the buyer says that the volumes came, and only the seller that the payment did. The second of those completes the sale.
 - Once there's a price, neither of us can walk away, except from a price that's gone unanswered for 14 days.
@@ -49,12 +48,12 @@ Settlements:
 
 ## Other rules that a user would notice
 - An invitation can't be accepted while either holding is in another settlement, or while a holding or the work's title, edition or number of volumes differs from what it showed. Any difference counts, even of case or spacing. It says why, stays until it's declined or withdrawn, and can be accepted once that's over.
-- A settlement's screen also gives the catalog's title and edition where they now differ. The headwords on its spines are always the catalog's.
+- A settlement's screen also gives the catalog's title, edition and number of volumes where they now differ. The headwords on its spines are always the catalog's.
 - Nobody sends more than 20 invitations in 24 hours.
 - The invitation names the currency: euros, pounds, US dollars or Swiss francs. A price is from 0.01 to 100,000, and may be typed with a decimal comma, but with no mark for thousands.
-- An overdue price can still be answered until its namer closes the settlement.
+- A settlement never lapses. An overdue price can still be answered until its namer closes the settlement.
 - A seller who has no volumes left is taken off that work's list of owners.
-- A work has 2 to 200 volumes, and each edition is cataloged once. Its number of volumes can change, but not below one that's listed, or during a settlement. It can't be removed once it has an owner or has had an invitation.
+- A work has 2 to 200 volumes, and each edition is cataloged once. Its number of volumes can change, even during a settlement, but not below one that's listed. It can't be removed once it has an owner or has had an invitation.
 - Help can be asked for once in a settlement, after the price is named.
 - A librarian is told beforehand whether canceling will move the shelves. Both parties are told which it did, on the settlement's screen and by mail, and to correct their own shelves if the books are elsewhere. Cancellations by earlier releases moved no shelf, and say so.
 - Each party may send 200 messages in a settlement, from the invitation on. They go on after a sale or a librarian's cancellation, and stop at any other ending. Nobody sends more than 200 in all on one day, by the date in UTC.

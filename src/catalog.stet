@@ -95,7 +95,8 @@ export mutation add_standard_works(_: Staff, edit db: State, edit tx: Tx) {
   }
 }
 
-// The number of volumes can change, since some dictionaries are still being published.
+// The number of volumes can change, since some dictionaries are still being published. A
+// settlement goes on with the number in its terms.
 export mutation update(
   _: Staff,
   edit db: State,
@@ -106,10 +107,6 @@ export mutation update(
   saved = access.work_to_change(db, tx, id)
   work = work_from(change.over(details_of(saved)))
   check_entry(db, id, work)
-  if work.volume_count != saved.volume_count and db.is_being_settled(id) {
-    fail calls.invalid("This can't change while a settlement is under way.", field: "volume_count")
-  }
-
   if not db.holdings_fit(id, work.volume_count) {
     fail calls.invalid("Someone has listed a volume with a higher number.", field: "volume_count")
   }

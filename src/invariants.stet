@@ -25,11 +25,9 @@ fn settlements_keep_works(before: State, after: State) -> Bool {
   })
 }
 
-// A sale is worked out for the number of volumes in its terms, so that has to be the work's.
 fn State.has_its_work(self, stored: Private<Settlement>) -> Bool {
   saved = stored.read(private_rows.read_as(stored.owner)) else return false
-  work = @works.get(saved.terms.work_id) else return false
-  not saved.is_under_way() or work.volume_count == saved.terms.volume_count
+  @works.has(saved.terms.work_id)
 }
 
 // A holding names just one settlement, so if each one that's under way is named by both of its
@@ -64,7 +62,15 @@ fn State.are_all_sound(self) -> Bool {
   @settlements.all().values().all(stored => is_sound(opened(stored)))
 }
 
-fn is_sound(saved: Settlement) -> Bool { shelves_match(saved.terms) and adds_up(saved) }
+fn is_sound(saved: Settlement) -> Bool {
+  shelves_match(saved.terms) and shelves_fit(saved.terms) and adds_up(saved)
+}
+
+// A sale is worked out for the number of volumes in its terms, and would lose any beyond that.
+fn shelves_fit(terms: Terms) -> Bool {
+  Holding { listing: terms.namer.listing }.fits(terms.volume_count)
+    and Holding { listing: terms.chooser.listing }.fits(terms.volume_count)
+}
 
 fn shelves_match(terms: Terms) -> Bool {
   volumes.is_match(terms.volume_count, terms.namer.listing.volumes, terms.chooser.listing.volumes)

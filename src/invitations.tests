@@ -165,7 +165,6 @@ test "a holding in a settlement can't be changed, unlisted or put in another" {
     expect shelve(bo, work, [5, 6]) fails e and e.message.contains("are in a settlement")
     expect ann.send(Server.shelves.remove(work, Seen.of(listing_of(ann, work)))) fails e
       and e.message.contains("are in a settlement")
-    expect recount(work, 7) fails e and e.message.contains("a settlement is under way")
 
     bo.send(Server.moves.call_off(current))
     ann.send(Server.invitations.accept(earlier))

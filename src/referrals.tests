@@ -258,7 +258,13 @@ test "a librarian can't change which edition they're buying or selling, but anot
     pair.ann.send(Server.moves.choose(id, :buy))
 
     was = librarian.send(Server.catalog.details(pair.work))
-    reprint = Edit.of(was, Details { ..was, edition: "Paperback reprint" })
+    reprint = Edit.of(
+      was,
+      each(
+        Details { ..was, edition: "Paperback reprint" },
+        Details { ..was, volume_count: 7, contents: "" },
+      ),
+    )
     expect librarian.send(Server.catalog.update(pair.work, reprint)) fails e
       and e.message == "You're settling this work, so another librarian has to change it."
     expect pair.ann.send(Server.settlements.one(id)).cataloged.edition == "Wright, 1898–1905"

@@ -40,14 +40,6 @@ pub State is saved_state.Stored {
     kept_entries = tx.keeps_rule("nobody changes a work that they're settling", entries)
     proved require kept_entries
 
-    counts = works.all_changes(before.works, (id, was, is_now) => {
-      was is none or is_now?.volume_count == was?.volume_count or not after.is_being_settled(id)
-    })
-
-    kept_counts =
-      tx.keeps_rule("a work keeps its number of volumes while it's being settled", counts)
-    proved require kept_counts
-
     matches = settlements.all_changes(before.settlements, (_, old_row, new_row) => {
       old_row is not none or (new_row is some(row) and is_fair_invitation(before, opened(row), tx))
     })

@@ -273,9 +273,11 @@ test "a work that a settlement refers to stays in the catalog, though nobody own
     == "a listed volume stays in the catalog"
 }
 
-test "a work keeps its number of volumes while it's being settled" {
-  expect broken_rule(settling(:pricing), "lib", librarian, db => db.works.put("w", work_of(5)))
-    == "a work keeps its number of volumes while it's being settled"
+test "a work can grow while it's being settled, but can't lose a volume that was agreed on" {
+  before = settling(each(:pricing, :choosing, :handover))
+  expect broken_rule(before, "lib", librarian, db => db.works.put("w", work_of(5))) is none
+  expect broken_rule(before, "lib", librarian, db => db.works.put("w", work_of(3)))
+    == "a listed volume stays in the catalog"
 }
 
 test "nobody disables their own partner" {
@@ -296,7 +298,7 @@ test "nobody changes a work that they're settling" {
 // Only another release could have saved such rows.
 test "a settlement is of a cataloged work" {
   var before = settling(:pricing)
-  if each(true, false) { before.works.remove("w") } else { before.works.put("w", work_of(5)) }
+  before.works.remove("w")
   expect broken_rule(before, "ann", db => put(edit db, "s", settlement_at(:choosing)))
     == "a settlement is of a cataloged work"
 }
@@ -312,8 +314,9 @@ fn damaged(damage: fn(edit Settlement)) -> (State, Settlement) {
 }
 
 test "a settlement's shelves match, and its sale adds up" {
-  (before, saved) = damaged(it => match each(1, 2) {
+  (before, saved) = damaged(it => match each(1, 2, 3) {
     1 => it.terms.namer.listing.volumes = [2]
+    2 => it.terms.namer.listing.volumes = [1, 2, 5]
     else => it.offer = offer_of(31)
   })
 

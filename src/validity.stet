@@ -30,7 +30,7 @@ pub spec fn State.leads_to(self, id: Str, saved: Settlement) -> Bool {
 pub spec fn State.may_invite(self, id: Str, saved: Settlement) -> Bool {
   @settlements.row(id) is none
     and saved.agreed_at is none
-    and @works.row(saved.terms.work_id) is not none
+    and @can_begin(saved.terms)
     and shelves_match(saved.terms)
 }
 
@@ -48,6 +48,7 @@ pub proof fn saving_keeps_valid(before: State, after: State, id: Text, saved: Se
 
   if before.is_valid() and (is_step or before.may_invite(id, saved)) {
     row_is_valid(before, id)
+    if not is_step { listings_fit(before, saved.terms, none) }
     stays_sound(before, after, id, saved)
     stays_cataloged(before, after, id, saved)
     stays_reserved(before, after, id, saved)
@@ -68,8 +69,7 @@ pub proof fn beginning_keeps_valid(before: State, after: State, id: Text, saved:
     stays_sound(before, after, id, saved)
     stays_cataloged(before, after, id, saved)
     stays_reserved(before, after, id, saved)
-    listing_fits(before, saved.terms, :namer, none)
-    listing_fits(before, saved.terms, :chooser, none)
+    listings_fit(before, saved.terms, none)
     holdings_stay_cataloged(before, after, saved.terms)
     is_valid_by_parts(after)
   }
@@ -87,8 +87,7 @@ pub proof fn releasing_keeps_valid(before: State, after: State, id: Text, ended:
     stays_sound(before, after, id, ended)
     stays_cataloged(before, after, id, ended)
     stays_reserved(before, after, id, ended)
-    listing_fits(before, ended.terms, :namer, id)
-    listing_fits(before, ended.terms, :chooser, id)
+    catalog_covers_terms(before, ended.terms, id)
     release_fits(ended, :namer)
     release_fits(ended, :chooser)
     holdings_stay_cataloged(before, after, ended.terms)
@@ -160,10 +159,21 @@ proof fn holdings_stay_cataloged(before: State, after: State, terms: Terms) {
   claim after.has_cataloged_holdings()
 }
 
-proof fn listing_fits(db: State, terms: Terms, seat: Seat, settlement_id: Text?) {
+proof fn listings_fit(db: State, terms: Terms, settlement_id: Text?) {
   require db.is_valid() and db.has_holdings(terms, settlement_id)
-  require db.works.row(terms.work_id)?.volume_count == terms.volume_count
-  claim Holding { listing: terms.party(seat).listing }.fits(terms.volume_count)
+  claim db.works.row(terms.work_id) is some(work)
+    and Holding { listing: terms.namer.listing }.fits(work.volume_count)
+    and Holding { listing: terms.chooser.listing }.fits(work.volume_count)
+}
+
+// One of the two has listed the last volume that they agreed on, so the catalog still has it.
+proof fn catalog_covers_terms(db: State, terms: Terms, id: Text) {
+  require db.is_valid() and db.has_holdings(terms, id) and shelves_match(terms)
+  claim db.works.row(terms.work_id) is some(work) and terms.volume_count <= work.volume_count
+
+  listings_fit(db, terms, id)
+  prove terms.namer.listing.volumes.has(terms.volume_count)
+    or terms.chooser.listing.volumes.has(terms.volume_count)
 }
 
 proof fn release_fits(ended: Settlement, seat: Seat) {

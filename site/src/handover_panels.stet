@@ -7,7 +7,7 @@ import ../../src/settlement { Deal }
 import ../../src/settlements { ShownSettlement }
 import ./history { how_it_ended }
 import ./shelf { Shelf }
-import ./wording { cloth_of, money, object, party, subject }
+import ./wording { cloth_of, is_recounted, money, object, party, subject }
 
 pub view HandoverPanel(shown: ShownSettlement) {
   deal = shown.deal else return
@@ -78,7 +78,7 @@ pub view EndedPanel(shown: ShownSettlement) {
   ending = shown.ending else return
 
   if ending.outcome is :completed and shown.deal is some(deal) {
-    <p class="eyebrow">"One more complete set"</p>
+    if not is_recounted(shown) { <p class="eyebrow">"One more complete set"</p> }
     <h2>{headline(shown, deal)}</h2>
     <CompleteSet shown={shown} deal={deal}/>
   } else {

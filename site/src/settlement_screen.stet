@@ -13,7 +13,7 @@ import ./own_shelf { Remarks }
 import ./price_panels { ChoosingPanel, PricingPanel }
 import ./referral_panel { ReferralPanel }
 import ./shelf { Shelf }
-import ./wording { cloth_of, near_seat, party, partner_name, subject }
+import ./wording { cloth_of, is_recounted, near_seat, party, partner_name, subject }
 
 view SettlementScreen(id: Text) at "/settlements/{id}" in Shell {
   live shown = await Server.settlements.one(id)
@@ -64,6 +64,11 @@ view CatalogChanges(shown: ShownSettlement) {
         <strong>{line.flatten(title)}</strong>
         if edition.is_blank() { ", with no edition." } else { " ({line.flatten(edition)})." }
       </span>
+    </p>
+  }
+  if is_recounted(shown) {
+    <p class="alert recounted">
+      "This settlement is for {shown.volume_count} volumes. The catalog now has {shown.cataloged.volume_count}."
     </p>
   }
 }
