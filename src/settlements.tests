@@ -1,12 +1,12 @@
 import test_tabs { css }
 import server/scenarios { TestClient, becomes_true, checkpoint, kill, start, wait }
-import ./account { joined, signed_in }
+import ./account { joined, joined_as, signed_in }
 import ./catalog { Details, revise }
-import ./invitations { invite, matched_pair }
+import ./invitations { Pair, invite, matched_pair }
 import ./main { play }
 import ./moves { priced }
 import ./notices { mail_to }
-import ./shelves { owner_of }
+import ./shelves { owner_of, shelve }
 import ./referrals
 
 with scenarios
@@ -91,5 +91,44 @@ test "a settlement keeps its title and edition for good, wherever it's shown" wi
       expect party.send(Server.settlements.mine())[0].title == agreed
       expect party.open_tab("/settlements/{id}").texts(css("h1, h1 + p")) == [agreed, "2nd, 1989"]
     }
+  })
+}
+
+// Whether anything with an address of Ann's or Bo's reaches this person's browser.
+fn is_sent_an_address(member: TestClient, work_id: Str, id: Str) -> Bool {
+  tab = member.open_tab("/")
+  for path in ["/works/{work_id}", "/settlements", "/settlements/{id}"] { tab.visit(path) }
+  ["ann@example.com", "bo@example.com"].any(address => tab.received_text().contains(address))
+}
+
+test "partners see each other's address from the acceptance on, and nobody else does"
+    with test_tabs {
+  play(() => {
+    Pair { work, ann, bo } = matched_pair()
+    (cy, id) = (owner_of("cy", work, [1, 2, 3, 4]), invite(ann, work, "bo"))
+    other_bo = joined_as("stranger", typed_name: "bo")
+    shelve(other_bo, work, [4, 5, 6])
+    expect not is_sent_an_address(ann, work, id) and not is_sent_an_address(bo, work, id)
+
+    bo.send(Server.invitations.accept(id))
+    if each(true, false) { ann.send(Server.moves.call_off(id)) }
+    expect ann.open_tab("/settlements/{id}").texts(css(".address")) == ["bo@example.com"]
+    expect bo.open_tab("/settlements/{id}").texts(css(".address")) == ["ann@example.com"]
+    expect is_sent_an_address(ann, work, id)
+    expect not is_sent_an_address(cy, work, id) and not is_sent_an_address(other_bo, work, id)
+  })
+}
+
+test "an invitation that was never accepted shows no address" with test_tabs {
+  play(() => {
+    Pair { work, ann, bo } = matched_pair()
+    id = invite(ann, work, "bo")
+    if each(true, false) {
+      bo.send(Server.invitations.decline(id))
+    } else {
+      ann.send(Server.invitations.withdraw(id))
+    }
+
+    expect not is_sent_an_address(ann, work, id) and not is_sent_an_address(bo, work, id)
   })
 }
