@@ -5,7 +5,6 @@ import ./invitations { Pair, invite, matched_pair }
 import ./main { play }
 import ./moves { priced }
 import ./shelves { listing_of, owner_of }
-import ./settlements
 
 with scenarios
 

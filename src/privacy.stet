@@ -60,6 +60,25 @@ pub fn shows_settlement(db: State, user: User, now: Now, id: Text) -> ProofOnly<
   )
 }
 
+// Each party is shown the other's saved address. Nobody else is, and nobody before both agree.
+pub fn shows_address(db: State, user: User, now: Now, id: Text) -> ProofOnly<Bool> fails nothing {
+  claim result
+
+  shown = settlements.one(user, db, now, id) catch _ { return proof_only(true) }
+  proof_only(
+    db.on_record(id) is some(saved)
+      and if saved.agreed_at is none or not saved.terms.shares_addresses {
+        shown.partner_address is none
+      } else if user.id == saved.terms.namer.id {
+        shown.partner_address == saved.addresses?.chooser
+      } else if user.id == saved.terms.chooser.id {
+        shown.partner_address == saved.addresses?.namer
+      } else {
+        shown.partner_address is none
+      }
+  )
+}
+
 // The same refusal goes to anyone but a party, whatever their role.
 pub fn hides_messages(db: State, user: User, id: Text) -> ProofOnly<Bool> fails nothing {
   claim result

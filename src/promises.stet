@@ -31,6 +31,7 @@ pub fn invites(
       and terms.work_id == seen.value.work_id
       and terms.citation == seen.value.citation
       and terms.volume_count == seen.value.volume_count
+      and terms.shares_addresses
       and terms.currency == currency
       and terms.party(seat) == Party { id: tx.user_id, listing: seen.value.own }
       and terms.party(seat.other())
@@ -51,6 +52,22 @@ pub fn accepts(edit db: State, edit tx: Tx, id: Text) -> ProofOnly<Bool> fails n
   invitations.accept(edit db, edit tx, id) catch _ { return proof_only(not may) }
   prove db.on_record(id) is some(saved) and saved.agreed_at is not none  // to shorten the search
   proof_only(may and db.on_record(id) is some(saved) and saved.is_under_way())
+}
+
+// Accepting saves the address of each party's own account, unless the invitation shares none.
+pub fn exchanges_addresses(edit db: State, edit tx: Tx, id: Text) -> ProofOnly<Bool> fails nothing {
+  claim result
+
+  spec accounts = tx.members
+  invitations.accept(edit db, edit tx, id) catch _ { return proof_only(true) }
+  proof_only(
+    db.on_record(id) is some(saved)
+      and (saved.addresses is not none) == saved.terms.shares_addresses
+      and if saved.addresses is some(addresses) {
+        accounts.get(saved.terms.namer.id)?.name == addresses.namer
+          and accounts.get(saved.terms.chooser.id)?.name == addresses.chooser
+      }
+  )
 }
 
 pub fn declines(edit db: State, edit tx: Tx, id: Text) -> ProofOnly<Bool> fails nothing {

@@ -7,8 +7,8 @@ import ./work { Citation, VolumeCount }
 // `listing` is their holding as it was when the invitation was sent.
 pub data Party { id: Text, listing: Listing }
 
-// All that the two agree to. `citation` is the work's when the invitation was sent, or none if an
-// older release sent it.
+// All that the two agree to. `citation` is the work's when the invitation was sent. One that an
+// older release sent has none, and doesn't share addresses, since nobody was told that it would.
 pub data Terms {
   work_id: Text,
   volume_count: VolumeCount,
@@ -17,6 +17,7 @@ pub data Terms {
   chooser: Party,
   inviter: Seat,
   citation: Citation? = none,
+  shares_addresses: Bool = false,
 } where namer.id != chooser.id
 
 pub fn Terms.party(self, seat: Seat) -> read Party {
@@ -33,6 +34,10 @@ pub fn Terms.seat_of(self, user_id: Str) -> Seat? {
 
   if user_id == @namer.id { :namer } else if user_id == @chooser.id { :chooser } else { none }
 }
+
+// The parties' email addresses. They're saved only at the acceptance, so no query on the State can
+// give one away before then.
+pub data Addresses { namer: Text, chooser: Text }
 
 // What the chooser does.
 pub type Direction = buy | sell
@@ -69,11 +74,13 @@ pub data Settlement {
   payment_came_at: Moment? = none,
   referral: Referral? = none,
   ending: Ending? = none,
+  addresses: Addresses? = none,
 }
   // The steps come in order.
   where (offer is none or agreed_at is not none)
     and (deal is none or offer is not none)
     and (deal is not none or (volumes_came_at is none and payment_came_at is none))
+    and (addresses is none or (agreed_at is not none and terms.shares_addresses))
 
 pub type Stage = invited | pricing | choosing | handover | ended
 

@@ -83,6 +83,7 @@ pub data ShownSettlement {
   chooser: ShownParty,
   inviter: Seat,
   seat: Seat?,
+  partner_address: Text?,
   stage: Stage,
   obstacle: Obstacle?,
   moves: List<Move>,
@@ -112,6 +113,7 @@ export query one(user: User, db: State, now: Now, id: Text) -> ShownSettlement {
     chooser: shown_party(db, terms.chooser),
     inviter: terms.inviter,
     seat,
+    partner_address: none,
     stage: saved.stage(),
     obstacle,
     moves: seat.map(own => turns.allowed(saved, own, now, obstacle)) else [],

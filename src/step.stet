@@ -16,6 +16,7 @@ pub fn Step.keeps_history(self) -> Bool {
   @is_now.terms == @was.terms
     and @is_now.invited_at == @was.invited_at
     and is_kept(@was.agreed_at, @is_now.agreed_at)
+    and is_kept(@was.addresses, @is_now.addresses)
     and is_kept(@was.deal, @is_now.deal)
     and is_kept(@was.volumes_came_at, @is_now.volumes_came_at)
     and is_kept(@was.payment_came_at, @is_now.payment_came_at)
