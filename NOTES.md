@@ -10,7 +10,6 @@ Each has the answer that the app gives today.
 - **When do the volumes change hands?** The choice is binding at once. The shelves change when the buyer has confirmed the volumes and the seller has confirmed the payment. The app moves no money, and leaves postage to the two of them.
 - **Is someone with a complete set a match?** No. They'd have nothing to buy, so the namer would know their side.
 - **How much of a settlement may others work out?** Anyone sees that a holding is in one, and the shelves show who bought once a sale is complete. A librarian who tries to remove a work that nobody owns is told if it has ever had an invitation, though not whose.
-- **May two people have the same name?** Yes, even "Admin", and a scholar sees nothing else of a partner before paying them. The alternative is unique names, or showing partners each other's address.
 - **Should anyone be able to join?** Today they can, so every limit can be multiplied by more accounts. Each account can add about 2 MB of messages a day, which are kept in memory for good, and can cause about 60 mails a day to one match, who can't block it. A librarian could also use a second account to get round the rules on their own settlements, and an admin can demote every other librarian. The alternative is to invite everyone, by `anyone_may_join` in share/joining.stet.
 
 ## Rules that must always hold
@@ -21,7 +20,8 @@ Who may see and do what:
 - Only I and my partner see our settlement and its price. Librarians see it too once one of us asks for their help.
 - Only I and my partner read our messages. No librarian or admin does, and nobody edits or deletes one.
 - Only librarians change the catalog. They may also own and settle volumes like anyone else.
-- Only admins give out roles, and an admin is a librarian too. Only librarians see email addresses.
+- Only admins give out roles, and an admin is a librarian too.
+- Another scholar sees my email address only after we've both agreed to a settlement. From then on it's on that settlement's screen, however it ends. Librarians see every address, under People.
 
 Holdings:
 
@@ -58,5 +58,6 @@ Settlements:
 - A librarian is told beforehand whether canceling will move the shelves. Both parties are told which it did, on the settlement's screen and by mail, and to correct their own shelves if the books are elsewhere. Cancellations by earlier releases moved no shelf, and say so.
 - Each party may send 200 messages in a settlement, from the invitation on. They go on after a sale or a librarian's cancellation, and stop at any other ending. Nobody sends more than 200 in all on one day, by the date in UTC.
 - A party is mailed at each move that someone else makes, and at the first of a run of messages on each day, by the date in UTC. No mail has the price or a message in it. Nobody is mailed about a new match, and librarians aren't mailed about requests.
+- Names may repeat. Both parties are told, before they invite or accept, that accepting shows each the other's address. An address with letters outside ASCII is pointed out, since it can look like another. An invitation that was sent before addresses were shared never shows one, even if it's accepted later.
 - A name is shown on one line, and without any character that would turn the text after it around. So is a work's title in a mail.
 - While an account is disabled, its holdings are hidden, and its invitations can't be accepted. A settlement that's under way goes on, so its other party may need a librarian.

@@ -51,6 +51,7 @@ pub fn shows_settlement(db: State, user: User, now: Now, id: Text) -> ProofOnly<
     saved is some(it)
       and shown.offer == it.offer
       and shown.deal == it.deal
+      and shown.shares_addresses == it.terms.shares_addresses
       and shown.currency == it.terms.currency
       and shown.volume_count == it.terms.volume_count
       and shown.namer.listing == it.terms.namer.listing

@@ -72,7 +72,7 @@ fn summary(db: State, id: Str, saved: Settlement, seat: Seat, now: Moment) -> Su
 pub data ShownParty { name: Line, listing: Listing }
 
 // `citation` and `volume_count` are what was agreed, and `cataloged` is the work as it is now.
-// `seat` is the user's own. A librarian who was asked for help has none.
+// `seat` is the user's own. A librarian who was asked for help has none, and no partner.
 pub data ShownSettlement {
   id: Text,
   cataloged: ShownWork,
@@ -83,6 +83,7 @@ pub data ShownSettlement {
   chooser: ShownParty,
   inviter: Seat,
   seat: Seat?,
+  shares_addresses: Bool,
   partner_address: Text?,
   stage: Stage,
   obstacle: Obstacle?,
@@ -113,7 +114,8 @@ export query one(user: User, db: State, now: Now, id: Text) -> ShownSettlement {
     chooser: shown_party(db, terms.chooser),
     inviter: terms.inviter,
     seat,
-    partner_address: none,
+    shares_addresses: terms.shares_addresses,
+    partner_address: partner_address(saved, seat),
     stage: saved.stage(),
     obstacle,
     moves: seat.map(own => turns.allowed(saved, own, now, obstacle)) else [],
@@ -128,6 +130,10 @@ export query one(user: User, db: State, now: Now, id: Text) -> ShownSettlement {
     ending: saved.ending,
     moved_at: saved.moved_at(),
   }
+}
+
+fn partner_address(saved: Settlement, seat: Seat?) -> Text? {
+  (try saved.addresses).of((try seat).other())
 }
 
 fn shown_party(db: State, party: Party) -> ShownParty {

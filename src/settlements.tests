@@ -7,7 +7,7 @@ import ./main { play }
 import ./moves { priced }
 import ./notices { mail_to }
 import ./shelves { owner_of, shelve }
-import ./referrals
+import ./referrals { cancel_as_admin, disputed }
 
 with scenarios
 
@@ -130,5 +130,31 @@ test "an invitation that was never accepted shows no address" with test_tabs {
     }
 
     expect not is_sent_an_address(ann, work, id) and not is_sent_an_address(bo, work, id)
+  })
+}
+
+test "the addresses outlast a cancellation, and aren't in its mail or on the librarian's screen"
+    with test_tabs {
+  play(() => {
+    pair = matched_pair()
+    since = checkpoint()
+    id = disputed(pair)
+    expect not is_sent_an_address(signed_in("admin"), pair.work, id)
+    cancel_as_admin(id)
+    expect pair.ann.send(Server.settlements.one(id)).partner_address == "bo@example.com"
+    expect not mail_to("ann", since).any(text => text.contains("bo@example.com"))
+  })
+}
+
+// Its second letter is Cyrillic.
+test "an address that only looks like another is pointed out" with test_tabs {
+  play(() => {
+    pair = matched_pair()
+    impostor = joined_as("b\u{43e}", typed_name: "Bo")
+    shelve(impostor, pair.work, [5, 6])
+    id = invite(impostor, pair.work, "ann")
+    pair.ann.send(Server.invitations.accept(id))
+    expect pair.ann.open_tab("/settlements/{id}")
+      .has_text(css(".partner"), "letters other than a to z")
   })
 }

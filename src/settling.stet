@@ -5,7 +5,7 @@ import server/private_rows { Private }
 import ../share/seat { Seat }
 import ./holding { Holding }
 import ./notices
-import ./settlement { Outcome, Settlement }
+import ./settlement { Addresses, Outcome, Settlement, Terms }
 import ./state { State }
 
 pub fn save(edit db: State, edit tx: Tx, id: Str, saved: Settlement) {
@@ -28,7 +28,8 @@ pub fn begin(edit db: State, edit tx: Tx, id: Str, invitation: Settlement) {
     db.is_valid()
   }
 
-  (terms, agreed) = (invitation.terms, Settlement { ..invitation, agreed_at: tx.now })
+  terms = invitation.terms
+  agreed = Settlement { ..invitation, agreed_at: tx.now, addresses: addresses_to_share(tx, terms) }
   put(edit db, edit tx, id, agreed)
   db.holdings.put(terms.holding_key(:namer), Holding {
     listing: terms.namer.listing,
@@ -41,6 +42,15 @@ pub fn begin(edit db: State, edit tx: Tx, id: Str, invitation: Settlement) {
   })
 
   proof state.beginning_keeps_valid(old db, db, id, agreed)
+}
+
+fn addresses_to_share(tx: Tx, terms: Terms) -> Addresses? {
+  if not terms.shares_addresses { return none }
+  Addresses { namer: address_of(tx, terms.namer.id), chooser: address_of(tx, terms.chooser.id) }
+}
+
+fn address_of(tx: Tx, member_id: Str) -> Text {
+  tx.members.get(member_id)?.name else panic("an account that has been used is never removed")
 }
 
 pub fn end(edit db: State, edit tx: Tx, id: Str, saved: Settlement, outcome: Outcome) {

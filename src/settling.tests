@@ -20,6 +20,7 @@ test "one invites the other to name the price, and both shelves are then reserve
     ann.click("Invite bo")
     ann.click("bo names it, and I choose")
     ann.type("Currency", "Pounds sterling")
+    expect ann.is_visible("If bo accepts, each of you will see the other's email address.")
     ann.click("Send the invitation")
     expect ann.is_visible("Waiting for bo to answer") and not ann.is_visible("Accept")
 
@@ -32,7 +33,11 @@ test "one invites the other to name the price, and both shelves are then reserve
     expect bo.texts(css(".party .lacks")) == [", lacking volumes 1–3", ", lacking volumes 5–6"]
     expect bo.texts(css(".party .mine .owned")) == ["4", "5", "6"]
     expect bo.texts(css(".party .theirs .owned")) == ["1", "2", "3", "4"]
+    expect bo.is_visible("Once this is accepted, each of you will see the other's email address.")
     bo.click("Accept")
+    expect bo.texts(css(".partner")) == [
+      "Your partner's email address is ann@example.com. If that isn't who you expected, call this off before the price is named.",
+    ]
     expect bo.texts(css("[aria-current=step] .label")) == ["Name a price"]
     expect record(bo) == ["ann sent the invitation.", "You accepted."]
 

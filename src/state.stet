@@ -65,7 +65,7 @@ pub SettlementIndexes is store.Indexes<Text, Private<Settlement>> {
 }
 
 pub type State {
-  // By user id. Show these to others, and not email addresses.
+  // By user id. Show these to others. Email addresses are only for partners and librarians.
   pub names: store.Table<Text, UserName> = store.Table(),
 
   // When each disabled account was disabled, by user id. Its holdings are off the board meanwhile.

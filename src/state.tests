@@ -1,7 +1,7 @@
 // These tests break each rule in `State.rules` on purpose. The mutations never do, so nothing else
 // would notice if a rule were weakened or removed.
 
-import ./settlement { Deal, Ending, Offer, Outcome, Referral, Stage }
+import ./settlement { Addresses, Deal, Ending, Offer, Outcome, Referral, Stage }
 import ./turns { settlement_at }
 import ./work { Citation }
 
@@ -162,6 +162,16 @@ test "what has happened stays on record" {
   expect broken_by("bo", :handover, it => { it.deal = it.terms.deal(30, :sell, start) }) == rule
   expect broken_by("bo", :ended, it => { it.ending = none }) == rule
   expect broken_rule(settling(:ended), "ann", db => db.settlements.remove("s")) is not none
+}
+
+test "the addresses that were shared stay on record" {
+  var saved = settlement_at(:pricing), before = settling(:pricing)
+  saved.addresses = Addresses { namer: "ann@example.com", chooser: "bo@example.com" }
+  put(edit before, "s", saved)
+  saved.addresses =
+    each(none, some(Addresses { namer: "cy@example.com", chooser: "bo@example.com" }))
+  expect broken_rule(before, "ann", db => put(edit db, "s", saved))
+    == "what has happened stays on record"
 }
 
 test "only the invited person accepts" {

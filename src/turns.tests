@@ -15,6 +15,7 @@ pub fn settlement_at(stage: Stage) -> Settlement {
     chooser: Party { id: "bo", listing: Listing { volumes: [2, 3, 4] } },
     inviter: :namer,
     citation: Citation { title: "Glossary", edition: "" },
+    shares_addresses: true,
   }
 
   var saved = Settlement { terms, invited_at: start }

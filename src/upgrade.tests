@@ -61,6 +61,18 @@ test "an old settlement or invitation goes on showing the catalog's entry" with 
   })
 }
 
+test "an old settlement or invitation shows no address, and promises none" with test_tabs {
+  title = each("Invited", "Priced", "Canceled")
+  play_upgraded(title, (pair, id) => {
+    bo = pair.bo.open_tab("/settlements/{id}")
+    expect bo.count(css(".disclosure")) == 0
+    if title == "Invited" { bo.click("Accept") }
+    ann = pair.ann.open_tab("/settlements/{id}")
+    expect ann.count(css(".steps .done")) > 0
+    expect not ann.received_text().contains("bo@") and not bo.received_text().contains("ann@")
+  })
+}
+
 test "an old cancellation moves no shelf, though the buyer had confirmed" with test_tabs {
   play_upgraded("Canceled", (pair, id) => {
     expect listing_of(pair.ann, pair.work).volumes == [1, 2, 3, 4]

@@ -31,6 +31,9 @@ pub view InvitationPanel(shown: ShownSettlement) {
       "Accepting reserves both shelves for this settlement. Either of you can call it off until the price is named."
     </p>
   }
+  if shown.shares_addresses {
+    <p class="disclosure">"Once this is accepted, each of you will see the other's email address."</p>
+  }
   <div class="row">
     if shown.moves.has(:accept) {
       <button class="primary" on.click={await Server.invitations.accept(shown.id)}>"Accept"</button>

@@ -38,6 +38,7 @@ pub view InviteDialog(pairing: Pairing, name: Str, on.close) {
           }
         </select>
       </label>
+      <p class="disclosure">"If {name} accepts, each of you will see the other's email address."</p>
       <footer>
         <button type="button" on.click={on.close()}>"Cancel"</button>
         <button class="primary">"Send the invitation"</button>

@@ -29,6 +29,7 @@ view SettlementScreen(id: Text) at "/settlements/{id}" in Shell {
       <p>{@shown.citation.edition}</p>
     </hgroup>
   </header>
+  <PartnerAddress shown={@shown}/>
   <CatalogChanges shown={@shown}/>
   <Progress shown={@shown}/>
   <article class="card stack panel" key={@shown.stage}>
@@ -51,6 +52,22 @@ view SettlementScreen(id: Text) at "/settlements/{id}" in Shell {
     if @shown.seat is not none { <Correspondence shown={@shown}/> }
     <History shown={@shown}/>
   </div>
+}
+
+view PartnerAddress(shown: ShownSettlement) {
+  address = shown.partner_address else return
+
+  <p class="partner">
+    "Your partner's email address is "
+    <strong><bdi class="address">{address}</bdi></strong>
+    "."
+    if address.bytes.any(byte => byte >= 0x80) {
+      " It has letters other than a to z, which can be made to look like someone else's."
+    }
+    if shown.moves.has(:call_off) {
+      " If that isn't who you expected, call this off before the price is named."
+    }
+  </p>
 }
 
 // How the catalog now differs from what was agreed.
