@@ -1,8 +1,8 @@
 import calls { Seen }
 import server/access_test { Customer }
-import server/scenarios { TestClient, anonymous, wait }
+import server/scenarios { Reply, TestClient, anonymous, as_user, checkpoint, wait }
 import server/two_worlds
-import ./account { joined, signed_in }
+import ./account { joined, mailed_code, signed_in }
 import ./catalog { Details, cataloged, dialect_dictionary }
 import ./invitations { invite, matched_pair, pairing }
 import ./main { play }
@@ -11,6 +11,7 @@ import ./people { invited }
 import ./shelves { owner_of, shelve }
 import ./referrals
 import ./messages
+import ./reset
 
 // This fails if a user can see or change what's another's, or use what's only for staff. It finds
 // each export by itself. What the board is meant to share is listed here.
@@ -28,7 +29,8 @@ test "each route keeps users apart" with scenarios {
 
 // The test above lets a `:shared` route send anything. This one plays a scene twice, changing only
 // a secret, and fails if any route then sends an outsider something different.
-test "only staff can tell what a member's email address is" with scenarios {
+test "a scholar who isn't their partner can't tell what a member's email address is"
+    with scenarios {
   set_time_limit(5m)
   two_worlds.run(play, worlds => {
     (admin, (bo, _)) = (signed_in("admin"), invited("bo"))
@@ -39,6 +41,41 @@ test "only staff can tell what a member's email address is" with scenarios {
       () => admin.post_call(Server.people.invite("Ann", "amy@example.com", :scholar)),
     )
   })
+}
+
+// Has the admin invite someone at this address, who is called "bo" whatever it is, and signs in.
+fn bo_signs_in(mailbox: Str) -> Reply {
+  since = checkpoint()
+  signed_in("admin").send(Server.people.invite("bo", "{mailbox}@example.com", :scholar))
+  anonymous().send(Server.reset.set_password(mailed_code(mailbox, since), "a-password"))
+  anonymous().post_call(Server.account.sign_in("{mailbox}@example.com", "a-password"))
+}
+
+// Signing in is left out, since the outsiders would repeat Bo's own call, with his password.
+test "inviting someone doesn't tell their address, and nor does their settling with another"
+    with scenarios {
+  set_time_limit(5m)
+  two_worlds.run(
+    play,
+    worlds => {
+      work = cataloged()
+      (ann, cy) = (owner_of("ann", work, [1, 2, 3]), owner_of("cy", work, [1, 2, 3]))
+      bo = as_user("bo").with_login(
+        worlds.secretly_either(
+          owner: signed_in("admin"),
+          outsiders: [ann, anonymous()],
+          () => bo_signs_in("bob"),
+          () => bo_signs_in("rob"),
+        )
+      )
+
+      shelve(bo, work, [4, 5, 6])
+      bo.send(Server.invitations.decline(invite(ann, work, "bo")))
+      _ = invite(ann, work, "bo")
+      bo.send(Server.invitations.accept(invite(cy, work, "bo")))
+    },
+    except: ["POST /_calls/account/sign_in"],
+  )
 }
 
 test "nobody else can tell what price was named, even an admin" with scenarios {
