@@ -4,17 +4,15 @@ import server/scenarios {
   Checkpoint, Reply, TestClient, anonymous, as_user, becomes_true, checkpoint, last_as_reply,
 }
 import ./main { play }
-import ./people { invited }
+import ./people { invited, invited_as }
 
 // `Server.FILE.NAME(…)` makes the call that the page would. A client's `send` sends it and returns
 // the result, or fails as it would on the page. `post_call` returns the whole reply.
-pub fn joined(name: Str) -> TestClient {
-  if not anyone_may_join { return invited(name).0 }
-  joined_as(name, typed_name: name)
-}
+pub fn joined(name: Str) -> TestClient { joined_as(name, typed_name: name) }
 
 // `name` is for their address, and `typed_name` is what they tell the board that they're called.
 pub fn joined_as(name: Str, typed_name: Str) -> TestClient {
+  if not anyone_may_join { return invited_as(name, typed_name, :scholar).0 }
   since = checkpoint()
   _ = post_join(name, none, typed_name)
   as_user(name).with_login(post_join(name, mailed_code(name, since), typed_name))

@@ -8,8 +8,13 @@ import ./roles { Role }
 
 // Returns someone whom the admin has invited, and their account's id.
 pub fn invited(name: Str, role: Role = :scholar) -> (TestClient, Text) {
+  invited_as(name, name, role)
+}
+
+// `name` is for their address, and `typed_name` is what the admin says that they're called.
+pub fn invited_as(name: Str, typed_name: Str, role: Role) -> (TestClient, Text) {
   (admin, since) = (signed_in("admin"), checkpoint())
-  admin.send(Server.people.invite(name, "{name}@example.com", role))
+  admin.send(Server.people.invite(typed_name, "{name}@example.com", role))
   anonymous().send(Server.reset.set_password(mailed_code(name, since), "a-password"))
   (signed_in(name), id_of(admin, name))
 }
