@@ -233,6 +233,7 @@ test "the longest work fits a phone, and its dearest sale adds up" {
 
     id = pair.agree()
     pair.ann.send(Server.moves.name_price(id, 100_000))
+    revise(work, was => Details { ..was, title: "W".repeat(150), edition: "W".repeat(200) })
     bo = pair.bo.open_tab("/settlements/{id}")
     bo.resize(390, 800)
     expect bo.texts(css(".total")) == ["You pay €19,900,000.00", "You receive €100,000.00"]

@@ -1,7 +1,7 @@
 h1 a { color: inherit; text-decoration: none }
 h1 a:hover { text-decoration: underline }
 
-.steps { display: flex; gap: 0.75rem; margin-bottom: 1.5rem; padding: 0; list-style: none; color: var(--muted-foreground) }
+.steps { display: flex; gap: 0.75rem; margin-block: 1.5rem; padding: 0; list-style: none; color: var(--muted-foreground) }
 .steps li { display: flex; flex: 1 1 auto; align-items: center; gap: 0.5rem; margin: 0 }
 .steps li:last-child { flex: none }
 .steps li:not(:last-child)::after { content: ""; flex: 1; border-top: 1px solid var(--border) }
@@ -13,7 +13,7 @@ h1 a:hover { text-decoration: underline }
 .panel { padding: clamp(1rem, 3vw, 1.75rem) }
 .panel > :global(p) { max-width: 46rem }
 
-.partner { overflow-wrap: anywhere }
+.partner, .revised { overflow-wrap: anywhere }
 
 .party { display: grid; gap: 0.15rem }
 .party :global(p) { margin: 0 }
