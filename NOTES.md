@@ -1,16 +1,7 @@
 # Notes
 
 ## Open questions about the spec
-Each has the answer that the app gives today.
-
-- **Who names the price?** Whoever sends the invitation proposes it, and the other accepts or declines that.
-- **Does an invitation count as a settlement?** No, or anyone could tie up a stranger's books. A holding joins a settlement when the invitation is accepted.
-- **Can someone back out?** Either can until the price is named. After that neither can, since backing out would be a way to change the price.
-- **What if someone goes silent?** Once a price has gone unanswered for 14 days, whoever named it may close the settlement. Either party may also ask a librarian, who can cancel it.
-- **When do the volumes change hands?** The choice is binding at once. The shelves change when the buyer has confirmed the volumes and the seller has confirmed the payment. The app moves no money, and leaves postage to the two of them.
-- **Is someone with a complete set a match?** No. They'd have nothing to buy, so the namer would know their side.
-- **How much of a settlement may others work out?** Anyone sees that a holding is in one, and the shelves show who bought once a sale is complete. A librarian who tries to remove a work that nobody owns is told if it has ever had an invitation, though not whose.
-- **Should anyone be able to join?** Today they can, so every limit can be multiplied by more accounts. Each account can add about 2 MB of messages a day, which are kept in memory for good, and can cause about 60 mails a day to one match, who can't block it. A librarian could also use a second account to get round the rules on their own settlements, and an admin can demote every other librarian. The alternative is to invite everyone, by `anyone_may_join` in share/joining.stet.
+- **Should the chooser always have time to check the namer's address?** Today the namer may name a price the moment that it's accepted, and it's then too late to call it off. The chooser can still leave the price unanswered and ask a librarian. The alternative is a short wait before a price can be named.
 
 ## Rules that must always hold
 Who may see and do what:
@@ -18,6 +9,7 @@ Who may see and do what:
 - A visitor sees only the welcome page. Anyone may join, as a scholar.
 - A scholar sees the catalog, and everyone's names and holdings, including whether a holding is in a settlement.
 - Only I and my partner see our settlement and its price. Librarians see it too once one of us asks for their help.
+- Others can tell only that a holding is in a settlement, and who bought once the shelves have moved. A librarian who tries to remove a work that nobody owns is told if it has ever had an invitation, though not whose.
 - Only I and my partner read our messages. No librarian or admin does, and nobody edits or deletes one.
 - Only librarians change the catalog. They may also own and settle volumes like anyone else.
 - Only admins give out roles, and an admin is a librarian too.
@@ -27,21 +19,22 @@ Holdings:
 
 - Only I list or change my volumes, apart from a sale that I've taken part in.
 - A holding has at least one volume, and only volumes that the cataloged work has.
-- My holding is in one settlement at a time, and can't be changed while it's in one.
+- My holding is in one settlement at a time, and can't be changed while it's in one. It joins one when the invitation is accepted, so an invitation ties up nobody's books.
 
 Settlements:
 
-- A settlement is between two people whose holdings are both incomplete, and make a complete set together.
+- A settlement is between two people whose holdings are both incomplete, and make a complete set together. So someone with a complete set is nobody's match.
+- Whoever sends the invitation proposes who names the price, and the other accepts or declines that.
 - It starts only when the person who was invited accepts, on the title, edition and holdings that the invitation showed.
 - The title, edition and number of volumes that we agreed on never change in our settlement, wherever it's shown or mailed. One whose invitation was sent before titles were saved shows the catalog's title and edition.
 - Only the agreed person names the price, after both have agreed and before the direction is known.
 - The price never changes once it's named.
-- Only the other person chooses whether to buy or sell, and only once.
+- Only the other person chooses whether to buy or sell, and only once. The choice is binding at once.
 - Only the volumes that the buyer lacks change hands, and the total is their count times the price.
 - The buyer ends with every volume of the set that was agreed on, and the seller keeps the rest.
 - However a settlement ends, no volume is made or lost, and none moves unless the buyer has confirmed it.
-- Only the buyer says that the volumes came, and only the seller that the payment did. The second of those completes the sale.
-- Once there's a price, neither of us can walk away, except from a price that's gone unanswered for 14 days.
+- Only the buyer says that the volumes came, and only the seller that the payment did. The second of those completes the sale, and changes the shelves.
+- Either of us can back out until the price is named. After that neither can, except that the namer may close a price that's gone unanswered for 14 days.
 - A librarian cancels a settlement only when asked for help, and never their own. If the buyer had confirmed the volumes, that moves both shelves as the sale would have, and it still shows as canceled. Otherwise it leaves them.
 - While a librarian's own settlement is under way, they can't disable their partner or change that work's entry. Another librarian can.
 - A settlement that has ended is never changed or deleted.
@@ -54,7 +47,8 @@ Settlements:
 - A settlement never lapses. An overdue price can still be answered until its namer closes the settlement.
 - A seller who has no volumes left is taken off that work's list of owners.
 - A work has 2 to 200 volumes, and each edition is cataloged once. Its number of volumes can change, even during a settlement, but not below one that's listed. It can't be removed once it has an owner or has had an invitation.
-- Help can be asked for once in a settlement, after the price is named.
+- The app moves no money, and leaves postage to the two parties.
+- Either party may ask for a librarian's help, once in a settlement, after the price is named.
 - A librarian is told beforehand whether canceling will move the shelves. Both parties are told which it did, on the settlement's screen and by mail, and to correct their own shelves if the books are elsewhere. Cancellations by earlier releases moved no shelf, and say so.
 - Each party may send 200 messages in a settlement, from the invitation on. They go on after a sale or a librarian's cancellation, and stop at any other ending. Nobody sends more than 200 in all on one day, by the date in UTC.
 - A party is mailed at each move that someone else makes, and at the first of a run of messages on each day, by the date in UTC. No mail has the price or a message in it. Nobody is mailed about a new match, and librarians aren't mailed about requests.
