@@ -1,6 +1,6 @@
 # Buy Mine or Sell Yours
 
-A board for scholars with incomplete multivolume dictionaries. Librarians catalog the works, scholars pick the volumes that they own, and the board finds pairs who have a complete set between them. If both agree, one names a price per volume, and the other chooses to buy or to sell at it. They arrange the handover in private messages, and each is mailed when the other moves. NOTES.md has the rules.
+A board for scholars with incomplete multivolume dictionaries. Librarians catalog the works, scholars pick the volumes that they own, and the board finds pairs who have a complete set between them. If both agree, one names a price per volume, and the other chooses to buy or to sell at it. They see each other's email address once both have agreed, arrange the handover in private messages, and each is mailed when the other moves. NOTES.md has the rules.
 
 ## Starting it
     ADMIN_EMAIL=you@example.com ADMIN_PASSWORD=… stet run --watch    # http://127.0.0.1:8081
@@ -10,21 +10,24 @@ These need Node 22.15 or later, and the tests need Chromium. The server also sta
 
 ## What's proved, and what's tested
 Proved of every change that the server can make, and checked again as each is saved:
-- A settlement starts only when the invited person accepts, and only between two incomplete holdings that make a complete set. It doesn't start while either of them is marked as disabled.
+- A settlement starts only when the invited person accepts, and only between two incomplete holdings that make a complete set. It doesn't start while either of them is marked as disabled, or while the catalog's title or edition differs from the one that the invitation saved.
+- An invitation saves the work's title, edition and number of volumes as they are then, and they never change in it. A settlement has addresses only once it's accepted.
 - Only the agreed person names the price, and it never changes. Only the other chooses, once, and after the price.
 - The volumes sold are just those that the buyer lacks, and the total is their count times the price.
 - Only the buyer confirms the volumes, and only the seller the payment. The second of those completes the sale.
-- After a sale, the buyer's saved holding has every volume, and the two have as many copies of each as before. Any other ending leaves both shelves as they were.
+- If a settlement ends after the buyer has confirmed the volumes, whether it's completed or canceled, their saved holding has every volume that was agreed on, and the two have as many copies of each as before. Any other ending leaves both shelves as they were. A cancellation records which it did.
 - A settlement that has a price ends only in the sale, by its namer after 14 days with no answer, or by a librarian who was asked and isn't a party. Only a party asks, and only after the price. Once it has ended, it's never changed or deleted.
 - A holding is in one settlement at a time, and doesn't change meanwhile. Otherwise only its owner changes it.
 - A holding has at least one volume, and only volumes that its work has. A work stays in the catalog while a holding or a settlement refers to it.
 - Only librarians change the catalog, set someone else's name or take them off the board. While their own settlement is under way, they can't change its work or take their partner off the board.
-- Only a party adds a message, and not after an ending with no sale. Nobody changes one, or adds one past their day's allowance. That the allowance is 200, and that a day's messages are counted rightly, is only tested.
+- Only a party adds a message, and not after any ending but a sale or a cancellation. Nobody changes one, or adds one past their day's allowance. That the allowance is 200, and that a day's messages are counted rightly, is only tested.
 
 Some of those rest on the saved rows being valid. It's proved that every change keeps them so, and that the checks at a new release's start pass only valid rows.
 
 Proved of the calls that the page makes:
-- A price, a direction, an invitation's terms, a listing, a message and a reason for asking or canceling are each saved as they were sent.
+- A price, a direction, an invitation's terms, a listing, a message and a reason for asking or canceling are each saved as they were sent. A cancellation moves the shelves just if the librarian's page said that the volumes had come.
+- A settlement's screen is sent the title and edition that its invitation saved, or the catalog's if it saved none. The lists of settlements and requests, and the summary that a mail is written from, have that title.
+- Accepting saves the addresses of the two parties' accounts, unless an earlier release sent the invitation. The settlement's screen is then sent the partner's, and has none for a librarian who isn't a party, or before the acceptance.
 - Accepting, declining, withdrawing, calling off, naming the price, choosing, closing, confirming and asking for help each go through exactly when NOTES.md says that they may, unless the server itself fails.
 - Someone who asks for a settlement gets it just if they're a party, or a librarian once help was asked for, and sees the price, the currency, the shelves and the deal that are on record, and which seat is theirs. Only a party gets its messages, and they get all of those and no others. Anyone else gets the same refusal as if it didn't exist.
 - Someone's list of settlements has all of their own and no others. A librarian's list of requests has only those where help was asked for, and all of those that they could decide.
@@ -34,7 +37,7 @@ Checked by the compiler, for code that's added later too: apart from the store's
 
 The proofs about privacy don't cover what a count, or another route's reply, might give away. For that, tests play a scene twice and compare all that outsiders are sent, for an invitation, a price, a direction, a request for help, a message and an email address. Neither covers timing. NOTES.md lists what others can tell.
 
-Only tested: that a valid invitation, message, listing, catalog entry or cancellation goes through, that a catalog entry is saved as it was sent, the moves that the page is offered, the limits on invitations and on one settlement's messages, the mail, the accounts and their roles, that disabling an account and marking it go together, and everything that the page shows. The tests include races, lost replies, crashes and failing disks. The proofs take Stet's store and its sign-in on trust, and whoever runs the server can read all of its data.
+Only tested: that a valid invitation, message, listing, catalog entry or cancellation goes through, that a catalog entry is saved as it was sent, that no other call sends a scholar an address, that an earlier release's data opens, the moves that the page is offered, the limits on invitations and on one settlement's messages, the mail, the accounts and their roles, that disabling an account and marking it go together, and everything that the page shows. The tests include races, lost replies, crashes and failing disks. The proofs take Stet's store and its sign-in on trust, and whoever runs the server can read all of its data.
 
 ## Reading the code
 - src/settlement.stet is the record, src/turns.stet says whose move it is, and share/ has the sums that the page uses too.
@@ -47,6 +50,10 @@ The two tables are Stet's data_table, and the dialogs, icons and look are Stet's
 
 ## Putting it online
 Stet's pages are experimental, and `stet doc KNOWN.pages` lists their known bugs.
+
+**Anyone can join, and every limit is per account, so more accounts multiply them all.** Each account can add about 2 MB of messages a day, which are kept in memory for good, and can cause about 60 mails a day to one match, who can't block it. A librarian could also use a second account to get round the rules on their own settlements. To close joining, set `anyone_may_join` to false in share/joining.stet, and release again. Those who have joined keep their accounts, and librarians invite the rest under People.
+
+Take a backup before you upgrade. An earlier release won't start on the data once this one has saved an invitation, or a cancellation that moved the shelves.
 
 For a hosting service, run `stet release --verify --target x86_64-linux-gnu` and then `stet deploy docker`, which adds a Dockerfile and out/backup. Ship everything in out/, and give it these settings. `stet doc DEPLOY BACKUPS` has the rest.
 - HOST=0.0.0.0 serves other machines, and PORT is 8080 by default. HOSTS lists the names that people call it by, separated by commas, such as notes.example.com or a router's nas.lan or nas.fritz.box. The server refuses any other, apart from an address or a local name such as localhost.
