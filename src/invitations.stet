@@ -57,7 +57,17 @@ export mutation send(
   check_not_repeated(db, tx, work_id, partner_id)
   id = tx.new_id()
   if db.settlements.has(id) { panic("a new id isn't in use") }
-  terms = Terms { work_id, volume_count, currency, namer, chooser, inviter: seat, citation, shares_addresses: true }
+  terms = Terms {
+    work_id,
+    volume_count,
+    currency,
+    namer,
+    chooser,
+    inviter: seat,
+    citation,
+    shares_addresses: true,
+  }
+
   settling.save(edit db, edit tx, id, Settlement { terms, invited_at: tx.now })
   id
 }

@@ -39,7 +39,9 @@ pub fn Terms.seat_of(self, user_id: Str) -> Seat? {
 // give one away before then.
 pub data Addresses { namer: Text, chooser: Text }
 
-pub fn Addresses.of(self, seat: Seat) -> Text { if seat is :namer { @namer } else { @chooser } }
+pub fn Addresses.of(self, seat: Seat) -> Text {
+  if seat is :namer { @namer } else { @chooser }
+}
 
 // What the chooser does.
 pub type Direction = buy | sell

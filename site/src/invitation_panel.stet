@@ -32,7 +32,9 @@ pub view InvitationPanel(shown: ShownSettlement) {
     </p>
   }
   if shown.shares_addresses {
-    <p class="disclosure">"Once this is accepted, each of you will see the other's email address."</p>
+    <p class="disclosure">
+      "Once this is accepted, each of you will see the other's email address."
+    </p>
   }
   <div class="row">
     if shown.moves.has(:accept) {
