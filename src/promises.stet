@@ -50,7 +50,10 @@ pub fn accepts(edit db: State, edit tx: Tx, id: Text) -> ProofOnly<Bool> fails n
     and not db.departures.has(was.terms.namer.id)
     and not db.departures.has(was.terms.chooser.id)
   invitations.accept(edit db, edit tx, id) catch _ { return proof_only(not may) }
-  prove db.on_record(id) is some(saved) and saved.agreed_at is not none  // to shorten the search
+
+  // These shorten the search.
+  prove db.settlements.row(id) is not none
+  prove db.on_record(id) is some(saved) and saved.agreed_at is not none
   proof_only(may and db.on_record(id) is some(saved) and saved.is_under_way())
 }
 
