@@ -11,7 +11,7 @@ These need Node 22.15 or later, and the tests need Chromium. The server also sta
 ## What's proved, and what's tested
 Proved of every change that the server can make, and checked again as each is saved:
 - A settlement starts only when the invited person accepts, and only between two incomplete holdings that make a complete set. It doesn't start while either of them is marked as disabled, or while the catalog's title or edition differs from the one that the invitation saved.
-- An invitation saves the work's title, edition and number of volumes as they are then, and they never change in it. A settlement has addresses only once it's accepted.
+- An invitation saves the work's title, edition and number of volumes as they are then, and they never change in it.
 - Only the agreed person names the price, and it never changes. Only the other chooses, once, and after the price.
 - The volumes sold are just those that the buyer lacks, and the total is their count times the price.
 - Only the buyer confirms the volumes, and only the seller the payment. The second of those completes the sale.
@@ -22,10 +22,12 @@ Proved of every change that the server can make, and checked again as each is sa
 - Only librarians change the catalog, set someone else's name or take them off the board. While their own settlement is under way, they can't change its work or take their partner off the board.
 - Only a party adds a message, and not after any ending but a sale or a cancellation. Nobody changes one, or adds one past their day's allowance. That the allowance is 200, and that a day's messages are counted rightly, is only tested.
 
+That a settlement has addresses only once it's accepted is checked whenever one is made or read.
+
 Some of those rest on the saved rows being valid. It's proved that every change keeps them so, and that the checks at a new release's start pass only valid rows.
 
 Proved of the calls that the page makes:
-- A price, a direction, an invitation's terms, a listing, a message and a reason for asking or canceling are each saved as they were sent. A cancellation moves the shelves just if the librarian's page said that the volumes had come.
+- A price, a direction, an invitation's terms, a listing, a message and a reason for asking or canceling are each saved as they were sent. A cancellation moves the shelves just if its call says that the librarian saw the volumes confirmed.
 - A settlement's screen is sent the title and edition that its invitation saved, or the catalog's if it saved none. The lists of settlements and requests, and the summary that a mail is written from, have that title.
 - Accepting saves the addresses of the two parties' accounts, unless an earlier release sent the invitation. The settlement's screen is then sent the partner's, and has none for a librarian who isn't a party, or before the acceptance.
 - Accepting, declining, withdrawing, calling off, naming the price, choosing, closing, confirming and asking for help each go through exactly when NOTES.md says that they may, unless the server itself fails.
