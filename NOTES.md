@@ -1,7 +1,7 @@
 # Notes
 
 ## Open questions about the spec
-- **Should the chooser always have time to check the namer's address?** Today the namer may name a price the moment that it's accepted, and it's then too late to call it off. The chooser can still leave the price unanswered and ask a librarian. The alternative is a short wait before a price can be named.
+None.
 
 ## Rules that must always hold
 Who may see and do what:
@@ -12,6 +12,7 @@ Who may see and do what:
 - Others can tell only that a holding is in a settlement, and who bought once the shelves have moved. A librarian who tries to remove a work that nobody owns is told if it has ever had an invitation, though not whose.
 - Only I and my partner read our messages. No librarian or admin does, and nobody edits or deletes one.
 - Only librarians change the catalog. They may also own and settle volumes like anyone else.
+- Only I turn complete sets only on or off for my account.
 - Only admins give out roles, and an admin is a librarian too.
 - Another scholar sees my email address only after we've both agreed to a settlement. From then on it's on that settlement's screen, however it ends. Librarians see every address, under People.
 
@@ -23,15 +24,19 @@ Holdings:
 
 Settlements:
 
-- A settlement is between two people whose holdings are both incomplete, and make a complete set together. So someone with a complete set is nobody's match.
+- A settlement is between two people who each have a volume that the other lacks. They're a match if they have a complete set together. Otherwise they're a partial match, and the volumes that neither has are the gaps. So someone with a complete set settles with nobody.
+- No partial invitation is sent or accepted while either of us wants complete sets only. A settlement that's under way goes on.
+- We both see the gaps before we invite, accept, name the price or choose. They come from the invitation's shelves and number of volumes, and stay on the settlement's screen for good.
+- Lists, librarians' requests and mail mark a partial settlement as one, and nothing says that it completes a set.
+- A finisher isn't reserved or told, and a change in the finishers never stops a settlement.
 - Whoever sends the invitation proposes who names the price, and the other accepts or declines that.
 - It starts only when the person who was invited accepts, on the title, edition and holdings that the invitation showed.
 - The title, edition and number of volumes that we agreed on never change in our settlement, wherever it's shown or mailed. One whose invitation was sent before titles were saved shows the catalog's title and edition.
 - Only the agreed person names the price, after both have agreed and before the direction is known.
 - The price never changes once it's named.
 - Only the other person chooses whether to buy or sell, and only once. The choice is binding at once.
-- Only the volumes that the buyer lacks change hands, and the total is their count times the price.
-- The buyer ends with every volume of the set that was agreed on, and the seller keeps the rest.
+- Only the volumes that the buyer lacks and the seller has change hands, and the total is their count times the price. There's at least one, whichever of us buys.
+- After a sale, the buyer lacks exactly the gaps that we both saw, out of the set that we agreed on. The seller keeps the volumes that we both had.
 - However a settlement ends, no volume is made or lost, and none moves unless the buyer has confirmed it.
 - Only the buyer says that the volumes came, and only the seller that the payment did. The second of those completes the sale, and changes the shelves.
 - Either of us can back out until the price is named. After that neither can, except that the namer may close a price that's gone unanswered for 14 days.
@@ -41,17 +46,24 @@ Settlements:
 
 ## Other rules that a user would notice
 - An invitation can't be accepted while either holding is in another settlement, or while a holding or the work's title, edition or number of volumes differs from what it showed. Any difference counts, even of case or spacing. It says why, stays until it's declined or withdrawn, and can be accepted once that's over.
+- Complete sets only starts off, and can be changed at any time. While it's on, its owner has no partial matches and is nobody's, but can be a match or a finisher. A partial invitation that was already sent stays, and says who has it on. Others can tell that it's on.
+- A finisher is a third owner, neither disabled nor in a settlement for that work, who would be a match for the two shelves together, by today's catalog. So someone with a complete set isn't one. Up to three are named, in order of name, with how many more there are.
+- A partial settlement's two parties see its current finishers until it has a direction or ends. They go by the invitation's shelves. A librarian who was asked for help sees just the gaps.
+- A work's screen lists partial matches below the matches: those who aren't in a settlement first, then those with a finisher, then the fewest gaps, then by name. Five are shown, and the rest on request. These names, and the finishers', are in order whatever their case.
+- The first screen counts matches and partial matches separately, and leaves out anyone who's in a settlement for that work.
+- Once a partial sale is complete, its screen offers the buyer today's matches for today's shelf, apart from those who are in someone else's settlement. A canceled one doesn't, even if it moved the shelves.
+- There's no wait before a price can be named. A chooser who doubts their partner asks a librarian.
 - A settlement's screen also gives the catalog's title, edition and number of volumes where they now differ. The headwords on its spines are always the catalog's.
 - Nobody sends more than 20 invitations in 24 hours.
 - The invitation names the currency: euros, pounds, US dollars or Swiss francs. A price is from 0.01 to 100,000, and may be typed with a decimal comma, but with no mark for thousands.
 - A settlement never lapses. An overdue price can still be answered until its namer closes the settlement.
 - A seller who has no volumes left is taken off that work's list of owners.
-- A work has 2 to 200 volumes, and each edition is cataloged once. Its number of volumes can change, even during a settlement, but not below one that's listed. It can't be removed once it has an owner or has had an invitation.
+- A work has 2 to 200 volumes, and each edition is cataloged once. Its number of volumes can change, even during a settlement and to below the agreed one, but not below a volume that's listed. It can't be removed once it has an owner or has had an invitation.
 - The app moves no money, and leaves postage to the two parties.
 - Either party may ask for a librarian's help, once in a settlement, after the price is named.
 - A librarian is told beforehand whether canceling will move the shelves. Both parties are told which it did, on the settlement's screen and by mail, and to correct their own shelves if the books are elsewhere. Cancellations by earlier releases moved no shelf, and say so.
 - Each party may send 200 messages in a settlement, from the invitation on. They go on after a sale or a librarian's cancellation, and stop at any other ending. Nobody sends more than 200 in all on one day, by the date in UTC.
-- A party is mailed at each move that someone else makes, and at the first of a run of messages on each day, by the date in UTC. No mail has the price or a message in it. Nobody is mailed about a new match, and librarians aren't mailed about requests.
+- A party is mailed at each move that someone else makes, and at the first of a run of messages on each day, by the date in UTC. No mail has the price or a message in it. Nobody is mailed about a new match or partial match, and librarians aren't mailed about requests.
 - Names may repeat. Both parties are told, before they invite or accept, that accepting shows each the other's address. An address with letters outside ASCII is pointed out, since it can look like another. An invitation that was sent before addresses were shared never shows one, even if it's accepted later.
 - A name is shown on one line, and without any character that would turn the text after it around. So is a work's title in a mail.
 - While an account is disabled, its holdings are hidden, and its invitations can't be accepted. A settlement that's under way goes on, so its other party may need a librarian.
