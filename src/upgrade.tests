@@ -90,3 +90,26 @@ test "an old settlement that's canceled now moves the shelves, as a new one does
     expect listing_of(pair.bo, pair.work).volumes == [4]
   })
 }
+
+// ## Before partial matches
+
+// A scene saved these with the types in saved/0003. Of a work's 8 volumes, Ann has 1–3, Bo has 3–6
+// and Flo has 4–8. Ann has named €40 in a settlement with Flo, who hasn't chosen.
+const later_first_file: [u8] = embed "old_store_0003/state.0"
+const later_second_file: [u8] = embed "old_store_0003/state.1"
+
+test "a settlement from before partial matches goes on to a complete set" with test_tabs {
+  play_on([("data/state.0", later_first_file), ("data/state.1", later_second_file)], () => {
+    // until the saved calls' idempotency keys have expired, since each scene uses the same
+    wait(120h)
+    (ann, flo) = (signed_in("ann"), signed_in("flo"))
+    summary = copy ann.send(Server.settlements.mine())[0]
+    tab = flo.open_tab("/settlements/{summary.id}")
+    tab.click("Sell mine")
+    expect tab.has_text(css("dialog"), "Sell volumes 4–8 for €200.00?")
+    tab.click("Sell")
+    ann.send(Server.moves.confirm_volumes(summary.id))
+    flo.send(Server.moves.confirm_payment(summary.id))
+    expect listing_of(ann, summary.work_id).volumes == [1, 2, 3, 4, 5, 6, 7, 8]
+  })
+}
