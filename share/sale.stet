@@ -23,17 +23,18 @@ pub table Currency | code: Str | label: Str {
 // `volumes` go from the seller to the buyer, and `total` goes the other way.
 pub data Sale { volumes: List<Int>, total: Money }
 
-pub fn Sale.new(count: Int, buyer_owns: [Int], price: Price) -> Sale {
+pub fn Sale.new(count: Int, buyer_owns: [Int], seller_owns: [Int], price: Price) -> Sale {
   claim every volume: Int {
-    result.volumes.has(volume) == (1 <= volume <= count and not buyer_owns.has(volume))
+    result.volumes.has(volume)
+      == (1 <= volume <= count and not buyer_owns.has(volume) and seller_owns.has(volume))
   }
 
   // No volume is charged for twice.
   claim every i in 1..result.volumes.size { result.volumes[i - 1] < result.volumes[i] }
   claim result.total.units == price.units * result.volumes.size
 
-  lacked = volumes.missing(count, buyer_owns)
-  Sale { total: price * lacked.size, volumes: lacked }
+  bought = volumes.to_buy(count, buyer_owns, seller_owns)
+  Sale { total: price * bought.size, volumes: bought }
 }
 
 pub fn Sale.buyer_ends_with(self, count: Int, buyer_owns: [Int]) -> List<Int> {
@@ -44,11 +45,11 @@ pub fn Sale.seller_ends_with(self, seller_owns: [Int]) -> List<Int> {
   seller_owns.filter(volume => not @volumes.has(volume))
 }
 
-// What must never happen to two people whose shelves match, whichever of them buys.
+// What must never happen to two people who can settle, whichever of them buys.
 pub proof fn sale_harms_nobody(count: Int, buyer: [Int], seller: [Int], price: Price) {
-  require volumes.is_match(count, buyer, seller)
+  require volumes.can_settle(count, buyer, seller)
 
-  spec sale = Sale(count, buyer, price)
+  spec sale = Sale(count, buyer, seller, price)
   spec bought = sale.buyer_ends_with(count, buyer)
   spec kept = sale.seller_ends_with(seller)
 
@@ -56,8 +57,16 @@ pub proof fn sale_harms_nobody(count: Int, buyer: [Int], seller: [Int], price: P
   claim every volume in sale.volumes { seller.has(volume) }
   claim sale.total >= price
 
-  // The buyer isn't left with a gap, and there are as many copies of each volume as before.
-  claim every volume in 1..=count { bought.has(volume) }
+  // The buyer is left with just the gaps, so a match leaves them none.
+  claim every volume in 1..=count {
+    bought.has(volume) != volumes.gaps(count, buyer, seller).has(volume)
+  }
+
+  claim if volumes.is_match(count, buyer, seller) {
+    every volume in 1..=count { bought.has(volume) }
+  }
+
+  // There are as many copies of each volume as before.
   claim every volume in 1..=count {
     copies(volume, bought, kept) == copies(volume, buyer, seller)
   }
@@ -69,13 +78,21 @@ spec fn copies(volume: Int, first: [Int], second: [Int]) -> Int {
 
 test "a buyer pays for what they lack, and the seller keeps what both had" {
   (buyer, seller) = ([1, 2, 3, 4], [3, 4, 5, 6, 7])
-  sale = Sale(7, buyer, 12.50)
+  sale = Sale(7, buyer, seller, 12.50)
   expect sale.volumes == [5, 6, 7] and sale.total == 37.50
   expect sale.buyer_ends_with(7, buyer) == [1, 2, 3, 4, 5, 6, 7]
   expect sale.seller_ends_with(seller) == [3, 4]
 }
 
-expect Sale(200, [200], 100_000).total == 19_900_000
+test "a buyer doesn't pay for a volume that neither has" {
+  (buyer, seller) = ([1, 2, 3], [3, 4, 6])
+  sale = Sale(8, buyer, seller, 40)
+  expect sale.volumes == [4, 6] and sale.total == 80
+  expect sale.buyer_ends_with(8, buyer) == [1, 2, 3, 4, 6]
+  expect sale.seller_ends_with(seller) == [3]
+}
+
+expect Sale(200, [200], volumes.missing(199, []), 100_000).total == 19_900_000
 expect Price.of(0) is none and Price.of(-5) is none and Price.of(100_000.01) is none
 expect read_price(each("12.5", " 12,50 ")) == 12.50
 expect read_price(each("", "0", "1,200", "1.200", "1,200.50", "cheap")) is none

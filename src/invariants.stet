@@ -81,7 +81,8 @@ fn adds_up(saved: Settlement) -> Bool {
   deal = saved.deal else return true
   offer = saved.offer else return false
   terms = saved.terms
-  deal.sale == Sale(terms.volume_count, terms.party(deal.buyer).listing.volumes, offer.price)
+  (buyer, seller) = (terms.party(deal.buyer), terms.party(deal.buyer.other()))
+  deal.sale == Sale(terms.volume_count, buyer.listing.volumes, seller.listing.volumes, offer.price)
 }
 
 // ## What every saved row is proved to keep

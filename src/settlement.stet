@@ -130,7 +130,8 @@ pub fn Terms.deal(self, price: Price, direction: Direction, at: Moment) -> Deal 
   claim (result.buyer == :chooser) == (direction == :buy)
 
   buyer: Seat = if direction is :buy { :chooser } else { :namer }
-  Deal { buyer, sale: Sale(@volume_count, @party(buyer).listing.volumes, price), at }
+  (bought_by, sold_by) = (@party(buyer).listing, @party(buyer.other()).listing)
+  Deal { buyer, sale: Sale(@volume_count, bought_by.volumes, sold_by.volumes, price), at }
 }
 
 // The volumes that this party has once the sale is complete.

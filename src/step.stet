@@ -45,7 +45,8 @@ pub fn Step.charges_rightly(self) -> Bool {
   deal = @is_now.deal else return true
   offer = @is_now.offer else return false
   terms = @was.terms
-  deal.sale == Sale(terms.volume_count, terms.party(deal.buyer).listing.volumes, offer.price)
+  (buyer, seller) = (terms.party(deal.buyer), terms.party(deal.buyer.other()))
+  deal.sale == Sale(terms.volume_count, buyer.listing.volumes, seller.listing.volumes, offer.price)
 }
 
 pub fn Step.confirms_fairly(self) -> Bool {

@@ -7,7 +7,8 @@ import ./shelf { Shelf }
 import ./wording { is_recounted, money, near_seat, party, partner_name }
 
 pub fn sale_to(shown: ShownSettlement, buyer: Seat, price: Price) -> Sale {
-  Sale(shown.volume_count, party(shown, buyer).listing.volumes, price)
+  (bought_by, sold_by) = (party(shown, buyer).listing, party(shown, buyer.other()).listing)
+  Sale(shown.volume_count, bought_by.volumes, sold_by.volumes, price)
 }
 
 // Draws the user's own shelf as the sale would leave it. With no price yet, there's no total.
