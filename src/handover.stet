@@ -3,9 +3,9 @@
 part of state
 
 // This goes by the catalog and the saved holdings, and not by the shelves in the terms or the
-// volumes in the sale, which the code goes by. However it ends, the shelves follow the buyer's word
-// on whether the volumes came. The catalog may have more volumes by then than the set they agreed
-// on.
+// volumes in the sale, which the code goes by. Only the gaps are from the terms, since those are
+// what both were shown. However it ends, the shelves follow the buyer's word on whether the volumes
+// came. The catalog may have more or fewer volumes by then than the set they agreed on.
 fn harms_nobody(before: State, after: State, ended: Settlement) -> Bool {
   buyer = ended.deal?.buyer else :namer  // With no sale, either will do.
   (buyer_key, seller_key) = (ended.terms.holding_key(buyer), ended.terms.holding_key(buyer.other()))
@@ -14,8 +14,12 @@ fn harms_nobody(before: State, after: State, ended: Settlement) -> Bool {
   if ended.volumes_came_at is none { return buyer_has == buyer_had and seller_has == seller_had }
 
   work = before.works.get(ended.terms.work_id) else return false
-  is_complete = every volume in 1..=ended.terms.volume_count { buyer_has.has(volume) }
-  is_complete and every volume in 1..=work.volume_count {
+  gaps = ended.terms.gaps()
+  lacks_just_gaps = every volume in 1..=ended.terms.volume_count {
+    buyer_has.has(volume) != gaps.has(volume)
+  }
+
+  lacks_just_gaps and every volume in 1..=work.volume_count {
     // The buyer has a copy just if either of them had, and the seller just if there were two.
     buyer_has.has(volume) == (buyer_had.has(volume) or seller_had.has(volume))
       and seller_has.has(volume) == (buyer_had.has(volume) and seller_had.has(volume))

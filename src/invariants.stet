@@ -72,8 +72,9 @@ fn shelves_fit(terms: Terms) -> Bool {
     and Holding { listing: terms.chooser.listing }.fits(terms.volume_count)
 }
 
+// Whether they're a match or a partial match.
 fn shelves_match(terms: Terms) -> Bool {
-  volumes.is_match(terms.volume_count, terms.namer.listing.volumes, terms.chooser.listing.volumes)
+  volumes.can_settle(terms.volume_count, terms.namer.listing.volumes, terms.chooser.listing.volumes)
 }
 
 // Whether any sale is the one that its price and its buyer come to.

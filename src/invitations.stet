@@ -50,8 +50,8 @@ export mutation send(
   })
 
   (namer, chooser) = if seat is :namer { (own, partner) } else { (partner, own) }
-  if not volumes.is_match(volume_count, namer.listing.volumes, chooser.listing.volumes) {
-    fail calls.invalid("A settlement needs two incomplete holdings that make one complete set.")
+  if not volumes.can_settle(volume_count, namer.listing.volumes, chooser.listing.volumes) {
+    fail calls.invalid("To settle, each of you needs a volume that the other lacks.")
   }
 
   check_not_repeated(db, tx, work_id, partner_id)

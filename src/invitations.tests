@@ -75,8 +75,9 @@ test "only the invited person accepts, and nobody else can tell that they were a
 test "an invitation is refused if it's no match, a repeat, out of date or to oneself" {
   play(() => {
     Pair { work, ann, bo } = matched_pair()
-    _ = (owner_of("gap", work, [5]), owner_of("whole", work, [1, 2, 3, 4, 5, 6]))
-    expect invite(ann, work, each("gap", "whole")) fails e and e.message.contains("two incomplete")
+    _ = (owner_of("fewer", work, [2, 3]), owner_of("whole", work, [1, 2, 3, 4, 5, 6]))
+    expect invite(ann, work, each("fewer", "whole")) fails e
+      and e.message == "To settle, each of you needs a volume that the other lacks."
 
     to_herself = Seen.of(pairing(bo, work, "ann"))
     expect ann.send(Server.invitations.send(to_herself, :namer, :eur)) fails e

@@ -44,7 +44,8 @@ pub State is saved_state.Stored {
       old_row is not none or (new_row is some(row) and is_fair_invitation(before, opened(row), tx))
     })
 
-    kept_matches = tx.keeps_rule("a settlement begins as an invitation to a match", matches)
+    kept_matches =
+      tx.keeps_rule("a settlement begins as an invitation to a full or partial match", matches)
     proved require kept_matches
 
     history = all_steps(before, after, tx, step => step.keeps_history())
@@ -68,7 +69,8 @@ pub State is saved_state.Stored {
     proved require kept_chooser
 
     total = all_steps(before, after, tx, step => step.charges_rightly())
-    kept_total = tx.keeps_rule("the buyer pays the price for each volume they lack", total)
+    kept_total =
+      tx.keeps_rule("the buyer pays the price for each volume they lack and the seller has", total)
     proved require kept_total
 
     receipts = all_steps(before, after, tx, step => step.confirms_fairly())
@@ -177,7 +179,7 @@ pub State is saved_state.Stored {
         or harms_nobody(before, after, step.is_now)
     })
 
-    tx.guard_rule("a buyer ends with a complete set, and no volume is made or lost", harmless)
+    tx.guard_rule("a buyer lacks just the gaps, and no volume is made or lost", harmless)
 
     // The last three rules rest on all the saved rows being valid, which every change keeps true.
     if not tx.skips_proof {

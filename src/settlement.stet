@@ -1,6 +1,7 @@
 // A settlement as it's saved. It starts as an invitation, and each later step fills in one field.
 import ../share/sale { Currency, Price, Sale }
 import ../share/seat { Seat }
+import ../share/volumes
 import ./holding { Holding, HoldingKey, Listing }
 import ./work { Citation, VolumeCount }
 
@@ -27,6 +28,13 @@ pub fn Terms.party(self, seat: Seat) -> read Party {
 }
 
 pub fn Terms.holding_key(self, seat: Seat) -> HoldingKey { (@work_id, @party(seat).id) }
+
+// The volumes that the buyer will still lack, whoever that is.
+pub fn Terms.gaps(self) -> List<Int> {
+  volumes.gaps(@volume_count, @namer.listing.volumes, @chooser.listing.volumes)
+}
+
+pub fn Terms.is_partial(self) -> Bool { not @gaps().is_empty() }
 
 pub fn Terms.seat_of(self, user_id: Str) -> Seat? {
   claim (result == :namer) == (user_id == @namer.id)
@@ -159,11 +167,11 @@ pub fn Settlement.holding_after(self, seat: Seat) -> Holding? {
 
   listing = @terms.party(seat).listing
   if @deal is some(deal) and @has_moved_shelves() {
-    volumes = @terms.volumes_after(deal, seat)
-    return if volumes.is_empty() {
+    owned = @terms.volumes_after(deal, seat)
+    return if owned.is_empty() {
       none
     } else {
-      Holding { listing: Listing { ..listing, volumes } }
+      Holding { listing: Listing { ..listing, volumes: owned } }
     }
   }
 

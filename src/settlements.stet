@@ -71,13 +71,14 @@ fn summary(db: State, id: Str, saved: Settlement, seat: Seat, now: Moment) -> Su
 
 pub data ShownParty { name: Line, listing: Listing }
 
-// `citation` and `volume_count` are what was agreed, and `cataloged` is the work as it is now.
-// `seat` is the user's own. A librarian who was asked for help has none, and no partner.
+// `citation`, `volume_count` and `gaps` are what was agreed, and `cataloged` is the work as it is
+// now. `seat` is the user's own. A librarian who was asked for help has none, and no partner.
 pub data ShownSettlement {
   id: Text,
   cataloged: ShownWork,
   citation: Citation,
   volume_count: Int,
+  gaps: List<Int>,
   currency: Currency,
   namer: ShownParty,
   chooser: ShownParty,
@@ -109,6 +110,7 @@ export query one(user: User, db: State, now: Now, id: Text) -> ShownSettlement {
     cataloged: catalog.shown(db, terms.work_id),
     citation: db.citation(terms),
     volume_count: terms.volume_count,
+    gaps: terms.gaps(),
     currency: terms.currency,
     namer: shown_party(db, terms.namer),
     chooser: shown_party(db, terms.chooser),

@@ -96,7 +96,7 @@ test "someone who is invited is told when the catalog's entry has changed" {
 }
 
 // What the user is told of the side on which they'd be "buying" or "selling".
-fn prospect(tab: BrowserTab, side: Str) -> Text {
+pub fn prospect(tab: BrowserTab, side: Str) -> Text {
   tab.texts(css(".{side} > :is(h3, p)")).join(" | ")
 }
 

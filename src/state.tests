@@ -115,25 +115,27 @@ fn broken_by(
 fn offer_of(price: sale.Price) -> Offer { Offer { price, at: start } }
 fn ending_of(outcome: Outcome) -> Ending { Ending { outcome, at: start } }
 
-test "a settlement begins as an invitation to a match" {
-  rule = "a settlement begins as an invitation to a match"
+test "a settlement begins as an invitation to a full or partial match" {
+  rule = "a settlement begins as an invitation to a full or partial match"
   invitation = settlement_at(:invited)
   expect broken_rule(cataloged(), "ann", db => put(edit db, "s", invitation)) is none
   expect broken_rule(cataloged(), each("bo", "cy"), db => put(edit db, "s", invitation)) == rule
   expect broken_rule(cataloged(), "ann", db => put(edit db, "s", settlement_at(:pricing))) == rule
   expect broken_rule(settling(:pricing), "ann", db => put(edit db, "t", invitation)) == rule
 
+  bo_has: List<Int> = each([2, 3], [2], [1, 2], [1, 2, 3])
   var with_gap = cataloged(), hopeful = copy invitation
-  shelve(edit with_gap, "bo", [2, 3])
-  hopeful.terms.chooser.listing.volumes = [2, 3]
-  expect broken_rule(with_gap, "ann", db => put(edit db, "s", hopeful)) == rule
+  shelve(edit with_gap, "bo", bo_has)
+  hopeful.terms.chooser.listing.volumes = copy bo_has
+  expect broken_rule(with_gap, "ann", db => put(edit db, "s", hopeful))
+    == if bo_has == [2, 3] { none } else { some(rule) }
 }
 
 test "an invitation has the title and edition that the work then has" {
   var invitation = settlement_at(:invited)
   invitation.terms.citation = each(none, some(Citation { title: "Glossary", edition: "Reprint" }))
   expect broken_rule(cataloged(), "ann", db => put(edit db, "s", invitation))
-    == "a settlement begins as an invitation to a match"
+    == "a settlement begins as an invitation to a full or partial match"
 }
 
 test "a settlement begins only on the edition that it showed" {
@@ -206,7 +208,7 @@ test "only the chooser chooses, once there's a price" {
     == "only the chooser chooses, once there's a price"
 }
 
-test "the buyer pays the price for each volume they lack" {
+test "the buyer pays the price for each volume they lack and the seller has" {
   wrong = each(
     Sale { volumes: [1], total: 29.99 },
     Sale { volumes: [1, 2], total: 60 },
@@ -214,7 +216,49 @@ test "the buyer pays the price for each volume they lack" {
   )
   expect broken_by("bo", :choosing, it => {
     it.deal = Deal { buyer: :chooser, sale: wrong, at: start }
-  }) == "the buyer pays the price for each volume they lack"
+  }) == "the buyer pays the price for each volume they lack and the seller has"
+}
+
+// The same as `settling`, but Bo has only volumes 2 and 3, so that 4 is a gap.
+fn settling_partly(stage: Stage) -> (State, Settlement) {
+  var sample = cataloged(), saved = settlement_at(stage)
+  saved.terms.chooser.listing.volumes = [2, 3]
+  shelve(edit sample, "bo", [2, 3])
+  put(edit sample, "s", saved)
+  if saved.is_under_way() { bind_holdings(edit sample, "s") }
+  (sample, saved)
+}
+
+test "nobody pays for a gap" {
+  (before, saved) = settling_partly(:choosing)
+  sale = each(
+    Sale { volumes: [3], total: 30 },
+    Sale { volumes: [3], total: 60 },
+    Sale { volumes: [3, 4], total: 60 },
+  )
+  chosen = Settlement { ..saved, deal: Deal { buyer: :namer, sale, at: start } }
+  expect broken_rule(before, "bo", db => put(edit db, "s", chosen))
+    == if sale.total == 30 {
+      none
+    } else {
+      some("the buyer pays the price for each volume they lack and the seller has")
+    }
+}
+
+test "a partial sale doesn't fill a gap" {
+  var (before, saved) = settling_partly(:handover)
+  saved.payment_came_at = start
+  put(edit before, "s", saved)
+  saved.volumes_came_at = start
+
+  bo_gets: List<Int> = each([1, 2, 3], [1, 2, 3, 4], [2, 3])
+  rule = broken_rule(before, "bo", db => {
+    put(edit db, "s", saved.ended(:completed, start))
+    shelve(edit db, "bo", bo_gets)
+    shelve(edit db, "ann", [2])
+  })
+
+  expect (rule is none) == (bo_gets == [1, 2, 3])
 }
 
 test "each confirms only what they receive" {
@@ -335,7 +379,7 @@ test "a settlement's shelves match, and its sale adds up" {
     == "a settlement's shelves match, and its sale adds up"
 }
 
-test "a buyer ends with a complete set, and no volume is made or lost" {
+test "a buyer lacks just the gaps, and no volume is made or lost" {
   (ann_has, sold): (List<Int>, List<Int>) = each(([1, 2], []), ([2], [1]), ([1, 2], [1, 2]))
   (before, saved) = damaged(it => {
     it.terms.namer.listing.volumes = ann_has
@@ -354,7 +398,7 @@ test "a buyer ends with a complete set, and no volume is made or lost" {
     }
   })
 
-  expect rule == "a buyer ends with a complete set, and no volume is made or lost"
+  expect rule == "a buyer lacks just the gaps, and no volume is made or lost"
 }
 
 const anns_referral = Referral { by: :namer, reason: "No answer", at: start }

@@ -7,14 +7,14 @@ import ../../src/settlement { Deal }
 import ../../src/settlements { ShownSettlement }
 import ./history { how_it_ended }
 import ./shelf { Shelf }
-import ./wording { cloth_of, is_recounted, money, object, party, subject }
+import ./wording { cloth_of, is_partial, is_recounted, money, object, party, subject }
 
 pub view HandoverPanel(shown: ShownSettlement) {
   deal = shown.deal else return
   seller = deal.buyer.other()
 
   <h2>{headline(shown, deal)}</h2>
-  <CompleteSet shown={shown} deal={deal}/>
+  <BuyersShelf shown={shown} deal={deal}/>
   <ul class="list exchange">
     <li>
       <Icon name={icons.package}/>
@@ -78,9 +78,9 @@ pub view EndedPanel(shown: ShownSettlement) {
   ending = shown.ending else return
 
   if ending.outcome is :completed and shown.deal is some(deal) {
-    if not is_recounted(shown) { <p class="eyebrow">"One more complete set"</p> }
+    if not (is_partial(shown) or is_recounted(shown)) { <p class="eyebrow">"One more complete set"</p> }
     <h2>{headline(shown, deal)}</h2>
-    <CompleteSet shown={shown} deal={deal}/>
+    <BuyersShelf shown={shown} deal={deal}/>
   } else {
     <h2>{how_it_ended(shown, ending.outcome)}</h2>
     if ending.outcome is :canceled(reason) | :canceled_delivered(reason) {
@@ -118,7 +118,7 @@ fn headline(shown: ShownSettlement, deal: Deal) -> Text {
   "{subject(shown, deal.buyer)} bought {count} from {object(shown, deal.buyer.other())} for {total}"
 }
 
-view CompleteSet(shown: ShownSettlement, deal: Deal) {
+view BuyersShelf(shown: ShownSettlement, deal: Deal) {
   <Shelf
     count={shown.volume_count}
     owned={party(shown, deal.buyer).listing.volumes}

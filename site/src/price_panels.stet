@@ -9,7 +9,7 @@ import ../../src/moves
 import ../../src/settlement { Direction }
 import ../../src/settlements { ShownSettlement }
 import ./prospect { Prospect, sale_to }
-import ./wording { money, partner_name }
+import ./wording { is_partial, money, partner_name }
 
 pub view PricingPanel(shown: ShownSettlement) {
   if shown.moves.has(:name_price) {
@@ -70,11 +70,17 @@ fn name_price(shown: ShownSettlement, price: Price) {
   detail = "You'll either receive {received} or pay {paid}. You can't change the price or back out."
   if await dialog.confirm(
     "Name {money(price, shown.currency)} a volume?",
-    detail,
+    with_gaps(shown, detail),
     accept: "Name it",
   ) {
     await Server.moves.name_price(shown.id, price)
   }
+}
+
+// A question covers the screen, so it has to give the gaps itself.
+fn with_gaps(shown: ShownSettlement, detail: Str) -> Text {
+  if not is_partial(shown) { return detail }
+  "The buyer will still lack {volumes.describe(shown.gaps)}. {detail}"
 }
 
 pub view ChoosingPanel(shown: ShownSettlement) {
@@ -139,7 +145,8 @@ fn choose(shown: ShownSettlement, direction: Direction, price: Price) {
   (verb, buyer) = if direction is :buy { ("Buy", Seat.chooser) } else { ("Sell", Seat.namer) }
   deal = sale_to(shown, buyer, price)
   question = "{verb} {volumes.describe(deal.volumes)} for {money(deal.total, shown.currency)}?"
-  if await dialog.confirm(question, "This binds you both, and can't be changed.", accept: verb) {
+  detail = with_gaps(shown, "This binds you both, and can't be changed.")
+  if await dialog.confirm(question, detail, accept: verb) {
     await Server.moves.choose(shown.id, direction)
   }
 }

@@ -4,7 +4,7 @@ import ../../share/seat { Seat }
 import ../../share/volumes
 import ../../src/settlements { ShownSettlement }
 import ./shelf { Shelf }
-import ./wording { is_recounted, money, near_seat, party, partner_name }
+import ./wording { is_partial, is_recounted, money, near_seat, party, partner_name }
 
 pub fn sale_to(shown: ShownSettlement, buyer: Seat, price: Price) -> Sale {
   (bought_by, sold_by) = (party(shown, buyer).listing, party(shown, buyer.other()).listing)
@@ -42,7 +42,9 @@ pub view Prospect(
       scale={if shown.volume_count > 16 { :small } else { :medium }}
     />
     <p class="result">
-      if @is_buying and is_recounted(shown) {
+      if @is_buying and is_partial(shown) {
+        "You get {@sold} from {partner_name(shown)}, and still lack {volumes.describe(shown.gaps)}."
+      } else if @is_buying and is_recounted(shown) {
         "You get {@sold} from {partner_name(shown)}, which gives you all {shown.volume_count} that you agreed on."
       } else if @is_buying {
         "You get {@sold} from {partner_name(shown)}, which completes your set."

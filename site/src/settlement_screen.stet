@@ -13,7 +13,7 @@ import ./own_shelf { Remarks }
 import ./price_panels { ChoosingPanel, PricingPanel }
 import ./referral_panel { ReferralPanel }
 import ./shelf { Shelf }
-import ./wording { cloth_of, is_recounted, near_seat, party, partner_name, subject }
+import ./wording { cloth_of, is_partial, is_recounted, near_seat, party, partner_name, subject }
 
 view SettlementScreen(id: Text) at "/settlements/{id}" in Shell {
   live shown = await Server.settlements.one(id)
@@ -22,7 +22,12 @@ view SettlementScreen(id: Text) at "/settlements/{id}" in Shell {
   <header>
     <hgroup>
       <p class="eyebrow">
-        if @shown.seat is none { "{@shown.namer.name}'s settlement" } else { "Settlement" }
+        match (@shown.seat, is_partial(@shown)) {
+          (none, false) => "{@shown.namer.name}'s settlement"
+          (none, true) => "{@shown.namer.name}'s partial settlement"
+          (_, false) => "Settlement"
+          (_, true) => "Partial settlement"
+        }
         " with {partner_name(@shown)}"
       </p>
       <h1><a href="/works/{@shown.cataloged.id}">{@shown.citation.title}</a></h1>
@@ -30,6 +35,7 @@ view SettlementScreen(id: Text) at "/settlements/{id}" in Shell {
     </hgroup>
   </header>
   <PartnerAddress shown={@shown}/>
+  <Gaps shown={@shown}/>
   <CatalogChanges shown={@shown}/>
   <Progress shown={@shown}/>
   <article class="card stack panel" key={@shown.stage}>
@@ -68,6 +74,18 @@ view PartnerAddress(shown: ShownSettlement) {
       " If that isn't who you expected, call this off before the price is named."
     }
   </p>
+}
+
+view Gaps(shown: ShownSettlement) {
+  if is_partial(shown) {
+    <p class="alert warning gaps">
+      <span>
+        "This settlement is partial. Of the {shown.volume_count} volumes, it leaves the buyer without "
+        <strong>{volumes.describe(shown.gaps)}</strong>
+        "."
+      </span>
+    </p>
+  }
 }
 
 // How the catalog now differs from what was agreed.

@@ -16,6 +16,8 @@ pub fn near_seat(shown: ShownSettlement) -> Seat { shown.seat else :namer }
 
 pub fn partner_name(shown: ShownSettlement) -> Text { party(shown, near_seat(shown).other()).name }
 
+pub fn is_partial(shown: ShownSettlement) -> Bool { not shown.gaps.is_empty() }
+
 // Whether the catalog now gives the work another number of volumes than the two agreed on.
 pub fn is_recounted(shown: ShownSettlement) -> Bool {
   shown.cataloged.volume_count != shown.volume_count

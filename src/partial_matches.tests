@@ -1,0 +1,150 @@
+// Settlements between two people who would still lack some volumes together.
+import test_tabs { BrowserTab, css }
+import server/scenarios { TestClient, kill, start }
+import ./account { signed_in }
+import ./catalog { Details, cataloged, recount }
+import ./invitations { invite }
+import ./main { play }
+import ./referrals { cancel_as_admin }
+import ./settling { prospect }
+import ./shelves { listing_of, owner_of }
+import ./board
+import ./moves
+import ./settlements
+
+with scenarios, test_tabs
+
+pub fn glossary() -> Text {
+  cataloged(Details { title: "Glossary", language: "Latin", volume_count: 8 })
+}
+
+pub data Circle { work: Text, ann: TestClient, bo: TestClient, cy: TestClient, abe: TestClient }
+
+// Ann has no match, and matches Bo, Cy and Abe partly. She can't settle with Di or Ed.
+pub fn circle() -> Circle {
+  work = glossary()
+  _ = (owner_of("di", work, [1, 2]), owner_of("ed", work, [1, 2, 3, 4, 5, 6, 7, 8]))
+  Circle {
+    work,
+    ann: owner_of("ann", work, [1, 2, 3]),
+    bo: owner_of("bo", work, [3, 4, 5, 6]),
+    cy: owner_of("cy", work, [6, 7, 8]),
+    abe: owner_of("abe", work, [2, 5, 6, 7]),
+  }
+}
+
+// The inviter will name the price. Returns the settlement's id.
+pub fn agreed(inviter: TestClient, work_id: Str, invitee: TestClient) -> Text {
+  id = invite(inviter, work_id, invitee.send(Server.account.my_name()))
+  invitee.send(Server.invitations.accept(id))
+  id
+}
+
+// The chooser sells, and both confirm.
+pub fn sell(chooser: TestClient, namer: TestClient, id: Str) {
+  chooser.send(Server.moves.choose(id, :sell))
+  namer.send(Server.moves.confirm_volumes(id))
+  chooser.send(Server.moves.confirm_payment(id))
+}
+
+fn shows_gaps(tab: BrowserTab, gaps: Str) -> Bool {
+  tab.texts(css(".gaps")) == [
+    "This settlement is partial. Of the 8 volumes, it leaves the buyer without volumes {gaps}.",
+  ]
+    and not tab.has_text(css("main"), "complete set")
+    and not tab.has_text(css("main"), "completes")
+}
+
+test "nobody can invite someone who has all that they have, or has nothing more" {
+  play(() => {
+    Circle { work, ann, .. } = circle()
+    expect invite(ann, work, each("di", "ed")) fails e
+      and e.message == "To settle, each of you needs a volume that the other lacks."
+  })
+}
+
+test "both see the gaps at each step, and the buyer gets just what the seller has" {
+  play(() => {
+    Circle { work, ann, bo, .. } = circle()
+    id = invite(ann, work, "bo")
+    bos = bo.open_tab("/settlements/{id}")
+    expect shows_gaps(bos, "7–8") and bos.is_visible("Partial settlement with ann")
+    bos.click("Accept")
+
+    anns = ann.open_tab("/settlements/{id}")
+    expect shows_gaps(anns, "7–8")
+    anns.type("Price per volume", "40")
+    anns.click("Name this price")
+    expect anns.has_text(
+      css("dialog"),
+      "The buyer will still lack volumes 7–8. You'll either receive €80.00 or pay €120.00.",
+    )
+    anns.click("Name it")
+
+    bos.reload()
+    expect shows_gaps(bos, "7–8")
+    expect prospect(bos, "buying")
+      == "If you buy | You pay €80.00 | 2 volumes × €40.00 | You get volumes 1–2 from ann, and still lack volumes 7–8."
+    expect prospect(bos, "selling")
+      == "If you sell | You receive €120.00 | 3 volumes × €40.00 | You send volumes 4–6 to ann, and keep volume 3."
+    bos.click("Sell mine")
+    expect bos.has_text(css("dialog"), "Sell volumes 4–6 for €120.00?")
+      and bos.has_text(css("dialog"), "The buyer will still lack volumes 7–8.")
+    bos.click("Sell")
+
+    ann.send(Server.moves.confirm_volumes(id))
+    bo.send(Server.moves.confirm_payment(id))
+    expect listing_of(ann, work).volumes == [1, 2, 3, 4, 5, 6]
+      and listing_of(bo, work).volumes == [3]
+    for tab in [anns, bos] {
+      tab.reload()
+      expect shows_gaps(tab, "7–8") and tab.count(css(".steps .done")) == 4
+    }
+  })
+}
+
+test "a cancellation after the volumes came moves just those that were sold" {
+  play(() => {
+    Circle { work, ann, bo, cy, .. } = circle()
+    id = agreed(ann, work, cy)
+    ann.send(Server.moves.name_price(id, 10.50))
+    cy.send(Server.moves.choose(id, :buy))
+    sale = (cy.send(Server.settlements.one(id)).deal else panic("he has chosen")).sale
+    expect sale.volumes == [1, 2, 3] and sale.total == 31.50
+    cy.send(Server.moves.confirm_volumes(id))
+    ann.send(Server.referrals.ask(id, "Not paid"))
+
+    desk = signed_in("admin").open_tab("/settlements/{id}")
+    expect shows_gaps(desk, "4–5") and desk.is_visible("ann's partial settlement with cy")
+    cancel_as_admin(id)
+    expect listing_of(cy, work).volumes == [1, 2, 3, 6, 7, 8]
+    expect not bo.send(Server.board.other_owners(work)).any(owner => owner.name == "ann")
+  })
+}
+
+test "the catalog can fall below the agreed number of volumes, and the sale goes on as agreed" {
+  play(() => {
+    work = glossary()
+    (ann, bo) = (owner_of("ann", work, [1, 2, 3]), owner_of("bo", work, [3, 4, 5, 6]))
+    id = agreed(ann, work, bo)
+    ann.send(Server.moves.name_price(id, 40))
+    expect recount(work, 5) fails e
+      and e.message == "Someone has listed a volume with a higher number."
+    recount(work, 6)
+    expect shows_gaps(bo.open_tab("/settlements/{id}"), "7–8")
+    sell(bo, ann, id)
+
+    if each(false, true) {
+      kill()
+      start([])
+    }
+
+    tab = ann.open_tab("/settlements/{id}")
+    expect shows_gaps(tab, "7–8") and tab.is_visible("You bought 3 volumes from bo for €120.00")
+    expect tab.texts(css(".recounted"))
+      == ["This settlement is for 8 volumes. The catalog now has 6."]
+    tab.click("Shelves")
+    expect tab.texts(css(".owned .numeral")) == ["1", "2", "3", "4", "5", "6"]
+    expect tab.is_visible("Your set of 6 is complete.")
+  })
+}
