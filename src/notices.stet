@@ -58,11 +58,17 @@ fn send(mailer: Mailer, site_url: Href, notice: Notice) {
   link: Href = "{site_url}/settlements/{summary.id}"
   headline = if notice.news is :message { "You have a message" } else { summary.status }
   advice = if notice.news is :move and summary.advice is some(words) { "{words}\n" } else { "" }
+  (noun, mark) = if summary.is_partial {
+    ("partial settlement", " (a partial settlement)")
+  } else {
+    ("settlement", "")
+  }
+
   message = smtp.Mail {
     sender: smtp.Mailbox { name: "Buy Mine or Sell Yours", address: mailer.sender },
     to: [smtp.Mailbox { name: "", address }],
-    subject: "Your settlement: {headline}",
-    text: "{summary.title}, with {summary.partner}\n{headline}.\n{advice}\n{link}\n",
+    subject: "Your {noun}: {headline}",
+    text: "{summary.title}, with {summary.partner}{mark}\n{headline}.\n{advice}\n{link}\n",
   }
 
   with mail.Transport = mailer.relay { jobs.require_sent(mail.try_send("", message)) }

@@ -1,14 +1,17 @@
 // Settlements between two people who would still lack some volumes together.
 import test_tabs { BrowserTab, css }
-import server/scenarios { TestClient, kill, start }
+import server/scenarios { TestClient, checkpoint, kill, last_as_reply, start }
+import ../share/sale { Sale }
 import ./account { signed_in }
 import ./catalog { Details, cataloged, recount }
 import ./invitations { invite }
 import ./main { play }
+import ./notices { mail_to }
 import ./referrals { cancel_as_admin }
 import ./settling { prospect }
 import ./shelves { listing_of, owner_of }
 import ./board
+import ./messages
 import ./moves
 import ./settlements
 
@@ -114,7 +117,9 @@ test "a cancellation after the volumes came moves just those that were sold" {
     cy.send(Server.moves.confirm_volumes(id))
     ann.send(Server.referrals.ask(id, "Not paid"))
 
-    desk = signed_in("admin").open_tab("/settlements/{id}")
+    desk = signed_in("admin").open_tab("/requests")
+    expect desk.texts(css(".card .partial")) == ["Partial"]
+    desk.click(css(".card a"))
     expect shows_gaps(desk, "4–5") and desk.is_visible("ann's partial settlement with cy")
     cancel_as_admin(id)
     expect listing_of(cy, work).volumes == [1, 2, 3, 6, 7, 8]
@@ -146,5 +151,45 @@ test "the catalog can fall below the agreed number of volumes, and the sale goes
     tab.click("Shelves")
     expect tab.texts(css(".owned .numeral")) == ["1", "2", "3", "4", "5", "6"]
     expect tab.is_visible("Your set of 6 is complete.")
+  })
+}
+
+test "two settlements make a set, and only the first is marked as partial" {
+  play(() => {
+    (Circle { work, ann, bo, cy, .. }, since) = (circle(), checkpoint())
+    first = agreed(ann, work, bo)
+    tab = ann.open_tab("/")
+    expect tab.texts(css(".your-move .partial")) == ["Partial"]
+    expect tab.texts(css(".cards .badge")) == ["In a partial settlement with bo"]
+    tab.visit("/works/{work}")
+    expect tab.is_visible("your partial settlement with bo")
+    ann.send(Server.moves.name_price(first, 40))
+    bo.send(Server.messages.send(first, "Hello"))
+    sell(bo, ann, first)
+
+    second = agreed(ann, work, cy)
+    ann.send(Server.moves.name_price(second, 50))
+    sell(cy, ann, second)
+    expect ann.send(Server.settlements.one(second)).deal?.sale
+      == Sale { volumes: [7, 8], total: 100 }
+    expect listing_of(ann, work).volumes == [1, 2, 3, 4, 5, 6, 7, 8]
+      and listing_of(cy, work).volumes == [6]
+
+    tab.visit("/settlements")
+    expect tab.texts(css("tbody td")).chunks(5).map(row => row[..3].join(" | ")).list().sorted()
+      == ["Glossary Partial | bo | Bought", "Glossary | cy | Bought"]
+    tab.visit("/settlements/{second}")
+    expect tab.count(css(".gaps")) == 0 and tab.is_visible("One more complete set")
+
+    headings = mail_to("ann", since).map(text => copy text.lines()[0])
+    expect headings
+      == List<Text>.filled(4, "Glossary, with bo (a partial settlement)")
+        + List<Text>.filled(3, "Glossary, with cy")
+    expect mail_to("bo", since)
+      .all(text => text.starts_with("Glossary, with ann (a partial settlement)"))
+    for (name, noun) in [("bo", "partial settlement"), ("cy", "settlement")] {
+      latest = last_as_reply(since.outgoing_calls("MAIL {name}@example.com"))
+      expect latest.header("subject").starts_with("Your {noun}: ")
+    }
   })
 }

@@ -14,7 +14,15 @@ export mutation ask(edit db: State, edit tx: Tx, id: Text, reason: Reason) {
   settling.save(edit db, edit tx, id, Settlement { ..saved, referral })
 }
 
-pub data Request { key id: Text, title: Text, asker: Text, other: Text, reason: Text, at: Moment }
+pub data Request {
+  key id: Text,
+  title: Text,
+  asker: Text,
+  other: Text,
+  reason: Text,
+  at: Moment,
+  is_partial: Bool,
+}
 
 // The requests that this librarian may decide, oldest first.
 export query waiting(staff: Staff, db: State) -> List<Request> {
@@ -27,6 +35,7 @@ export query waiting(staff: Staff, db: State) -> List<Request> {
       other: account.name_of(db, saved.terms.party(by.other()).id),
       reason,
       at,
+      is_partial: saved.terms.is_partial(),
     }
   })
 }

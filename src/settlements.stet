@@ -28,6 +28,7 @@ pub data Summary {
   is_live: Bool,
   is_under_way: Bool,
   is_completed: Bool,
+  is_partial: Bool,
   currency: Currency,
   total: Money?,
   moved_at: Moment,
@@ -63,6 +64,7 @@ fn summary(db: State, id: Str, saved: Settlement, seat: Seat, now: Moment) -> Su
     is_live: saved.ending is none and obstacle is none,
     is_under_way: saved.is_under_way(),
     is_completed: saved.ending?.outcome == :completed,
+    is_partial: terms.is_partial(),
     currency: terms.currency,
     total: saved.deal?.sale.total,
     moved_at: saved.moved_at(),

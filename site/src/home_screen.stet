@@ -2,10 +2,11 @@
 import icons { Icon }
 import ../../src/settlements { Summary }
 import ../../src/shelves { OwnShelf }
-import ./layout { Empty, Shell }
+import ./layout { Empty, PartialBadge, Shell }
 import ./own_shelf { summary }
 import ./settlements_screen { StatusBadge }
 import ./shelf { Shelf }
+import ./wording { noun_for }
 
 view HomeScreen() at "/" in Shell {
   live own_shelves = await Server.shelves.mine()
@@ -43,7 +44,7 @@ view YourMove(waiting: List<Summary>) {
       for summary in waiting {
         <li>
           <div>
-            <a class="covering" href="/settlements/{summary.id}"><cite>{summary.title}</cite></a>
+            <a class="covering" href="/settlements/{summary.id}"><cite>{summary.title}</cite><PartialBadge is_partial={summary.is_partial}/></a>
             <small>"With {summary.partner}"</small>
           </div>
           <StatusBadge summary={summary}/>
@@ -64,7 +65,7 @@ view ShelfCard(own: OwnShelf, settling: Summary?) {
     <Shelf count={@work.volume_count} owned={own.listing.volumes}/>
     <p class="summary">{summary(@work.volume_count, own.listing.volumes)}</p>
     if settling is some(summary) {
-      <p><span class="badge">"In a settlement with {summary.partner}"</span></p>
+      <p><span class="badge">"In a {noun_for(summary)} with {summary.partner}"</span></p>
     } else if own.match_count > 0 {
       <p>
         <span class="badge success">

@@ -93,6 +93,11 @@ fn current_if(sections: [Str]) -> Literal? {
 // the div.
 pub view Field(label: Str, ...input) {<div><label>{label} <input .../></label></div>}
 
+// Marks a settlement in a list, if it leaves gaps.
+pub view PartialBadge(is_partial: Bool) {
+  if is_partial { " " <span class="badge partial">"Partial"</span> }
+}
+
 // Takes the place of a list that has nothing in it.
 pub view Empty(title: Str, children: view()) {
   <div class="empty"><h3>{title}</h3> children()</div>

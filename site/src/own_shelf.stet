@@ -9,6 +9,7 @@ import ../../src/settlements { Summary }
 import ../../src/shelves
 import ./layout { Field }
 import ./shelf { Shelf, ShelfPicker }
+import ./wording { noun_for }
 
 // `settling` is the settlement that these volumes are in, if any.
 pub view OwnShelf(work: ShownWork, listing: Listing, settling: Summary?) {
@@ -47,7 +48,7 @@ pub view OwnShelf(work: ShownWork, listing: Listing, settling: Summary?) {
         <p class="alert">
           <span>
             "These volumes are reserved for "
-            <a href="/settlements/{it.id}">"your settlement with {it.partner}"</a>
+            <a href="/settlements/{it.id}">"your {noun_for(it)} with {it.partner}"</a>
             ", and can't be changed until it ends."
           </span>
         </p>

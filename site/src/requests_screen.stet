@@ -1,7 +1,7 @@
 // The settlements whose parties have asked a librarian for help.
 import widgets/relative_time { RelativeTime }
 import ../../src/referrals
-import ./layout { Empty, Shell }
+import ./layout { Empty, PartialBadge, Shell }
 
 view RequestsScreen() at "/requests" in Shell {
   live requests = await Server.referrals.waiting()
@@ -22,7 +22,7 @@ view RequestsScreen() at "/requests" in Shell {
     for request in @requests {
       <article class="card stack">
         <div class="two-lines">
-          <a class="covering" href="/settlements/{request.id}"><cite>{request.title}</cite></a>
+          <a class="covering" href="/settlements/{request.id}"><cite>{request.title}</cite><PartialBadge is_partial={request.is_partial}/></a>
           <small>
             <span class="parties">
               "From {request.asker}, who is settling with {request.other}"

@@ -2,7 +2,7 @@
 import extra/data_table
 import widgets/relative_time { RelativeTime }
 import ../../src/settlements { Summary }
-import ./layout { Empty, Shell }
+import ./layout { Empty, PartialBadge, Shell }
 import ./wording { money }
 
 view SettlementsScreen() at "/settlements" in Shell {
@@ -21,7 +21,7 @@ view SettlementsScreen() at "/settlements" in Shell {
   if @summaries.is_empty() {
     <Empty title="No settlements yet">
       <p>
-        "When someone's volumes would complete one of your sets, invite them from that work's page."
+        "When someone's volumes would add to one of your sets, invite them from that work's page."
       </p>
     </Empty>
   } else {
@@ -30,6 +30,7 @@ view SettlementsScreen() at "/settlements" in Shell {
         match field {
           "title" => <a class="row-link" href="/settlements/{summary.id}">
             <cite>{summary.title}</cite>
+            <PartialBadge is_partial={summary.is_partial}/>
           </a>
           "status" => <StatusBadge summary={summary}/>
           "total" => if summary.total is some(total) { "{money(total, summary.currency)}" }

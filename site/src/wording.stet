@@ -2,7 +2,7 @@
 import locale
 import ../../share/sale { Currency, Money }
 import ../../share/seat { Seat }
-import ../../src/settlements { ShownParty, ShownSettlement }
+import ../../src/settlements { ShownParty, ShownSettlement, Summary }
 import ./shelf { Cloth }
 
 pub fn money(amount: Money, currency: Currency) -> Text { locale.money(amount, currency.code) }
@@ -17,6 +17,10 @@ pub fn near_seat(shown: ShownSettlement) -> Seat { shown.seat else :namer }
 pub fn partner_name(shown: ShownSettlement) -> Text { party(shown, near_seat(shown).other()).name }
 
 pub fn is_partial(shown: ShownSettlement) -> Bool { not shown.gaps.is_empty() }
+
+pub fn noun_for(summary: Summary) -> Str {
+  if summary.is_partial { "partial settlement" } else { "settlement" }
+}
 
 // Whether the catalog now gives the work another number of volumes than the two agreed on.
 pub fn is_recounted(shown: ShownSettlement) -> Bool {
