@@ -1,4 +1,4 @@
-// Who else owns volumes of a work, and whose would complete the user's set.
+// Who else owns volumes of a work, and whose would complete the user's set, or add to it.
 import server/backend { User }
 import ../share/volumes
 import ./access
@@ -12,6 +12,7 @@ pub data Owner {
   name: Text,
   listing: Listing,
   is_match: Bool,
+  is_partial_match: Bool,
   is_settling: Bool,
   gaps: List<Int>,
 }
@@ -20,7 +21,8 @@ pub data Owner {
 export query other_owners(user: User, db: State, work_id: Text) -> List<Owner> {
   claim succeeds == db.works.has(work_id)
 
-  // It has just the other owners who aren't disabled, and calls just the right ones a match.
+  // It has just the other owners who aren't disabled, and calls just the right ones a match, or a
+  // partial one.
   claim if succeeds {
     every owner in result { is_listed(db, user.id, work_id, owner) }
   }
@@ -37,7 +39,6 @@ export query other_owners(user: User, db: State, work_id: Text) -> List<Owner> {
 
   count = access.work(db, work_id).volume_count
   own = db.holdings.get((work_id, user.id))?.listing.volumes else []
-  lacked = volumes.missing(count, own)
   var owners = List<Owner>()
   for row in db.holdings.all().under(work_id) {
     invariant every owner in owners { is_listed(db, user.id, work_id, owner) }
@@ -57,8 +58,9 @@ export query other_owners(user: User, db: State, work_id: Text) -> List<Owner> {
       name: account.name_of(db, id),
       listing,
       is_match: volumes.is_match(count, own, listing.volumes),
+      is_partial_match: volumes.is_partial_match(count, own, listing.volumes),
       is_settling: row.value().settlement_id is not none,
-      gaps: lacked.filter(volume => not listing.volumes.has(volume)),
+      gaps: volumes.gaps(count, own, listing.volumes),
     })
   }
 
@@ -74,4 +76,7 @@ spec fn is_listed(db: State, user_id: Str, work_id: Str, owner: Owner) -> Bool {
     and db.holdings.row((work_id, owner.id))?.listing == owner.listing
     and db.works.row(work_id) is some(work)
     and owner.is_match == volumes.is_match(work.volume_count, own, owner.listing.volumes)
+    and owner.is_partial_match
+      == volumes.is_partial_match(work.volume_count, own, owner.listing.volumes)
+    and owner.gaps == volumes.gaps(work.volume_count, own, owner.listing.volumes)
 }

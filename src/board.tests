@@ -20,7 +20,7 @@ test "a scholar sees whose shelf completes theirs, and how near the others come"
     _ = owner_of("reprint", cataloged(Details { ..dialect_dictionary(), edition: "1961" }), [5, 6])
 
     tab = ann.open_tab("/")
-    expect tab.texts(css(".badge")) == ["2 people can complete it"]
+    expect tab.texts(css(".badge")) == ["2 people can complete it", "1 partial match"]
     tab.click("English Dialect Dictionary")
     expect tab.texts(css(".match h3")) == ["bo", "cy"]
     expect tab.texts(css(".match .stakes")) == [

@@ -193,3 +193,19 @@ test "two settlements make a set, and only the first is marked as partial" {
     }
   })
 }
+
+// The badges on their first screen's shelves.
+fn counts(member: TestClient) -> List<Text> { member.open_tab("/").texts(css(".cards .badge")) }
+
+test "the first screen counts both kinds of match, apart from those who are in a settlement" {
+  play(() => {
+    Circle { work, ann, bo, cy, abe } = circle()
+    expect counts(ann) == ["3 partial matches"]
+    _ = agreed(cy, work, abe)
+    expect counts(ann) == ["1 partial match"]
+    flo = owner_of("flo", work, [4, 5, 6, 7, 8])
+    expect counts(ann) == ["1 person can complete it", "1 partial match"]
+    _ = agreed(flo, work, bo)
+    expect counts(ann).is_empty()
+  })
+}

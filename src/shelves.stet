@@ -8,7 +8,8 @@ import ./catalog { ShownWork }
 import ./holding { Holding, Listing }
 import ./state { State }
 
-pub data OwnShelf { work: ShownWork, listing: Listing, match_count: Int }
+// The counts leave out anyone who is in a settlement for that work, and so can't be invited.
+pub data OwnShelf { work: ShownWork, listing: Listing, match_count: Int, partial_match_count: Int }
 
 export query mine(user: User, db: State) -> List<OwnShelf> {
   work_ids = db.holdings.all_with_key(it => it.owner, user.id).keys().map(key => copy key.0)
@@ -16,10 +17,12 @@ export query mine(user: User, db: State) -> List<OwnShelf> {
 }
 
 fn own_shelf(db: State, user: User, work_id: Str) -> OwnShelf {
+  owners = board.other_owners(user, db, work_id)
   OwnShelf {
     work: catalog.shown(db, work_id),
     listing: listing_for(user, db, work_id),
-    match_count: board.other_owners(user, db, work_id).count(owner => owner.is_match),
+    match_count: owners.count(owner => owner.is_match and not owner.is_settling),
+    partial_match_count: owners.count(owner => owner.is_partial_match and not owner.is_settling),
   }
 }
 

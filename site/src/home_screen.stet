@@ -66,11 +66,16 @@ view ShelfCard(own: OwnShelf, settling: Summary?) {
     <p class="summary">{summary(@work.volume_count, own.listing.volumes)}</p>
     if settling is some(summary) {
       <p><span class="badge">"In a {noun_for(summary)} with {summary.partner}"</span></p>
-    } else if own.match_count > 0 {
-      <p>
-        <span class="badge success">
-          "{own.match_count.with_noun("person", "people")} can complete it"
-        </span>
+    } else if own.match_count + own.partial_match_count > 0 {
+      <p class="row">
+        if own.match_count > 0 {
+          <span class="badge success">
+            "{own.match_count.with_noun("person", "people")} can complete it"
+          </span>
+        }
+        if own.partial_match_count > 0 {
+          <span class="badge">{own.partial_match_count.with_noun("partial match", "partial matches")}</span>
+        }
       </p>
     }
   </article>
