@@ -49,7 +49,7 @@ Settlements:
 - Complete sets only starts off, and can be changed at any time. While it's on, its owner has no partial matches and is nobody's, but can be a match or a finisher. A partial invitation that was already sent stays, and says who has it on. Others can tell that it's on.
 - A finisher is a third owner, neither disabled nor in a settlement for that work, who would be a match for the two shelves together, by today's catalog. So someone with a complete set isn't one. Up to three are named, in order of name, with how many more there are.
 - A partial settlement's two parties see its current finishers until it has a direction or ends. They go by the invitation's shelves. A librarian who was asked for help sees just the gaps.
-- A work's screen lists partial matches below the matches: those who aren't in a settlement first, then those with a finisher, then the fewest gaps, then by name. Five are shown, and the rest on request. These names, and the finishers', are in order whatever their case.
+- A work's screen lists partial matches below the matches: those who aren't in a settlement first, then those with a finisher, then the fewest gaps, then by name. Five are shown, and the rest on request. These names, and the finishers', are in order whatever their case or accents.
 - The first screen counts matches and partial matches separately, and leaves out anyone who's in a settlement for that work.
 - Once a partial sale is complete, its screen offers the buyer today's matches for today's shelf, apart from those who are in someone else's settlement. A canceled one doesn't, even if it moved the shelves.
 - There's no wait before a price can be named. A chooser who doubts their partner asks a librarian.

@@ -23,6 +23,7 @@ test "each route keeps users apart" with scenarios {
     :shared("/_calls/catalog/list"),
     :shared("/_calls/catalog/one"),
     :shared("/_calls/board/other_owners"),
+    :shared("/_calls/board/partial_matches"),
     :shared_input("POST /_calls/shelves/*", "work_id"),
   ])
 }

@@ -1,9 +1,12 @@
 // Who else owns volumes of a work, and whose would complete the user's set, or add to it.
+import extra/text_order
 import server/backend { User }
 import ../share/volumes
 import ./access
 import ./account
+import ./finishers { Finishers, Pool }
 import ./holding { Listing }
+import ./settlement { Party }
 import ./state { State }
 
 // `gaps` are the volumes that would still be missing if their shelf and the user's were one.
@@ -79,4 +82,23 @@ spec fn is_listed(db: State, user_id: Str, work_id: Str, owner: Owner) -> Bool {
     and owner.is_partial_match
       == volumes.is_partial_match(work.volume_count, own, owner.listing.volumes)
     and owner.gaps == volumes.gaps(work.volume_count, own, owner.listing.volumes)
+}
+
+pub data PartialMatch { owner: Owner, finishers: Finishers }
+
+// The likeliest to lead to a complete set are first.
+export query partial_matches(user: User, db: State, work_id: Text) -> List<PartialMatch> {
+  pool = Pool(db, work_id)
+  own = Party { id: user.id, listing: db.holdings.get((work_id, user.id))?.listing else Listing {} }
+  var found = other_owners(user, db, work_id)
+    .filter(owner => owner.is_partial_match)
+    .map(owner => PartialMatch {
+      owner,
+      finishers: pool.finishers(own, Party { id: owner.id, listing: owner.listing }),
+    })
+
+  // The second sort is stable, so names break its ties.
+  text_order.sort_by(edit found, it => it.owner.name)
+  found.sort_by(it => (it.owner.is_settling, it.finishers.names.is_empty(), it.owner.gaps.size))
+  found
 }

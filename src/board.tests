@@ -16,21 +16,24 @@ test "a scholar sees whose shelf completes theirs, and how near the others come"
     ann = owner_of("ann", work, [1, 2, 3, 4])
     _ = (owner_of("far", work, [1]), owner_of("near", work, [2, 5]))
     _ = (owner_of("cy", work, [2, 3, 4, 5, 6]), owner_of("bo", work, [5, 6]))
-    _ = owner_of("whole", work, [1, 2, 3, 4, 5, 6])
+    _ = (owner_of("whole", work, [1, 2, 3, 4, 5, 6]), owner_of("more", work, [1, 2, 3, 4, 5]))
     _ = owner_of("reprint", cataloged(Details { ..dialect_dictionary(), edition: "1961" }), [5, 6])
 
     tab = ann.open_tab("/")
     expect tab.texts(css(".badge")) == ["2 people can complete it", "1 partial match"]
     tab.click("English Dialect Dictionary")
-    expect tab.texts(css(".match h3")) == ["bo", "cy"]
+    expect tab.texts(css(".match h3")) == ["bo", "cy", "near"]
     expect tab.texts(css(".match .stakes")) == [
       "You would buy volumes 5–6, or sell volumes 1–4.",
       "You would buy volumes 5–6, or sell volume 1.",
+      "You would buy volume 5, or sell volumes 1, 3–4.",
     ]
-    expect tab.texts(css(".match .theirs .owned")) == ["5", "6", "2", "3", "4", "5", "6"]
-    expect tab.texts(css(".match .mine .owned")) == ["1", "2", "3", "4", "1", "2", "3", "4"]
-    expect tab.texts(css(".others .owned")) == ["1", "2", "3", "4", "5", "6", "2", "5", "1"]
-    expect tab.texts(css(".others strong")) == ["whole", "near", "far"]
+    expect tab.texts(css(".match .theirs .owned")) == ["5", "6", "2", "3", "4", "5", "6", "2", "5"]
+    expect tab.texts(css(".match .mine .owned"))
+      == ["1", "2", "3", "4", "1", "2", "3", "4", "1", "2", "3", "4"]
+    expect tab.texts(css(".others .owned"))
+      == ["1", "2", "3", "4", "5", "6", "1", "2", "3", "4", "5", "1"]
+    expect tab.texts(css(".others strong")) == ["whole", "more", "far"]
     expect tab.texts(css(".others .verdict")) == [
       "Has a complete set",
       "Together you'd still lack volume 6",
@@ -39,7 +42,7 @@ test "a scholar sees whose shelf completes theirs, and how near the others come"
 
     tab.click("Catalog")
     expect tab.texts(css("tbody td")).chunks(5).map(row => row[2..].join(" | ")).list()
-      == ["6 | 6 | 4 of 6", "6 | 1 | "]
+      == ["6 | 7 | 4 of 6", "6 | 1 | "]
   })
 }
 
@@ -48,9 +51,11 @@ test "a match appears on an open page when someone lists the missing volumes" {
     work = cataloged()
     tab = owner_of("ann", work, [1, 2, 3]).open_tab("/works/{work}")
     bo = owner_of("bo", work, [4, 5])
+    expect scenarios.becomes_true(2s, () => tab.texts(css(".partial-matches h3")) == ["bo"])
     expect tab.is_visible("No match yet")
     shelve(bo, work, [4, 5, 6])
-    expect scenarios.becomes_true(2s, () => tab.texts(css(".match h3")) == ["bo"])
+    expect scenarios.becomes_true(2s, () => not tab.is_visible("No match yet"))
+    expect tab.texts(css(".match h3")) == ["bo"] and tab.count(css(".partial-matches")) == 0
   })
 }
 

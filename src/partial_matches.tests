@@ -2,14 +2,14 @@
 import test_tabs { BrowserTab, css }
 import server/scenarios { TestClient, checkpoint, kill, last_as_reply, start }
 import ../share/sale { Sale }
-import ./account { signed_in }
+import ./account { joined_as, signed_in }
 import ./catalog { Details, cataloged, recount }
 import ./invitations { invite }
 import ./main { play }
 import ./notices { mail_to }
 import ./referrals { cancel_as_admin }
 import ./settling { prospect }
-import ./shelves { listing_of, owner_of }
+import ./shelves { listing_of, owner_of, shelve }
 import ./board
 import ./messages
 import ./moves
@@ -69,12 +69,18 @@ test "nobody can invite someone who has all that they have, or has nothing more"
 test "both see the gaps at each step, and the buyer gets just what the seller has" {
   play(() => {
     Circle { work, ann, bo, .. } = circle()
-    id = invite(ann, work, "bo")
+    anns = ann.open_tab("/works/{work}")
+    anns.click("Invite bo")
+    expect anns.texts(css("dialog hgroup p")) == [
+      "This settlement would be partial. Whoever buys will still lack volumes 7–8. Either can back out until a price is named.",
+    ]
+    anns.click("Send the invitation")
+    id = copy bo.send(Server.settlements.mine())[0].id
     bos = bo.open_tab("/settlements/{id}")
     expect shows_gaps(bos, "7–8") and bos.is_visible("Partial settlement with ann")
     bos.click("Accept")
 
-    anns = ann.open_tab("/settlements/{id}")
+    anns.reload()
     expect shows_gaps(anns, "7–8")
     anns.type("Price per volume", "40")
     anns.click("Name this price")
@@ -194,6 +200,50 @@ test "two settlements make a set, and only the first is marked as partial" {
   })
 }
 
+pub const nobody = "Nobody who is free to settle could finish it today."
+
+// The partial matches on a work's screen, each with its finishers.
+pub fn listed(tab: BrowserTab) -> List<Text> {
+  (names, finishers) = (tab.texts(css(".partial-matches h3")), tab.texts(css(".finishers")))
+  List.filled_by(names.size, i => "{names[i]}: {finishers[i]}")
+}
+
+test "a work's screen lists each partial match, with its stakes, its gaps and its finishers" {
+  play(() => {
+    Circle { work, ann, .. } = circle()
+    tab = ann.open_tab("/works/{work}")
+    expect tab.is_visible("No match yet")
+    expect listed(tab)
+      == ["bo: Could finish it today: cy.", "cy: Could finish it today: bo.", "abe: {nobody}"]
+    expect tab.texts(css(".stakes")) == [
+      "You would buy volumes 4–6, or sell volumes 1–2.",
+      "You would buy volumes 6–8, or sell volumes 1–3.",
+      "You would buy volumes 5–7, or sell volumes 1, 3.",
+    ]
+    expect tab.texts(css(".gaps strong")) == ["volumes 7–8", "volumes 4–5", "volumes 4, 8"]
+    expect tab.texts(css(".others strong")) == ["ed", "di"]
+    expect tab.has_text(css(".partial-matches"), "isn't reserved or told, and has promised nothing")
+  })
+}
+
+test "five partial matches and three finishers are shown, in order of name" {
+  play(() => {
+    work = glossary()
+    ann = owner_of("ann", work, [1, 2, 3])
+    for i, name in ["Zoe", "de Vries", "Émile", "Fay", "Cy"] {
+      shelve(joined_as("owner{i}", typed_name: name), work, [7, 8])
+    }
+
+    _ = (owner_of("bo", work, [4, 5, 6]), owner_of("al", work, [4, 5, 7]))
+    tab = ann.open_tab("/works/{work}")
+    expect listed(tab)[0] == "bo: Could finish it today: Cy, de Vries, Émile and 2 more."
+    expect tab.texts(css(".match h3")) == ["bo", "Cy", "de Vries", "Émile", "Fay"]
+    tab.click("Show 2 more")
+    expect tab.texts(css(".match h3"))[5..] == ["Zoe", "al"]
+      and not tab.has_text(css("main"), "Show ")
+  })
+}
+
 // The badges on their first screen's shelves.
 fn counts(member: TestClient) -> List<Text> { member.open_tab("/").texts(css(".cards .badge")) }
 
@@ -203,6 +253,10 @@ test "the first screen counts both kinds of match, apart from those who are in a
     expect counts(ann) == ["3 partial matches"]
     _ = agreed(cy, work, abe)
     expect counts(ann) == ["1 partial match"]
+    tab = ann.open_tab("/works/{work}")
+    expect listed(tab) == ["bo: {nobody}", "cy: Could finish it today: bo.", "abe: {nobody}"]
+    expect tab.texts(css(".match .end"))
+      == ["Invite bo", "In another settlement", "In another settlement"]
     flo = owner_of("flo", work, [4, 5, 6, 7, 8])
     expect counts(ann) == ["1 person can complete it", "1 partial match"]
     _ = agreed(flo, work, bo)

@@ -1,12 +1,14 @@
-// Asks on what terms to invite a match.
+// Asks on what terms to invite a match, or a partial one.
 import calls
 import router
 import widgets/dialog
 import ../../share/sale { Currency }
+import ../../share/volumes
 import ../../src/invitations { Pairing }
 
 pub view InviteDialog(pairing: Pairing, name: Str, on.close) {
   live decision = calls.deciding_on(pairing)
+  live gaps = volumes.gaps(pairing.volume_count, pairing.own.volumes, pairing.theirs.volumes)
 
   <dialog.Dialog aria-label="Invite {name} to settle" on.close={on.close()}>
     <form
@@ -18,7 +20,12 @@ pub view InviteDialog(pairing: Pairing, name: Str, on.close) {
       <hgroup>
         <h2>"Invite {name} to settle"</h2>
         <p>
-          "One of you will end up with the complete set. Either can back out until a price is named."
+          if @gaps.is_empty() {
+            "One of you will end up with the complete set."
+          } else {
+            "This settlement would be partial. Whoever buys will still lack " <strong>{volumes.describe(@gaps)}</strong> "."
+          }
+          " Either can back out until a price is named."
         </p>
       </hgroup>
       <fieldset>

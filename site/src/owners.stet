@@ -1,22 +1,23 @@
 // The other people who own volumes of a work, with those who'd complete the user's set first.
 import avatar { Avatar }
 import ../../share/volumes
-import ../../src/board { Owner }
+import ../../src/board { Owner, PartialMatch }
 import ../../src/catalog { ShownWork }
 import ../../src/holding { Listing }
 import ../../src/invitations { Pairing }
 import ../../src/settlements { Summary }
 import ../../src/work { Citation }
+import ./finisher_list { FinisherList, finisher_caveat }
 import ./invite_dialog { InviteDialog }
-import ./layout { Empty }
+import ./layout { Empty, PartialBadge }
 import ./own_shelf { Remarks }
 import ./shelf { Shelf, ShelfPair }
 
 // `current` has the user's live invitations and settlement for this work.
-pub view Owners(work: ShownWork, own: Listing, owners: List<Owner>, current: List<Summary>) {
+pub view Owners(work: ShownWork, own: Listing, owners: List<Owner>, partial_matches: List<PartialMatch>, current: List<Summary>) {
   live is_seeking = 0 < own.volumes.size < work.volume_count
   live matches = owners.filter(owner => owner.is_match)
-  live others = owners.filter(owner => not owner.is_match)
+  live others = owners.filter(owner => not (owner.is_match or owner.is_partial_match))
 
   if @is_seeking {
     <section class="stack">
@@ -31,6 +32,9 @@ pub view Owners(work: ShownWork, own: Listing, owners: List<Owner>, current: Lis
       }
     </section>
   }
+  if not partial_matches.is_empty() {
+    <PartialMatches work={work} own={own} partial_matches={partial_matches} current={current}/>
+  }
   if not @others.is_empty() {
     <section class="stack">
       <h2>"Other owners"</h2>
@@ -43,7 +47,31 @@ pub view Owners(work: ShownWork, own: Listing, owners: List<Owner>, current: Lis
   }
 }
 
-view Match(work: ShownWork, own: Listing, owner: Owner, current: List<Summary>) {
+const shown_at_first = 5
+
+view PartialMatches(work: ShownWork, own: Listing, partial_matches: List<PartialMatch>, current: List<Summary>) {
+  var shows_all = false
+  live shown_count = if @shows_all { partial_matches.size } else { min(partial_matches.size, shown_at_first) }
+
+  <section class="stack partial-matches">
+    <hgroup>
+      <h2>"Partial matches"</h2>
+      <p>"Each has volumes that you lack, but the buyer would still be left with gaps. {finisher_caveat}"</p>
+    </hgroup>
+    for partial in partial_matches[..@shown_count] key partial.owner.id {
+      <Match work={work} own={own} owner={partial.owner} current={current}>
+        <p class="gaps">"Together you'd still lack " <strong>{volumes.describe(partial.owner.gaps)}</strong> "."</p>
+        <FinisherList finishers={partial.finishers}/>
+      </Match>
+    }
+    if @shown_count < partial_matches.size {
+      <div><button on.click={@shows_all = true}>"Show {partial_matches.size - @shown_count} more"</button></div>
+    }
+  </section>
+}
+
+// Someone whom the user can settle with, whether or not that would leave gaps.
+view Match(work: ShownWork, own: Listing, owner: Owner, current: List<Summary>, children: view()) {
   var is_inviting = false
   live pairing = Pairing {
     work_id: work.id,
@@ -54,8 +82,8 @@ view Match(work: ShownWork, own: Listing, owner: Owner, current: List<Summary>) 
     theirs: owner.listing,
   }
 
-  live to_buy = volumes.describe(volumes.missing(work.volume_count, own.volumes))
-  live to_sell = volumes.describe(volumes.missing(work.volume_count, owner.listing.volumes))
+  live to_buy = volumes.describe(volumes.to_buy(work.volume_count, own.volumes, owner.listing.volumes))
+  live to_sell = volumes.describe(volumes.to_buy(work.volume_count, owner.listing.volumes, own.volumes))
 
   <article class="card stack match">
     <header class="row">
@@ -63,7 +91,7 @@ view Match(work: ShownWork, own: Listing, owner: Owner, current: List<Summary>) 
       <div><h3>{owner.name}</h3><Remarks listing={owner.listing}/></div>
       <div class="end">
         if current.first_where(summary => summary.partner_id == owner.id) is some(summary) {
-          <a class="button" href="/settlements/{summary.id}">{summary.status}</a>
+          <a class="button" href="/settlements/{summary.id}">{summary.status}<PartialBadge is_partial={summary.is_partial}/></a>
         } else if owner.is_settling {
           <span class="badge">"In another settlement"</span>
         } else if not current.any(summary => summary.is_under_way) {
@@ -78,6 +106,7 @@ view Match(work: ShownWork, own: Listing, owner: Owner, current: List<Summary>) 
       their_name={owner.name}
     />
     <p class="stakes">"You would buy {@to_buy}, or sell {@to_sell}."</p>
+    children()
     if @is_inviting {
       <InviteDialog pairing={@pairing} name={owner.name} on.close={@is_inviting = false}/>
     }

@@ -12,6 +12,7 @@ view WorkScreen(id: Text) at "/works/{id}" in Shell {
   live work = await Server.catalog.one(id)
   live listing = await Server.shelves.listing_for(id)
   live owners = await Server.board.other_owners(id)
+  live partial_matches = await Server.board.partial_matches(id)
   live summaries = await Server.settlements.mine()
   live current = @summaries.filter(summary => summary.work_id == id and summary.is_live)
   live is_librarian = await Server.account.is_librarian()
@@ -32,5 +33,5 @@ view WorkScreen(id: Text) at "/works/{id}" in Shell {
     listing={@listing}
     settling={@current.first_where(summary => summary.is_under_way)}
   />
-  <Owners work={@work} own={@listing} owners={@owners} current={@current}/>
+  <Owners work={@work} own={@listing} owners={@owners} partial_matches={@partial_matches} current={@current}/>
 }
