@@ -1,10 +1,11 @@
 // Settlements between two people who would still lack some volumes together.
+import calls { Seen }
 import test_tabs { BrowserTab, css }
 import server/scenarios { TestClient, checkpoint, kill, last_as_reply, start }
 import ../share/sale { Sale }
 import ./account { joined_as, signed_in }
 import ./catalog { Details, cataloged, recount }
-import ./invitations { invite }
+import ./invitations { invite, pairing }
 import ./main { play }
 import ./notices { mail_to }
 import ./referrals { cancel_as_admin }
@@ -12,6 +13,7 @@ import ./settling { prospect }
 import ./shelves { listing_of, owner_of, shelve }
 import ./board
 import ./messages
+import ./people
 import ./moves
 import ./settlements
 
@@ -261,5 +263,75 @@ test "the first screen counts both kinds of match, apart from those who are in a
     expect counts(ann) == ["1 person can complete it", "1 partial match"]
     _ = agreed(flo, work, bo)
     expect counts(ann).is_empty()
+  })
+}
+
+fn finishers_of(member: TestClient, id: Str) -> List<Text> {
+  member.open_tab("/settlements/{id}").texts(css(".finishers"))
+}
+
+test "an invitation keeps its gaps when its finisher goes, and can still be accepted" {
+  play(() => {
+    Circle { work, ann, bo, cy, .. } = circle()
+    id = invite(ann, work, "bo")
+    shelve(bo, work, [3, 4, 5, 6, 7])
+    expect bo.send(Server.invitations.accept(id)) fails e and e.message.contains("have changed")
+    expect shows_gaps(bo.open_tab("/settlements/{id}"), "7–8")
+
+    // He has the gaps himself now, but isn't a third owner.
+    shelve(bo, work, [3, 4, 5, 6, 7, 8])
+    expect finishers_of(ann, id) == ["Could finish it today: cy."]
+
+    shelve(bo, work, [3, 4, 5, 6])
+    cy.send(Server.shelves.remove(work, Seen.of(listing_of(cy, work))))
+    tab = bo.open_tab("/settlements/{id}")
+    expect shows_gaps(tab, "7–8") and tab.texts(css(".finishers")) == [nobody]
+    tab.click("Accept")
+    expect tab.is_visible("Waiting for ann to name a price")
+  })
+}
+
+test "only the parties see the finishers, until there's a direction or an ending" {
+  play(() => {
+    (Circle { work, ann, bo, cy, .. }, since) = (circle(), checkpoint())
+    id = agreed(ann, work, bo)
+    ann.send(Server.moves.name_price(id, 40))
+    ann.send(Server.referrals.ask(id, "Who is he?"))
+    tab = bo.open_tab("/settlements/{id}")
+    expect tab.has_text(css(".unfinished"), "isn't reserved or told, and has promised nothing")
+    expect finishers_of(each(ann, bo), id) == ["Could finish it today: cy."]
+    expect finishers_of(signed_in("admin"), id).is_empty()
+
+    if each(true, false) { bo.send(Server.moves.choose(id, :buy)) } else { cancel_as_admin(id) }
+    tab.reload()
+    expect shows_gaps(tab, "7–8") and tab.count(css(".finishers")) == 0
+    expect mail_to("cy", since).is_empty() and cy.send(Server.settlements.mine()).is_empty()
+  })
+}
+
+test "a finisher is free to settle, and goes by today's catalog" {
+  play(() => {
+    Circle { work, ann, bo, cy, abe } = circle()
+    id = agreed(ann, work, bo)
+    expected: List<Text> = match each(1, 2, 3) {
+      1 => {
+        _ = agreed(cy, work, abe)
+        []
+      }
+      2 => {
+        signed_in("admin")
+          .send(Server.people.set_disabled(pairing(ann, work, "cy").partner_id, true))
+        []
+      }
+      else => {
+        recount(work, 9)
+        shelve(abe, work, [7, 8, 9])
+        ["abe"]
+      }
+    }
+
+    shown = ann.send(Server.settlements.one(id))
+    expect shown.gaps == [7, 8] and shown.finishers?.names.map(name => Text(name)) == expected
+    ann.send(Server.moves.name_price(id, 40))
   })
 }

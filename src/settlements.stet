@@ -7,6 +7,7 @@ import ../share/seat { Seat }
 import ./access { Viewer }
 import ./account
 import ./catalog { ShownWork }
+import ./finishers { Finishers, Pool }
 import ./holding { Listing }
 import ./invitations
 import ./settlement { Deal, Ending, Offer, Party, Referral, Settlement, Stage }
@@ -81,6 +82,7 @@ pub data ShownSettlement {
   citation: Citation,
   volume_count: Int,
   gaps: List<Int>,
+  finishers: Finishers?,
   currency: Currency,
   namer: ShownParty,
   chooser: ShownParty,
@@ -113,6 +115,7 @@ export query one(user: User, db: State, now: Now, id: Text) -> ShownSettlement {
     citation: db.citation(terms),
     volume_count: terms.volume_count,
     gaps: terms.gaps(),
+    finishers: if seat is none { none } else { current_finishers(db, saved) },
     currency: terms.currency,
     namer: shown_party(db, terms.namer),
     chooser: shown_party(db, terms.chooser),
@@ -134,6 +137,13 @@ export query one(user: User, db: State, now: Now, id: Text) -> ShownSettlement {
     ending: saved.ending,
     moved_at: saved.moved_at(),
   }
+}
+
+// They're shown for as long as they could sway someone's decision.
+fn current_finishers(db: State, saved: Settlement) -> Finishers? {
+  terms = saved.terms
+  if saved.deal is not none or saved.ending is not none or not terms.is_partial() { return none }
+  Pool(db, terms.work_id).finishers(terms.namer, terms.chooser)
 }
 
 fn partner_address(saved: Settlement, seat: Seat?) -> Text? {

@@ -13,6 +13,8 @@ h1 a:hover { text-decoration: underline }
 .panel { padding: clamp(1rem, 3vw, 1.75rem) }
 .panel > :global(p) { max-width: 46rem }
 
+.unfinished { --gap: 0.35rem; border-inline-start: 4px solid var(--warning-mark) }
+
 .partner, .revised { overflow-wrap: anywhere }
 
 .party { display: grid; gap: 0.15rem }

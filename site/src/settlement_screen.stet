@@ -5,6 +5,7 @@ import ../../share/seat { Seat }
 import ../../share/volumes
 import ../../src/settlements { ShownSettlement }
 import ./correspondence { Correspondence }
+import ./finisher_list { FinisherList, finisher_caveat }
 import ./handover_panels { EndedPanel, HandoverPanel }
 import ./history { History }
 import ./invitation_panel { InvitationPanel }
@@ -78,13 +79,17 @@ view PartnerAddress(shown: ShownSettlement) {
 
 view Gaps(shown: ShownSettlement) {
   if is_partial(shown) {
-    <p class="alert warning gaps">
-      <span>
+    <aside class="card stack unfinished" aria-label="Gaps">
+      <p class="gaps">
         "This settlement is partial. Of the {shown.volume_count} volumes, it leaves the buyer without "
         <strong>{volumes.describe(shown.gaps)}</strong>
         "."
-      </span>
-    </p>
+      </p>
+      if shown.finishers is some(finishers) {
+        <FinisherList finishers={finishers}/>
+        if not finishers.names.is_empty() { <p class="muted">{finisher_caveat}</p> }
+      }
+    </aside>
   }
 }
 

@@ -1,0 +1,1 @@
+.finishers { overflow-wrap: anywhere }
