@@ -156,6 +156,7 @@ test "the catalog can fall below the agreed number of volumes, and the sale goes
     expect shows_gaps(tab, "7–8") and tab.is_visible("You bought 3 volumes from bo for €120.00")
     expect tab.texts(css(".recounted"))
       == ["This settlement is for 8 volumes. The catalog now has 6."]
+    expect tab.count(css(".next-step")) == 0
     tab.click("Shelves")
     expect tab.texts(css(".owned .numeral")) == ["1", "2", "3", "4", "5", "6"]
     expect tab.is_visible("Your set of 6 is complete.")
@@ -175,7 +176,18 @@ test "two settlements make a set, and only the first is marked as partial" {
     bo.send(Server.messages.send(first, "Hello"))
     sell(bo, ann, first)
 
-    second = agreed(ann, work, cy)
+    tab.visit("/settlements/{first}")
+    expect tab.texts(css(".next-step h3")) == ["cy"]
+    expect tab.texts(css(".stakes")) == ["You would buy volumes 7–8, or sell volumes 1–5."]
+    expect bo.open_tab("/settlements/{first}").count(css(".next-step")) == 0
+    tab.click("Invite cy")
+    tab.click("Send the invitation")
+    expect tab.is_visible("Waiting for cy to answer")
+
+    second = copy cy.send(Server.settlements.mine())[0].id
+    cy.send(Server.invitations.accept(second))
+    tab.visit("/settlements/{first}")
+    expect tab.texts(css(".next-step .end")) == ["Name the price"]
     ann.send(Server.moves.name_price(second, 50))
     sell(cy, ann, second)
     expect ann.send(Server.settlements.one(second)).deal?.sale
@@ -186,6 +198,8 @@ test "two settlements make a set, and only the first is marked as partial" {
     tab.visit("/settlements")
     expect tab.texts(css("tbody td")).chunks(5).map(row => row[..3].join(" | ")).list().sorted()
       == ["Glossary Partial | bo | Bought", "Glossary | cy | Bought"]
+    tab.visit("/settlements/{first}")
+    expect shows_gaps(tab, "7–8") and tab.count(css(".next-step")) == 0
     tab.visit("/settlements/{second}")
     expect tab.count(css(".gaps")) == 0 and tab.is_visible("One more complete set")
 
@@ -333,5 +347,23 @@ test "a finisher is free to settle, and goes by today's catalog" {
     shown = ann.send(Server.settlements.one(id))
     expect shown.gaps == [7, 8] and shown.finishers?.names.map(name => Text(name)) == expected
     ann.send(Server.moves.name_price(id, 40))
+  })
+}
+
+test "the buyer isn't offered anyone before the sale is complete, or anyone who is busy" {
+  play(() => {
+    Circle { work, ann, bo, cy, abe } = circle()
+    id = agreed(ann, work, bo)
+    ann.send(Server.moves.name_price(id, 40))
+    bo.send(Server.moves.choose(id, :sell))
+    ann.send(Server.moves.confirm_volumes(id))
+    tab = ann.open_tab("/settlements/{id}")
+    expect tab.count(css(".next-step")) == 0
+
+    bo.send(Server.moves.confirm_payment(id))
+    _ = agreed(cy, work, abe)
+    tab.reload()
+    expect tab.texts(css(".next-step p"))
+      == ["Nobody who is free to settle is a match for you today. See the other owners."]
   })
 }

@@ -71,7 +71,7 @@ view PartialMatches(work: ShownWork, own: Listing, partial_matches: List<Partial
 }
 
 // Someone whom the user can settle with, whether or not that would leave gaps.
-view Match(work: ShownWork, own: Listing, owner: Owner, current: List<Summary>, children: view()) {
+pub view Match(work: ShownWork, own: Listing, owner: Owner, current: List<Summary>, children: view()) {
   var is_inviting = false
   live pairing = Pairing {
     work_id: work.id,

@@ -10,6 +10,7 @@ import ./handover_panels { EndedPanel, HandoverPanel }
 import ./history { History }
 import ./invitation_panel { InvitationPanel }
 import ./layout { Shell }
+import ./next_step { NextStep }
 import ./own_shelf { Remarks }
 import ./price_panels { ChoosingPanel, PricingPanel }
 import ./referral_panel { ReferralPanel }
@@ -48,6 +49,9 @@ view SettlementScreen(id: Text) at "/settlements/{id}" in Shell {
       :ended => <EndedPanel shown={@shown}/>
     }
   </article>
+  if is_partial(@shown) and @shown.ending?.outcome == :completed and @shown.deal?.buyer == @shown.seat {
+    <NextStep work={@shown.cataloged}/>
+  }
   <ReferralPanel shown={@shown}/>
   <section class="stack">
     <h2>"The shelves, as they were at the invitation"</h2>
