@@ -68,6 +68,7 @@ export mutation send(
     shares_addresses: true,
   }
 
+  if objector(db, terms) is some(by) { fail calls.invalid(objection(is_own: by == seat)) }
   settling.save(edit db, edit tx, id, Settlement { terms, invited_at: tx.now })
   id
 }
@@ -102,9 +103,22 @@ fn check_not_repeated(db: State, tx: Tx, work_id: Str, partner_id: Str) {
   }
 }
 
+// The party who wants complete sets only, if these terms leave gaps. If both do, it's the one who is
+// invited, since the next move is theirs.
+fn objector(db: State, terms: Terms) -> Seat? {
+  if not terms.is_partial() { return none }
+  if db.complete_sets_only.has(terms.party(terms.inviter.other()).id) { return terms.inviter.other() }
+  if db.complete_sets_only.has(terms.party(terms.inviter).id) { terms.inviter } else { none }
+}
+
+fn objection(is_own: Bool) -> Text {
+  "This would leave gaps, and {if is_own { "you" } else { "they" }} want complete sets only."
+}
+
 pub fn obstacle(db: State, saved: Settlement) -> Obstacle? {
   if saved.stage() is not :invited { return none }
   if Seat.all.any(seat => db.departures.has(saved.terms.party(seat).id)) { return :partner_left }
+  if objector(db, saved.terms) is some(by) { return :complete_sets_only(by) }
   if db.can_begin(saved.terms) { return none }
   is_busy =
     Seat.all.any(seat => db.holdings.get(saved.terms.holding_key(seat))?.settlement_id is not none)
@@ -114,7 +128,7 @@ pub fn obstacle(db: State, saved: Settlement) -> Obstacle? {
 
 // An invitation's terms never change, so its id is enough to say what's being accepted.
 export mutation accept(edit db: State, edit tx: Tx, id: Text) {
-  (invitation, _) = access.settlement_to(db, tx, id, :accept)
+  (invitation, seat) = access.settlement_to(db, tx, id, :accept)
   match obstacle(db, invitation) {
     some(:in_another_settlement) =>
       fail calls.invalid("One of you is in another settlement for this work.")
@@ -122,6 +136,7 @@ export mutation accept(edit db: State, edit tx: Tx, id: Text) {
     some(:entry_changed) =>
       fail calls.invalid("The catalog's entry has changed since this was sent.")
     some(:partner_left) => fail calls.invalid("They have left the board.")
+    some(:complete_sets_only(by)) => fail calls.invalid(objection(is_own: by == seat))
     none => settling.begin(edit db, edit tx, id, invitation)
   }
 }

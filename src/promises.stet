@@ -49,6 +49,7 @@ pub fn accepts(edit db: State, edit tx: Tx, id: Text) -> ProofOnly<Bool> fails n
     and db.can_begin(was.terms)
     and not db.departures.has(was.terms.namer.id)
     and not db.departures.has(was.terms.chooser.id)
+    and (not was.terms.is_partial() or db.allow_gaps(was.terms.namer.id, was.terms.chooser.id))
   invitations.accept(edit db, edit tx, id) catch _ { return proof_only(not may) }
 
   // These shorten the search.

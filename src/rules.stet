@@ -9,7 +9,7 @@ pub State is saved_state.Stored {
 
   fn rules(before: State, after: State, edit tx: saved_state.Tx) {
     // A new table won't compile until it's listed here, as a reminder to give it a rule.
-    State { names, departures, works, holdings, settlements, messages } = after
+    State { names, departures, complete_sets_only, works, holdings, settlements, messages } = after
     is_librarian = tx.role >= Role.librarian.rank()
 
     only_own_name = names.all_changes(before.names, (id, _, _) => id == tx.user_id)
@@ -20,6 +20,11 @@ pub State is saved_state.Stored {
     only_librarians = departures.all_changes(before.departures, (_, _, _) => is_librarian)
     kept_board = tx.keeps_rule("only a librarian takes someone off the board", only_librarians)
     proved require kept_board
+
+    own_choice =
+      complete_sets_only.all_changes(before.complete_sets_only, (id, _, _) => id == tx.user_id)
+    kept_choice = tx.keeps_rule("nobody turns complete sets only on or off for another", own_choice)
+    proved require kept_choice
 
     catalog = works.all_changes(before.works, (_, _, _) => is_librarian)
     kept_catalog = tx.keeps_rule("only librarians change the catalog", catalog)
@@ -47,6 +52,14 @@ pub State is saved_state.Stored {
     kept_matches =
       tx.keeps_rule("a settlement begins as an invitation to a full or partial match", matches)
     proved require kept_matches
+
+    unasked = settlements.all_changes(before.settlements, (_, old_row, new_row) => {
+      old_row is not none or (new_row is some(row) and respects_wishes(before, opened(row).terms))
+    })
+
+    kept_unasked =
+      tx.keeps_rule("no partial invitation is sent while either wants complete sets only", unasked)
+    proved require kept_unasked
 
     history = all_steps(before, after, tx, step => step.keeps_history())
     kept_history = tx.keeps_rule("what has happened stays on record", history)
@@ -116,6 +129,14 @@ pub State is saved_state.Stored {
 
     kept_present = tx.keeps_rule("no settlement begins while a party is disabled", present)
     proved require kept_present
+
+    willing = all_steps(before, after, tx, step => {
+      not step.is_accepting() or respects_wishes(before, step.was.terms)
+    })
+
+    kept_willing =
+      tx.keeps_rule("no partial settlement begins while either wants complete sets only", willing)
+    proved require kept_willing
 
     handover = all_steps(before, after, tx, step => {
       not step.was.is_under_way() or step.is_now.is_under_way() or after.has_released(step.is_now)
@@ -252,6 +273,10 @@ fn is_fair_invitation(before: State, saved: Settlement, tx: saved_state.Tx) -> B
     and before.can_begin(terms)
     and cites_catalog(before, terms)
     and shelves_match(terms)
+}
+
+fn respects_wishes(db: State, terms: Terms) -> Bool {
+  not terms.is_partial() or db.allow_gaps(terms.namer.id, terms.chooser.id)
 }
 
 fn cites_catalog(db: State, terms: Terms) -> Bool {

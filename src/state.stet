@@ -71,6 +71,9 @@ pub type State {
   // When each disabled account was disabled, by user id. Its holdings are off the board meanwhile.
   pub departures: store.Table<Text, Moment> = store.Table(),
 
+  // When each of those who want complete sets only turned that on, by user id.
+  pub complete_sets_only: store.Table<Text, Moment> = store.Table(),
+
   pub works: store.Table<Text, Work> = store.Table(),  // by id
   pub holdings: store.Table<HoldingKey, Holding, store.InMemory, HoldingIndexes> = store.Table(),
 
@@ -145,6 +148,11 @@ pub fn State.has_holdings(self, terms: Terms, settlement_id: Text?) -> Bool {
       == Holding { listing: terms.namer.listing, settlement_id }
     and @holdings.get(terms.holding_key(:chooser))
       == Holding { listing: terms.chooser.listing, settlement_id }
+}
+
+// Whether neither of these two wants complete sets only.
+pub fn State.allow_gaps(self, first_id: Str, second_id: Str) -> Bool {
+  not @complete_sets_only.has(first_id) and not @complete_sets_only.has(second_id)
 }
 
 // The title and edition to show for a settlement. They're the catalog's only if it saved none.

@@ -245,6 +245,40 @@ test "nobody pays for a gap" {
     }
 }
 
+test "nobody turns complete sets only on or off for another" {
+  var before = State {}
+  before.complete_sets_only.put("ann", start)
+  user_id = each("ann", "lib")
+  expected = if user_id == "ann" {
+    none
+  } else {
+    some("nobody turns complete sets only on or off for another")
+  }
+
+  expect broken_rule(State {}, user_id, librarian, db => db.complete_sets_only.put("ann", start))
+    == expected
+  expect broken_rule(before, user_id, librarian, db => db.complete_sets_only.remove("ann"))
+    == expected
+}
+
+test "no partial invitation is sent or accepted while either wants complete sets only" {
+  var (invited, saved) = settling_partly(:invited)
+  wisher = each("ann", "bo", "cy")
+  invited.complete_sets_only.put(wisher, start)
+  sending = broken_rule(invited, "ann", db => put(edit db, "t", saved))
+  accepting = broken_rule(invited, "bo", db => {
+    put(edit db, "s", Settlement { ..saved, agreed_at: start })
+    bind_holdings(edit db, "s")
+  })
+
+  if wisher == "cy" {
+    expect sending is none and accepting is none
+  } else {
+    expect sending == "no partial invitation is sent while either wants complete sets only"
+    expect accepting == "no partial settlement begins while either wants complete sets only"
+  }
+}
+
 test "a partial sale doesn't fill a gap" {
   var (before, saved) = settling_partly(:handover)
   saved.payment_came_at = start

@@ -36,6 +36,7 @@ table outcome_words(outcome: Outcome, is_buyer: Bool) -> Text {
 
 table obstacle_words(obstacle: Obstacle) -> Text {
   :in_another_settlement => "On hold"
+  :complete_sets_only(_) => "On hold for complete sets only"
   :partner_left          => "They have left"
   :holding_changed       => "Out of date"
   :entry_changed         => "Out of date"

@@ -105,6 +105,11 @@ test "a settlement from before partial matches goes on to a complete set" with t
     (ann, flo) = (signed_in("ann"), signed_in("flo"))
     summary = copy ann.send(Server.settlements.mine())[0]
     tab = flo.open_tab("/settlements/{summary.id}")
+    expect tab.count(css(".gaps, .finishers")) == 0 and not summary.is_partial
+    for name in ["ann", "bo", "flo", "admin"] {
+      expect not signed_in(name).send(Server.account.wants_complete_sets_only())
+    }
+
     tab.click("Sell mine")
     expect tab.has_text(css("dialog"), "Sell volumes 4–8 for €200.00?")
     tab.click("Sell")

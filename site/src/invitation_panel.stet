@@ -27,6 +27,16 @@ pub view InvitationPanel(shown: ShownSettlement) {
       "This is out of date, because the catalog's entry has changed since it was sent. If it still describes your books, send a new invitation."
     </p>
     some(:partner_left) => <p class="alert warning">"{@partner} has left the board."</p>
+    some(:complete_sets_only(by)) => <p class="alert warning">
+      <span>
+        "This is on hold, because it would leave gaps, and "
+        if by == shown.seat {
+          "you want complete sets only. You can change that in " <a href="/account">"your account"</a> "."
+        } else {
+          "{@partner} wants complete sets only."
+        }
+      </span>
+    </p>
     none => <p class="muted">
       "Accepting reserves both shelves for this settlement. Either of you can call it off until the price is named."
     </p>

@@ -14,7 +14,7 @@ import ./own_shelf { Remarks }
 import ./shelf { Shelf, ShelfPair }
 
 // `current` has the user's live invitations and settlement for this work.
-pub view Owners(work: ShownWork, own: Listing, owners: List<Owner>, partial_matches: List<PartialMatch>, current: List<Summary>) {
+pub view Owners(work: ShownWork, own: Listing, owners: List<Owner>, partial_matches: List<PartialMatch>, current: List<Summary>, wants_complete_sets_only: Bool) {
   live is_seeking = 0 < own.volumes.size < work.volume_count
   live matches = owners.filter(owner => owner.is_match)
   live others = owners.filter(owner => not (owner.is_match or owner.is_partial_match))
@@ -29,6 +29,11 @@ pub view Owners(work: ShownWork, own: Listing, owners: List<Owner>, partial_matc
         <Empty title="No match yet">
           <p>"Anyone with a broken set that has all of your missing volumes will appear here."</p>
         </Empty>
+      }
+      if wants_complete_sets_only {
+        <p class="muted">
+          "You have no partial matches while " <a href="/account">"complete sets only"</a> " is on."
+        </p>
       }
     </section>
   }

@@ -15,6 +15,7 @@ view WorkScreen(id: Text) at "/works/{id}" in Shell {
   live partial_matches = await Server.board.partial_matches(id)
   live summaries = await Server.settlements.mine()
   live current = @summaries.filter(summary => summary.work_id == id and summary.is_live)
+  live wants_complete_sets_only = await Server.account.wants_complete_sets_only()
   live is_librarian = await Server.account.is_librarian()
 
   <title>{@work.title}</title>
@@ -33,5 +34,5 @@ view WorkScreen(id: Text) at "/works/{id}" in Shell {
     listing={@listing}
     settling={@current.first_where(summary => summary.is_under_way)}
   />
-  <Owners work={@work} own={@listing} owners={@owners} partial_matches={@partial_matches} current={@current}/>
+  <Owners work={@work} own={@listing} owners={@owners} partial_matches={@partial_matches} current={@current} wants_complete_sets_only={@wants_complete_sets_only}/>
 }
