@@ -27,8 +27,14 @@ pub fn Pool.new(db: State, work_id: Str) -> Pool {
     (id, holding) = (row.key().1, row.value())
     owned = holding.listing.volumes
     if db.departures.has(id) or holding.settlement_id is not none { continue }
-    if volumes.missing(volume_count, owned).is_empty() { continue }  // A complete set is nobody's match.
-    candidates.push(Candidate { id, name: account.name_of(db, id), shelf: volumes.as_set(volume_count, owned) })
+
+    // A complete set is nobody's match.
+    if volumes.missing(volume_count, owned).is_empty() { continue }
+    candidates.push(Candidate {
+      id,
+      name: account.name_of(db, id),
+      shelf: volumes.as_set(volume_count, owned),
+    })
   }
 
   text_order.sort_by(edit candidates, candidate => candidate.name)
@@ -43,7 +49,12 @@ pub fn Pool.finishers(self, first: Party, second: Party) -> Finishers {
 
   needed = volumes.as_set(@volume_count, gaps)
   for candidate in @candidates {
-    if candidate.id == first.id or candidate.id == second.id or not candidate.shelf.has_all(needed) { continue }
+    if candidate.id == first.id
+        or candidate.id == second.id
+        or not candidate.shelf.has_all(needed) {
+      continue
+    }
+
     if found.names.size < max_named { found.names.push(candidate.name) } else { found.more += 1 }
   }
 
