@@ -260,7 +260,7 @@ test "any number that fits the shelves can be cataloged at any stage, and the sa
     }
 
     shown = ann.send(Server.settlements.one(id))
-    expect shown.volume_count == 6
+    expect shown.agreed_count == 6
     expect shown.deal?.sale.total == if direction is :buy { 120 } else { 80 }
     expect listing_of(buyer, work).volumes == [1, 2, 3, 4, 5, 6]
     expect listing_of(seller, work).volumes == [4]

@@ -53,7 +53,7 @@ pub fn shows_settlement(db: State, user: User, now: Now, id: Text) -> ProofOnly<
       and shown.deal == it.deal
       and shown.shares_addresses == it.terms.shares_addresses
       and shown.currency == it.terms.currency
-      and shown.volume_count == it.terms.volume_count
+      and shown.agreed_count == it.terms.volume_count
       and shown.namer.listing == it.terms.namer.listing
       and shown.chooser.listing == it.terms.chooser.listing
       and (shown.seat == :namer) == (user.id == it.terms.namer.id)

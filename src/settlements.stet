@@ -74,13 +74,16 @@ fn summary(db: State, id: Str, saved: Settlement, seat: Seat, now: Moment) -> Su
 
 pub data ShownParty { name: Line, listing: Listing }
 
-// `citation`, `volume_count` and `gaps` are what was agreed, and `cataloged` is the work as it is
+// `citation`, `agreed_count` and `gaps` are what was agreed, and `cataloged` is the work as it is
 // now. `seat` is the user's own. A librarian who was asked for help has none, and no partner.
+//
+// Don't add a `volume_count`. A tab that's still open from before partial matches expects one, and
+// so has to reload. It would otherwise offer each move without the gaps, and with the wrong totals.
 pub data ShownSettlement {
   id: Text,
   cataloged: ShownWork,
   citation: Citation,
-  volume_count: Int,
+  agreed_count: Int,
   gaps: List<Int>,
   finishers: Finishers?,
   currency: Currency,
@@ -113,7 +116,7 @@ export query one(user: User, db: State, now: Now, id: Text) -> ShownSettlement {
     id,
     cataloged: catalog.shown(db, terms.work_id),
     citation: db.citation(terms),
-    volume_count: terms.volume_count,
+    agreed_count: terms.volume_count,
     gaps: terms.gaps(),
     finishers: if seat is none { none } else { current_finishers(db, saved) },
     currency: terms.currency,

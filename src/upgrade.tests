@@ -10,8 +10,8 @@ import test_tabs { css }
 import server/scenarios { wait }
 import ./account { signed_in }
 import ./catalog { Details, revise }
-import ./invitations { Pair, outcome_of }
-import ./main { play_on }
+import ./invitations { Pair, matched_pair, outcome_of }
+import ./main { play, play_on }
 import ./shelves { listing_of }
 import ./referrals { cancel_as_admin }
 import ./messages
@@ -116,5 +116,16 @@ test "a settlement from before partial matches goes on to a complete set" with t
     ann.send(Server.moves.confirm_volumes(summary.id))
     flo.send(Server.moves.confirm_payment(summary.id))
     expect listing_of(ann, summary.work_id).volumes == [1, 2, 3, 4, 5, 6, 7, 8]
+  })
+}
+
+// Stet has a page reload if a name that it expects in a result has gone.
+test "a page from before partial matches can't read a settlement, whose gaps it wouldn't show" {
+  play(() => {
+    pair = matched_pair()
+    reply = pair.bo.post_call(Server.settlements.one(pair.agree()))
+    expect reply.int_at("agreed_count") == 6
+    expect reply.body.split_text("\"volume_count\"").list().size == 2  // The one is the catalog's.
+    expect reply.int_at("cataloged.volume_count") == 6
   })
 }

@@ -120,7 +120,7 @@ fn headline(shown: ShownSettlement, deal: Deal) -> Text {
 
 view BuyersShelf(shown: ShownSettlement, deal: Deal) {
   <Shelf
-    count={shown.volume_count}
+    count={shown.agreed_count}
     owned={party(shown, deal.buyer).listing.volumes}
     bought={deal.sale.volumes}
     cloth={cloth_of(shown, deal.buyer)}

@@ -8,7 +8,7 @@ import ./wording { is_partial, is_recounted, money, near_seat, party, partner_na
 
 pub fn sale_to(shown: ShownSettlement, buyer: Seat, price: Price) -> Sale {
   (bought_by, sold_by) = (party(shown, buyer).listing, party(shown, buyer.other()).listing)
-  Sale(shown.volume_count, bought_by.volumes, sold_by.volumes, price)
+  Sale(shown.agreed_count, bought_by.volumes, sold_by.volumes, price)
 }
 
 // Draws the user's own shelf as the sale would leave it. With no price yet, there's no total.
@@ -36,16 +36,16 @@ pub view Prospect(
       if price is some(each_volume) { "{money(each_volume, shown.currency)}" } else { "the price" }
     </p>
     <Shelf
-      count={shown.volume_count}
+      count={shown.agreed_count}
       owned={@kept}
       bought={if @is_buying { @deal.volumes } else { [] }}
-      scale={if shown.volume_count > 16 { :small } else { :medium }}
+      scale={if shown.agreed_count > 16 { :small } else { :medium }}
     />
     <p class="result">
       if @is_buying and is_partial(shown) {
         "You get {@sold} from {partner_name(shown)}, and still lack {volumes.describe(shown.gaps)}."
       } else if @is_buying and is_recounted(shown) {
-        "You get {@sold} from {partner_name(shown)}, which gives you all {shown.volume_count} that you agreed on."
+        "You get {@sold} from {partner_name(shown)}, which gives you all {shown.agreed_count} that you agreed on."
       } else if @is_buying {
         "You get {@sold} from {partner_name(shown)}, which completes your set."
       } else {

@@ -85,7 +85,7 @@ view Gaps(shown: ShownSettlement) {
   if is_partial(shown) {
     <aside class="card stack unfinished" aria-label="Gaps">
       <p class="gaps">
-        "This settlement is partial. Of the {shown.volume_count} volumes, it leaves the buyer without "
+        "This settlement is partial. Of the {shown.agreed_count} volumes, it leaves the buyer without "
         <strong>{volumes.describe(shown.gaps)}</strong>
         "."
       </p>
@@ -112,7 +112,7 @@ view CatalogChanges(shown: ShownSettlement) {
   }
   if is_recounted(shown) {
     <p class="alert recounted">
-      "This settlement is for {shown.volume_count} volumes. The catalog now has {shown.cataloged.volume_count}."
+      "This settlement is for {shown.agreed_count} volumes. The catalog now has {shown.cataloged.volume_count}."
     </p>
   }
 }
@@ -140,7 +140,7 @@ view Progress(shown: ShownSettlement) {
 
 view PartyShelf(shown: ShownSettlement, seat: Seat) {
   live listing = party(shown, seat).listing
-  live lacked = volumes.missing(shown.volume_count, @listing.volumes)
+  live lacked = volumes.missing(shown.agreed_count, @listing.volumes)
 
   <div class="party">
     <p>
@@ -148,6 +148,6 @@ view PartyShelf(shown: ShownSettlement, seat: Seat) {
       <span class="lacks">", lacking {volumes.describe(@lacked)}"</span>
     </p>
     <Remarks listing={@listing}/>
-    <Shelf count={shown.volume_count} owned={@listing.volumes} cloth={cloth_of(shown, seat)}/>
+    <Shelf count={shown.agreed_count} owned={@listing.volumes} cloth={cloth_of(shown, seat)}/>
   </div>
 }

@@ -24,7 +24,7 @@ pub fn noun_for(summary: Summary) -> Str {
 
 // Whether the catalog now gives the work another number of volumes than the two agreed on.
 pub fn is_recounted(shown: ShownSettlement) -> Bool {
-  shown.cataloged.volume_count != shown.volume_count
+  shown.cataloged.volume_count != shown.agreed_count
 }
 
 pub fn cloth_of(shown: ShownSettlement, seat: Seat) -> Cloth {
