@@ -23,7 +23,7 @@ pub table Currency | code: Str | label: Str {
 // `volumes` go from the seller to the buyer, and `total` goes the other way.
 pub data Sale { volumes: List<Int>, total: Money }
 
-pub fn Sale.new(count: Int, buyer_owns: [Int], seller_owns: [Int], price: Price) -> Sale {
+pub fn Sale.new(count: Size, buyer_owns: [Int], seller_owns: [Int], price: Price) -> Sale {
   claim every volume: Int {
     result.volumes.has(volume)
       == (1 <= volume <= count and not buyer_owns.has(volume) and seller_owns.has(volume))
@@ -37,7 +37,7 @@ pub fn Sale.new(count: Int, buyer_owns: [Int], seller_owns: [Int], price: Price)
   Sale { total: price * bought.size, volumes: bought }
 }
 
-pub fn Sale.buyer_ends_with(self, count: Int, buyer_owns: [Int]) -> List<Int> {
+pub fn Sale.buyer_ends_with(self, count: Size, buyer_owns: [Int]) -> List<Int> {
   volumes.present(count, buyer_owns + @volumes)
 }
 
@@ -46,7 +46,7 @@ pub fn Sale.seller_ends_with(self, seller_owns: [Int]) -> List<Int> {
 }
 
 // What must never happen to two people who can settle, whichever of them buys.
-pub proof fn sale_harms_nobody(count: Int, buyer: [Int], seller: [Int], price: Price) {
+pub proof fn sale_harms_nobody(count: Size, buyer: [Int], seller: [Int], price: Price) {
   require volumes.can_settle(count, buyer, seller)
 
   spec sale = Sale(count, buyer, seller, price)

@@ -1,40 +1,38 @@
 // Sums on sets of volumes. A work's volumes are numbered from 1 to its `count`, and `owned` lists
 // the numbers on someone's shelf.
-import bitset { BitSet }
 
 // Returns the volumes that would complete this shelf, in order.
-pub fn missing(count: Int, owned: [Int]) -> List<Int> {
+pub fn missing(count: Size, owned: [Int]) -> List<Int> {
   claim every volume: Int {
     result.has(volume) == (1 <= volume <= count and not owned.has(volume))
   }
 
   claim every i in 1..result.size { result[i - 1] < result[i] }
 
-  shelved = as_set(count, owned)
+  is_owned = marks(count, owned)
   var lacked = List<Int>()
   for volume in 1..=count {
-    if not shelved.has(volume) { lacked.push(volume) }
+    if not is_owned[volume] { lacked.push(volume) }
   }
 
   lacked
 }
 
-// The work's volumes that are on this shelf, in a form that's quick to search.
-pub fn as_set(count: Int, owned: [Int]) -> BitSet {
-  claim every volume: Int {
-    result.has(volume) == (1 <= volume <= count and owned.has(volume))
-  }
+// Says at each volume's number whether it's on this shelf, which is quicker than a search.
+fn marks(count: Size, owned: [Int]) -> List<Bool> {
+  claim result.size == count + 1
+  claim every volume in 1..=count { result[volume] == owned.has(volume) }
 
-  var shelved = BitSet.new()
+  var is_owned = List.filled(count + 1, false)
   for volume in owned {
-    if 1 <= volume <= count { shelved.add(volume) }
+    if 1 <= volume <= count { is_owned[volume] = true }
   }
 
-  shelved
+  is_owned
 }
 
 // Returns the work's volumes that are on this shelf, in order and once each.
-pub fn present(count: Int, owned: [Int]) -> List<Int> {
+pub fn present(count: Size, owned: [Int]) -> List<Int> {
   claim every volume: Int {
     result.has(volume) == (1 <= volume <= count and owned.has(volume))
   }
@@ -43,28 +41,30 @@ pub fn present(count: Int, owned: [Int]) -> List<Int> {
 }
 
 // Returns the volumes that the buyer lacks and the seller has, in order.
-pub fn to_buy(count: Int, buyer: [Int], seller: [Int]) -> List<Int> {
+pub fn to_buy(count: Size, buyer: [Int], seller: [Int]) -> List<Int> {
   claim every volume: Int {
     result.has(volume) == (1 <= volume <= count and not buyer.has(volume) and seller.has(volume))
   }
 
   claim every i in 1..result.size { result[i - 1] < result[i] }
 
-  missing(count, buyer + missing(count, seller))
+  is_offered = marks(count, seller)
+  missing(count, buyer).filter(volume => is_offered[volume])
 }
 
 // Returns the volumes that neither shelf has, in order.
-pub fn gaps(count: Int, first: [Int], second: [Int]) -> List<Int> {
+pub fn gaps(count: Size, first: [Int], second: [Int]) -> List<Int> {
   claim every volume: Int {
     result.has(volume)
       == (1 <= volume <= count and not first.has(volume) and not second.has(volume))
   }
 
-  missing(count, first + second)
+  is_supplied = marks(count, second)
+  missing(count, first).filter(volume => not is_supplied[volume])
 }
 
 // Whether each shelf has a volume that the other lacks, so that either owner could be the buyer.
-pub fn can_settle(count: Int, first: [Int], second: [Int]) -> Bool {
+pub fn can_settle(count: Size, first: [Int], second: [Int]) -> Bool {
   claim result
     == ((any volume in 1..=count { second.has(volume) and not first.has(volume) })
       and (any volume in 1..=count { first.has(volume) and not second.has(volume) }))
@@ -73,7 +73,7 @@ pub fn can_settle(count: Int, first: [Int], second: [Int]) -> Bool {
 }
 
 // Whether two shelves make a complete set together, and neither is complete by itself.
-pub fn is_match(count: Int, first: [Int], second: [Int]) -> Bool {
+pub fn is_match(count: Size, first: [Int], second: [Int]) -> Bool {
   claim result
     == ((every volume in 1..=count { first.has(volume) or second.has(volume) })
       and (any volume in 1..=count { not first.has(volume) })
@@ -83,7 +83,7 @@ pub fn is_match(count: Int, first: [Int], second: [Int]) -> Bool {
 }
 
 // Whether two shelves can settle, but would still lack something together.
-pub fn is_partial_match(count: Int, first: [Int], second: [Int]) -> Bool {
+pub fn is_partial_match(count: Size, first: [Int], second: [Int]) -> Bool {
   claim result
     == (can_settle(count, first, second)
       and any volume in 1..=count { not first.has(volume) and not second.has(volume) })

@@ -17,12 +17,18 @@ export query my_name(user: User, db: State) -> Text { name_of(db, user.id) }
 export query is_librarian(user: User) -> Bool { user.role >= Role.librarian.rank() }
 export query is_admin(user: User) -> Bool { user.role >= Role.admin.rank() }
 
-export query wants_complete_sets_only(user: User, db: State) -> Bool { db.complete_sets_only.has(user.id) }
+export query wants_complete_sets_only(user: User, db: State) -> Bool {
+  db.complete_sets_only.has(user.id)
+}
 
 export mutation set_complete_sets_only(edit db: State, edit tx: Tx, is_on: Bool) {
   claim if succeeds { db.complete_sets_only.has(tx.user_id) == is_on }
 
-  if is_on { db.complete_sets_only.put(tx.user_id, tx.now) } else { db.complete_sets_only.remove(tx.user_id) }
+  if is_on {
+    db.complete_sets_only.put(tx.user_id, tx.now)
+  } else {
+    db.complete_sets_only.remove(tx.user_id)
+  }
 }
 
 // The page calls this twice: the first call mails a code, and the second brings it. Without that, a

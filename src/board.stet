@@ -61,7 +61,8 @@ export query other_owners(user: User, db: State, work_id: Text) -> List<Owner> {
       name: account.name_of(db, id),
       listing,
       is_match: volumes.is_match(count, own, listing.volumes),
-      is_partial_match: db.allow_gaps(user.id, id) and volumes.is_partial_match(count, own, listing.volumes),
+      is_partial_match: db.allow_gaps(user.id, id)
+        and volumes.is_partial_match(count, own, listing.volumes),
       is_settling: row.value().settlement_id is not none,
       gaps: volumes.gaps(count, own, listing.volumes),
     })
@@ -80,7 +81,9 @@ spec fn is_listed(db: State, user_id: Str, work_id: Str, owner: Owner) -> Bool {
     and db.works.row(work_id) is some(work)
     and owner.is_match == volumes.is_match(work.volume_count, own, owner.listing.volumes)
     and owner.is_partial_match
-      == (volumes.is_partial_match(work.volume_count, own, owner.listing.volumes) and not db.complete_sets_only.has(user_id) and not db.complete_sets_only.has(owner.id))
+      == (volumes.is_partial_match(work.volume_count, own, owner.listing.volumes)
+        and not db.complete_sets_only.has(user_id)
+        and not db.complete_sets_only.has(owner.id))
     and owner.gaps == volumes.gaps(work.volume_count, own, owner.listing.volumes)
 }
 

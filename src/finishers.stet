@@ -30,11 +30,7 @@ pub fn Pool.new(db: State, work_id: Str) -> Pool {
 
     // A complete set is nobody's match.
     if volumes.missing(volume_count, owned).is_empty() { continue }
-    candidates.push(Candidate {
-      id,
-      name: account.name_of(db, id),
-      shelf: volumes.as_set(volume_count, owned),
-    })
+    candidates.push(Candidate { id, name: account.name_of(db, id), shelf: as_set(owned) })
   }
 
   text_order.sort_by(edit candidates, candidate => candidate.name)
@@ -47,7 +43,7 @@ pub fn Pool.finishers(self, first: Party, second: Party) -> Finishers {
   var found = Finishers { names: [], more: 0 }
   if gaps.is_empty() { return found }
 
-  needed = volumes.as_set(@volume_count, gaps)
+  needed = as_set(gaps)
   for candidate in @candidates {
     if candidate.id == first.id
         or candidate.id == second.id
@@ -60,3 +56,5 @@ pub fn Pool.finishers(self, first: Party, second: Party) -> Finishers {
 
   found
 }
+
+fn as_set(numbers: [Int]) -> BitSet { BitSet.of(numbers.map(number => Size(number))) }

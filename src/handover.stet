@@ -55,3 +55,24 @@ pub proof fn no_ending_harms_anyone(before: State, after: State, id: Text) {
     harms_nobody(before, after, ended)
   }
 }
+
+// While a settlement is under way, each saved holding has a volume that the other lacks. Once it
+// has a direction, the buyer owes the price once for each such volume of the seller's, and for no
+// other.
+pub proof fn nobody_pays_for_nothing(db: State, id: Text, saved: Settlement, buyer: Seat) {
+  require db.is_valid() and db.settlement(id) == saved and saved.is_under_way()
+
+  spec buyer_has = db.shelf(saved.terms.holding_key(buyer))
+  spec seller_has = db.shelf(saved.terms.holding_key(buyer.other()))
+  claim any volume in seller_has { not buyer_has.has(volume) }
+  claim if saved.deal is some(deal) and deal.buyer == buyer {
+    saved.offer is some(offer)
+      and deal.sale.total.units == offer.price.units * deal.sale.volumes.size
+      and (every i in 1..deal.sale.volumes.size { deal.sale.volumes[i - 1] < deal.sale.volumes[i] })
+      and every volume: Int {
+        deal.sale.volumes.has(volume) == (seller_has.has(volume) and not buyer_has.has(volume))
+      }
+  }
+
+  row_is_valid(db, id)
+}

@@ -103,11 +103,14 @@ fn check_not_repeated(db: State, tx: Tx, work_id: Str, partner_id: Str) {
   }
 }
 
-// The party who wants complete sets only, if these terms leave gaps. If both do, it's the one who is
-// invited, since the next move is theirs.
+// The party who wants complete sets only, if these terms leave gaps. If both do, it's the one who
+// is invited, since the next move is theirs.
 fn objector(db: State, terms: Terms) -> Seat? {
   if not terms.is_partial() { return none }
-  if db.complete_sets_only.has(terms.party(terms.inviter.other()).id) { return terms.inviter.other() }
+  if db.complete_sets_only.has(terms.party(terms.inviter.other()).id) {
+    return terms.inviter.other()
+  }
+
   if db.complete_sets_only.has(terms.party(terms.inviter).id) { terms.inviter } else { none }
 }
 

@@ -195,3 +195,54 @@ pub fn refers_agreed_titles(db: State, staff: Staff) -> ProofOnly<Bool> fails no
   listed = referrals.waiting(staff, db) catch _ { return proof_only(true) }
   proof_only(every request in listed { agreed_citation(db, request.id)?.title == request.title })
 }
+
+// ## The gaps
+
+spec fn is_gap(saved: Settlement, volume: Int) -> Bool {
+  1 <= volume <= saved.terms.volume_count
+    and not saved.terms.namer.listing.volumes.has(volume)
+    and not saved.terms.chooser.listing.volumes.has(volume)
+}
+
+// They come from the invitation alone, at every stage and whatever the catalog or a shelf is now.
+// Only a party is shown finishers, and just until there's a direction or an ending.
+pub fn shows_gaps(db: State, user: User, now: Now, id: Text) -> ProofOnly<Bool> fails nothing {
+  claim result
+
+  shown = settlements.one(user, db, now, id) catch _ { return proof_only(true) }
+  proof_only(
+    db.on_record(id) is some(saved)
+      and shown.gaps == saved.terms.gaps()
+      and (every volume: Int { shown.gaps.has(volume) == is_gap(saved, volume) })
+      and (shown.finishers is not none)
+        == (is_party(user.id, saved)
+          and not shown.gaps.is_empty()
+          and saved.deal is none
+          and saved.ending is none)
+  )
+}
+
+spec fn is_marked_rightly(db: State, id: Text, is_partial: Bool) -> Bool {
+  db.on_record(id) is some(saved) and is_partial == saved.terms.is_partial()
+}
+
+pub fn marks_own(db: State, user: User, now: Now) -> ProofOnly<Bool> fails nothing {
+  claim result
+
+  listed = settlements.mine(user, db, now) catch _ { return proof_only(true) }
+  proof_only(every summary in listed { is_marked_rightly(db, summary.id, summary.is_partial) })
+}
+
+pub fn marks_mail(db: State, who: Viewer, id: Text, now: Moment) -> ProofOnly<Bool> fails nothing {
+  claim result
+
+  summary = settlements.summary_for(db, who, id, now) else return proof_only(true)
+  proof_only(is_marked_rightly(db, id, summary.is_partial))
+}
+
+pub fn marks_requests(db: State, staff: Staff) -> ProofOnly<Bool> fails nothing {
+  claim result
+
+  listed = referrals.waiting(staff, db) catch _ { return proof_only(true) }
+  proof_only(every request in listed { is_marked_rightly(db, request.id, request.is_partial) })
+}

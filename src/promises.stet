@@ -11,7 +11,7 @@ import ./holding { Listing }
 import ./invitations { Pairing }
 import ./moves
 import ./referrals { Standing }
-import ./settlement { Direction, Party, Reason }
+import ./settlement { Direction, Party, Reason, Terms }
 import ./shelves
 import ./state { State }
 
@@ -39,6 +39,12 @@ pub fn invites(
   )
 }
 
+spec fn makes_a_set(terms: Terms) -> Bool {
+  every volume in 1..=terms.volume_count {
+    terms.namer.listing.volumes.has(volume) or terms.chooser.listing.volumes.has(volume)
+  }
+}
+
 pub fn accepts(edit db: State, edit tx: Tx, id: Text) -> ProofOnly<Bool> fails nothing {
   claim result
 
@@ -49,7 +55,7 @@ pub fn accepts(edit db: State, edit tx: Tx, id: Text) -> ProofOnly<Bool> fails n
     and db.can_begin(was.terms)
     and not db.departures.has(was.terms.namer.id)
     and not db.departures.has(was.terms.chooser.id)
-    and (not was.terms.is_partial() or db.allow_gaps(was.terms.namer.id, was.terms.chooser.id))
+    and (makes_a_set(was.terms) or db.allow_gaps(was.terms.namer.id, was.terms.chooser.id))
   invitations.accept(edit db, edit tx, id) catch _ { return proof_only(not may) }
 
   // These shorten the search.

@@ -34,7 +34,13 @@ pub fn Terms.gaps(self) -> List<Int> {
   volumes.gaps(@volume_count, @namer.listing.volumes, @chooser.listing.volumes)
 }
 
-pub fn Terms.is_partial(self) -> Bool { not @gaps().is_empty() }
+pub fn Terms.is_partial(self) -> Bool {
+  claim result == any volume in 1..=@volume_count {
+    not @namer.listing.volumes.has(volume) and not @chooser.listing.volumes.has(volume)
+  }
+
+  not @gaps().is_empty()
+}
 
 pub fn Terms.seat_of(self, user_id: Str) -> Seat? {
   claim (result == :namer) == (user_id == @namer.id)

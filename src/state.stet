@@ -152,6 +152,9 @@ pub fn State.has_holdings(self, terms: Terms, settlement_id: Text?) -> Bool {
 
 // Whether neither of these two wants complete sets only.
 pub fn State.allow_gaps(self, first_id: Str, second_id: Str) -> Bool {
+  claim result
+    == (@complete_sets_only.row(first_id) is none and @complete_sets_only.row(second_id) is none)
+
   not @complete_sets_only.has(first_id) and not @complete_sets_only.has(second_id)
 }
 

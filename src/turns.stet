@@ -90,7 +90,12 @@ fn seat_refusal(saved: Settlement, seat: Seat, move: Move, now: Moment) -> Str? 
 }
 
 // Why an invitation can't be accepted as things stand. It can be again once that's over.
-pub type Obstacle = in_another_settlement | holding_changed | entry_changed | partner_left | complete_sets_only(by: Seat)
+pub type Obstacle =
+  | in_another_settlement
+  | holding_changed
+  | entry_changed
+  | partner_left
+  | complete_sets_only(by: Seat)
 
 pub fn allowed(
   saved: Settlement,

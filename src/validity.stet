@@ -87,9 +87,9 @@ pub proof fn releasing_keeps_valid(before: State, after: State, id: Text, ended:
     stays_sound(before, after, id, ended)
     stays_cataloged(before, after, id, ended)
     stays_reserved(before, after, id, ended)
-    catalog_covers_terms(before, ended.terms, id)
-    release_fits(ended, :namer)
-    release_fits(ended, :chooser)
+    listings_fit(before, ended.terms, id)
+    release_fits(before, ended, :namer)
+    release_fits(before, ended, :chooser)
     holdings_stay_cataloged(before, after, ended.terms)
     is_valid_by_parts(after)
   }
@@ -166,17 +166,13 @@ proof fn listings_fit(db: State, terms: Terms, settlement_id: Text?) {
     and Holding { listing: terms.chooser.listing }.fits(work.volume_count)
 }
 
-// One of the two has listed the last volume that they agreed on, so the catalog still has it.
-proof fn catalog_covers_terms(db: State, terms: Terms, id: Text) {
-  require db.is_valid() and db.has_holdings(terms, id) and shelves_match(terms)
-  claim db.works.row(terms.work_id) is some(work) and terms.volume_count <= work.volume_count
-
-  listings_fit(db, terms, id)
-  prove terms.namer.listing.volumes.has(terms.volume_count)
-    or terms.chooser.listing.volumes.has(terms.volume_count)
-}
-
-proof fn release_fits(ended: Settlement, seat: Seat) {
-  require Holding { listing: ended.terms.party(seat).listing }.fits(ended.terms.volume_count)
-  claim if ended.holding_after(seat) is some(holding) { holding.fits(ended.terms.volume_count) }
+// The catalog may have fewer volumes than were agreed on, but only listed ones change hands.
+proof fn release_fits(db: State, ended: Settlement, seat: Seat) {
+  require adds_up(ended)
+  claim if db.works.row(ended.terms.work_id) is some(work)
+      and Holding { listing: ended.terms.namer.listing }.fits(work.volume_count)
+      and Holding { listing: ended.terms.chooser.listing }.fits(work.volume_count)
+      and ended.holding_after(seat) is some(holding) {
+    holding.fits(work.volume_count)
+  }
 }

@@ -11,7 +11,12 @@ view AccountScreen() at "/account" in Shell {
   <h1>"Your account"</h1>
   <div class="card form-card stack">
     <label>
-      <input type="checkbox" role="switch" checked={@choice} on.change={Server.account.set_complete_sets_only(checked)}/>
+      <input
+        type="checkbox"
+        role="switch"
+        checked={@choice}
+        on.change={Server.account.set_complete_sets_only(checked)}
+      />
       "Complete sets only"
     </label>
     <p class="muted">

@@ -1,7 +1,8 @@
 // Who could finish the set that a partial match would leave unfinished.
 import ../../src/finishers { Finishers }
 
-pub const finisher_caveat = "Someone who could finish a set isn't reserved or told, and has promised nothing."
+pub const finisher_caveat =
+  "Someone who could finish a set isn't reserved or told, and has promised nothing."
 
 pub view FinisherList(finishers: Finishers) {
   <p class="finishers">

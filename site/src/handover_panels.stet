@@ -78,7 +78,9 @@ pub view EndedPanel(shown: ShownSettlement) {
   ending = shown.ending else return
 
   if ending.outcome is :completed and shown.deal is some(deal) {
-    if not (is_partial(shown) or is_recounted(shown)) { <p class="eyebrow">"One more complete set"</p> }
+    if not (is_partial(shown) or is_recounted(shown)) {
+      <p class="eyebrow">"One more complete set"</p>
+    }
     <h2>{headline(shown, deal)}</h2>
     <BuyersShelf shown={shown} deal={deal}/>
   } else {

@@ -44,7 +44,9 @@ view YourMove(waiting: List<Summary>) {
       for summary in waiting {
         <li>
           <div>
-            <a class="covering" href="/settlements/{summary.id}"><cite>{summary.title}</cite><PartialBadge is_partial={summary.is_partial}/></a>
+            <a class="covering" href="/settlements/{summary.id}">
+              <cite>{summary.title}</cite><PartialBadge is_partial={summary.is_partial}/>
+            </a>
             <small>"With {summary.partner}"</small>
           </div>
           <StatusBadge summary={summary}/>
@@ -74,7 +76,9 @@ view ShelfCard(own: OwnShelf, settling: Summary?) {
           </span>
         }
         if own.partial_match_count > 0 {
-          <span class="badge">{own.partial_match_count.with_noun("partial match", "partial matches")}</span>
+          <span class="badge">
+            {own.partial_match_count.with_noun("partial match", "partial matches")}
+          </span>
         }
       </p>
     }

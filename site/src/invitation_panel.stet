@@ -31,7 +31,8 @@ pub view InvitationPanel(shown: ShownSettlement) {
       <span>
         "This is on hold, because it would leave gaps, and "
         if by == shown.seat {
-          "you want complete sets only. You can change that in " <a href="/account">"your account"</a> "."
+          "you want complete sets only. You can change that in "
+          <a href="/account">"your account"</a> "."
         } else {
           "{@partner} wants complete sets only."
         }

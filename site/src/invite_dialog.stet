@@ -23,7 +23,8 @@ pub view InviteDialog(pairing: Pairing, name: Str, on.close) {
           if @gaps.is_empty() {
             "One of you will end up with the complete set."
           } else {
-            "This settlement would be partial. Whoever buys will still lack " <strong>{volumes.describe(@gaps)}</strong> "."
+            "This settlement would be partial. Whoever buys will still lack "
+            <strong>{volumes.describe(@gaps)}</strong> "."
           }
           " Either can back out until a price is named."
         </p>

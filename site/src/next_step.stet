@@ -15,7 +15,8 @@ pub view NextStep(work: ShownWork) {
   owners = @all_owners else return
   current = (@summaries else return).filter(it => it.work_id == work.id and it.is_live)
   partner_id = current.first_where(it => it.is_under_way)?.partner_id
-  matches = owners.filter(owner => owner.is_match and (not owner.is_settling or partner_id == owner.id))
+  matches =
+    owners.filter(owner => owner.is_match and (not owner.is_settling or partner_id == owner.id))
 
   if 0 < own.volumes.size < work.volume_count {
     <section class="stack next-step">

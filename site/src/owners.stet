@@ -14,7 +14,14 @@ import ./own_shelf { Remarks }
 import ./shelf { Shelf, ShelfPair }
 
 // `current` has the user's live invitations and settlement for this work.
-pub view Owners(work: ShownWork, own: Listing, owners: List<Owner>, partial_matches: List<PartialMatch>, current: List<Summary>, wants_complete_sets_only: Bool) {
+pub view Owners(
+  work: ShownWork,
+  own: Listing,
+  owners: List<Owner>,
+  partial_matches: List<PartialMatch>,
+  current: List<Summary>,
+  wants_complete_sets_only: Bool,
+) {
   live is_seeking = 0 < own.volumes.size < work.volume_count
   live matches = owners.filter(owner => owner.is_match)
   live others = owners.filter(owner => not (owner.is_match or owner.is_partial_match))
@@ -54,29 +61,52 @@ pub view Owners(work: ShownWork, own: Listing, owners: List<Owner>, partial_matc
 
 const shown_at_first = 5
 
-view PartialMatches(work: ShownWork, own: Listing, partial_matches: List<PartialMatch>, current: List<Summary>) {
+view PartialMatches(
+  work: ShownWork,
+  own: Listing,
+  partial_matches: List<PartialMatch>,
+  current: List<Summary>,
+) {
   var shows_all = false
-  live shown_count = if @shows_all { partial_matches.size } else { min(partial_matches.size, shown_at_first) }
+  live shown_count = if @shows_all {
+    partial_matches.size
+  } else {
+    min(partial_matches.size, shown_at_first)
+  }
 
   <section class="stack partial-matches">
     <hgroup>
       <h2>"Partial matches"</h2>
-      <p>"Each has volumes that you lack, but the buyer would still be left with gaps. {finisher_caveat}"</p>
+      <p>
+        "Each has volumes that you lack, but the buyer would still be left with gaps. {finisher_caveat}"
+      </p>
     </hgroup>
     for partial in partial_matches[..@shown_count] key partial.owner.id {
       <Match work={work} own={own} owner={partial.owner} current={current}>
-        <p class="gaps">"Together you'd still lack " <strong>{volumes.describe(partial.owner.gaps)}</strong> "."</p>
+        <p class="gaps">
+          "Together you'd still lack " <strong>{volumes.describe(partial.owner.gaps)}</strong> "."
+        </p>
         <FinisherList finishers={partial.finishers}/>
       </Match>
     }
     if @shown_count < partial_matches.size {
-      <div><button on.click={@shows_all = true}>"Show {partial_matches.size - @shown_count} more"</button></div>
+      <div>
+        <button on.click={@shows_all = true}>
+          "Show {partial_matches.size - @shown_count} more"
+        </button>
+      </div>
     }
   </section>
 }
 
 // Someone whom the user can settle with, whether or not that would leave gaps.
-pub view Match(work: ShownWork, own: Listing, owner: Owner, current: List<Summary>, children: view()) {
+pub view Match(
+  work: ShownWork,
+  own: Listing,
+  owner: Owner,
+  current: List<Summary>,
+  children: view(),
+) {
   var is_inviting = false
   live pairing = Pairing {
     work_id: work.id,
@@ -87,8 +117,10 @@ pub view Match(work: ShownWork, own: Listing, owner: Owner, current: List<Summar
     theirs: owner.listing,
   }
 
-  live to_buy = volumes.describe(volumes.to_buy(work.volume_count, own.volumes, owner.listing.volumes))
-  live to_sell = volumes.describe(volumes.to_buy(work.volume_count, owner.listing.volumes, own.volumes))
+  live to_buy =
+    volumes.describe(volumes.to_buy(work.volume_count, own.volumes, owner.listing.volumes))
+  live to_sell =
+    volumes.describe(volumes.to_buy(work.volume_count, owner.listing.volumes, own.volumes))
 
   <article class="card stack match">
     <header class="row">
@@ -96,7 +128,9 @@ pub view Match(work: ShownWork, own: Listing, owner: Owner, current: List<Summar
       <div><h3>{owner.name}</h3><Remarks listing={owner.listing}/></div>
       <div class="end">
         if current.first_where(summary => summary.partner_id == owner.id) is some(summary) {
-          <a class="button" href="/settlements/{summary.id}">{summary.status}<PartialBadge is_partial={summary.is_partial}/></a>
+          <a class="button" href="/settlements/{summary.id}">
+            {summary.status}<PartialBadge is_partial={summary.is_partial}/>
+          </a>
         } else if owner.is_settling {
           <span class="badge">"In another settlement"</span>
         } else if not current.any(summary => summary.is_under_way) {

@@ -22,7 +22,9 @@ view RequestsScreen() at "/requests" in Shell {
     for request in @requests {
       <article class="card stack">
         <div class="two-lines">
-          <a class="covering" href="/settlements/{request.id}"><cite>{request.title}</cite><PartialBadge is_partial={request.is_partial}/></a>
+          <a class="covering" href="/settlements/{request.id}">
+            <cite>{request.title}</cite><PartialBadge is_partial={request.is_partial}/>
+          </a>
           <small>
             <span class="parties">
               "From {request.asker}, who is settling with {request.other}"

@@ -49,7 +49,9 @@ view SettlementScreen(id: Text) at "/settlements/{id}" in Shell {
       :ended => <EndedPanel shown={@shown}/>
     }
   </article>
-  if is_partial(@shown) and @shown.ending?.outcome == :completed and @shown.deal?.buyer == @shown.seat {
+  if is_partial(@shown)
+      and @shown.ending?.outcome == :completed
+      and @shown.deal?.buyer == @shown.seat {
     <NextStep work={@shown.cataloged}/>
   }
   <ReferralPanel shown={@shown}/>

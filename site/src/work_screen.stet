@@ -34,5 +34,12 @@ view WorkScreen(id: Text) at "/works/{id}" in Shell {
     listing={@listing}
     settling={@current.first_where(summary => summary.is_under_way)}
   />
-  <Owners work={@work} own={@listing} owners={@owners} partial_matches={@partial_matches} current={@current} wants_complete_sets_only={@wants_complete_sets_only}/>
+  <Owners
+    work={@work}
+    own={@listing}
+    owners={@owners}
+    partial_matches={@partial_matches}
+    current={@current}
+    wants_complete_sets_only={@wants_complete_sets_only}
+  />
 }
