@@ -122,6 +122,22 @@ test "nobody else can tell that an invitation was sent, even an admin" with scen
   })
 }
 
+test "a finisher can't tell that a partial invitation was sent" with scenarios {
+  set_time_limit(5m)
+  two_worlds.run(play, worlds => {
+    work = cataloged()
+    (ann, _, cy) =
+      (owner_of("ann", work, [1, 2]), owner_of("bo", work, [3, 4]), owner_of("cy", work, [5, 6]))
+    seen = Seen.of(pairing(ann, work, "bo"))
+    _ = worlds.secretly(
+      owner: ann,
+      outsiders: [cy, anonymous()],
+      () => ann.post_call(Server.invitations.send(seen, :namer, :eur)),
+    )
+    try_to_invite(cy, work, "ann")
+  })
+}
+
 // Once the sale is complete, anyone can tell from the two shelves.
 test "nobody else can tell who is buying during the handover, even an admin" with scenarios {
   set_time_limit(5m)

@@ -40,13 +40,18 @@ test "they have no partial matches and are nobody's, but can be a match or a fin
     anns = ann.open_tab("/")
     expect anns.texts(css(".cards .badge")) == ["2 partial matches"]
     anns.click("Glossary")
-    expect listed(anns) == ["cy: Could finish it today: bo.", "abe: {nobody}"]
+    expect listed(anns) == ["cy: Could finish the set today: bo.", "abe: {nobody}"]
     expect anns.texts(css(".others strong")) == ["ed", "bo", "di"]
+    expect anns.texts(css(".others .verdict"))[1..] == [
+      "Together you'd still lack volumes 7–8, and they want complete sets only",
+      "Together you'd still lack volumes 4–8",
+    ]
 
     flo = owner_of("flo", work, [1, 2, 7, 8])
     bos = bo.open_tab("/works/{work}")
     expect bos.texts(css(".match h3")) == ["flo"] and listed(bos).is_empty()
     expect bos.is_visible("You have no partial matches while complete sets only is on.")
+    expect not bos.has_text(css(".others"), "they want")
     _ = agreed(flo, work, bo)
   })
 }

@@ -1,7 +1,7 @@
 // Settlements between two people who would still lack some volumes together.
 import calls { Seen }
 import test_tabs { BrowserTab, css }
-import server/scenarios { TestClient, checkpoint, kill, last_as_reply, start }
+import server/scenarios { TestClient, checkpoint, kill, last_as_reply, start, wait }
 import ../share/sale { Sale }
 import ./account { joined_as, signed_in }
 import ./catalog { Details, cataloged, recount }
@@ -216,7 +216,7 @@ test "two settlements make a set, and only the first is marked as partial" {
   })
 }
 
-pub const nobody = "Nobody who is free to settle could finish it today."
+pub const nobody = "Nobody who is free to settle could finish the set today."
 
 // The partial matches on a work's screen, each with its finishers.
 pub fn listed(tab: BrowserTab) -> List<Text> {
@@ -229,8 +229,11 @@ test "a work's screen lists each partial match, with its stakes, its gaps and it
     Circle { work, ann, .. } = circle()
     tab = ann.open_tab("/works/{work}")
     expect tab.is_visible("No match yet")
-    expect listed(tab)
-      == ["bo: Could finish it today: cy.", "cy: Could finish it today: bo.", "abe: {nobody}"]
+    expect listed(tab) == [
+      "bo: Could finish the set today: cy.",
+      "cy: Could finish the set today: bo.",
+      "abe: {nobody}",
+    ]
     expect tab.texts(css(".stakes")) == [
       "You would buy volumes 4–6, or sell volumes 1–2.",
       "You would buy volumes 6–8, or sell volumes 1–3.",
@@ -252,7 +255,7 @@ test "five partial matches and three finishers are shown, in order of name" {
 
     _ = (owner_of("bo", work, [4, 5, 6]), owner_of("al", work, [4, 5, 7]))
     tab = ann.open_tab("/works/{work}")
-    expect listed(tab)[0] == "bo: Could finish it today: Cy, de Vries, Émile and 2 more."
+    expect listed(tab)[0] == "bo: Could finish the set today: Cy, de Vries, Émile and 2 more."
     expect tab.texts(css(".match h3")) == ["bo", "Cy", "de Vries", "Émile", "Fay"]
     tab.click("Show 2 more")
     expect tab.texts(css(".match h3"))[5..] == ["Zoe", "al"]
@@ -270,7 +273,7 @@ test "the first screen counts both kinds of match, apart from those who are in a
     _ = agreed(cy, work, abe)
     expect counts(ann) == ["1 partial match"]
     tab = ann.open_tab("/works/{work}")
-    expect listed(tab) == ["bo: {nobody}", "cy: Could finish it today: bo.", "abe: {nobody}"]
+    expect listed(tab) == ["bo: {nobody}", "cy: Could finish the set today: bo.", "abe: {nobody}"]
     expect tab.texts(css(".match .end"))
       == ["Invite bo", "In another settlement", "In another settlement"]
     flo = owner_of("flo", work, [4, 5, 6, 7, 8])
@@ -294,7 +297,7 @@ test "an invitation keeps its gaps when its finisher goes, and can still be acce
 
     // He has the gaps himself now, but isn't a third owner.
     shelve(bo, work, [3, 4, 5, 6, 7, 8])
-    expect finishers_of(ann, id) == ["Could finish it today: cy."]
+    expect finishers_of(ann, id) == ["Could finish the set today: cy."]
 
     shelve(bo, work, [3, 4, 5, 6])
     cy.send(Server.shelves.remove(work, Seen.of(listing_of(cy, work))))
@@ -313,7 +316,7 @@ test "only the parties see the finishers, until there's a direction or an ending
     ann.send(Server.referrals.ask(id, "Who is he?"))
     tab = bo.open_tab("/settlements/{id}")
     expect tab.has_text(css(".unfinished"), "isn't reserved or told, and has promised nothing")
-    expect finishers_of(each(ann, bo), id) == ["Could finish it today: cy."]
+    expect finishers_of(each(ann, bo), id) == ["Could finish the set today: cy."]
     expect finishers_of(signed_in("admin"), id).is_empty()
 
     if each(true, false) { bo.send(Server.moves.choose(id, :buy)) } else { cancel_as_admin(id) }
@@ -365,5 +368,46 @@ test "the buyer isn't offered anyone before the sale is complete, or anyone who 
     tab.reload()
     expect tab.texts(css(".next-step p"))
       == ["Nobody who is free to settle is a match for you today. See the other owners."]
+  })
+}
+
+test "an invitation that's being written outlasts a new order, but isn't sent on unseen gaps" {
+  play(() => {
+    Circle { work, ann, bo, .. } = circle()
+    tab = ann.open_tab("/works/{work}")
+    tab.resize(390, 800)
+    tab.click("Invite bo")
+    shelve(bo, work, [4])
+    wait(5s)
+    expect tab.texts(css(".match h3")) == ["abe", "cy", "bo"]
+      and tab.count(css("dialog:modal")) == 1
+    expect tab.texts(css("dialog strong")) == ["volumes 5–8"]
+    tab.click("Send the invitation")
+    expect bo.send(Server.settlements.mine()).is_empty()
+    tab.click("Send the invitation")
+    expect shows_gaps(tab, "5–8")
+  })
+}
+
+test "the most gaps and the longest names fit a phone" {
+  play(() => {
+    work = cataloged(Details { title: "Thesaurus", language: "Latin", volume_count: 200 })
+    (ann, bo) =
+      (owner_of("ann", work, List.filled_by(99, i => i * 2 + 1)), owner_of("bo", work, [200]))
+    shelve(joined_as("cy", typed_name: "W".repeat(100)), work, List.filled_by(199, i => i + 2))
+    tab = ann.open_tab("/settlements/{invite(ann, work, "bo")}")
+    tab.resize(390, 800)
+    expect tab.has_text(css(".finishers"), "WWW") and not tab.overflows_horizontally(css("main"))
+
+    bo.send(Server.account.set_complete_sets_only(true))
+    tab.visit("/settlements")
+    expect tab.is_visible("On hold for complete sets only")
+      and not tab.overflows_horizontally(css("main"))
+  })
+}
+
+test "the welcome page explains partial matches" {
+  play(() => {
+    expect test_tabs.open_tab("/").has_text(css("main"), "a partial match, who has only some")
   })
 }

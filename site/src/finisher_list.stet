@@ -7,9 +7,9 @@ pub const finisher_caveat =
 pub view FinisherList(finishers: Finishers) {
   <p class="finishers">
     if finishers.names.is_empty() {
-      "Nobody who is free to settle could finish it today."
+      "Nobody who is free to settle could finish the set today."
     } else {
-      "Could finish it today: "
+      "Could finish the set today: "
       for i, name in finishers.names key i {
         if i > 0 { ", " }
         <strong><bdi>{name}</bdi></strong>

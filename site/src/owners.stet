@@ -52,7 +52,7 @@ pub view Owners(
       <h2>"Other owners"</h2>
       <ul class="list others">
         for owner in @others {
-          <OtherOwner count={work.volume_count} owner={owner} is_seeking={@is_seeking}/>
+          <OtherOwner count={work.volume_count} owner={owner} is_seeking={@is_seeking} refuses_gaps={not wants_complete_sets_only and volumes.can_settle(work.volume_count, own.volumes, owner.listing.volumes)}/>
         }
       </ul>
     </section>
@@ -152,7 +152,8 @@ pub view Match(
   </article>
 }
 
-view OtherOwner(count: Int, owner: Owner, is_seeking: Bool) {
+// `refuses_gaps` is for someone who would be a partial match, but wants complete sets only.
+view OtherOwner(count: Int, owner: Owner, is_seeking: Bool, refuses_gaps: Bool) {
   live owned = owner.listing.volumes
 
   <li>
@@ -163,6 +164,7 @@ view OtherOwner(count: Int, owner: Owner, is_seeking: Bool) {
           "Has a complete set"
         } else if is_seeking {
           "Together you'd still lack {volumes.describe(owner.gaps)}"
+          if refuses_gaps { ", and they want complete sets only" }
         } else {
           "Has {@owned.size} of {count}"
         }

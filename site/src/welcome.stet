@@ -17,7 +17,7 @@ pub view Welcome() {
       <ol>
         <li>
           <strong>"List your volumes."</strong>
-          " We find everyone whose shelf would complete yours. If nobody's would, a partial match lets two of you settle now, and shows who could fill the gaps afterward."
+          " We find everyone whose shelf would complete yours. You can also settle with a partial match, who has only some of what you lack, and see who could fill the gaps afterward."
         </li>
         <li>
           <strong>"One of you names a price per volume,"</strong>
