@@ -46,7 +46,7 @@ Settlements:
 
 ## Other rules that a user would notice
 - An invitation can't be accepted while either holding is in another settlement, or while a holding or the work's title, edition or number of volumes differs from what it showed. Any difference counts, even of case or spacing. It says why, stays until it's declined or withdrawn, and can be accepted once that's over.
-- Complete sets only starts off, and can be changed at any time. While it's on, its owner has no partial matches and is nobody's, but can be a match or a finisher. A partial invitation that was already sent stays, and says who has it on. Others can tell that it's on.
+- Complete sets only starts off, and can be changed at any time. While it's on, its owner has no partial matches and is nobody's, but can be a match or a finisher. A partial invitation that was already sent stays, and says who has it on. A work's screen tells those who would otherwise be their partial match that it's on.
 - A finisher is a third owner, neither disabled nor in a settlement for that work, who would be a match for the two shelves together, by today's catalog. So someone with a complete set isn't one. Up to three are named, in order of name, with how many more there are.
 - A partial settlement's two parties see its current finishers until it has a direction or ends. They go by the invitation's shelves. A librarian who was asked for help sees just the gaps.
 - A work's screen lists partial matches below the matches: those who aren't in a settlement first, then those with a finisher, then the fewest gaps, then by name. Five are shown, and the rest on request. These names, and the finishers', are in order whatever their case or accents.
