@@ -52,7 +52,15 @@ pub view Owners(
       <h2>"Other owners"</h2>
       <ul class="list others">
         for owner in @others {
-          <OtherOwner count={work.volume_count} owner={owner} is_seeking={@is_seeking} refuses_gaps={not wants_complete_sets_only and volumes.can_settle(work.volume_count, own.volumes, owner.listing.volumes)}/>
+          <OtherOwner
+            count={work.volume_count}
+            owner={owner}
+            is_seeking={@is_seeking}
+            refuses_gaps={
+              not wants_complete_sets_only
+                and volumes.can_settle(work.volume_count, own.volumes, owner.listing.volumes)
+            }
+          />
         }
       </ul>
     </section>
