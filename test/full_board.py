@@ -36,10 +36,16 @@ def logged(pattern):
     raise SystemExit(f"the server never logged {pattern}")
 
 
-def join(number, with_code):
-    member, email = Member(), f"owner{number}@example.com"
-    code = logged(rf'to "{email}": .*\n(?:(?!.*mail:).*\n)*.*mail: +(\S+)\n')[1] if with_code else None
-    member.call("account/join", name=f"{number} ".ljust(100, "é"), email=email, password=PASSWORD, code=code)
+def address(number):
+    return f"owner{number}@example.com"
+
+
+# Each is invited, so that this works when joining is closed.
+def take_up_invitation(number):
+    member = Member()
+    code = logged(rf'(?s)to "{address(number)}": .*?/reset#([^\s"]+)')[1]
+    member.call("reset/set_password", code=code, password=PASSWORD)
+    member.call("account/sign_in", email=address(number), password=PASSWORD)
     return member
 
 
@@ -69,9 +75,11 @@ def fill_board():
             listing = {"volumes": shelf(n, owner), "place": "p" * 80, "condition": "c" * 500}
             members[owner].call("shelves/save", work_id=work, change={"was": blank, "now": listing})
 
+    for number in range(OWNERS):
+        admin.call("people/invite", name=f"{number} ".ljust(100, "é"), email=address(number), role="scholar")
+
     with ThreadPoolExecutor(2) as pool:
-        list(pool.map(lambda number: join(number, False), range(OWNERS)))
-        members = list(pool.map(lambda number: join(number, True), range(OWNERS)))
+        members = list(pool.map(take_up_invitation, range(OWNERS)))
         list(pool.map(list_volumes, range(OWNERS)))
     return members[0], works
 
