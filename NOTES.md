@@ -1,7 +1,7 @@
 # Notes
 
 ## Open questions about the spec
-None.
+- Should the confirmation that completes a sale be open to taking back? The ticket gives 48 hours to "whoever has confirmed", but a settlement that has ended is never changed, and its shelves may be in another by then. So no confirmation is taken back once the sale is complete or canceled, even within its 48 hours, and people are told so before they confirm. Allowing it would mean holding each sale open for 48 hours.
 
 ## Rules that must always hold
 Who may see and do what:
@@ -37,10 +37,12 @@ Settlements:
 - Only the other person chooses whether to buy or sell, and only once. The choice is binding at once.
 - Only the volumes that the buyer lacks and the seller has change hands, and the total is their count times the price. There's at least one, whichever of us buys.
 - After a sale, the buyer lacks exactly the gaps that we both saw, out of the set that we agreed on. The seller keeps the volumes that we both had.
-- However a settlement ends, no volume is made or lost, and none moves unless the buyer has confirmed it.
-- Only the buyer says that the volumes came, and only the seller that the payment did. The second of those completes the sale, and changes the shelves.
+- However a settlement ends, no volume is made or lost, and none moves unless the buyer's confirmation of it stands.
+- Only the buyer says that the volumes came, and only the seller that the payment did. Once both of those stand, the sale is complete, and the shelves change.
+- Only I take back my confirmation, only once in a settlement, and only while it's under way and less than 48 hours have passed since I confirmed. That goes for one that an earlier release saved too.
+- Taking one back never changes the price, the direction or the total, and removes nothing from the Record. Things stand as they did before that confirmation, and a request for help stays open.
 - Either of us can back out until the price is named. After that neither can, except that the namer may close a price that's gone unanswered for 14 days.
-- A librarian cancels a settlement only when asked for help, and never their own. If the buyer had confirmed the volumes, that moves both shelves as the sale would have, and it still shows as canceled. Otherwise it leaves them.
+- A librarian cancels a settlement only when asked for help, and never their own. If the buyer's confirmation of the volumes stands, that moves both shelves as the sale would have, and it still shows as canceled. Otherwise it leaves them.
 - While a librarian's own settlement is under way, they can't disable their partner or change that work's entry. Another librarian can.
 - A settlement that has ended is never changed or deleted.
 
@@ -57,6 +59,10 @@ Settlements:
 - Nobody sends more than 20 invitations in 24 hours.
 - The invitation names the currency: euros, pounds, US dollars or Swiss francs. A price is from 0.01 to 100,000, and may be typed with a decimal comma, but with no mark for thousands.
 - A settlement never lapses. An overdue price can still be answered until its namer closes the settlement.
+- The question before a confirmation says that it can be taken back for 48 hours unless the partner confirms or a librarian cancels first. Or else it says why it can't: it completes the sale, or they've already taken one back.
+- While a confirmation can be taken back, its owner has a button with the deadline beside it, and is asked first. That isn't counted as their turn. Otherwise an attempt is refused with the reason, which a librarian who was asked for help is given too.
+- The Record has each confirmation, each taking back and their times, in order, for the parties and for a librarian who was asked. Taking back counts as a move, so a librarian who hasn't seen it has to look again before canceling.
+- The mail about a taking back says so, even if the partner has confirmed again by the time it's sent.
 - A seller who has no volumes left is taken off that work's list of owners.
 - A work has 2 to 200 volumes, and each edition is cataloged once. Its number of volumes can change, even during a settlement and to below the agreed one, but not below a volume that's listed. It can't be removed once it has an owner or has had an invitation.
 - The app moves no money, and leaves postage to the two parties.
