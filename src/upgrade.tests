@@ -14,6 +14,7 @@ import ./invitations { Pair, matched_pair, outcome_of }
 import ./main { play, play_on }
 import ./shelves { listing_of }
 import ./referrals { cancel_as_admin }
+import ./settling { record }
 import ./messages
 import ./moves
 import ./settlements
@@ -127,5 +128,28 @@ test "a page from before partial matches can't read a settlement, whose gaps it 
     expect reply.int_at("agreed_count") == 6
     expect reply.body.split_text("\"volume_count\"").list().size == 2  // The one is the catalog's.
     expect reply.int_at("cataloged.volume_count") == 6
+  })
+}
+
+// ## Before a confirmation could be taken back
+
+// A scene saved these with the types in saved/0004, on Monday at 09:00. Of a work's 8 volumes, Bo
+// has sold Ann 4–8 for €200. She has confirmed the volumes, and he hasn't confirmed the payment.
+const confirmed_first_file: [u8] = embed "old_store_0004/state.0"
+const confirmed_second_file: [u8] = embed "old_store_0004/state.1"
+
+test "a confirmation that the last release saved is in the Record as it was" with test_tabs {
+  play_on([("data/state.0", confirmed_first_file), ("data/state.1", confirmed_second_file)], () => {
+    wait(1h)
+    ann = signed_in("ann")
+    tab = ann.open_tab("/settlements/{ann.send(Server.settlements.mine())[0].id}")
+    expect record(tab) == [
+      "You sent the invitation.",
+      "bo accepted.",
+      "You named €40.00 a volume.",
+      "bo chose to sell volumes 4–8 for €200.00.",
+      "You received the volumes.",
+    ]
+    expect tab.texts(css(".record small")) == List.filled(5, Text("Mar 1, 2027, 9:00 AM"))
   })
 }
