@@ -94,7 +94,15 @@ pub fn own_settlements(db: State, who: Viewer) -> List<(Text, Settlement)> {
 // Returns the settlement and the caller's seat, if they may make this move now.
 pub fn settlement_to(db: State, tx: Tx, id: Str, move: Move) -> (Settlement, Seat) {
   saved = visible_settlement(db, actor(tx), id) else fail calls.not_found()
-  seat = saved.terms.seat_of(tx.user_id) else fail calls.not_found()
+  seat = saved.terms.seat_of(tx.user_id) else {
+    // Only a librarian who was asked for help gets this far, and they can see the confirmation.
+    if move is :take_back {
+      fail calls.forbidden("Only the person who confirmed can take it back.")
+    }
+
+    fail calls.not_found()
+  }
+
   if turns.refusal(saved, seat, move, tx.now) is some(reason) { fail calls.forbidden(reason) }
   (saved, seat)
 }

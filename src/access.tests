@@ -215,7 +215,7 @@ fn set_up_users(name: Str) -> Customer {
 
 // Leaves two people with a settlement at each stage, so that every move has one that it works on.
 fn settle_every_way(name: Str, user: TestClient, partner: TestClient) {
-  for steps in 0..=3 {
+  for steps in 0..=4 {
     // The catalog is everyone's, so its entries don't have the name that marks a text as one
     // user's.
     work = cataloged(Details {
@@ -233,6 +233,12 @@ fn settle_every_way(name: Str, user: TestClient, partner: TestClient) {
     if steps >= 3 {
       partner.send(Server.moves.choose(id, :buy))
       user.send(Server.referrals.ask(id, "{name}'s complaint"))
+    }
+
+    // The wait below would make it too late for the test to do this.
+    if steps >= 4 {
+      partner.send(Server.moves.confirm_volumes(id))
+      partner.send(Server.moves.take_back(id))
     }
   }
 

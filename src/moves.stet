@@ -1,9 +1,10 @@
 // The moves of a settlement that both have agreed to. None of them needs to say what the caller
-// saw, since the terms, the price and the choice can't change once they're made.
+// saw, since the terms, the price and the choice can't change once they're made, and only a party's
+// first confirmation can be taken back.
 import server/backend { Tx }
 import ../share/sale { Price }
 import ./access
-import ./settlement { Direction, Offer, Settlement }
+import ./settlement { Direction, Offer, Retraction, Settlement }
 import ./settling
 import ./state { State }
 
@@ -37,6 +38,19 @@ export mutation confirm_volumes(edit db: State, edit tx: Tx, id: Text) {
 export mutation confirm_payment(edit db: State, edit tx: Tx, id: Text) {
   (saved, _) = access.settlement_to(db, tx, id, :confirm_payment)
   save_receipt(edit db, edit tx, id, Settlement { ..saved, payment_came_at: tx.now })
+}
+
+export mutation take_back(edit db: State, edit tx: Tx, id: Text) {
+  (saved, seat) = access.settlement_to(db, tx, id, :take_back)
+  confirmed_at = saved.confirmed_at(seat) else panic("nobody may take back what doesn't stand")
+  retraction = Retraction { confirmed_at, at: tx.now }
+  taken_back = if saved.deal?.buyer == seat {
+    Settlement { ..saved, volumes_came_at: none, volumes_retraction: retraction }
+  } else {
+    Settlement { ..saved, payment_came_at: none, payment_retraction: retraction }
+  }
+
+  settling.save(edit db, edit tx, id, taken_back)
 }
 
 // The second receipt completes the sale.

@@ -197,6 +197,7 @@ fn make(party: TestClient, id: Str, move: Move, direction: Direction) {
     :close_unanswered => party.send(Server.moves.close_unanswered(id))
     :confirm_volumes => party.send(Server.moves.confirm_volumes(id))
     :confirm_payment => party.send(Server.moves.confirm_payment(id))
+    :take_back => party.send(Server.moves.take_back(id))
     :ask_for_help => party.send(Server.referrals.ask(id, "Stuck"))
     :write => party.send(Server.messages.send(id, "Hello"))
   }

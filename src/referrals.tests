@@ -16,7 +16,7 @@ import ./settlements
 
 with scenarios
 
-fn last_move(member: TestClient, id: Str) -> Seen<Standing> {
+pub fn last_move(member: TestClient, id: Str) -> Seen<Standing> {
   shown = member.send(Server.settlements.one(id))
   Seen.of(Standing {
     moved_at: shown.moved_at,

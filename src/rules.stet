@@ -90,6 +90,15 @@ pub State is saved_state.Stored {
     kept_receipts = tx.keeps_rule("each confirms only what they receive", receipts)
     proved require kept_receipts
 
+    retractions = all_steps(before, after, tx, step => step.takes_back_fairly())
+    kept_retractions =
+      tx.keeps_rule("only whoever confirmed takes it back, within 48 hours", retractions)
+    proved require kept_retractions
+
+    the_rest = all_steps(before, after, tx, step => step.takes_back_nothing_else())
+    kept_the_rest = tx.keeps_rule("taking back a confirmation changes nothing else", the_rest)
+    proved require kept_the_rest
+
     referrals = all_steps(before, after, tx, step => step.refers_fairly())
     kept_referrals = tx.keeps_rule("only a party opens a settlement to librarians", referrals)
     proved require kept_referrals

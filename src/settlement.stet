@@ -1,4 +1,5 @@
 // A settlement as it's saved. It starts as an invitation, and each later step fills in one field.
+// Only taking back a confirmation empties one, and that keeps its time in another.
 import ../share/sale { Currency, Price, Sale }
 import ../share/seat { Seat }
 import ../share/volumes
@@ -69,6 +70,9 @@ pub type Reason = Text
 // A party's request for a librarian's help.
 pub data Referral { by: Seat, reason: Reason, at: Moment }
 
+// A confirmation that was taken back.
+pub data Retraction { confirmed_at: Moment, at: Moment }
+
 // A librarian's cancellation is `canceled_delivered` if it moved the shelves. The receipts can't
 // tell that, since older releases left the shelves whatever the buyer had confirmed.
 pub type Outcome =
@@ -82,6 +86,7 @@ pub type Outcome =
 
 pub data Ending { outcome: Outcome, at: Moment }
 
+// `volumes_came_at` and `payment_came_at` are the confirmations that stand.
 pub data Settlement {
   terms: Terms,
   invited_at: Moment,
@@ -93,11 +98,14 @@ pub data Settlement {
   referral: Referral? = none,
   ending: Ending? = none,
   addresses: Addresses? = none,
+  volumes_retraction: Retraction? = none,
+  payment_retraction: Retraction? = none,
 }
   // The steps come in order.
   where (offer is none or agreed_at is not none)
     and (deal is none or offer is not none)
     and (deal is not none or (volumes_came_at is none and payment_came_at is none))
+    and (deal is not none or (volumes_retraction is none and payment_retraction is none))
     and (addresses is none or (agreed_at is not none and terms.shares_addresses))
 
 pub type Stage = invited | pricing | choosing | handover | ended
@@ -129,6 +137,8 @@ pub fn Settlement.moved_at(self) -> Moment {
     @deal?.at,
     @volumes_came_at,
     @payment_came_at,
+    @volumes_retraction?.at,
+    @payment_retraction?.at,
     @referral?.at,
     @ending?.at,
   ]
@@ -139,6 +149,22 @@ const days_to_choose = 14
 
 // From this time on, the namer needn't wait for an answer.
 pub fn Offer.answer_by(self) -> Moment { @at + 24h * days_to_choose }
+
+// When this party confirmed what they were to receive, if that stands.
+pub fn Settlement.confirmed_at(self, seat: Seat) -> Moment? {
+  if @deal?.buyer == seat { @volumes_came_at } else { @payment_came_at }
+}
+
+pub fn Settlement.has_taken_back(self, seat: Seat) -> Bool {
+  (if @deal?.buyer == seat { @volumes_retraction } else { @payment_retraction }) is not none
+}
+
+pub const hours_to_take_back = 48
+
+// From this time on, it's too late to take back this party's confirmation.
+pub fn Settlement.take_back_by(self, seat: Seat) -> Moment? {
+  @confirmed_at(seat).map(at => at + 1h * hours_to_take_back)
+}
 
 pub fn Terms.deal(self, price: Price, direction: Direction, at: Moment) -> Deal {
   claim (result.buyer == :chooser) == (direction == :buy)

@@ -1,7 +1,7 @@
 // These tests break each rule in `State.rules` on purpose. The mutations never do, so nothing else
 // would notice if a rule were weakened or removed.
 
-import ./settlement { Addresses, Deal, Ending, Offer, Outcome, Referral, Stage }
+import ./settlement { Addresses, Deal, Ending, Offer, Outcome, Referral, Retraction, Stage }
 import ./turns { settlement_at }
 import ./work { Citation }
 
@@ -300,6 +300,75 @@ test "each confirms only what they receive" {
   expect broken_by("bo", :handover, it => { it.volumes_came_at = start }) is none
   expect broken_by("ann", :handover, it => { it.volumes_came_at = start }) == rule
   expect broken_by("bo", :handover, it => { it.payment_came_at = start }) == rule
+}
+
+// Bo has confirmed the volumes, or Ann the payment. Returns the rule that stops `user_id` from
+// taking that back, with a slip.
+fn broken_by_taking_back(
+  confirmer: Str,
+  user_id: Str,
+  now: Moment = start + 1h,
+  earlier: Retraction? = none,
+  slip: fn(edit Settlement),
+) -> Text? {
+  (handover, retraction) = (settlement_at(:handover), Retraction { confirmed_at: start, at: now })
+  var before = settling(:handover), saved = copy handover
+  if confirmer == "bo" {
+    put(edit before, "s", Settlement {
+      ..handover,
+      volumes_came_at: start,
+      volumes_retraction: earlier,
+    })
+
+    saved.volumes_retraction = retraction
+  } else {
+    put(edit before, "s", Settlement {
+      ..handover,
+      payment_came_at: start,
+      payment_retraction: earlier,
+    })
+
+    saved.payment_retraction = retraction
+  }
+
+  slip(edit saved)
+  broken_rule(before, user_id, librarian, now, db => put(edit db, "s", saved))
+}
+
+test "only whoever confirmed takes it back, within 48 hours" {
+  (rule, own) = ("only whoever confirmed takes it back, within 48 hours", each("ann", "bo"))
+  expect broken_by_taking_back(own, own, now: start + 48h - 1ms, _ => {}) is none
+  expect broken_by_taking_back(own, own, now: start + 48h, _ => {}) == rule
+  for other in ["ann", "bo", "lib"] {
+    expect (broken_by_taking_back(own, other, _ => {}) is none) == (other == own)
+  }
+
+  backdated = Retraction { confirmed_at: start, at: start }
+  expect broken_by_taking_back("bo", "bo", it => { it.volumes_retraction = backdated }) == rule
+  expect broken_by(own, :handover, it => { it.volumes_retraction = backdated }) == rule
+  expect broken_by(own, :handover, it => { it.payment_retraction = backdated }) == rule
+}
+
+test "a confirmation is taken back only once, and stays on record" {
+  (rule, own) = ("what has happened stays on record", each("ann", "bo"))
+  earlier = Retraction { confirmed_at: start, at: each(start, start + 1h) }
+  expect broken_by_taking_back(own, own, earlier: earlier, _ => {}) == rule
+  expect broken_by_taking_back(own, own, it => {
+    it.volumes_retraction = none
+    it.payment_retraction = none
+  }) == rule
+
+  misdated = Retraction { confirmed_at: start + 1m, at: start + 1h }
+  expect broken_by_taking_back("bo", "bo", it => { it.volumes_retraction = misdated }) == rule
+  expect broken_by_taking_back("ann", "ann", it => { it.payment_retraction = misdated }) == rule
+}
+
+test "taking back a confirmation changes nothing else" {
+  rule = "taking back a confirmation changes nothing else"
+  expect broken_by_taking_back("ann", "ann", it => { it.referral = anns_referral }) == rule
+  expect broken_by_taking_back("bo", "bo", it => { it.volumes_came_at = start + 1h }) == rule
+  expect broken_by_taking_back("bo", "bo", it => { it.payment_retraction = it.volumes_retraction })
+    == rule
 }
 
 test "nobody walks away from a price" {

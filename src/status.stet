@@ -49,7 +49,7 @@ table prompt(move: Move) -> Text? {
   :close_unanswered => "Their answer is overdue"
   :confirm_volumes  => "Pay, and confirm the volumes"
   :confirm_payment  => "Send, and confirm the payment"
-  :decline or :withdraw or :call_off or :ask_for_help or :write => none
+  :decline or :withdraw or :call_off or :take_back or :ask_for_help or :write => none
 }
 
 fn awaited(saved: Settlement) -> Text {

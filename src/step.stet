@@ -1,7 +1,7 @@
 // What has to be true of any change to a settlement, whichever code makes it. rules.stet applies
 // each of these. They don't call turns.stet, so that one slip can't be in both.
 import ../share/sale { Sale }
-import ./settlement { Settlement }
+import ./settlement { Retraction, Settlement }
 
 // One settlement before and after a change, with who made that change and when.
 pub data Step { was: Settlement, is_now: Settlement, user_id: Text, is_librarian: Bool, at: Moment }
@@ -18,9 +18,24 @@ pub fn Step.keeps_history(self) -> Bool {
     and is_kept(@was.agreed_at, @is_now.agreed_at)
     and is_kept(@was.addresses, @is_now.addresses)
     and is_kept(@was.deal, @is_now.deal)
-    and is_kept(@was.volumes_came_at, @is_now.volumes_came_at)
-    and is_kept(@was.payment_came_at, @is_now.payment_came_at)
     and is_kept(@was.referral, @is_now.referral)
+    and is_kept(@was.volumes_retraction, @is_now.volumes_retraction)
+    and is_kept(@was.payment_retraction, @is_now.payment_retraction)
+    and (is_kept(@was.volumes_came_at, @is_now.volumes_came_at)
+      or (@takes_back_volumes()
+        and @is_now.volumes_retraction?.confirmed_at == @was.volumes_came_at))
+    and (is_kept(@was.payment_came_at, @is_now.payment_came_at)
+      or (@takes_back_payment()
+        and @is_now.payment_retraction?.confirmed_at == @was.payment_came_at))
+}
+
+// Each is true at most once in a settlement, since a retraction stays on record.
+fn Step.takes_back_volumes(self) -> Bool {
+  @was.volumes_retraction is none and @is_now.volumes_retraction is not none
+}
+
+fn Step.takes_back_payment(self) -> Bool {
+  @was.payment_retraction is none and @is_now.payment_retraction is not none
 }
 
 fn Step.is_by_invitee(self) -> Bool { @user_id == @was.terms.party(@was.terms.inviter.other()).id }
@@ -54,6 +69,42 @@ pub fn Step.confirms_fairly(self) -> Bool {
   (buyer, seller) = (@was.terms.party(deal.buyer), @was.terms.party(deal.buyer.other()))
   (@is_now.volumes_came_at == @was.volumes_came_at or @user_id == buyer.id)
     and (@is_now.payment_came_at == @was.payment_came_at or @user_id == seller.id)
+}
+
+// The code goes by `Settlement.take_back_by`, so this mustn't.
+const two_days = 48h
+
+pub fn Step.takes_back_fairly(self) -> Bool {
+  if not @takes_back_volumes() and not @takes_back_payment() { return true }
+  deal = @was.deal else return false
+  (seat, came_at, retraction) = if @takes_back_volumes() {
+    (deal.buyer, @was.volumes_came_at, @is_now.volumes_retraction)
+  } else {
+    (deal.buyer.other(), @was.payment_came_at, @is_now.payment_retraction)
+  }
+
+  confirmed_at = came_at else return false
+  @user_id == @was.terms.party(seat).id
+    and @at < confirmed_at + two_days
+    and retraction == Retraction { confirmed_at, at: @at }
+}
+
+pub fn Step.takes_back_nothing_else(self) -> Bool {
+  if @takes_back_volumes() {
+    @is_now == Settlement {
+      ..@was,
+      volumes_came_at: none,
+      volumes_retraction: @is_now.volumes_retraction,
+    }
+  } else if @takes_back_payment() {
+    @is_now == Settlement {
+      ..@was,
+      payment_came_at: none,
+      payment_retraction: @is_now.payment_retraction,
+    }
+  } else {
+    true
+  }
 }
 
 pub fn Step.refers_fairly(self) -> Bool {

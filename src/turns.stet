@@ -13,6 +13,7 @@ pub type Move =
   | close_unanswered
   | confirm_volumes
   | confirm_payment
+  | take_back
   | ask_for_help
   | write
 
@@ -84,6 +85,10 @@ fn seat_refusal(saved: Settlement, seat: Seat, move: Move, now: Moment) -> Str? 
     :confirm_payment if is_buyer => "Only the seller can say that the payment has come."
     :confirm_volumes if saved.volumes_came_at is not none => "You've already confirmed that."
     :confirm_payment if saved.payment_came_at is not none => "You've already confirmed that."
+    :take_back if saved.has_taken_back(seat) => "You can take back a confirmation only once."
+    :take_back if saved.confirmed_at(seat) is none => "You have no confirmation to take back."
+    :take_back if saved.take_back_by(seat) is some(deadline) and now >= deadline =>
+      "It's too late to take that back."
     :ask_for_help if saved.referral is not none => "A librarian has already been asked."
     else => none
   }
@@ -110,5 +115,7 @@ pub fn allowed(
 
 // Whether a settlement is waiting for the party who has these moves.
 pub fn is_turn(moves: [Move]) -> Bool {
-  moves.any(move => move is not (:decline | :withdraw | :call_off | :ask_for_help | :write))
+  moves.any(
+    move => move is not (:decline | :withdraw | :call_off | :take_back | :ask_for_help | :write)
+  )
 }

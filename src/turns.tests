@@ -1,5 +1,5 @@
 import ./holding { Listing }
-import ./settlement { Ending, Offer, Party, Terms }
+import ./settlement { Ending, Offer, Party, Retraction, Terms }
 import ./work { Citation }
 
 const start = Moment.epoch()
@@ -54,6 +54,33 @@ test "the namer may close after 14 days, and until they do the chooser may still
 test "a party who has confirmed waits for the other" {
   saved = Settlement { ..settlement_at(:handover), volumes_came_at: start }
   expect is_turn(allowed(saved, :namer, start)) and not is_turn(allowed(saved, :chooser, start))
+}
+
+test "a confirmation can be taken back by its owner, once, until 48 hours have passed" {
+  (handover, earlier) = (settlement_at(:handover), Retraction { confirmed_at: start, at: start })
+  (seat, is_second) = (each(Seat.all), each(false, true))
+  retraction = if is_second { some(earlier) } else { none }
+
+  // What the other party has taken back makes no difference.
+  saved = if seat is :chooser {
+    Settlement {
+      ..handover,
+      volumes_came_at: start,
+      volumes_retraction: retraction,
+      payment_retraction: earlier,
+    }
+  } else {
+    Settlement {
+      ..handover,
+      payment_came_at: start,
+      payment_retraction: retraction,
+      volumes_retraction: earlier,
+    }
+  }
+
+  expect allowed(saved, seat, start + each(0s, 48h - 1ms)).has(:take_back) == not is_second
+  expect not allowed(saved, seat, start + 48h).has(:take_back)
+  expect not allowed(saved, seat.other(), start).has(:take_back)
 }
 
 test "the chooser buys what they lack, or sells what the namer lacks" {

@@ -1,0 +1,132 @@
+// Taking back a confirmation of the volumes or the payment.
+import tasks
+import server/scenarios { TestClient, kill, start, wait }
+import ./account { joined, signed_in }
+import ./invitations { Pair, outcome_of }
+import ./main { play }
+import ./moves { priced }
+import ./partial_matches { glossary }
+import ./referrals { cancel_as_admin, last_move }
+import ./shelves { listing_of, owner_of }
+import ./settlements
+import ./board
+
+with scenarios
+
+// Of 8 volumes, Ann has 1–3. She has named €40, and Bo has chosen to sell.
+fn handover(bo_has: List<Int> = [4, 5, 6, 7, 8]) -> (Pair, Text) {
+  work = glossary()
+  pair = Pair { work, ann: owner_of("ann", work, [1, 2, 3]), bo: owner_of("bo", work, bo_has) }
+  id = priced(pair, price: 40)
+  pair.bo.send(Server.moves.choose(id, :sell))
+  (pair, id)
+}
+
+fn status_of(party: TestClient) -> Text { party.send(Server.settlements.mine())[0].status }
+
+// Returns why their attempt is refused.
+fn refusal(member: TestClient, id: Str) -> Text {
+  member.send(Server.moves.take_back(id)) catch e { return e.message }
+  panic("it was taken back")
+}
+
+test "a confirmation that was taken back doesn't count toward the sale, until it's made again" {
+  play(() => {
+    (Pair { work, ann, bo }, id) = handover()
+    ann.send(Server.moves.confirm_volumes(id))
+    expect status_of(ann) == "Waiting for their confirmation"
+    wait(1h)
+    ann.send(Server.moves.take_back(id))
+    expect status_of(ann) == "Pay, and confirm the volumes"
+    expect ann.send(Server.settlements.mine())[0].is_turn
+
+    bo.send(Server.moves.confirm_payment(id))
+    expect listing_of(ann, work).volumes == [1, 2, 3]
+    expect listing_of(bo, work).volumes == [4, 5, 6, 7, 8]
+
+    wait(168h)
+    ann.send(Server.moves.confirm_volumes(id))
+    expect outcome_of(ann, id) == :completed
+    expect listing_of(ann, work).volumes == [1, 2, 3, 4, 5, 6, 7, 8]
+    expect ann.send(Server.board.other_owners(work)).is_empty()
+  })
+}
+
+test "nobody else takes back a confirmation, and a stranger can't tell that there is one" {
+  play(() => {
+    ((Pair { ann, bo, .. }, id), cy) = (handover(), joined("cy"))
+    ann.send(Server.moves.confirm_volumes(id))
+    expect signed_in("admin").send(Server.moves.take_back(id)) fails e and e.kind is :not_found
+    ann.send(Server.referrals.ask(id, "One is missing."))
+    expect refusal(bo, id) == "You have no confirmation to take back."
+    expect refusal(signed_in("admin"), id) == "Only the person who confirmed can take it back."
+    expect cy.send(Server.moves.take_back(id)) fails e and e.kind is :not_found
+    expect refusal(cy, id) == refusal(cy, "no-such-settlement")
+    expect ann.send(Server.settlements.one(id)).volumes_came_at is not none
+  })
+}
+
+test "nothing is taken back once the sale is complete or canceled, even within 48 hours" {
+  play(() => {
+    (Pair { work, ann, bo }, id) = handover()
+    ann.send(Server.moves.confirm_volumes(id))
+    ann.send(Server.referrals.ask(id, "Stuck"))
+    if each(true, false) { bo.send(Server.moves.confirm_payment(id)) } else { cancel_as_admin(id) }
+    for party in [copy ann, copy bo] {
+      expect refusal(party, id) == "This has ended, so there's nothing more to do."
+    }
+
+    expect listing_of(ann, work).volumes == [1, 2, 3, 4, 5, 6, 7, 8]
+  })
+}
+
+test "a cancellation is stopped by a taking back that the librarian hasn't seen" {
+  play(() => {
+    ((Pair { ann, bo, .. }, id), admin) = (handover(), signed_in("admin"))
+    ann.send(Server.referrals.ask(id, "Stuck"))
+    (is_buyer, saw_it_confirmed) = (each(true, false), each(true, false))
+    unconfirmed = last_move(admin, id)
+    wait(1m)
+    if is_buyer {
+      ann.send(Server.moves.confirm_volumes(id))
+    } else {
+      bo.send(Server.moves.confirm_payment(id))
+    }
+
+    seen = if saw_it_confirmed { last_move(admin, id) } else { unconfirmed }
+    wait(1m)
+    (if is_buyer { ann } else { bo }).send(Server.moves.take_back(id))
+    expect admin.send(Server.referrals.cancel(id, seen, "Stuck")) fails e
+      and e.code == "changed_elsewhere"
+  })
+}
+
+test "a taking back that races the sale or a cancellation counts in full, or not at all" {
+  play(() => {
+    ((Pair { work, ann, bo }, id), admin) = (handover(), signed_in("admin"))
+    ann.send(Server.moves.confirm_volumes(id))
+    ann.send(Server.referrals.ask(id, "Stuck"))
+    wait(1m)
+    ending = if each(true, false) {
+      bo.new_call(Server.moves.confirm_payment(id))
+    } else {
+      admin.new_call(Server.referrals.cancel(id, last_move(admin, id), "Stuck"))
+    }
+
+    calls = [ann.new_call(Server.moves.take_back(id)), ending]
+    replies = simulate(only: [], () => tasks.map_index(2, i => calls[i].send()))
+    is_taken_back = replies[0].status() == 200
+    expect (outcome_of(ann, id) is none) == is_taken_back
+    expect listing_of(ann, work).volumes.size == if is_taken_back { 3 } else { 8 }
+  })
+}
+
+test "of two takings back that arrive together, just one counts" {
+  play(() => {
+    (Pair { bo, .. }, id) = handover()
+    bo.send(Server.moves.confirm_payment(id))
+    replies =
+      simulate(only: [], () => tasks.map_index(2, _ => bo.post_call(Server.moves.take_back(id))))
+    expect replies.map(reply => reply.status()).sorted() == [200, 403]
+  })
+}
