@@ -51,5 +51,5 @@ export mutation send(edit db: State, edit tx: Tx, id: Text, text: MessageText) {
   is_follow_up = earlier.last() is some(last)
     and last.author_id == tx.user_id
     and time.date(last.at) == time.date(tx.now)
-  if not is_follow_up { notices.tell_of_message(edit tx, id, saved.terms) }
+  if not is_follow_up { notices.tell(edit tx, id, saved.terms, :message) }
 }

@@ -50,7 +50,7 @@ export mutation take_back(edit db: State, edit tx: Tx, id: Text) {
     Settlement { ..saved, payment_came_at: none, payment_retraction: retraction }
   }
 
-  settling.save(edit db, edit tx, id, taken_back)
+  settling.save(edit db, edit tx, id, taken_back, news: :taken_back)
 }
 
 // The second receipt completes the sale.

@@ -12,7 +12,8 @@ import ./settlement { Terms }
 import ./settlements
 import ./state { database }
 
-type News = move | message
+// A mail is written when it's sent, and by then the settlement may have moved on.
+pub type News = move | message | taken_back
 News is Json
 
 data Notice { recipient_id: Text, settlement_id: Text, news: News }
@@ -25,11 +26,8 @@ Notices is jobs.Queue {
   Value = Notice
 }
 
-pub fn tell_of_move(edit tx: Tx, id: Str, terms: Terms) { tell(edit tx, id, terms, :move) }
-pub fn tell_of_message(edit tx: Tx, id: Str, terms: Terms) { tell(edit tx, id, terms, :message) }
-
 // Whoever is making the change knows of it already.
-fn tell(edit tx: Tx, settlement_id: Str, terms: Terms, news: News) {
+pub fn tell(edit tx: Tx, settlement_id: Str, terms: Terms, news: News) {
   tell_party(edit tx, Notice { recipient_id: terms.namer.id, settlement_id, news })
   tell_party(edit tx, Notice { recipient_id: terms.chooser.id, settlement_id, news })
 }
@@ -56,8 +54,13 @@ fn send(mailer: Mailer, site_url: Href, notice: Notice) {
     settlements.summary_for(database.state(), who, notice.settlement_id, Clock.now()) else return
 
   link: Href = "{site_url}/settlements/{summary.id}"
-  headline = if notice.news is :message { "You have a message" } else { summary.status }
-  advice = if notice.news is :move and summary.advice is some(words) { "{words}\n" } else { "" }
+  advice = if summary.advice is some(words) { "{words}\n" } else { "" }
+  (headline, details): (Text, Text) = match notice.news {
+    :move => (summary.status, advice)
+    :message => ("You have a message", "")
+    :taken_back => ("Your partner took back a confirmation", "{summary.status}.\n{advice}")
+  }
+
   (noun, mark) = if summary.is_partial {
     ("partial settlement", " (a partial settlement)")
   } else {
@@ -68,7 +71,7 @@ fn send(mailer: Mailer, site_url: Href, notice: Notice) {
     sender: smtp.Mailbox { name: "Buy Mine or Sell Yours", address: mailer.sender },
     to: [smtp.Mailbox { name: "", address }],
     subject: "Your {noun}: {headline}",
-    text: "{summary.title}, with {summary.partner}{mark}\n{headline}.\n{advice}\n{link}\n",
+    text: "{summary.title}, with {summary.partner}{mark}\n{headline}.\n{details}\n{link}\n",
   }
 
   with mail.Transport = mailer.relay { jobs.require_sent(mail.try_send("", message)) }

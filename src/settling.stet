@@ -4,21 +4,21 @@ import server/backend { Tx }
 import server/private_rows { Private }
 import ../share/seat { Seat }
 import ./holding { Holding }
-import ./notices
+import ./notices { News }
 import ./settlement { Addresses, Outcome, Settlement, Terms }
 import ./state { State }
 
-pub fn save(edit db: State, edit tx: Tx, id: Str, saved: Settlement) {
+pub fn save(edit db: State, edit tx: Tx, id: Str, saved: Settlement, news: News = :move) {
   spec is_step = (old db).leads_to(id, saved) and (old db).is_under_way(id) == saved.is_under_way()
   claim if (old db).is_valid() and (is_step or (old db).may_invite(id, saved)) { db.is_valid() }
 
-  put(edit db, edit tx, id, saved)
+  put(edit db, edit tx, id, saved, news)
   proof state.saving_keeps_valid(old db, db, id, saved)
 }
 
-fn put(edit db: State, edit tx: Tx, id: Str, saved: Settlement) {
+fn put(edit db: State, edit tx: Tx, id: Str, saved: Settlement, news: News = :move) {
   db.settlements.put(id, Private(id, saved))
-  notices.tell_of_move(edit tx, id, saved.terms)
+  notices.tell(edit tx, id, saved.terms, news)
 }
 
 pub fn begin(edit db: State, edit tx: Tx, id: Str, invitation: Settlement) {

@@ -1,10 +1,11 @@
 // Taking back a confirmation of the volumes or the payment.
 import tasks
-import server/scenarios { TestClient, kill, start, wait }
+import server/scenarios { TestClient, checkpoint, kill, set_peer, start, wait }
 import ./account { joined, signed_in }
 import ./invitations { Pair, outcome_of }
 import ./main { play }
 import ./moves { priced }
+import ./notices { mail_to }
 import ./partial_matches { glossary }
 import ./referrals { cancel_as_admin, last_move }
 import ./shelves { listing_of, owner_of }
@@ -23,6 +24,16 @@ fn handover(bo_has: List<Int> = [4, 5, 6, 7, 8]) -> (Pair, Text) {
 }
 
 fn status_of(party: TestClient) -> Text { party.send(Server.settlements.mine())[0].status }
+
+// Confirms whichever is theirs to confirm.
+fn confirm(party: TestClient, id: Str) {
+  shown = party.send(Server.settlements.one(id))
+  if shown.seat == shown.deal?.buyer {
+    party.send(Server.moves.confirm_volumes(id))
+  } else {
+    party.send(Server.moves.confirm_payment(id))
+  }
+}
 
 // Returns why their attempt is refused.
 fn refusal(member: TestClient, id: Str) -> Text {
@@ -84,18 +95,13 @@ test "a cancellation is stopped by a taking back that the librarian hasn't seen"
   play(() => {
     ((Pair { ann, bo, .. }, id), admin) = (handover(), signed_in("admin"))
     ann.send(Server.referrals.ask(id, "Stuck"))
-    (is_buyer, saw_it_confirmed) = (each(true, false), each(true, false))
+    (party, saw_it_confirmed) = (if each(true, false) { ann } else { bo }, each(true, false))
     unconfirmed = last_move(admin, id)
     wait(1m)
-    if is_buyer {
-      ann.send(Server.moves.confirm_volumes(id))
-    } else {
-      bo.send(Server.moves.confirm_payment(id))
-    }
-
+    confirm(party, id)
     seen = if saw_it_confirmed { last_move(admin, id) } else { unconfirmed }
     wait(1m)
-    (if is_buyer { ann } else { bo }).send(Server.moves.take_back(id))
+    party.send(Server.moves.take_back(id))
     expect admin.send(Server.referrals.cancel(id, seen, "Stuck")) fails e
       and e.code == "changed_elsewhere"
   })
@@ -128,5 +134,45 @@ test "of two takings back that arrive together, just one counts" {
     replies =
       simulate(only: [], () => tasks.map_index(2, _ => bo.post_call(Server.moves.take_back(id))))
     expect replies.map(reply => reply.status()).sorted() == [200, 403]
+  })
+}
+
+// ## The mail
+
+test "the partner is mailed that a confirmation was taken back, with no price" {
+  play(() => {
+    (Pair { ann, bo, .. }, id) = handover()
+    (name, partner, status) = each(
+      ("ann", "bo", "Send, and confirm the payment."),
+      ("bo", "ann", "Pay, and confirm the volumes."),
+    )
+    party = if name == "ann" { ann } else { bo }
+    confirm(party, id)
+    wait(1h)
+    since = checkpoint()
+    party.send(Server.moves.take_back(id))
+    expect mail_to(partner, since).map(text => text.lines().join(" | ")) == [
+      "Glossary, with {name} | Your partner took back a confirmation. | {status} |  | https://app.example/settlements/{id}",
+    ]
+    expect mail_to(name, since).is_empty()
+  })
+}
+
+test "a mail that's held up still says so, though they've confirmed again by then" {
+  play(() => {
+    (Pair { ann, .. }, id) = handover()
+    confirm(ann, id)
+    wait(1m)
+    since = checkpoint()
+    set_peer("smtp", :down)
+    ann.send(Server.moves.take_back(id))
+    confirm(ann, id)
+    wait(10s)
+    kill()
+    set_peer("smtp", :ok)
+    start([])
+    wait(1h)
+    expect mail_to("bo", since).map(text => copy text.lines()[1]).sorted()
+      == ["Send, and confirm the payment.", "Your partner took back a confirmation."]
   })
 }
