@@ -10,7 +10,7 @@ import ./catalog { ShownWork }
 import ./finishers { Finishers, Pool }
 import ./holding { Listing }
 import ./invitations
-import ./settlement { Deal, Ending, Offer, Party, Referral, Settlement, Stage }
+import ./settlement { Deal, Ending, Offer, Party, Referral, Retraction, Settlement, Stage }
 import ./state { State }
 import ./status
 import ./turns { Move, Obstacle }
@@ -103,6 +103,8 @@ pub data ShownSettlement {
   deal: Deal?,
   volumes_came_at: Moment?,
   payment_came_at: Moment?,
+  volumes_retraction: Retraction?,
+  payment_retraction: Retraction?,
   referral: Referral?,
   ending: Ending?,
   moved_at: Moment,
@@ -136,6 +138,8 @@ export query one(user: User, db: State, now: Now, id: Text) -> ShownSettlement {
     deal: saved.deal,
     volumes_came_at: saved.volumes_came_at,
     payment_came_at: saved.payment_came_at,
+    volumes_retraction: saved.volumes_retraction,
+    payment_retraction: saved.payment_retraction,
     referral: saved.referral,
     ending: saved.ending,
     moved_at: saved.moved_at(),

@@ -1,6 +1,7 @@
 // Taking back a confirmation of the volumes or the payment.
 import tasks
-import server/scenarios { TestClient, checkpoint, kill, set_peer, start, wait }
+import test_tabs { css }
+import server/scenarios { TestClient, checkpoint, kill, move_clock, set_peer, start, wait }
 import ./account { joined, signed_in }
 import ./invitations { Pair, outcome_of }
 import ./main { play }
@@ -8,6 +9,7 @@ import ./moves { priced }
 import ./notices { mail_to }
 import ./partial_matches { glossary }
 import ./referrals { cancel_as_admin, last_move }
+import ./settling { record }
 import ./shelves { listing_of, owner_of }
 import ./settlements
 import ./board
@@ -41,7 +43,8 @@ fn refusal(member: TestClient, id: Str) -> Text {
   panic("it was taken back")
 }
 
-test "a confirmation that was taken back doesn't count toward the sale, until it's made again" {
+test "a confirmation that was taken back doesn't count toward the sale, until it's made again"
+    with test_tabs {
   play(() => {
     (Pair { work, ann, bo }, id) = handover()
     ann.send(Server.moves.confirm_volumes(id))
@@ -60,6 +63,21 @@ test "a confirmation that was taken back doesn't count toward the sale, until it
     expect outcome_of(ann, id) == :completed
     expect listing_of(ann, work).volumes == [1, 2, 3, 4, 5, 6, 7, 8]
     expect ann.send(Server.board.other_owners(work)).is_empty()
+
+    tab = bo.open_tab("/settlements/{id}")
+    expect record(tab)[4..] == [
+      "ann received the volumes.",
+      "ann took back the confirmation of the volumes.",
+      "You received the payment.",
+      "ann received the volumes.",
+      "The volumes changed hands.",
+    ]
+    expect tab.texts(css(".record small"))[4..8] == [
+      "Mar 1, 2027, 9:00 AM",
+      "Mar 1, 2027, 10:00 AM",
+      "Mar 1, 2027, 10:00 AM",
+      "Mar 8, 2027, 10:00 AM",
+    ]
   })
 }
 
@@ -134,6 +152,80 @@ test "of two takings back that arrive together, just one counts" {
     replies =
       simulate(only: [], () => tasks.map_index(2, _ => bo.post_call(Server.moves.take_back(id))))
     expect replies.map(reply => reply.status()).sorted() == [200, 403]
+  })
+}
+
+// ## The Record
+
+test "a request stays open, and the librarian sees the taking back and cancels by it"
+    with test_tabs {
+  play(() => {
+    (Pair { work, ann, bo }, id) = handover(bo_has: [3, 4, 5, 6])
+    confirm(ann, id)
+    ann.send(Server.referrals.ask(id, "One is missing."))
+    ann.send(Server.moves.take_back(id))
+
+    desk = signed_in("admin").open_tab("/requests")
+    desk.click(css("a.covering"))
+    expect record(desk)[3..] == [
+      "bo chose to sell volumes 4–6 for €120.00.",
+      "ann received the volumes.",
+      "ann asked for a librarian's help.",
+      "ann took back the confirmation of the volumes.",
+    ]
+    expect desk.texts(css(".consequence")) == [
+      "ann took back the confirmation of the volumes, so canceling will leave both shelves as they were listed.",
+    ]
+    desk.type("Why are you canceling it?", "Stuck")
+    desk.click("Cancel the settlement")
+    expect outcome_of(ann, id) == :canceled("Stuck")
+    expect listing_of(ann, work).volumes == [1, 2, 3]
+    expect listing_of(bo, work).volumes == [3, 4, 5, 6]
+  })
+}
+
+test "each can take one back, and all four entries outlast a restart" with test_tabs {
+  play(() => {
+    (Pair { work, ann, bo }, id) = handover()
+    is_ann_first = each(true, false)
+    for party in if is_ann_first { [copy ann, copy bo] } else { [copy bo, copy ann] } {
+      confirm(party, id)
+      party.send(Server.moves.take_back(id))
+    }
+
+    kill()
+    start([])
+    shown = ann.send(Server.settlements.one(id))
+    expect shown.volumes_came_at is none and shown.payment_came_at is none
+    tab = ann.open_tab("/settlements/{id}")
+    expect tab.is_visible("You bought 5 volumes from bo for €200.00")
+    hers: List<Text> = [
+      "You received the volumes.",
+      "You took back the confirmation of the volumes.",
+    ]
+    his: List<Text> = ["bo received the payment.", "bo took back the confirmation of the payment."]
+    expect record(tab)[4..] == if is_ann_first { hers + his } else { his + hers }
+
+    confirm(ann, id)
+    confirm(bo, id)
+    expect outcome_of(ann, id) == :completed and listing_of(ann, work).volumes.size == 8
+  })
+}
+
+test "the Record stays in order when the server's clock is set back" with test_tabs {
+  play(() => {
+    ((Pair { ann, bo, .. }, id), step_back) = (handover(), each(-10s, -10m))
+    wait(1h)
+    confirm(bo, id)
+    move_clock(step_back)
+    bo.send(Server.moves.take_back(id))
+    move_clock(step_back)
+    confirm(ann, id)
+    expect record(ann.open_tab("/settlements/{id}"))[4..] == [
+      "bo received the payment.",
+      "bo took back the confirmation of the payment.",
+      "You received the volumes.",
+    ]
   })
 }
 

@@ -1,7 +1,7 @@
 // The record of a settlement, in the order that things happened.
 import locale
 import ../../share/volumes
-import ../../src/settlement { Outcome }
+import ../../src/settlement { Deal, Outcome }
 import ../../src/settlements { ShownSettlement }
 import ./wording { money, subject }
 
@@ -18,6 +18,7 @@ pub view History(shown: ShownSettlement) {
   </section>
 }
 
+// The steps' own order is used wherever it's known, since times can tie or a clock be set back.
 fn events(shown: ShownSettlement) -> List<Event> {
   var found = List<Event>()
   add(edit found, shown.invited_at, "{subject(shown, shown.inviter)} sent the invitation.")
@@ -31,23 +32,42 @@ fn events(shown: ShownSettlement) -> List<Event> {
     verb = if deal.buyer is :chooser { "buy" } else { "sell" }
     sale = "{volumes.describe(deal.sale.volumes)} for {money(deal.sale.total, shown.currency)}"
     add(edit found, deal.at, "{subject(shown, :chooser)} chose to {verb} {sale}.")
-    add(edit found, shown.volumes_came_at, "{subject(shown, deal.buyer)} received the volumes.")
-    add(
-      edit found,
-      shown.payment_came_at,
-      "{subject(shown, deal.buyer.other())} received the payment.",
-    )
+    found.append(confirmations(shown, deal))
   }
 
   if shown.referral is some(referral) {
-    add(edit found, referral.at, "{subject(shown, referral.by)} asked for a librarian's help.")
+    text = "{subject(shown, referral.by)} asked for a librarian's help."
+    place = found.find_where(event => event.at > referral.at) else found.size
+    found.insert(place, Event { text, at: referral.at })
   }
 
   if shown.ending is some(ending) {
     add(edit found, ending.at, how_it_ended(shown, ending.outcome))
   }
 
-  found.sorted_by(event => event.at)
+  found
+}
+
+// A confirmation that's made while the other stands completes the sale. So each one that was taken
+// back is followed by its taking back, and those that stand come last.
+fn confirmations(shown: ShownSettlement, deal: Deal) -> List<Event> {
+  var taken_back = List<List<Event>>(), standing = List<Event>()
+  for (seat, what, came_at, retraction) in [
+    (deal.buyer, "the volumes", shown.volumes_came_at, shown.volumes_retraction),
+    (deal.buyer.other(), "the payment", shown.payment_came_at, shown.payment_retraction),
+  ] {
+    who = subject(shown, seat)
+    received: Text = "{who} received {what}."
+    add(edit standing, came_at, received)
+    if retraction is some(it) {
+      taken_back.push([
+        Event { text: received, at: it.confirmed_at },
+        Event { text: "{who} took back the confirmation of {what}.", at: it.at },
+      ])
+    }
+  }
+
+  taken_back.sorted_by(pair => pair[0].at).flat_map(pair => pair) + standing.sorted_by(it => it.at)
 }
 
 fn add(edit found: List<Event>, happened_at: Moment?, text: Str) {

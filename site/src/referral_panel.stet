@@ -40,6 +40,8 @@ view CancelForm(shown: ShownSettlement) {
     <p class="consequence">
       if @have_volumes_come and shown.deal is some(deal) {
         "{subject(shown, deal.buyer)} has received {volumes.describe(deal.sale.volumes)}, so canceling will change both shelves as in the sale."
+      } else if shown.volumes_retraction is not none and shown.deal is some(deal) {
+        "{subject(shown, deal.buyer)} took back the confirmation of the volumes, so canceling will leave both shelves as they were listed."
       } else {
         "Nobody has confirmed receiving any volumes, so canceling will leave both shelves as they were listed."
       }
