@@ -76,6 +76,7 @@ pub data ShownParty { name: Line, listing: Listing }
 
 // `citation`, `agreed_count` and `gaps` are what was agreed, and `cataloged` is the work as it is
 // now. `seat` is the user's own. A librarian who was asked for help has none, and no partner.
+// There's a `take_back_by` only while the user can take back their confirmation.
 //
 // Don't add a `volume_count`. A tab that's still open from before partial matches expects one, and
 // so has to reload. It would otherwise offer each move without the gaps, and with the wrong totals.
@@ -105,6 +106,7 @@ pub data ShownSettlement {
   payment_came_at: Moment?,
   volumes_retraction: Retraction?,
   payment_retraction: Retraction?,
+  take_back_by: Moment?,
   referral: Referral?,
   ending: Ending?,
   moved_at: Moment,
@@ -114,6 +116,7 @@ export query one(user: User, db: State, now: Now, id: Text) -> ShownSettlement {
   saved = access.settlement(db, user, id)
   (terms, seat) = (saved.terms, saved.terms.seat_of(user.id))
   obstacle = invitations.obstacle(db, saved)
+  moves = seat.map(own => turns.allowed(saved, own, now, obstacle)) else []
   ShownSettlement {
     id,
     cataloged: catalog.shown(db, terms.work_id),
@@ -130,7 +133,7 @@ export query one(user: User, db: State, now: Now, id: Text) -> ShownSettlement {
     partner_address: partner_address(saved, seat),
     stage: saved.stage(),
     obstacle,
-    moves: seat.map(own => turns.allowed(saved, own, now, obstacle)) else [],
+    moves,
     invited_at: saved.invited_at,
     agreed_at: saved.agreed_at,
     offer: saved.offer,
@@ -140,6 +143,7 @@ export query one(user: User, db: State, now: Now, id: Text) -> ShownSettlement {
     payment_came_at: saved.payment_came_at,
     volumes_retraction: saved.volumes_retraction,
     payment_retraction: saved.payment_retraction,
+    take_back_by: if moves.has(:take_back) and seat is some(own) { saved.take_back_by(own) } else { none },
     referral: saved.referral,
     ending: saved.ending,
     moved_at: saved.moved_at(),

@@ -1,7 +1,9 @@
 // Taking back a confirmation of the volumes or the payment.
 import tasks
-import test_tabs { css }
-import server/scenarios { TestClient, checkpoint, kill, move_clock, set_peer, start, wait }
+import test_tabs { BrowserTab, css }
+import server/scenarios {
+  TestClient, becomes_true, checkpoint, kill, move_clock, set_peer, start, wait,
+}
 import ./account { joined, signed_in }
 import ./invitations { Pair, outcome_of }
 import ./main { play }
@@ -152,6 +154,92 @@ test "of two takings back that arrive together, just one counts" {
     replies =
       simulate(only: [], () => tasks.map_index(2, _ => bo.post_call(Server.moves.take_back(id))))
     expect replies.map(reply => reply.status()).sorted() == [200, 403]
+  })
+}
+
+// ## The settlement's screen
+
+const button = "Take back my confirmation"
+
+fn take_back(tab: BrowserTab) {
+  tab.click(button)
+  tab.click("Take it back")
+}
+
+test "the screen asks first, and both then see the volumes as not received yet" with test_tabs {
+  play(() => {
+    (pair, id) = handover()
+    confirm(pair.ann, id)
+    wait(1h)
+    (ann, bo) = (pair.ann.open_tab("/settlements/{id}"), pair.bo.open_tab("/settlements/{id}"))
+    expect not bo.is_visible(button) and ann.count(css("li:first-child .take-back")) == 1
+    ann.click(button)
+    expect ann.has_text(css("dialog"), "bo will be told. You can do this only once")
+    ann.click("Let it stand")
+    wait(4s)
+    for tab in [ann, bo] {
+      expect tab.texts(css(".exchange .badge")) == ["Received", "Not received yet"]
+    }
+
+    take_back(ann)
+    wait(4s)
+    for tab in [ann, bo] {
+      expect tab.texts(css(".exchange .badge")) == ["Not received yet", "Not received yet"]
+      expect not tab.is_visible(button)
+    }
+
+    expect ann.is_visible("The volumes have come")
+    ann.visit("/settlements")
+    expect ann.texts(css("tbody .badge")) == ["Pay, and confirm the volumes"]
+  })
+}
+
+test "the screen gives the deadline, and the button goes when it comes" with test_tabs {
+  play(() => {
+    (Pair { bo, .. }, id) = handover()
+    confirm(bo, id)
+    wait(48h - 1m)
+    tab = bo.open_tab("/settlements/{id}")
+    expect tab.texts(css("li:last-child .take-back .deadline"))
+      == ["You can do this until Wednesday, March 3, 2027 at 9:00 AM."]
+    is_in_time = each(true, false)
+    if is_in_time {
+      take_back(tab)
+    } else {
+      wait(1m)
+      expect refusal(bo, id) == "It's too late to take that back."
+      expect becomes_true(3s, () => not tab.is_visible(button))
+    }
+
+    expect tab.texts(css(".exchange .badge"))[1]
+      == if is_in_time { "Not received yet" } else { "Received" }
+  })
+}
+
+test "a taking back that's overtaken by the sale is refused, and says why" with test_tabs {
+  play(() => {
+    (Pair { ann, bo, .. }, id) = handover()
+    confirm(ann, id)
+    tab = ann.open_tab("/settlements/{id}")
+    tab.click(button)
+    tab.set_network(:late_request(2s))
+    tab.click("Take it back")
+    confirm(bo, id)
+    expect becomes_true(5s, () => tab.has_text(css("body"), "This has ended"))
+  })
+}
+
+test "a confirmation is taken back once, whatever the network does" with test_tabs {
+  play(() => {
+    (Pair { ann, .. }, id) = handover()
+    confirm(ann, id)
+    tab = ann.open_tab("/settlements/{id}")
+    tab.set_network(each(:lost_request(1), :lost_reply(1), :repeat(5s)))
+    take_back(tab)
+    wait(45s)
+    expect record(tab)[4..]
+      == ["You received the volumes.", "You took back the confirmation of the volumes."]
+    expect not tab.has_text(css("body"), "only once")
   })
 }
 

@@ -92,6 +92,12 @@ test "an old settlement that's canceled now moves the shelves, as a new one does
   })
 }
 
+test "an old confirmation gets no new 48 hours from the upgrade" {
+  play_upgraded("Delivered", (pair, id) => {
+    expect pair.ann.send(Server.moves.take_back(id)) fails e and e.message.contains("too late")
+  })
+}
+
 // ## Before partial matches
 
 // A scene saved these with the types in saved/0003. Of a work's 8 volumes, Ann has 1–3, Bo has 3–6
@@ -138,7 +144,8 @@ test "a page from before partial matches can't read a settlement, whose gaps it 
 const confirmed_first_file: [u8] = embed "old_store_0004/state.0"
 const confirmed_second_file: [u8] = embed "old_store_0004/state.1"
 
-test "a confirmation that the last release saved is in the Record as it was" with test_tabs {
+test "a confirmation that the last release saved is in the Record as it was, and can be taken back"
+    with test_tabs {
   play_on([("data/state.0", confirmed_first_file), ("data/state.1", confirmed_second_file)], () => {
     wait(1h)
     ann = signed_in("ann")
@@ -151,5 +158,13 @@ test "a confirmation that the last release saved is in the Record as it was" wit
       "You received the volumes.",
     ]
     expect tab.texts(css(".record small")) == List.filled(5, Text("Mar 1, 2027, 9:00 AM"))
+
+    expect tab.has_text(css(".take-back"), "until Wednesday, March 3, 2027 at 9:00 AM")
+    tab.click("Take back my confirmation")
+    tab.click("Take it back")
+    expect record(tab)[4..]
+      == ["You received the volumes.", "You took back the confirmation of the volumes."]
+    summary = copy ann.send(Server.settlements.mine())[0]
+    expect summary.is_turn and summary.status == "Pay, and confirm the volumes"
   })
 }

@@ -1,5 +1,6 @@
 // A settlement after the choice: the exchange of books and money, and how it all ended.
 import icons { Icon }
+import locale
 import widgets/dialog
 import ../../share/volumes
 import ../../src/moves
@@ -7,7 +8,7 @@ import ../../src/settlement { Deal }
 import ../../src/settlements { ShownSettlement }
 import ./history { how_it_ended }
 import ./shelf { Shelf }
-import ./wording { cloth_of, is_partial, is_recounted, money, object, party, subject }
+import ./wording { cloth_of, is_partial, is_recounted, money, object, partner_name, party, subject }
 
 pub view HandoverPanel(shown: ShownSettlement) {
   deal = shown.deal else return
@@ -22,6 +23,7 @@ pub view HandoverPanel(shown: ShownSettlement) {
         <strong>"The books: {volumes.describe(deal.sale.volumes)}"</strong>
         <small>"From {object(shown, seller)} to {object(shown, deal.buyer)}"</small>
       </div>
+      <Receipt has_come={shown.volumes_came_at is not none}/>
       if shown.moves.has(:confirm_volumes) {
         <button
           class="primary"
@@ -33,9 +35,8 @@ pub view HandoverPanel(shown: ShownSettlement) {
         >
           "The volumes have come"
         </button>
-      } else {
-        <Receipt has_come={shown.volumes_came_at is not none}/>
       }
+      if shown.seat == deal.buyer { <TakeBack shown={shown}/> }
     </li>
     <li>
       <Icon name={icons.banknote}/>
@@ -43,6 +44,7 @@ pub view HandoverPanel(shown: ShownSettlement) {
         <strong>"The payment: {money(deal.sale.total, shown.currency)}"</strong>
         <small>"From {object(shown, deal.buyer)} to {object(shown, seller)}"</small>
       </div>
+      <Receipt has_come={shown.payment_came_at is not none}/>
       if shown.moves.has(:confirm_payment) {
         <button
           class="primary"
@@ -54,9 +56,8 @@ pub view HandoverPanel(shown: ShownSettlement) {
         >
           "The payment has come"
         </button>
-      } else {
-        <Receipt has_come={shown.payment_came_at is not none}/>
       }
+      if shown.seat == seller { <TakeBack shown={shown}/> }
     </li>
   </ul>
   <p class="muted">
@@ -66,6 +67,22 @@ pub view HandoverPanel(shown: ShownSettlement) {
 
 fn is_sure(question: Str) -> Bool {
   await dialog.confirm(question, "You can't take this back.", accept: "Yes", decline: "Not yet")
+}
+
+view TakeBack(shown: ShownSettlement) {
+  deadline = shown.take_back_by else return
+
+  <div class="row take-back">
+    <button on.click={await take_back(shown)}>"Take back my confirmation"</button>
+    <p class="muted deadline">"You can do this until {locale.date_time(deadline, :full)}."</p>
+  </div>
+}
+
+fn take_back(shown: ShownSettlement) {
+  detail = "It will be your turn again, and {partner_name(shown)} will be told. You can do this only once in this settlement."
+  if await dialog.confirm("Take back your confirmation?", detail, accept: "Take it back", decline: "Let it stand") {
+    await Server.moves.take_back(shown.id)
+  }
 }
 
 view Receipt(has_come: Bool) {
