@@ -159,7 +159,7 @@ pub fn Settlement.has_taken_back(self, seat: Seat) -> Bool {
   (if @deal?.buyer == seat { @volumes_retraction } else { @payment_retraction }) is not none
 }
 
-pub const hours_to_take_back = 48
+const hours_to_take_back = 48
 
 // From this time on, it's too late to take back this party's confirmation.
 pub fn Settlement.take_back_by(self, seat: Seat) -> Moment? {

@@ -13,7 +13,7 @@ import ./invitations
 import ./settlement { Deal, Ending, Offer, Party, Referral, Retraction, Settlement, Stage }
 import ./state { State }
 import ./status
-import ./turns { Move, Obstacle }
+import ./turns { Finality, Move, Obstacle }
 import ./work { Citation }
 
 // `is_live` is false once it has ended, and while it's an invitation that can't be accepted.
@@ -76,7 +76,8 @@ pub data ShownParty { name: Line, listing: Listing }
 
 // `citation`, `agreed_count` and `gaps` are what was agreed, and `cataloged` is the work as it is
 // now. `seat` is the user's own. A librarian who was asked for help has none, and no partner.
-// There's a `take_back_by` only while the user can take back their confirmation.
+// There's a `take_back_by` only while the user can take back their confirmation, and `finality` is
+// about one that they have yet to make.
 //
 // Don't add a `volume_count`. A tab that's still open from before partial matches expects one, and
 // so has to reload. It would otherwise offer each move without the gaps, and with the wrong totals.
@@ -107,6 +108,7 @@ pub data ShownSettlement {
   volumes_retraction: Retraction?,
   payment_retraction: Retraction?,
   take_back_by: Moment?,
+  finality: Finality?,
   referral: Referral?,
   ending: Ending?,
   moved_at: Moment,
@@ -144,6 +146,7 @@ export query one(user: User, db: State, now: Now, id: Text) -> ShownSettlement {
     volumes_retraction: saved.volumes_retraction,
     payment_retraction: saved.payment_retraction,
     take_back_by: if moves.has(:take_back) and seat is some(own) { saved.take_back_by(own) } else { none },
+    finality: if seat is some(own) { turns.finality(saved, own) } else { none },
     referral: saved.referral,
     ending: saved.ending,
     moved_at: saved.moved_at(),

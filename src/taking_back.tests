@@ -243,6 +243,69 @@ test "a confirmation is taken back once, whatever the network does" with test_ta
   })
 }
 
+// ## The question before a confirmation
+
+fn is_told(tab: BrowserTab, words: Str) -> Bool { tab.has_text(css("dialog"), words) }
+
+test "they're told that they can take back their first confirmation, and not their second"
+    with test_tabs {
+  play(() => {
+    (Pair { ann, bo, .. }, id) = handover()
+    (party, partner, label) = if each(true, false) {
+      (ann, "bo", "The volumes have come")
+    } else {
+      (bo, "ann", "The payment has come")
+    }
+
+    tab = party.open_tab("/settlements/{id}")
+    tab.click(label)
+    expect is_told(
+      tab,
+      "You can take this back within 48 hours, unless {partner} has confirmed too or a librarian has canceled by then.",
+    )
+    tab.click("Yes")
+    wait(1s)
+    take_back(tab)
+    wait(1s)
+    tab.click(label)
+    expect is_told(tab, "You can't take this back, since you've already done so once.")
+    tab.click("Yes")
+
+    wait(1m)
+    expect tab.count(css(".exchange .badge.success")) == 1 and not tab.is_visible(button)
+    expect refusal(party, id) == "You can take back a confirmation only once."
+  })
+}
+
+test "they're told that a confirmation is final just while the partner's stands" with test_tabs {
+  play(() => {
+    ((Pair { ann, bo, .. }, id), does_stand) = (handover(), each(true, false))
+    confirm(bo, id)
+    if not does_stand { bo.send(Server.moves.take_back(id)) }
+    tab = ann.open_tab("/settlements/{id}")
+    tab.click("The volumes have come")
+    expect is_told(tab, "You can't take this back, since it completes the sale.") == does_stand
+    expect is_told(tab, "You can take this back") == not does_stand
+    tab.click("Yes")
+    expect tab.is_visible(button) == not does_stand
+  })
+}
+
+test "an open question closes when the partner's confirmation makes it untrue" with test_tabs {
+  play(() => {
+    (Pair { ann, bo, .. }, id) = handover()
+    tab = ann.open_tab("/settlements/{id}")
+    tab.click("The volumes have come")
+    wait(5s)
+    expect is_told(tab, "You can take this back")
+    confirm(bo, id)
+    wait(5s)
+    expect not tab.is_visible("Yes") and outcome_of(ann, id) is none
+    tab.click("The volumes have come")
+    expect is_told(tab, "You can't take this back, since it completes the sale.")
+  })
+}
+
 // ## The Record
 
 test "a request stays open, and the librarian sees the taking back and cancels by it"

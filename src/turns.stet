@@ -94,6 +94,15 @@ fn seat_refusal(saved: Settlement, seat: Seat, move: Move, now: Moment) -> Str? 
   }
 }
 
+// Why a confirmation couldn't be taken back once it was made.
+pub type Finality = has_taken_back | completes_sale
+
+// Returns none if this party could take back a confirmation that they made now.
+pub fn finality(saved: Settlement, seat: Seat) -> Finality? {
+  if saved.has_taken_back(seat) { return :has_taken_back }
+  if saved.confirmed_at(seat.other()) is not none { :completes_sale } else { none }
+}
+
 // Why an invitation can't be accepted as things stand. It can be again once that's over.
 pub type Obstacle =
   | in_another_settlement

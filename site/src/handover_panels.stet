@@ -25,16 +25,7 @@ pub view HandoverPanel(shown: ShownSettlement) {
       </div>
       <Receipt has_come={shown.volumes_came_at is not none}/>
       if shown.moves.has(:confirm_volumes) {
-        <button
-          class="primary"
-          on.click={
-            if await is_sure("Have all the volumes come?") {
-              await Server.moves.confirm_volumes(shown.id)
-            }
-          }
-        >
-          "The volumes have come"
-        </button>
+        <ConfirmButton key={shown.finality} shown={shown} label="The volumes have come" question="Have all the volumes come?" on.confirm={await Server.moves.confirm_volumes(shown.id)}/>
       }
       if shown.seat == deal.buyer { <TakeBack shown={shown}/> }
     </li>
@@ -46,16 +37,7 @@ pub view HandoverPanel(shown: ShownSettlement) {
       </div>
       <Receipt has_come={shown.payment_came_at is not none}/>
       if shown.moves.has(:confirm_payment) {
-        <button
-          class="primary"
-          on.click={
-            if await is_sure("Has the whole payment come?") {
-              await Server.moves.confirm_payment(shown.id)
-            }
-          }
-        >
-          "The payment has come"
-        </button>
+        <ConfirmButton key={shown.finality} shown={shown} label="The payment has come" question="Has the whole payment come?" on.confirm={await Server.moves.confirm_payment(shown.id)}/>
       }
       if shown.seat == seller { <TakeBack shown={shown}/> }
     </li>
@@ -65,8 +47,26 @@ pub view HandoverPanel(shown: ShownSettlement) {
   </p>
 }
 
-fn is_sure(question: Str) -> Bool {
-  await dialog.confirm(question, "You can't take this back.", accept: "Yes", decline: "Not yet")
+// Its key closes an open question if the partner's move makes that untrue.
+view ConfirmButton(shown: ShownSettlement, label: Str, question: Str, on.confirm) {
+  <button
+    class="primary"
+    on.click={
+      if await dialog.confirm(question, caution(shown), accept: "Yes", decline: "Not yet") {
+        await on.confirm()
+      }
+    }
+  >
+    {label}
+  </button>
+}
+
+fn caution(shown: ShownSettlement) -> Text {
+  match shown.finality {
+    some(:has_taken_back) => "You can't take this back, since you've already done so once."
+    some(:completes_sale) => "You can't take this back, since it completes the sale."
+    none => "You can take this back within 48 hours, unless {partner_name(shown)} has confirmed too or a librarian has canceled by then."
+  }
 }
 
 view TakeBack(shown: ShownSettlement) {
