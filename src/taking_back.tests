@@ -200,8 +200,9 @@ test "the screen gives the deadline, and the button goes when it comes" with tes
     confirm(bo, id)
     wait(48h - 1m)
     tab = bo.open_tab("/settlements/{id}")
-    expect tab.texts(css("li:last-child .take-back .deadline"))
-      == ["You can do this until Wednesday, March 3, 2027 at 9:00 AM."]
+    expect tab.texts(css("li:last-child .take-back .deadline")) == [
+      "You can do this until Wednesday, March 3, 2027 at 9:00 AM, unless the settlement ends first.",
+    ]
     is_in_time = each(true, false)
     if is_in_time {
       take_back(tab)

@@ -74,7 +74,7 @@ view TakeBack(shown: ShownSettlement) {
 
   <div class="row take-back">
     <button on.click={await take_back(shown)}>"Take back my confirmation"</button>
-    <p class="muted deadline">"You can do this until {locale.date_time(deadline, :full)}."</p>
+    <p class="muted deadline">"You can do this until {locale.date_time(deadline, :full)}, unless the settlement ends first."</p>
   </div>
 }
 
