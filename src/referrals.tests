@@ -20,7 +20,7 @@ pub fn last_move(member: TestClient, id: Str) -> Seen<Standing> {
   shown = member.send(Server.settlements.one(id))
   Seen.of(Standing {
     moved_at: shown.moved_at,
-    have_volumes_come: shown.volumes_came_at is not none,
+    have_volumes_come: shown.volumes_confirmed_at is not none,
   })
 }
 

@@ -81,6 +81,7 @@ pub data ShownParty { name: Line, listing: Listing }
 //
 // Don't add a `volume_count`. A tab that's still open from before partial matches expects one, and
 // so has to reload. It would otherwise offer each move without the gaps, and with the wrong totals.
+// Nor add a `volumes_came_at`, or an old tab would drop a retracted confirmation from the Record.
 pub data ShownSettlement {
   id: Text,
   cataloged: ShownWork,
@@ -103,8 +104,8 @@ pub data ShownSettlement {
   offer: Offer?,
   answer_by: Moment?,
   deal: Deal?,
-  volumes_came_at: Moment?,
-  payment_came_at: Moment?,
+  volumes_confirmed_at: Moment?,
+  payment_confirmed_at: Moment?,
   volumes_retraction: Retraction?,
   payment_retraction: Retraction?,
   take_back_by: Moment?,
@@ -141,11 +142,15 @@ export query one(user: User, db: State, now: Now, id: Text) -> ShownSettlement {
     offer: saved.offer,
     answer_by: saved.offer.map(offer => offer.answer_by()),
     deal: saved.deal,
-    volumes_came_at: saved.volumes_came_at,
-    payment_came_at: saved.payment_came_at,
+    volumes_confirmed_at: saved.volumes_came_at,
+    payment_confirmed_at: saved.payment_came_at,
     volumes_retraction: saved.volumes_retraction,
     payment_retraction: saved.payment_retraction,
-    take_back_by: if moves.has(:take_back) and seat is some(own) { saved.take_back_by(own) } else { none },
+    take_back_by: if moves.has(:take_back) and seat is some(own) {
+      saved.take_back_by(own)
+    } else {
+      none
+    },
     finality: if seat is some(own) { turns.finality(saved, own) } else { none },
     referral: saved.referral,
     ending: saved.ending,

@@ -93,7 +93,7 @@ test "nobody else takes back a confirmation, and a stranger can't tell that ther
     expect refusal(signed_in("admin"), id) == "Only the person who confirmed can take it back."
     expect cy.send(Server.moves.take_back(id)) fails e and e.kind is :not_found
     expect refusal(cy, id) == refusal(cy, "no-such-settlement")
-    expect ann.send(Server.settlements.one(id)).volumes_came_at is not none
+    expect ann.send(Server.settlements.one(id)).volumes_confirmed_at is not none
   })
 }
 
@@ -348,7 +348,7 @@ test "each can take one back, and all four entries outlast a restart" with test_
     kill()
     start([])
     shown = ann.send(Server.settlements.one(id))
-    expect shown.volumes_came_at is none and shown.payment_came_at is none
+    expect shown.volumes_confirmed_at is none and shown.payment_confirmed_at is none
     tab = ann.open_tab("/settlements/{id}")
     expect tab.is_visible("You bought 5 volumes from bo for €200.00")
     hers: List<Text> = [

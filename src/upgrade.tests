@@ -13,7 +13,7 @@ import ./catalog { Details, revise }
 import ./invitations { Pair, matched_pair, outcome_of }
 import ./main { play, play_on }
 import ./shelves { listing_of }
-import ./referrals { cancel_as_admin }
+import ./referrals { cancel_as_admin, disputed }
 import ./settling { record }
 import ./messages
 import ./moves
@@ -166,5 +166,15 @@ test "a confirmation that the last release saved is in the Record as it was, and
       == ["You received the volumes.", "You took back the confirmation of the volumes."]
     summary = copy ann.send(Server.settlements.mine())[0]
     expect summary.is_turn and summary.status == "Pay, and confirm the volumes"
+  })
+}
+
+test "a page from before taking back can't read a settlement, whose Record it would cut short" {
+  play(() => {
+    pair = matched_pair()
+    id = disputed(pair)
+    pair.ann.send(Server.moves.confirm_volumes(id))
+    reply = pair.bo.post_call(Server.settlements.one(id))
+    expect reply.contains("volumes_confirmed_at") and not reply.contains("volumes_came_at")
   })
 }

@@ -23,9 +23,15 @@ pub view HandoverPanel(shown: ShownSettlement) {
         <strong>"The books: {volumes.describe(deal.sale.volumes)}"</strong>
         <small>"From {object(shown, seller)} to {object(shown, deal.buyer)}"</small>
       </div>
-      <Receipt has_come={shown.volumes_came_at is not none}/>
+      <Receipt has_come={shown.volumes_confirmed_at is not none}/>
       if shown.moves.has(:confirm_volumes) {
-        <ConfirmButton key={shown.finality} shown={shown} label="The volumes have come" question="Have all the volumes come?" on.confirm={await Server.moves.confirm_volumes(shown.id)}/>
+        <ConfirmButton
+          key={shown.finality}
+          shown={shown}
+          label="The volumes have come"
+          question="Have all the volumes come?"
+          on.confirm={await Server.moves.confirm_volumes(shown.id)}
+        />
       }
       if shown.seat == deal.buyer { <TakeBack shown={shown}/> }
     </li>
@@ -35,9 +41,15 @@ pub view HandoverPanel(shown: ShownSettlement) {
         <strong>"The payment: {money(deal.sale.total, shown.currency)}"</strong>
         <small>"From {object(shown, deal.buyer)} to {object(shown, seller)}"</small>
       </div>
-      <Receipt has_come={shown.payment_came_at is not none}/>
+      <Receipt has_come={shown.payment_confirmed_at is not none}/>
       if shown.moves.has(:confirm_payment) {
-        <ConfirmButton key={shown.finality} shown={shown} label="The payment has come" question="Has the whole payment come?" on.confirm={await Server.moves.confirm_payment(shown.id)}/>
+        <ConfirmButton
+          key={shown.finality}
+          shown={shown}
+          label="The payment has come"
+          question="Has the whole payment come?"
+          on.confirm={await Server.moves.confirm_payment(shown.id)}
+        />
       }
       if shown.seat == seller { <TakeBack shown={shown}/> }
     </li>
@@ -74,13 +86,20 @@ view TakeBack(shown: ShownSettlement) {
 
   <div class="row take-back">
     <button on.click={await take_back(shown)}>"Take back my confirmation"</button>
-    <p class="muted deadline">"You can do this until {locale.date_time(deadline, :full)}, unless the settlement ends first."</p>
+    <p class="muted deadline">
+      "You can do this until {locale.date_time(deadline, :full)}, unless the settlement ends first."
+    </p>
   </div>
 }
 
 fn take_back(shown: ShownSettlement) {
   detail = "It will be your turn again, and {partner_name(shown)} will be told. You can do this only once in this settlement."
-  if await dialog.confirm("Take back your confirmation?", detail, accept: "Take it back", decline: "Let it stand") {
+  if await dialog.confirm(
+    "Take back your confirmation?",
+    detail,
+    accept: "Take it back",
+    decline: "Let it stand",
+  ) {
     await Server.moves.take_back(shown.id)
   }
 }

@@ -53,8 +53,8 @@ fn events(shown: ShownSettlement) -> List<Event> {
 fn confirmations(shown: ShownSettlement, deal: Deal) -> List<Event> {
   var taken_back = List<List<Event>>(), standing = List<Event>()
   for (seat, what, came_at, retraction) in [
-    (deal.buyer, "the volumes", shown.volumes_came_at, shown.volumes_retraction),
-    (deal.buyer.other(), "the payment", shown.payment_came_at, shown.payment_retraction),
+    (deal.buyer, "the volumes", shown.volumes_confirmed_at, shown.volumes_retraction),
+    (deal.buyer.other(), "the payment", shown.payment_confirmed_at, shown.payment_retraction),
   ] {
     who = subject(shown, seat)
     received: Text = "{who} received {what}."

@@ -31,7 +31,7 @@ pub view ReferralPanel(shown: ShownSettlement) {
 }
 
 view CancelForm(shown: ShownSettlement) {
-  live have_volumes_come = shown.volumes_came_at is not none
+  live have_volumes_come = shown.volumes_confirmed_at is not none
   live standing = Standing { moved_at: shown.moved_at, have_volumes_come: @have_volumes_come }
   live decision = calls.deciding_on(@standing)
 
