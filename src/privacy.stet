@@ -61,6 +61,21 @@ pub fn shows_settlement(db: State, user: User, now: Now, id: Text) -> ProofOnly<
   )
 }
 
+// They're all sent each confirmation, whether it stands or was taken back.
+pub fn shows_confirmations(db: State, user: User, now: Now, id: Text) -> ProofOnly<Bool>
+    fails nothing {
+  claim result
+
+  shown = settlements.one(user, db, now, id) catch _ { return proof_only(true) }
+  proof_only(
+    db.on_record(id) is some(saved)
+      and shown.volumes_confirmed_at == saved.volumes_came_at
+      and shown.payment_confirmed_at == saved.payment_came_at
+      and shown.volumes_retraction == saved.volumes_retraction
+      and shown.payment_retraction == saved.payment_retraction
+  )
+}
+
 // Each party is shown the other's saved address. Nobody else is, and nobody before both agree.
 pub fn shows_address(db: State, user: User, now: Now, id: Text) -> ProofOnly<Bool> fails nothing {
   claim result
