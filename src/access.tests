@@ -155,6 +155,23 @@ test "nobody else can tell who is buying during the handover, even an admin" wit
   })
 }
 
+test "nobody else can tell that a confirmation was taken back, even an admin" with scenarios {
+  set_time_limit(5m)
+  two_worlds.run(play, worlds => {
+    pair = matched_pair()
+    (id, (cy, admin)) = (priced(pair), rivals(pair.work))
+    pair.bo.send(Server.moves.choose(id, :buy))
+    pair.bo.send(Server.moves.confirm_volumes(id))
+    _ = worlds.secretly(
+      owner: pair.bo,
+      outsiders: [cy, admin, anonymous()],
+      () => pair.bo.post_call(Server.moves.take_back(id)),
+    )
+    try_to_invite(cy, pair.work, "ann")
+    try_to_invite(admin, pair.work, "bo")
+  })
+}
+
 test "another scholar can't tell that help was asked for, or why" with scenarios {
   set_time_limit(5m)
   two_worlds.run(play, worlds => {

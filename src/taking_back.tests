@@ -420,3 +420,57 @@ test "a mail that's held up still says so, though they've confirmed again by the
       == ["Send, and confirm the payment.", "Your partner took back a confirmation."]
   })
 }
+
+// ## Whatever the two do
+
+type Pause = Int where 0 <= it <= 3
+
+// Someone waits for that many days, and then tries to confirm, or to take that back.
+data Attempt { days: Pause, is_ann: Bool, is_taking_back: Bool }
+
+// One party in a slow model of the rules. `age` is their standing confirmation's, in days.
+data Model { age: Int? = none, has_taken_back: Bool = false }
+
+test "each attempt, the Record and a cancellation go as in a slow model" (attempts: [Attempt; 8])
+    with test_tabs {
+  set_time_limit(5m)
+  play(() => {
+    (Pair { work, ann, bo }, id) = handover()
+    ann.send(Server.referrals.ask(id, "Stuck"))
+    var models = [Model {}, Model {}], entries = List<Text>()
+    for attempt in attempts {
+      wait(24h * attempt.days + 1s)
+      for edit model in models { model.age = model.age.map(age => age + attempt.days) }
+      is_complete = models.all(model => model.age is not none)
+      (party, name, what) = if attempt.is_ann {
+        (copy ann, "ann", "the volumes")
+      } else {
+        (copy bo, "bo", "the payment")
+      }
+
+      edit own = models[if attempt.is_ann { 0 } else { 1 }]
+      if attempt.is_taking_back {
+        may = not is_complete and not own.has_taken_back and own.age is some(0 | 1)
+        expect (party.send(Server.moves.take_back(id)) fails _) != may
+        if not may { continue }
+        own = Model { has_taken_back: true }
+        entries.push("{name} took back the confirmation of {what}.")
+      } else {
+        expect (confirm(party, id) fails _) == (own.age is not none)
+        if own.age is not none { continue }
+        own.age = 0
+        entries.push("{name} received {what}.")
+      }
+    }
+
+    if models.all(model => model.age is not none) {
+      entries.push("The volumes changed hands.")
+    } else {
+      cancel_as_admin(id)
+      entries.push("A librarian canceled it.")
+    }
+
+    expect record(signed_in("admin").open_tab("/settlements/{id}"))[5..] == entries
+    expect listing_of(ann, work).volumes.size == if models[0].age is none { 3 } else { 8 }
+  })
+}
