@@ -59,10 +59,11 @@ Settlements:
 - Nobody sends more than 20 invitations in 24 hours.
 - The invitation names the currency: euros, pounds, US dollars or Swiss francs. A price is from 0.01 to 100,000, and may be typed with a decimal comma, but with no mark for thousands.
 - A settlement never lapses. An overdue price can still be answered until its namer closes the settlement.
-- The question before a confirmation says that it can be taken back for 48 hours unless the partner confirms or a librarian cancels first. Or else it says why it can't: it completes the sale, or they've already taken one back.
+- The question before a confirmation says that it can be taken back for 48 hours unless the partner confirms or a librarian cancels first. Or else it says why it can't: it completes the sale, or they've already taken one back. If the partner's move changes that while the question is open, it closes, and nothing is sent.
 - While a confirmation can be taken back, its owner has a button with the deadline beside it, and is asked first. That isn't counted as their turn. Otherwise an attempt is refused with the reason, which a librarian who was asked for help is given too.
+- The handover shows the volumes and the payment as received or not, even beside the button that confirms them.
 - The Record has each confirmation, each taking back and their times, in order, for the parties and for a librarian who was asked. Taking back counts as a move, so a librarian who hasn't seen it has to look again before canceling.
-- The mail about a taking back says so, even if the partner has confirmed again by the time it's sent.
+- The mail about a taking back says so, and then where things stand, even if a new confirmation has been made by the time it's sent.
 - A seller who has no volumes left is taken off that work's list of owners.
 - A work has 2 to 200 volumes, and each edition is cataloged once. Its number of volumes can change, even during a settlement and to below the agreed one, but not below a volume that's listed. It can't be removed once it has an owner or has had an invitation.
 - The app moves no money, and leaves postage to the two parties.
