@@ -1,6 +1,6 @@
 # Buy Mine or Sell Yours
 
-A board for scholars with incomplete multivolume dictionaries. Librarians catalog the works, scholars pick the volumes that they own, and the board finds pairs who have a complete set between them. It also finds partial matches, who would still have gaps, and shows who could fill those afterward. If both agree, one names a price per volume, and the other chooses to buy or to sell at it. They see each other's email address once both have agreed, arrange the handover in private messages, and each is mailed when the other moves. Each confirms what they receive, and can take that back once within 48 hours, unless the settlement has ended. NOTES.md has the rules.
+A board for scholars with incomplete multivolume dictionaries. Librarians catalog the works, scholars pick the volumes that they own, and the board finds pairs who have a complete set between them. It also finds partial matches, who would still have gaps, and shows who could fill those afterward. If both agree, one names a price per volume, and the other chooses to buy or to sell at it. They see each other's email address once both have agreed, arrange the handover in private messages, and each is mailed when the other moves. Each confirms what they receive, and can take that back once within 48 hours, unless the settlement has ended. The second confirmation ends it, so that one is final. NOTES.md has the rules.
 
 ## Starting it
     ADMIN_EMAIL=you@example.com ADMIN_PASSWORD=… stet run --watch    # http://127.0.0.1:8081
@@ -9,41 +9,60 @@ A board for scholars with incomplete multivolume dictionaries. Librarians catalo
 These need Node 22.15 or later, and the tests need Chromium and Python 3.9 or later. The server also starts with no settings, but then has no librarian. Sign in as the admin, and open Catalog to add a work or to start with six standard dictionaries. Appoint librarians under People. Admins can demote or disable each other. Anyone can join, with a code that's mailed to them, and `stet run` prints the mail.
 
 ## What's proved, and what's tested
+The proofs are about the server. What the page shows and sends is only tested, including how it reads a typed price, and the totals that it shows before the choice. The proofs take Stet's store and its sign-in on trust, and whoever runs the server can read all of its data.
+
 Proved of every change that the server can make, and checked again as each is saved:
-- A settlement starts only when the invited person accepts, and only between two holdings that each have a volume that the other lacks. It doesn't start while either of them is marked as disabled, or while the catalog's title or edition differs from the one that the invitation saved.
+- A settlement starts only when the invited person accepts, and only between two holdings that each have a volume that the other lacks. It doesn't start while either person is marked as disabled, or while the catalog's title or edition differs from the one that the invitation saved.
 - No invitation that leaves gaps is sent or accepted while either person wants complete sets only. Nobody turns that on or off for someone else.
 - An invitation saves the work's title, edition and number of volumes as they are then, and they never change in it.
 - Only the agreed person names the price, and it never changes. Only the other chooses, once, and after the price.
 - The volumes sold are just those that the buyer lacks and the seller has, and the total is their count times the price. There's at least one, whoever buys.
 - Only the buyer confirms the volumes, and only the seller the payment. Once both of those stand, the sale is complete.
-- Only whoever confirmed takes that back, once in a settlement, before 48 hours have passed and before it has ended. That changes nothing else in the settlement, and the times of the confirmation and of its taking back are kept for good. Nothing else removes or changes a confirmation.
-- If a settlement ends while the buyer's confirmation of the volumes stands, whether it's completed or canceled, their saved holding lacks just the invitation's gaps, out of the set that was agreed on, and the two have as many copies of each as before. Any other ending leaves both shelves as they were. A cancellation records which it did.
-- A settlement that has a price ends only in the sale, by its namer after 14 days with no answer, or by a librarian who was asked and isn't a party. Only a party asks, and only after the price. Once it has ended, it's never changed or deleted.
+- Only whoever confirmed can take that back: once in a settlement, within 48 hours, and before the settlement has ended. So the confirmation that completes the sale is never taken back.
+- Taking back changes nothing else in the settlement, and the times of the confirmation and of its taking back are kept for good. Nothing else removes or changes a confirmation.
+- The shelves move just if the buyer's confirmation of the volumes stands when the settlement is completed or canceled. The buyer then lacks just the invitation's gaps, out of the agreed set, and no volume is made or lost. A cancellation records whether it moved the shelves.
+- Once there's a price, a settlement ends in just three ways: the sale is completed, the namer closes it after 14 days with no answer, or a librarian cancels it. That librarian isn't a party, and can cancel only after a party has asked for help.
+- Help is asked for only after the price, and only once in a settlement, by whichever party asks first.
+- A settlement that has ended is never changed or deleted.
 - A holding is in one settlement at a time, and doesn't change meanwhile. Otherwise only its owner changes it.
 - A holding has at least one volume, and only volumes that its work has. A work stays in the catalog while a holding or a settlement refers to it.
-- Only librarians change the catalog, set someone else's name or take them off the board. While their own settlement is under way, they can't change its work or take their partner off the board.
-- Only a party adds a message, and not after any ending but a sale or a cancellation. Nobody changes one, or adds one past their day's allowance. That the allowance is 200, and that a day's messages are counted rightly, is only tested.
+- Only librarians change the catalog, set someone else's name or take them off the board. While a librarian's own settlement is under way, they can't change its work or take their partner off the board. An admin who is a party can still demote the other librarians.
+- Only a party adds a message, and nobody changes one. Messages stop when a settlement ends, unless that was in a sale or a cancellation.
+- Nobody adds a message past their day's allowance. That the allowance is 200, and that a day's messages are counted rightly, is only tested.
 
-That a settlement has addresses only once it's accepted is checked whenever one is made or read.
-
-Some of those rest on the saved rows being valid. It's proved that every change keeps them so, and that the checks at a new release's start pass only valid rows.
+Some of those rest on the saved data being valid. It's proved that every change keeps it so, and that the checks at a new release's start pass only valid data.
 
 Proved of the calls that the page makes:
 - A price, a direction, an invitation's terms, a listing, a message, the choice of complete sets only and a reason for asking or canceling are each saved as they were sent. A cancellation moves the shelves just if its call says that the librarian saw the volumes confirmed.
-- A settlement's screen is sent the title and edition that its invitation saved, or the catalog's if it saved none. The lists of settlements and requests, and the summary that a mail is written from, have that title.
-- A settlement's screen is sent as its gaps just the volumes that neither of the invitation's shelves has, out of the agreed number. Those lists and that summary call it partial just if there are any. Only a party is sent finishers, and just while a partial settlement has no direction and hasn't ended.
-- A settlement's screen is sent each confirmation that stands, and each that was taken back, with their times. It's sent a deadline just while its user could take one back, and that's the first moment at which they couldn't. It's told that its user's next confirmation would be final just if that couldn't be taken back even at once, supposing that nobody moves in between.
-- Accepting saves the addresses of the two parties' accounts, unless an earlier release sent the invitation. The settlement's screen is then sent the partner's, and has none for a librarian who isn't a party, or before the acceptance.
 - Accepting, declining, withdrawing, calling off, naming the price, choosing, closing, confirming, taking that back and asking for help each go through exactly when NOTES.md says that they may, unless the server itself fails.
-- Someone who asks for a settlement gets it just if they're a party, or a librarian once help was asked for, and sees the price, the currency, the shelves and the deal that are on record, and which seat is theirs. Only a party gets its messages, and they get all of those and no others. Anyone else gets the same refusal as if it didn't exist.
+- A settlement is sent just to its parties, and to librarians once help has been asked for. Only its parties get its messages, and they get all of those and no others. Anyone else gets the same refusal as if it didn't exist.
+- A settlement's screen is sent:
+  - the price, the currency, the shelves, the direction and the total that are on record, and whether its user is the namer or the chooser.
+  - the title and edition that its invitation saved, or the catalog's if it saved none.
+  - as its gaps, just the volumes of the agreed set that neither of the invitation's shelves has. Finishers go only to a party, and just while a partial settlement has no direction and hasn't ended.
+  - each confirmation that stands, and each that was taken back, with their times.
+  - the true deadline for taking back, just while its user could do so.
+  - whether its user's next confirmation would be final, supposing that nobody moves first.
+  - the partner's email address, only for a party and only after the acceptance. It's the one that the partner's account had then. An invitation from before addresses were shared has none.
 - Someone's list of settlements has all of their own and no others. A librarian's list of requests has only those where help was asked for, and all of those that they could decide.
-- Each cataloged work has a list of owners, which has every other owner who isn't marked as disabled, and calls just those a match whose shelf and the user's are both incomplete and make a complete set. It calls just those a partial match where each has a volume that the other lacks, there would still be gaps, and neither wants complete sets only.
+- Those two lists, and the summary that a mail is written from, have the agreed title, and call a settlement partial just if it has gaps.
+- A work's list of owners has every other owner who isn't marked as disabled. It calls someone a match just if their shelf and the user's are both incomplete, and make a complete set. It calls them a partial match just if each has a volume that the other lacks, there would still be gaps, and neither wants complete sets only.
 
-Checked by the compiler, for code that's added later too: apart from the store's rules and indexes, only two functions open a settlement or a message, and only as the caller or as a mail's recipient. The code that sends mail can't read a message.
+The compiler checks, for code that's added later too, that a saved settlement or message is opened only for the caller or for a mail's recipient, apart from the store's own rules and indexes. It also checks that the code that writes a settlement's mail opens no message. That a settlement has addresses only once it's accepted is checked whenever one is made or read.
 
-The proofs about privacy don't cover what a count, or another route's reply, might give away. For that, tests play a scene twice and compare all that outsiders are sent, for an invitation, a partial one, a price, a direction, a confirmation that's taken back, a request for help, a message and an email address. Neither covers timing. NOTES.md lists what others can tell.
+The proofs about privacy don't cover what a count, or another call's reply, might give away. For that, tests play a scene twice and compare all that outsiders are sent, for an invitation, a partial one, a price, a direction, a confirmation that's taken back, a request for help, a message and an email address. Neither covers timing. NOTES.md lists what others can tell.
 
-Only tested: that a valid invitation, message, listing, catalog entry or cancellation goes through, that a catalog entry is saved as it was sent, that no other call sends a scholar an address, that an earlier release's data opens, who the finishers are, the list and order of partial matches on a work's screen, the first screen's counts, the moves that the page is offered, the order of the Record, the reason that a refusal gives, the limits on invitations and on one settlement's messages, the mail, the accounts and their roles, that disabling an account and marking it go together, and everything that the page shows. Finishers, partial matches, counts and the Record's confirmations are compared with a slow model, and test/full_board.py checks that the server answers for each screen within 200 ms, with 150 owners of ten 200-volume works. The tests include races, lost replies, crashes and failing disks. The proofs take Stet's store and its sign-in on trust, and whoever runs the server can read all of its data.
+Only tested, besides the page:
+- That a valid invitation, message, listing, catalog entry or cancellation goes through, and that a catalog entry is saved as it was sent.
+- The mail, including that it has no price or message in it.
+- That a scholar is sent an email address only on a settlement's screen.
+- The status and total in the list of settlements, the moves that the page is offered, the order of the Record and of the messages, and the reason that a refusal gives.
+- Who the finishers are, the list and order of partial matches on a work's screen, and the first screen's counts.
+- The limits on invitations and on one settlement's messages.
+- The accounts and their roles, and that disabling an account and marking it as disabled go together.
+- That an earlier release's data opens.
+
+Finishers, partial matches, counts and the Record's confirmations are compared with a slow model. The tests include races, lost replies, crashes and failing disks, and test/full_board.py checks that the server answers for each screen within 200 ms, with 150 owners of ten 200-volume works.
 
 ## Reading the code
 - src/settlement.stet is the record, src/turns.stet says whose move it is, and share/ has the sums that the page uses too.
