@@ -42,3 +42,39 @@ These look deliberate, or the notes leave them open. Each was tried, and could h
 - **Only one of the two can ask for help.** Once Ann has, Bo is refused with "A librarian has already been asked", so the librarian sees just her side. His mail about her request says only "Send, and confirm the payment."
 - **Canceling after a taking back leaves the books listed with the seller.** Ann has all but one of the volumes, takes back her confirmation, and a librarian cancels. Bo is listed with 4–8 again, until he corrects that himself.
 - **A stale question can promise a taking back that's gone.** Ann leaves "You can take this back within 48 hours" open in a tab that's offline, and confirms and takes back elsewhere. She then answers Yes in that tab, and it reconnects. The confirmation is saved, and is final.
+
+## 2027-01-09, a second look, at fb1b48f
+The program is the same as above, so those findings stand, and aren't repeated. No data was lost, and nothing was wrong in a price, a total or who may see what. The three new bugs are small, and all in what's shown.
+
+### What was tried
+- **Upgrades:** three earlier releases (acf4011, e31e4ae and e14674e) were built and run, with a settlement at each stage and eight tabs left open. Today's opened their data, and their settlements' tabs asked for a reload. Each old release started again on data that used nothing new, and refused it after a taking back. Mail that the last release had queued survived a relay's outage, `kill -9` and the upgrade.
+- **Accounts and settings:** joining, invitations that are repeated or have expired, look-alike addresses, two admins demoting each other at once, a new ADMIN_EMAIL, seven sets of mail settings and a call from another site. `stet test` passes with joining closed.
+- **The page, in Chromium:** double clicks, Back between two settlements with text typed or a question open, a second person signing in on the same tab, ten tabs at once, shelf and catalog forms that had gone stale, searching the catalog, and high contrast.
+- **Size:** 3,000 works, and 150 owners of 200 volumes. With 149 matches, a work's screen took 4 seconds to draw, and a second for each spine that was picked.
+- **Scenes:** a full disk, a clock that's set back, and complete sets only on a bad network.
+
+Backups are still untried. `stet release` passed, but the toolchain here lacks the extra tools that `stet deploy docker` and `--verify` need.
+
+### Bugs, worst first
+Each work has 8 volumes.
+
+1. **In high contrast, the volumes that I've picked look the same as those that I haven't.**
+   - Input: Ann has 1–3. She turns on forced colors, as Windows' contrast themes do, and presses Edit on her shelf. This was seen with Chromium's emulation of that.
+   - Right: she can see which spines are picked, since that's the only way to list volumes, and a sale goes by the list.
+   - Seen: eight empty, dashed spines, all alike, and "3 of 8 picked".
+2. **A space before a name puts it first, and pushes out someone who should be named.**
+   - Input: Ann has 1–3, and Cy has 4–6. Abe, Bea, Cal and Zoe each have 7–8. Zoe joined as " Zoe", with a space in front, as a pasted name may have.
+   - Right: Cy's finishers are "Abe, Bea, Cal and 1 more", since NOTES.md has them in order of name.
+   - Seen: "Could finish the set today: Zoe, Abe, Bea and 1 more." The space doesn't show. Zoe also comes before Abe in Ann's partial matches, so anyone can put themselves first this way.
+3. **After the clock is set back, the Record has a request for help too early.**
+   - Input: Ann names €40 at 09:00. At 09:02 the server's clock is put back five minutes, and Bo asks for help.
+   - Right: the request follows the price, since help can't be asked for before there is one. The Record's other entries do keep their order.
+   - Seen: "You asked for a librarian's help." comes before "ann named €40.00 a volume." If the invitation was also in those five minutes, the request is the Record's first line.
+
+### For the owner to decide
+The notes allow these, or say nothing of them. Each was tried, and could hurt someone.
+
+- **Volumes that are bought take on the buyer's "Condition".** Ann lists 1–3 as "Mint, unopened", and buys 4–6, which Bo listed as "Water damage, boards detached". The sale's screen then offers her Cy, who has 7–8, and she invites him from there. He's offered 1–6 for €240 as "Mint, unopened". Nothing asked her to check that, and once he has accepted she can't change it.
+- **Nobody is told that their partner has been disabled.** Ann owes Bo €200, and a librarian disables him, as they would a cheat. Her settlement's screen doesn't change by a word, and her list still says "Pay, and confirm the volumes". Her message to him is accepted, though he can't read it and isn't mailed. An invitation does say that he has left.
+- **A librarian can't tell which account a party is.** Two people are called Bo, and Ann asks for help against one. The request and the settlement give just "Bo", and send the librarian to People "to write to them first". That lists both, with nothing to say which it is. Unless Ann gives his address, the wrong one may be written to or disabled.
+- **One listing can keep a catalog entry wrong for good.** A work is cataloged with 80 volumes by mistake. Someone lists volume 80, and is later disabled. The catalog shows no owners, but both correcting the number and removing the work are refused, because "Someone has listed" a volume. No librarian can remove that listing, and until the number is right, owners of 1–3 and 4–8 are only a partial match.
