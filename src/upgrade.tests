@@ -178,3 +178,37 @@ test "a page from before taking back can't read a settlement, whose Record it wo
     expect reply.contains("volumes_confirmed_at") and not reply.contains("volumes_came_at")
   })
 }
+
+// ## Before a sale cleared the buyer's Condition, or punctuation was ignored in the catalog
+
+// A scene saved these with the types in saved/0005. The English Dialect Dictionary is there twice:
+// Cy owns it as "1898–1905", and Di as "1898-1905". Bo has sold Ann 4–6 of the Glossary, which he
+// had as "Water damage", and she has 1–6 as "Mint, unopened".
+const twins_first_file: [u8] = embed "old_store_0005/state.0"
+const twins_second_file: [u8] = embed "old_store_0005/state.1"
+
+fn play_on_twins(scene: fn()) {
+  play_on([("data/state.0", twins_first_file), ("data/state.1", twins_second_file)], () => {
+    wait(120h)  // until the saved calls' idempotency keys have expired
+    scene()
+  })
+}
+
+test "twins that are already saved keep their owners, and either can be edited" {
+  play_on_twins(() => {
+    (name, years) = each(("cy", "1898–1905"), ("di", "1898-1905"))
+    owner = signed_in(name)
+    work = copy owner.send(Server.shelves.mine())[0].work
+    expect work.edition == "Joseph Wright. London, {years}"
+    revise(work.id, was => Details { ..was, language: "English dialects" })
+    expect owner.send(Server.catalog.one(work.id)).language == "English dialects"
+    expect owner.send(Server.catalog.list()).count(it => it.title == work.title) == 2
+  })
+}
+
+test "a shelf that an earlier release moved keeps its Condition" {
+  play_on_twins(() => {
+    listing = copy signed_in("ann").send(Server.shelves.mine())[0].listing
+    expect listing.volumes == [1, 2, 3, 4, 5, 6] and listing.condition == "Mint, unopened"
+  })
+}
