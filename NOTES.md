@@ -1,7 +1,7 @@
 # Notes
 
 ## Open questions about the spec
-- Should the confirmation that completes a sale be open to taking back? The ticket gives 48 hours to "whoever has confirmed", but a settlement that has ended is never changed, and its shelves may be in another by then. So no confirmation is taken back once the sale is complete or canceled, even within its 48 hours, and people are told so before they confirm. Allowing it would mean holding each sale open for 48 hours.
+None.
 
 ## Rules that must always hold
 Who may see and do what:
@@ -39,7 +39,7 @@ Settlements:
 - After a sale, the buyer lacks exactly the gaps that we both saw, out of the set that we agreed on. The seller keeps the volumes that we both had.
 - However a settlement ends, no volume is made or lost, and none moves unless the buyer's confirmation of it stands.
 - Only the buyer says that the volumes came, and only the seller that the payment did. Once both of those stand, the sale is complete, and the shelves change.
-- Only I take back my confirmation, only once in a settlement, and only while it's under way and less than 48 hours have passed since I confirmed. That goes for one that an earlier release saved too.
+- Only I take back my confirmation, only once in a settlement, and only while it's under way and less than 48 hours have passed since I confirmed. That goes for one that an earlier release saved too. So the confirmation that completes a sale is final, and nothing is taken back after any ending.
 - Taking one back never changes the price, the direction or the total, and removes nothing from the Record. Things stand as they did before that confirmation, and a request for help stays open.
 - Either of us can back out until the price is named. After that neither can, except that the namer may close a price that's gone unanswered for 14 days.
 - A librarian cancels a settlement only when asked for help, and never their own. If the buyer's confirmation of the volumes stands, that moves both shelves as the sale would have, and it still shows as canceled. Otherwise it leaves them.
