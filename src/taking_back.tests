@@ -19,7 +19,7 @@ import ./board
 with scenarios
 
 // Of 8 volumes, Ann has 1–3. She has named €40, and Bo has chosen to sell.
-fn handover(bo_has: List<Int> = [4, 5, 6, 7, 8]) -> (Pair, Text) {
+pub fn handover(bo_has: List<Int> = [4, 5, 6, 7, 8]) -> (Pair, Text) {
   work = glossary()
   pair = Pair { work, ann: owner_of("ann", work, [1, 2, 3]), bo: owner_of("bo", work, bo_has) }
   id = priced(pair, price: 40)
@@ -27,7 +27,7 @@ fn handover(bo_has: List<Int> = [4, 5, 6, 7, 8]) -> (Pair, Text) {
   (pair, id)
 }
 
-fn status_of(party: TestClient) -> Text { party.send(Server.settlements.mine())[0].status }
+pub fn status_of(party: TestClient) -> Text { party.send(Server.settlements.mine())[0].status }
 
 // Confirms whichever is theirs to confirm.
 fn confirm(party: TestClient, id: Str) {

@@ -1,0 +1,69 @@
+// What a party is told to do next, by mail, in their list and on their first screen.
+import test_tabs { css }
+import server/scenarios { TestClient, checkpoint, wait }
+import ./invitations { Pair }
+import ./main { play }
+import ./notices { mail_to }
+import ./taking_back { handover }
+import ./moves
+
+with scenarios, test_tabs
+
+// Returns the statuses on their first screen, and then those in their list.
+fn statuses(party: TestClient) -> List<Text> {
+  tab = party.open_tab("/")
+  first_screen = tab.texts(css(".your-move .badge"))
+  tab.visit("/settlements")
+  first_screen + tab.texts(css("tbody .badge"))
+}
+
+// Returns the mail that `make_move` brings them, each on one line.
+fn mail_after(name: Str, make_move: fn()) -> List<Text> {
+  wait(10s)
+  since = checkpoint()
+  make_move()
+  mail_to(name, since).map(text => text.lines().join(" | "))
+}
+
+const pay = "Pay, and confirm the volumes"
+const paid = "Paid. Confirm the volumes once they come"
+const delivered = "Delivered. Confirm the payment once it comes"
+
+test "nobody is told to send what their partner has confirmed, until that's taken back" {
+  play(() => {
+    (Pair { ann, bo, .. }, id) = handover()
+    link = "https://app.example/settlements/{id}"
+    expect mail_after("ann", () => bo.send(Server.moves.confirm_payment(id)))
+      == ["Glossary, with bo | {paid}. |  | {link}"]
+    expect statuses(ann) == [paid, paid]
+
+    bo.send(Server.moves.take_back(id))
+    expect statuses(ann) == [pay, pay]
+
+    expect mail_after("bo", () => ann.send(Server.moves.confirm_volumes(id)))
+      == ["Glossary, with ann | {delivered}. |  | {link}"]
+    expect statuses(bo) == [delivered, delivered]
+  })
+}
+
+test "the longest statuses fit a phone" {
+  play(() => {
+    (Pair { work, ann, bo }, id) = handover()
+    (party, status) = if each(true, false) {
+      bo.send(Server.moves.confirm_payment(id))
+      (ann, paid)
+    } else {
+      ann.send(Server.moves.confirm_volumes(id))
+      (bo, delivered)
+    }
+
+    tab = party.open_tab("/")
+    tab.resize(390, 800)
+    for (address, holder) in [("/", ".your-move li"), ("/works/{work}", ".match header")] {
+      tab.visit(address)
+      expect tab.has_text(css(holder), status)
+      expect not tab.overflows_horizontally(css(holder))
+      expect not tab.overflows_horizontally(css("main"))
+    }
+  })
+}
