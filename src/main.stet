@@ -14,6 +14,7 @@ import server/members
 import server/private_rows
 import server/saved_state
 import ./access
+import ./guidance  // so that it's proved
 import ./notices
 import ./people
 import ./privacy   // so that it's proved

@@ -1,0 +1,38 @@
+// Proves that a party's status tells them to send money or books just when they should. Their list,
+// their first screen and their mail all show that status.
+//
+// Nothing calls this code. It goes by the saved settlement, and not by the moves in turns.stet.
+import server/backend { Now, User }
+import ./access { Viewer }
+import ./settlements
+import ./state { State }
+
+spec fn is_right_status(db: State, id: Text, user_id: Str, status: Str) -> Bool {
+  saved = db.on_record(id) else return false
+  is_handover = saved.deal is not none and saved.ending is none
+  is_buyer = saved.deal is some(deal) and saved.terms.party(deal.buyer).id == user_id
+  (is_paid, is_delivered) = (saved.payment_came_at is not none, saved.volumes_came_at is not none)
+  awaits_volumes = is_handover and is_buyer and not is_delivered
+  awaits_payment = is_handover and not is_buyer and not is_paid
+  (status == "Pay, and confirm the volumes") == (awaits_volumes and not is_paid)
+    and (status == "Paid. Confirm the volumes once they come") == (awaits_volumes and is_paid)
+    and (status == "Send, and confirm the payment") == (awaits_payment and not is_delivered)
+    and (status == "Delivered. Confirm the payment once it comes")
+      == (awaits_payment and is_delivered)
+}
+
+pub fn lists_right_statuses(db: State, user: User, now: Now) -> ProofOnly<Bool> fails nothing {
+  claim result
+
+  listed = settlements.mine(user, db, now) catch _ { return proof_only(true) }
+  proof_only(every summary in listed { is_right_status(db, summary.id, user.id, summary.status) })
+}
+
+// A mail is written from this summary.
+pub fn mails_right_status(db: State, who: Viewer, id: Text, now: Moment) -> ProofOnly<Bool>
+    fails nothing {
+  claim result
+
+  summary = settlements.summary_for(db, who, id, now) else return proof_only(true)
+  proof_only(is_right_status(db, id, who.id, summary.status))
+}
