@@ -39,6 +39,7 @@ Settlements:
 - After a sale, the buyer lacks exactly the gaps that we both saw, out of the set that we agreed on. The seller keeps the volumes that we both had.
 - However a settlement ends, no volume is made or lost, and none moves unless the buyer's confirmation of it stands.
 - Only the buyer says that the volumes came, and only the seller that the payment did. Once both of those stand, the sale is complete, and the shelves change.
+- I'm never told to send what's on record as received.
 - Only I take back my confirmation, only once in a settlement, and only while it's under way and less than 48 hours have passed since I confirmed. That goes for one that an earlier release saved too. So the confirmation that completes a sale is final, and nothing is taken back after any ending.
 - Taking one back never changes the price, the direction or the total, and removes nothing from the Record. Things stand as they did before that confirmation, and a request for help stays open.
 - Either of us can back out until the price is named. After that neither can, except that the namer may close a price that's gone unanswered for 14 days.
@@ -61,6 +62,7 @@ Settlements:
 - A settlement never lapses. An overdue price can still be answered until its namer closes the settlement.
 - The question before a confirmation says that it can be taken back for 48 hours unless the partner confirms or a librarian cancels first. Or else it says why it can't: it completes the sale, or they've already taken one back. If the partner's move changes that while the question is open, it closes, and nothing is sent.
 - While a confirmation can be taken back, its owner has a button with the deadline beside it, and is asked first. That isn't counted as their turn. Otherwise an attempt is refused with the reason, which a librarian who was asked for help is given too.
+- While just my partner's confirmation stands, my status is "Paid. Confirm the volumes once they come", or "Delivered. Confirm the payment once it comes".
 - The handover shows the volumes and the payment as received or not, even beside the button that confirms them.
 - The Record has each confirmation, each taking back and their times, in order, for the parties and for a librarian who was asked. Taking back counts as a move, so a librarian who hasn't seen it has to look again before canceling.
 - The mail about a taking back says so, and then where things stand, even if a new confirmation has been made by the time it's sent.

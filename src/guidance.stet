@@ -4,11 +4,13 @@
 // Nothing calls this code. It goes by the saved settlement, and not by the moves in turns.stet.
 import server/backend { Now, User }
 import ./access { Viewer }
+import ./settlement { Settlement }
 import ./settlements
 import ./state { State }
 
-spec fn is_right_status(db: State, id: Text, user_id: Str, status: Str) -> Bool {
-  saved = db.on_record(id) else return false
+// It's opaque so that a list's proof uses the claim in status.stet, and doesn't look inside.
+pub spec fn is_right_status(saved: Settlement, user_id: Str, status: Str) -> Bool {
+  opaque
   is_handover = saved.deal is not none and saved.ending is none
   is_buyer = saved.deal is some(deal) and saved.terms.party(deal.buyer).id == user_id
   (is_paid, is_delivered) = (saved.payment_came_at is not none, saved.volumes_came_at is not none)
@@ -25,7 +27,11 @@ pub fn lists_right_statuses(db: State, user: User, now: Now) -> ProofOnly<Bool> 
   claim result
 
   listed = settlements.mine(user, db, now) catch _ { return proof_only(true) }
-  proof_only(every summary in listed { is_right_status(db, summary.id, user.id, summary.status) })
+  proof_only(
+    every summary in listed {
+      db.on_record(summary.id) is some(saved) and is_right_status(saved, user.id, summary.status)
+    }
+  )
 }
 
 // A mail is written from this summary.
@@ -34,5 +40,5 @@ pub fn mails_right_status(db: State, who: Viewer, id: Text, now: Moment) -> Proo
   claim result
 
   summary = settlements.summary_for(db, who, id, now) else return proof_only(true)
-  proof_only(is_right_status(db, id, who.id, summary.status))
+  proof_only(db.on_record(id) is some(saved) and is_right_status(saved, who.id, summary.status))
 }

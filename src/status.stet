@@ -1,15 +1,24 @@
 // A few words on where a settlement stands, for one of its parties.
 import ../share/seat { Seat }
+import ./guidance
 import ./settlement { Outcome, Settlement }
 import ./turns { Move, Obstacle }
 
 pub fn describe(saved: Settlement, seat: Seat, moves: [Move], obstacle: Obstacle?) -> Text {
+  claim every now: Moment {
+    if moves == turns.allowed(saved, seat, now, obstacle)
+        and (obstacle is none or saved.deal is none) {
+      guidance.is_right_status(saved, saved.terms.party(seat).id, result)
+    }
+  }
+
   if saved.ending is some(ending) {
     return outcome_words(ending.outcome, saved.deal?.buyer == seat)
   }
 
   if obstacle is some(reason) { return obstacle_words(reason) }
-  moves.filter_map(move => prompt(move)).first() else awaited(saved)
+  has_partner_confirmed = saved.confirmed_at(seat.other()) is not none
+  moves.filter_map(move => prompt(move, has_partner_confirmed)).first() else awaited(saved)
 }
 
 // What a party has to know after a cancellation.
@@ -42,14 +51,16 @@ table obstacle_words(obstacle: Obstacle) -> Text {
   :entry_changed         => "Out of date"
 }
 
-table prompt(move: Move) -> Text? {
-  :accept           => "Answer the invitation"
-  :name_price       => "Name the price"
-  :choose           => "Buy or sell"
-  :close_unanswered => "Their answer is overdue"
-  :confirm_volumes  => "Pay, and confirm the volumes"
-  :confirm_payment  => "Send, and confirm the payment"
-  :decline or :withdraw or :call_off or :take_back or :ask_for_help or :write => none
+table prompt(move: Move, has_partner_confirmed: Bool) -> Text? {
+  :accept           | _     => "Answer the invitation"
+  :name_price       | _     => "Name the price"
+  :choose           | _     => "Buy or sell"
+  :close_unanswered | _     => "Their answer is overdue"
+  :confirm_volumes  | false => "Pay, and confirm the volumes"
+  :confirm_volumes  | true  => "Paid. Confirm the volumes once they come"
+  :confirm_payment  | false => "Send, and confirm the payment"
+  :confirm_payment  | true  => "Delivered. Confirm the payment once it comes"
+  :decline or :withdraw or :call_off or :take_back or :ask_for_help or :write | _ => none
 }
 
 fn awaited(saved: Settlement) -> Text {

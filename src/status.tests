@@ -59,7 +59,11 @@ test "the longest statuses fit a phone" {
 
     tab = party.open_tab("/")
     tab.resize(390, 800)
-    for (address, holder) in [("/", ".your-move li"), ("/works/{work}", ".match header")] {
+    for (address, holder) in [
+      ("/", ".your-move li"),
+      ("/settlements", "td:has(.badge)"),
+      ("/works/{work}", ".match header"),
+    ] {
       tab.visit(address)
       expect tab.has_text(css(holder), status)
       expect not tab.overflows_horizontally(css(holder))

@@ -417,7 +417,7 @@ test "a mail that's held up still says so, though they've confirmed again by the
     start([])
     wait(1h)
     expect mail_to("bo", since).map(text => copy text.lines()[1]).sorted()
-      == ["Send, and confirm the payment.", "Your partner took back a confirmation."]
+      == ["Delivered. Confirm the payment once it comes.", "Your partner took back a confirmation."]
   })
 }
 

@@ -1,0 +1,1 @@
+.badge { height: auto; white-space: normal }
