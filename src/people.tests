@@ -24,6 +24,12 @@ fn id_of(staff: TestClient, name: Str) -> Text {
   copy (everyone.first_where(it => it.email == "{name}@example.com") else panic("not listed")).id
 }
 
+// Has the admin disable their account, or enable it.
+pub fn switch_account(name: Str, is_disabled: Bool) {
+  admin = signed_in("admin")
+  admin.send(Server.people.set_disabled(id_of(admin, name), is_disabled))
+}
+
 test "an admin invites someone as a librarian, demotes them, and disables them"
     with scenarios, test_tabs {
   play(() => {

@@ -10,7 +10,7 @@ import ./moves
 with scenarios, test_tabs
 
 // Returns the statuses on their first screen, and then those in their list.
-fn statuses(party: TestClient) -> List<Text> {
+pub fn statuses(party: TestClient) -> List<Text> {
   tab = party.open_tab("/")
   first_screen = tab.texts(css(".your-move .badge"))
   tab.visit("/settlements")
@@ -18,7 +18,7 @@ fn statuses(party: TestClient) -> List<Text> {
 }
 
 // Returns the mail that `make_move` brings them, each on one line.
-fn mail_after(name: Str, make_move: fn()) -> List<Text> {
+pub fn mail_after(name: Str, make_move: fn()) -> List<Text> {
   wait(10s)
   since = checkpoint()
   make_move()

@@ -1,0 +1,86 @@
+// A settlement whose other party has been disabled.
+import test_tabs { BrowserTab, css }
+import server/scenarios { TestClient, checkpoint, set_peer, wait }
+import ./account { joined, signed_in }
+import ./catalog { Details, cataloged }
+import ./invitations { Pair, invite }
+import ./main { play }
+import ./notices { mail_to }
+import ./partial_matches { agreed, glossary, sell }
+import ./people { switch_account }
+import ./shelves { owner_of, shelve }
+import ./status { mail_after, statuses }
+import ./taking_back { handover, status_of }
+import ./messages
+import ./moves
+import ./referrals
+import ./settlements
+
+with scenarios, test_tabs
+
+const left = "They have left"
+const pay = "Pay, and confirm the volumes"
+
+const warning =
+  "bo has left the board, and can't sign in or read messages. Don't send them money or books."
+
+fn warnings(tab: BrowserTab) -> List<Text> { tab.texts(css(".departure")) }
+
+test "a buyer is mailed and warned that the seller has left, until he's enabled" {
+  play(() => {
+    (Pair { ann, .. }, id) = handover()
+    tab = ann.open_tab("/settlements/{id}")
+    expect mail_after("ann", () => switch_account("bo", is_disabled: true))
+      == ["Glossary, with bo | {left}. |  | https://app.example/settlements/{id}"]
+    expect statuses(ann) == [left, left]
+    expect warnings(tab) == ["{warning} You can ask a librarian for help, below."]
+
+    tab.type("Message to bo", "Are you there?")
+    tab.click("Send")
+    expect tab.texts(css(".message p")) == ["Are you there?"]
+    tab.click("Is something stuck? Ask a librarian")
+    tab.type("What has gone wrong?", "He has left.")
+    tab.click("Ask for help")
+    expect warnings(tab) == ["{warning} A librarian has been asked for help."]
+
+    expect mail_after("ann", () => switch_account("bo", is_disabled: false)).is_empty()
+    expect warnings(tab).is_empty() and statuses(ann) == [pay, pay]
+  })
+}
+
+fn work_titled(title: Str) -> Text {
+  cataloged(Details { title, language: "Latin", volume_count: 8 })
+}
+
+test "only a partner in a settlement that's under way is told, and can call it off" {
+  play(() => {
+    (work, invited, sold) = (glossary(), work_titled("Lexicon"), work_titled("Thesaurus"))
+    (ann, cy, di) = (
+      owner_of("ann", work, [1, 2, 3]),
+      owner_of("cy", invited, [1, 2, 3]),
+      owner_of("di", sold, [1, 2, 3]),
+    )
+    bo = joined("bo")
+    for each_work in [copy work, copy invited, copy sold] { shelve(bo, each_work, [4, 5, 6, 7, 8]) }
+    id = agreed(ann, work, bo)
+    _ = invite(cy, invited, "bo")
+    sale = agreed(di, sold, bo)
+    di.send(Server.moves.name_price(sale, 40))
+    sell(bo, di, sale)
+
+    // Two others are settling the same work.
+    _ = agreed(owner_of("ed", work, [1, 2]), work, owner_of("flo", work, [3, 4]))
+
+    wait(10s)
+    since = checkpoint()
+    switch_account("bo", is_disabled: true)
+    expect mail_to("ann", since).size == 1 and since.outgoing_calls("MAIL").size == 1
+
+    tab = ann.open_tab("/settlements/{id}")
+    expect warnings(tab) == ["{warning} You can call this off, below."]
+    tab.click("Call it off")
+    tab.click("Yes, call it off")
+    expect warnings(tab).is_empty() and statuses(ann) == ["Called off"]
+    expect statuses(di) == ["Bought"] and warnings(di.open_tab("/settlements/{sale}")).is_empty()
+  })
+}
