@@ -11,9 +11,7 @@ import ./people { switch_account }
 import ./shelves { owner_of, shelve }
 import ./status { mail_after, statuses }
 import ./taking_back { handover, status_of }
-import ./messages
 import ./moves
-import ./referrals
 import ./settlements
 
 with scenarios, test_tabs
@@ -82,5 +80,42 @@ test "only a partner in a settlement that's under way is told, and can call it o
     tab.click("Yes, call it off")
     expect warnings(tab).is_empty() and statuses(ann) == ["Called off"]
     expect statuses(di) == ["Bought"] and warnings(di.open_tab("/settlements/{sale}")).is_empty()
+  })
+}
+
+// Takes this many of a sale's steps, of which the last is one party's confirmation.
+fn under_way(steps: Int) -> (Pair, Text) {
+  work = glossary()
+  (ann, bo) = (owner_of("ann", work, [1, 2, 3]), owner_of("bo", work, [4, 5, 6, 7, 8]))
+  id = agreed(ann, work, bo)
+  if steps >= 1 { ann.send(Server.moves.name_price(id, 40)) }
+  if steps >= 2 { bo.send(Server.moves.choose(id, :sell)) }
+  if steps >= 3 {
+    if each(true, false) {
+      ann.send(Server.moves.confirm_volumes(id))
+    } else {
+      bo.send(Server.moves.confirm_payment(id))
+    }
+  }
+
+  (Pair { work, ann, bo }, id)
+}
+
+test "whoever leaves, at whatever stage, the other is told once and keeps every move" {
+  play(() => {
+    (Pair { work, ann, bo }, id) = under_way(steps: each(0..=3))
+    (party, name, leaver) = if each(true, false) { (ann, "ann", "bo") } else { (bo, "bo", "ann") }
+    (usual, moves) = (status_of(party), party.send(Server.settlements.one(id)).moves)
+    mails = mail_after(name, () => {
+      for _ in 0..2 { switch_account(leaver, is_disabled: true) }
+    })
+
+    expect mails.size == 1 and mails[0].contains("| {left}. |") and status_of(party) == left
+    expect party.send(Server.settlements.one(id)).moves == moves
+    expect party.open_tab("/settlements/{id}").count(css(".departure")) == 1
+    expect party.open_tab("/works/{work}").has_text(css(".alert"), "reserved for your settlement")
+
+    expect mail_after(name, () => switch_account(leaver, is_disabled: false)).is_empty()
+    expect status_of(party) == usual
   })
 }

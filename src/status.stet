@@ -8,7 +8,7 @@ pub fn describe(saved: Settlement, seat: Seat, moves: [Move], obstacle: Obstacle
   claim every now: Moment {
     if moves == turns.allowed(saved, seat, now, obstacle)
         and (obstacle is none or saved.deal is none) {
-      guidance.is_right_status(saved, saved.terms.party(seat).id, result)
+      guidance.is_right_status(saved, seat, false, result)
     }
   }
 
