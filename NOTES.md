@@ -39,7 +39,7 @@ Settlements:
 - After a sale, the buyer lacks exactly the gaps that we both saw, out of the set that we agreed on. The seller keeps the volumes that we both had.
 - However a settlement ends, no volume is made or lost, and none moves unless the buyer's confirmation of it stands.
 - Only the buyer says that the volumes came, and only the seller that the payment did. Once both of those stand, the sale is complete, and the shelves change.
-- I'm never told to send what's on record as received.
+- I'm never told to send what's on record as received, or anything to a disabled partner.
 - Only I take back my confirmation, only once in a settlement, and only while it's under way and less than 48 hours have passed since I confirmed. That goes for one that an earlier release saved too. So the confirmation that completes a sale is final, and nothing is taken back after any ending.
 - Taking one back never changes the price, the direction or the total, and removes nothing from the Record. Things stand as they did before that confirmation, and a request for help stays open.
 - Either of us can back out until the price is named. After that neither can, except that the namer may close a price that's gone unanswered for 14 days.
@@ -75,4 +75,6 @@ Settlements:
 - A party is mailed at each move that someone else makes, and at the first of a run of messages on each day, by the date in UTC. No mail has the price or a message in it. Nobody is mailed about a new match or partial match, and librarians aren't mailed about requests.
 - Names may repeat. Both parties are told, before they invite or accept, that accepting shows each the other's address. An address with letters outside ASCII is pointed out, since it can look like another. An invitation that was sent before addresses were shared never shows one, even if it's accepted later.
 - A name is shown on one line, and without any character that would turn the text after it around. So is a work's title in a mail.
-- While an account is disabled, its holdings are hidden, and its invitations can't be accepted. A settlement that's under way goes on, so its other party may need a librarian.
+- While an account is disabled, its holdings are hidden, and its invitations can't be accepted. A settlement that's under way goes on, and its other party keeps every move.
+- That party is mailed once for each such settlement, unless it has ended or the account has been enabled by the time the mail would go. Enabling it mails nobody.
+- Meanwhile their status is "They have left", which their first screen shows if it's their move. The settlement's screen says that the partner can't sign in or read messages, and not to send money or books. It points to calling off or to asking a librarian, or says that one has been asked.

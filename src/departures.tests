@@ -119,3 +119,28 @@ test "whoever leaves, at whatever stage, the other is told once and keeps every 
     expect status_of(party) == usual
   })
 }
+
+test "a mail that's held up until the account is enabled again isn't sent" {
+  play(() => {
+    _ = handover()
+    mails = mail_after("ann", () => {
+      set_peer("smtp", :down)
+      for is_disabled in [true, false] { switch_account("bo", is_disabled) }
+      set_peer("smtp", :ok)
+      wait(1h)
+    })
+
+    expect mails.is_empty()
+  })
+}
+
+test "each of a leaver's partners is mailed about their own settlement" {
+  play(() => {
+    ((Pair { bo, .. }, first), work) = (handover(), work_titled("Lexicon"))
+    shelve(bo, work, [4, 5])
+    second = agreed(owner_of("cy", work, [1, 2]), work, bo)
+    (name, id) = if each(true, false) { ("ann", first) } else { ("cy", second) }
+    mails = mail_after(name, () => switch_account("bo", is_disabled: true))
+    expect mails.size == 1 and mails[0].ends_with("/settlements/{id}")
+  })
+}

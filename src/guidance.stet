@@ -51,3 +51,16 @@ pub fn mails_right_status(db: State, who: Viewer, id: Text, now: Moment) -> Proo
   summary = settlements.summary_for(db, who, id, now) else return proof_only(true)
   proof_only(guides_rightly(db, id, who.id, summary.status))
 }
+
+// A party's screen is told that their partner has left just while their status says so.
+pub fn warns_of_departure(db: State, user: User, now: Now, id: Text) -> ProofOnly<Bool>
+    fails nothing {
+  claim result
+
+  shown = settlements.one(user, db, now, id) catch _ { return proof_only(true) }
+  proof_only(
+    db.on_record(id) is some(saved)
+      and shown.has_partner_left
+        == (saved.terms.seat_of(user.id) is some(seat) and is_left_alone(db, saved, seat))
+  )
+}

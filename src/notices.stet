@@ -10,10 +10,10 @@ import ./access
 import ./mail_settings { Mailer }
 import ./settlement { Terms }
 import ./settlements
-import ./state { database }
+import ./state { database, State }
 
 // A mail is written when it's sent, and by then the settlement may have moved on.
-pub type News = move | message | taken_back
+pub type News = move | message | taken_back | partner_left
 News is Json
 
 data Notice { recipient_id: Text, settlement_id: Text, news: News }
@@ -30,6 +30,12 @@ Notices is jobs.Queue {
 pub fn tell(edit tx: Tx, settlement_id: Str, terms: Terms, news: News) {
   tell_party(edit tx, Notice { recipient_id: terms.namer.id, settlement_id, news })
   tell_party(edit tx, Notice { recipient_id: terms.chooser.id, settlement_id, news })
+}
+
+pub fn tell_partners_of(db: State, edit tx: Tx, leaver_id: Str) {
+  for (settlement_id, recipient_id) in db.partnerships(leaver_id) {
+    tell_party(edit tx, Notice { recipient_id, settlement_id, news: :partner_left })
+  }
 }
 
 fn tell_party(edit tx: Tx, notice: Notice) {
@@ -52,11 +58,12 @@ fn send(mailer: Mailer, site_url: Href, notice: Notice) {
   who = access.recipient(member.id)
   summary =
     settlements.summary_for(database.state(), who, notice.settlement_id, Clock.now()) else return
+  if notice.news is :partner_left and not summary.has_partner_left { return }
 
   link: Href = "{site_url}/settlements/{summary.id}"
   advice = if summary.advice is some(words) { "{words}\n" } else { "" }
   (headline, details): (Text, Text) = match notice.news {
-    :move => (summary.status, advice)
+    :move | :partner_left => (summary.status, advice)
     :message => ("You have a message", "")
     :taken_back => ("Your partner took back a confirmation", "{summary.status}.\n{advice}")
   }

@@ -11,6 +11,7 @@ import ./access
 import ./account
 import ./account { UserName }
 import ./account_mail
+import ./notices
 import ./roles
 import ./roles { Role }
 import ./state { database, State }
@@ -94,6 +95,7 @@ export mutation set_disabled(
   if is_disabled {
     access.check_may_disable(db, tx, id)
     members.disable(edit tx, id, members.as_staff(staff), database)
+    if not db.departures.has(id) { notices.tell_partners_of(db, edit tx, id) }
     db.departures.put(id, tx.now)
   } else {
     members.enable(edit tx, id, members.as_staff(staff), database)

@@ -28,6 +28,7 @@ pub data Summary {
   is_turn: Bool,
   is_live: Bool,
   is_under_way: Bool,
+  has_partner_left: Bool,
   is_completed: Bool,
   is_partial: Bool,
   currency: Currency,
@@ -53,17 +54,19 @@ fn summary(db: State, id: Str, saved: Settlement, seat: Seat, now: Moment) -> Su
   (terms, obstacle) = (saved.terms, invitations.obstacle(db, saved))
   partner_id = terms.party(seat.other()).id
   moves = turns.allowed(saved, seat, now, obstacle)
+  has_partner_left = db.has_partner_left(saved, seat)
   Summary {
     id,
     work_id: terms.work_id,
     title: line.flatten(db.citation(terms).title),
     partner_id,
     partner: account.name_of(db, partner_id),
-    status: status.describe(saved, seat, moves, obstacle),
+    status: status.describe(saved, seat, moves, obstacle, has_partner_left),
     advice: status.advice(saved),
     is_turn: turns.is_turn(moves),
     is_live: saved.ending is none and obstacle is none,
     is_under_way: saved.is_under_way(),
+    has_partner_left,
     is_completed: saved.ending?.outcome == :completed,
     is_partial: terms.is_partial(),
     currency: terms.currency,
@@ -77,7 +80,8 @@ pub data ShownParty { name: Line, listing: Listing }
 // `citation`, `agreed_count` and `gaps` are what was agreed, and `cataloged` is the work as it is
 // now. `seat` is the user's own. A librarian who was asked for help has none, and no partner.
 // There's a `take_back_by` only while the user can take back their confirmation, and `finality` is
-// about one that they have yet to make.
+// about one that they have yet to make. `has_partner_left` is only for a settlement that's under
+// way.
 //
 // Don't add a `volume_count`. A tab that's still open from before partial matches expects one, and
 // so has to reload. It would otherwise offer each move without the gaps, and with the wrong totals.
@@ -98,6 +102,7 @@ pub data ShownSettlement {
   partner_address: Text?,
   stage: Stage,
   obstacle: Obstacle?,
+  has_partner_left: Bool,
   moves: List<Move>,
   invited_at: Moment,
   agreed_at: Moment?,
@@ -136,6 +141,7 @@ export query one(user: User, db: State, now: Now, id: Text) -> ShownSettlement {
     partner_address: partner_address(saved, seat),
     stage: saved.stage(),
     obstacle,
+    has_partner_left: seat is some(own) and db.has_partner_left(saved, own),
     moves,
     invited_at: saved.invited_at,
     agreed_at: saved.agreed_at,

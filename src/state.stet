@@ -126,6 +126,22 @@ fn State.share_settlement(self, work_id: Str, user_id: Str, other_id: Str) -> Bo
   user_id != other_id and @holdings.get((work_id, other_id))?.settlement_id == id
 }
 
+// Each settlement that they have under way, by its id and their partner's. This goes by the
+// holdings, since a librarian may not open the settlements.
+pub fn State.partnerships(self, user_id: Str) -> List<(Text, Text)> {
+  @holdings.all_with_key(it => it.owner, user_id).keys().filter_map(key => {
+    id = try @holdings.get(key)?.settlement_id
+    owners = @holdings.all().under(key.0).keys()
+    partner = try owners.first_where(other => @share_settlement(key.0, user_id, other.1))
+    (copy id, copy partner.1)
+  })
+}
+
+// Whether this settlement is under way, and the party who isn't in this seat is disabled.
+pub fn State.has_partner_left(self, saved: Settlement, seat: Seat) -> Bool {
+  saved.is_under_way() and @departures.has(saved.terms.party(seat.other()).id)
+}
+
 // Whether anyone has ever been invited to settle this work.
 pub fn State.has_settlements(self, work_id: Str) -> Bool {
   claim if not result {

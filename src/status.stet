@@ -4,11 +4,18 @@ import ./guidance
 import ./settlement { Outcome, Settlement }
 import ./turns { Move, Obstacle }
 
-pub fn describe(saved: Settlement, seat: Seat, moves: [Move], obstacle: Obstacle?) -> Text {
+pub fn describe(
+  saved: Settlement,
+  seat: Seat,
+  moves: [Move],
+  obstacle: Obstacle?,
+  has_partner_left: Bool,
+) -> Text {
   claim every now: Moment {
     if moves == turns.allowed(saved, seat, now, obstacle)
-        and (obstacle is none or saved.deal is none) {
-      guidance.is_right_status(saved, seat, false, result)
+        and (obstacle is none or saved.agreed_at is none)
+        and (saved.is_under_way() or not has_partner_left) {
+      guidance.is_right_status(saved, seat, has_partner_left, result)
     }
   }
 
@@ -16,6 +23,7 @@ pub fn describe(saved: Settlement, seat: Seat, moves: [Move], obstacle: Obstacle
     return outcome_words(ending.outcome, saved.deal?.buyer == seat)
   }
 
+  if has_partner_left { return obstacle_words(:partner_left) }
   if obstacle is some(reason) { return obstacle_words(reason) }
   has_partner_confirmed = saved.confirmed_at(seat.other()) is not none
   moves.filter_map(move => prompt(move, has_partner_confirmed)).first() else awaited(saved)

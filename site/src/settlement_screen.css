@@ -15,7 +15,7 @@ h1 a:hover { text-decoration: underline }
 
 .unfinished { --gap: 0.35rem; border-inline-start: 4px solid var(--warning-mark) }
 
-.partner, .revised { overflow-wrap: anywhere }
+.departure, .partner, .revised { overflow-wrap: anywhere }
 
 .party { display: grid; gap: 0.15rem }
 .party :global(p) { margin: 0 }

@@ -36,6 +36,7 @@ view SettlementScreen(id: Text) at "/settlements/{id}" in Shell {
       <p>{@shown.citation.edition}</p>
     </hgroup>
   </header>
+  if @shown.has_partner_left { <Departure shown={@shown}/> }
   <PartnerAddress shown={@shown}/>
   <Gaps shown={@shown}/>
   <CatalogChanges shown={@shown}/>
@@ -65,6 +66,19 @@ view SettlementScreen(id: Text) at "/settlements/{id}" in Shell {
     if @shown.seat is not none { <Correspondence shown={@shown}/> }
     <History shown={@shown}/>
   </div>
+}
+
+view Departure(shown: ShownSettlement) {
+  <p class="alert warning departure">
+    "{partner_name(shown)} has left the board, and can't sign in or read messages. Don't send them money or books."
+    if shown.moves.has(:call_off) {
+      " You can call this off, below."
+    } else if shown.moves.has(:ask_for_help) {
+      " You can ask a librarian for help, below."
+    } else {
+      " A librarian has been asked for help."
+    }
+  </p>
 }
 
 view PartnerAddress(shown: ShownSettlement) {
