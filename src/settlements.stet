@@ -86,6 +86,7 @@ pub data ShownParty { name: Line, listing: Listing }
 // Don't add a `volume_count`. A tab that's still open from before partial matches expects one, and
 // so has to reload. It would otherwise offer each move without the gaps, and with the wrong totals.
 // Nor add a `volumes_came_at`, or an old tab would drop a retracted confirmation from the Record.
+// Nor an `answer_by`, or one would show a handover without saying that the partner has left.
 pub data ShownSettlement {
   id: Text,
   cataloged: ShownWork,
@@ -107,7 +108,7 @@ pub data ShownSettlement {
   invited_at: Moment,
   agreed_at: Moment?,
   offer: Offer?,
-  answer_by: Moment?,
+  choose_by: Moment?,
   deal: Deal?,
   volumes_confirmed_at: Moment?,
   payment_confirmed_at: Moment?,
@@ -146,7 +147,7 @@ export query one(user: User, db: State, now: Now, id: Text) -> ShownSettlement {
     invited_at: saved.invited_at,
     agreed_at: saved.agreed_at,
     offer: saved.offer,
-    answer_by: saved.offer.map(offer => offer.answer_by()),
+    choose_by: saved.offer.map(offer => offer.answer_by()),
     deal: saved.deal,
     volumes_confirmed_at: saved.volumes_came_at,
     payment_confirmed_at: saved.payment_came_at,

@@ -179,6 +179,16 @@ test "a page from before taking back can't read a settlement, whose Record it wo
   })
 }
 
+// ## Before a party was told that their partner had left
+
+test "a page from before that can't read a settlement, whose warning it wouldn't show" {
+  play(() => {
+    pair = matched_pair()
+    reply = pair.bo.post_call(Server.settlements.one(disputed(pair)))
+    expect reply.contains("choose_by") and not reply.contains("answer_by")
+  })
+}
+
 // ## Before a sale cleared the buyer's Condition, or punctuation was ignored in the catalog
 
 // A scene saved these with the types in saved/0005. The English Dialect Dictionary is there twice:

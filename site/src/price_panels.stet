@@ -86,7 +86,7 @@ fn with_gaps(shown: ShownSettlement, detail: Str) -> Text {
 pub view ChoosingPanel(shown: ShownSettlement) {
   offer = shown.offer else return
   price = money(offer.price, shown.currency)
-  deadline = locale.date_time(shown.answer_by else return)
+  deadline = locale.date_time(shown.choose_by else return)
 
   if shown.seat is none {
     <h2>
