@@ -28,6 +28,16 @@ fn harms_nobody(before: State, after: State, ended: Settlement) -> Bool {
 
 fn State.shelf(self, key: HoldingKey) -> List<Int> { @holdings.get(key)?.listing.volumes else [] }
 
+// An owner's words stay as they wrote them, except that their Condition goes if the shelf has
+// gained a volume, since they never said it of that one. This goes by the saved holdings too.
+fn keeps_words_true(before: State, after: State, key: HoldingKey) -> Bool {
+  had = before.holdings.get(key)?.listing else return false
+  has = after.holdings.get(key)?.listing else return true
+  has_gained = has.volumes.any(volume => not had.volumes.has(volume))
+  has.place == had.place
+    and if has_gained { has.condition == "" } else { has.condition == had.condition }
+}
+
 // Each settlement that this change ends gives back its holdings, by the terms and the deal that it
 // already had, and moves the volumes just if the buyer has confirmed them.
 spec fn releases_as_agreed(before: State, after: State) -> Bool {
@@ -53,6 +63,17 @@ pub proof fn no_ending_harms_anyone(before: State, after: State, id: Text) {
       and was.is_under_way()
       and not ended.is_under_way() {
     harms_nobody(before, after, ended)
+  }
+}
+
+pub proof fn no_ending_misdescribes_a_shelf(before: State, after: State, id: Text, seat: Seat) {
+  require before.is_valid()
+  require releases_as_agreed(before, after)
+  claim if before.settlement(id) is some(was)
+      and after.settlement(id) is some(ended)
+      and was.is_under_way()
+      and not ended.is_under_way() {
+    keeps_words_true(before, after, ended.terms.holding_key(seat))
   }
 }
 

@@ -211,12 +211,22 @@ pub State is saved_state.Stored {
 
     tx.guard_rule("a buyer lacks just the gaps, and no volume is made or lost", harmless)
 
-    // The last three rules rest on all the saved rows being valid, which every change keeps true.
+    described = all_steps(before, after, tx, step => {
+      not step.was.is_under_way()
+        or step.is_now.is_under_way()
+        or Seat.all.all(
+          seat => keeps_words_true(before, after, step.is_now.terms.holding_key(seat))
+        )
+    })
+
+    tx.guard_rule("a Condition never comes to cover volumes that were bought", described)
+
+    // The last four rules rest on all the saved rows being valid, which every change keeps true.
     if not tx.skips_proof {
       proved require if before.has_reserved_holdings() { free_holdings }
       proved require if before.has_reserved_holdings() { bound_holdings }
 
-      // These two are all that `no_ending_harms_anyone` needs to show `harmless`.
+      // These two are all that the proofs in handover.stet need to show `harmless` and `described`.
       proved require releases_as_agreed(before, after)
       proved require if before.is_valid() { after.is_valid() }
     }
