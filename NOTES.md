@@ -19,6 +19,7 @@ Who may see and do what:
 Holdings:
 
 - Only I list or change my volumes, apart from a sale that I've taken part in.
+- My Condition never comes to cover volumes that I've bought unless I write it myself. So a sale or a cancellation that moves the shelves clears the buyer's. Their "Where they are" and the seller's words stay, and so does a shelf that an earlier release moved.
 - A holding has at least one volume, and only volumes that the cataloged work has.
 - My holding is in one settlement at a time, and can't be changed while it's in one. It joins one when the invitation is accepted, so an invitation ties up nobody's books.
 
@@ -66,6 +67,7 @@ Settlements:
 - The handover shows the volumes and the payment as received or not, even beside the button that confirms them.
 - The Record has each confirmation, each taking back and their times, in order, for the parties and for a librarian who was asked. Taking back counts as a move, so a librarian who hasn't seen it has to look again before canceling.
 - The mail about a taking back says so, and then where things stand, even if a new confirmation has been made by the time it's sent.
+- Once a settlement has moved the shelves, its screen asks the buyer to describe theirs again, with a link, if either shelf had a Condition at the invitation. It asks while they have that work listed with a blank Condition.
 - A seller who has no volumes left is taken off that work's list of owners.
 - A work has 2 to 200 volumes, and each edition is cataloged once. Its number of volumes can change, even during a settlement and to below the agreed one, but not below a volume that's listed. It can't be removed once it has an owner or has had an invitation.
 - The app moves no money, and leaves postage to the two parties.

@@ -1,6 +1,6 @@
 // What becomes of an owner's words about their shelf when a settlement moves volumes.
-import calls { Edit }
-import test_tabs { BrowserTab, css }
+import calls { Edit, Seen }
+import test_tabs { css }
 import server/scenarios { TestClient, wait }
 import ./account { joined }
 import ./holding { Listing }
@@ -78,5 +78,39 @@ test "a cancellation clears the buyer's Condition just if it moves the shelves" 
     }
 
     expect is_asked(ann, id) != is_taken_back and not is_asked(bo, id)
+  })
+}
+
+test "whichever of them buys is asked, just if either had a Condition, and while they have a shelf" {
+  play(() => {
+    (anns, bos) = each(("", " "), ("Mint", ""), ("", "Foxed"))
+    pair = described_pair(anns, bos)
+    (Pair { work, ann, bo }, id) = (pair, priced(pair))
+    bo.send(Server.moves.choose(id, :buy))
+    bo.send(Server.moves.confirm_volumes(id))
+    expect not is_asked(bo, id)
+    ann.send(Server.moves.confirm_payment(id))
+    expect listing_of(bo, work).condition == "" and listing_of(ann, work).condition == anns
+    expect is_asked(bo, id) == (bos != " ") and not is_asked(ann, id)
+
+    bo.send(Server.shelves.remove(work, Seen.of(listing_of(bo, work))))
+    expect not is_asked(bo, id)
+  })
+}
+
+test "a form that was open during the sale doesn't put the old Condition back" {
+  play(() => {
+    pair = described_pair()
+    tab = pair.ann.open_tab("/works/{pair.work}")
+    tab.click("Edit")
+    tab.type("Where they are", "Delft")
+    tab.set_network(each(:ok, :offline))
+    sell(pair.bo, pair.ann, priced(pair))
+    wait(5s)
+    tab.set_network(:ok)
+    tab.click("Save my shelf")
+    wait(10s)
+    listing = listing_of(pair.ann, pair.work)
+    expect listing.volumes == [1, 2, 3, 4, 5, 6] and listing.condition == ""
   })
 }

@@ -3,7 +3,7 @@
 import ../share/sale { Currency, Price, Sale }
 import ../share/seat { Seat }
 import ../share/volumes
-import ./holding { Holding, HoldingKey, Listing }
+import ./holding { Condition, Holding, HoldingKey, Listing }
 import ./work { Citation, VolumeCount }
 
 // `listing` is their holding as it was when the invitation was sent.
@@ -200,11 +200,11 @@ pub fn Settlement.holding_after(self, seat: Seat) -> Holding? {
   listing = @terms.party(seat).listing
   if @deal is some(deal) and @has_moved_shelves() {
     owned = @terms.volumes_after(deal, seat)
-    return if owned.is_empty() {
-      none
-    } else {
-      Holding { listing: Listing { ..listing, volumes: owned } }
-    }
+    if owned.is_empty() { return none }
+
+    // What the buyer said of their own volumes may be untrue of those that they've bought.
+    condition: Condition = if seat == deal.buyer { "" } else { listing.condition }
+    return Holding { listing: Listing { ..listing, volumes: owned, condition } }
   }
 
   Holding { listing }

@@ -116,6 +116,7 @@ pub data ShownSettlement {
   payment_retraction: Retraction?,
   take_back_by: Moment?,
   finality: Finality?,
+  needs_description: Bool,
   referral: Referral?,
   ending: Ending?,
   moved_at: Moment,
@@ -159,6 +160,7 @@ export query one(user: User, db: State, now: Now, id: Text) -> ShownSettlement {
       none
     },
     finality: if seat is some(own) { turns.finality(saved, own) } else { none },
+    needs_description: seat is some(own) and needs_description(db, saved, own),
     referral: saved.referral,
     ending: saved.ending,
     moved_at: saved.moved_at(),
@@ -170,6 +172,16 @@ fn current_finishers(db: State, saved: Settlement) -> Finishers? {
   terms = saved.terms
   if saved.deal is not none or saved.ending is not none or not terms.is_partial() { return none }
   Pool(db, terms.work_id).finishers(terms.namer, terms.chooser)
+}
+
+// Whether this party bought, and has a shelf with no Condition, though one of the two had one.
+fn needs_description(db: State, saved: Settlement, seat: Seat) -> Bool {
+  terms = saved.terms
+  saved.has_moved_shelves()
+    and saved.deal?.buyer == seat
+    and Seat.all.any(either => not terms.party(either).listing.condition.is_blank())
+    and db.holdings.get(terms.holding_key(seat)) is some(holding)
+    and holding.listing.condition.is_blank()
 }
 
 fn partner_address(saved: Settlement, seat: Seat?) -> Text? {

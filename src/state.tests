@@ -423,6 +423,32 @@ test "just what was sold changes hands" {
   expect (rule is none) == (ann_keeps == [2])
 }
 
+test "a Condition never comes to cover volumes that were bought" {
+  var saved = Settlement { ..settlement_at(:handover), payment_came_at: start }, paid = cataloged()
+  saved.terms.chooser.listing.condition = "Mint"
+  paid.holdings.put(("w", "bo"), Holding { listing: saved.terms.chooser.listing })
+  bind_holdings(edit paid, "s")
+  put(edit paid, "s", saved)
+
+  completed = Settlement { ..saved, volumes_came_at: start }.ended(:completed, start)
+  (bos, anns, place) = (each("", "Mint"), each("", "Mint"), each("", "Graz"))
+  var after = copy paid
+  put(edit after, "s", completed)
+  after.holdings.put(("w", "bo"), Holding {
+    listing: holding.Listing { volumes: [1, 2, 3, 4], place, condition: bos },
+  })
+
+  after.holdings.put(("w", "ann"), Holding {
+    listing: holding.Listing { volumes: [2], condition: anns },
+  })
+
+  // An earlier rule also refuses these, though it goes by the code that works out the holdings.
+  expect keeps_words_true(paid, after, ("w", "bo")) == (bos == "" and place == "")
+  expect keeps_words_true(paid, after, ("w", "ann")) == (anns == "")
+  expect (broken_rule(paid, "bo", db => { db = copy after }) is none)
+    == (bos == "" and anns == "" and place == "")
+}
+
 test "a work that a settlement refers to stays in the catalog, though nobody owns it" {
   var unowned = settling(:ended)
   for owner in ["ann", "bo"] { unowned.holdings.remove(("w", owner)) }

@@ -218,7 +218,10 @@ test "twins that are already saved keep their owners, and either can be edited" 
 
 test "a shelf that an earlier release moved keeps its Condition" {
   play_on_twins(() => {
-    listing = copy signed_in("ann").send(Server.shelves.mine())[0].listing
+    ann = signed_in("ann")
+    sale = ann.send(Server.settlements.one(ann.send(Server.settlements.mine())[0].id))
+    expect not sale.needs_description
+    listing = copy ann.send(Server.shelves.mine())[0].listing
     expect listing.volumes == [1, 2, 3, 4, 5, 6] and listing.condition == "Mint, unopened"
   })
 }

@@ -128,6 +128,15 @@ pub view EndedPanel(shown: ShownSettlement) {
       <p class="muted">"Both shelves were left as they were listed."</p>
     }
   }
+  if shown.needs_description {
+    <p class="alert undescribed">
+      <span>
+        "Your shelf has gained volumes, and has no Condition. Please "
+        <a href="/works/{shown.cataloged.id}">"describe your shelf again"</a>
+        ". The old descriptions are below."
+      </span>
+    </p>
+  }
 }
 
 // What a cancellation did to the shelves.
