@@ -1,0 +1,110 @@
+// How much mail one person's invitations can cause another, while they aren't accepted.
+import calls { Edit }
+import server/scenarios { Checkpoint, checkpoint, kill, set_peer, start, wait }
+import ./holding { Listing }
+import ./invitations { Pair, invite }
+import ./main { play }
+import ./partial_matches { glossary }
+import ./shelves { listing_of, owner_of }
+import ./status { mail_after }
+import ./messages
+import ./moves
+import ./settlements
+
+with scenarios
+
+// `open` has the invitations that Ann has sent Bo and not withdrawn, oldest first.
+data Flood { pair: Pair, open: List<Text> = [], sent: Int = 0 }
+
+fn Flood.new() -> Flood {
+  work = glossary()
+  (ann, bo) = (owner_of("ann", work, [1, 2, 3]), owner_of("bo", work, [4, 5, 6, 7, 8]))
+  Flood { pair: Pair { work, ann, bo } }
+}
+
+// Changing where her volumes are puts the last invitation out of date, so she may send another.
+fn Flood.send_invitations(edit self, count: Int = 20) {
+  Pair { work, ann, .. } = @pair
+  for _ in 0..count {
+    was = listing_of(ann, work)
+    _ = ann.send(Server.shelves.save(work, Edit.of(was, Listing { ..was, place: "Room {@sent}" })))
+    @open.push(invite(ann, work, "bo"))
+    @sent += 1
+  }
+}
+
+fn Flood.write_in_each(self) {
+  for id in @open { @pair.ann.send(Server.messages.send(id, "Hello")) }
+}
+
+fn Flood.withdraw_all(edit self) {
+  for id in @open { @pair.ann.send(Server.invitations.withdraw(id)) }
+  @open.clear()
+}
+
+fn mails_to_bo(since: Checkpoint) -> Int {
+  wait(1m)
+  since.outgoing_calls("MAIL bo@example.com").size
+}
+
+// Waits until 25 hours after this.
+fn wait_for_next_day(since: Checkpoint) { wait(25h - Duration.from_ms(checkpoint().at - since.at)) }
+
+test "ten days of invitations bring 40 mails and then 60 a day, and all of them can be read" {
+  set_time_limit(10m)
+  play(() => {
+    var flood = Flood(), counts = List<Int>()
+    for day in 1..=10 {
+      since = checkpoint()
+      flood.send_invitations()
+      if day == 5 {
+        wait(1m)
+        kill()
+        start([])
+      }
+
+      flood.write_in_each()
+      if day == 10 { flood.withdraw_all() }
+      wait_for_next_day(since)
+      counts.push(mails_to_bo(since))
+    }
+
+    expect counts == [40, 60, 60, 60, 60, 60, 60, 60, 60, 60]
+    bo = flood.pair.bo
+    listed = bo.send(Server.settlements.mine())
+    expect listed.size == 200 and listed.all(it => it.status == "Withdrawn")
+    expect listed.sum(it => bo.send(Server.messages.list(it.id)).size) == 1_100
+  })
+}
+
+// It's the third day, and Bo has had his sixtieth mail. Ann's 20 newest messages weren't mailed.
+fn at_the_limit() -> Flood {
+  var flood = Flood()
+  for day in 1..=3 {
+    since = checkpoint()
+    flood.send_invitations()
+    flood.write_in_each()
+    expect mails_to_bo(since) == if day == 1 { 40 } else { 60 }
+    if day < 3 { wait_for_next_day(since) }
+  }
+
+  flood
+}
+
+test "past the limit, he's still mailed of another's invitation, and of one that he has accepted" {
+  set_time_limit(5m)
+  play(() => {
+    flood = at_the_limit()
+    (Pair { work, ann, bo }, newest) = (flood.pair, flood.open[59])
+    cy = owner_of("cy", work, [1, 2, 3])
+    expect mail_after("bo", () => { _ = invite(cy, work, "bo") }).size == 1
+
+    // Her own mail isn't held back either.
+    expect mail_after("ann", () => bo.send(Server.invitations.decline(flood.open[0]))).size == 1
+
+    bo.send(Server.invitations.accept(newest))
+    mails = mail_after("bo", () => ann.send(Server.moves.name_price(newest, 40)))
+    expect mails.size == 1 and mails[0].contains("Buy or sell.")
+    expect mail_after("bo", () => ann.send(Server.invitations.withdraw(flood.open[1]))).is_empty()
+  })
+}
