@@ -108,3 +108,57 @@ test "past the limit, he's still mailed of another's invitation, and of one that
     expect mail_after("bo", () => ann.send(Server.invitations.withdraw(flood.open[1]))).is_empty()
   })
 }
+
+// ## Whatever she does
+
+type Unsent = Int where 0 <= it <= 20
+
+// She sends her 20 invitations, but for `unsent`, and writes in each that's open.
+data Day {
+  unsent: Unsent,
+  does_bo_reply: Bool,
+  does_restart: Bool,
+  does_withdraw: Bool,
+  is_relay_down: Bool,
+}
+
+test "each day brings the mail that she caused, up to 60, and no more after an outage" (
+  days: [Day; 4],
+) {
+  set_time_limit(10m)
+  play(() => {
+    var flood = Flood(), held_up = 0
+    for day in days {
+      since = checkpoint()
+      set_peer("smtp", if day.is_relay_down { :down } else { :ok }, optional: true)
+      flood.send_invitations(20 - day.unsent)
+      flood.write_in_each()
+      var caused = 20 - day.unsent + flood.open.size
+      if day.does_restart {
+        wait(1h)
+        kill()
+        start([])
+      }
+
+      // A reply ends her run of messages, so her next one is news again.
+      if day.does_bo_reply {
+        for id in flood.open { flood.pair.bo.send(Server.messages.send(id, "Stop")) }
+        flood.write_in_each()
+        caused += flood.open.size
+      }
+
+      if day.does_withdraw {
+        caused += flood.open.size
+        flood.withdraw_all()
+      }
+
+      wait_for_next_day(since)
+      if day.is_relay_down {
+        held_up += min(caused, 60)
+      } else {
+        expect min(caused, 60) <= mails_to_bo(since) <= min(caused + held_up, 60)
+        held_up = 0
+      }
+    }
+  })
+}
