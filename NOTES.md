@@ -48,6 +48,11 @@ Settlements:
 - While a librarian's own settlement is under way, they can't disable their partner or change that work's entry. Another librarian can.
 - A settlement that has ended is never changed or deleted.
 
+Mail:
+
+- Nobody's unaccepted invitations cause me more than 60 mails a day, by the date in UTC, counting their messages and withdrawals. Past that, everything is saved and shown, but isn't mailed, then or later.
+- Mail about a settlement that I've accepted is never held back, and doesn't count. Nor does mail about an invitation that I sent.
+
 ## Other rules that a user would notice
 - An invitation can't be accepted while either holding is in another settlement, or while a holding or the work's title, edition or number of volumes differs from what it showed. Any difference counts, even of case or spacing. It says why, stays until it's declined or withdrawn, and can be accepted once that's over.
 - Complete sets only starts off, and can be changed at any time. While it's on, its owner has no partial matches and is nobody's, but can be a match or a finisher. A partial invitation that was already sent stays, and says who has it on. A work's screen tells those who would otherwise be their partial match that it's on.
@@ -75,6 +80,7 @@ Settlements:
 - A librarian is told beforehand whether canceling will move the shelves. Both parties are told which it did, on the settlement's screen and by mail, and to correct their own shelves if the books are elsewhere. Cancellations by earlier releases moved no shelf, and say so.
 - Each party may send 200 messages in a settlement, from the invitation on. They go on after a sale or a librarian's cancellation, and stop at any other ending. Nobody sends more than 200 in all on one day, by the date in UTC.
 - A party is mailed at each move that someone else makes, and at the first of a run of messages on each day, by the date in UTC. No mail has the price or a message in it. Nobody is mailed about a new match or partial match, and librarians aren't mailed about requests.
+- A mail that's delayed, as by an outage, counts toward the 60 of the day that it's about and of each day that it's tried on. So a backlog can crowd out that inviter's newer mail.
 - Names may repeat. Both parties are told, before they invite or accept, that accepting shows each the other's address. An address with letters outside ASCII is pointed out, since it can look like another. An invitation that was sent before addresses were shared never shows one, even if it's accepted later.
 - A name is shown on one line, and without any character that would turn the text after it around. So is a work's title in a mail.
 - While an account is disabled, its holdings are hidden, and its invitations can't be accepted. A settlement that's under way goes on, and its other party keeps every move.

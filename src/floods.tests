@@ -109,6 +109,35 @@ test "past the limit, he's still mailed of another's invitation, and of one that
   })
 }
 
+test "what's past the limit isn't mailed later, though the relay was down until the next day" {
+  set_time_limit(5m)
+  play(() => {
+    var flood = Flood()
+    since = checkpoint()
+    set_peer("smtp", :down)
+    flood.send_invitations()
+    flood.write_in_each()
+    for id in flood.open { flood.pair.bo.send(Server.messages.send(id, "Stop")) }
+    flood.write_in_each()
+    flood.withdraw_all()
+    wait_for_next_day(since)
+    set_peer("smtp", :ok)
+    wait(72h)
+    expect mails_to_bo(since) == 60
+  })
+}
+
+test "the count starts again at midnight in UTC" {
+  set_time_limit(5m)
+  play(() => {
+    Flood { pair, open, .. } = at_the_limit()
+    wait(24h - Duration.from_ms(checkpoint().at % 24h.ms()) - 1m)
+    expect mail_after("bo", () => pair.ann.send(Server.invitations.withdraw(open[0]))).is_empty()
+    wait(1m)
+    expect mail_after("bo", () => pair.ann.send(Server.invitations.withdraw(open[1]))).size == 1
+  })
+}
+
 // ## Whatever she does
 
 type Unsent = Int where 0 <= it <= 20

@@ -9,7 +9,17 @@ pub State is saved_state.Stored {
 
   fn rules(before: State, after: State, edit tx: saved_state.Tx) {
     // A new table won't compile until it's listed here, as a reminder to give it a rule.
-    State { names, departures, complete_sets_only, works, holdings, settlements, messages } = after
+    State {
+      names,
+      departures,
+      complete_sets_only,
+      works,
+      holdings,
+      settlements,
+      messages,
+      invitation_mails,
+    } = after
+
     is_librarian = tx.role >= Role.librarian.rank()
 
     only_own_name = names.all_changes(before.names, (id, _, _) => id == tx.user_id)
@@ -187,6 +197,15 @@ pub State is saved_state.Stored {
 
     kept_allowance = tx.keeps_rule("nobody sends more than a day's messages", allowance)
     proved require kept_allowance
+
+    mails = invitation_mails.all_changes(before.invitation_mails, (key, was, _) => {
+      was is none
+        and invitation_mails.count_under((key.0, key.1, key.2)) <= max_daily_invitation_mails
+    })
+
+    kept_mails =
+      tx.keeps_rule("a day's invitation mails stay counted, and within their limit", mails)
+    proved require kept_mails
 
     free_holdings = holdings.all_changes(before.holdings, (key, was, is_now) => {
       if was?.settlement_id is not none { return true }

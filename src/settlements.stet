@@ -17,6 +17,7 @@ import ./turns { Finality, Move, Obstacle }
 import ./work { Citation }
 
 // `is_live` is false once it has ended, and while it's an invitation that can't be accepted.
+// `is_unaccepted` is for an invitation that this party was sent and never accepted, ended or not.
 pub data Summary {
   key id: Text,
   work_id: Text,
@@ -27,6 +28,7 @@ pub data Summary {
   advice: Text?,
   is_turn: Bool,
   is_live: Bool,
+  is_unaccepted: Bool,
   is_under_way: Bool,
   has_partner_left: Bool,
   is_completed: Bool,
@@ -65,6 +67,7 @@ fn summary(db: State, id: Str, saved: Settlement, seat: Seat, now: Moment) -> Su
     advice: status.advice(saved),
     is_turn: turns.is_turn(moves),
     is_live: saved.ending is none and obstacle is none,
+    is_unaccepted: seat != terms.inviter and saved.agreed_at is none,
     is_under_way: saved.is_under_way(),
     has_partner_left,
     is_completed: saved.ending?.outcome == :completed,

@@ -622,3 +622,20 @@ test "a message is dated when it's sent, so it can't be put down to another day"
   expect broken_rule(settling(:pricing), "bo", now: start + 24h, db => write(edit db, "bo", "Hi"))
     == "a message is dated when it's sent"
 }
+
+test "a day's invitation mails stay counted, and within their limit" {
+  (rule, earlier) = ("a day's invitation mails stay counted, and within their limit", each(59, 60))
+  (today, tomorrow) = (time.date(start), time.date(start + 24h))
+  var before = State {}
+  for i in 0..earlier {
+    before.invitation_mails.put(("bo", "ann", today, "{i}"), start)
+  }
+
+  expect broken_rule(before, "", db => db.invitation_mails.put(("bo", "ann", today, "x"), start))
+    == if earlier == 60 { some(rule) } else { none }
+  expect broken_rule(before, "", db => db.invitation_mails.remove(("bo", "ann", today, "0")))
+    == rule
+  other: InvitationMailKey =
+    each(("bo", "cy", today, "x"), ("cy", "ann", today, "x"), ("bo", "ann", tomorrow, "x"))
+  expect broken_rule(before, "", db => db.invitation_mails.put(other, start)) is none
+}
