@@ -81,6 +81,7 @@ Mail:
 - Each party may send 200 messages in a settlement, from the invitation on. They go on after a sale or a librarian's cancellation, and stop at any other ending. Nobody sends more than 200 in all on one day, by the date in UTC.
 - A party is mailed at each move that someone else makes, and at the first of a run of messages on each day, by the date in UTC. No mail has the price or a message in it. Nobody is mailed about a new match or partial match, and librarians aren't mailed about requests.
 - A mail that's delayed, as by an outage, counts toward the 60 of the day that it's about and of each day that it's tried on. So a backlog can crowd out that inviter's newer mail.
+- On a day when an inviter has reached those 60, their first message after an acceptance starts a new run, and so is mailed.
 - Names may repeat. Both parties are told, before they invite or accept, that accepting shows each the other's address. An address with letters outside ASCII is pointed out, since it can look like another. An invitation that was sent before addresses were shared never shows one, even if it's accepted later.
 - A name is shown on one line, and without any character that would turn the text after it around. So is a work's title in a mail.
 - While an account is disabled, its holdings are hidden, and its invitations can't be accepted. A settlement that's under way goes on, and its other party keeps every move.

@@ -109,6 +109,30 @@ test "past the limit, he's still mailed of another's invitation, and of one that
   })
 }
 
+test "a message that wasn't mailed doesn't hold back the first one after he accepts" {
+  set_time_limit(5m)
+  play(() => {
+    is_past_limit = each(true, false)
+    var flood = if is_past_limit { at_the_limit() } else { Flood() }
+    if not is_past_limit {
+      flood.send_invitations(1)
+      flood.write_in_each()
+    }
+
+    (Pair { ann, bo, .. }, newest) = (flood.pair, flood.open[flood.open.size - 1])
+    wait(1m)
+    bo.send(Server.invitations.accept(newest))
+    mails = mail_after("bo", () => {
+      for text in ["Thank you", "Where do you live?"] {
+        ann.send(Server.messages.send(newest, text))
+      }
+    })
+
+    // Under the limit, he has already had the day's mail for this run of messages.
+    expect mails.size == if is_past_limit { 1 } else { 0 }
+  })
+}
+
 test "what's past the limit isn't mailed later, though the relay was down until the next day" {
   set_time_limit(5m)
   play(() => {
