@@ -55,6 +55,50 @@ test "an edition is cataloged once, however it's typed" {
   })
 }
 
+const twin_refusal = "That edition is already in the catalog."
+
+// Catalogs the standard works, and returns the entry whose title has this word.
+fn standard_entry(word: Str) -> Details {
+  admin = signed_in("admin")
+  admin.send(Server.catalog.add_standard_works())
+  listed = admin.send(Server.catalog.list())
+  found = listed.first_where(it => it.title.contains(word)) else panic("no title has that word")
+  admin.send(Server.catalog.details(found.id))
+}
+
+fn retyped(entry: Details, from: Str, to: Str) -> Details {
+  Details {
+    ..entry,
+    title: entry.title.replace(from, to),
+    edition: entry.edition.replace(from, to),
+  }
+}
+
+test "punctuation and invisible characters don't make another edition" {
+  play(() => {
+    (word, from, to) = each(
+      ("Deutsches", "buch", "\u{ad}buch"),
+      ("Deutsches", "buch", "\u{200b}buch"),
+      ("Dictionnaire", "l'ancienne", "l’ancienne"),
+      ("Dialect", "1898–1905", "1898-1905"),
+      ("Dialect", "Joseph Wright. London, 1898–1905", "Joseph Wright, London, 1898–1905."),
+    )
+
+    entry = standard_entry(word)
+    expect retyped(entry, from, to) != entry
+    expect cataloged(retyped(entry, from, to)) fails e and e.message == twin_refusal
+  })
+}
+
+test "a digit, a letter or an accent does, and an edit can't then make it a twin" {
+  play(() => {
+    later = cataloged(retyped(standard_entry("Dialect"), "1898–1905", "1898–1906"))
+    expect revise(later, was => retyped(was, "1898–1906", "1898-1905")) fails e
+      and e.message == twin_refusal
+    _ = cataloged(retyped(standard_entry("Deutsches"), "ö", each("oe", "o")))
+  })
+}
+
 test "a scholar reads the catalog but can't add to it, and a visitor can do neither"
     with test_tabs {
   play(() => {
