@@ -99,6 +99,45 @@ test "a digit, a letter or an accent does, and an edit can't then make it a twin
   })
 }
 
+// Whether it's still the same edition with this character at that place in its title or edition.
+// The ö is in two parts, so that something can come between them.
+fn is_same_with(c: Char, at: Int) -> Bool {
+  text = "Wo\u{308}rter 12"
+  var changed = ""
+  for i, own in text.chars.list() {
+    if i == at { changed.push_char(c) }
+    changed.push_char(own)
+  }
+
+  if at >= text.char_count() { changed.push_char(c) }
+  work = Work { title: text, edition: text, language: "German", volume_count: 2 }
+  is_same = is_same_edition(work, Work { ..work, title: changed })
+  expect is_same_edition(work, Work { ..work, edition: changed }) == is_same
+  is_same
+}
+
+test "no punctuation mark, space or invisible character makes a difference, wherever it's put" {
+  property = each("P", "Z", "Cc", "Cf", "Default_Ignorable_Code_Point")
+  for range in (unicode.property_ranges(property) else panic("it's a property")).chunks(2) {
+    for code in range[0]..=range[1] {
+      for at in [0, 2, 9, 10] { expect is_same_with(Char(code), at) }
+    }
+  }
+}
+
+// They aren't punctuation to Unicode, but are typed or pasted for a dash or an apostrophe.
+expect is_same_with(each('−', '´', '`', 'ʼ'), at: 9)
+
+type Position = Int where 0 <= it <= 10
+
+test "any letter, accent or digit that can be seen makes a difference" (c: Char, at: Position) {
+  if unicode.is_word_char(c) and not unicode.is_default_ignorable(c) and c != 'ʼ' {
+    expect not is_same_with(c, at)
+  }
+}
+
+expect not is_same_with(each('\u{301}', 'ж', '語', '٣', '²', 'Ⅷ', '+'), at: each(1, 9))
+
 test "a scholar reads the catalog but can't add to it, and a visitor can do neither"
     with test_tabs {
   play(() => {
