@@ -74,7 +74,8 @@ Mail:
 - The mail about a taking back says so, and then where things stand, even if a new confirmation has been made by the time it's sent.
 - Once a settlement has moved the shelves, its screen asks the buyer to describe theirs again, with a link, if either shelf had a Condition at the invitation. It asks while they have that work listed with a blank Condition.
 - A seller who has no volumes left is taken off that work's list of owners.
-- A work has 2 to 200 volumes, and each edition is cataloged once. Its number of volumes can change, even during a settlement and to below the agreed one, but not below a volume that's listed. It can't be removed once it has an owner or has had an invitation.
+- Each edition is cataloged once. Two entries are twins if their titles and editions differ only in case, spacing, punctuation or invisible characters. The minus sign and the marks that are typed for an apostrophe (´, ` and ʼ) count as punctuation, and other symbols don't. Twins that an earlier release saved stay and can be edited, and only an edit that makes a new twin is refused.
+- A work has 2 to 200 volumes. Its number of volumes can change, even during a settlement and to below the agreed one, but not below a volume that's listed. It can't be removed once it has an owner or has had an invitation.
 - The app moves no money, and leaves postage to the two parties.
 - Either party may ask for a librarian's help, once in a settlement, after the price is named.
 - A librarian is told beforehand whether canceling will move the shelves. Both parties are told which it did, on the settlement's screen and by mail, and to correct their own shelves if the books are elsewhere. Cancellations by earlier releases moved no shelf, and say so.

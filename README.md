@@ -2,6 +2,8 @@
 
 A board for scholars with incomplete multivolume dictionaries. Librarians catalog the works, scholars pick the volumes that they own, and the board finds pairs who have a complete set between them. It also finds partial matches, who would still have gaps, and shows who could fill those afterward. If both agree, one names a price per volume, and the other chooses to buy or to sell at it. They see each other's email address once both have agreed, arrange the handover in private messages, and each is mailed when the other moves. Each confirms what they receive, and can take that back once within 48 hours, unless the settlement has ended. The second confirmation ends it, so that one is final. NOTES.md has the rules.
 
+An edition is cataloged once, whatever its case, spacing, punctuation or invisible characters. Another spelling isn't caught, such as "Woerterbuch" for "Wörterbuch", so librarians should look before they add a work.
+
 ## Starting it
     ADMIN_EMAIL=you@example.com ADMIN_PASSWORD=… stet run --watch    # http://127.0.0.1:8081
     stet prove --thorough && stet test --thorough --scripts          # the proofs and the tests

@@ -141,7 +141,9 @@ fn check_entry(db: State, id: Str, work: Work) {
     )
   }
 
-  if has_twin(db, id, work) {
+  // An earlier release may have saved twins, which can still be edited.
+  is_as_saved = db.works.get(id) is some(saved) and is_same_edition(saved, work)
+  if not is_as_saved and has_twin(db, id, work) {
     fail calls.invalid("That edition is already in the catalog.", field: "title")
   }
 }
@@ -159,5 +161,22 @@ fn is_same_edition(a: Work, b: Work) -> Bool {
   comparable(a.title) == comparable(b.title) and comparable(a.edition) == comparable(b.edition)
 }
 
-// Leaves out differences of case and spacing.
-fn comparable(text: Str) -> Text { unicode.words(unicode.name_key(text)).join("") }
+// Leaves out differences of case, spacing, punctuation and invisible characters. Those go first,
+// since one may stand between a letter and its accent.
+fn comparable(text: Str) -> Text {
+  var kept = ""
+  for c in text.chars {
+    if not (is_punctuation(c) or is_unseen(c)) { kept.push_char(c) }
+  }
+
+  unicode.name_key(kept)
+}
+
+// To Unicode the last four aren't punctuation, but they're typed for a dash or an apostrophe.
+fn is_punctuation(c: Char) -> Bool {
+  unicode.category(c).label.starts_with("P") or c is '−' | '´' | '`' | 'ʼ'
+}
+
+fn is_unseen(c: Char) -> Bool {
+  c.is_space() or unicode.category(c) is :control | :format or unicode.is_default_ignorable(c)
+}

@@ -213,6 +213,11 @@ test "twins that are already saved keep their owners, and either can be edited" 
     revise(work.id, was => Details { ..was, language: "English dialects" })
     expect owner.send(Server.catalog.one(work.id)).language == "English dialects"
     expect owner.send(Server.catalog.list()).count(it => it.title == work.title) == 2
+
+    // Once it has been told apart, it can't become a twin again.
+    revise(work.id, was => Details { ..was, edition: "Reprint, 1961" })
+    expect revise(work.id, was => Details { ..was, edition: work.edition }) fails e
+      and e.message == "That edition is already in the catalog."
   })
 }
 
