@@ -180,7 +180,7 @@ test "each day brings the mail that she caused, up to 60, and no more after an o
 ) {
   set_time_limit(10m)
   play(() => {
-    var flood = Flood(), held_up = 0
+    var flood = Flood(), held_up = List<Int>()
     for day in days {
       since = checkpoint()
       set_peer("smtp", if day.is_relay_down { :down } else { :ok }, optional: true)
@@ -207,10 +207,12 @@ test "each day brings the mail that she caused, up to 60, and no more after an o
 
       wait_for_next_day(since)
       if day.is_relay_down {
-        held_up += min(caused, 60)
+        held_up.push(min(caused, 60))
       } else {
-        expect min(caused, 60) <= mails_to_bo(since) <= min(caused + held_up, 60)
-        held_up = 0
+        // The queue gives a mail up after three days, and its last tries count toward today.
+        given_up = if held_up.size == 3 { held_up[0] } else { 0 }
+        expect min(caused, 60 - given_up) <= mails_to_bo(since) <= min(caused + held_up.sum(), 60)
+        held_up.clear()
       }
     }
   })
