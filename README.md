@@ -51,7 +51,7 @@ Proved of the calls that the page makes:
   - the partner's email address, only for a party and only after the acceptance. It's the one that the partner's account had then. An invitation from before addresses were shared has none.
 - Someone's list of settlements has all of their own and no others. A librarian's list of requests has only those where help was asked for, and all of those that they could decide.
 - Those two lists, and the summary that a mail is written from, have the agreed title, and call a settlement partial just if it has gaps.
-- In someone's list, and in the summary that a mail is written from, the status says to pay or to send the volumes just during a handover in which neither confirmation stands and the partner isn't marked as disabled. If only the partner's stands, it says "Paid" or "Delivered" instead. An accepted settlement's status is "They have left" just while it's under way and the partner is marked as disabled.
+- In someone's list, and in the summary that a mail is written from, the status is "Pay, and confirm the volumes" for the buyer, or "Send, and confirm the payment" for the seller, just during a handover in which neither confirmation stands and the partner isn't marked as disabled. If only the partner's stands, it says "Paid" or "Delivered" instead. An accepted settlement's status is "They have left" just while it's under way and the partner is marked as disabled.
 - A work's list of owners has every other owner who isn't marked as disabled. It calls someone a match just if their shelf and the user's are both incomplete, and make a complete set. It calls them a partial match just if each has a volume that the other lacks, there would still be gaps, and neither wants complete sets only.
 
 The compiler checks, for code that's added later too, that a saved settlement or message is opened only for the caller or for a mail's recipient, apart from the store's own rules and indexes. It also checks that the code that writes a settlement's mail opens no message. That a settlement has addresses only once it's accepted is checked whenever one is made or read.
