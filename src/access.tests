@@ -3,12 +3,14 @@ import server/access_test { Customer }
 import server/scenarios { Reply, TestClient, anonymous, as_user, checkpoint, wait }
 import server/two_worlds
 import ./account { joined, mailed_code, signed_in }
-import ./catalog { Details, cataloged, dialect_dictionary }
-import ./invitations { invite, matched_pair, pairing }
+import ./catalog { Details }
+import ./helpers {
+  cataloged, dialect_dictionary, invite, matched_pair, owner_of, pairing, priced, shelve,
+}
+import ./invitations
 import ./main { play }
-import ./moves { priced }
+import ./moves
 import ./people { invited }
-import ./shelves { owner_of, shelve }
 import ./referrals
 import ./messages
 import ./reset

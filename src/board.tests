@@ -2,10 +2,10 @@ import calls { Seen }
 import test_tabs { css }
 import server/scenarios
 import ./account { joined, signed_in }
-import ./catalog { Details, cataloged, dialect_dictionary }
-import ./invitations { invite, matched_pair, pairing }
+import ./catalog { Details }
+import ./helpers { cataloged, dialect_dictionary, invite, matched_pair, owner_of, pairing, shelve }
+import ./invitations
 import ./main { play }
-import ./shelves { owner_of, shelve }
 import ./people
 
 with scenarios, test_tabs

@@ -1,27 +1,15 @@
 import test_tabs { css }
 import server/scenarios { anonymous }
 import ./account { joined, signed_in }
-import ./invitations { Pair, invite, matched_pair }
+import ./helpers {
+  Pair, cataloged, dialect_dictionary, invite, listing_of, matched_pair, owner_of, priced, recount,
+  revise,
+}
 import ./main { play }
-import ./moves { priced }
-import ./shelves { listing_of, owner_of }
+import ./moves
+import ./shelves
 
 with scenarios
-
-pub fn dialect_dictionary() -> Details {
-  Details {
-    title: "English Dialect Dictionary",
-    edition: "Wright, 1898–1905",
-    language: "English",
-    volume_count: 6,
-    contents: "A–C\nD–G\nH–L\nM–Q\nR–S\nT–Z",
-  }
-}
-
-// Has the admin catalog a work, and returns its id.
-pub fn cataloged(work: Details = dialect_dictionary()) -> Text {
-  signed_in("admin").send(Server.catalog.add(work))
-}
 
 test "a librarian catalogs a work, and is told if its contents don't fit" with test_tabs {
   play(() => {
@@ -175,17 +163,6 @@ test "a librarian starts with the standard works, corrects one and removes it" w
 expect standard_works
   .all()
   .all(work => work.headwords.size is 0 or work.headwords.size == work.volume_count)
-
-// Has the admin change a work's entry.
-pub fn revise(id: Str, revised: fn(Details) -> Details) {
-  admin = signed_in("admin")
-  was = admin.send(Server.catalog.details(id))
-  _ = admin.send(Server.catalog.update(id, Edit.of(was, revised(was))))
-}
-
-pub fn recount(id: Str, volume_count: Int) {
-  revise(id, was => Details { ..was, volume_count, contents: "" })
-}
 
 test "a work can grow, but can't lose a volume that someone has listed" {
   play(() => {

@@ -1,12 +1,11 @@
 // What changes for someone who wants no settlement that leaves gaps.
-import calls { Seen }
+import calls
 import tasks
 import test_tabs { css }
 import server/scenarios { TestClient, kill, start }
-import ./invitations { invite, pairing }
+import ./helpers { Circle, agreed, circle, invite, listed, listing_of, nobody, owner_of, sell }
+import ./invitations
 import ./main { play }
-import ./partial_matches { Circle, agreed, circle, listed, nobody, sell }
-import ./shelves { listing_of, owner_of }
 import ./account
 import ./moves
 import ./settlements

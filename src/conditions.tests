@@ -3,13 +3,12 @@ import calls { Edit, Seen }
 import test_tabs { css }
 import server/scenarios { TestClient, wait }
 import ./account { joined }
+import ./helpers { Pair, cancel_as_admin, glossary, listing_of, owner_of, priced, sell }
 import ./holding { Listing }
-import ./invitations { Pair }
 import ./main { play }
-import ./moves { priced }
-import ./partial_matches { glossary, sell }
-import ./referrals { cancel_as_admin }
-import ./shelves { listing_of, owner_of }
+import ./moves
+import ./referrals
+import ./shelves
 
 with scenarios, test_tabs
 

@@ -1,16 +1,13 @@
 // A settlement whose other party has been disabled.
 import test_tabs { BrowserTab, css }
-import server/scenarios { TestClient, checkpoint, set_peer, wait }
-import ./account { joined, signed_in }
-import ./catalog { Details, cataloged }
-import ./invitations { Pair, invite }
+import server/scenarios { checkpoint, set_peer, wait }
+import ./account { joined }
+import ./catalog { Details }
+import ./helpers {
+  Pair, agreed, cataloged, glossary, handover, invite, mail_after, mail_to, owner_of, sell, shelve,
+  status_of, statuses, switch_account,
+}
 import ./main { play }
-import ./notices { mail_to }
-import ./partial_matches { agreed, glossary, sell }
-import ./people { switch_account }
-import ./shelves { owner_of, shelve }
-import ./status { mail_after, statuses }
-import ./taking_back { handover, status_of }
 import ./moves
 import ./settlements
 

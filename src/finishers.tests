@@ -1,13 +1,12 @@
 // Compares a work's screen and the first screen's counts with a slow model, which is written from
 // the rules in NOTES.md. It calls nothing in share/volumes.stet.
-import calls { Seen }
+import calls
 import server/scenarios
 import ./account { signed_in }
-import ./catalog { Details, cataloged }
-import ./invitations { pairing }
+import ./catalog { Details }
+import ./helpers { agreed, cataloged, owner_of, pairing }
 import ./main { play }
-import ./partial_matches { agreed }
-import ./shelves { owner_of }
+import ./shelves
 import ./board
 import ./people
 

@@ -1,12 +1,11 @@
 // How much mail one person's invitations can cause another, while they aren't accepted.
 import calls { Edit }
 import server/scenarios { Checkpoint, checkpoint, kill, set_peer, start, wait }
+import ./helpers { Pair, glossary, invite, listing_of, mail_after, owner_of }
 import ./holding { Listing }
-import ./invitations { Pair, invite }
+import ./invitations
 import ./main { play }
-import ./partial_matches { glossary }
-import ./shelves { listing_of, owner_of }
-import ./status { mail_after }
+import ./shelves
 import ./messages
 import ./moves
 import ./settlements

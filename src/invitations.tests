@@ -1,53 +1,17 @@
 import tasks
 import server/scenarios { TestClient, wait }
 import ./account { joined, signed_in }
-import ./catalog { Details, cataloged, recount, revise }
+import ./catalog { Details }
+import ./helpers {
+  Pair, cataloged, invite, listing_of, matched_pair, owner_of, pairing, recount, revise, shelve,
+}
 import ./main { play }
-import ./settlement { Outcome }
-import ./shelves { listing_of, owner_of, shelve }
+import ./shelves
 import ./work { Edition, Title }
-import ./board
 import ./settlements
 import ./moves
 
 with scenarios
-
-// Ann lacks volumes 5 and 6, and Bo lacks 1, 2 and 3. Both have volume 4.
-pub data Pair { work: Text, ann: TestClient, bo: TestClient }
-
-pub fn matched_pair() -> Pair {
-  work = cataloged()
-  Pair { work, ann: owner_of("ann", work, [1, 2, 3, 4]), bo: owner_of("bo", work, [4, 5, 6]) }
-}
-
-pub fn pairing(inviter: TestClient, work_id: Str, partner: Str) -> Pairing {
-  owners = inviter.send(Server.board.other_owners(work_id))
-  owner = owners.first_where(it => it.name == partner) else panic("they have none of it")
-  work = inviter.send(Server.catalog.one(work_id))
-  Pairing {
-    work_id,
-    citation: Citation { title: work.title, edition: work.edition },
-    volume_count: work.volume_count,
-    own: listing_of(inviter, work_id),
-    partner_id: owner.id,
-    theirs: owner.listing,
-  }
-}
-
-pub fn invite(inviter: TestClient, work_id: Str, partner: Str, seat: Seat = :namer) -> Text {
-  inviter.send(Server.invitations.send(Seen.of(pairing(inviter, work_id, partner)), seat, :eur))
-}
-
-// Ann invites Bo and will name the price, and he accepts. Returns the settlement's id.
-pub fn Pair.agree(self) -> Text {
-  id = invite(@ann, @work, "bo")
-  @bo.send(Server.invitations.accept(id))
-  id
-}
-
-pub fn outcome_of(party: TestClient, id: Str) -> Outcome? {
-  party.send(Server.settlements.one(id)).ending?.outcome
-}
 
 fn obstacle_to(party: TestClient, id: Str) -> Obstacle? {
   party.send(Server.settlements.one(id)).obstacle

@@ -1,9 +1,10 @@
 import test_tabs { css }
 import server/scenarios { becomes_true, wait }
 import ./account { joined, signed_in }
-import ./invitations { Pair, invite, matched_pair }
+import ./helpers { Pair, invite, matched_pair, priced }
+import ./invitations
 import ./main { play }
-import ./moves { priced }
+import ./moves
 import ./referrals
 
 with scenarios

@@ -1,23 +1,19 @@
 import tasks
 import server/scenarios { TestClient, kill, start, wait }
 import ./account { joined, signed_in }
-import ./catalog { recount }
-import ./referrals { cancel_as_admin }
-import ./invitations { Pair, invite, matched_pair, outcome_of }
+import ./helpers {
+  Pair, cancel_as_admin, invite, listing_of, matched_pair, outcome_of, owner_of, priced, recount,
+  shelve,
+}
+import ./referrals
+import ./invitations
 import ./main { play }
-import ./shelves { listing_of, owner_of, shelve }
+import ./shelves
 import ./turns { Move }
 import ./settlements
 import ./messages
 
 with scenarios
-
-// Ann names the price. Returns the settlement's id.
-pub fn priced(pair: Pair, price: Price = 12.50) -> Text {
-  id = pair.agree()
-  pair.ann.send(Server.moves.name_price(id, price))
-  id
-}
 
 test "a chooser who buys pays for the three they lack, and the seller keeps the spare" {
   play(() => {

@@ -1,21 +1,16 @@
-import server/scenarios { Checkpoint, checkpoint, last_as_reply, wait }
+import server/scenarios { Checkpoint, checkpoint, wait }
 import ./account { joined, joined_as }
-import ./catalog { Details, cataloged }
-import ./invitations { invite, matched_pair }
+import ./catalog { Details }
+import ./helpers {
+  cancel_as_admin, cataloged, disputed, invite, mail_to, matched_pair, owner_of, shelve,
+}
+import ./invitations
 import ./main { play }
-import ./shelves { owner_of, shelve }
 import ./moves
 import ./messages
-import ./referrals { cancel_as_admin, disputed }
+import ./referrals
 
 with scenarios
-
-// Returns the text of each mail that they've been sent.
-pub fn mail_to(name: Str, since: Checkpoint) -> List<Text> {
-  wait(10s)
-  sent = since.outgoing_calls("MAIL {name}@example.com")
-  List.filled_by(sent.size, i => copy last_as_reply(sent[..i + 1]).body)
-}
 
 fn headlines(name: Str, since: Checkpoint) -> List<Text> {
   mail_to(name, since).map(text => copy text.lines()[1])

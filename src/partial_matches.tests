@@ -4,13 +4,15 @@ import test_tabs { BrowserTab, css }
 import server/scenarios { TestClient, checkpoint, kill, last_as_reply, start, wait }
 import ../share/sale { Sale }
 import ./account { joined_as, signed_in }
-import ./catalog { Details, cataloged, recount }
-import ./invitations { invite, pairing }
+import ./catalog { Details }
+import ./helpers {
+  Circle, agreed, cancel_as_admin, cataloged, circle, glossary, invite, listed, listing_of, mail_to,
+  nobody, owner_of, pairing, prospect, recount, sell, shelve,
+}
+import ./invitations
 import ./main { play }
-import ./notices { mail_to }
-import ./referrals { cancel_as_admin }
-import ./settling { prospect }
-import ./shelves { listing_of, owner_of, shelve }
+import ./referrals
+import ./shelves
 import ./board
 import ./messages
 import ./people
@@ -18,39 +20,6 @@ import ./moves
 import ./settlements
 
 with scenarios, test_tabs
-
-pub fn glossary() -> Text {
-  cataloged(Details { title: "Glossary", language: "Latin", volume_count: 8 })
-}
-
-pub data Circle { work: Text, ann: TestClient, bo: TestClient, cy: TestClient, abe: TestClient }
-
-// Ann has no match, and matches Bo, Cy and Abe partly. She can't settle with Di or Ed.
-pub fn circle() -> Circle {
-  work = glossary()
-  _ = (owner_of("di", work, [1, 2]), owner_of("ed", work, [1, 2, 3, 4, 5, 6, 7, 8]))
-  Circle {
-    work,
-    ann: owner_of("ann", work, [1, 2, 3]),
-    bo: owner_of("bo", work, [3, 4, 5, 6]),
-    cy: owner_of("cy", work, [6, 7, 8]),
-    abe: owner_of("abe", work, [2, 5, 6, 7]),
-  }
-}
-
-// The inviter will name the price. Returns the settlement's id.
-pub fn agreed(inviter: TestClient, work_id: Str, invitee: TestClient) -> Text {
-  id = invite(inviter, work_id, invitee.send(Server.account.my_name()))
-  invitee.send(Server.invitations.accept(id))
-  id
-}
-
-// The chooser sells, and both confirm.
-pub fn sell(chooser: TestClient, namer: TestClient, id: Str) {
-  chooser.send(Server.moves.choose(id, :sell))
-  namer.send(Server.moves.confirm_volumes(id))
-  chooser.send(Server.moves.confirm_payment(id))
-}
 
 fn shows_gaps(tab: BrowserTab, gaps: Str) -> Bool {
   tab.texts(css(".gaps")) == [
@@ -214,14 +183,6 @@ test "two settlements make a set, and only the first is marked as partial" {
       expect latest.header("subject").starts_with("Your {noun}: ")
     }
   })
-}
-
-pub const nobody = "Nobody who is free to settle could finish the set today."
-
-// The partial matches on a work's screen, each with its finishers.
-pub fn listed(tab: BrowserTab) -> List<Text> {
-  (names, finishers) = (tab.texts(css(".partial-matches h3")), tab.texts(css(".finishers")))
-  List.filled_by(names.size, i => "{names[i]}: {finishers[i]}")
 }
 
 test "a work's screen lists each partial match, with its stakes, its gaps and its finishers" {

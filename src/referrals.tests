@@ -4,25 +4,19 @@ import test_tabs { css }
 import server/scenarios { TestClient, move_clock, wait }
 import ./account { joined, signed_in }
 import ./catalog { Details }
-import ./invitations { Pair, invite, matched_pair, outcome_of, pairing }
+import ./helpers {
+  Pair, cancel_as_admin, disputed, invite, last_move, listing_of, matched_pair, outcome_of,
+  owner_of, pairing, priced, record, shelve,
+}
+import ./invitations
 import ./main { play }
-import ./moves { priced }
+import ./moves
 import ./people { invited }
-import ./settling { record }
-import ./shelves { listing_of, owner_of, shelve }
 import ./board
 import ./messages
 import ./settlements
 
 with scenarios
-
-pub fn last_move(member: TestClient, id: Str) -> Seen<Standing> {
-  shown = member.send(Server.settlements.one(id))
-  Seen.of(Standing {
-    moved_at: shown.moved_at,
-    have_volumes_come: shown.volumes_confirmed_at is not none,
-  })
-}
 
 test "a party asks for help, and a librarian cancels the settlement" with test_tabs {
   play(() => {
@@ -80,20 +74,6 @@ test "only a librarian cancels, only when asked, and only on what they saw" {
     expect admin.send(Server.referrals.cancel(id, last_move(admin, id), "Twice")) fails e
       and e.message.contains("has ended")
   })
-}
-
-// Has the admin cancel a settlement in which help was asked for.
-pub fn cancel_as_admin(id: Str) {
-  admin = signed_in("admin")
-  admin.send(Server.referrals.cancel(id, last_move(admin, id), "Stuck"))
-}
-
-// Bo sells volumes 5 and 6 for €80, and asks for help. Returns the settlement's id.
-pub fn disputed(pair: Pair) -> Text {
-  id = priced(pair, price: 40)
-  pair.bo.send(Server.moves.choose(id, :sell))
-  pair.bo.send(Server.referrals.ask(id, "She hasn't paid."))
-  id
 }
 
 test "a cancellation after the buyer has confirmed the volumes moves both shelves" {

@@ -1,13 +1,14 @@
 import test_tabs { css }
 import server/scenarios { TestClient, becomes_true, checkpoint, kill, start, wait }
 import ./account { joined, joined_as, signed_in }
-import ./catalog { Details, revise }
-import ./invitations { Pair, invite, matched_pair }
+import ./catalog { Details }
+import ./helpers {
+  Pair, cancel_as_admin, disputed, invite, mail_to, matched_pair, owner_of, priced, revise, shelve,
+}
+import ./invitations
 import ./main { play }
-import ./moves { priced }
-import ./notices { mail_to }
-import ./shelves { owner_of, shelve }
-import ./referrals { cancel_as_admin, disputed }
+import ./moves
+import ./referrals
 
 with scenarios
 

@@ -1,17 +1,17 @@
 // Two people settle through the page, each in a tab of their own.
-import test_tabs { BrowserTab, css }
+import test_tabs { css }
 import server/scenarios { becomes_true, wait }
 import ./account { joined_as }
-import ./catalog { Details, cataloged, revise }
-import ./invitations { Pair, invite, matched_pair }
+import ./catalog { Details }
+import ./helpers {
+  Pair, cataloged, invite, matched_pair, owner_of, priced, prospect, record, revise, shelve,
+}
+import ./invitations
 import ./main { play }
-import ./moves { priced }
-import ./shelves { owner_of, shelve }
+import ./moves
 import ./settlements
 
 with scenarios, test_tabs
-
-pub fn record(tab: BrowserTab) -> List<Text> { tab.texts(css(".record span")) }
 
 test "one invites the other to name the price, and both shelves are then reserved" {
   play(() => {
@@ -93,11 +93,6 @@ test "someone who is invited is told when the catalog's entry has changed" {
     expect tab.texts(css(".revised"))
       == ["The catalog now lists this work as English Dialect Dictionary, with no edition."]
   })
-}
-
-// What the user is told of the side on which they'd be "buying" or "selling".
-pub fn prospect(tab: BrowserTab, side: Str) -> Text {
-  tab.texts(css(".{side} > :is(h3, p)")).join(" | ")
 }
 
 test "the namer sees both sides of a price before naming it" {

@@ -1,26 +1,10 @@
 import test_tabs { css }
-import server/scenarios { TestClient }
+import server/scenarios
 import ./account { joined }
-import ./catalog { cataloged }
+import ./helpers { cataloged, listing_of, owner_of, shelve }
 import ./main { play }
 
 with scenarios
-
-pub fn listing_of(owner: TestClient, work_id: Str) -> Listing {
-  owner.send(Server.shelves.listing_for(work_id))
-}
-
-pub fn shelve(owner: TestClient, work_id: Str, owned: List<Int>) {
-  was = listing_of(owner, work_id)
-  _ = owner.send(Server.shelves.save(work_id, Edit.of(was, Listing { ..was, volumes: owned })))
-}
-
-// Has someone join, and list these volumes.
-pub fn owner_of(name: Str, work_id: Str, owned: List<Int>) -> TestClient {
-  owner = joined(name)
-  shelve(owner, work_id, owned)
-  owner
-}
 
 test "volumes are saved in order and once each, and only on their owner's shelf" {
   play(() => {

@@ -1,8 +1,8 @@
 // These tests break each rule in `State.rules` on purpose. The mutations never do, so nothing else
 // would notice if a rule were weakened or removed.
 
+import ./helpers { settlement_at }
 import ./settlement { Addresses, Deal, Ending, Offer, Outcome, Referral, Retraction, Stage }
-import ./turns { settlement_at }
 import ./work { Citation }
 
 const start = Moment.epoch()

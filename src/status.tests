@@ -1,29 +1,11 @@
 // What a party is told to do next, by mail, in their list and on their first screen.
 import test_tabs { css }
-import server/scenarios { TestClient, checkpoint, wait }
-import ./invitations { Pair }
+import server/scenarios
+import ./helpers { Pair, handover, mail_after, statuses }
 import ./main { play }
-import ./notices { mail_to }
-import ./taking_back { handover }
 import ./moves
 
 with scenarios, test_tabs
-
-// Returns the statuses on their first screen, and then those in their list.
-pub fn statuses(party: TestClient) -> List<Text> {
-  tab = party.open_tab("/")
-  first_screen = tab.texts(css(".your-move .badge"))
-  tab.visit("/settlements")
-  first_screen + tab.texts(css("tbody .badge"))
-}
-
-// Returns the mail that `make_move` brings them, each on one line.
-pub fn mail_after(name: Str, make_move: fn()) -> List<Text> {
-  wait(10s)
-  since = checkpoint()
-  make_move()
-  mail_to(name, since).map(text => text.lines().join(" | "))
-}
 
 const pay = "Pay, and confirm the volumes"
 const paid = "Paid. Confirm the volumes once they come"

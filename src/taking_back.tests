@@ -5,29 +5,16 @@ import server/scenarios {
   TestClient, becomes_true, checkpoint, kill, move_clock, set_peer, start, wait,
 }
 import ./account { joined, signed_in }
-import ./invitations { Pair, outcome_of }
+import ./helpers {
+  Pair, cancel_as_admin, handover, last_move, listing_of, mail_to, outcome_of, record, status_of,
+}
 import ./main { play }
-import ./moves { priced }
-import ./notices { mail_to }
-import ./partial_matches { glossary }
-import ./referrals { cancel_as_admin, last_move }
-import ./settling { record }
-import ./shelves { listing_of, owner_of }
+import ./moves
+import ./referrals
 import ./settlements
 import ./board
 
 with scenarios
-
-// Of 8 volumes, Ann has 1–3. She has named €40, and Bo has chosen to sell.
-pub fn handover(bo_has: List<Int> = [4, 5, 6, 7, 8]) -> (Pair, Text) {
-  work = glossary()
-  pair = Pair { work, ann: owner_of("ann", work, [1, 2, 3]), bo: owner_of("bo", work, bo_has) }
-  id = priced(pair, price: 40)
-  pair.bo.send(Server.moves.choose(id, :sell))
-  (pair, id)
-}
-
-pub fn status_of(party: TestClient) -> Text { party.send(Server.settlements.mine())[0].status }
 
 // Confirms whichever is theirs to confirm.
 fn confirm(party: TestClient, id: Str) {

@@ -1,30 +1,7 @@
-import ./holding { Listing }
-import ./settlement { Ending, Offer, Party, Retraction, Terms }
-import ./work { Citation }
+import ./helpers { settlement_at }
+import ./settlement { Retraction }
 
 const start = Moment.epoch()
-
-// Ann has invited Bo to settle the four volumes of "w", and will name the price. Once Bo has
-// chosen, he's the buyer.
-pub fn settlement_at(stage: Stage) -> Settlement {
-  terms = Terms {
-    work_id: "w",
-    volume_count: 4,
-    currency: :eur,
-    namer: Party { id: "ann", listing: Listing { volumes: [1, 2] } },
-    chooser: Party { id: "bo", listing: Listing { volumes: [2, 3, 4] } },
-    inviter: :namer,
-    citation: Citation { title: "Glossary", edition: "" },
-    shares_addresses: true,
-  }
-
-  var saved = Settlement { terms, invited_at: start }
-  if stage is :ended { saved.ending = Ending { outcome: :declined, at: start } }
-  if stage is :pricing | :choosing | :handover { saved.agreed_at = start }
-  if stage is :choosing | :handover { saved.offer = Offer { price: 30, at: start } }
-  if stage is :handover { saved.deal = terms.deal(30, :buy, start) }
-  saved
-}
 
 // Returns the namer's moves and the chooser's, apart from writing, which both may do until the end.
 fn moves_at(stage: Stage, now: Moment = start) -> (List<Move>, List<Move>) {

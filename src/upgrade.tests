@@ -9,12 +9,13 @@
 import test_tabs { css }
 import server/scenarios { wait }
 import ./account { signed_in }
-import ./catalog { Details, revise }
-import ./invitations { Pair, matched_pair, outcome_of }
+import ./catalog { Details }
+import ./helpers {
+  Pair, cancel_as_admin, disputed, listing_of, matched_pair, outcome_of, record, revise,
+}
+import ./invitations
 import ./main { play, play_on }
-import ./shelves { listing_of }
-import ./referrals { cancel_as_admin, disputed }
-import ./settling { record }
+import ./shelves
 import ./messages
 import ./moves
 import ./settlements
