@@ -1,12 +1,13 @@
 import calls { Seen }
 import test_tabs { css }
 import server/scenarios
-import ./account { joined, signed_in }
+import ./account { joined }
 import ./catalog { Details }
-import ./helpers { cataloged, dialect_dictionary, invite, matched_pair, owner_of, pairing, shelve }
+import ./helpers {
+  cataloged, dialect_dictionary, invite, matched_pair, owner_of, pairing, shelve, switch_account,
+}
 import ./invitations
 import ./main { play }
-import ./people
 
 with scenarios, test_tabs
 
@@ -72,9 +73,9 @@ test "someone with no volumes, or with all of them, has no matches" {
 
 test "someone whose account is disabled is off the board until it's enabled" {
   play(() => {
-    (pair, admin) = (matched_pair(), signed_in("admin"))
+    pair = matched_pair()
     (id, with_bo) = (invite(pair.bo, pair.work, "ann"), pairing(pair.ann, pair.work, "bo"))
-    admin.send(Server.people.set_disabled(with_bo.partner_id, true))
+    switch_account("bo", is_disabled: true)
 
     expect pair.ann.send(Server.board.other_owners(pair.work)).is_empty()
     expect pair.ann.send(Server.catalog.list())[0].owner_count == 1
@@ -83,7 +84,7 @@ test "someone whose account is disabled is off the board until it's enabled" {
     expect pair.ann.send(Server.invitations.accept(id)) fails e
       and e.message == "They have left the board."
 
-    admin.send(Server.people.set_disabled(with_bo.partner_id, false))
+    switch_account("bo", is_disabled: false)
     pair.ann.send(Server.invitations.accept(id))
   })
 }

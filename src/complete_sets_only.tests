@@ -3,7 +3,9 @@ import calls
 import tasks
 import test_tabs { css }
 import server/scenarios { TestClient, kill, start }
-import ./helpers { Circle, agreed, circle, invite, listed, listing_of, nobody, owner_of, sell }
+import ./helpers {
+  Circle, agreed, circle, invite, listed, listing_of, nobody, owner_of, sell, statuses,
+}
 import ./invitations
 import ./main { play }
 import ./account
@@ -77,7 +79,7 @@ test "a partial invitation waits while it's on, but a settlement that's under wa
       and e.message
         == "This would leave gaps, and {if is_bo { "you" } else { "they" }} want complete sets only."
     expect bo.send(Server.settlements.one(id)).moves == [:decline, :write]
-    expect ann.send(Server.settlements.mine())[0].status == "On hold for complete sets only"
+    expect statuses(ann) == ["On hold for complete sets only"]
     expect wisher.open_tab("/settlements/{id}").texts(css(".panel .alert")) == [
       "This is on hold, because it would leave gaps, and you want complete sets only. You can change that in your account.",
     ]

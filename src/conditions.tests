@@ -3,7 +3,7 @@ import calls { Edit, Seen }
 import test_tabs { css }
 import server/scenarios { TestClient, wait }
 import ./account { joined }
-import ./helpers { Pair, cancel_as_admin, glossary, listing_of, owner_of, priced, sell }
+import ./helpers { Pair, cancel_as_admin, chosen, glossary, listing_of, owner_of, priced, sell }
 import ./holding { Listing }
 import ./main { play }
 import ./moves
@@ -63,8 +63,7 @@ test "a sale clears the buyer's Condition, and she's asked for another until she
 test "a cancellation clears the buyer's Condition just if it moves the shelves" {
   play(() => {
     (pair, is_taken_back) = (described_pair(), each(false, true))
-    (Pair { work, ann, bo }, id) = (pair, priced(pair, price: 40))
-    bo.send(Server.moves.choose(id, :sell))
+    (Pair { work, ann, bo }, id) = (pair, chosen(pair))
     ann.send(Server.moves.confirm_volumes(id))
     ann.send(Server.referrals.ask(id, "Stuck"))
     if is_taken_back { ann.send(Server.moves.take_back(id)) }

@@ -4,8 +4,8 @@ import server/scenarios { checkpoint, set_peer, wait }
 import ./account { joined }
 import ./catalog { Details }
 import ./helpers {
-  Pair, agreed, cataloged, glossary, handover, invite, mail_after, mail_to, owner_of, sell, shelve,
-  status_of, statuses, switch_account,
+  Pair, agreed, badges, cataloged, chosen, confirm, glossary, glossary_pair, handover, invite,
+  mail_after, mail_to, owner_of, priced, sell, shelve, statuses, switch_account,
 }
 import ./main { play }
 import ./moves
@@ -27,7 +27,7 @@ test "a buyer is mailed and warned that the seller has left, until he's enabled"
     tab = ann.open_tab("/settlements/{id}")
     expect mail_after("ann", () => switch_account("bo", is_disabled: true))
       == ["Glossary, with bo | {left}. |  | https://app.example/settlements/{id}"]
-    expect statuses(ann) == [left, left]
+    expect badges(ann) == [left, left]
     expect warnings(tab) == ["{warning} You can ask a librarian for help, below."]
 
     tab.type("Message to bo", "Are you there?")
@@ -39,7 +39,7 @@ test "a buyer is mailed and warned that the seller has left, until he's enabled"
     expect warnings(tab) == ["{warning} A librarian has been asked for help."]
 
     expect mail_after("ann", () => switch_account("bo", is_disabled: false)).is_empty()
-    expect warnings(tab).is_empty() and statuses(ann) == [pay, pay]
+    expect warnings(tab).is_empty() and badges(ann) == [pay, pay]
   })
 }
 
@@ -75,45 +75,41 @@ test "only a partner in a settlement that's under way is told, and can call it o
     expect warnings(tab) == ["{warning} You can call this off, below."]
     tab.click("Call it off")
     tab.click("Yes, call it off")
-    expect warnings(tab).is_empty() and statuses(ann) == ["Called off"]
-    expect statuses(di) == ["Bought"] and warnings(di.open_tab("/settlements/{sale}")).is_empty()
+    expect warnings(tab).is_empty() and badges(ann) == ["Called off"]
+    expect badges(di) == ["Bought"] and warnings(di.open_tab("/settlements/{sale}")).is_empty()
   })
 }
 
-// Takes this many of a sale's steps, of which the last is one party's confirmation.
-fn under_way(steps: Int) -> (Pair, Text) {
-  work = glossary()
-  (ann, bo) = (owner_of("ann", work, [1, 2, 3]), owner_of("bo", work, [4, 5, 6, 7, 8]))
-  id = agreed(ann, work, bo)
-  if steps >= 1 { ann.send(Server.moves.name_price(id, 40)) }
-  if steps >= 2 { bo.send(Server.moves.choose(id, :sell)) }
-  if steps >= 3 {
-    if each(true, false) {
-      ann.send(Server.moves.confirm_volumes(id))
-    } else {
-      bo.send(Server.moves.confirm_payment(id))
-    }
+// Takes this many of a sale's steps, of which the last is one party's confirmation. Returns the id.
+fn advance(pair: Pair, steps: Int) -> Text {
+  id = match steps {
+    0 => pair.agree()
+    1 => priced(pair, price: 40)
+    else => chosen(pair)
   }
 
-  (Pair { work, ann, bo }, id)
+  if steps >= 3 { confirm(each(pair.ann, pair.bo), id) }
+  id
 }
 
 test "whoever leaves, at whatever stage, the other is told once and keeps every move" {
   play(() => {
-    (Pair { work, ann, bo }, id) = under_way(steps: each(0..=3))
+    pair = glossary_pair()
+    (Pair { work, ann, bo }, id) = (pair, advance(pair, steps: each(0..=3)))
     (party, name, leaver) = if each(true, false) { (ann, "ann", "bo") } else { (bo, "bo", "ann") }
-    (usual, moves) = (status_of(party), party.send(Server.settlements.one(id)).moves)
+    (usual, moves) = (statuses(party), party.send(Server.settlements.one(id)).moves)
     mails = mail_after(name, () => {
       for _ in 0..2 { switch_account(leaver, is_disabled: true) }
     })
 
-    expect mails.size == 1 and mails[0].contains("| {left}. |") and status_of(party) == left
+    expect mails.size == 1 and mails[0].contains("| {left}. |")
+    expect statuses(party) == [if usual[0].starts_with("! ") { "! {left}" } else { left }]
     expect party.send(Server.settlements.one(id)).moves == moves
     expect party.open_tab("/settlements/{id}").count(css(".departure")) == 1
     expect party.open_tab("/works/{work}").has_text(css(".alert"), "reserved for your settlement")
 
     expect mail_after(name, () => switch_account(leaver, is_disabled: false)).is_empty()
-    expect status_of(party) == usual
+    expect statuses(party) == usual
   })
 }
 

@@ -2,13 +2,12 @@
 // the rules in NOTES.md. It calls nothing in share/volumes.stet.
 import calls
 import server/scenarios
-import ./account { signed_in }
+import ./account
 import ./catalog { Details }
-import ./helpers { agreed, cataloged, owner_of, pairing }
+import ./helpers { agreed, cataloged, owner_of, switch_account }
 import ./main { play }
 import ./shelves
 import ./board
-import ./people
 
 type Standing = free | settling | disabled | complete_sets_only
 data Drawn { shelf: u8, standing: Standing }
@@ -89,15 +88,12 @@ test "partial matches, finishers and counts agree with a slow model" (drawn: [Dr
       owners[j].standing = :settling
     }
 
-    admin = signed_in("admin")
     for i, owner in owners {
       if owner.standing is :complete_sets_only {
         clients[i].send(Server.account.set_complete_sets_only(true))
       }
 
-      if owner.standing is :disabled {
-        admin.send(Server.people.set_disabled(pairing(admin, work, owner.name).partner_id, true))
-      }
+      if owner.standing is :disabled { switch_account(owner.name, is_disabled: true) }
     }
 
     for i, me in owners {

@@ -1,7 +1,7 @@
 // How much mail one person's invitations can cause another, while they aren't accepted.
 import calls { Edit }
 import server/scenarios { Checkpoint, checkpoint, kill, set_peer, start, wait }
-import ./helpers { Pair, glossary, invite, listing_of, mail_after, owner_of }
+import ./helpers { Pair, glossary_pair, invite, listing_of, mail_after, owner_of }
 import ./holding { Listing }
 import ./invitations
 import ./main { play }
@@ -14,12 +14,6 @@ with scenarios
 
 // `open` has the invitations that Ann has sent Bo and not withdrawn, oldest first.
 data Flood { pair: Pair, open: List<Text> = [], sent: Int = 0 }
-
-fn Flood.new() -> Flood {
-  work = glossary()
-  (ann, bo) = (owner_of("ann", work, [1, 2, 3]), owner_of("bo", work, [4, 5, 6, 7, 8]))
-  Flood { pair: Pair { work, ann, bo } }
-}
 
 // Changing where her volumes are puts the last invitation out of date, so she may send another.
 fn Flood.send_invitations(edit self, count: Int = 20) {
@@ -52,7 +46,7 @@ fn wait_for_next_day(since: Checkpoint) { wait(25h - Duration.from_ms(checkpoint
 test "ten days of invitations bring 40 mails and then 60 a day, and all of them can be read" {
   set_time_limit(10m)
   play(() => {
-    var flood = Flood(), counts = List<Int>()
+    var flood = Flood { pair: glossary_pair() }, counts = List<Int>()
     for day in 1..=10 {
       since = checkpoint()
       flood.send_invitations()
@@ -78,7 +72,7 @@ test "ten days of invitations bring 40 mails and then 60 a day, and all of them 
 
 // It's the third day, and Bo has had his sixtieth mail. Ann's 20 newest messages weren't mailed.
 fn at_the_limit() -> Flood {
-  var flood = Flood()
+  var flood = Flood { pair: glossary_pair() }
   for day in 1..=3 {
     since = checkpoint()
     flood.send_invitations()
@@ -112,7 +106,7 @@ test "a message that wasn't mailed doesn't hold back the first one after he acce
   set_time_limit(5m)
   play(() => {
     is_past_limit = each(true, false)
-    var flood = if is_past_limit { at_the_limit() } else { Flood() }
+    var flood = if is_past_limit { at_the_limit() } else { Flood { pair: glossary_pair() } }
     if not is_past_limit {
       flood.send_invitations(1)
       flood.write_in_each()
@@ -135,7 +129,7 @@ test "a message that wasn't mailed doesn't hold back the first one after he acce
 test "what's past the limit isn't mailed later, though the relay was down until the next day" {
   set_time_limit(5m)
   play(() => {
-    var flood = Flood()
+    var flood = Flood { pair: glossary_pair() }
     since = checkpoint()
     set_peer("smtp", :down)
     flood.send_invitations()
@@ -179,7 +173,7 @@ test "each day brings the mail that she caused, up to 60, and no more after an o
 ) {
   set_time_limit(10m)
   play(() => {
-    var flood = Flood(), held_up = List<Int>()
+    var flood = Flood { pair: glossary_pair() }, held_up = List<Int>()
     for day in days {
       since = checkpoint()
       set_peer("smtp", if day.is_relay_down { :down } else { :ok }, optional: true)

@@ -77,12 +77,18 @@ pub fn owner_of(name: Str, work_id: Str, owned: List<Int>) -> TestClient {
   owner
 }
 
-// Ann lacks volumes 5 and 6, and Bo lacks 1, 2 and 3. Both have volume 4.
 pub data Pair { work: Text, ann: TestClient, bo: TestClient }
 
+// Of 6 volumes, Ann lacks 5 and 6, and Bo lacks 1, 2 and 3. Both have volume 4.
 pub fn matched_pair() -> Pair {
   work = cataloged()
   Pair { work, ann: owner_of("ann", work, [1, 2, 3, 4]), bo: owner_of("bo", work, [4, 5, 6]) }
+}
+
+// Of 8 volumes, Ann has 1–3.
+pub fn glossary_pair(bo_has: List<Int> = [4, 5, 6, 7, 8]) -> Pair {
+  work = glossary()
+  Pair { work, ann: owner_of("ann", work, [1, 2, 3]), bo: owner_of("bo", work, bo_has) }
 }
 
 pub data Circle { work: Text, ann: TestClient, bo: TestClient, cy: TestClient, abe: TestClient }
@@ -120,42 +126,52 @@ pub fn invite(inviter: TestClient, work_id: Str, partner: Str, seat: Seat = :nam
   inviter.send(Server.invitations.send(Seen.of(pairing(inviter, work_id, partner)), seat, :eur))
 }
 
-// The inviter will name the price. Returns the settlement's id.
+// One invites and will name the price, and the other accepts. Returns the settlement's id.
 pub fn agreed(inviter: TestClient, work_id: Str, invitee: TestClient) -> Text {
   id = invite(inviter, work_id, invitee.send(Server.account.my_name()))
   invitee.send(Server.invitations.accept(id))
   id
 }
 
-// Ann invites Bo and will name the price, and he accepts. Returns the settlement's id.
-pub fn Pair.agree(self) -> Text {
-  id = invite(@ann, @work, "bo")
-  @bo.send(Server.invitations.accept(id))
-  id
-}
+// Each of these four takes a pair one step further than the last, and returns the settlement's id.
+pub fn Pair.agree(self) -> Text { agreed(@ann, @work, @bo) }
 
-// Ann names the price. Returns the settlement's id.
+// Ann names the price.
 pub fn priced(pair: Pair, price: Price = 12.50) -> Text {
   id = pair.agree()
   pair.ann.send(Server.moves.name_price(id, price))
   id
 }
 
-// Of 8 volumes, Ann has 1–3. She has named €40, and Bo has chosen to sell.
-pub fn handover(bo_has: List<Int> = [4, 5, 6, 7, 8]) -> (Pair, Text) {
-  work = glossary()
-  pair = Pair { work, ann: owner_of("ann", work, [1, 2, 3]), bo: owner_of("bo", work, bo_has) }
+// The price is €40, and Bo chooses to sell.
+pub fn chosen(pair: Pair) -> Text {
   id = priced(pair, price: 40)
   pair.bo.send(Server.moves.choose(id, :sell))
+  id
+}
+
+// Bo asks for help.
+pub fn disputed(pair: Pair) -> Text {
+  id = chosen(pair)
+  pair.bo.send(Server.referrals.ask(id, "She hasn't paid."))
+  id
+}
+
+// A new `glossary_pair` whose handover has begun, and their settlement's id.
+pub fn handover() -> (Pair, Text) {
+  pair = glossary_pair()
+  id = chosen(pair)
   (pair, id)
 }
 
-// Bo sells volumes 5 and 6 for €80, and asks for help. Returns the settlement's id.
-pub fn disputed(pair: Pair) -> Text {
-  id = priced(pair, price: 40)
-  pair.bo.send(Server.moves.choose(id, :sell))
-  pair.bo.send(Server.referrals.ask(id, "She hasn't paid."))
-  id
+// Confirms whichever is theirs to confirm.
+pub fn confirm(party: TestClient, id: Str) {
+  shown = party.send(Server.settlements.one(id))
+  if shown.seat == shown.deal?.buyer {
+    party.send(Server.moves.confirm_volumes(id))
+  } else {
+    party.send(Server.moves.confirm_payment(id))
+  }
 }
 
 // The chooser sells, and both confirm.
@@ -185,10 +201,14 @@ pub fn outcome_of(party: TestClient, id: Str) -> Outcome? {
   party.send(Server.settlements.one(id)).ending?.outcome
 }
 
-pub fn status_of(party: TestClient) -> Text { party.send(Server.settlements.mine())[0].status }
-
-// Returns the statuses on their first screen, and then those in their list.
+// Their statuses as the server sends them, oldest first, with "! " before any that's their turn.
 pub fn statuses(party: TestClient) -> List<Text> {
+  party.send(Server.settlements.mine())
+    .map(it => if it.is_turn { "! {it.status}" } else { copy it.status })
+}
+
+// The statuses that the page shows them: those on the first screen, and then those in their list.
+pub fn badges(party: TestClient) -> List<Text> {
   tab = party.open_tab("/")
   first_screen = tab.texts(css(".your-move .badge"))
   tab.visit("/settlements")

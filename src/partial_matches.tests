@@ -6,8 +6,8 @@ import ../share/sale { Sale }
 import ./account { joined_as, signed_in }
 import ./catalog { Details }
 import ./helpers {
-  Circle, agreed, cancel_as_admin, cataloged, circle, glossary, invite, listed, listing_of, mail_to,
-  nobody, owner_of, pairing, prospect, recount, sell, shelve,
+  Circle, Pair, agreed, cancel_as_admin, cataloged, circle, glossary, glossary_pair, invite, listed,
+  listing_of, mail_to, nobody, owner_of, priced, prospect, recount, sell, shelve, switch_account,
 }
 import ./invitations
 import ./main { play }
@@ -15,7 +15,6 @@ import ./referrals
 import ./shelves
 import ./board
 import ./messages
-import ./people
 import ./moves
 import ./settlements
 
@@ -106,10 +105,8 @@ test "a cancellation after the volumes came moves just those that were sold" {
 
 test "the catalog can fall below the agreed number of volumes, and the sale goes on as agreed" {
   play(() => {
-    work = glossary()
-    (ann, bo) = (owner_of("ann", work, [1, 2, 3]), owner_of("bo", work, [3, 4, 5, 6]))
-    id = agreed(ann, work, bo)
-    ann.send(Server.moves.name_price(id, 40))
+    pair = glossary_pair(bo_has: [3, 4, 5, 6])
+    (Pair { work, ann, bo }, id) = (pair, priced(pair, price: 40))
     expect recount(work, 5) fails e
       and e.message == "Someone has listed a volume with a higher number."
     recount(work, 6)
@@ -297,8 +294,7 @@ test "a finisher is free to settle, and goes by today's catalog" {
         []
       }
       2 => {
-        signed_in("admin")
-          .send(Server.people.set_disabled(pairing(ann, work, "cy").partner_id, true))
+        switch_account("cy", is_disabled: true)
         []
       }
       else => {

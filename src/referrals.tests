@@ -6,7 +6,7 @@ import ./account { joined, signed_in }
 import ./catalog { Details }
 import ./helpers {
   Pair, cancel_as_admin, disputed, invite, last_move, listing_of, matched_pair, outcome_of,
-  owner_of, pairing, priced, record, shelve,
+  owner_of, pairing, priced, record, shelve, switch_account,
 }
 import ./invitations
 import ./main { play }
@@ -222,7 +222,7 @@ test "a librarian can't lock their partner out of a settlement, but can disable 
     expect pair.ann.send(Server.settlements.one(id)).moves.has(:choose) == is_priced
     librarian.send(Server.people.set_disabled(pairing(librarian, pair.work, "bo").partner_id, true))
 
-    signed_in("admin").send(Server.people.set_disabled(ann_id, true))
+    switch_account("ann", is_disabled: true)
     librarian.send(Server.people.set_disabled(ann_id, false))
     if is_priced { return }
     librarian.send(Server.moves.call_off(id))

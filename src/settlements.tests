@@ -4,6 +4,7 @@ import ./account { joined, joined_as, signed_in }
 import ./catalog { Details }
 import ./helpers {
   Pair, cancel_as_admin, disputed, invite, mail_to, matched_pair, owner_of, priced, revise, shelve,
+  statuses,
 }
 import ./invitations
 import ./main { play }
@@ -11,11 +12,6 @@ import ./moves
 import ./referrals
 
 with scenarios
-
-fn statuses(party: TestClient) -> List<Text> {
-  party.send(Server.settlements.mine())
-    .map(it => if it.is_turn { "! {it.status}" } else { copy it.status })
-}
 
 test "each party is told where it stands, and whether it's their turn" {
   play(() => {

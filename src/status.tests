@@ -1,7 +1,7 @@
 // What a party is told to do next, by mail, in their list and on their first screen.
 import test_tabs { css }
 import server/scenarios
-import ./helpers { Pair, handover, mail_after, statuses }
+import ./helpers { Pair, badges, handover, mail_after }
 import ./main { play }
 import ./moves
 
@@ -17,14 +17,14 @@ test "nobody is told to send what their partner has confirmed, until that's take
     link = "https://app.example/settlements/{id}"
     expect mail_after("ann", () => bo.send(Server.moves.confirm_payment(id)))
       == ["Glossary, with bo | {paid}. |  | {link}"]
-    expect statuses(ann) == [paid, paid]
+    expect badges(ann) == [paid, paid]
 
     bo.send(Server.moves.take_back(id))
-    expect statuses(ann) == [pay, pay]
+    expect badges(ann) == [pay, pay]
 
     expect mail_after("bo", () => ann.send(Server.moves.confirm_volumes(id)))
       == ["Glossary, with ann | {delivered}. |  | {link}"]
-    expect statuses(bo) == [delivered, delivered]
+    expect badges(bo) == [delivered, delivered]
   })
 }
 

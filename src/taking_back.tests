@@ -6,7 +6,8 @@ import server/scenarios {
 }
 import ./account { joined, signed_in }
 import ./helpers {
-  Pair, cancel_as_admin, handover, last_move, listing_of, mail_to, outcome_of, record, status_of,
+  Pair, cancel_as_admin, chosen, confirm, glossary_pair, handover, last_move, listing_of, mail_to,
+  outcome_of, record, statuses,
 }
 import ./main { play }
 import ./moves
@@ -15,16 +16,6 @@ import ./settlements
 import ./board
 
 with scenarios
-
-// Confirms whichever is theirs to confirm.
-fn confirm(party: TestClient, id: Str) {
-  shown = party.send(Server.settlements.one(id))
-  if shown.seat == shown.deal?.buyer {
-    party.send(Server.moves.confirm_volumes(id))
-  } else {
-    party.send(Server.moves.confirm_payment(id))
-  }
-}
 
 // Returns why their attempt is refused.
 fn refusal(member: TestClient, id: Str) -> Text {
@@ -37,11 +28,10 @@ test "a confirmation that was taken back doesn't count toward the sale, until it
   play(() => {
     (Pair { work, ann, bo }, id) = handover()
     ann.send(Server.moves.confirm_volumes(id))
-    expect status_of(ann) == "Waiting for their confirmation"
+    expect statuses(ann) == ["Waiting for their confirmation"]
     wait(1h)
     ann.send(Server.moves.take_back(id))
-    expect status_of(ann) == "Pay, and confirm the volumes"
-    expect ann.send(Server.settlements.mine())[0].is_turn
+    expect statuses(ann) == ["! Pay, and confirm the volumes"]
 
     bo.send(Server.moves.confirm_payment(id))
     expect listing_of(ann, work).volumes == [1, 2, 3]
@@ -299,7 +289,8 @@ test "an open question closes when the partner's confirmation makes it untrue" w
 test "a request stays open, and the librarian sees the taking back and cancels by it"
     with test_tabs {
   play(() => {
-    (Pair { work, ann, bo }, id) = handover(bo_has: [3, 4, 5, 6])
+    pair = glossary_pair(bo_has: [3, 4, 5, 6])
+    (Pair { work, ann, bo }, id) = (pair, chosen(pair))
     confirm(ann, id)
     ann.send(Server.referrals.ask(id, "One is missing."))
     ann.send(Server.moves.take_back(id))

@@ -11,7 +11,7 @@ import server/scenarios { wait }
 import ./account { signed_in }
 import ./catalog { Details }
 import ./helpers {
-  Pair, cancel_as_admin, disputed, listing_of, matched_pair, outcome_of, record, revise,
+  Pair, cancel_as_admin, disputed, listing_of, matched_pair, outcome_of, record, revise, statuses,
 }
 import ./invitations
 import ./main { play, play_on }
@@ -165,8 +165,7 @@ test "a confirmation that the last release saved is in the Record as it was, and
     tab.click("Take it back")
     expect record(tab)[4..]
       == ["You received the volumes.", "You took back the confirmation of the volumes."]
-    summary = copy ann.send(Server.settlements.mine())[0]
-    expect summary.is_turn and summary.status == "Pay, and confirm the volumes"
+    expect statuses(ann) == ["! Pay, and confirm the volumes"]
   })
 }
 
