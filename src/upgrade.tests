@@ -1,11 +1,6 @@
-// Starts the server on the files in old_store/, which a scene saved with the types in saved/0002.
+// What earlier releases left behind: their data, which still opens, and their open tabs.
 //
-// They have four works of 6 volumes, each in the edition "2nd, 1989". Ann has 1–4 of each and Bo
-// has 4–6, and she has invited him to settle each. A work's title says how far that got:
-// - Invited: he hasn't answered.
-// - Priced: he accepted, and she named €40.
-// - Delivered: he then sold, she confirmed the volumes, and he asked for help.
-// - Canceled: the admin then canceled it.
+// A scene saved each old store, on Monday at 09:00. Its number is that of its types in saved/.
 import test_tabs { css }
 import server/scenarios { wait }
 import ./account { signed_in }
@@ -22,13 +17,29 @@ import ./settlements
 
 with scenarios
 
-const first_file: [u8] = embed "old_store/state.0"
-const second_file: [u8] = embed "old_store/state.1"
+// Starts the server on an old store, once it's this old. By the default age its calls' idempotency
+// keys have expired, which matters since each scene uses the same.
+fn play_on_store(store: [(Str, [u8])], age: Duration = 120h, scene: fn()) {
+  [(_, first), (_, second)] = store else panic("a store has two files")
+  play_on([("data/state.0", first), ("data/state.1", second)], () => {
+    wait(age)
+    scene()
+  })
+}
+
+// ## Before an invitation saved its title or shared addresses
+
+// It has four works of 6 volumes, each in the edition "2nd, 1989". Ann has 1–4 of each and Bo has
+// 4–6, and she has invited him to settle each. A work's title says how far that got:
+// - Invited: he hasn't answered.
+// - Priced: he accepted, and she named €40.
+// - Delivered: he then sold, she confirmed the volumes, and he asked for help.
+// - Canceled: the admin then canceled it.
+const store_0002 = embed "old_store/"
 
 // Gives the scene the pair who are settling the work with this title, and their settlement's id.
-fn play_upgraded(title: Str, scene: fn(Pair, Str)) {
-  play_on([("data/state.0", first_file), ("data/state.1", second_file)], () => {
-    wait(120h)  // until after the files were saved
+fn play_old_settlement(title: Str, scene: fn(Pair, Str)) {
+  play_on_store(store_0002, () => {
     (ann, bo) = (signed_in("ann"), signed_in("bo"))
     listed = ann.send(Server.settlements.mine())
     found = listed.first_where(it => it.title == title) else panic("no work has that title")
@@ -37,7 +48,7 @@ fn play_upgraded(title: Str, scene: fn(Pair, Str)) {
 }
 
 test "an old settlement that has a price goes on to its sale" {
-  play_upgraded("Priced", (pair, id) => {
+  play_old_settlement("Priced", (pair, id) => {
     Pair { work, ann, bo } = pair
     expect bo.send(Server.settlements.one(id)).offer?.price == 40
     bo.send(Server.moves.choose(id, :sell))
@@ -51,7 +62,7 @@ test "an old settlement that has a price goes on to its sale" {
 
 test "an old settlement or invitation goes on showing the catalog's entry" with test_tabs {
   title = each("Invited", "Priced", "Canceled")
-  play_upgraded(title, (pair, id) => {
+  play_old_settlement(title, (pair, id) => {
     tab = pair.bo.open_tab("/settlements/{id}")
     expect tab.texts(css("h1, h1 + p")) == [title, "2nd, 1989"]
     revise(pair.work, was => Details { ..was, title: "Dialect Words", edition: "Reprint, 1961" })
@@ -65,7 +76,7 @@ test "an old settlement or invitation goes on showing the catalog's entry" with 
 
 test "an old settlement or invitation shows no address, and promises none" with test_tabs {
   title = each("Invited", "Priced", "Canceled")
-  play_upgraded(title, (pair, id) => {
+  play_old_settlement(title, (pair, id) => {
     bo = pair.bo.open_tab("/settlements/{id}")
     expect bo.count(css(".disclosure")) == 0
     if title == "Invited" { bo.click("Accept") }
@@ -76,7 +87,7 @@ test "an old settlement or invitation shows no address, and promises none" with 
 }
 
 test "an old cancellation moves no shelf, though the buyer had confirmed" with test_tabs {
-  play_upgraded("Canceled", (pair, id) => {
+  play_old_settlement("Canceled", (pair, id) => {
     expect listing_of(pair.ann, pair.work).volumes == [1, 2, 3, 4]
     expect listing_of(pair.bo, pair.work).volumes == [4, 5, 6]
     expect pair.bo.open_tab("/settlements/{id}")
@@ -86,7 +97,7 @@ test "an old cancellation moves no shelf, though the buyer had confirmed" with t
 }
 
 test "an old settlement that's canceled now moves the shelves, as a new one does" {
-  play_upgraded("Delivered", (pair, id) => {
+  play_old_settlement("Delivered", (pair, id) => {
     cancel_as_admin(id)
     expect listing_of(pair.ann, pair.work).volumes == [1, 2, 3, 4, 5, 6]
     expect listing_of(pair.bo, pair.work).volumes == [4]
@@ -94,22 +105,19 @@ test "an old settlement that's canceled now moves the shelves, as a new one does
 }
 
 test "an old confirmation gets no new 48 hours from the upgrade" {
-  play_upgraded("Delivered", (pair, id) => {
+  play_old_settlement("Delivered", (pair, id) => {
     expect pair.ann.send(Server.moves.take_back(id)) fails e and e.message.contains("too late")
   })
 }
 
 // ## Before partial matches
 
-// A scene saved these with the types in saved/0003. Of a work's 8 volumes, Ann has 1–3, Bo has 3–6
-// and Flo has 4–8. Ann has named €40 in a settlement with Flo, who hasn't chosen.
-const later_first_file: [u8] = embed "old_store_0003/state.0"
-const later_second_file: [u8] = embed "old_store_0003/state.1"
+// Of a work's 8 volumes, Ann has 1–3, Bo has 3–6 and Flo has 4–8. Ann has named €40 in a settlement
+// with Flo, who hasn't chosen.
+const store_0003 = embed "old_store_0003/"
 
 test "a settlement from before partial matches goes on to a complete set" with test_tabs {
-  play_on([("data/state.0", later_first_file), ("data/state.1", later_second_file)], () => {
-    // until the saved calls' idempotency keys have expired, since each scene uses the same
-    wait(120h)
+  play_on_store(store_0003, () => {
     (ann, flo) = (signed_in("ann"), signed_in("flo"))
     summary = copy ann.send(Server.settlements.mine())[0]
     tab = flo.open_tab("/settlements/{summary.id}")
@@ -127,28 +135,15 @@ test "a settlement from before partial matches goes on to a complete set" with t
   })
 }
 
-// Stet has a page reload if a name that it expects in a result has gone.
-test "a page from before partial matches can't read a settlement, whose gaps it wouldn't show" {
-  play(() => {
-    pair = matched_pair()
-    reply = pair.bo.post_call(Server.settlements.one(pair.agree()))
-    expect reply.int_at("agreed_count") == 6
-    expect reply.body.split_text("\"volume_count\"").list().size == 2  // The one is the catalog's.
-    expect reply.int_at("cataloged.volume_count") == 6
-  })
-}
-
 // ## Before a confirmation could be taken back
 
-// A scene saved these with the types in saved/0004, on Monday at 09:00. Of a work's 8 volumes, Bo
-// has sold Ann 4–8 for €200. She has confirmed the volumes, and he hasn't confirmed the payment.
-const confirmed_first_file: [u8] = embed "old_store_0004/state.0"
-const confirmed_second_file: [u8] = embed "old_store_0004/state.1"
+// Of a work's 8 volumes, Bo has sold Ann 4–8 for €200. She has confirmed the volumes, and he hasn't
+// confirmed the payment.
+const store_0004 = embed "old_store_0004/"
 
-test "a confirmation that the last release saved is in the Record as it was, and can be taken back"
+test "a confirmation from before taking back is in the Record as it was, and can be taken back"
     with test_tabs {
-  play_on([("data/state.0", confirmed_first_file), ("data/state.1", confirmed_second_file)], () => {
-    wait(1h)
+  play_on_store(store_0004, age: 1h, () => {
     ann = signed_in("ann")
     tab = ann.open_tab("/settlements/{ann.send(Server.settlements.mine())[0].id}")
     expect record(tab) == [
@@ -169,43 +164,15 @@ test "a confirmation that the last release saved is in the Record as it was, and
   })
 }
 
-test "a page from before taking back can't read a settlement, whose Record it would cut short" {
-  play(() => {
-    pair = matched_pair()
-    id = disputed(pair)
-    pair.ann.send(Server.moves.confirm_volumes(id))
-    reply = pair.bo.post_call(Server.settlements.one(id))
-    expect reply.contains("volumes_confirmed_at") and not reply.contains("volumes_came_at")
-  })
-}
-
-// ## Before a party was told that their partner had left
-
-test "a page from before that can't read a settlement, whose warning it wouldn't show" {
-  play(() => {
-    pair = matched_pair()
-    reply = pair.bo.post_call(Server.settlements.one(disputed(pair)))
-    expect reply.contains("choose_by") and not reply.contains("answer_by")
-  })
-}
-
 // ## Before a sale cleared the buyer's Condition, or punctuation was ignored in the catalog
 
-// A scene saved these with the types in saved/0005. The English Dialect Dictionary is there twice:
-// Cy owns it as "1898–1905", and Di as "1898-1905". Bo has sold Ann 4–6 of the Glossary, which he
-// had as "Water damage", and she has 1–6 as "Mint, unopened".
-const twins_first_file: [u8] = embed "old_store_0005/state.0"
-const twins_second_file: [u8] = embed "old_store_0005/state.1"
-
-fn play_on_twins(scene: fn()) {
-  play_on([("data/state.0", twins_first_file), ("data/state.1", twins_second_file)], () => {
-    wait(120h)  // until the saved calls' idempotency keys have expired
-    scene()
-  })
-}
+// The English Dialect Dictionary is there twice: Cy owns it as "1898–1905", and Di as "1898-1905".
+// Bo has sold Ann 4–6 of the Glossary, which he had as "Water damage", and she has 1–6 as "Mint,
+// unopened".
+const store_0005 = embed "old_store_0005/"
 
 test "twins that are already saved keep their owners, and either can be edited" {
-  play_on_twins(() => {
+  play_on_store(store_0005, () => {
     (name, years) = each(("cy", "1898–1905"), ("di", "1898-1905"))
     owner = signed_in(name)
     work = copy owner.send(Server.shelves.mine())[0].work
@@ -222,11 +189,42 @@ test "twins that are already saved keep their owners, and either can be edited" 
 }
 
 test "a shelf that an earlier release moved keeps its Condition" {
-  play_on_twins(() => {
+  play_on_store(store_0005, () => {
     ann = signed_in("ann")
     sale = ann.send(Server.settlements.one(ann.send(Server.settlements.mine())[0].id))
     expect not sale.needs_description
     listing = copy ann.send(Server.shelves.mine())[0].listing
     expect listing.volumes == [1, 2, 3, 4, 5, 6] and listing.condition == "Mint, unopened"
+  })
+}
+
+// ## Old tabs
+
+// Stet has a page reload if a name that it expects in a result has gone.
+test "a page from before partial matches can't read a settlement, whose gaps it wouldn't show" {
+  play(() => {
+    pair = matched_pair()
+    reply = pair.bo.post_call(Server.settlements.one(pair.agree()))
+    expect reply.int_at("agreed_count") == 6
+    expect reply.body.split_text("\"volume_count\"").list().size == 2  // The one is the catalog's.
+    expect reply.int_at("cataloged.volume_count") == 6
+  })
+}
+
+test "a page from before taking back can't read a settlement, whose Record it would cut short" {
+  play(() => {
+    pair = matched_pair()
+    id = disputed(pair)
+    pair.ann.send(Server.moves.confirm_volumes(id))
+    reply = pair.bo.post_call(Server.settlements.one(id))
+    expect reply.contains("volumes_confirmed_at") and not reply.contains("volumes_came_at")
+  })
+}
+
+test "a page from before a partner's leaving was shown can't read a settlement" {
+  play(() => {
+    pair = matched_pair()
+    reply = pair.bo.post_call(Server.settlements.one(disputed(pair)))
+    expect reply.contains("choose_by") and not reply.contains("answer_by")
   })
 }
