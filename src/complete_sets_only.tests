@@ -4,7 +4,8 @@ import tasks
 import test_tabs { css }
 import server/scenarios { TestClient, kill, start }
 import ./helpers {
-  Circle, agreed, circle, invite, listed, listing_of, nobody, owner_of, sell, statuses,
+  Circle, Pair, agreed, circle, glossary_pair, invite, listed, listing_of, nobody, owner_of, sell,
+  statuses,
 }
 import ./invitations
 import ./main { play }
@@ -116,4 +117,21 @@ test "an acceptance that arrives as it's turned on either comes first or is refu
         and shown.obstacle == :complete_sets_only(:namer)
     }
   })
+}
+
+test "if both have it on, an invitation names the one who is invited, and then the other" {
+  play(() => {
+    Pair { work, ann, bo } = glossary_pair(bo_has: [4, 5, 6])
+    id = invite(ann, work, "bo")
+    turn(ann, true)
+    turn(bo, true)
+    expect is_told(ann, id, "bo wants") and is_told(bo, id, "you want")
+    turn(bo, false)
+    expect is_told(ann, id, "you want") and is_told(bo, id, "ann wants")
+  })
+}
+
+fn is_told(party: TestClient, id: Str, who_wants: Str) -> Bool {
+  party.open_tab("/settlements/{id}")
+    .has_text(css(".panel .alert"), "and {who_wants} complete sets only.")
 }

@@ -1,15 +1,19 @@
 // A settlement whose other party has been disabled.
 import test_tabs { BrowserTab, css }
 import server/scenarios { checkpoint, set_peer, wait }
-import ./account { joined }
+import ./account { joined, signed_in }
 import ./catalog { Details }
 import ./helpers {
-  Pair, agreed, badges, cataloged, chosen, confirm, glossary, glossary_pair, handover, invite,
-  mail_after, mail_to, owner_of, priced, sell, shelve, statuses, switch_account,
+  Pair, agreed, badges, cancel_as_admin, cataloged, chosen, confirm, glossary, glossary_pair,
+  handover, invite, listing_of, mail_after, mail_to, owner_of, priced, sell, shelve, statuses,
+  switch_account,
 }
 import ./main { play }
 import ./moves
 import ./settlements
+import ./messages
+import ./referrals
+import ./shelves
 
 with scenarios, test_tabs
 
@@ -135,5 +139,52 @@ test "each of a leaver's partners is mailed about their own settlement" {
     (name, id) = if each(true, false) { ("ann", first) } else { ("cy", second) }
     mails = mail_after(name, () => switch_account("bo", is_disabled: true))
     expect mails.size == 1 and mails[0].ends_with("/settlements/{id}")
+  })
+}
+
+test "an invitation from someone who has left can be declined, but not accepted until he's back" {
+  play(() => {
+    Pair { work, ann, bo } = glossary_pair()
+    id = invite(bo, work, "ann")
+    expect mail_after("ann", () => switch_account("bo", is_disabled: true)).is_empty()
+    tab = ann.open_tab("/settlements/{id}")
+    expect tab.texts(css(".alert")) == ["bo has left the board."]
+    expect tab.is_visible("Decline") and not tab.is_visible("Accept")
+    expect badges(ann) == [left] and ann.open_tab("/").count(css(".your-move")) == 0
+
+    switch_account("bo", is_disabled: false)
+    tab.reload()
+    expect tab.is_visible("Accept")
+    expect badges(ann) == ["Answer the invitation", "Answer the invitation"]
+  })
+}
+
+test "a librarian cancels for someone whose partner has left, and he's never mailed of it" {
+  play(() => {
+    (Pair { work, ann, .. }, id) = handover()
+    ann.send(Server.moves.confirm_volumes(id))
+    wait(10s)
+    since = checkpoint()
+    switch_account("bo", is_disabled: true)
+    ann.send(Server.messages.send(id, "Where do I pay?"))
+    ann.send(Server.referrals.ask(id, "He has left."))
+    tab = ann.open_tab("/settlements/{id}")
+    expect warnings(tab).size == 1
+
+    mails = mail_after("ann", () => cancel_as_admin(id))
+    expect mails.size == 1 and mails[0].contains("| Canceled by a librarian. |")
+    expect badges(ann) == ["Canceled by a librarian"] and warnings(tab).is_empty()
+    expect listing_of(ann, work).volumes == [1, 2, 3, 4, 5, 6, 7, 8]
+    tab.close()
+
+    wait(1h)
+    switch_account("bo", is_disabled: false)
+    bo = signed_in("bo")
+    expect bo.send(Server.shelves.mine()).is_empty()
+    bos = bo.open_tab("/settlements/{id}")
+    expect bos.texts(css(".message p")) == ["Where do I pay?"]
+    bos.close()
+    wait(24h)
+    expect mail_to("bo", since).is_empty()
   })
 }

@@ -212,7 +212,9 @@ pub fn badges(party: TestClient) -> List<Text> {
   tab = party.open_tab("/")
   first_screen = tab.texts(css(".your-move .badge"))
   tab.visit("/settlements")
-  first_screen + tab.texts(css("tbody .badge"))
+  in_list = tab.texts(css("tbody .badge"))
+  tab.close()
+  first_screen + in_list
 }
 
 pub fn record(tab: BrowserTab) -> List<Text> { tab.texts(css(".record span")) }

@@ -5,8 +5,8 @@ import server/scenarios { TestClient, move_clock, wait }
 import ./account { joined, signed_in }
 import ./catalog { Details }
 import ./helpers {
-  Pair, cancel_as_admin, disputed, invite, last_move, listing_of, matched_pair, outcome_of,
-  owner_of, pairing, priced, record, shelve, switch_account,
+  Pair, agreed, cancel_as_admin, disputed, glossary_pair, invite, last_move, listing_of,
+  matched_pair, outcome_of, owner_of, pairing, priced, record, shelve, switch_account,
 }
 import ./invitations
 import ./main { play }
@@ -249,5 +249,33 @@ test "a librarian can't change which edition they're buying or selling, but anot
       and e.message == "You're settling this work, so another librarian has to change it."
     expect pair.ann.send(Server.settlements.one(id)).cataloged.edition == "Wright, 1898–1905"
     _ = signed_in("admin").send(Server.catalog.update(pair.work, reprint))
+  })
+}
+
+test "a librarian has the oldest request first, and sees a price but can't answer it"
+    with test_tabs {
+  play(() => {
+    pair = glossary_pair()
+    (cy, di) = (owner_of("cy", pair.work, [1, 2, 3]), owner_of("di", pair.work, [4, 5, 6, 7, 8]))
+    (anns, dis) = (priced(pair, price: 40), agreed(cy, pair.work, di))
+    cy.send(Server.moves.name_price(dis, 10))
+    di.send(Server.referrals.ask(dis, "Too cheap"))
+    wait(1h)
+    pair.ann.send(Server.referrals.ask(anns, "No answer"))
+
+    desk = signed_in("admin").open_tab("/requests")
+    expect desk.texts(css(".parties"))
+      == ["From di, who is settling with cy", "From ann, who is settling with bo"]
+    expect desk.texts(css("nav .badge")) == ["2"]
+    desk.visit("/settlements/{anns}")
+    expect desk.texts(css(".panel > *")) == [
+      "ann has named €40.00 a volume, and bo has yet to choose",
+      "ann may close the settlement from Mar 15, 2027, 9:00 AM.",
+    ]
+    expect desk.count(css(".panel button")) == 0
+
+    cancel_as_admin(dis)
+    desk.visit("/requests")
+    expect desk.texts(css(".parties")) == ["From ann, who is settling with bo"]
   })
 }

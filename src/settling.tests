@@ -4,7 +4,8 @@ import server/scenarios { becomes_true, wait }
 import ./account { joined_as }
 import ./catalog { Details }
 import ./helpers {
-  Pair, cataloged, invite, matched_pair, owner_of, priced, prospect, record, revise, shelve,
+  Pair, cataloged, glossary_pair, invite, matched_pair, owner_of, priced, prospect, record, revise,
+  shelve,
 }
 import ./invitations
 import ./main { play }
@@ -234,5 +235,35 @@ test "the longest work fits a phone, and its dearest sale adds up" {
     expect bo.texts(css(".total")) == ["You pay €19,900,000.00", "You receive €100,000.00"]
     expect bo.has_text(css(".selling"), "You send volume 200 to ann, and keep no volumes.")
     expect not bo.overflows_horizontally(css("main"))
+  })
+}
+
+test "a sale in francs goes on after each question that's turned down" {
+  play(() => {
+    pair = glossary_pair()
+    ann = pair.ann.open_tab("/works/{pair.work}")
+    ann.click("Invite bo")
+    ann.type("Currency", "Swiss francs")
+    ann.click("Send the invitation")
+    id = copy pair.bo.send(Server.settlements.mine())[0].id
+    pair.bo.send(Server.invitations.accept(id))
+
+    ann.reload()
+    ann.click("Call it off")
+    ann.click("Go on with it")
+    ann.type("Price per volume", "12,50")
+    ann.click("Name this price")
+    expect ann.texts(css("dialog"))[0].contains("You'll either receive CHF 37.50 or pay CHF 62.50.")
+    ann.click("Name it")
+    pair.bo.send(Server.moves.choose(id, :sell))
+
+    ann.reload()
+    ann.click("The volumes have come")
+    ann.click("Not yet")
+    wait(5s)
+    expect ann.texts(css(".exchange .badge")) == ["Not received yet", "Not received yet"]
+    expect record(ann).size == 4
+    ann.visit("/settlements")
+    expect ann.texts(css("tbody td"))[3] == "CHF 62.50"
   })
 }

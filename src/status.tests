@@ -1,9 +1,10 @@
 // What a party is told to do next, by mail, in their list and on their first screen.
 import test_tabs { css }
-import server/scenarios
-import ./helpers { Pair, badges, handover, mail_after }
+import server/scenarios { checkpoint, last_as_reply, wait }
+import ./helpers { Pair, badges, glossary_pair, handover, invite, mail_after, mail_to, priced }
 import ./main { play }
 import ./moves
+import ./invitations
 
 with scenarios, test_tabs
 
@@ -50,6 +51,44 @@ test "the longest statuses fit a phone" {
       expect tab.has_text(css(holder), status)
       expect not tab.overflows_horizontally(css(holder))
       expect not tab.overflows_horizontally(css("main"))
+    }
+  })
+}
+
+// Returns the subject of the one mail that `end` brings, which has to be to this person.
+fn only_subject(name: Str, end: fn()) -> Text {
+  wait(10s)
+  since = checkpoint()
+  end()
+  expect mail_to(name, since).size == 1 and since.outgoing_calls("MAIL").size == 1
+  last_as_reply(since.outgoing_calls("MAIL")).header("subject")
+}
+
+test "each ending with no sale is mailed to the other party, and listed for both" {
+  play(() => {
+    pair = glossary_pair()
+    Pair { work, ann, bo } = pair
+    declined = invite(ann, work, "bo")
+    expect only_subject("ann", () => bo.send(Server.invitations.decline(declined)))
+      == "Your settlement: Declined"
+    withdrawn = invite(ann, work, "bo")
+    expect only_subject("bo", () => ann.send(Server.invitations.withdraw(withdrawn)))
+      == "Your settlement: Withdrawn"
+    called_off = pair.agree()
+    expect only_subject("ann", () => bo.send(Server.moves.call_off(called_off)))
+      == "Your settlement: Called off"
+    unanswered = priced(pair, price: 40)
+    wait(336h)
+    expect only_subject("bo", () => ann.send(Server.moves.close_unanswered(unanswered)))
+      == "Your settlement: Closed unanswered"
+
+    for party in [copy ann, copy bo] {
+      expect badges(party) == ["Closed unanswered", "Called off", "Withdrawn", "Declined"]
+    }
+
+    for id in [declined, withdrawn, called_off, unanswered] {
+      expect bo.open_tab("/settlements/{id}")
+        .is_visible("Both shelves were left as they were listed.")
     }
   })
 }
