@@ -39,54 +39,22 @@ fn broken_rule(
   tx.broken_rule.map(rule => "{rule}")
 }
 
-test "only a librarian can set someone else's name" {
-  expect broken_rule(State {}, "ann", db => db.names.put("ann", "Ann")) is none
-  expect broken_rule(State {}, "bo", librarian, db => db.names.put("ann", "Ann")) is none
-  expect broken_rule(State {}, "bo", db => db.names.put("ann", "Ann"))
-    == "only a librarian can set someone else's name"
-}
-
-test "only a librarian takes someone off the board" {
-  expect broken_rule(State {}, "lib", librarian, db => db.departures.put("ann", start)) is none
-  expect broken_rule(State {}, "bo", db => db.departures.put("ann", start))
-    == "only a librarian takes someone off the board"
-}
-
-test "only librarians change the catalog" {
-  rule = "only librarians change the catalog"
-  expect broken_rule(cataloged(), "lib", librarian, db => db.works.put("w", work_of(5))) is none
-  expect broken_rule(cataloged(), "ann", db => db.works.put(each("w", "x"), work_of(5))) == rule
-  expect broken_rule(cataloged(), "ann", db => db.works.remove("w")) == rule
-}
-
-test "only its owner or its settlement changes a holding" {
-  rule = "only its owner or its settlement changes a holding"
-  expect broken_rule(cataloged(), "ann", db => shelve(edit db, "ann", [1])) is none
-  expect broken_rule(cataloged(), "bo", db => shelve(edit db, each("ann", "cy"), [1])) == rule
-  expect broken_rule(cataloged(), "lib", librarian, db => db.holdings.remove(("w", "ann"))) == rule
-}
-
-test "a holding has volumes of a cataloged work" {
-  rule = "a holding has volumes of a cataloged work"
-  expect broken_rule(cataloged(), "ann", db => shelve(edit db, "ann", [])) == rule
-  expect broken_rule(cataloged(), "ann", db => shelve(edit db, "ann", [1, each(0, 5)])) == rule
-  expect broken_rule(cataloged(), "ann", db => shelve(edit db, "ann", [1], work_id: "x")) == rule
-}
-
-test "a listed volume stays in the catalog" {
-  rule = "a listed volume stays in the catalog"
-  expect broken_rule(cataloged(), "lib", librarian, db => db.works.put("w", work_of(3))) == rule
-  expect broken_rule(cataloged(), "lib", librarian, db => db.works.remove("w")) == rule
-}
-
-// ## Settlements
-
 // Ann and Bo's settlement "s" has reached this stage.
 fn settling(stage: Stage) -> State {
   var sample = cataloged()
   put(edit sample, "s", settlement_at(stage))
   if settlement_at(stage).is_under_way() { bind_holdings(edit sample, "s") }
   sample
+}
+
+// The same as `settling`, but Bo has only volumes 2 and 3, so that 4 is a gap.
+fn settling_partly(stage: Stage) -> (State, Settlement) {
+  var sample = cataloged(), saved = settlement_at(stage)
+  saved.terms.chooser.listing.volumes = [2, 3]
+  shelve(edit sample, "bo", [2, 3])
+  put(edit sample, "s", saved)
+  if saved.is_under_way() { bind_holdings(edit sample, "s") }
+  (sample, saved)
 }
 
 fn put(edit db: State, id: Str, saved: Settlement) { db.settlements.put(id, Private(id, saved)) }
@@ -112,8 +80,77 @@ fn broken_by(
   })
 }
 
+// Bo is about to buy volume 1, but another release has saved rows that this one couldn't have.
+fn damaged(damage: fn(edit Settlement)) -> (State, Settlement) {
+  var sample = cataloged(), saved = settlement_at(:handover)
+  damage(edit saved)
+  shelve(edit sample, "ann", saved.terms.namer.listing.volumes)
+  bind_holdings(edit sample, "s")
+  put(edit sample, "s", saved)
+  (sample, saved)
+}
+
 fn offer_of(price: sale.Price) -> Offer { Offer { price, at: start } }
 fn ending_of(outcome: Outcome) -> Ending { Ending { outcome, at: start } }
+
+const anns_referral = Referral { by: :namer, reason: "No answer", at: start }
+
+// ## Accounts
+
+test "only a librarian can set someone else's name" {
+  expect broken_rule(State {}, "ann", db => db.names.put("ann", "Ann")) is none
+  expect broken_rule(State {}, "bo", librarian, db => db.names.put("ann", "Ann")) is none
+  expect broken_rule(State {}, "bo", db => db.names.put("ann", "Ann"))
+    == "only a librarian can set someone else's name"
+}
+
+test "only a librarian takes someone off the board" {
+  expect broken_rule(State {}, "lib", librarian, db => db.departures.put("ann", start)) is none
+  expect broken_rule(State {}, "bo", db => db.departures.put("ann", start))
+    == "only a librarian takes someone off the board"
+}
+
+test "nobody disables their own partner" {
+  (user_id, stage) = (each("ann", "lib"), each(Stage.all))
+  rule = broken_rule(settling(stage), user_id, librarian, db => db.departures.put("bo", start))
+  is_partner = user_id == "ann" and stage is not (:invited | :ended)
+  expect rule == if is_partner { some("nobody disables their own partner") } else { none }
+}
+
+test "nobody turns complete sets only on or off for another" {
+  var before = State {}
+  before.complete_sets_only.put("ann", start)
+  user_id = each("ann", "lib")
+  expected = if user_id == "ann" {
+    none
+  } else {
+    some("nobody turns complete sets only on or off for another")
+  }
+
+  expect broken_rule(State {}, user_id, librarian, db => db.complete_sets_only.put("ann", start))
+    == expected
+  expect broken_rule(before, user_id, librarian, db => db.complete_sets_only.remove("ann"))
+    == expected
+}
+
+// ## The catalog
+
+test "only librarians change the catalog" {
+  rule = "only librarians change the catalog"
+  expect broken_rule(cataloged(), "lib", librarian, db => db.works.put("w", work_of(5))) is none
+  expect broken_rule(cataloged(), "ann", db => db.works.put(each("w", "x"), work_of(5))) == rule
+  expect broken_rule(cataloged(), "ann", db => db.works.remove("w")) == rule
+}
+
+test "nobody changes a work that they're settling" {
+  (user_id, stage) = (each("ann", "bo", "lib"), each(Stage.all))
+  reprint = Work { ..work_of(4), edition: "Reprint" }
+  rule = broken_rule(settling(stage), user_id, librarian, db => db.works.put("w", reprint))
+  is_party = user_id != "lib" and stage is not (:invited | :ended)
+  expect rule == if is_party { some("nobody changes a work that they're settling") } else { none }
+}
+
+// ## Sending an invitation
 
 test "a settlement begins as an invitation to a full or partial match" {
   rule = "a settlement begins as an invitation to a full or partial match"
@@ -138,23 +175,25 @@ test "an invitation has the title and edition that the work then has" {
     == "a settlement begins as an invitation to a full or partial match"
 }
 
-test "a settlement begins only on the edition that it showed" {
-  var before = settling(:invited)
-  before.works.put(
-    "w",
-    each(Work { ..work_of(4), title: "Words" }, Work { ..work_of(4), edition: "2nd" }),
-  )
-  expect broken_rule(before, "bo", db => {
-    put(edit db, "s", settlement_at(:pricing))
+test "no partial invitation is sent or accepted while either wants complete sets only" {
+  var (invited, saved) = settling_partly(:invited)
+  wisher = each("ann", "bo", "cy")
+  invited.complete_sets_only.put(wisher, start)
+  sending = broken_rule(invited, "ann", db => put(edit db, "t", saved))
+  accepting = broken_rule(invited, "bo", db => {
+    put(edit db, "s", Settlement { ..saved, agreed_at: start })
     bind_holdings(edit db, "s")
-  }) == "a settlement begins only on the edition that it showed"
+  })
+
+  if wisher == "cy" {
+    expect sending is none and accepting is none
+  } else {
+    expect sending == "no partial invitation is sent while either wants complete sets only"
+    expect accepting == "no partial settlement begins while either wants complete sets only"
+  }
 }
 
-test "a price never changes" {
-  rule = "a price never changes"
-  expect broken_by(each("ann", "bo"), :choosing, it => { it.offer = offer_of(31) }) == rule
-  expect broken_by("ann", :choosing, it => { it.offer = none }) == rule
-}
+// ## The record of a settlement
 
 test "what has happened stays on record" {
   rule = "what has happened stays on record"
@@ -176,10 +215,24 @@ test "the addresses that were shared stay on record" {
     == "what has happened stays on record"
 }
 
+// ## Accepting
+
 test "only the invited person accepts" {
   expect broken_by("bo", :invited, it => { it.agreed_at = start }) is none
   expect broken_by(each("ann", "cy"), :invited, it => { it.agreed_at = start })
     == "only the invited person accepts"
+}
+
+test "a settlement begins only on the edition that it showed" {
+  var before = settling(:invited)
+  before.works.put(
+    "w",
+    each(Work { ..work_of(4), title: "Words" }, Work { ..work_of(4), edition: "2nd" }),
+  )
+  expect broken_rule(before, "bo", db => {
+    put(edit db, "s", settlement_at(:pricing))
+    bind_holdings(edit db, "s")
+  }) == "a settlement begins only on the edition that it showed"
 }
 
 test "no settlement begins while a party is disabled" {
@@ -195,10 +248,18 @@ test "no settlement begins while a party is disabled" {
     == if disabled == "cy" { none } else { some("no settlement begins while a party is disabled") }
 }
 
+// ## The price and the choice
+
 test "only the namer names the price, once both agree" {
   expect broken_by("ann", :pricing, it => { it.offer = offer_of(30) }) is none
   expect broken_by(each("bo", "cy"), :pricing, it => { it.offer = offer_of(30) })
     == "only the namer names the price, once both agree"
+}
+
+test "a price never changes" {
+  rule = "a price never changes"
+  expect broken_by(each("ann", "bo"), :choosing, it => { it.offer = offer_of(31) }) == rule
+  expect broken_by("ann", :choosing, it => { it.offer = none }) == rule
 }
 
 test "only the chooser chooses, once there's a price" {
@@ -219,16 +280,6 @@ test "the buyer pays the price for each volume they lack and the seller has" {
   }) == "the buyer pays the price for each volume they lack and the seller has"
 }
 
-// The same as `settling`, but Bo has only volumes 2 and 3, so that 4 is a gap.
-fn settling_partly(stage: Stage) -> (State, Settlement) {
-  var sample = cataloged(), saved = settlement_at(stage)
-  saved.terms.chooser.listing.volumes = [2, 3]
-  shelve(edit sample, "bo", [2, 3])
-  put(edit sample, "s", saved)
-  if saved.is_under_way() { bind_holdings(edit sample, "s") }
-  (sample, saved)
-}
-
 test "nobody pays for a gap" {
   (before, saved) = settling_partly(:choosing)
   sale = each(
@@ -245,55 +296,7 @@ test "nobody pays for a gap" {
     }
 }
 
-test "nobody turns complete sets only on or off for another" {
-  var before = State {}
-  before.complete_sets_only.put("ann", start)
-  user_id = each("ann", "lib")
-  expected = if user_id == "ann" {
-    none
-  } else {
-    some("nobody turns complete sets only on or off for another")
-  }
-
-  expect broken_rule(State {}, user_id, librarian, db => db.complete_sets_only.put("ann", start))
-    == expected
-  expect broken_rule(before, user_id, librarian, db => db.complete_sets_only.remove("ann"))
-    == expected
-}
-
-test "no partial invitation is sent or accepted while either wants complete sets only" {
-  var (invited, saved) = settling_partly(:invited)
-  wisher = each("ann", "bo", "cy")
-  invited.complete_sets_only.put(wisher, start)
-  sending = broken_rule(invited, "ann", db => put(edit db, "t", saved))
-  accepting = broken_rule(invited, "bo", db => {
-    put(edit db, "s", Settlement { ..saved, agreed_at: start })
-    bind_holdings(edit db, "s")
-  })
-
-  if wisher == "cy" {
-    expect sending is none and accepting is none
-  } else {
-    expect sending == "no partial invitation is sent while either wants complete sets only"
-    expect accepting == "no partial settlement begins while either wants complete sets only"
-  }
-}
-
-test "a partial sale doesn't fill a gap" {
-  var (before, saved) = settling_partly(:handover)
-  saved.payment_came_at = start
-  put(edit before, "s", saved)
-  saved.volumes_came_at = start
-
-  bo_gets: List<Int> = each([1, 2, 3], [1, 2, 3, 4], [2, 3])
-  rule = broken_rule(before, "bo", db => {
-    put(edit db, "s", saved.ended(:completed, start))
-    shelve(edit db, "bo", bo_gets)
-    shelve(edit db, "ann", [2])
-  })
-
-  expect (rule is none) == (bo_gets == [1, 2, 3])
-}
+// ## Confirming, and taking that back
 
 test "each confirms only what they receive" {
   rule = "each confirms only what they receive"
@@ -371,6 +374,31 @@ test "taking back a confirmation changes nothing else" {
     == rule
 }
 
+test "the second receipt completes the sale" {
+  var saved = Settlement { ..settlement_at(:handover), payment_came_at: start }
+  var paid = settling(:handover)
+  put(edit paid, "s", saved)
+  saved.volumes_came_at = start
+  expect broken_rule(paid, "bo", db => put(edit db, "s", saved))
+    == "the second receipt completes the sale"
+}
+
+// ## Asking for help
+
+test "only a party opens a settlement to librarians" {
+  expect broken_by("ann", :choosing, it => { it.referral = anns_referral }) is none
+  expect broken_by(each("bo", "lib"), :choosing, it => { it.referral = anns_referral })
+    == "only a party opens a settlement to librarians"
+}
+
+test "help is asked for only once there's a price" {
+  expect broken_by("ann", :handover, it => { it.referral = anns_referral }) is none
+  expect broken_by("ann", each(:invited, :pricing), it => { it.referral = anns_referral })
+    == "help is asked for only once there's a price"
+}
+
+// ## Ending
+
 test "nobody walks away from a price" {
   (rule, stage) = ("nobody walks away from a price", each(Stage.choosing, :handover))
   ending = ending_of(
@@ -385,163 +413,6 @@ test "only the namer closes an unanswered price, and only after 14 days" {
   expect broken_by("ann", :choosing, now: late - 1ms, it => { it.ending = ending }) is not none
   expect broken_by("bo", :choosing, now: late, it => { it.ending = ending }) is not none
   expect broken_by("ann", :handover, now: late, it => { it.ending = ending }) is not none
-}
-
-test "a holding is in one settlement at a time, and stays as it is" {
-  var busy = settling(:pricing)
-  put(edit busy, "t", settlement_at(:invited))
-  expect broken_rule(busy, "bo", db => put(edit db, "t", settlement_at(:pricing))) is not none
-  expect broken_rule(busy, "ann", db => shelve(edit db, "ann", [1])) is not none
-  expect broken_rule(busy, "ann", db => bind_holdings(edit db, none)) is not none
-  expect broken_rule(settling(:invited), "bo", db => put(edit db, "s", settlement_at(:pricing)))
-    == "a holding is in one settlement at a time, and stays as it is"
-}
-
-test "the second receipt completes the sale" {
-  var saved = Settlement { ..settlement_at(:handover), payment_came_at: start }
-  var paid = settling(:handover)
-  put(edit paid, "s", saved)
-  saved.volumes_came_at = start
-  expect broken_rule(paid, "bo", db => put(edit db, "s", saved))
-    == "the second receipt completes the sale"
-}
-
-test "just what was sold changes hands" {
-  var completed = settlement_at(:handover), paid = settling(:handover)
-  completed.payment_came_at = start
-  put(edit paid, "s", completed)
-  completed.volumes_came_at = start
-  completed.ending = ending_of(:completed)
-
-  ann_keeps: List<Int> = each([2], [1, 2], [1])
-  rule = broken_rule(paid, "bo", db => {
-    put(edit db, "s", completed)
-    shelve(edit db, "bo", [1, 2, 3, 4])
-    shelve(edit db, "ann", ann_keeps)
-  })
-
-  expect (rule is none) == (ann_keeps == [2])
-}
-
-test "a Condition never comes to cover volumes that were bought" {
-  var saved = Settlement { ..settlement_at(:handover), payment_came_at: start }, paid = cataloged()
-  saved.terms.chooser.listing.condition = "Mint"
-  paid.holdings.put(("w", "bo"), Holding { listing: saved.terms.chooser.listing })
-  bind_holdings(edit paid, "s")
-  put(edit paid, "s", saved)
-
-  completed = Settlement { ..saved, volumes_came_at: start }.ended(:completed, start)
-  (bos, anns, place) = (each("", "Mint"), each("", "Mint"), each("", "Graz"))
-  var after = copy paid
-  put(edit after, "s", completed)
-  after.holdings.put(("w", "bo"), Holding {
-    listing: holding.Listing { volumes: [1, 2, 3, 4], place, condition: bos },
-  })
-
-  after.holdings.put(("w", "ann"), Holding {
-    listing: holding.Listing { volumes: [2], condition: anns },
-  })
-
-  // An earlier rule also refuses these, though it goes by the code that works out the holdings.
-  expect keeps_words_true(paid, after, ("w", "bo")) == (bos == "" and place == "")
-  expect keeps_words_true(paid, after, ("w", "ann")) == (anns == "")
-  expect (broken_rule(paid, "bo", db => { db = copy after }) is none)
-    == (bos == "" and anns == "" and place == "")
-}
-
-test "a work that a settlement refers to stays in the catalog, though nobody owns it" {
-  var unowned = settling(:ended)
-  for owner in ["ann", "bo"] { unowned.holdings.remove(("w", owner)) }
-  expect broken_rule(unowned, "lib", librarian, db => db.works.remove("w"))
-    == "a listed volume stays in the catalog"
-}
-
-test "a work can grow while it's being settled, but can't lose a volume that was agreed on" {
-  before = settling(each(:pricing, :choosing, :handover))
-  expect broken_rule(before, "lib", librarian, db => db.works.put("w", work_of(5))) is none
-  expect broken_rule(before, "lib", librarian, db => db.works.put("w", work_of(3)))
-    == "a listed volume stays in the catalog"
-}
-
-test "nobody disables their own partner" {
-  (user_id, stage) = (each("ann", "lib"), each(Stage.all))
-  rule = broken_rule(settling(stage), user_id, librarian, db => db.departures.put("bo", start))
-  is_partner = user_id == "ann" and stage is not (:invited | :ended)
-  expect rule == if is_partner { some("nobody disables their own partner") } else { none }
-}
-
-test "nobody changes a work that they're settling" {
-  (user_id, stage) = (each("ann", "bo", "lib"), each(Stage.all))
-  reprint = Work { ..work_of(4), edition: "Reprint" }
-  rule = broken_rule(settling(stage), user_id, librarian, db => db.works.put("w", reprint))
-  is_party = user_id != "lib" and stage is not (:invited | :ended)
-  expect rule == if is_party { some("nobody changes a work that they're settling") } else { none }
-}
-
-// Only another release could have saved such rows.
-test "a settlement is of a cataloged work" {
-  var before = settling(:pricing)
-  before.works.remove("w")
-  expect broken_rule(before, "ann", db => put(edit db, "s", settlement_at(:choosing)))
-    == "a settlement is of a cataloged work"
-}
-
-// Bo is about to buy volume 1, but another release has saved rows that this one couldn't have.
-fn damaged(damage: fn(edit Settlement)) -> (State, Settlement) {
-  var sample = cataloged(), saved = settlement_at(:handover)
-  damage(edit saved)
-  shelve(edit sample, "ann", saved.terms.namer.listing.volumes)
-  bind_holdings(edit sample, "s")
-  put(edit sample, "s", saved)
-  (sample, saved)
-}
-
-test "a settlement's shelves match, and its sale adds up" {
-  (before, saved) = damaged(it => match each(1, 2, 3) {
-    1 => it.terms.namer.listing.volumes = [2]
-    2 => it.terms.namer.listing.volumes = [1, 2, 5]
-    else => it.offer = offer_of(31)
-  })
-
-  paid = Settlement { ..saved, payment_came_at: start }
-  expect broken_rule(before, "ann", db => put(edit db, "s", paid))
-    == "a settlement's shelves match, and its sale adds up"
-}
-
-test "a buyer lacks just the gaps, and no volume is made or lost" {
-  (ann_has, sold): (List<Int>, List<Int>) = each(([1, 2], []), ([2], [1]), ([1, 2], [1, 2]))
-  (before, saved) = damaged(it => {
-    it.terms.namer.listing.volumes = ann_has
-    it.deal = Deal { buyer: :chooser, sale: Sale { volumes: sold, total: 30 }, at: start }
-    it.payment_came_at = start
-  })
-
-  completed = Settlement { ..saved, volumes_came_at: start }.ended(:completed, start)
-  rule = broken_rule(before, "bo", db => {
-    put(edit db, "s", completed)
-    for seat in Seat.all {
-      match completed.holding_after(seat) {
-        some(holding) => db.holdings.put(completed.terms.holding_key(seat), holding)
-        none => db.holdings.remove(completed.terms.holding_key(seat))
-      }
-    }
-  })
-
-  expect rule == "a buyer lacks just the gaps, and no volume is made or lost"
-}
-
-const anns_referral = Referral { by: :namer, reason: "No answer", at: start }
-
-test "only a party opens a settlement to librarians" {
-  expect broken_by("ann", :choosing, it => { it.referral = anns_referral }) is none
-  expect broken_by(each("bo", "lib"), :choosing, it => { it.referral = anns_referral })
-    == "only a party opens a settlement to librarians"
-}
-
-test "help is asked for only once there's a price" {
-  expect broken_by("ann", :handover, it => { it.referral = anns_referral }) is none
-  expect broken_by("ann", each(:invited, :pricing), it => { it.referral = anns_referral })
-    == "help is asked for only once there's a price"
 }
 
 test "a settlement is canceled only by a librarian who was asked, and isn't a party" {
@@ -575,6 +446,98 @@ test "a cancellation moves the volumes just if the buyer has confirmed them, and
   expect (rule is none) == (says_moved == has_come and does_move == has_come)
 }
 
+test "just what was sold changes hands" {
+  var completed = settlement_at(:handover), paid = settling(:handover)
+  completed.payment_came_at = start
+  put(edit paid, "s", completed)
+  completed.volumes_came_at = start
+  completed.ending = ending_of(:completed)
+
+  ann_keeps: List<Int> = each([2], [1, 2], [1])
+  rule = broken_rule(paid, "bo", db => {
+    put(edit db, "s", completed)
+    shelve(edit db, "bo", [1, 2, 3, 4])
+    shelve(edit db, "ann", ann_keeps)
+  })
+
+  expect (rule is none) == (ann_keeps == [2])
+}
+
+test "a partial sale doesn't fill a gap" {
+  var (before, saved) = settling_partly(:handover)
+  saved.payment_came_at = start
+  put(edit before, "s", saved)
+  saved.volumes_came_at = start
+
+  bo_gets: List<Int> = each([1, 2, 3], [1, 2, 3, 4], [2, 3])
+  rule = broken_rule(before, "bo", db => {
+    put(edit db, "s", saved.ended(:completed, start))
+    shelve(edit db, "bo", bo_gets)
+    shelve(edit db, "ann", [2])
+  })
+
+  expect (rule is none) == (bo_gets == [1, 2, 3])
+}
+
+test "a buyer lacks just the gaps, and no volume is made or lost" {
+  (ann_has, sold): (List<Int>, List<Int>) = each(([1, 2], []), ([2], [1]), ([1, 2], [1, 2]))
+  (before, saved) = damaged(it => {
+    it.terms.namer.listing.volumes = ann_has
+    it.deal = Deal { buyer: :chooser, sale: Sale { volumes: sold, total: 30 }, at: start }
+    it.payment_came_at = start
+  })
+
+  completed = Settlement { ..saved, volumes_came_at: start }.ended(:completed, start)
+  rule = broken_rule(before, "bo", db => {
+    put(edit db, "s", completed)
+    for seat in Seat.all {
+      match completed.holding_after(seat) {
+        some(holding) => db.holdings.put(completed.terms.holding_key(seat), holding)
+        none => db.holdings.remove(completed.terms.holding_key(seat))
+      }
+    }
+  })
+
+  expect rule == "a buyer lacks just the gaps, and no volume is made or lost"
+}
+
+test "a Condition never comes to cover volumes that were bought" {
+  var saved = Settlement { ..settlement_at(:handover), payment_came_at: start }, paid = cataloged()
+  saved.terms.chooser.listing.condition = "Mint"
+  paid.holdings.put(("w", "bo"), Holding { listing: saved.terms.chooser.listing })
+  bind_holdings(edit paid, "s")
+  put(edit paid, "s", saved)
+
+  completed = Settlement { ..saved, volumes_came_at: start }.ended(:completed, start)
+  (bos, anns, place) = (each("", "Mint"), each("", "Mint"), each("", "Graz"))
+  var after = copy paid
+  put(edit after, "s", completed)
+  after.holdings.put(("w", "bo"), Holding {
+    listing: holding.Listing { volumes: [1, 2, 3, 4], place, condition: bos },
+  })
+
+  after.holdings.put(("w", "ann"), Holding {
+    listing: holding.Listing { volumes: [2], condition: anns },
+  })
+
+  // An earlier rule also refuses these, though it goes by the code that works out the holdings.
+  expect keeps_words_true(paid, after, ("w", "bo")) == (bos == "" and place == "")
+  expect keeps_words_true(paid, after, ("w", "ann")) == (anns == "")
+  expect (broken_rule(paid, "bo", db => { db = copy after }) is none)
+    == (bos == "" and anns == "" and place == "")
+}
+
+// ## Holdings
+
+test "only its owner or its settlement changes a holding" {
+  rule = "only its owner or its settlement changes a holding"
+  expect broken_rule(cataloged(), "ann", db => shelve(edit db, "ann", [1])) is none
+  expect broken_rule(cataloged(), "bo", db => shelve(edit db, each("ann", "cy"), [1])) == rule
+  expect broken_rule(cataloged(), "lib", librarian, db => db.holdings.remove(("w", "ann"))) == rule
+}
+
+// ## Messages
+
 fn write(edit db: State, author_id: Str, text: Str) {
   db.messages.put(("s", "1"), Private("s", Message { author_id, text, at: start }))
 }
@@ -602,6 +565,11 @@ test "only a sale or a cancellation has messages after it" {
     == "only a sale or a cancellation has messages after it"
 }
 
+test "a message is dated when it's sent, so it can't be put down to another day" {
+  expect broken_rule(settling(:pricing), "bo", now: start + 24h, db => write(edit db, "bo", "Hi"))
+    == "a message is dated when it's sent"
+}
+
 test "nobody sends more than a day's messages" {
   (rule, earlier) = ("nobody sends more than a day's messages", each(199, 200))
   var before = settling(:pricing)
@@ -618,10 +586,7 @@ test "nobody sends more than a day's messages" {
   expect broken_rule(before, "bo", db => write(edit db, "bo", "Hello")) is none
 }
 
-test "a message is dated when it's sent, so it can't be put down to another day" {
-  expect broken_rule(settling(:pricing), "bo", now: start + 24h, db => write(edit db, "bo", "Hi"))
-    == "a message is dated when it's sent"
-}
+// ## Mail
 
 test "a day's invitation mails stay counted, and within their limit" {
   (rule, earlier) = ("a day's invitation mails stay counted, and within their limit", each(59, 60))
@@ -638,4 +603,63 @@ test "a day's invitation mails stay counted, and within their limit" {
   other: InvitationMailKey =
     each(("bo", "cy", today, "x"), ("cy", "ann", today, "x"), ("bo", "ann", tomorrow, "x"))
   expect broken_rule(before, "", db => db.invitation_mails.put(other, start)) is none
+}
+
+// ## The invariants
+
+test "a holding has volumes of a cataloged work" {
+  rule = "a holding has volumes of a cataloged work"
+  expect broken_rule(cataloged(), "ann", db => shelve(edit db, "ann", [])) == rule
+  expect broken_rule(cataloged(), "ann", db => shelve(edit db, "ann", [1, each(0, 5)])) == rule
+  expect broken_rule(cataloged(), "ann", db => shelve(edit db, "ann", [1], work_id: "x")) == rule
+}
+
+test "a listed volume stays in the catalog" {
+  rule = "a listed volume stays in the catalog"
+  expect broken_rule(cataloged(), "lib", librarian, db => db.works.put("w", work_of(3))) == rule
+  expect broken_rule(cataloged(), "lib", librarian, db => db.works.remove("w")) == rule
+}
+
+test "a work that a settlement refers to stays in the catalog, though nobody owns it" {
+  var unowned = settling(:ended)
+  for owner in ["ann", "bo"] { unowned.holdings.remove(("w", owner)) }
+  expect broken_rule(unowned, "lib", librarian, db => db.works.remove("w"))
+    == "a listed volume stays in the catalog"
+}
+
+test "a work can grow while it's being settled, but can't lose a volume that was agreed on" {
+  before = settling(each(:pricing, :choosing, :handover))
+  expect broken_rule(before, "lib", librarian, db => db.works.put("w", work_of(5))) is none
+  expect broken_rule(before, "lib", librarian, db => db.works.put("w", work_of(3)))
+    == "a listed volume stays in the catalog"
+}
+
+test "a holding is in one settlement at a time, and stays as it is" {
+  var busy = settling(:pricing)
+  put(edit busy, "t", settlement_at(:invited))
+  expect broken_rule(busy, "bo", db => put(edit db, "t", settlement_at(:pricing))) is not none
+  expect broken_rule(busy, "ann", db => shelve(edit db, "ann", [1])) is not none
+  expect broken_rule(busy, "ann", db => bind_holdings(edit db, none)) is not none
+  expect broken_rule(settling(:invited), "bo", db => put(edit db, "s", settlement_at(:pricing)))
+    == "a holding is in one settlement at a time, and stays as it is"
+}
+
+// Only another release could have saved such rows.
+test "a settlement is of a cataloged work" {
+  var before = settling(:pricing)
+  before.works.remove("w")
+  expect broken_rule(before, "ann", db => put(edit db, "s", settlement_at(:choosing)))
+    == "a settlement is of a cataloged work"
+}
+
+test "a settlement's shelves match, and its sale adds up" {
+  (before, saved) = damaged(it => match each(1, 2, 3) {
+    1 => it.terms.namer.listing.volumes = [2]
+    2 => it.terms.namer.listing.volumes = [1, 2, 5]
+    else => it.offer = offer_of(31)
+  })
+
+  paid = Settlement { ..saved, payment_came_at: start }
+  expect broken_rule(before, "ann", db => put(edit db, "s", paid))
+    == "a settlement's shelves match, and its sale adds up"
 }
