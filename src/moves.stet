@@ -4,9 +4,10 @@
 import server/backend { Tx }
 import ../share/sale { Price }
 import ./access
-import ./settlement { Direction, Offer, Retraction, Settlement }
+import ./settlement { Confirmation, Direction, Offer, Retraction, Settlement }
 import ./settling
 import ./state { State }
+import ./turns { Move }
 
 export mutation call_off(edit db: State, edit tx: Tx, id: Text) {
   (saved, seat) = access.settlement_to(db, tx, id, :call_off)
@@ -31,33 +32,29 @@ export mutation close_unanswered(edit db: State, edit tx: Tx, id: Text) {
 }
 
 export mutation confirm_volumes(edit db: State, edit tx: Tx, id: Text) {
-  (saved, _) = access.settlement_to(db, tx, id, :confirm_volumes)
-  save_receipt(edit db, edit tx, id, Settlement { ..saved, volumes_came_at: tx.now })
+  confirm(edit db, edit tx, id, :confirm_volumes)
 }
 
 export mutation confirm_payment(edit db: State, edit tx: Tx, id: Text) {
-  (saved, _) = access.settlement_to(db, tx, id, :confirm_payment)
-  save_receipt(edit db, edit tx, id, Settlement { ..saved, payment_came_at: tx.now })
+  confirm(edit db, edit tx, id, :confirm_payment)
+}
+
+// The second confirmation completes the sale.
+fn confirm(edit db: State, edit tx: Tx, id: Str, move: Move) {
+  (saved, seat) = access.settlement_to(db, tx, id, move)
+  own = Confirmation { ..saved.confirmation(seat), confirmed_at: tx.now }
+  confirmed = saved.with_confirmation(seat, own)
+  if saved.confirmation(seat.other()).stands() {
+    settling.end(edit db, edit tx, id, confirmed, :completed)
+  } else {
+    settling.save(edit db, edit tx, id, confirmed)
+  }
 }
 
 export mutation take_back(edit db: State, edit tx: Tx, id: Text) {
   (saved, seat) = access.settlement_to(db, tx, id, :take_back)
-  confirmed_at = saved.confirmed_at(seat) else panic("nobody may take back what doesn't stand")
-  retraction = Retraction { confirmed_at, at: tx.now }
-  taken_back = if saved.deal?.buyer == seat {
-    Settlement { ..saved, volumes_came_at: none, volumes_retraction: retraction }
-  } else {
-    Settlement { ..saved, payment_came_at: none, payment_retraction: retraction }
-  }
-
-  settling.save(edit db, edit tx, id, taken_back, news: :taken_back)
-}
-
-// The second receipt completes the sale.
-fn save_receipt(edit db: State, edit tx: Tx, id: Str, saved: Settlement) {
-  if saved.volumes_came_at is not none and saved.payment_came_at is not none {
-    settling.end(edit db, edit tx, id, saved, :completed)
-  } else {
-    settling.save(edit db, edit tx, id, saved)
-  }
+  confirmed_at =
+    saved.confirmation(seat).confirmed_at else panic("nobody may take back what doesn't stand")
+  own = Confirmation { confirmed_at: none, retraction: Retraction { confirmed_at, at: tx.now } }
+  settling.save(edit db, edit tx, id, saved.with_confirmation(seat, own), news: :taken_back)
 }

@@ -41,7 +41,7 @@ export query waiting(staff: Staff, db: State) -> List<Request> {
 }
 
 // What a librarian decides on. A later move may have mended whatever they were asked about, and
-// the buyer's receipt changes what canceling does.
+// the buyer's confirmation changes what canceling does.
 pub data Standing { moved_at: Moment, have_volumes_come: Bool }
 
 export mutation cancel(

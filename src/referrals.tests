@@ -140,7 +140,7 @@ test "the librarian is told what canceling will do, and both parties what it did
   })
 }
 
-test "a cancellation is stopped by a receipt that the librarian hasn't seen, whatever its time" {
+test "a cancellation is stopped by a confirmation that the librarian hasn't seen, whatever its time" {
   play(() => {
     (pair, admin) = (matched_pair(), signed_in("admin"))
     id = disputed(pair)
@@ -152,7 +152,7 @@ test "a cancellation is stopped by a receipt that the librarian hasn't seen, wha
   })
 }
 
-test "of a receipt and a cancellation that arrive together, just one counts" {
+test "of a confirmation and a cancellation that arrive together, just one counts" {
   play(() => {
     (pair, admin) = (matched_pair(), signed_in("admin"))
     id = disputed(pair)

@@ -209,9 +209,9 @@ fn sale_rules(before: State, after: State, edit tx: saved_state.Tx) {
 // ## Confirming, and taking that back
 
 fn confirmation_rules(before: State, after: State, edit tx: saved_state.Tx) {
-  receipts = all_steps(before, after, tx, step => step.confirms_fairly())
-  kept_receipts = tx.keeps_rule("each confirms only what they receive", receipts)
-  proved require kept_receipts
+  confirmers = all_steps(before, after, tx, step => step.confirms_fairly())
+  kept_confirmers = tx.keeps_rule("each confirms only what they receive", confirmers)
+  proved require kept_confirmers
 
   retractions = all_steps(before, after, tx, step => step.takes_back_fairly())
   kept_retractions =
@@ -222,8 +222,8 @@ fn confirmation_rules(before: State, after: State, edit tx: saved_state.Tx) {
   kept_the_rest = tx.keeps_rule("taking back a confirmation changes nothing else", the_rest)
   proved require kept_the_rest
 
-  completion = all_steps(before, after, tx, step => step.completes_on_receipts())
-  kept_completion = tx.keeps_rule("the second receipt completes the sale", completion)
+  completion = all_steps(before, after, tx, step => step.completes_once_both_confirm())
+  kept_completion = tx.keeps_rule("the second confirmation completes the sale", completion)
   proved require kept_completion
 }
 

@@ -73,8 +73,8 @@ pub data Referral { by: Seat, reason: Reason, at: Moment }
 // A confirmation that was taken back.
 pub data Retraction { confirmed_at: Moment, at: Moment }
 
-// A librarian's cancellation is `canceled_delivered` if it moved the shelves. The receipts can't
-// tell that, since older releases left the shelves whatever the buyer had confirmed.
+// A librarian's cancellation is `canceled_delivered` if it moved the shelves. The confirmations
+// can't tell that, since older releases left the shelves whatever the buyer had confirmed.
 pub type Outcome =
   | completed
   | declined
@@ -86,7 +86,8 @@ pub type Outcome =
 
 pub data Ending { outcome: Outcome, at: Moment }
 
-// `volumes_came_at` and `payment_came_at` are the confirmations that stand.
+// `volumes_came_at` and `payment_came_at` are each a confirmation's `confirmed_at`, and keep those
+// names only because they're saved. To get a party's own, call `confirmation`.
 pub data Settlement {
   terms: Terms,
   invited_at: Moment,
@@ -150,20 +151,35 @@ const days_to_choose = 14
 // From this time on, the namer needn't wait for an answer.
 pub fn Offer.answer_by(self) -> Moment { @at + 24h * days_to_choose }
 
-// When this party confirmed what they were to receive, if that stands.
-pub fn Settlement.confirmed_at(self, seat: Seat) -> Moment? {
-  if @deal?.buyer == seat { @volumes_came_at } else { @payment_came_at }
-}
+pub fn Settlement.is_buyer(self, seat: Seat) -> Bool { @deal?.buyer == seat }
 
-pub fn Settlement.has_taken_back(self, seat: Seat) -> Bool {
-  (if @deal?.buyer == seat { @volumes_retraction } else { @payment_retraction }) is not none
-}
+// A party's word that they've received their side of the sale, which is the volumes for the buyer
+// and the payment for the seller. There's a `confirmed_at` only while it stands.
+pub data Confirmation { confirmed_at: Moment?, retraction: Retraction? }
+
+pub fn Confirmation.stands(self) -> Bool { @confirmed_at is not none }
 
 const hours_to_take_back = 48
 
-// From this time on, it's too late to take back this party's confirmation.
-pub fn Settlement.take_back_by(self, seat: Seat) -> Moment? {
-  @confirmed_at(seat).map(at => at + 1h * hours_to_take_back)
+// From this time on, it's too late to take it back.
+pub fn Confirmation.take_back_by(self) -> Moment? {
+  @confirmed_at.map(at => at + 1h * hours_to_take_back)
+}
+
+pub fn Settlement.confirmation(self, seat: Seat) -> Confirmation {
+  if @is_buyer(seat) {
+    Confirmation { confirmed_at: @volumes_came_at, retraction: @volumes_retraction }
+  } else {
+    Confirmation { confirmed_at: @payment_came_at, retraction: @payment_retraction }
+  }
+}
+
+pub fn Settlement.with_confirmation(self, seat: Seat, own: Confirmation) -> Settlement {
+  if @is_buyer(seat) {
+    Settlement { ..self, volumes_came_at: own.confirmed_at, volumes_retraction: own.retraction }
+  } else {
+    Settlement { ..self, payment_came_at: own.confirmed_at, payment_retraction: own.retraction }
+  }
 }
 
 pub fn Terms.deal(self, price: Price, direction: Direction, at: Moment) -> Deal {

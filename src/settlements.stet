@@ -86,10 +86,9 @@ pub data ShownParty { name: Line, listing: Listing }
 // about one that they have yet to make. `has_partner_left` is only for a settlement that's under
 // way.
 //
-// Don't add a `volume_count`. A tab that's still open from before partial matches expects one, and
-// so has to reload. It would otherwise offer each move without the gaps, and with the wrong totals.
-// Nor add a `volumes_came_at`, or an old tab would drop a retracted confirmation from the Record.
-// Nor an `answer_by`, or one would show a handover without saying that the partner has left.
+// A tab that's open on an earlier release reloads only if a name that it expects has gone. So when
+// such a tab would mislead its user, a release renames a field here, and never uses the old name
+// again. upgrade.tests has those names.
 pub data ShownSettlement {
   id: Text,
   cataloged: ShownWork,
@@ -158,7 +157,7 @@ export query one(user: User, db: State, now: Now, id: Text) -> ShownSettlement {
     volumes_retraction: saved.volumes_retraction,
     payment_retraction: saved.payment_retraction,
     take_back_by: if moves.has(:take_back) and seat is some(own) {
-      saved.take_back_by(own)
+      saved.confirmation(own).take_back_by()
     } else {
       none
     },
@@ -181,7 +180,7 @@ fn current_finishers(db: State, saved: Settlement) -> Finishers? {
 fn needs_description(db: State, saved: Settlement, seat: Seat) -> Bool {
   terms = saved.terms
   saved.has_moved_shelves()
-    and saved.deal?.buyer == seat
+    and saved.is_buyer(seat)
     and Seat.all.any(either => not terms.party(either).listing.condition.is_blank())
     and db.holdings.get(terms.holding_key(seat)) is some(holding)
     and holding.listing.condition.is_blank()

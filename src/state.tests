@@ -374,13 +374,13 @@ test "taking back a confirmation changes nothing else" {
     == rule
 }
 
-test "the second receipt completes the sale" {
+test "the second confirmation completes the sale" {
   var saved = Settlement { ..settlement_at(:handover), payment_came_at: start }
   var paid = settling(:handover)
   put(edit paid, "s", saved)
   saved.volumes_came_at = start
   expect broken_rule(paid, "bo", db => put(edit db, "s", saved))
-    == "the second receipt completes the sale"
+    == "the second confirmation completes the sale"
 }
 
 // ## Asking for help

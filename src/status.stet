@@ -19,13 +19,11 @@ pub fn describe(
     }
   }
 
-  if saved.ending is some(ending) {
-    return outcome_words(ending.outcome, saved.deal?.buyer == seat)
-  }
+  if saved.ending is some(ending) { return outcome_words(ending.outcome, saved.is_buyer(seat)) }
 
   if has_partner_left { return obstacle_words(:partner_left) }
   if obstacle is some(reason) { return obstacle_words(reason) }
-  has_partner_confirmed = saved.confirmed_at(seat.other()) is not none
+  has_partner_confirmed = saved.confirmation(seat.other()).stands()
   moves.filter_map(move => prompt(move, has_partner_confirmed)).first() else awaited(saved)
 }
 

@@ -1,5 +1,6 @@
 // What has to be true of any change to a settlement, whichever code makes it. rules.stet applies
-// each of these. They don't call turns.stet, so that one slip can't be in both.
+// each of these. They don't call turns.stet or `Settlement.confirmation`, so that one slip can't be
+// in both the code and its check.
 import ../share/sale { Sale }
 import ./settlement { Retraction, Settlement }
 
@@ -71,19 +72,19 @@ pub fn Step.confirms_fairly(self) -> Bool {
     and (@is_now.payment_came_at == @was.payment_came_at or @user_id == seller.id)
 }
 
-// The code goes by `Settlement.take_back_by`, so this mustn't.
+// The code goes by `Confirmation.take_back_by`, so this mustn't.
 const two_days = 48h
 
 pub fn Step.takes_back_fairly(self) -> Bool {
   if not @takes_back_volumes() and not @takes_back_payment() { return true }
   deal = @was.deal else return false
-  (seat, came_at, retraction) = if @takes_back_volumes() {
+  (seat, standing, retraction) = if @takes_back_volumes() {
     (deal.buyer, @was.volumes_came_at, @is_now.volumes_retraction)
   } else {
     (deal.buyer.other(), @was.payment_came_at, @is_now.payment_retraction)
   }
 
-  confirmed_at = came_at else return false
+  confirmed_at = standing else return false
   @user_id == @was.terms.party(seat).id
     and @at < confirmed_at + two_days
     and retraction == Retraction { confirmed_at, at: @at }
@@ -119,10 +120,10 @@ pub fn Step.refers_after_price(self) -> Bool {
 }
 
 // Neither has a move left once both have confirmed, so their holdings would be stuck.
-pub fn Step.completes_on_receipts(self) -> Bool {
+pub fn Step.completes_once_both_confirm(self) -> Bool {
   if @is_now.volumes_came_at is none or @is_now.payment_came_at is none { return true }
-  is_last_receipt = @was.volumes_came_at is none or @was.payment_came_at is none
-  not is_last_receipt or @is_now.ending?.outcome == :completed
+  is_second = @was.volumes_came_at is none or @was.payment_came_at is none
+  not is_second or @is_now.ending?.outcome == :completed
 }
 
 // The code goes by `Offer.answer_by`, so this mustn't.

@@ -72,7 +72,7 @@ table stage_refusal(move: Move, stage: Stage) -> Str? {
 
 fn seat_refusal(saved: Settlement, seat: Seat, move: Move, now: Moment) -> Str? {
   is_inviter = seat == saved.terms.inviter
-  is_buyer = saved.deal?.buyer == seat
+  (is_buyer, own) = (saved.is_buyer(seat), saved.confirmation(seat))
   is_overdue = saved.offer is some(offer) and now >= offer.answer_by()
   match move {
     :accept | :decline if is_inviter => "Only the person you invited can answer."
@@ -83,11 +83,10 @@ fn seat_refusal(saved: Settlement, seat: Seat, move: Move, now: Moment) -> Str? 
     :close_unanswered if not is_overdue => "Your partner still has time to choose."
     :confirm_volumes if not is_buyer => "Only the buyer can say that the volumes have come."
     :confirm_payment if is_buyer => "Only the seller can say that the payment has come."
-    :confirm_volumes if saved.volumes_came_at is not none => "You've already confirmed that."
-    :confirm_payment if saved.payment_came_at is not none => "You've already confirmed that."
-    :take_back if saved.has_taken_back(seat) => "You can take back a confirmation only once."
-    :take_back if saved.confirmed_at(seat) is none => "You have no confirmation to take back."
-    :take_back if saved.take_back_by(seat) is some(deadline) and now >= deadline =>
+    :confirm_volumes | :confirm_payment if own.stands() => "You've already confirmed that."
+    :take_back if own.retraction is not none => "You can take back a confirmation only once."
+    :take_back if not own.stands() => "You have no confirmation to take back."
+    :take_back if own.take_back_by() is some(deadline) and now >= deadline =>
       "It's too late to take that back."
     :ask_for_help if saved.referral is not none => "A librarian has already been asked."
     else => none
@@ -99,8 +98,8 @@ pub type Finality = has_taken_back | completes_sale
 
 // Returns none if this party could take back a confirmation that they made now.
 pub fn finality(saved: Settlement, seat: Seat) -> Finality? {
-  if saved.has_taken_back(seat) { return :has_taken_back }
-  if saved.confirmed_at(seat.other()) is not none { :completes_sale } else { none }
+  if saved.confirmation(seat).retraction is not none { return :has_taken_back }
+  if saved.confirmation(seat.other()).stands() { :completes_sale } else { none }
 }
 
 // Why an invitation can't be accepted as things stand. It can be again once that's over.

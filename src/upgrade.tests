@@ -200,31 +200,27 @@ test "a shelf that an earlier release moved keeps its Condition" {
 
 // ## Old tabs
 
-// Stet has a page reload if a name that it expects in a result has gone.
-test "a page from before partial matches can't read a settlement, whose gaps it wouldn't show" {
-  play(() => {
-    pair = matched_pair()
-    reply = pair.bo.post_call(Server.settlements.one(pair.agree()))
-    expect reply.int_at("agreed_count") == 6
-    expect reply.body.split_text("\"volume_count\"").list().size == 2  // The one is the catalog's.
-    expect reply.int_at("cataloged.volume_count") == 6
-  })
-}
+// The names that `ShownSettlement` has given up, each so that the tabs which expect it would
+// reload, and the names that took their place. A comment says what such a tab would otherwise get
+// wrong.
+const retired_names: List<(Text, Text)> = [
+  ("volume_count", "agreed_count"),  // It would offer each move with no gaps and the wrong totals.
+  ("volumes_came_at", "volumes_confirmed_at"),  // Its Record would drop what was taken back.
+  ("answer_by", "choose_by"),  // It wouldn't say that the partner has left.
+]
 
-test "a page from before taking back can't read a settlement, whose Record it would cut short" {
+// A reply leaves out a field that's none, so this settlement has gone far enough to have them all.
+test "an old tab can't read a settlement that it would show wrongly" {
   play(() => {
     pair = matched_pair()
     id = disputed(pair)
     pair.ann.send(Server.moves.confirm_volumes(id))
     reply = pair.bo.post_call(Server.settlements.one(id))
-    expect reply.contains("volumes_confirmed_at") and not reply.contains("volumes_came_at")
-  })
-}
-
-test "a page from before a partner's leaving was shown can't read a settlement" {
-  play(() => {
-    pair = matched_pair()
-    reply = pair.bo.post_call(Server.settlements.one(disputed(pair)))
-    expect reply.contains("choose_by") and not reply.contains("answer_by")
+    expect reply.int_at("agreed_count") == 6 and reply.int_at("cataloged.volume_count") == 6
+    for (retired, current) in retired_names {
+      in_catalog = if retired == "volume_count" { 1 } else { 0 }
+      expect reply.contains(current)
+      expect reply.body.split_text(retired).list().size - 1 == in_catalog
+    }
   })
 }
