@@ -1,7 +1,8 @@
 // A settlement after the choice: the exchange of books and money, and how it all ended.
-import icons { Icon }
+import icons { Drawing, Icon }
 import locale
 import widgets/dialog
+import ../../share/seat { Seat }
 import ../../share/volumes
 import ../../src/moves
 import ../../src/settlement { Deal }
@@ -12,51 +13,69 @@ import ./wording { cloth_of, is_partial, is_recounted, money, object, partner_na
 
 pub view HandoverPanel(shown: ShownSettlement) {
   deal = shown.deal else return
-  seller = deal.buyer.other()
 
   <h2>{headline(shown, deal)}</h2>
   <BuyersShelf shown={shown} deal={deal}/>
   <ul class="list exchange">
-    <li>
-      <Icon name={icons.package}/>
-      <div>
-        <strong>"The books: {volumes.describe(deal.sale.volumes)}"</strong>
-        <small>"From {object(shown, seller)} to {object(shown, deal.buyer)}"</small>
-      </div>
-      <Receipt has_come={shown.volumes_confirmed_at is not none}/>
-      if shown.moves.has(:confirm_volumes) {
-        <ConfirmButton
-          key={shown.finality}
-          shown={shown}
-          label="The volumes have come"
-          question="Have all the volumes come?"
-          on.confirm={await Server.moves.confirm_volumes(shown.id)}
-        />
-      }
-      if shown.seat == deal.buyer { <TakeBack shown={shown}/> }
-    </li>
-    <li>
-      <Icon name={icons.banknote}/>
-      <div>
-        <strong>"The payment: {money(deal.sale.total, shown.currency)}"</strong>
-        <small>"From {object(shown, deal.buyer)} to {object(shown, seller)}"</small>
-      </div>
-      <Receipt has_come={shown.payment_confirmed_at is not none}/>
-      if shown.moves.has(:confirm_payment) {
-        <ConfirmButton
-          key={shown.finality}
-          shown={shown}
-          label="The payment has come"
-          question="Has the whole payment come?"
-          on.confirm={await Server.moves.confirm_payment(shown.id)}
-        />
-      }
-      if shown.seat == seller { <TakeBack shown={shown}/> }
-    </li>
+    <ExchangeRow
+      shown={shown}
+      icon={icons.package}
+      title="The books: {volumes.describe(deal.sale.volumes)}"
+      recipient={deal.buyer}
+      is_confirmed={shown.volumes_confirmed_at is not none}
+      label="The volumes have come"
+      question="Have all the volumes come?"
+      on.confirm={await Server.moves.confirm_volumes(shown.id)}
+    />
+    <ExchangeRow
+      shown={shown}
+      icon={icons.banknote}
+      title="The payment: {money(deal.sale.total, shown.currency)}"
+      recipient={deal.buyer.other()}
+      is_confirmed={shown.payment_confirmed_at is not none}
+      label="The payment has come"
+      question="Has the whole payment come?"
+      on.confirm={await Server.moves.confirm_payment(shown.id)}
+    />
   </ul>
   <p class="muted">
     "Postage and payment are arranged between the two owners. Both shelves are brought up to date once each has confirmed."
   </p>
+}
+
+// One side of the sale. `label` and `question` are for the button by which its recipient confirms.
+view ExchangeRow(
+  shown: ShownSettlement,
+  icon: Drawing,
+  title: Str,
+  recipient: Seat,
+  is_confirmed: Bool,
+  label: Str,
+  question: Str,
+  on.confirm,
+) {
+  <li>
+    <Icon name={icon}/>
+    <div>
+      <strong>{title}</strong>
+      <small>"From {object(shown, recipient.other())} to {object(shown, recipient)}"</small>
+    </div>
+    <span class="badge" class.success={is_confirmed}>
+      if is_confirmed { "Received" } else { "Not received yet" }
+    </span>
+    if shown.seat == recipient {
+      if shown.moves.has(:confirm_volumes) or shown.moves.has(:confirm_payment) {
+        <ConfirmButton
+          key={shown.finality}
+          shown={shown}
+          label={label}
+          question={question}
+          on.confirm={await on.confirm()}
+        />
+      }
+      <TakeBack shown={shown}/>
+    }
+  </li>
 }
 
 // Its key closes an open question if the partner's move makes that untrue.
@@ -102,12 +121,6 @@ fn take_back(shown: ShownSettlement) {
   ) {
     await Server.moves.take_back(shown.id)
   }
-}
-
-view Receipt(has_come: Bool) {
-  <span class="badge" class.success={has_come}>
-    if has_come { "Received" } else { "Not received yet" }
-  </span>
 }
 
 pub view EndedPanel(shown: ShownSettlement) {

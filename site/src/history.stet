@@ -52,13 +52,13 @@ fn events(shown: ShownSettlement) -> List<Event> {
 // back is followed by its taking back, and those that stand come last.
 fn confirmations(shown: ShownSettlement, deal: Deal) -> List<Event> {
   var taken_back = List<List<Event>>(), standing = List<Event>()
-  for (seat, what, came_at, retraction) in [
+  for (seat, what, confirmed_at, retraction) in [
     (deal.buyer, "the volumes", shown.volumes_confirmed_at, shown.volumes_retraction),
     (deal.buyer.other(), "the payment", shown.payment_confirmed_at, shown.payment_retraction),
   ] {
     who = subject(shown, seat)
     received: Text = "{who} received {what}."
-    add(edit standing, came_at, received)
+    add(edit standing, confirmed_at, received)
     if retraction is some(it) {
       taken_back.push([
         Event { text: received, at: it.confirmed_at },
