@@ -22,7 +22,8 @@ pub data Pairing {
   theirs: Listing,
 }
 
-// Each invitation is mailed, so this keeps one person from flooding another.
+// Invitations are kept for good, so this bounds how many one account adds. It doesn't stop a flood
+// of mail, since each can bring more for days. mail_limit.stet does that.
 const max_daily_invitations = 20
 
 // `seat` is the one that the inviter proposes to take. Returns the settlement's id.

@@ -3,10 +3,9 @@ import calls
 import time
 import server/backend { Tx, User }
 import server/private_rows { Private }
-import ../share/seat { Seat }
 import ./access
+import ./mail_limit
 import ./notices
-import ./settlement { Settlement }
 import ./state { Message, MessageText, State, max_daily_messages }
 
 pub data ShownMessage { is_own: Bool, text: Text, at: Moment }
@@ -49,19 +48,10 @@ export mutation send(edit db: State, edit tx: Tx, id: Text, text: MessageText) {
     at: tx.now,
   }))
 
-  // One mail does for a day's run of messages.
+  // One mail does for a day's run of messages, unless that one may never have been sent.
   is_follow_up = earlier.last() is some(last)
     and last.author_id == tx.user_id
     and time.date(last.at) == time.date(tx.now)
-    and not may_be_unmailed(db, saved, seat, last)
+    and not mail_limit.may_have_held_back(db, saved, seat, last)
   if not is_follow_up { notices.tell(edit tx, id, saved.terms, :message) }
-}
-
-// Whether the limit on invitations' mail may have held back this message, in a settlement that has
-// been accepted since. It then mustn't stand in for the next.
-fn may_be_unmailed(db: State, saved: Settlement, author: Seat, message: Message) -> Bool {
-  recipient_id = saved.terms.party(author.other()).id
-  saved.agreed_at is some(agreed_at)
-    and message.at <= agreed_at
-    and db.is_flooded(recipient_id, message.author_id, time.date(message.at))
 }

@@ -3,16 +3,15 @@
 import error
 import json { Json }
 import smtp
-import time
 import server/backend { Tx }
 import server/jobs
 import server/mail
-import server/rules
 import ./access
+import ./mail_limit
 import ./mail_settings { Mailer }
 import ./settlement { Terms }
-import ./settlements
-import ./state { database, InvitationMailKey, State }
+import ./settlements { Summary }
+import ./state { database, State }
 
 // A mail is written when it's sent, and by then the settlement may have moved on.
 pub type News = move | message | taken_back | partner_left
@@ -54,23 +53,46 @@ fn send(mailer: Mailer, site_url: Href, job: jobs.Job<Notice>) {
   claim never uses access.messages
   claim before mail.try_send {
     (last settlements.summary_for returned some(found) and not found.is_unaccepted)
-      or last admit returned true
+      or last mail_limit.admit returned true
   }
 
-  notice = job.value
-  member = database.members().get(notice.recipient_id) else return
-  if member.disabled { return }
-  address =
-    smtp.Address.parse_international(member.name) else fail jobs.give_up(error.other("bad address"))
-  who = access.recipient(member.id)
-  summary =
-    settlements.summary_for(database.state(), who, notice.settlement_id, Clock.now()) else return
-  if notice.news is :partner_left and not summary.has_partner_left { return }
-  if summary.is_unaccepted and not admit(job, inviter_id: summary.partner_id) { return }
+  Notice { recipient_id, settlement_id, news } = job.value
+  address = address_of(recipient_id) else return
+  who = access.recipient(recipient_id)
+  summary = settlements.summary_for(database.state(), who, settlement_id, Clock.now()) else return
+  if is_stale(news, summary) { return }
+  if summary.is_unaccepted and not mail_limit.admit(job, recipient_id, summary.partner_id) {
+    return
+  }
 
+  (subject, text) = wording(news, summary, site_url)
+  message = smtp.Mail {
+    sender: smtp.Mailbox { name: "Buy Mine or Sell Yours", address: mailer.sender },
+    to: [smtp.Mailbox { name: "", address }],
+    subject,
+    text,
+  }
+
+  with mail.Transport = mailer.relay { jobs.require_sent(mail.try_send("", message)) }
+}
+
+// Returns none if their account has gone, or is disabled.
+fn address_of(member_id: Str) -> smtp.Address? {
+  member = try database.members().get(member_id)
+  if member.disabled { return none }
+  smtp.Address.parse_international(member.name) else fail jobs.give_up(error.other("bad address"))
+}
+
+// The partner may have been enabled by now, or the settlement may have ended.
+fn is_stale(news: News, summary: Summary) -> Bool {
+  news is :partner_left and not summary.has_partner_left
+}
+
+// Returns a mail's subject and its text.
+fn wording(news: News, summary: Summary, site_url: Href) -> (Text, Text) {
   link: Href = "{site_url}/settlements/{summary.id}"
   advice = if summary.advice is some(words) { "{words}\n" } else { "" }
-  (headline, details): (Text, Text) = match notice.news {
+  (headline, details): (Text, Text) = match news {
     :move | :partner_left => (summary.status, advice)
     :message => ("You have a message", "")
     :taken_back => ("Your partner took back a confirmation", "{summary.status}.\n{advice}")
@@ -82,33 +104,6 @@ fn send(mailer: Mailer, site_url: Href, job: jobs.Job<Notice>) {
     ("settlement", "")
   }
 
-  message = smtp.Mail {
-    sender: smtp.Mailbox { name: "Buy Mine or Sell Yours", address: mailer.sender },
-    to: [smtp.Mailbox { name: "", address }],
-    subject: "Your {noun}: {headline}",
-    text: "{summary.title}, with {summary.partner}{mark}\n{headline}.\n{details}\n{link}\n",
-  }
-
-  with mail.Transport = mailer.relay { jobs.require_sent(mail.try_send("", message)) }
-}
-
-// Counts a mail about an invitation that isn't accepted, or returns false if it's past the limit.
-// It counts toward the day of its news, so that none is put off until there's room, and toward
-// today, so that a backlog is no flood.
-fn admit(job: jobs.Job<Notice>, inviter_id: Text) -> Bool {
-  (recipient_id, mail_key) = (job.value.recipient_id, job.idempotency_key)
-  database.change(rules.no_caller(), (db, tx) => {
-    count(edit db, (recipient_id, inviter_id, time.date(job.added_at), mail_key), tx.now)
-      and count(edit db, (recipient_id, inviter_id, time.date(tx.now), mail_key), tx.now)
-  })
-}
-
-// Returns false if that day has no room. A mail that's tried again isn't counted twice.
-fn count(edit db: State, key: InvitationMailKey, now: Moment) -> Bool {
-  claim result == (db.invitation_mails.row(key) is not none)
-
-  if db.invitation_mails.has(key) { return true }
-  if db.is_flooded(key.0, key.1, key.2) { return false }
-  db.invitation_mails.insert(key, now)
-  true
+  heading = "{summary.title}, with {summary.partner}{mark}"
+  ("Your {noun}: {headline}", "{heading}\n{headline}.\n{details}\n{link}\n")
 }

@@ -356,7 +356,7 @@ fn message_rules(before: State, after: State, edit tx: saved_state.Tx) {
 fn mail_rules(before: State, after: State, edit tx: saved_state.Tx) {
   mails = after.invitation_mails.all_changes(before.invitation_mails, (key, was, _) => {
     was is none
-      and after.invitation_mails.count_under((key.0, key.1, key.2)) <= max_daily_invitation_mails
+      and after.invitation_mails.count_under((key.0, key.1, key.2)) <= mail_limit.max_daily_mails
   })
 
   kept_mails = tx.keeps_rule("a day's invitation mails stay counted, and within their limit", mails)

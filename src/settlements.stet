@@ -10,14 +10,18 @@ import ./catalog { ShownWork }
 import ./finishers { Finishers, Pool }
 import ./holding { Listing }
 import ./invitations
+import ./mail_limit
 import ./settlement { Deal, Ending, Offer, Party, Referral, Retraction, Settlement, Stage }
 import ./state { State }
 import ./status
 import ./turns { Finality, Move, Obstacle }
 import ./work { Citation }
 
+// One party's view of a settlement, for their lists and for the mail that they're sent.
 // `is_live` is false once it has ended, and while it's an invitation that can't be accepted.
-// `is_unaccepted` is for an invitation that this party was sent and never accepted, ended or not.
+//
+// Only notices.stet reads `advice`, `is_unaccepted` and `has_partner_left`. The page is still sent
+// them, since every open tab would have to reload if they went.
 pub data Summary {
   key id: Text,
   work_id: Text,
@@ -67,7 +71,7 @@ fn summary(db: State, id: Str, saved: Settlement, seat: Seat, now: Moment) -> Su
     advice: status.advice(saved),
     is_turn: turns.is_turn(moves),
     is_live: saved.ending is none and obstacle is none,
-    is_unaccepted: seat != terms.inviter and saved.agreed_at is none,
+    is_unaccepted: mail_limit.covers(saved, seat),
     is_under_way: saved.is_under_way(),
     has_partner_left,
     is_completed: saved.ending?.outcome == :completed,

@@ -14,6 +14,7 @@ import ../share/sale { Sale }
 import ../share/seat { Seat }
 import ../share/volumes
 import ./holding { Holding, HoldingKey }
+import ./mail_limit
 import ./roles { Role }
 import ./settlement { Settlement, Terms }
 import ./step { Step }
@@ -40,9 +41,6 @@ pub MessageIndexes is store.Indexes<(Text, Text), Private<Message>> {
     @sent.add((message.author_id, time.date(message.at)))
   }
 }
-
-// The most that one person's invitations bring another in a day, while they aren't accepted.
-pub const max_daily_invitation_mails = 60
 
 // The recipient's id, the inviter's, a date in UTC, and the mail's own key.
 pub type InvitationMailKey = (Text, Text, time.Date, Text)
@@ -91,7 +89,7 @@ pub type State {
   pub messages: store.Table<(Text, Text), Private<Message>, store.InMemory, MessageIndexes> =
     store.Table(),
 
-  // When each mail about an invitation that wasn't accepted was counted toward that date.
+  // When mail_limit.stet counted each mail toward that date.
   pub invitation_mails: store.Table<InvitationMailKey, Moment> = store.Table(),
 }
 
@@ -165,12 +163,6 @@ pub fn State.has_settlements(self, work_id: Str) -> Bool {
 // How many messages they've sent on that day, in all of their settlements.
 pub fn State.daily_messages(self, author_id: Str, at: Moment) -> Int {
   @messages.count_by(it => it.sent, (author_id, time.date(at)))
-}
-
-// Whether this inviter's invitations have brought the recipient all the mail that they may that
-// day.
-pub fn State.is_flooded(self, recipient_id: Text, inviter_id: Text, date: time.Date) -> Bool {
-  @invitation_mails.count_under((recipient_id, inviter_id, date)) >= max_daily_invitation_mails
 }
 
 // Whether both holdings are as these terms say, and are in that settlement, or else in none.
