@@ -108,7 +108,8 @@ test "whoever leaves, at whatever stage, the other is told once and keeps every 
 
     expect mails.size == 1 and mails[0].contains("| {left}. |")
     expect statuses(party) == [if usual[0].starts_with("! ") { "! {left}" } else { left }]
-    expect party.send(Server.settlements.one(id)).moves == moves
+    shown = party.send(Server.settlements.one(id))
+    expect shown.moves == moves and shown.has_partner_left and shown.obstacle is none
     expect party.open_tab("/settlements/{id}").count(css(".departure")) == 1
     expect party.open_tab("/works/{work}").has_text(css(".alert"), "reserved for your settlement")
 
@@ -149,6 +150,7 @@ test "an invitation from someone who has left can be declined, but not accepted 
     expect mail_after("ann", () => switch_account("bo", is_disabled: true)).is_empty()
     tab = ann.open_tab("/settlements/{id}")
     expect tab.texts(css(".alert")) == ["bo has left the board."]
+    expect not ann.send(Server.settlements.mine())[0].has_partner_left
     expect tab.is_visible("Decline") and not tab.is_visible("Accept")
     expect badges(ann) == [left] and ann.open_tab("/").count(css(".your-move")) == 0
 

@@ -6,10 +6,10 @@ import ../share/seat { Seat }
 import ../share/volumes
 import ./access
 import ./holding { Listing }
+import ./obstacles
 import ./settlement { Party, Settlement, Terms }
 import ./settling
 import ./state { State }
-import ./turns { Obstacle }
 import ./work { Citation }
 
 // The work and the two holdings that the inviter was looking at.
@@ -69,7 +69,7 @@ export mutation send(
     shares_addresses: true,
   }
 
-  if objector(db, terms) is some(by) { fail calls.invalid(objection(is_own: by == seat)) }
+  if obstacles.objector(db, terms) is some(by) { fail calls.invalid(objection(is_own: by == seat)) }
   settling.save(edit db, edit tx, id, Settlement { terms, invited_at: tx.now })
   id
 }
@@ -104,36 +104,14 @@ fn check_not_repeated(db: State, tx: Tx, work_id: Str, partner_id: Str) {
   }
 }
 
-// The party who wants complete sets only, if these terms leave gaps. If both do, it's the one who
-// is invited, since the next move is theirs.
-fn objector(db: State, terms: Terms) -> Seat? {
-  if not terms.is_partial() { return none }
-  if db.complete_sets_only.has(terms.party(terms.inviter.other()).id) {
-    return terms.inviter.other()
-  }
-
-  if db.complete_sets_only.has(terms.party(terms.inviter).id) { terms.inviter } else { none }
-}
-
 fn objection(is_own: Bool) -> Text {
   "This would leave gaps, and {if is_own { "you" } else { "they" }} want complete sets only."
-}
-
-pub fn obstacle(db: State, saved: Settlement) -> Obstacle? {
-  if saved.stage() is not :invited { return none }
-  if Seat.all.any(seat => db.departures.has(saved.terms.party(seat).id)) { return :partner_left }
-  if objector(db, saved.terms) is some(by) { return :complete_sets_only(by) }
-  if db.can_begin(saved.terms) { return none }
-  is_busy =
-    Seat.all.any(seat => db.holdings.get(saved.terms.holding_key(seat))?.settlement_id is not none)
-  if is_busy { return :in_another_settlement }
-  if db.is_revised(saved.terms) { :entry_changed } else { :holding_changed }
 }
 
 // An invitation's terms never change, so its id is enough to say what's being accepted.
 export mutation accept(edit db: State, edit tx: Tx, id: Text) {
   (invitation, seat) = access.settlement_to(db, tx, id, :accept)
-  match obstacle(db, invitation) {
+  match obstacles.to_accepting(db, invitation.terms) {
     some(:in_another_settlement) =>
       fail calls.invalid("One of you is in another settlement for this work.")
     some(:holding_changed) => fail calls.invalid("The volumes have changed since this was sent.")

@@ -7,6 +7,7 @@ import ./helpers {
 }
 import ./main { play }
 import ./shelves
+import ./turns { Obstacle }
 import ./work { Edition, Title }
 import ./settlements
 import ./moves

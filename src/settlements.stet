@@ -9,8 +9,8 @@ import ./account
 import ./catalog { ShownWork }
 import ./finishers { Finishers, Pool }
 import ./holding { Listing }
-import ./invitations
 import ./mail_limit
+import ./obstacles
 import ./settlement { Deal, Ending, Offer, Party, Referral, Retraction, Settlement, Stage }
 import ./state { State }
 import ./status
@@ -57,20 +57,20 @@ pub fn summary_for(db: State, who: Viewer, id: Str, now: Moment) -> Summary? {
 }
 
 fn summary(db: State, id: Str, saved: Settlement, seat: Seat, now: Moment) -> Summary {
-  (terms, obstacle) = (saved.terms, invitations.obstacle(db, saved))
+  (terms, obstacle) = (saved.terms, obstacles.find(db, saved, seat))
   partner_id = terms.party(seat.other()).id
   moves = turns.allowed(saved, seat, now, obstacle)
-  has_partner_left = db.has_partner_left(saved, seat)
+  (obstacle_to_accepting, has_partner_left) = as_sent(saved, obstacle)
   Summary {
     id,
     work_id: terms.work_id,
     title: line.flatten(db.citation(terms).title),
     partner_id,
     partner: account.name_of(db, partner_id),
-    status: status.describe(saved, seat, moves, obstacle, has_partner_left),
+    status: status.describe(saved, seat, moves, obstacle),
     advice: status.advice(saved),
     is_turn: turns.is_turn(moves),
-    is_live: saved.ending is none and obstacle is none,
+    is_live: saved.ending is none and obstacle_to_accepting is none,
     is_unaccepted: mail_limit.covers(saved, seat),
     is_under_way: saved.is_under_way(),
     has_partner_left,
@@ -82,13 +82,18 @@ fn summary(db: State, id: Str, saved: Settlement, seat: Seat, now: Moment) -> Su
   }
 }
 
+// Open tabs expect an obstacle in two fields: `obstacle` for an invitation, and `has_partner_left`
+// for a settlement that's under way. So the second is false for every invitation.
+fn as_sent(saved: Settlement, obstacle: Obstacle?) -> (Obstacle?, Bool) {
+  if saved.is_under_way() { (none, obstacle == :partner_left) } else { (obstacle, false) }
+}
+
 pub data ShownParty { name: Line, listing: Listing }
 
 // `citation`, `agreed_count` and `gaps` are what was agreed, and `cataloged` is the work as it is
 // now. `seat` is the user's own. A librarian who was asked for help has none, and no partner.
 // There's a `take_back_by` only while the user can take back their confirmation, and `finality` is
-// about one that they have yet to make. `has_partner_left` is only for a settlement that's under
-// way.
+// about one that they have yet to make. For `obstacle` and `has_partner_left`, see `as_sent`.
 //
 // A tab that's open on an earlier release reloads only if a name that it expects has gone. So when
 // such a tab would mislead its user, a release renames a field here, and never uses the old name
@@ -131,8 +136,9 @@ pub data ShownSettlement {
 export query one(user: User, db: State, now: Now, id: Text) -> ShownSettlement {
   saved = access.settlement(db, user, id)
   (terms, seat) = (saved.terms, saved.terms.seat_of(user.id))
-  obstacle = invitations.obstacle(db, saved)
+  obstacle = obstacles.find(db, saved, seat)
   moves = seat.map(own => turns.allowed(saved, own, now, obstacle)) else []
+  (obstacle_to_accepting, has_partner_left) = as_sent(saved, obstacle)
   ShownSettlement {
     id,
     cataloged: catalog.shown(db, terms.work_id),
@@ -148,8 +154,8 @@ export query one(user: User, db: State, now: Now, id: Text) -> ShownSettlement {
     shares_addresses: terms.shares_addresses,
     partner_address: partner_address(saved, seat),
     stage: saved.stage(),
-    obstacle,
-    has_partner_left: seat is some(own) and db.has_partner_left(saved, own),
+    obstacle: obstacle_to_accepting,
+    has_partner_left,
     moves,
     invited_at: saved.invited_at,
     agreed_at: saved.agreed_at,

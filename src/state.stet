@@ -144,11 +144,6 @@ pub fn State.partnerships(self, user_id: Str) -> List<(Text, Text)> {
   })
 }
 
-// Whether this settlement is under way, and the party who isn't in this seat is disabled.
-pub fn State.has_partner_left(self, saved: Settlement, seat: Seat) -> Bool {
-  saved.is_under_way() and @departures.has(saved.terms.party(seat.other()).id)
-}
-
 // Whether anyone has ever been invited to settle this work.
 pub fn State.has_settlements(self, work_id: Str) -> Bool {
   claim if not result {

@@ -4,24 +4,17 @@ import ./guidance
 import ./settlement { Outcome, Settlement }
 import ./turns { Move, Obstacle }
 
-pub fn describe(
-  saved: Settlement,
-  seat: Seat,
-  moves: [Move],
-  obstacle: Obstacle?,
-  has_partner_left: Bool,
-) -> Text {
+pub fn describe(saved: Settlement, seat: Seat, moves: [Move], obstacle: Obstacle?) -> Text {
+  spec is_alone = saved.is_under_way() and obstacle == :partner_left
   claim every now: Moment {
     if moves == turns.allowed(saved, seat, now, obstacle)
-        and (obstacle is none or saved.agreed_at is none)
-        and (saved.is_under_way() or not has_partner_left) {
-      guidance.is_right_status(saved, seat, has_partner_left, result)
+        and (obstacle is none or saved.agreed_at is none or is_alone) {
+      guidance.is_right_status(saved, seat, is_alone, result)
     }
   }
 
   if saved.ending is some(ending) { return outcome_words(ending.outcome, saved.is_buyer(seat)) }
 
-  if has_partner_left { return obstacle_words(:partner_left) }
   if obstacle is some(reason) { return obstacle_words(reason) }
   has_partner_confirmed = saved.confirmation(seat.other()).stands()
   moves.filter_map(move => prompt(move, has_partner_confirmed)).first() else awaited(saved)

@@ -102,7 +102,8 @@ pub fn finality(saved: Settlement, seat: Seat) -> Finality? {
   if saved.confirmation(seat.other()).stands() { :completes_sale } else { none }
 }
 
-// Why an invitation can't be accepted as things stand. It can be again once that's over.
+// What's holding up a settlement for now. An invitation may have any of these, and can't be
+// accepted meanwhile. One that's under way can only have `partner_left`, which stops no move.
 pub type Obstacle =
   | in_another_settlement
   | holding_changed
