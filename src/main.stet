@@ -14,13 +14,16 @@ import server/members
 import server/private_rows
 import server/saved_state
 import ./access
-import ./guidance  // so that it's proved
 import ./notices
 import ./people
-import ./privacy   // so that it's proved
-import ./promises  // so that it's proved
 import ./routes
 import ./state { database }
+
+// Nothing calls these, but importing them has them proved.
+import ./proved/privacy
+import ./proved/promises
+import ./proved/screen
+import ./proved/summaries
 
 // Nothing else can look inside a saved settlement or message.
 claim never uses private_rows.read_as except [

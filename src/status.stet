@@ -1,6 +1,6 @@
 // A few words on where a settlement stands, for one of its parties.
 import ../share/seat { Seat }
-import ./guidance
+import ./proved/summaries
 import ./settlement { Outcome, Settlement }
 import ./turns { Move, Obstacle }
 
@@ -9,7 +9,7 @@ pub fn describe(saved: Settlement, seat: Seat, moves: [Move], obstacle: Obstacle
   claim every now: Moment {
     if moves == turns.allowed(saved, seat, now, obstacle)
         and (obstacle is none or saved.agreed_at is none or is_alone) {
-      guidance.is_right_status(saved, seat, is_alone, result)
+      summaries.is_right_status(saved, seat, is_alone, result)
     }
   }
 

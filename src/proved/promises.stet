@@ -1,20 +1,19 @@
-// Proves that each move saves what was sent, and goes through exactly when it should. The store's
-// rules can't see a request, and would all hold if every move were refused.
+// Proves that each mutation here saves what was sent, and that most go through exactly when they
+// should. The store's rules can't see a request, and would all hold if every move were refused.
 //
-// Nothing calls this code. Each function makes a move as the page would, and claims to return true.
-// The claims are here so that the search for the rules' proof doesn't have to read them.
+// The claims aren't on the mutations, so that the search for the rules' proof needn't read them.
 import calls { Edit, Seen }
-import server/backend { Now, Staff, Tx, User }
-import ../share/sale { Currency, Price }
-import ../share/seat { Seat }
-import ./holding { Listing }
-import ./invitations { Pairing }
-import ./moves
-import ./referrals { Standing }
-import ./settlement { Direction, Party, Reason, Retraction, Settlement, Terms }
-import ./settlements
-import ./shelves
-import ./state { State }
+import server/backend { Staff, Tx }
+import ../../share/sale { Currency, Price }
+import ../../share/seat { Seat }
+import ../holding { Listing }
+import ../invitations { Pairing }
+import ../moves
+import ../referrals { Standing }
+import ../settlement { Direction, Party, Reason, Terms }
+import ../shelves
+import ../state { State }
+import ./definitions { taken_back }
 
 // This doesn't say when one is refused, which is only tested.
 pub fn invites(
@@ -185,70 +184,6 @@ pub fn takes_back(edit db: State, edit tx: Tx, id: Text) -> ProofOnly<Bool> fail
   spec expected = taken_back(db.on_record(id), tx.user_id, tx.now)
   moves.take_back(edit db, edit tx, id) catch _ { return proof_only(expected is none) }
   proof_only(expected is not none and db.on_record(id) == expected)
-}
-
-// What the settlement becomes if this user takes back their confirmation, or none if they may not.
-spec fn taken_back(saved: Settlement?, user_id: Str, at: Moment) -> Settlement? {
-  was = try saved
-  deal = try was.deal
-  if was.ending is not none { return none }
-  if user_id == was.terms.party(deal.buyer).id {
-    confirmed_at = try was.volumes_came_at
-    if was.volumes_retraction is not none or at >= confirmed_at + 48h { return none }
-    Settlement { ..was, volumes_came_at: none, volumes_retraction: Retraction { confirmed_at, at } }
-  } else if user_id == was.terms.party(deal.buyer.other()).id {
-    confirmed_at = try was.payment_came_at
-    if was.payment_retraction is not none or at >= confirmed_at + 48h { return none }
-    Settlement { ..was, payment_came_at: none, payment_retraction: Retraction { confirmed_at, at } }
-  } else {
-    none
-  }
-}
-
-// A screen is told that a confirmation would be final just if it then couldn't be taken back.
-pub fn warns_truly(
-  user: User,
-  now: Now,
-  edit db: State,
-  edit tx: Tx,
-  id: Text,
-  is_buyer: Bool,
-) -> ProofOnly<Bool> fails nothing {
-  claim result
-
-  if user.id != tx.user_id { return proof_only(true) }
-  shown = settlements.one(user, db, now, id) catch _ { return proof_only(true) }
-  if is_buyer {
-    moves.confirm_volumes(edit db, edit tx, id) catch _ { return proof_only(true) }
-  } else {
-    moves.confirm_payment(edit db, edit tx, id) catch _ { return proof_only(true) }
-  }
-
-  // These shorten the search.
-  prove db.settlements.row(id) is not none
-  spec saved = db.on_record(id)
-  prove if shown.finality == :completes_sale { saved?.ending?.outcome == :completed }
-  prove if shown.finality is none { saved?.ending is none }
-  proof_only(
-    (shown.finality is none) == (taken_back(saved, user.id, tx.now) is not none)
-      and if shown.finality == :completes_sale { saved?.ending?.outcome == :completed }
-  )
-}
-
-// A screen is sent a deadline just while its user could take back a confirmation, and that's the
-// first moment at which they couldn't.
-pub fn gives_deadline(db: State, user: User, now: Now, id: Text, later: Moment) -> ProofOnly<Bool>
-    fails nothing {
-  claim result
-
-  shown = settlements.one(user, db, now, id) catch _ { return proof_only(true) }
-  spec saved = db.on_record(id)
-  proof_only(
-    (shown.take_back_by is none) == (taken_back(saved, user.id, now) is none)
-      and if shown.take_back_by is some(deadline) {
-        (later < deadline) == (taken_back(saved, user.id, later) is not none)
-      }
-  )
 }
 
 pub fn asks_for_help(edit db: State, edit tx: Tx, id: Text, reason: Reason) -> ProofOnly<Bool>
