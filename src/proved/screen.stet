@@ -129,14 +129,16 @@ pub fn warns_truly(
 
   if user.id != tx.user_id { return proof_only(true) }
   shown = settlements.one(user, db, now, id) catch _ { return proof_only(true) }
+
+  // Each `prove` shortens the search.
   if is_buyer {
     moves.confirm_volumes(edit db, edit tx, id) catch _ { return proof_only(true) }
+    prove db.settlements.row(id) is not none
   } else {
     moves.confirm_payment(edit db, edit tx, id) catch _ { return proof_only(true) }
+    prove db.settlements.row(id) is not none
   }
 
-  // These shorten the search.
-  prove db.settlements.row(id) is not none
   spec saved = db.on_record(id)
   prove if shown.finality == :completes_sale { saved?.ending?.outcome == :completed }
   prove if shown.finality is none { saved?.ending is none }
@@ -154,6 +156,9 @@ pub fn gives_deadline(db: State, user: User, now: Now, id: Text, later: Moment) 
 
   shown = settlements.one(user, db, now, id) catch _ { return proof_only(true) }
   spec saved = db.on_record(id)
+
+  // This shortens the search.
+  prove shown.moves.has(:take_back) == (taken_back(saved, user.id, now) is not none)
   proof_only(
     (shown.take_back_by is none) == (taken_back(saved, user.id, now) is none)
       and if shown.take_back_by is some(deadline) {
