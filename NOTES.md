@@ -41,10 +41,9 @@ None.
 - A settlement that has ended is never changed or deleted.
 
 ### Mail
-- Nobody's unaccepted invitations cause me more than 60 mails a day, counting their messages and withdrawals. Past that, everything is saved and shown, but isn't mailed, then or later. Mail about a settlement that I've accepted, or an invitation that I sent, is never held back and doesn't count.
+- Nobody's unaccepted invitations cause me more than 60 mails a day, by the date in UTC, counting their messages and withdrawals. Past that, everything is saved and shown, but isn't mailed, then or later. Mail about a settlement that I've accepted, or an invitation that I sent, is never held back and doesn't count.
 
 ## Other rules that a user would notice
-A day of messages or of mail is a date in UTC.
 
 ### The catalog
 - Each edition is cataloged once. Two entries are twins if their titles and editions differ only in case, spacing, punctuation or invisible characters. The minus sign, ´, ` and ʼ count as punctuation, and other symbols don't.
@@ -72,7 +71,7 @@ A day of messages or of mail is a date in UTC.
 - Either party may ask for a librarian's help, once in a settlement, after the price is named. The librarian is told whether canceling will move the shelves, and has to look again after any move that they haven't seen, including a taking back. Both parties are told which it did, on the screen and by mail, and to correct their own shelves if the books are elsewhere.
 
 ### Messages and mail
-- Each party may send 200 messages in a settlement, from the invitation on, and 200 in all in a day. Messages go on after a sale or a librarian's cancellation, and stop at any other ending.
+- Each party may send 200 messages in a settlement, from the invitation on, and 200 in all in a day. Here a day is a date in UTC. Messages go on after a sale or a librarian's cancellation, and stop at any other ending.
 - A party is mailed at each move that someone else makes, and at the first of a run of messages on each day. The mail about a taking back says so, and then where things stand by the time it's sent. No mail has the price or a message in it. Nobody is mailed about a new match of either kind, and librarians aren't mailed about requests.
 - A delayed mail counts toward the 60 of the day that it's about and of each day that it's tried on, so a backlog can crowd out that inviter's newer mail. On a day when an inviter has reached the 60, their first message after an acceptance starts a new run, and so is mailed.
 
@@ -82,5 +81,5 @@ A day of messages or of mail is a date in UTC.
 - A settlement that's under way goes on meanwhile, and the other party keeps every move. Its screen says that the partner can't sign in or read messages, and not to send money or books, and points to calling off or to a librarian. That party is mailed once for each such settlement, unless it has ended or the account has been enabled by the time the mail would go. Enabling it mails nobody.
 
 ### What earlier releases saved
-- An invitation from before titles and addresses were saved shows the catalog's title and edition, and never an address, even if it's accepted later. A cancellation from before those could move the shelves says that it moved none.
+- An invitation from before titles and addresses were saved shows the catalog's title and edition, and never an address, even if it's accepted later. A cancellation from before those could move the shelves says that it moved none, and a shelf that was moved before Conditions were cleared keeps its own.
 - Twins that are already in the catalog can be edited, and only an edit that makes a new twin is refused.

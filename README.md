@@ -1,86 +1,62 @@
 # Buy Mine or Sell Yours
 
-A board for scholars with incomplete multivolume dictionaries. Librarians catalog the works, scholars pick the volumes that they own, and the board finds pairs who have a complete set between them. It also finds partial matches, who would still have gaps, and shows who could fill those afterward. If both agree, one names a price per volume, and the other chooses to buy or to sell at it. They see each other's email address once both have agreed, arrange the handover in private messages, and each is mailed when the other moves or is disabled. Each confirms what they receive, and can take that back once within 48 hours, unless the settlement has ended. The second confirmation ends it, so that one is final. NOTES.md has the rules.
+This is a board for scholars who own part of a multivolume dictionary. Librarians catalog the works, scholars list the volumes that they own, and the board finds pairs who have a complete set between them. It also finds partial matches, who would still have gaps, and shows who could fill those.
 
-An edition is cataloged once, whatever its case, spacing, punctuation or invisible characters. Another spelling isn't caught, such as "Woerterbuch" for "Wörterbuch", so librarians should look before they add a work.
+If two people agree to settle, one names a price per volume, and the other chooses whether to buy or to sell at it. The first doesn't know which side they'll be on, so they have reason to be fair. The two arrange postage and payment themselves, since the app moves no money. They get each other's email address and private messages for that, and can ask a librarian for help. NOTES.md has the rules.
 
-## Starting it
-    ADMIN_EMAIL=you@example.com ADMIN_PASSWORD=… stet run --watch    # http://127.0.0.1:8081
-    stet prove --thorough && stet test --thorough --scripts          # the proofs and the tests
+## Trying it
+You need Stet, and Node 22.15 or later. Start the server, and open http://127.0.0.1:8081.
 
-These need Node 22.15 or later, and the tests need Chromium and Python 3.9 or later. The server also starts with no settings, but then has no librarian. Sign in as the admin, and open Catalog to add a work or to start with six standard dictionaries. Appoint librarians under People. Admins can demote or disable each other. Anyone can join, with a code that's mailed to them, and `stet run` prints the mail.
+    ADMIN_EMAIL=admin@example.com ADMIN_PASSWORD=only-for-trying stet run --watch
 
-## What's proved, and what's tested
-The proofs are about the server. What the page shows and sends is only tested, including how it reads a typed price, and the totals that it shows before the choice. The proofs take Stet's store and its sign-in on trust, and whoever runs the server can read all of its data.
+1. Sign in with that address and password. Open Catalog, press "Start with some standard dictionaries", and sign out. This admin is also a librarian, and can appoint others under People.
+2. Press "Create an account", and join as Ann, with ann@example.com and the same password. The server prints its mail in your terminal, so copy her code from there.
+3. Open Catalog, and then The English Dialect Dictionary, which has six volumes. Pick 1, 2, 3 and 4, and press "Save my shelf".
+4. In a private window, join as Bo, with bo@example.com, and list 4, 5 and 6 in the same way.
+5. Ann's screen now shows Bo as a match. She presses "Invite Bo", and then "Send the invitation". Bo opens it from "Your move", under Shelves, and presses "Accept".
+6. Ann types 40, and presses "Name this price". She's told that she'll either receive €120.00 or pay €80.00, and presses "Name it".
+7. Bo presses "Sell mine", and then "Sell". Ann lacks only 5 and 6, so her screen says "You bought 2 volumes from Bo for €80.00".
+8. Ann presses "The volumes have come", Bo presses "The payment has come", and each answers "Yes". That completes the sale.
 
-Proved of every change that the server can make, and checked again as each is saved:
-- A settlement starts only when the invited person accepts, and only between two holdings that each have a volume that the other lacks. It doesn't start while either person is marked as disabled, or while the catalog's title or edition differs from the one that the invitation saved.
-- No invitation that leaves gaps is sent or accepted while either person wants complete sets only. Nobody turns that on or off for someone else.
-- An invitation saves the work's title, edition and number of volumes as they are then, and they never change in it.
-- Only the agreed person names the price, and it never changes. Only the other chooses, once, and after the price.
-- The volumes sold are just those that the buyer lacks and the seller has, and the total is their count times the price. There's at least one, whoever buys.
-- Only the buyer confirms the volumes, and only the seller the payment. Once both of those stand, the sale is complete.
-- Only whoever confirmed can take that back: once in a settlement, within 48 hours, and before the settlement has ended. So the confirmation that completes the sale is never taken back.
-- Taking back changes nothing else in the settlement, and the times of the confirmation and of its taking back are kept for good. Nothing else removes or changes a confirmation.
-- The shelves move just if the buyer's confirmation of the volumes stands when the settlement is completed or canceled. The buyer then lacks just the invitation's gaps, out of the agreed set, and no volume is made or lost. A cancellation records whether it moved the shelves.
-- When a settlement ends, a shelf that gains a volume is left with no Condition. Otherwise its Condition stays, and so does where it is.
-- Once there's a price, a settlement ends in just three ways: the sale is completed, the namer closes it after 14 days with no answer, or a librarian cancels it. That librarian isn't a party, and can cancel only after a party has asked for help.
-- Help is asked for only after the price, and only once in a settlement, by whichever party asks first.
-- A settlement that has ended is never changed or deleted.
-- A holding is in one settlement at a time, and doesn't change meanwhile. Otherwise only its owner changes it.
-- A holding has at least one volume, and only volumes that its work has. A work stays in the catalog while a holding or a settlement refers to it.
-- Only librarians change the catalog, set someone else's name or take them off the board. While a librarian's own settlement is under way, they can't change its work or take their partner off the board. An admin who is a party can still demote the other librarians.
-- Only a party adds a message, and nobody changes one. Messages stop when a settlement ends, unless that was in a sale or a cancellation.
-- Nobody adds a message past their day's allowance. That the allowance is 200, and that a day's messages are counted rightly, is only tested.
-- The count of mails about unaccepted invitations never passes a day's limit for one inviter and recipient, and nothing is taken off it.
+Under Shelves, Ann now sees "Your set of 6 is complete." Bo keeps volume 4, which they both had, and sees "You have 1 of 6, and lack volumes 1–3, 5–6."
 
-Some of those rest on the saved data being valid. It's proved that every change keeps it so, and that the checks at a new release's start pass only valid data.
+## What's proved, and what's only tested
+This runs the proofs and the tests, which also need Chromium and Python 3.9 or later.
 
-Proved of the calls that the page makes:
-- A price, a direction, an invitation's terms, a listing, a message, the choice of complete sets only and a reason for asking or canceling are each saved as they were sent. A cancellation moves the shelves just if its call says that the librarian saw the volumes confirmed.
-- Accepting, declining, withdrawing, calling off, naming the price, choosing, closing, confirming, taking that back and asking for help each go through exactly when NOTES.md says that they may, unless the server itself fails.
-- A settlement is sent just to its parties, and to librarians once help has been asked for. Only its parties get its messages, and they get all of those and no others. Anyone else gets the same refusal as if it didn't exist.
-- A settlement's screen is sent:
-  - the price, the currency, the shelves, the direction and the total that are on record, and whether its user is the namer or the chooser.
-  - the title and edition that its invitation saved, or the catalog's if it saved none.
-  - as its gaps, just the volumes of the agreed set that neither of the invitation's shelves has. Finishers go only to a party, and just while a partial settlement has no direction and hasn't ended.
-  - each confirmation that stands, and each that was taken back, with their times.
-  - the true deadline for taking back, just while its user could do so.
-  - whether its user's next confirmation would be final, supposing that nobody moves first.
-  - whether its user's partner is marked as disabled, while it's under way.
-  - the partner's email address, only for a party and only after the acceptance. It's the one that the partner's account had then. An invitation from before addresses were shared has none.
-- Someone's list of settlements has all of their own and no others. A librarian's list of requests has only those where help was asked for, and all of those that they could decide.
-- Those two lists, and the summary that a mail is written from, have the agreed title, and call a settlement partial just if it has gaps.
-- In someone's list, and in the summary that a mail is written from, the status is "Pay, and confirm the volumes" for the buyer, or "Send, and confirm the payment" for the seller, just during a handover in which neither confirmation stands and the partner isn't marked as disabled. If only the partner's stands, it says "Paid" or "Delivered" instead. An accepted settlement's status is "They have left" just while it's under way and the partner is marked as disabled.
-- A work's list of owners has every other owner who isn't marked as disabled. It calls someone a match just if their shelf and the user's are both incomplete, and make a complete set. It calls them a partial match just if each has a volume that the other lacks, there would still be gaps, and neither wants complete sets only.
+    stet prove --thorough && stet test --thorough --scripts
 
-The compiler checks, for code that's added later too, that a saved settlement or message is opened only for the caller or for a mail's recipient, apart from the store's own rules and indexes. It also checks that the code that writes a settlement's mail opens no message. That a settlement has addresses only once it's accepted is checked whenever one is made or read.
+The proofs are about the server, and take Stet's store and its sign-in on trust. Whoever runs the server can read all of its data. **The page is only tested,** including how it reads a typed price, and the totals that it shows before the choice. Each subject below gives what's proved, and then what's only tested.
 
-The proofs about privacy don't cover what a count, or another call's reply, might give away. For that, tests play a scene twice and compare all that outsiders are sent, for an invitation, a partial one, a price, a direction, a confirmation that's taken back, a request for help, a message and an email address. Neither covers timing. NOTES.md lists what others can tell.
+- **Agreeing.** A settlement starts only when the invited person accepts, and not while the catalog's title or edition differs from the one that the invitation saved. Those never change in it, and nor does its number of volumes. None starts while either person is marked as disabled, or with gaps while either wants complete sets only. That a valid invitation goes through, and the limit on invitations, are only tested.
+- **The sale.** Only the agreed person names the price, and it never changes. Only the other chooses, and only once. The total is that price times the number of volumes that the buyer lacks and the seller has. Each party confirms only what they receive, and can take that back once, within 48 hours, unless the settlement has ended. These moves, and accepting, declining, withdrawing, calling off, closing and asking for help, go through exactly when NOTES.md says that they may, unless the server itself fails. The reason that a refusal gives is only tested.
+- **Endings.** Once there's a price, a settlement ends only in a sale, by the namer's closing it after 14 days with no answer, or by a cancellation. Only a librarian who isn't a party cancels, and only once help has been asked for. A settlement that has ended never changes. That a valid cancellation goes through is only tested.
+- **Shelves.** A holding is in one settlement at a time, and doesn't change meanwhile. Otherwise only its owner changes it. When a settlement ends, the shelves move just if the buyer's confirmation stands. The buyer then lacks just the agreed gaps and has no Condition, and no volume is made or lost. That a valid listing goes through is only tested.
+- **Matches and the catalog.** A work's list of owners calls just the right people a match or a partial match, and only librarians change the catalog. Who could finish a set, the list and order of partial matches, the first screen's counts, and the saving of catalog entries, with their check for twins, are only tested.
+- **Privacy.** A settlement is sent only to its parties, and to librarians once help has been asked for. Only its parties get its messages, which nobody changes. Its screen has the partner's address only for a party, after the acceptance. That a count or another call gives nothing away is only tested, and nothing checks timing.
+- **What people are told.** A settlement's screen is sent the price, total, gaps and confirmations that are on record, and the true deadline for taking back. A status says to pay or to send just during a handover in which neither has confirmed and the partner isn't marked as disabled. The other statuses, the moves that are offered, the order of the Record and the list's totals are only tested.
+- **Mail and messages.** The counts of a day's messages, and of mail about unaccepted invitations, stay within their limits. That the limits are 200 and 60, that things are counted rightly, who is mailed and what a mail says are only tested.
+- **Accounts and old data.** While a librarian's own settlement is under way, they can't take their partner off the board or change that work. Accounts and their roles, that disabling an account marks it as disabled, and that an earlier release's data opens are only tested.
 
-Only tested, besides the page:
-- That a valid invitation, message, listing, catalog entry or cancellation goes through, and that a catalog entry is saved as it was sent.
-- The mail, including that it has no price or message in it, and who is mailed when an account is disabled.
-- That unaccepted invitations bring at most 60 mails a day. It's proved that a mail whose summary calls it unaccepted is sent only once the count has let it through, but not that the summary is right about that, or that it's counted under the right people and dates.
-- Which catalog entries are twins, and when a buyer is asked to describe their shelf again.
-- That a scholar is sent an email address only on a settlement's screen.
-- The other statuses and the total in the list of settlements, the moves that the page is offered, the order of the Record and of the messages, and the reason that a refusal gives.
-- Who the finishers are, the list and order of partial matches on a work's screen, and the first screen's counts.
-- The limits on invitations and on one settlement's messages.
-- The accounts and their roles, and that disabling an account and marking it as disabled go together.
-- That an earlier release's data opens.
+The tests include slow models, races, lost replies, crashes and failing disks. test/full_board.py checks that the server answers for each screen within 200 ms, with 150 owners of ten 200-volume works.
 
-Finishers, partial matches, counts and the Record's confirmations are compared with a slow model. The tests include races, lost replies, crashes and failing disks, and test/full_board.py checks that the server answers for each screen within 200 ms, with 150 owners of ten 200-volume works.
+## Known limits
+These could hurt someone in a settlement:
+- An admin who is a party can demote the other librarians, so that nobody is left to answer a request for help.
+- The confirmation that completes a sale is final. So a buyer whose payment has already been confirmed can't take back their own confirmation or ask for help after it, and a seller can end a buyer's 48 hours by confirming.
+- Only one of the two can ask for help, so the librarian sees one side, and the other's mail doesn't mention the request. If two people have the same name, the librarian can't tell which is the party.
+- A cancellation after the buyer has taken back their confirmation leaves the books listed with the seller, wherever they are.
+- A question that's left open in an offline tab can promise a taking back that has since been used up.
 
-## Reading the code
-- src/settlement.stet is the record, src/turns.stet says whose move it is, and share/ has the sums that the page uses too.
-- src/state.stet has the tables, and src/rules.stet what every change has to keep. src/access.stet says who may see what.
-- src/invariants.stet says which rows are valid, src/validity.stet proves that a settlement's steps keep them so, and src/handover.stet that its ending harms nobody.
-- src/promises.stet has the proofs about each move, src/privacy.stet those about who is shown what, and src/guidance.stet those about who is told to send what.
-- src/board.stet finds matches and partial matches, and src/finishers.stet who could finish one.
-- The other files in src/ export what the screens in site/src/ call. Each .tests file is beside what it tests, or is named for a feature.
+These are in the catalog:
+- Another spelling, such as "Woerterbuch" for "Wörterbuch", isn't caught as a twin, so librarians should look before they add a work.
+- No librarian can remove a listing, even a disabled account's. So one that has too high a volume keeps a wrong number of volumes from being corrected.
 
-The two tables are Stet's data_table, and the dialogs, icons and look are Stet's too. Its toasts, tabs and menus aren't used, since each move shows its result in place and no screen has that many choices. Nor are its combobox and tooltips: volumes are picked by their spines, so that the gaps show, and a large spine has its headwords written on it.
+These are in what's shown:
+- In high contrast, the spines that you've picked look the same as the rest.
+- A partner who is named "You" has their moves shown as yours.
+- A name that's written right to left can disturb the date beside it, and a long one can push a button off a phone's screen. One that's only a change of direction is shown as nothing, and one that starts with a space is sorted first.
+- If the server's clock is set back, the Record can have a request for help too early.
+- With 149 matches for a 200-volume work, its screen takes about four seconds to draw, and a second for each spine that's picked.
 
 ## Putting it online
 Stet's pages are experimental, and `stet doc KNOWN.pages` lists their known bugs.
@@ -89,9 +65,14 @@ Stet's pages are experimental, and `stet doc KNOWN.pages` lists their known bugs
 
 Take a backup before you upgrade. An earlier release won't start on the data once an invitation has been mailed, since that's now counted, or while a mail about a disabled partner is waiting. One from before taking back also refuses a confirmation that was taken back. One from before partial matches also refuses a partial invitation, or someone's choice of complete sets only. One from before titles were saved refuses any new invitation too, or a cancellation that moved the shelves. A tab that's still open on an earlier release is told to reload when it opens a settlement.
 
-For a hosting service, run `stet release --verify --target x86_64-linux-gnu` and then `stet deploy docker`, which adds a Dockerfile and out/backup. Ship everything in out/, and give it these settings. `stet doc DEPLOY BACKUPS` has the rest.
+For a hosting service, run `stet release --verify --target x86_64-linux-gnu` and then `stet deploy docker`, which adds a Dockerfile and out/backup. Ship everything in out/, and give it these settings. `stet doc DEPLOY BACKUPS` has the rest. Backups and those two commands haven't been tried with this app.
 - HOST=0.0.0.0 serves other machines, and PORT is 8080 by default. HOSTS lists the names that people call it by, separated by commas, such as notes.example.com or a router's nas.lan or nas.fritz.box. The server refuses any other, apart from an address or a local name such as localhost.
 - STET_BEHIND_PROXY=https says that a proxy in front of it handles TLS. With no proxy, as on a local network, set it to `none`. Passwords and cookies then travel unencrypted.
 - DATA is the folder that it saves in, which has to be on a disk that lasts. After the first start, set DATA_THERE=1, so that it won't start empty if that disk is missing. Back it up with `out/backup --from FOLDER --to NEW_FOLDER`, and never with cp.
-- ADMIN_EMAIL and ADMIN_PASSWORD add an admin. Use an address that's yours, since its mail can reset the password. If no admin can sign in, a new address adds another.
+- ADMIN_EMAIL and ADMIN_PASSWORD add an admin. Use an address that's yours, since its mail can reset the password. Admins can demote or disable each other. If none can sign in, a new address adds another.
 - SMTP is the mail relay's HOST:PORT, and SMTP_LOGIN is user:password@HOST if it needs a login. MAIL_FROM is the sender's address, and SITE_URL is where a mail's links lead.
+
+## The code
+The server is in src/, the page is in site/, and share/ has the sums that both use. AGENTS.md says where things go.
+
+The two tables are Stet's data_table, and the dialogs, icons and look are Stet's too. Its toasts, tabs and menus aren't used, since each move shows its result in place and no screen has that many choices. Nor are its combobox and tooltips: volumes are picked by their spines, so that the gaps show, and a large spine has its headwords written on it.
