@@ -33,7 +33,7 @@ The proofs are about the server, and take Stet's store and its sign-in on trust.
 - **Shelves.** A holding is in one settlement at a time, and doesn't change meanwhile. Otherwise only its owner changes it. When a settlement ends, the shelves move just if the buyer's confirmation stands. The buyer then lacks just the agreed gaps and has no Condition, and no volume is made or lost. That a valid listing goes through is only tested.
 - **Matches and the catalog.** A work's list of owners calls just the right people a match or a partial match, and only librarians change the catalog. Who could finish a set, the list and order of partial matches, the first screen's counts, and the saving of catalog entries, with their check for twins, are only tested.
 - **Privacy.** A settlement is sent only to its parties, and to librarians once help has been asked for. Only its parties get its messages, which nobody changes. Its screen has the partner's address only for a party, after the acceptance. That a count or another call gives nothing away is only tested, and nothing checks timing.
-- **What people are told.** A settlement's screen is sent the price, total, gaps and confirmations that are on record, and the true deadline for taking back. A status says to pay or to send just during a handover in which neither has confirmed and the partner isn't marked as disabled. The other statuses, the moves that are offered, the order of the Record and the list's totals are only tested.
+- **What people are told.** A settlement's screen is sent the price, total, gaps and confirmations that are on record, and the true deadline for taking back. A status says to pay or to send just during a handover in which neither has confirmed and the partner isn't marked as disabled. Most other statuses, the moves that are offered, the order of the Record and the list's totals are only tested.
 - **Mail and messages.** The counts of a day's messages, and of mail about unaccepted invitations, stay within their limits. That the limits are 200 and 60, that things are counted rightly, who is mailed and what a mail says are only tested.
 - **Accounts and old data.** While a librarian's own settlement is under way, they can't take their partner off the board or change that work. Accounts and their roles, that disabling an account marks it as disabled, and that an earlier release's data opens are only tested.
 
